@@ -1,0 +1,2 @@
+# treeflow
+Keeps values current as they flow down and up an editable tree. SPEC.md describes it.

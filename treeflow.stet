@@ -1,0 +1,3 @@
+// Keeps values current as they flow down from parents and up from children in an editable tree.
+
+pub module
