@@ -7,6 +7,15 @@ pub type Slot = Size
 
 pub const root: Slot = 0
 
+// Ranks rise from a parent's first child to its last, so that a few of them can be put in order
+// without passing over all the others.
+const rank_bits = 62
+
+pub type Rank = Int where 0 <= it < 1 << rank_bits
+
+// A new first or last child is ranked this far from its neighbor, to leave room for more.
+const rank_stride = 1 << 30
+
 // Names a node of one tree. Once the node is removed, it names nothing ever again.
 pub type Node { slot: Slot, generation: Size }
 
@@ -39,6 +48,7 @@ pub data Links {
   next: Slot? = none,
   first_child: Slot? = none,
   last_child: Slot? = none,
+  rank: Rank = 0,
 }
 
 pub type Shape { pub readonly links: List<Links>, vacant: List<Slot> }
@@ -155,6 +165,7 @@ fn Shape.attach(edit self, slot: Slot, gap: Gap) {
   @links[slot].parent = gap.parent
   @join(gap.parent, gap.previous, slot)
   @join(gap.parent, slot, gap.next)
+  @rank_in(gap, slot)
 }
 
 fn Shape.detach(edit self, slot: Slot) {
@@ -166,4 +177,45 @@ fn Shape.detach(edit self, slot: Slot) {
 fn Shape.join(edit self, parent: Slot, left: Slot?, right: Slot?) {
   if left is some(slot) { @links[slot].next = right } else { @links[parent].first_child = right }
   if right is some(slot) { @links[slot].previous = left } else { @links[parent].last_child = left }
+}
+
+// Ranks the node that has just filled a gap.
+fn Shape.rank_in(edit self, gap: Gap, slot: Slot) {
+  low = gap.previous.map(previous => Int(@links[previous].rank)) else -1
+  high = gap.next.map(next => Int(@links[next].rank)) else (1 << rank_bits)
+  half = (high - low) / 2
+  if half == 0 { return @spread_ranks(slot, max(low, 0)) }
+  @links[slot].rank = match (gap.previous, gap.next) {
+    (some(_), none) => low + min(half, rank_stride)
+    (none, some(_)) => high - min(half, rank_stride)
+    else => low + half
+  }
+}
+
+// Ranks a node that has no room between its neighbors, one of which has the rank `near`. It finds
+// the smallest aligned block of ranks around that one that's sparse enough, and spaces the block's
+// nodes evenly. Larger blocks have to be sparser, which keeps the amortized cost logarithmic
+// (Bender et al., "Two simplified algorithms for maintaining order in a list").
+fn Shape.spread_ranks(edit self, slot: Slot, near: Rank) {
+  var first = slot, last = slot, count = 1, bits = 0, start = 0
+  while bits < rank_bits and count >= 1 << (bits / 2) {
+    bits += 1
+    start = (near >> bits) << bits
+    while @links[first].previous is some(previous) and @links[previous].rank >= start {
+      first = previous
+      count += 1
+    }
+
+    while @links[last].next is some(next) and @links[next].rank < start + (1 << bits) {
+      last = next
+      count += 1
+    }
+  }
+
+  spacing = (1 << bits) / count
+  var sibling = first
+  for position in 0..count {
+    @links[sibling].rank = start + position * spacing + spacing / 2
+    sibling = @links[sibling].next else break
+  }
 }

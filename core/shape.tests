@@ -1,3 +1,5 @@
+import random
+
 // A plain tree: each node's children, in order.
 type Model { children: Map<Node, List<Node>> }
 
@@ -107,6 +109,7 @@ fn expect_same(shape: Shape, model: Model) {
   for parent, children in model.children {
     slots = children.map(child => child.slot)
     expect shape.children(parent.slot).list() == slots
+    expect ranks_rise(shape, parent.slot)
     expect shape.links[parent.slot].last_child == slots.last()
     for position, slot in slots {
       expect shape.links[slot].parent == parent.slot
@@ -122,4 +125,25 @@ test "a steady turnover of nodes needs no more slots" {
   }
 
   expect shape.links.size == 2
+}
+
+fn ranks_rise(shape: Shape, parent: Slot) -> Bool {
+  ranks = shape.children(parent).map(child => shape.links[child].rank)
+  every i in 1..ranks.size { ranks[i - 1] < ranks[i] }
+}
+
+test "ranks keep rising when many nodes are inserted at the same few spots" {
+  var shape = Shape.new(), rng = random.new(each(1, 2, 3))
+  only = shape.insert(shape.gap_at(:last_in(shape.node(root))))
+
+  // No test could insert enough to reach either end of the ranks, so this may start there.
+  shape.links[only].rank = each(0, 1 << 61, (1 << rank_bits) - 1)
+  var spots = [only; 3]
+  for _ in 0..400 {
+    spot = rng.below(spots.size)
+    side: Side = if rng.chance(0.5) { :before } else { :after }
+    slot = shape.insert(shape.gap_at(side.of(shape.node(spots[spot]))))
+    if rng.chance(0.8) { spots[spot] = slot }
+    expect ranks_rise(shape, root)
+  }
 }
