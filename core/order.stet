@@ -1,0 +1,89 @@
+// Finds one order in which every node of every tree can compute its attributes.
+//
+// Attributes may read each other in a circle, as long as no value depends on itself. A node's width
+// can read its parent's total, which reads the children's wishes, which read the parent's width.
+
+import graph
+
+// The attributes that one attribute reads from each neighbor, by their numbers.
+pub data Reads {
+  own: List<Size> = [],
+  parent: List<Size> = [],
+  previous: List<Size> = [],
+  children: List<Size> = [],
+}
+
+pub fn Reads.all(self) -> List<Size> { @own + @parent + @previous + @children }
+
+// There's a tree in which this attribute of some node depends on itself.
+pub data Circular { attribute: Size }
+
+pub fn evaluation_order(reads: [Reads]) -> List<Size> fails Circular {
+  if self_dependent(reads) is some(attribute) { fail Circular { attribute } }
+
+  // Only attributes that read each other in a circle need a search.
+  names = graph.Graph.of(reads, (edges, each) => {
+    for read in each.all() { edges.add(read) }
+  })
+
+  names.strongly_connected_components()
+    .to_lists()
+    .flat_map(group => order_group(reads, group.map(attribute => Size(attribute))))
+}
+
+// Orders a group by repeatedly choosing an attribute that the rest can wait for.
+//
+// There always is one. Suppose that neither of a and b could wait for the other. Then paths from a
+// to b would join up into a round trip through some tree, and so would paths from b to a. Taking a
+// path from each in turn, lined up at the highest point of either, would be a round trip that needs
+// no waiting at all, and `self_dependent` would have found it.
+fn order_group(reads: [Reads], take group: List<Size>) -> List<Size> {
+  var ordered = List<Size>(), waiting = group
+  while waiting.size > 1 {
+    position = waiting.find_where(next => can_start_with(reads, ordered + [next], waiting))
+      else panic("attributes that aren't circular have an order")
+    ordered.push(waiting.remove(position))
+  }
+
+  ordered + waiting
+}
+
+// Whether every node can compute `start` in that order, and before the others that are waiting.
+fn can_start_with(reads: [Reads], start: [Size], waiting: [Size]) -> Bool {
+  var constrained = copy reads
+  for position in 1..start.size { constrained[start[position]].own.push(start[position - 1]) }
+  last = start[start.size - 1]
+  for other in waiting {
+    if other != last { constrained[other].own.push(last) }
+  }
+
+  self_dependent(constrained) is none
+}
+
+// Returns an attribute that would depend on itself in some tree.
+//
+// Seen from its highest node, a circle of values consists of that node's own attributes and trips
+// down to its children and back. It can't step to that node's previous sibling, since nothing leads
+// forward again but the parent.
+fn self_dependent(reads: [Reads]) -> Size? {
+  // What each attribute depends on in the same node, directly or by a trip through the children.
+  var needs = reads.map(each => Set.of(each.own)), has_grown = true
+  while has_grown {
+    has_grown = false
+    for attribute, each in reads {
+      in_children =
+        graph.reachable(each.children, read => needs[read].keys() + reads[read].previous)
+      for in_child in in_children {
+        for read in reads[in_child].parent {
+          if needs[attribute].add(read) { has_grown = true }
+        }
+      }
+    }
+  }
+
+  same_node = graph.Graph.of(needs, (edges, each) => {
+    for read in each { edges.add(read) }
+  })
+
+  same_node.cycles().find_where(cycle => cycle is not none)
+}

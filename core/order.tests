@@ -1,0 +1,79 @@
+import random
+import ./samples { random_reads }
+
+expect evaluation_order([]) == []
+expect evaluation_order([Reads { own: [1] }, Reads { parent: [1] }]) == [1, 0]
+expect evaluation_order([Reads { own: [0] }]) fails Circular { attribute: 0 }
+expect evaluation_order([Reads { parent: [0], children: [0] }]) fails Circular { attribute: 0 }
+
+test "a trip down through any sibling and back up is a circle" {
+  reads = [Reads { children: [1] }, Reads { previous: [2] }, Reads { parent: [0] }]
+  expect evaluation_order(reads) fails Circular { attribute: 0 }
+}
+
+test "a running count can go in and out of every subtree" {
+  count_after = Reads { own: [1], children: [0] }
+  count_before = Reads { parent: [1], previous: [0] }
+  expect evaluation_order([count_after, count_before]) == [1, 0]
+}
+
+test "a width can depend on what all the siblings wish of their parent's width" {
+  width = Reads { own: [2], parent: [0, 1] }
+  total = Reads { children: [2] }
+  wish = Reads { parent: [0] }
+  expect evaluation_order([width, total, wish]) == [2, 0, 1]
+}
+
+// The dependencies between all the values of a full tree, where each parent has `width` children.
+// Node n's children start at n * width + 1.
+fn value_graph(reads: [Reads], width: Int, depth: Int) -> graph.Graph {
+  nodes = (width.pow(depth + 1) - 1) / (width - 1)
+  graph.Graph.filled_by(nodes * reads.size, (edges, value) => {
+    node = value / reads.size
+    each = reads[value % reads.size]
+    for read in each.own { edges.add(node * reads.size + read) }
+    if node > 0 {
+      for read in each.parent { edges.add((node - 1) / width * reads.size + read) }
+    }
+
+    if node > 0 and (node - 1) % width > 0 {
+      for read in each.previous { edges.add((node - 1) * reads.size + read) }
+    }
+
+    for child in node * width + 1..min((node + 1) * width + 1, nodes) {
+      for read in each.children { edges.add(child * reads.size + read) }
+    }
+  })
+}
+
+// Returns the attributes that depend on themselves in a wide tree or in a deep one.
+fn circular_in_real_trees(reads: [Reads]) -> Set<Int> {
+  var circular = Set<Int>()
+  for (width, depth) in [(6, 3), (3, 5), (2, 8)] {
+    for value, cycle in value_graph(reads, width, depth).cycles() {
+      if cycle is not none { circular.add(value % reads.size) }
+    }
+  }
+
+  circular
+}
+
+test "attributes are refused exactly when a real tree has a circle of values" {
+  set_time_limit(120s)
+  var rng = random.new(1), refused = 0
+  for _ in 0..400 {
+    var reads = random_reads(edit rng)
+    order = evaluation_order(reads) catch circle {
+      expect circular_in_real_trees(reads).has(circle.attribute)
+      refused += 1
+      continue
+    }
+
+    // There's no circle even if each attribute has to wait for the one before it in the order.
+    expect order.sorted() == List.filled_by(reads.size, attribute => attribute)
+    for position in 1..order.size { reads[order[position]].own.push(order[position - 1]) }
+    expect circular_in_real_trees(reads).is_empty()
+  }
+
+  expect 100 < refused < 300
+}
