@@ -31,6 +31,18 @@ pub fn evaluation_order(reads: [Reads]) -> List<Size> fails Circular {
     .flat_map(group => order_group(reads, group.map(attribute => Size(attribute))))
 }
 
+// Returns the reads with each attribute numbered by its position in an order.
+pub fn renumbered(reads: [Reads], order: [Size]) -> List<Reads> {
+  var positions = List.filled(order.size, Size(0))
+  for position, attribute in order { positions[attribute] = position }
+  order.map(attribute => Reads {
+    own: reads[attribute].own.map(read => positions[read]),
+    parent: reads[attribute].parent.map(read => positions[read]),
+    previous: reads[attribute].previous.map(read => positions[read]),
+    children: reads[attribute].children.map(read => positions[read]),
+  })
+}
+
 // Orders a group by repeatedly choosing an attribute that the rest can wait for.
 //
 // There always is one. Suppose that neither of a and b could wait for the other. Then paths from a

@@ -1,0 +1,77 @@
+// Turns attributes that are numbered in evaluation order into a plan for walking any tree.
+//
+// The walk comes to each node a fixed number of times, and each visit computes the next few
+// attributes. At fixed points between its own attributes, a node descends, which gives one visit to
+// each of its children from first to last. (These are the visit sequences of Kastens' "Ordered
+// attributed grammars".)
+
+import ./order { Reads }
+
+// A visit computes the attributes in start..end. A node gives it to its children just before it
+// computes the attribute `descent`, or after its last attribute if there's no such number.
+pub data Visit { start: Size, end: Size, descent: Size }
+
+// Splits the attributes into visits. Each descends as late as it can, and takes as many attributes
+// as that allows.
+pub fn split_into_visits(reads: [Reads]) -> List<Visit> {
+  var visits = List<Visit>(), start = 0
+  while start < reads.size {
+    descent = reads.find_where(each => each.children.any(read => read >= start)) else reads.size
+    end = visit_end(reads, start, descent)
+    if end == start { panic("attributes in evaluation order always make a visit") }
+    visits.push(Visit { start, end, descent })
+    start = end
+  }
+
+  visits
+}
+
+// A visit can have attributes as long as the parent has computed what they read of it. It can only
+// end once it includes all that they read of the previous sibling.
+fn visit_end(reads: [Reads], start: Size, descent: Size) -> Size {
+  var end = start, furthest = start
+  for attribute in start..reads.size {
+    if reads[attribute].parent.any(read => read >= descent) { break }
+    for read in reads[attribute].previous { furthest = max(furthest, read) }
+    if furthest <= attribute { end = attribute + 1 }
+  }
+
+  end
+}
+
+pub type Step = compute(Size) | descend(Size)
+
+pub type Plan {
+  // What a node does in each visit.
+  pub readonly steps: List<List<Step>> = [],
+  // The visit that computes each attribute.
+  pub readonly visit_of: List<Size> = [],
+  // For each visit, the visit in which a parent gives it to its children.
+  pub readonly given_in: List<Size> = [],
+}
+
+pub fn Plan.new(reads: [Reads]) -> Plan {
+  visits = split_into_visits(reads)
+  var plan = Plan {}
+  for number, visit in visits {
+    var steps = List<Step>()
+    for attribute in visit.start..visit.end {
+      plan.add_descents(edit steps, visits, attribute)
+      steps.push(:compute(attribute))
+      plan.visit_of.push(number)
+    }
+
+    if visit.end == reads.size { plan.add_descents(edit steps, visits, reads.size) }
+    plan.steps.push(steps)
+  }
+
+  plan
+}
+
+// Adds the descents that come just before an attribute to the steps of the visit being planned.
+fn Plan.add_descents(edit self, edit steps: List<Step>, visits: [Visit], attribute: Size) {
+  while visits.get(@given_in.size) is some(visit) and visit.descent == attribute {
+    steps.push(:descend(@given_in.size))
+    @given_in.push(@steps.size)
+  }
+}
