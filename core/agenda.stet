@@ -47,6 +47,10 @@ pub fn Agenda.mark(edit self, shape: Shape, cell: Cell) {
   }
 }
 
+pub fn Agenda.mark_each(edit self, shape: Shape, slot: Slot, attributes: [Size]) {
+  for attribute in attributes { @mark(shape, Cell { slot, attribute }) }
+}
+
 // Returns the first stale value, which stays first until it's passed to `unmark`. Returning none
 // ends the walk.
 pub fn Agenda.first(edit self, shape: Shape) -> Cell? {

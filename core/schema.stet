@@ -32,6 +32,8 @@ pub type Schema<Attribute: Key + Copy + Owned> {
   pub readonly data_readers: List<Size>,
   // For each attribute, the attributes that read it as their own, as their parent's and so on.
   pub readonly readers: List<Reads>,
+  // The attributes that read anything of each neighbor.
+  pub readonly neighbor_readers: Reads,
   pub readonly plan: Plan,
 }
 
@@ -60,6 +62,7 @@ pub fn Schema.new(
     attributes: ordered,
     data_readers,
     readers: readers_of(reads),
+    neighbor_readers: neighbor_readers_of(reads),
     plan: Plan.new(reads),
     reads,
   }
@@ -100,6 +103,17 @@ fn readers_of(reads: [Reads]) -> List<Reads> {
     for read in each.parent { readers[read].parent.push(reader) }
     for read in each.previous { readers[read].previous.push(reader) }
     for read in each.children { readers[read].children.push(reader) }
+  }
+
+  readers
+}
+
+fn neighbor_readers_of(reads: [Reads]) -> Reads {
+  var readers = Reads {}
+  for reader, each in reads {
+    if not each.parent.is_empty() { readers.parent.push(reader) }
+    if not each.previous.is_empty() { readers.previous.push(reader) }
+    if not each.children.is_empty() { readers.children.push(reader) }
   }
 
   readers

@@ -71,6 +71,19 @@ pub fn Shape.slot(self, node: Node) -> Slot fails Refusal {
   node.slot
 }
 
+// The nodes next to one. A parent has the same children as before if it has the same last child,
+// and each child has the same parent and previous sibling.
+pub data Neighbors { parent: Node?, previous: Node?, last_child: Node? }
+
+pub fn Shape.neighbors(self, slot: Slot) -> Neighbors {
+  links = @links[slot]
+  Neighbors {
+    parent: links.parent.map(parent => @node(parent)),
+    previous: links.previous.map(previous => @node(previous)),
+    last_child: links.last_child.map(child => @node(child)),
+  }
+}
+
 // Goes through a node's children from first to last.
 pub type Children { links: [Links], upcoming: Slot? }
 

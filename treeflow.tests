@@ -1,0 +1,89 @@
+// A page of blocks. Font sizes flow down, heights flow up, and each block starts below the last.
+type Attribute = font | height | top
+data Block { font: Int? = none, lines: Int = 0 }
+type Page = Tree<Attribute, Block, Int>
+
+fn inputs_of(attribute: Attribute) -> List<Input<Attribute>> {
+  match attribute {
+    :font => [:data, :parent(:font)]
+    :height => [:data, :own(:font), :children(:height)]
+    :top => [:parent(:top), :previous(:top), :previous(:height)]
+  }
+}
+
+fn lay_out(attribute: Attribute, inputs: Inputs<Attribute, Block, Int>) -> Int {
+  match attribute {
+    :font => inputs.data().font else inputs.parent(:font) else 10
+    :height => inputs.data().lines * inputs.own(:font) + inputs.children(:height).sum()
+    :top => match (inputs.previous(:top), inputs.previous(:height)) {
+      (some(top), some(height)) => top + height
+      else => inputs.parent(:top) else 0
+    }
+  }
+}
+
+// Refreshes a page, and returns what was computed.
+fn computed(edit page: Page) -> List<(Node, Attribute)> {
+  var calls = List<(Node, Attribute)>()
+  _ = page.refresh((attribute, inputs) => {
+    calls.push((inputs.node(), attribute))
+    lay_out(attribute, inputs)
+  })
+
+  calls
+}
+
+// A refreshed page with a heading in a large font that holds a title, and then a body that holds a
+// paragraph, which holds a word.
+data Sample { page: Page, heading: Node, title: Node, body: Node, paragraph: Node, word: Node }
+
+fn sample() -> Sample {
+  var page = Page.new(Attribute.all, inputs_of, Block {})
+  heading = page.insert(:last_in(page.root()), Block { font: 20 })
+  title = page.insert(:first_in(heading), Block { lines: 1 })
+  body = page.insert(:after(heading), Block {})
+  paragraph = page.insert(:last_in(body), Block { lines: 2 })
+  word = page.insert(:last_in(paragraph), Block { lines: 1 })
+  _ = page.refresh(lay_out)
+  Sample { page, heading, title, body, paragraph, word }
+}
+
+test "values flow down, up and along" {
+  Sample { page, heading, title, body, word, .. } = sample()
+  expect page.get(title, :font) == 20 and page.get(word, :font) == 10
+  expect page.get(body, :height) == 30 and page.get(page.root(), :height) == 50
+  expect page.get(word, :top) == 20
+  expect page.size() == 6 and page.children(page.root()) == [heading, body]
+  expect page.parent(title) == heading and page.parent(page.root()) is none
+  expect page.data(heading).font == 20
+}
+
+test "a refresh with no edits computes and lists nothing" {
+  var Sample { page, .. } = sample()
+  expect computed(edit page) == [] and page.refresh(lay_out) == []
+}
+
+test "an insert is listed with the values that it changes" {
+  var Sample { page, paragraph, word, body, .. } = sample()
+  first = page.insert(:before(word), Block { lines: 1 })
+  expect page.get(word, :top) fails Stale {}
+  expect page.refresh(lay_out) == [
+    Change { node: first, attribute: :font, before: none, after: 10 },
+    Change { node: first, attribute: :height, before: none, after: 10 },
+    Change { node: paragraph, attribute: :height, before: 30, after: 40 },
+    Change { node: body, attribute: :height, before: 30, after: 40 },
+    Change { node: page.root(), attribute: :height, before: 50, after: 60 },
+    Change { node: first, attribute: :top, before: none, after: 20 },
+    Change { node: word, attribute: :top, before: 20, after: 30 },
+  ]
+}
+
+test "a refresh stops where values come out the same" {
+  var Sample { page, paragraph, word, .. } = sample()
+  empty = page.insert(:after(word), Block {})
+  expect computed(edit page).filter(((node, _)) => node != empty) == [(paragraph, :height)]
+}
+
+test "circular attributes are refused" {
+  expect Page.new(Attribute.all, attribute => [:own(attribute)], Block {}) fails :circular(:font)
+}
