@@ -51,11 +51,11 @@ pub type Tree<Attribute: Key + Copy + Owned, Data: Equal + Owned, Value: Equal +
   agenda: Agenda,
   // Edits only note what they disturb, and a refresh works out what that makes stale. So edits that
   // undo each other recompute nothing.
-  edited: Map<Slot, History>,
+  edited: Map<Slot, History<Data>>,
 }
 
-// How a node was when the values were last computed.
-type History = is_new | had(Neighbors)
+// How a node was when the values were last computed. Its data is kept only once that's replaced.
+type History<Data: Owned> = is_new | had(Neighbors, Data?)
 
 // Returns a tree that has only a root. `inputs_of` says what each attribute reads.
 pub fn Tree.new(
@@ -111,6 +111,14 @@ pub fn Tree.insert(edit self, place: Place, take node_data: Data) -> Node fails 
   @shape.node(slot)
 }
 
+// Replaces a node's data.
+pub fn Tree.set(edit self, node: Node, take node_data: Data) fails Refusal {
+  slot = @shape.slot(node)
+  replaced = replace(edit @data_by_slot[slot], node_data)
+  @remember(slot)
+  if edit @edited[slot] is :had(_, data_then) and data_then is none { data_then = replaced }
+}
+
 fn Tree.fill(edit self, slot: Slot, take node_data: Data) {
   if slot == @data_by_slot.size {
     @data_by_slot.push(none)
@@ -129,7 +137,7 @@ fn Tree.remember_around(edit self, gap: Gap) {
 }
 
 fn Tree.remember(edit self, slot: Slot) {
-  if not @edited.has(slot) { @edited[slot] = :had(@shape.neighbors(slot)) }
+  if not @edited.has(slot) { @edited[slot] = :had(@shape.neighbors(slot), none) }
 }
 
 // ## Asking for values
@@ -173,11 +181,15 @@ fn Tree.recompute(edit self, evaluate: fn(Attribute, Inputs<Attribute, Data, Val
 }
 
 // Marks the values that read something of a node's that's no longer as it was.
-fn Tree.mark_edited(edit self, slot: Slot, history: History) {
-  :had(then) = history else {
+fn Tree.mark_edited(edit self, slot: Slot, history: History<Data>) {
+  :had(then, data_then) = history else {
     // Its parent's readers are marked as its first values are stored.
     for attribute in 0..@schema.attributes.size { @agenda.mark(@shape, Cell { slot, attribute }) }
     return
+  }
+
+  if data_then is not none and data_then != @data_by_slot[slot] {
+    @agenda.mark_each(@shape, slot, @schema.data_readers)
   }
 
   now = @shape.neighbors(slot)

@@ -87,3 +87,25 @@ test "a refresh stops where values come out the same" {
 test "circular attributes are refused" {
   expect Page.new(Attribute.all, attribute => [:own(attribute)], Block {}) fails :circular(:font)
 }
+
+test "a new font reaches only the nodes that inherit it" {
+  var Sample { page, heading, title, .. } = sample()
+  page.set(page.root(), Block { font: 12 })
+  calls = computed(edit page)
+  expect calls.has((heading, :font)) and not calls.any(((node, _)) => node == title)
+  expect page.get(page.root(), :height) == 20 + 3 * 12
+}
+
+test "data that ends up as it was recomputes nothing" {
+  var Sample { page, title, word, .. } = sample()
+  page.set(title, Block { lines: 1 })
+  page.set(word, Block { lines: 5 })
+  page.set(word, Block { lines: 1 })
+  expect computed(edit page) == []
+}
+
+test "many edits share one recomputation of their ancestors" {
+  var Sample { page, title, paragraph, word, .. } = sample()
+  for node in [title, paragraph, word] { page.set(node, Block { lines: 3 }) }
+  expect computed(edit page).count(call => call == (page.root(), :height)) == 1
+}
