@@ -119,6 +119,27 @@ pub fn Tree.set(edit self, node: Node, take node_data: Data) fails Refusal {
   if edit @edited[slot] is :had(_, data_then) and data_then is none { data_then = replaced }
 }
 
+// Moves a node with its descendants. A place beside the node itself leaves it where it is.
+pub fn Tree.move(edit self, node: Node, place: Place) fails Refusal {
+  slot = @shape.slot(node)
+  to = @shape.gap_for_move(slot, place)
+  @remember_around(@shape.gap_around(slot) else panic("every place is inside the root"))
+  @remember_around(to)
+  @remember(slot)
+  @shape.move(slot, to)
+}
+
+// Removes a node with its descendants.
+pub fn Tree.remove(edit self, node: Node) fails Refusal {
+  slot = @shape.slot(node)
+  @remember_around(@shape.gap_around(slot) else fail Refusal.removing_root)
+  for gone in @shape.remove(slot) {
+    @data_by_slot[gone] = none
+    @values.forget(gone)
+    _ = @edited.swap_remove(gone)
+  }
+}
+
 fn Tree.fill(edit self, slot: Slot, take node_data: Data) {
   if slot == @data_by_slot.size {
     @data_by_slot.push(none)
@@ -194,7 +215,13 @@ fn Tree.mark_edited(edit self, slot: Slot, history: History<Data>) {
 
   now = @shape.neighbors(slot)
   readers = @schema.neighbor_readers
+  if now.parent != then.parent { @agenda.mark_each(@shape, slot, readers.parent) }
   if now.previous != then.previous { @agenda.mark_each(@shape, slot, readers.previous) }
+  if now.last_child != then.last_child { @agenda.mark_each(@shape, slot, readers.children) }
+  has_moved = now.parent != then.parent or now.previous != then.previous
+  if has_moved and @shape.links[slot].parent is some(parent) {
+    @agenda.mark_each(@shape, parent, readers.children)
+  }
 }
 
 // Marks the values that read one that has changed.

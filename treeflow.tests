@@ -109,3 +109,53 @@ test "many edits share one recomputation of their ancestors" {
   for node in [title, paragraph, word] { page.set(node, Block { lines: 3 }) }
   expect computed(edit page).count(call => call == (page.root(), :height)) == 1
 }
+
+test "a moved subtree inherits from its new ancestors, and both parents are measured again" {
+  var Sample { page, heading, title, body, paragraph, word } = sample()
+  page.move(paragraph, :before(title))
+  _ = page.refresh(lay_out)
+  expect page.get(word, :font) == 20 and page.get(word, :top) == 0 and page.get(title, :top) == 60
+  expect page.get(heading, :height) == 80 and page.get(body, :height) == 0
+}
+
+test "a move that changes none of a subtree's values doesn't look inside it" {
+  var Sample { page, body, paragraph, word, .. } = sample()
+  page.move(paragraph, :before(body))
+  expect not computed(edit page).any(((node, _)) => node == word)
+}
+
+test "edits that undo each other recompute nothing" {
+  var Sample { page, heading, title, body, paragraph, .. } = sample()
+  page.move(paragraph, :before(title))
+  page.move(paragraph, :first_in(body))
+  page.move(heading, :after(heading))
+  page.remove(page.insert(:before(body), Block { lines: 9 }))
+  expect computed(edit page) == []
+}
+
+test "a removed node is gone for good, even once its memory is reused" {
+  var Sample { page, body, paragraph, word, .. } = sample()
+  page.remove(paragraph)
+  _ = page.refresh(lay_out)
+  expect page.get(body, :height) == 0 and page.size() == 4
+  for _ in 0..2 { _ = page.insert(:last_in(body), Block {}) }
+  expect not page.has(paragraph) and not page.has(word)
+  expect page.get(word, :font) fails :no_such_node
+}
+
+test "a refused edit leaves the tree current" {
+  var Sample { page, title, body, word, .. } = sample()
+  page.remove(title)
+  _ = page.refresh(lay_out)
+  expect page.move(body, :after(word)) fails :inside_itself
+  expect page.move(body, :first_in(body)) fails :inside_itself
+  expect page.move(page.root(), :last_in(body)) fails :inside_itself
+  expect page.move(body, :before(page.root())) fails :beside_root
+  expect page.insert(:after(page.root()), Block {}) fails :beside_root
+  expect page.remove(page.root()) fails :removing_root
+  expect page.insert(:first_in(title), Block {}) fails :no_such_node
+  expect page.move(title, :first_in(body)) fails :no_such_node
+  expect page.set(title, Block {}) fails :no_such_node
+  expect page.remove(title) fails :no_such_node
+  expect page.is_current()
+}
