@@ -105,7 +105,7 @@ fn Tree.data_in(self, slot: Slot) -> read Data {
 
 pub fn Tree.insert(edit self, place: Place, take node_data: Data) -> Node fails Refusal {
   gap = @shape.gap_at(place)
-  @remember_around(gap)
+  @prepare_to_relink(gap)
   slot = @shape.insert(gap)
   @fill(slot, node_data)
   @shape.node(slot)
@@ -123,8 +123,8 @@ pub fn Tree.set(edit self, node: Node, take node_data: Data) fails Refusal {
 pub fn Tree.move(edit self, node: Node, place: Place) fails Refusal {
   slot = @shape.slot(node)
   to = @shape.gap_for_move(slot, place)
-  @remember_around(@shape.gap_around(slot) else panic("every place is inside the root"))
-  @remember_around(to)
+  @prepare_to_relink(@shape.gap_around(slot) else panic("every place is inside the root"))
+  @prepare_to_relink(to)
   @remember(slot)
   @shape.move(slot, to)
 }
@@ -132,7 +132,7 @@ pub fn Tree.move(edit self, node: Node, place: Place) fails Refusal {
 // Removes a node with its descendants.
 pub fn Tree.remove(edit self, node: Node) fails Refusal {
   slot = @shape.slot(node)
-  @remember_around(@shape.gap_around(slot) else fail Refusal.removing_root)
+  @prepare_to_relink(@shape.gap_around(slot) else fail Refusal.removing_root)
   for gone in @shape.remove(slot) {
     @data_by_slot[gone] = none
     @values.forget(gone)
@@ -151,8 +151,9 @@ fn Tree.fill(edit self, slot: Slot, take node_data: Data) {
   @edited[slot] = :is_new
 }
 
-// Notes the nodes whose neighbors are about to change as a gap is filled or left.
-fn Tree.remember_around(edit self, gap: Gap) {
+// Comes before a gap is filled or left, and notes the nodes whose neighbors that will change.
+fn Tree.prepare_to_relink(edit self, gap: Gap) {
+  @agenda.suspend(@shape)
   @remember(gap.parent)
   if gap.next is some(next) { @remember(next) }
 }
@@ -165,11 +166,12 @@ fn Tree.remember(edit self, slot: Slot) {
 
 // Brings every value up to date, and lists those that differ from the last refresh.
 //
-// `evaluate` has to give equal values for equal inputs.
-pub fn Tree.refresh(
+// `evaluate` has to give equal values for equal inputs. If it fails, so does the refresh, and the
+// next one carries on with the work that's left and lists the changes from both.
+pub fn Tree.refresh<Attribute, Data, Value, E>(
   edit self,
-  evaluate: fn(Attribute, Inputs<Attribute, Data, Value>) -> Value,
-) -> List<Change<Attribute, Value>> {
+  evaluate: fn(Attribute, Inputs<Attribute, Data, Value>) -> Value fails E,
+) -> List<Change<Attribute, Value>> fails E {
   @recompute(evaluate)
   var changes = List<Change<Attribute, Value>>()
   @values.take_changes((cell, before, after) => changes.push(Change {
@@ -190,9 +192,15 @@ pub fn Tree.get(self, node: Node, attribute: Attribute) -> read Value fails Refu
 }
 
 // Whether `get` can be used without a refresh.
-pub fn Tree.is_current(self) -> Bool { @edited.is_empty() }
+pub fn Tree.is_current(self) -> Bool { @edited.is_empty() and @agenda.is_empty() }
 
-fn Tree.recompute(edit self, evaluate: fn(Attribute, Inputs<Attribute, Data, Value>) -> Value) {
+fn Tree.recompute<Attribute, Data, Value, E>(
+  edit self,
+  evaluate: fn(Attribute, Inputs<Attribute, Data, Value>) -> Value fails E,
+) fails E {
+  // An interrupted walk has to start again, since the edits may be to nodes that it has passed.
+  @agenda.suspend(@shape)
+  @agenda.resume(@shape)
   for slot, history in replace(edit @edited, Map()) { @mark_edited(slot, history) }
   while @agenda.first(@shape) is some(cell) {
     value = evaluate(@schema.attributes[cell.attribute], Inputs { tree: self, cell })

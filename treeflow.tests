@@ -159,3 +159,23 @@ test "a refused edit leaves the tree current" {
   expect page.remove(title) fails :no_such_node
   expect page.is_current()
 }
+
+data NegativeLines { node: Node }
+
+fn lay_out_strictly(attribute: Attribute, inputs: Inputs<Attribute, Block, Int>) -> Int {
+  if attribute == :height and inputs.data().lines < 0 { fail NegativeLines { node: inputs.node() } }
+  lay_out(attribute, inputs)
+}
+
+test "a failed refresh gives out no values, and loses no work or changes" {
+  var Sample { page, heading, title, word, .. } = sample()
+  page.set(title, Block { lines: 2 })
+  page.set(word, Block { lines: -1 })
+  expect page.refresh(lay_out_strictly) fails NegativeLines { .. }
+  expect page.get(title, :height) fails Stale {}
+  page.remove(word)
+  expect page.get(title, :height) fails Stale {}
+  changes = page.refresh(lay_out_strictly)
+  expect changes.has(Change { node: heading, attribute: :height, before: 20, after: 40 })
+  expect page.get(page.root(), :height) == 60
+}

@@ -16,14 +16,15 @@ type VisitState { is_due: Bool = false, first_waiting: Slot? = none, next_waitin
 // A visit that's under way or about to be, and the step that it has reached.
 type Frame { slot: Slot, visit: Size, step: Size = 0 }
 
-// The shape mustn't change while any value is stale here.
+// The marks follow the tree's links, so `suspend` has to be called before the shape changes.
 pub type Agenda {
   plan: Plan,
   is_stale: List<Bool> = [],
   visits: List<VisitState> = [],
-  pub readonly stale_count: Size = 0,
+  stale_count: Size = 0,
   stack: List<Frame> = [],
   root_visits_made: Size = 0,
+  suspended: List<Cell> = [],
 }
 
 pub fn Agenda.new(take plan: Plan) -> Agenda { Agenda { plan } }
@@ -83,6 +84,23 @@ pub fn Agenda.first(edit self, shape: Shape) -> Cell? {
 
 pub fn Agenda.unmark(edit self, cell: Cell) {
   if replace(edit @stale_flag(cell), false) { @stale_count -= 1 }
+}
+
+pub fn Agenda.is_empty(self) -> Bool { @stale_count == 0 and @suspended.is_empty() }
+
+// Ends a walk that was interrupted, and sets aside the values that are still stale.
+pub fn Agenda.suspend(edit self, shape: Shape) {
+  while @first(shape) is some(cell) {
+    @unmark(cell)
+    @suspended.push(cell)
+  }
+}
+
+// Marks the values that were set aside, apart from those of nodes that have been removed since.
+pub fn Agenda.resume(edit self, shape: Shape) {
+  for cell in replace(edit @suspended, []) {
+    if not shape.links[cell.slot].is_vacant { @mark(shape, cell) }
+  }
 }
 
 // Stacks the root's next due visit, if it has one.
