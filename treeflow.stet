@@ -52,6 +52,8 @@ pub type Tree<Attribute: Key + Copy + Owned, Data: Equal + Owned, Value: Equal +
   // Edits only note what they disturb, and a refresh works out what that makes stale. So edits that
   // undo each other recompute nothing.
   edited: Map<Slot, History<Data>>,
+  // The attributes that are stale at every node.
+  invalidated: List<Size> = [],
 }
 
 // How a node was when the values were last computed. Its data is kept only once that's replaced.
@@ -140,6 +142,12 @@ pub fn Tree.remove(edit self, node: Node) fails Refusal {
   }
 }
 
+// Makes an attribute stale at every node. Call it when the evaluator will compute that attribute
+// differently, as after a change to a setting that it reads from outside the tree.
+pub fn Tree.invalidate(edit self, attribute: Attribute) {
+  _ = @invalidated.push_unique(@schema.number(attribute))
+}
+
 fn Tree.fill(edit self, slot: Slot, take node_data: Data) {
   if slot == @data_by_slot.size {
     @data_by_slot.push(none)
@@ -184,6 +192,19 @@ pub fn Tree.refresh<Attribute, Data, Value, E>(
   changes
 }
 
+// Brings every value up to date as `refresh` does, and returns one of them. The next `refresh`
+// still lists the changes.
+pub fn Tree.value<Attribute, Data, Value, E>(
+  edit self,
+  node: Node,
+  attribute: Attribute,
+  evaluate: fn(Attribute, Inputs<Attribute, Data, Value>) -> Value fails E,
+) -> Value fails Refusal | E {
+  cell = Cell { slot: @shape.slot(node), attribute: @schema.number(attribute) }
+  @recompute(evaluate)
+  @values.get(cell)
+}
+
 // Reads a value without computing any. It fails if the tree has been edited since they were.
 pub fn Tree.get(self, node: Node, attribute: Attribute) -> read Value fails Refusal | Stale {
   slot = @shape.slot(node)
@@ -192,20 +213,32 @@ pub fn Tree.get(self, node: Node, attribute: Attribute) -> read Value fails Refu
 }
 
 // Whether `get` can be used without a refresh.
-pub fn Tree.is_current(self) -> Bool { @edited.is_empty() and @agenda.is_empty() }
+pub fn Tree.is_current(self) -> Bool {
+  @edited.is_empty() and @invalidated.is_empty() and @agenda.is_empty()
+}
 
 fn Tree.recompute<Attribute, Data, Value, E>(
   edit self,
   evaluate: fn(Attribute, Inputs<Attribute, Data, Value>) -> Value fails E,
 ) fails E {
-  // An interrupted walk has to start again, since the edits may be to nodes that it has passed.
-  @agenda.suspend(@shape)
-  @agenda.resume(@shape)
-  for slot, history in replace(edit @edited, Map()) { @mark_edited(slot, history) }
+  @mark_stale()
   while @agenda.first(@shape) is some(cell) {
     value = evaluate(@schema.attributes[cell.attribute], Inputs { tree: self, cell })
     @agenda.unmark(cell)
     if @values.put(cell, value) { @mark_readers(cell) }
+  }
+}
+
+// Puts all that has gone stale on the agenda.
+fn Tree.mark_stale(edit self) {
+  // An interrupted walk has to start again, since the edits may be to nodes that it has passed.
+  @agenda.suspend(@shape)
+  @agenda.resume(@shape)
+  for slot, history in replace(edit @edited, Map()) { @mark_edited(slot, history) }
+  for attribute in replace(edit @invalidated, []) {
+    for slot, links in @shape.links {
+      if not links.is_vacant { @agenda.mark(@shape, Cell { slot, attribute }) }
+    }
   }
 }
 

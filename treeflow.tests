@@ -179,3 +179,26 @@ test "a failed refresh gives out no values, and loses no work or changes" {
   expect changes.has(Change { node: heading, attribute: :height, before: 20, after: 40 })
   expect page.get(page.root(), :height) == 60
 }
+
+test "asking for one value computes it, and the next refresh still lists the change" {
+  var Sample { page, title, .. } = sample()
+  page.set(title, Block { lines: 2 })
+  expect page.value(page.root(), :height, lay_out) == 70 and page.is_current()
+  expect page.refresh(lay_out)
+    .has(Change { node: title, attribute: :height, before: 20, after: 40 })
+}
+
+test "an invalidated attribute follows a new evaluator" {
+  var Sample { page, title, word, .. } = sample()
+  page.remove(word)
+  _ = page.refresh(lay_out)
+  page.invalidate(:font)
+  expect page.get(title, :font) fails Stale {}
+  _ = page.refresh((attribute, inputs) => if attribute == :font {
+    1
+  } else {
+    lay_out(attribute, inputs)
+  })
+
+  expect page.get(page.root(), :height) == 3
+}
