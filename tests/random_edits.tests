@@ -1,0 +1,250 @@
+// Makes random edits to a tree with random attributes, and holds each refresh to the rules in
+// NOTES.md by comparing it with the model.
+
+import random
+import treeflow { Change, Input, Inputs, Node, Place, Stale, Tree }
+import ./model { Cell, Evaluated, Model, Reading, listed, numbers_in }
+
+type Trial {
+  rng: random.Rng,
+  tree: Tree<Int, Int, Int>,
+  model: Model,
+  ledger: Ledger = Ledger {},
+  // The values as of the last refresh.
+  reported: Map<Cell, Evaluated> = Map(),
+}
+
+// What the evaluator checks its calls against.
+type Ledger {
+  fresh: Map<Cell, Evaluated> = Map(),
+  // What each value read when it was last computed.
+  last_read: Map<Cell, List<List<Reading>>> = Map(),
+  // The values whose inputs aren't what they were then, so that they have to be computed.
+  owed: Set<Cell> = Set(),
+  // Those that were owed when an evaluator failed. They may be computed even if their inputs have
+  // since changed back.
+  left_over: Set<Cell> = Set(),
+  calls_left: Int = 0,
+}
+
+// Attributes that read each other in circles, which are rare among the random ones.
+const running_count: List<List<Input<Int>>> = [
+  [:data, :parent(0), :previous(1)],
+  [:own(0), :children(1)],
+]
+
+const flexible_widths: List<List<Input<Int>>> = [
+  [:own(2), :parent(0), :parent(1)],
+  [:children(2)],
+  [:data, :parent(0)],
+]
+
+fn random_declarations(edit rng: random.Rng) -> List<List<Input<Int>>> {
+  if rng.chance(0.2) {
+    return if rng.chance(0.5) { running_count } else { flexible_widths }
+  }
+
+  count = 1 + rng.below(6)
+  List.filled_by(count, _ => List.filled_by(rng.below(4), _ => match rng.below(5) {
+    0 => Input<Int>.data
+    1 => :own(rng.below(count))
+    2 => :parent(rng.below(count))
+    3 => :previous(rng.below(count))
+    else => :children(rng.below(count))
+  }))
+}
+
+fn Trial.new(seed: Int) -> Trial {
+  var rng = random.new(seed)
+  loop {
+    declared = random_declarations(edit rng)
+    attributes = List.filled_by(declared.size, attribute => attribute)
+    tree = Tree<Int, Int, Int>.new(
+      attributes,
+      attribute => declared[attribute],
+      0,
+    ) catch :circular(_) {
+      continue
+    }
+
+    model = Model {
+      root: tree.root(),
+      children: Map.of_pairs([(tree.root(), List<Node>())]),
+      node_data: Map.of_pairs([(tree.root(), 0)]),
+      salts: List.filled(declared.size, 0),
+      modulus: [2, 3, 1000][rng.below(3)],
+      declared,
+    }
+
+    return Trial { rng, tree, model }
+  }
+}
+
+fn Trial.any_node(edit self) -> Node { @model.children.key_at(@rng.below(@model.children.size)) }
+
+// Returns a random place among a parent's children, which is named in any of the ways it can be.
+fn Trial.place_in(edit self, parent: Node) -> (Place, Int) {
+  siblings = @model.children[parent]
+  position = @rng.below(siblings.size + 1)
+  place: Place = if @rng.chance(0.5) {
+    siblings.get(position).map(next => Place.before(next)) else :last_in(parent)
+  } else {
+    siblings.get(position - 1).map(previous => Place.after(previous)) else :first_in(parent)
+  }
+
+  (place, position)
+}
+
+fn Trial.insert(edit self) {
+  parent = @any_node()
+  (place, position) = @place_in(parent)
+  number = @rng.below(3)
+  node = @tree.insert(place, number)
+  @model.children[parent].insert(position, node)
+  @model.children[node] = []
+  @model.node_data[node] = number
+}
+
+fn Trial.set(edit self) {
+  node = @any_node()
+  @model.node_data[node] = @rng.below(3)
+  @tree.set(node, @model.node_data[node])
+}
+
+fn Trial.move(edit self) {
+  node = @any_node()
+  parent = @any_node()
+  if @model.subtree(node).has(parent) {
+    expect @tree.move(node, :last_in(parent)) fails :inside_itself
+    return
+  }
+
+  @model.detach(node)
+  (place, position) = @place_in(parent)
+  @model.children[parent].insert(position, node)
+  @tree.move(node, place)
+}
+
+fn Trial.remove(edit self) {
+  node = @any_node()
+  if node == @model.root { return }
+  @tree.remove(node)
+  for gone in @model.subtree(node) { @model.children.swap_remove(gone) }
+  @model.detach(node)
+}
+
+fn Trial.change_setting(edit self) {
+  attribute = @rng.below(@model.salts.size)
+  @model.salts[attribute] += 1
+  @tree.invalidate(attribute)
+  for node, _ in @model.children { _ = @ledger.last_read.swap_remove((node, attribute)) }
+}
+
+// Evaluates the model, and notes each value whose inputs aren't what they were.
+fn Ledger.start(edit self, model: Model, calls_allowed: Int) {
+  @calls_left = calls_allowed
+  @fresh = model.evaluate_all()
+  @owed.clear()
+  for cell, evaluated in @fresh {
+    is_unchanged = @last_read.get(cell) is some(readings) and readings == evaluated.readings
+    if not is_unchanged { @owed.add(cell) }
+  }
+}
+
+data Interrupted {}
+
+// The evaluator. It checks that the tree had a reason to call it, which also rules out a second
+// call, and that every input is already what a fresh evaluation gives.
+fn Ledger.evaluate(edit self, model: Model, attribute: Int, inputs: Inputs<Int, Int, Int>) -> Int {
+  if @calls_left == 0 {
+    @left_over.add_all(@owed)
+    fail Interrupted {}
+  }
+
+  @calls_left -= 1
+
+  cell = (inputs.node(), attribute)
+  was_owed = @owed.swap_remove(cell)
+  was_left_over = @left_over.swap_remove(cell)
+  expect was_owed or was_left_over
+  numbers = model.declared[attribute].map(input => match input {
+    :data => [inputs.data()].list()
+    :own(read) => [inputs.own(read)].list()
+    :parent(read) => listed(inputs.parent(read))
+    :previous(read) => listed(inputs.previous(read))
+    :children(read) => {
+      expect inputs.last_child(read) == inputs.children(read).last()
+      inputs.children(read)
+    }
+  })
+
+  expect numbers == numbers_in(@fresh[cell].readings)
+  @last_read[cell] = @fresh[cell].readings
+  model.mix(attribute, numbers)
+}
+
+fn Trial.expect_finished(edit self) {
+  @ledger.left_over.clear()
+  expect @ledger.owed.is_empty() and @tree.size() == @model.children.size
+  for (node, attribute), fresh in @ledger.fresh { expect @tree.get(node, attribute) == fresh.value }
+}
+
+fn Trial.read_one_value(edit self) {
+  @ledger.start(@model, Int.max_value())
+  node = @any_node()
+  value = @tree.value(node, 0, (attribute, inputs) => @ledger.evaluate(@model, attribute, inputs))
+  expect value == @ledger.fresh[(node, 0)].value
+  @expect_finished()
+}
+
+fn Trial.refresh(edit self, calls_allowed: Int) {
+  @ledger.start(@model, calls_allowed)
+  changes = @tree.refresh(
+    (attribute, inputs) => @ledger.evaluate(@model, attribute, inputs)
+  ) catch _ {
+    expect @tree.get(@model.root, 0) fails Stale {}
+    return
+  }
+
+  @expect_finished()
+  differing = @ledger.fresh.filter_map(((node, attribute), fresh) => {
+    before = @reported.get((node, attribute))?.value
+    if before == fresh.value {
+      none
+    } else {
+      Change { node, attribute, before, after: fresh.value }
+    }
+  })
+
+  expect changes.size == differing.size and Set.of(changes) == Set.of(differing)
+  @reported = @ledger.fresh
+}
+
+fn run_trial(seed: Int, steps: Int) {
+  var trial = Trial.new(seed)
+  for _ in 0..trial.rng.below(15) { trial.insert() }
+
+  // Some trials ask for values after most edits, and some let many edits pile up.
+  asking = [0.2, 1.0, 4.0][trial.rng.below(3)]
+  for _ in 0..steps {
+    match trial.rng.weighted([4.0, 3.0, 5.0, 1.0, 0.2, asking, asking, 2.0 * asking]) else 0 {
+      0 => trial.insert()
+      1 => trial.set()
+      2 => trial.move()
+      3 => trial.remove()
+      4 => trial.change_setting()
+      5 => trial.read_one_value()
+      6 => trial.refresh(trial.rng.below(8))
+      else => trial.refresh(Int.max_value())
+    }
+  }
+
+  trial.refresh(Int.max_value())
+}
+
+test "a short run of edits keeps every rule" (seed: Int) { run_trial(seed, 20) }
+
+test "long runs of edits keep every rule" {
+  set_time_limit(120s)
+  for seed in 0..150 { run_trial(seed, 100) }
+}
