@@ -107,7 +107,7 @@ fn Tree.data_in(self, slot: Slot) -> read Data {
 
 pub fn Tree.insert(edit self, place: Place, take node_data: Data) -> Node fails Refusal {
   gap = @shape.gap_at(place)
-  @prepare_to_relink(gap)
+  @remember_around(gap)
   slot = @shape.insert(gap)
   @fill(slot, node_data)
   @shape.node(slot)
@@ -125,8 +125,8 @@ pub fn Tree.set(edit self, node: Node, take node_data: Data) fails Refusal {
 pub fn Tree.move(edit self, node: Node, place: Place) fails Refusal {
   slot = @shape.slot(node)
   to = @shape.gap_for_move(slot, place)
-  @prepare_to_relink(@shape.gap_around(slot) else panic("every place is inside the root"))
-  @prepare_to_relink(to)
+  @remember_around(@shape.gap_around(slot) else panic("every place is inside the root"))
+  @remember_around(to)
   @remember(slot)
   @shape.move(slot, to)
 }
@@ -134,7 +134,7 @@ pub fn Tree.move(edit self, node: Node, place: Place) fails Refusal {
 // Removes a node with its descendants.
 pub fn Tree.remove(edit self, node: Node) fails Refusal {
   slot = @shape.slot(node)
-  @prepare_to_relink(@shape.gap_around(slot) else fail Refusal.removing_root)
+  @remember_around(@shape.gap_around(slot) else fail Refusal.removing_root)
   for gone in @shape.remove(slot) {
     @data_by_slot[gone] = none
     @values.forget(gone)
@@ -159,9 +159,8 @@ fn Tree.fill(edit self, slot: Slot, take node_data: Data) {
   @edited[slot] = :is_new
 }
 
-// Comes before a gap is filled or left, and notes the nodes whose neighbors that will change.
-fn Tree.prepare_to_relink(edit self, gap: Gap) {
-  @agenda.suspend(@shape)
+// Notes the nodes whose neighbors are about to change as a gap is filled or left.
+fn Tree.remember_around(edit self, gap: Gap) {
   @remember(gap.parent)
   if gap.next is some(next) { @remember(next) }
 }
@@ -231,9 +230,7 @@ fn Tree.recompute<Attribute, Data, Value, E>(
 
 // Puts all that has gone stale on the agenda.
 fn Tree.mark_stale(edit self) {
-  // An interrupted walk has to start again, since the edits may be to nodes that it has passed.
-  @agenda.suspend(@shape)
-  @agenda.resume(@shape)
+  @agenda.restart(@shape)
   for slot, history in replace(edit @edited, Map()) { @mark_edited(slot, history) }
   for attribute in replace(edit @invalidated, []) {
     for slot, links in @shape.links {
@@ -259,8 +256,7 @@ fn Tree.mark_edited(edit self, slot: Slot, history: History<Data>) {
   if now.parent != then.parent { @agenda.mark_each(@shape, slot, readers.parent) }
   if now.previous != then.previous { @agenda.mark_each(@shape, slot, readers.previous) }
   if now.last_child != then.last_child { @agenda.mark_each(@shape, slot, readers.children) }
-  has_moved = now.parent != then.parent or now.previous != then.previous
-  if has_moved and @shape.links[slot].parent is some(parent) {
+  if now.previous != then.previous and @shape.links[slot].parent is some(parent) {
     @agenda.mark_each(@shape, parent, readers.children)
   }
 }

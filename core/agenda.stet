@@ -13,10 +13,10 @@ pub data Cell { slot: Slot, attribute: Size }
 // needn't look at its other children.
 type VisitState { is_due: Bool = false, first_waiting: Slot? = none, next_waiting: Slot? = none }
 
-// A visit that's under way or about to be, and the step that it has reached.
-type Frame { slot: Slot, visit: Size, step: Size = 0 }
+// A visit that's under way or about to be, and the step that it has reached. It keeps the parent
+// that gave it, since `restart` finishes a walk after nodes have moved.
+type Frame { slot: Slot, parent: Slot?, visit: Size, step: Size = 0 }
 
-// The marks follow the tree's links, so `suspend` has to be called before the shape changes.
 pub type Agenda {
   plan: Plan,
   is_stale: List<Bool> = [],
@@ -24,7 +24,6 @@ pub type Agenda {
   stale_count: Size = 0,
   stack: List<Frame> = [],
   root_visits_made: Size = 0,
-  suspended: List<Cell> = [],
 }
 
 pub fn Agenda.new(take plan: Plan) -> Agenda { Agenda { plan } }
@@ -57,7 +56,7 @@ pub fn Agenda.mark_each(edit self, shape: Shape, slot: Slot, attributes: [Size])
 pub fn Agenda.first(edit self, shape: Shape) -> Cell? {
   while @stack.size > 0 or @start_root_visit() {
     top = @stack.size - 1
-    Frame { slot, visit, step } = @stack[top]
+    Frame { slot, parent, visit, step } = @stack[top]
     match @plan.steps[visit].get(step) {
       some(:compute(attribute)) => {
         if @stale_flag(Cell { slot, attribute }) { return Cell { slot, attribute } }
@@ -72,7 +71,7 @@ pub fn Agenda.first(edit self, shape: Shape) -> Cell? {
         @state(slot, visit).is_due = false
 
         // This visit may have made the next sibling's due, and then that one goes first.
-        if shape.links[slot].parent is some(parent) { @start_waiting(shape, parent, visit) }
+        if parent is some(giver) { @start_waiting(shape, giver, visit) }
       }
     }
   }
@@ -86,21 +85,18 @@ pub fn Agenda.unmark(edit self, cell: Cell) {
   if replace(edit @stale_flag(cell), false) { @stale_count -= 1 }
 }
 
-pub fn Agenda.is_empty(self) -> Bool { @stale_count == 0 and @suspended.is_empty() }
+pub fn Agenda.is_empty(self) -> Bool { @stale_count == 0 }
 
-// Ends a walk that was interrupted, and sets aside the values that are still stale.
-pub fn Agenda.suspend(edit self, shape: Shape) {
+// Starts an interrupted walk again, in a tree that may have been edited since. The old walk can
+// still list the values that are stale, though no longer in a useful order.
+pub fn Agenda.restart(edit self, shape: Shape) {
+  var left = List<Cell>()
   while @first(shape) is some(cell) {
     @unmark(cell)
-    @suspended.push(cell)
+    if not shape.links[cell.slot].is_vacant { left.push(cell) }
   }
-}
 
-// Marks the values that were set aside, apart from those of nodes that have been removed since.
-pub fn Agenda.resume(edit self, shape: Shape) {
-  for cell in replace(edit @suspended, []) {
-    if not shape.links[cell.slot].is_vacant { @mark(shape, cell) }
-  }
+  for cell in left { @mark(shape, cell) }
 }
 
 // Stacks the root's next due visit, if it has one.
@@ -108,7 +104,7 @@ fn Agenda.start_root_visit(edit self) -> Bool {
   for visit in @root_visits_made..@plan.steps.size {
     if @state(root, visit).is_due {
       @root_visits_made = visit + 1
-      @stack.push(Frame { slot: root, visit })
+      @stack.push(Frame { slot: root, parent: none, visit })
       return true
     }
   }
@@ -121,7 +117,7 @@ fn Agenda.start_waiting(edit self, shape: Shape, parent: Slot, visit: Size) {
   bottom = @stack.size
   var waiting = @state(parent, visit).first_waiting.take()
   while waiting is some(slot) {
-    @stack.push(Frame { slot, visit })
+    @stack.push(Frame { slot, parent, visit })
     waiting = @state(slot, visit).next_waiting
   }
 

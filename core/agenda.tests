@@ -54,3 +54,13 @@ test "a sibling that's marked during a walk comes before the later ones" {
   agenda.mark(shape, Cell { slot: 1, attribute: offset })
   expect drain(edit agenda, shape) == [1, 2]
 }
+
+test "a restart keeps a sibling that was waiting for a node that has since moved" {
+  var (shape, agenda) = sample()
+  agenda.mark(shape, Cell { slot: 3, attribute: offset })
+  expect agenda.first(shape)?.slot == 3
+  agenda.mark(shape, Cell { slot: 1, attribute: offset })
+  shape.move(3, shape.gap_for_move(3, :last_in(shape.node(2))))
+  agenda.restart(shape)
+  expect drain(edit agenda, shape) == [1, 3]
+}

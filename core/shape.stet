@@ -72,7 +72,7 @@ pub fn Shape.slot(self, node: Node) -> Slot fails Refusal {
 }
 
 // The nodes next to one. A parent has the same children as before if it has the same last child,
-// and each child has the same parent and previous sibling.
+// and each child has the same previous sibling.
 pub data Neighbors { parent: Node?, previous: Node?, last_child: Node? }
 
 pub fn Shape.neighbors(self, slot: Slot) -> Neighbors {
