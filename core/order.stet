@@ -19,16 +19,19 @@ pub fn Reads.all(self) -> List<Size> { @own + @parent + @previous + @children }
 pub data Circular { attribute: Size }
 
 pub fn evaluation_order(reads: [Reads]) -> List<Size> fails Circular {
-  if self_dependent(reads) is some(attribute) { fail Circular { attribute } }
+  first_guess = same_node_needs(reads).reverse_toposort() catch cycle {
+    fail Circular { attribute: cycle.nodes[0] }
+  }
 
   // Only attributes that read each other in a circle need a search.
-  names = graph.Graph.of(reads, (edges, each) => {
+  mentions = graph.Graph.of(reads, (edges, each) => {
     for read in each.all() { edges.add(read) }
   })
 
-  names.strongly_connected_components()
-    .to_lists()
-    .flat_map(group => order_group(reads, group.map(attribute => Size(attribute))))
+  components = mentions.strongly_connected_components()
+  var groups = List.filled(components.count, List<Size>())
+  for attribute in first_guess { groups[components.labels[attribute]].push(attribute) }
+  groups.flat_map(group => order_group(reads, group))
 }
 
 // Returns the reads with each attribute numbered by its position in an order.
@@ -43,16 +46,17 @@ pub fn renumbered(reads: [Reads], order: [Size]) -> List<Reads> {
   })
 }
 
-// Orders a group by repeatedly choosing an attribute that the rest can wait for.
+// Mends a group's order until it works, by repeatedly choosing an attribute that the rest can wait
+// for.
 //
 // There always is one. Suppose that neither of a and b could wait for the other. Then paths from a
 // to b would join up into a round trip through some tree, and so would paths from b to a. Taking a
 // path from each in turn, lined up at the highest point of either, would be a round trip that needs
-// no waiting at all, and `self_dependent` would have found it.
+// no waiting at all, so the attributes would be circular.
 fn order_group(reads: [Reads], take group: List<Size>) -> List<Size> {
   var ordered = List<Size>(), waiting = group
-  while waiting.size > 1 {
-    position = waiting.find_where(next => can_start_with(reads, ordered + [next], waiting))
+  while waiting.size > 1 and not can_start_with(reads, ordered[..] + waiting[..], []) {
+    position = waiting.find_where(next => can_start_with(reads, ordered[..] + [next], waiting))
       else panic("attributes that aren't circular have an order")
     ordered.push(waiting.remove(position))
   }
@@ -69,16 +73,16 @@ fn can_start_with(reads: [Reads], start: [Size], waiting: [Size]) -> Bool {
     if other != last { constrained[other].own.push(last) }
   }
 
-  self_dependent(constrained) is none
+  same_node_needs(constrained).cycles().all(cycle => cycle is none)
 }
 
-// Returns an attribute that would depend on itself in some tree.
+// Returns what each attribute depends on in the same node, directly or by a trip through the
+// children. This has a cycle exactly when some tree has a value that depends on itself.
 //
 // Seen from its highest node, a circle of values consists of that node's own attributes and trips
 // down to its children and back. It can't step to that node's previous sibling, since nothing leads
 // forward again but the parent.
-fn self_dependent(reads: [Reads]) -> Size? {
-  // What each attribute depends on in the same node, directly or by a trip through the children.
+fn same_node_needs(reads: [Reads]) -> graph.Graph {
   var needs = reads.map(each => Set.of(each.own)), has_grown = true
   while has_grown {
     has_grown = false
@@ -93,9 +97,7 @@ fn self_dependent(reads: [Reads]) -> Size? {
     }
   }
 
-  same_node = graph.Graph.of(needs, (edges, each) => {
+  graph.Graph.of(needs, (edges, each) => {
     for read in each { edges.add(read) }
   })
-
-  same_node.cycles().find_where(cycle => cycle is not none)
 }

@@ -77,3 +77,25 @@ test "attributes are refused exactly when a real tree has a circle of values" {
 
   expect 100 < refused < 300
 }
+
+test "a circle of a hundred attributes is ordered quickly" {
+  reads = List.filled_by(100, attribute => {
+    own: List<Size> = if attribute == 0 { [] } else { [attribute - 1] }
+    if attribute < 50 {
+      Reads { own, parent: [attribute * 7 % 50], previous: [99] }
+    } else {
+      Reads { own, children: [attribute * 7 % 100] }
+    }
+  })
+
+  expect evaluation_order(reads) == List.filled_by(100, attribute => attribute)
+}
+
+test "a first guess that doesn't work is mended" {
+  // `late` can't come before `early`, which it reads in both its parent and its children, or before
+  // the attribute that its children's `early` reads back from it.
+  late = Reads { parent: [1], children: [1] }
+  early = Reads { parent: [2] }
+  reads = [late, early, Reads { parent: [3] }, Reads { parent: [0] }]
+  expect order_group(reads, [0, 1, 2, 3]) == [1, 2, 0, 3]
+}

@@ -66,3 +66,10 @@ test "following a plan computes every value once, after all that it reads" {
     expect done.size == 40 * reads.size
   }
 }
+
+test "attributes that aren't circular always get a plan" (seed: Int) {
+  var rng = random.new(seed)
+  declared = random_reads(edit rng)
+  reads = renumbered(declared, evaluation_order(declared) catch _ { return })
+  expect Plan.new(reads).visit_of.size == declared.size
+}
