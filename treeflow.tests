@@ -1,3 +1,6 @@
+import sim
+import tasks
+
 // A page of blocks. Font sizes flow down, heights flow up, and each block starts below the last.
 type Attribute = font | height | top
 data Block { font: Int? = none, lines: Int = 0 }
@@ -201,4 +204,40 @@ test "an invalidated attribute follows a new evaluator" {
   })
 
   expect page.get(page.root(), :height) == 3
+}
+
+test "reading an input that wasn't declared is a panic, even where the neighbor is missing" {
+  sim.allow_panics(1)
+  input =
+    each(Input<Attribute>.data, :own(:font), :parent(:font), :previous(:font), :children(:font))
+  expect tasks.isolated(() => {
+    var page = Page.new(Attribute.all, _ => [:parent(:top), :previous(:top)], Block {})
+    _ = page.refresh((_, inputs) => match input {
+      :data => inputs.data().lines
+      :own(read) => inputs.own(read)
+      :parent(read) => inputs.parent(read) else 0
+      :previous(read) => inputs.previous(read) else 0
+      :children(read) => inputs.children(read).size
+    })
+  }) fails tasks.StopReport { .. }
+}
+
+test "a tree needn't have any attributes" {
+  var page = Page.new([], inputs_of, Block {})
+  page.move(page.insert(:first_in(page.root()), Block {}), :last_in(page.root()))
+  expect page.refresh(lay_out) == [] and page.size() == 2
+}
+
+test "a copy of a tree has the same nodes, and values of its own" {
+  Sample { page, title, .. } = sample()
+  var other = copy page
+  other.set(title, Block { lines: 2 })
+  expect other.value(title, :height, lay_out) == 40 and page.get(title, :height) == 20
+}
+
+test "a value that isn't equal to itself doesn't keep a refresh going" {
+  var tree = Tree<Attribute, Int, F64>.new([:font], inputs_of, 0)
+  _ = tree.insert(:first_in(tree.root()), 0)
+  expect tree.refresh((_, _) => 0.0 / 0.0).size == 2
+  expect tree.refresh((_, _) => 0.0 / 0.0) == []
 }
