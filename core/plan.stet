@@ -14,8 +14,14 @@ pub data Visit { start: Size, end: Size, descent: Size }
 // Splits the attributes into visits. Each descends as late as it can, and takes as many attributes
 // as that allows.
 pub fn split_into_visits(reads: [Reads]) -> List<Visit> {
+  claim cover_in_order(result, reads.size)
+  claim every visit in result { has_inputs_ready(reads, visit) }
+
   var visits = List<Visit>(), start = 0
   while start < reads.size {
+    invariant start <= reads.size and cover_in_order(visits, start)
+    invariant every visit in visits { has_inputs_ready(reads, visit) }
+
     descent = reads.find_where(each => each.children.any(read => read >= start)) else reads.size
     end = visit_end(reads, start, descent)
     if end == start { panic("attributes in evaluation order always make a visit") }
@@ -29,14 +35,49 @@ pub fn split_into_visits(reads: [Reads]) -> List<Visit> {
 // A visit can have attributes as long as the parent has computed what they read of it. It can only
 // end once it includes all that they read of the previous sibling.
 fn visit_end(reads: [Reads], start: Size, descent: Size) -> Size {
+  require start <= reads.size
+  claim start <= result <= reads.size
+  claim every attribute in start..result {
+    (every read in reads[attribute].parent { read < descent })
+      and every read in reads[attribute].previous { read < result }
+  }
+
   var end = start, furthest = start
   for attribute in start..reads.size {
+    invariant start <= end <= attribute
+    invariant every done in start..attribute {
+      (every read in reads[done].parent { read < descent })
+        and every read in reads[done].previous { read <= furthest and (done >= end or read < end) }
+    }
+
     if reads[attribute].parent.any(read => read >= descent) { break }
     for read in reads[attribute].previous { furthest = max(furthest, read) }
     if furthest <= attribute { end = attribute + 1 }
   }
 
   end
+}
+
+// Each of the first `count` attributes is in exactly one visit.
+spec fn cover_in_order(visits: [Visit], count: Int) -> Bool {
+  (visits.first()?.start else 0) == 0
+    and (visits.last()?.end else 0) == count
+    and (every visit in visits { visit.start < visit.end })
+    and every i in 1..visits.size { visits[i].start == visits[i - 1].end }
+}
+
+// When a node gets this visit, its parent and its previous sibling have computed all that the visit
+// reads of them, and the parent hasn't yet computed anything that reads the visit's results.
+spec fn has_inputs_ready(reads: [Reads], visit: Visit) -> Bool {
+  every attribute, each in reads {
+    (if visit.start <= attribute < visit.end {
+      (every read in each.parent { read < visit.descent })
+        and every read in each.previous { read < visit.end }
+    })
+      and every read in each.children {
+        if visit.start <= read < visit.end { visit.descent <= attribute }
+      }
+  }
 }
 
 pub type Step = compute(Size) | descend(Size)
