@@ -106,6 +106,8 @@ fn Tree.data_in(self, slot: Slot) -> read Data {
 // ## Editing it
 
 pub fn Tree.insert(edit self, place: Place, take node_data: Data) -> Node fails Refusal {
+  claim if fails { identical(self, old self) } else { @has(result) and not @is_current() }
+
   gap = @shape.gap_at(place)
   @remember_around(gap)
   slot = @shape.insert(gap)
@@ -115,6 +117,9 @@ pub fn Tree.insert(edit self, place: Place, take node_data: Data) -> Node fails 
 
 // Replaces a node's data.
 pub fn Tree.set(edit self, node: Node, take node_data: Data) fails Refusal {
+  claim fails == not (old self).has(node)
+  claim if fails { identical(self, old self) } else { not @is_current() }
+
   slot = @shape.slot(node)
   replaced = replace(edit @data_by_slot[slot], node_data)
   @remember(slot)
@@ -123,6 +128,8 @@ pub fn Tree.set(edit self, node: Node, take node_data: Data) fails Refusal {
 
 // Moves a node with its descendants. A place beside the node itself leaves it where it is.
 pub fn Tree.move(edit self, node: Node, place: Place) fails Refusal {
+  claim if fails { identical(self, old self) } else { not @is_current() }
+
   slot = @shape.slot(node)
   to = @shape.gap_for_move(slot, place)
   @remember_around(@shape.gap_around(slot) else panic("every place is inside the root"))
@@ -133,6 +140,8 @@ pub fn Tree.move(edit self, node: Node, place: Place) fails Refusal {
 
 // Removes a node with its descendants.
 pub fn Tree.remove(edit self, node: Node) fails Refusal {
+  claim if fails { identical(self, old self) } else { not @has(node) }
+
   slot = @shape.slot(node)
   @remember_around(@shape.gap_around(slot) else fail Refusal.removing_root)
   for gone in @shape.remove(slot) {
@@ -145,6 +154,8 @@ pub fn Tree.remove(edit self, node: Node) fails Refusal {
 // Makes an attribute stale at every node. Call it when the evaluator will compute that attribute
 // differently, as after a change to a setting that it reads from outside the tree.
 pub fn Tree.invalidate(edit self, attribute: Attribute) {
+  claim not @is_current()
+
   _ = @invalidated.push_unique(@schema.number(attribute))
 }
 
@@ -179,6 +190,8 @@ pub fn Tree.refresh<Attribute, Data, Value, E>(
   edit self,
   evaluate: fn(Attribute, Inputs<Attribute, Data, Value>) -> Value fails E,
 ) -> List<Change<Attribute, Value>> fails E {
+  claim succeeds == @is_current()
+
   @recompute(evaluate)
   var changes = List<Change<Attribute, Value>>()
   @values.take_changes((cell, before, after) => changes.push(Change {
@@ -206,6 +219,8 @@ pub fn Tree.value<Attribute, Data, Value, E>(
 
 // Reads a value without computing any. It fails if the tree has been edited since they were.
 pub fn Tree.get(self, node: Node, attribute: Attribute) -> read Value fails Refusal | Stale {
+  claim succeeds == (@has(node) and @is_current())
+
   slot = @shape.slot(node)
   if not @is_current() { fail Stale {} }
   @values.get(Cell { slot, attribute: @schema.number(attribute) })

@@ -25,6 +25,7 @@ pub type Agenda {
   stack: List<Frame> = [],
   root_visits_made: Size = 0,
 }
+  claim @stale_count == @is_stale.count(is_stale => is_stale)
 
 pub fn Agenda.new(take plan: Plan) -> Agenda { Agenda { plan } }
 
@@ -54,6 +55,8 @@ pub fn Agenda.mark_each(edit self, shape: Shape, slot: Slot, attributes: [Size])
 // Returns the first stale value, which stays first until it's passed to `unmark`. Returning none
 // ends the walk.
 pub fn Agenda.first(edit self, shape: Shape) -> Cell? {
+  claim (result is none) == @is_empty()
+
   while @stack.size > 0 or @start_root_visit() {
     top = @stack.size - 1
     Frame { slot, parent, visit, step } = @stack[top]
@@ -85,7 +88,11 @@ pub fn Agenda.unmark(edit self, cell: Cell) {
   if replace(edit @stale_flag(cell), false) { @stale_count -= 1 }
 }
 
-pub fn Agenda.is_empty(self) -> Bool { @stale_count == 0 }
+pub fn Agenda.is_empty(self) -> Bool {
+  claim result == not @is_stale.has(true)
+
+  @stale_count == 0
+}
 
 // Starts an interrupted walk again, in a tree that may have been edited since. The old walk can
 // still list the values that are stale, though no longer in a useful order.

@@ -52,6 +52,8 @@ pub data Links {
 }
 
 pub type Shape { pub readonly links: List<Links>, vacant: List<Slot> }
+  // A removed node never comes back.
+  claim every pub method { generations_only_grew(old @links, @links) }
 
 // Returns a tree that has only its root.
 pub fn Shape.new() -> Shape { Shape { links: [Links {}], vacant: [] } }
@@ -162,9 +164,14 @@ pub fn Shape.move(edit self, slot: Slot, gap: Gap) {
 
 // Removes a node with its descendants, and returns their slots.
 pub fn Shape.remove(edit self, slot: Slot) -> List<Slot> {
+  claim @links[slot].generation > (old @links)[slot].generation
+
   @detach(slot)
   var removed: List<Slot> = [slot], done = 0
   while removed.get(done) is some(gone) {
+    invariant generations_only_grew(old @links, @links) and removed.first() == slot
+    invariant done == 0 or @links[slot].generation > (old @links)[slot].generation
+
     for child in @children(gone) { removed.push(child) }
     @links[gone] = Links { generation: @links[gone].generation + 1, is_vacant: true }
     done += 1
@@ -231,4 +238,9 @@ fn Shape.spread_ranks(edit self, slot: Slot, near: Rank) {
     @links[sibling].rank = start + position * spacing + spacing / 2
     sibling = @links[sibling].next else break
   }
+}
+
+spec fn generations_only_grew(before: [Links], after: [Links]) -> Bool {
+  after.size >= before.size
+    and every slot, links in before { after[slot].generation >= links.generation }
 }
