@@ -8,7 +8,7 @@ pub module
 import ./core/agenda { Agenda, Cell }
 import ./core/order { Reads }
 import ./core/schema { Schema }
-import ./core/shape { Gap, Neighbors, Shape, Slot }
+import ./core/shape { Gap, Neighbors, Shape, Slot, has_no_circle }
 import ./core/values { Values }
 
 // Names a node, until it's removed. Use it only with the tree that it came from, or a copy of that.
@@ -129,6 +129,7 @@ pub fn Tree.set(edit self, node: Node, take node_data: Data) fails Refusal {
 // Moves a node with its descendants. A place beside the node itself leaves it where it is.
 pub fn Tree.move(edit self, node: Node, place: Place) fails Refusal {
   claim if fails { identical(self, old self) } else { not @is_current() }
+  claim if has_no_circle(old @shape.links) { has_no_circle(@shape.links) }
 
   slot = @shape.slot(node)
   to = @shape.gap_for_move(slot, place)

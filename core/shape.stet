@@ -3,6 +3,8 @@
 // Each node has a slot, which is its index here and in the lists that other modules keep. A removed
 // node's slot is reused, so users get a Node, which is checked once and turned into a slot.
 
+part proofs/shape
+
 pub type Slot = Size
 
 pub const root: Slot = 0
@@ -130,6 +132,8 @@ pub fn Shape.gap_at(self, place: Place) -> Gap fails Refusal {
 
 // Returns the gap that a node would fill if it moved to a place, once it has left its own.
 pub fn Shape.gap_for_move(self, slot: Slot, place: Place) -> Gap fails Refusal {
+  claim if succeeds { is_outside(@links, result.parent, slot) }
+
   gap = @gap_at(place)
   if @is_inside(gap.parent, slot) { fail :inside_itself }
   if gap.previous == slot { return Gap { ..gap, previous: @links[slot].previous } }
@@ -139,8 +143,16 @@ pub fn Shape.gap_for_move(self, slot: Slot, place: Place) -> Gap fails Refusal {
 
 // Whether a node is `top` or one of its descendants.
 fn Shape.is_inside(self, slot: Slot, top: Slot) -> Bool {
+  claim result or is_outside(@links, slot, top)
+
   var ancestor = slot
-  while ancestor != top { ancestor = @links[ancestor].parent else return false }
+  while ancestor != top {
+    invariant if is_outside(@links, ancestor, top) { is_outside(@links, slot, top) }
+
+    proof outside_if_parent_is(@links, ancestor, top)
+    ancestor = @links[ancestor].parent else return false
+  }
+
   true
 }
 
@@ -158,6 +170,12 @@ pub fn Shape.insert(edit self, gap: Gap) -> Slot {
 
 // Moves a node with its descendants, to a gap from `gap_for_move`.
 pub fn Shape.move(edit self, slot: Slot, gap: Gap) {
+  claim if has_no_circle(old @links) and is_outside(old @links, gap.parent, slot) {
+    has_no_circle(@links)
+  } by {
+    moving_makes_no_circle(old @links, @links, slot, gap.parent)
+  }
+
   @detach(slot)
   @attach(slot, gap)
 }
@@ -217,6 +235,8 @@ fn Shape.rank_in(edit self, gap: Gap, slot: Slot) {
 // nodes evenly. Larger blocks have to be sparser, which keeps the amortized cost logarithmic
 // (Bender et al., "Two simplified algorithms for maintaining order in a list").
 fn Shape.spread_ranks(edit self, slot: Slot, near: Rank) {
+  claim has_same_parents(old @links, @links)
+
   var first = slot, last = slot, count = 1, bits = 0, start = 0
   while bits < rank_bits and count >= 1 << (bits / 2) {
     bits += 1
@@ -243,4 +263,36 @@ fn Shape.spread_ranks(edit self, slot: Slot, near: Rank) {
 spec fn generations_only_grew(before: [Links], after: [Links]) -> Bool {
   after.size >= before.size
     and every slot, links in before { after[slot].generation >= links.generation }
+}
+
+// No node is its own ancestor: going from parent to parent always comes to an end.
+pub spec fn has_no_circle(links: [Links]) -> Bool {
+  every slot: Slot {
+    any steps: Steps { ends_within(links, slot, steps.count) }
+  }
+}
+
+// Going up from a node comes to an end without meeting `top`.
+pub spec fn is_outside(links: [Links], slot: Slot, top: Slot) -> Bool {
+  any steps: Steps { avoids_within(links, slot, top, steps.count) }
+}
+
+spec data Steps { count: Int }
+
+spec fn parent_of(links: [Links], slot: Slot) -> Slot? { (try links.get(slot)).parent }
+
+spec fn ends_within(links: [Links], slot: Slot, steps: Int) -> Bool {
+  if steps <= 0 { return false }
+  parent = parent_of(links, slot) else return true
+  ends_within(links, parent, steps - 1)
+}
+
+spec fn avoids_within(links: [Links], slot: Slot, top: Slot, steps: Int) -> Bool {
+  if steps <= 0 or slot == top { return false }
+  parent = parent_of(links, slot) else return true
+  avoids_within(links, parent, top, steps - 1)
+}
+
+spec fn has_same_parents(before: [Links], after: [Links]) -> Bool {
+  after.size == before.size and every slot, links in before { after[slot].parent == links.parent }
 }
