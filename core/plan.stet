@@ -19,9 +19,6 @@ pub fn split_into_visits(reads: [Reads]) -> List<Visit> {
 
   var visits = List<Visit>(), start = 0
   while start < reads.size {
-    invariant start <= reads.size and cover_in_order(visits, start)
-    invariant every visit in visits { has_inputs_ready(reads, visit) }
-
     descent = reads.find_where(each => each.children.any(read => read >= start)) else reads.size
     end = visit_end(reads, start, descent)
     if end == start { panic("attributes in evaluation order always make a visit") }

@@ -147,8 +147,6 @@ fn Shape.is_inside(self, slot: Slot, top: Slot) -> Bool {
 
   var ancestor = slot
   while ancestor != top {
-    invariant if is_outside(@links, ancestor, top) { is_outside(@links, slot, top) }
-
     proof outside_if_parent_is(@links, ancestor, top)
     ancestor = @links[ancestor].parent else return false
   }

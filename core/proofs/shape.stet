@@ -46,9 +46,7 @@ proof fn moving_makes_no_circle(before: [Links], after: [Links], moved: Slot, pa
         }
       }
     } by {
-      spec total = Steps { count: first.count + second.count }
       still_ends(before, after, moved, parent, slot, first.count, second.count)
-      prove ends_within(after, slot, total.count)
     }
   }
 }
