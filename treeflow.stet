@@ -141,7 +141,7 @@ pub fn Tree.move(edit self, node: Node, place: Place) fails Refusal {
 
 // Removes a node with its descendants.
 pub fn Tree.remove(edit self, node: Node) fails Refusal {
-  claim if fails { identical(self, old self) } else { not @has(node) }
+  claim if fails { identical(self, old self) } else { not @has(node) and @shape.has_expired(node) }
 
   slot = @shape.slot(node)
   @remember_around(@shape.gap_around(slot) else fail Refusal.removing_root)

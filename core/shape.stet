@@ -65,6 +65,8 @@ pub fn Shape.size(self) -> Int { @links.size - @vacant.size }
 pub fn Shape.node(self, slot: Slot) -> Node { Node { slot, generation: @links[slot].generation } }
 
 pub fn Shape.has(self, node: Node) -> Bool {
+  claim if @has_expired(node) { not result }
+
   @links.get(node.slot) is some(links)
     and not links.is_vacant
     and links.generation == node.generation
@@ -256,6 +258,11 @@ fn Shape.spread_ranks(edit self, slot: Slot, near: Rank) {
     @links[sibling].rank = start + position * spacing + spacing / 2
     sibling = @links[sibling].next else break
   }
+}
+
+// A node's slot has moved on to a later generation, which lasts as long as generations only grow.
+pub spec fn Shape.has_expired(self, node: Node) -> Bool {
+  node.slot < @links.size and node.generation < @links[node.slot].generation
 }
 
 spec fn generations_only_grew(before: [Links], after: [Links]) -> Bool {
