@@ -16,3 +16,13 @@
 5. A refresh lists every value that differs from the last refresh, once, and no others.
 6. My tree stays a tree, and an edit that is refused changes nothing.
 7. Attributes that could depend on themselves are refused when I declare them, and no others are.
+
+## Other rules that a user would notice
+- Edits that undo each other before values are next asked for recompute nothing, though `get` fails
+  until then. If an evaluator fails in between, the values that it left stale are still recomputed.
+- The list of changes is in no promised order. It has every value of a new node, with no `before`,
+  and nothing about a removed node.
+- Moving a node to just before or after itself is allowed, and leaves it where it is.
+- An attribute that's listed twice is declared once.
+- Passing `get`, `value` or `invalidate` an attribute that wasn't declared is a panic.
+- A NaN isn't equal to itself, so it counts as a change whenever it's computed or set.
