@@ -9,6 +9,8 @@ type Trial {
   rng: random.Rng,
   tree: Tree<Int, Int, Int>,
   model: Model,
+  // Most inserts and moves go into these nodes, if there are any.
+  crowded: List<Node> = [],
   ledger: Ledger = Ledger {},
   // The values as of the last refresh.
   reported: Map<Cell, Evaluated> = Map(),
@@ -54,10 +56,25 @@ fn random_declarations(edit rng: random.Rng) -> List<List<Input<Int>>> {
   }))
 }
 
-fn Trial.new(seed: Int) -> Trial {
+// Returns dozens of attributes. Most of what they read comes earlier, or they'd all be circular.
+fn many_declarations(edit rng: random.Rng) -> List<List<Input<Int>>> {
+  count = rng.between(12, 40)
+
+  // Without the reads that go back down the tree, many attributes share a visit.
+  turn = if rng.chance(0.5) { count } else { rng.below(count) }
+  List.filled_by(count, reader => List.filled_by(rng.below(6), _ => match rng.below(5) {
+    1 if reader > 0 => Input<Int>.own(rng.below(reader))
+    2 => :parent(rng.below(min(reader, turn) + 1))
+    3 => :previous(if rng.chance(0.05) { rng.below(count) } else { rng.below(reader + 1) })
+    4 if reader > turn or rng.chance(0.05) => :children(rng.below(reader + 1))
+    else => :data
+  }))
+}
+
+fn Trial.new(seed: Int, declare: fn(edit random.Rng) -> List<List<Input<Int>>>) -> Trial {
   var rng = random.new(seed)
   loop {
-    declared = random_declarations(edit rng)
+    declared = declare(edit rng)
     attributes = List.filled_by(declared.size, attribute => attribute)
     tree = Tree<Int, Int, Int>.new(
       attributes,
@@ -82,6 +99,14 @@ fn Trial.new(seed: Int) -> Trial {
 
 fn Trial.any_node(edit self) -> Node { @model.children.key_at(@rng.below(@model.children.size)) }
 
+fn Trial.any_parent(edit self) -> Node {
+  if @rng.choice(@crowded) is some(node) and @model.children.has(node) and @rng.chance(0.9) {
+    return node
+  }
+
+  @any_node()
+}
+
 // Returns a random place among a parent's children, which is named in any of the ways it can be.
 fn Trial.place_in(edit self, parent: Node) -> (Place, Int) {
   siblings = @model.children[parent]
@@ -96,7 +121,7 @@ fn Trial.place_in(edit self, parent: Node) -> (Place, Int) {
 }
 
 fn Trial.insert(edit self) {
-  parent = @any_node()
+  parent = @any_parent()
   (place, position) = @place_in(parent)
   number = @rng.below(3)
   node = @tree.insert(place, number)
@@ -113,7 +138,7 @@ fn Trial.set(edit self) {
 
 fn Trial.move(edit self) {
   node = @any_node()
-  parent = @any_node()
+  parent = @any_parent()
   if @model.subtree(node).has(parent) {
     expect @tree.move(node, :last_in(parent)) fails :inside_itself
     return
@@ -220,26 +245,30 @@ fn Trial.refresh(edit self, calls_allowed: Int) {
   @reported = @ledger.fresh
 }
 
-fn run_trial(seed: Int, steps: Int) {
-  var trial = Trial.new(seed)
-  for _ in 0..trial.rng.below(15) { trial.insert() }
+fn Trial.run(edit self, inserts: Int, steps: Int) {
+  for _ in 0..inserts { @insert() }
 
   // Some trials ask for values after most edits, and some let many edits pile up.
-  asking = [0.2, 1.0, 4.0][trial.rng.below(3)]
+  asking = [0.2, 1.0, 4.0][@rng.below(3)]
   for _ in 0..steps {
-    match trial.rng.weighted([4.0, 3.0, 5.0, 1.0, 0.2, asking, asking, 2.0 * asking]) else 0 {
-      0 => trial.insert()
-      1 => trial.set()
-      2 => trial.move()
-      3 => trial.remove()
-      4 => trial.change_setting()
-      5 => trial.read_one_value()
-      6 => trial.refresh(trial.rng.below(8))
-      else => trial.refresh(Int.max_value())
+    match @rng.weighted([4.0, 3.0, 5.0, 1.0, 0.2, asking, asking, 2.0 * asking]) else 0 {
+      0 => @insert()
+      1 => @set()
+      2 => @move()
+      3 => @remove()
+      4 => @change_setting()
+      5 => @read_one_value()
+      6 => @refresh(@rng.below(if @rng.chance(0.7) { 8 } else { 4 * @tree.size() }))
+      else => @refresh(Int.max_value())
     }
   }
 
-  trial.refresh(Int.max_value())
+  @refresh(Int.max_value())
+}
+
+fn run_trial(seed: Int, steps: Int) {
+  var trial = Trial.new(seed, random_declarations)
+  trial.run(trial.rng.below(15), steps)
 }
 
 test "a short run of edits keeps every rule" (seed: Int) { run_trial(seed, 20) }
@@ -247,4 +276,27 @@ test "a short run of edits keeps every rule" (seed: Int) { run_trial(seed, 20) }
 test "long runs of edits keep every rule" {
   set_time_limit(120s)
   for seed in 0..150 { run_trial(seed, 100) }
+}
+
+test "edits keep every rule with dozens of attributes" {
+  set_time_limit(120s)
+  for seed in 0..40 {
+    var trial = Trial.new(seed, many_declarations)
+    trial.run(trial.rng.below(15), 50)
+  }
+}
+
+test "edits keep every rule among a hundred siblings" {
+  set_time_limit(120s)
+  for seed in 0..16 {
+    var trial = Trial.new(seed, (edit rng) => if seed % 8 == 0 {
+      many_declarations(edit rng)
+    } else {
+      random_declarations(edit rng)
+    })
+
+    trial.insert()
+    trial.crowded = trial.model.children.keys()
+    trial.run(trial.rng.between(130, 260), 40)
+  }
 }
