@@ -6,9 +6,10 @@
 pub module
 
 import ./core/agenda { Agenda, Cell }
+import ./core/edits { Edits }
 import ./core/order { Reads }
 import ./core/schema { Schema }
-import ./core/shape { Gap, Neighbors, Shape, Slot, has_no_circle }
+import ./core/shape { Gap, Neighbors, Shape, Slot, has_no_circle, slot_of }
 import ./core/values { Values }
 
 // Names a node, until it's removed. Use it only with the tree that it came from, or a copy of that.
@@ -49,15 +50,11 @@ pub type Tree<Attribute: Key + Copy + Owned, Data: Equal + Owned, Value: Equal +
   data_by_slot: List<Data?>,
   values: Values<Value>,
   agenda: Agenda,
-  // Edits only note what they disturb, and a refresh works out what that makes stale. So edits that
-  // undo each other recompute nothing.
-  edited: Map<Slot, History<Data>>,
+  edits: Edits<Data>,
   // The attributes that are stale at every node.
   invalidated: List<Size> = [],
+  is_up_to_date: Bool = false,
 }
-
-// How a node was when the values were last computed. Its data is kept only once that's replaced.
-type History<Data: Owned> = is_new | had(Neighbors, Data?)
 
 // Returns a tree that has only a root. `inputs_of` says what each attribute reads.
 pub fn Tree.new(
@@ -71,7 +68,7 @@ pub fn Tree.new(
     data_by_slot: [],
     values: Values<Value>.new(checked.attributes.size),
     agenda: Agenda.new(checked.plan),
-    edited: Map(),
+    edits: Edits<Data>.new(),
     schema: checked,
   }
 
@@ -106,10 +103,10 @@ fn Tree.data_in(self, slot: Slot) -> read Data {
 // ## Editing it
 
 pub fn Tree.insert(edit self, place: Place, take node_data: Data) -> Node fails Refusal {
-  claim if fails { identical(self, old self) } else { @has(result) and not @is_current() }
+  tested claim if fails { identical(self, old self) } else { @has(result) and not @is_current() }
 
   gap = @shape.gap_at(place)
-  @remember_around(gap)
+  @note_around(gap)
   slot = @shape.insert(gap)
   @fill(slot, node_data)
   @shape.node(slot)
@@ -117,47 +114,51 @@ pub fn Tree.insert(edit self, place: Place, take node_data: Data) -> Node fails 
 
 // Replaces a node's data.
 pub fn Tree.set(edit self, node: Node, take node_data: Data) fails Refusal {
-  claim fails == not (old self).has(node)
-  claim if fails { identical(self, old self) } else { not @is_current() }
+  tested claim fails == not (old self).has(node)
+  tested claim if fails { identical(self, old self) } else { not @is_current() }
 
   slot = @shape.slot(node)
-  replaced = replace(edit @data_by_slot[slot], node_data)
-  @remember(slot)
-  if edit @edited[slot] is :had(_, data_then) and data_then is none { data_then = replaced }
+  replaced = replace(edit @data_by_slot[slot], node_data) else panic("every node has data")
+  @edits.note_replaced(node, replaced)
+  @is_up_to_date = false
 }
 
 // Moves a node with its descendants. A place beside the node itself leaves it where it is.
 pub fn Tree.move(edit self, node: Node, place: Place) fails Refusal {
-  claim if fails { identical(self, old self) } else { not @is_current() }
-  claim if has_no_circle(old @shape.links) { has_no_circle(@shape.links) }
+  tested claim if fails { identical(self, old self) } else { not @is_current() }
+  tested claim if has_no_circle(old @shape.links) { has_no_circle(@shape.links) }
 
   slot = @shape.slot(node)
   to = @shape.gap_for_move(slot, place)
-  @remember_around(@shape.gap_around(slot) else panic("every place is inside the root"))
-  @remember_around(to)
-  @remember(slot)
+  @note_around(@shape.gap_around(slot) else panic("every place is inside the root"))
+  @note_around(to)
+  @edits.note_neighbors(@shape, slot)
   @shape.move(slot, to)
 }
 
 // Removes a node with its descendants.
 pub fn Tree.remove(edit self, node: Node) fails Refusal {
-  claim if fails { identical(self, old self) } else { not @has(node) and @shape.has_expired(node) }
+  tested claim if fails {
+    identical(self, old self)
+  } else {
+    not @has(node) and @shape.has_expired(node)
+  }
 
   slot = @shape.slot(node)
-  @remember_around(@shape.gap_around(slot) else fail Refusal.removing_root)
+  @note_around(@shape.gap_around(slot) else fail Refusal.removing_root)
   for gone in @shape.remove(slot) {
     @data_by_slot[gone] = none
     @values.forget(gone)
-    _ = @edited.swap_remove(gone)
   }
 }
 
 // Makes an attribute stale at every node. Call it when the evaluator will compute that attribute
 // differently, as after a change to a setting that it reads from outside the tree.
 pub fn Tree.invalidate(edit self, attribute: Attribute) {
-  claim not @is_current()
+  tested claim not @is_current()
 
   _ = @invalidated.push_unique(@schema.number(attribute))
+  @is_up_to_date = false
 }
 
 fn Tree.fill(edit self, slot: Slot, take node_data: Data) {
@@ -168,17 +169,14 @@ fn Tree.fill(edit self, slot: Slot, take node_data: Data) {
   }
 
   @data_by_slot[slot] = node_data
-  @edited[slot] = :is_new
+  @edits.note_added(slot)
 }
 
 // Notes the nodes whose neighbors are about to change as a gap is filled or left.
-fn Tree.remember_around(edit self, gap: Gap) {
-  @remember(gap.parent)
-  if gap.next is some(next) { @remember(next) }
-}
-
-fn Tree.remember(edit self, slot: Slot) {
-  if not @edited.has(slot) { @edited[slot] = :had(@shape.neighbors(slot), none) }
+fn Tree.note_around(edit self, gap: Gap) {
+  @edits.note_neighbors(@shape, gap.parent)
+  if gap.next is some(next) { @edits.note_neighbors(@shape, next) }
+  @is_up_to_date = false
 }
 
 // ## Asking for values
@@ -191,7 +189,7 @@ pub fn Tree.refresh<Attribute, Data, Value, E>(
   edit self,
   evaluate: fn(Attribute, Inputs<Attribute, Data, Value>) -> Value fails E,
 ) -> List<Change<Attribute, Value>> fails E {
-  claim succeeds == @is_current()
+  tested claim succeeds == @is_current()
 
   @recompute(evaluate)
   var changes = List<Change<Attribute, Value>>()
@@ -220,7 +218,7 @@ pub fn Tree.value<Attribute, Data, Value, E>(
 
 // Reads a value without computing any. It fails if the tree has been edited since they were.
 pub fn Tree.get(self, node: Node, attribute: Attribute) -> read Value fails Refusal | Stale {
-  claim succeeds == (@has(node) and @is_current())
+  tested claim succeeds == (@has(node) and @is_current())
 
   slot = @shape.slot(node)
   if not @is_current() { fail Stale {} }
@@ -228,9 +226,7 @@ pub fn Tree.get(self, node: Node, attribute: Attribute) -> read Value fails Refu
 }
 
 // Whether `get` can be used without a refresh.
-pub fn Tree.is_current(self) -> Bool {
-  @edited.is_empty() and @invalidated.is_empty() and @agenda.is_empty()
-}
+pub fn Tree.is_current(self) -> Bool { @is_up_to_date }
 
 fn Tree.recompute<Attribute, Data, Value, E>(
   edit self,
@@ -242,12 +238,15 @@ fn Tree.recompute<Attribute, Data, Value, E>(
     @agenda.unmark(cell)
     if @values.put(cell, value) { @mark_readers(cell) }
   }
+
+  @is_up_to_date = true
 }
 
 // Puts all that has gone stale on the agenda.
 fn Tree.mark_stale(edit self) {
   @agenda.restart(@shape)
-  for slot, history in replace(edit @edited, Map()) { @mark_edited(slot, history) }
+  @mark_edited()
+  @edits.clear()
   for attribute in replace(edit @invalidated, []) {
     for slot, links in @shape.links {
       if not links.is_vacant { @agenda.mark(@shape, Cell { slot, attribute }) }
@@ -255,25 +254,32 @@ fn Tree.mark_stale(edit self) {
   }
 }
 
-// Marks the values that read something of a node's that's no longer as it was.
-fn Tree.mark_edited(edit self, slot: Slot, history: History<Data>) {
-  :had(then, data_then) = history else {
+// Marks the values that read something of an edited node's that's no longer as it was.
+fn Tree.mark_edited(edit self) {
+  for slot in @edits.added {
+    if @shape.links[slot].is_vacant { continue }
+
     // Its parent's readers are marked as its first values are stored.
     for attribute in 0..@schema.attributes.size { @agenda.mark(@shape, Cell { slot, attribute }) }
-    return
   }
 
-  if data_then is not none and data_then != @data_by_slot[slot] {
-    @agenda.mark_each(@shape, slot, @schema.data_readers)
+  for (node, then) in @edits.replaced {
+    if @has(node) and then != @data_in(slot_of(node)) {
+      @agenda.mark_each(@shape, slot_of(node), @schema.data_readers)
+    }
   }
 
-  now = @shape.neighbors(slot)
   readers = @schema.neighbor_readers
-  if now.parent != then.parent { @agenda.mark_each(@shape, slot, readers.parent) }
-  if now.previous != then.previous { @agenda.mark_each(@shape, slot, readers.previous) }
-  if now.last_child != then.last_child { @agenda.mark_each(@shape, slot, readers.children) }
-  if now.previous != then.previous and @shape.links[slot].parent is some(parent) {
-    @agenda.mark_each(@shape, parent, readers.children)
+  for (node, then) in @edits.rearranged {
+    if not @has(node) { continue }
+    slot = slot_of(node)
+    now = @shape.neighbors(slot)
+    if now.parent != then.parent { @agenda.mark_each(@shape, slot, readers.parent) }
+    if now.previous != then.previous { @agenda.mark_each(@shape, slot, readers.previous) }
+    if now.last_child != then.last_child { @agenda.mark_each(@shape, slot, readers.children) }
+    if now.previous != then.previous and @shape.links[slot].parent is some(parent) {
+      @agenda.mark_each(@shape, parent, readers.children)
+    }
   }
 }
 

@@ -5,7 +5,16 @@
 
 part proofs/shape
 
-pub type Slot = Size
+// A Node is one word, with a slot above a generation. Memory runs out long before the slots do,
+// since that many nodes would take hundreds of terabytes.
+const generation_bits = 20
+
+pub type Slot = Int where 0 <= it < 1 << (63 - generation_bits)
+
+// A slot that has been through all of its generations isn't used again.
+const retired = 1 << generation_bits
+
+type Generation = u32 where it <= retired
 
 pub const root: Slot = 0
 
@@ -19,9 +28,14 @@ pub type Rank = Int where 0 <= it < 1 << rank_bits
 const rank_stride = 1 << 30
 
 // Names a node of one tree. Once the node is removed, it names nothing ever again.
-pub type Node { slot: Slot, generation: Size }
+pub type Node { id: Int where it >= 0 }
 
 Node is Equal
+
+// This isn't a method, which the package's users could call.
+pub fn slot_of(node: Node) -> Slot { node.id >> generation_bits }
+
+fn Node.generation(self) -> Int { @id & (retired - 1) }
 
 // Where to put a node.
 pub type Place = first_in(Node) | last_in(Node) | before(Node) | after(Node)
@@ -43,7 +57,7 @@ Refusal is Shown {
 pub data Gap { parent: Slot, previous: Slot?, next: Slot? }
 
 pub data Links {
-  generation: Size = 0,
+  generation: Generation = 0,
   is_vacant: Bool = false,
   parent: Slot? = none,
   previous: Slot? = none,
@@ -53,28 +67,30 @@ pub data Links {
   rank: Rank = 0,
 }
 
-pub type Shape { pub readonly links: List<Links>, vacant: List<Slot> }
+pub type Shape { pub readonly links: List<Links>, vacant: List<Slot>, retired_count: Size = 0 }
   // A removed node never comes back.
   claim every pub method { generations_only_grew(old @links, @links) }
 
 // Returns a tree that has only its root.
 pub fn Shape.new() -> Shape { Shape { links: [Links {}], vacant: [] } }
 
-pub fn Shape.size(self) -> Int { @links.size - @vacant.size }
+pub fn Shape.size(self) -> Int { @links.size - @vacant.size - @retired_count }
 
-pub fn Shape.node(self, slot: Slot) -> Node { Node { slot, generation: @links[slot].generation } }
+pub fn Shape.node(self, slot: Slot) -> Node {
+  Node { id: (slot << generation_bits) + @links[slot].generation }
+}
 
 pub fn Shape.has(self, node: Node) -> Bool {
-  claim if @has_expired(node) { not result }
+  tested claim if @has_expired(node) { not result }
 
-  @links.get(node.slot) is some(links)
+  @links.get(slot_of(node)) is some(links)
     and not links.is_vacant
-    and links.generation == node.generation
+    and links.generation == node.generation()
 }
 
 pub fn Shape.slot(self, node: Node) -> Slot fails Refusal {
   if not @has(node) { fail :no_such_node }
-  node.slot
+  slot_of(node)
 }
 
 // The nodes next to one. A parent has the same children as before if it has the same last child,
@@ -123,18 +139,18 @@ pub fn Shape.gap_at(self, place: Place) -> Gap fails Refusal {
     }
     :before(node) => {
       around = @gap_around(@slot(node)) else fail :beside_root
-      Gap { ..around, next: node.slot }
+      Gap { ..around, next: slot_of(node) }
     }
     :after(node) => {
       around = @gap_around(@slot(node)) else fail :beside_root
-      Gap { ..around, previous: node.slot }
+      Gap { ..around, previous: slot_of(node) }
     }
   }
 }
 
 // Returns the gap that a node would fill if it moved to a place, once it has left its own.
 pub fn Shape.gap_for_move(self, slot: Slot, place: Place) -> Gap fails Refusal {
-  claim if succeeds { is_outside(@links, result.parent, slot) }
+  tested claim if succeeds { is_outside(@links, result.parent, slot) }
 
   gap = @gap_at(place)
   if @is_inside(gap.parent, slot) { fail :inside_itself }
@@ -145,7 +161,7 @@ pub fn Shape.gap_for_move(self, slot: Slot, place: Place) -> Gap fails Refusal {
 
 // Whether a node is `top` or one of its descendants.
 fn Shape.is_inside(self, slot: Slot, top: Slot) -> Bool {
-  claim result or is_outside(@links, slot, top)
+  tested claim result or is_outside(@links, slot, top)
 
   var ancestor = slot
   while ancestor != top {
@@ -170,7 +186,7 @@ pub fn Shape.insert(edit self, gap: Gap) -> Slot {
 
 // Moves a node with its descendants, to a gap from `gap_for_move`.
 pub fn Shape.move(edit self, slot: Slot, gap: Gap) {
-  claim if has_no_circle(old @links) and is_outside(old @links, gap.parent, slot) {
+  tested claim if has_no_circle(old @links) and is_outside(old @links, gap.parent, slot) {
     has_no_circle(@links)
   } by {
     moving_makes_no_circle(old @links, @links, slot, gap.parent)
@@ -182,7 +198,7 @@ pub fn Shape.move(edit self, slot: Slot, gap: Gap) {
 
 // Removes a node with its descendants, and returns their slots.
 pub fn Shape.remove(edit self, slot: Slot) -> List<Slot> {
-  claim @links[slot].generation > (old @links)[slot].generation
+  tested claim @links[slot].generation > (old @links)[slot].generation
 
   @detach(slot)
   var removed: List<Slot> = [slot], done = 0
@@ -195,7 +211,10 @@ pub fn Shape.remove(edit self, slot: Slot) -> List<Slot> {
     done += 1
   }
 
-  @vacant.extend(removed)
+  for gone in removed {
+    if @links[gone].generation == retired { @retired_count += 1 } else { @vacant.push(gone) }
+  }
+
   removed
 }
 
@@ -235,7 +254,7 @@ fn Shape.rank_in(edit self, gap: Gap, slot: Slot) {
 // nodes evenly. Larger blocks have to be sparser, which keeps the amortized cost logarithmic
 // (Bender et al., "Two simplified algorithms for maintaining order in a list").
 fn Shape.spread_ranks(edit self, slot: Slot, near: Rank) {
-  claim has_same_parents(old @links, @links)
+  tested claim has_same_parents(old @links, @links)
 
   var first = slot, last = slot, count = 1, bits = 0, start = 0
   while bits < rank_bits and count >= 1 << (bits / 2) {
@@ -262,7 +281,7 @@ fn Shape.spread_ranks(edit self, slot: Slot, near: Rank) {
 
 // A node's slot has moved on to a later generation, which lasts as long as generations only grow.
 pub spec fn Shape.has_expired(self, node: Node) -> Bool {
-  node.slot < @links.size and node.generation < @links[node.slot].generation
+  slot_of(node) < @links.size and node.generation() < @links[slot_of(node)].generation
 }
 
 spec fn generations_only_grew(before: [Links], after: [Links]) -> Bool {

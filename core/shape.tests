@@ -87,14 +87,14 @@ test "a shape agrees with lists of children" (steps: List<Step>) {
         node = nodes[pick % nodes.size]
         place = side.of(nodes[anchor % nodes.size])
         refusal =
-          refusal_of(() => shape.move(node.slot, shape.gap_for_move(shape.slot(node), place)))
+          refusal_of(() => shape.move(slot_of(node), shape.gap_for_move(shape.slot(node), place)))
         expect refusal == refusal_of(() => model.move(node, place))
       }
       :remove(pick) => {
         node = nodes[pick % nodes.size]
-        if node.slot == root or not shape.has(node) { continue }
-        expect shape.remove(node.slot).sorted()
-          == model.subtree(node).map(gone => gone.slot).sorted()
+        if slot_of(node) == root or not shape.has(node) { continue }
+        expect shape.remove(slot_of(node)).sorted()
+          == model.subtree(node).map(gone => slot_of(gone)).sorted()
         model.remove(node)
       }
     }
@@ -107,12 +107,12 @@ test "a shape agrees with lists of children" (steps: List<Step>) {
 fn expect_same(shape: Shape, model: Model) {
   expect shape.size() == model.children.size
   for parent, children in model.children {
-    slots = children.map(child => child.slot)
-    expect shape.children(parent.slot).list() == slots
-    expect ranks_rise(shape, parent.slot)
-    expect shape.links[parent.slot].last_child == slots.last()
+    slots = children.map(child => slot_of(child))
+    expect shape.children(slot_of(parent)).list() == slots
+    expect ranks_rise(shape, slot_of(parent))
+    expect shape.links[slot_of(parent)].last_child == slots.last()
     for position, slot in slots {
-      expect shape.links[slot].parent == parent.slot
+      expect shape.links[slot].parent == slot_of(parent)
       expect shape.links[slot].previous == slots.get(position - 1)
     }
   }
@@ -125,6 +125,20 @@ test "a steady turnover of nodes needs no more slots" {
   }
 
   expect shape.links.size == 2
+}
+
+test "a slot that runs out of generations is retired, so no removed node comes back" {
+  var shape = Shape.new(), seen = Set<Node>()
+  place = Place.last_in(shape.node(root))
+  _ = shape.remove(shape.insert(shape.gap_at(place)))
+  shape.links[1].generation = retired - 2
+  for _ in 0..4 {
+    node = shape.node(shape.insert(shape.gap_at(place)))
+    expect seen.add(node) and seen.count(each => shape.has(each)) == 1 and shape.size() == 2
+    _ = shape.remove(slot_of(node))
+  }
+
+  expect shape.links.size == 3
 }
 
 fn ranks_rise(shape: Shape, parent: Slot) -> Bool {
