@@ -6,6 +6,7 @@
 pub module
 
 import ./core/agenda { Agenda, Cell }
+import ./core/changes { ChangeLog }
 import ./core/edits { Edits }
 import ./core/order { Reads }
 import ./core/schema { Schema }
@@ -28,13 +29,9 @@ pub type Input<Attribute: Owned> = schema.Input<Attribute>
 // Why attributes were refused: `:circular(attribute)` or `:undeclared(attribute)`.
 pub type SchemaError<Attribute: Owned> = schema.SchemaError<Attribute>
 
-// A value that differs from the last refresh. `before` is none if the node is new since then.
-pub data Change<Attribute: Owned, Value: Owned> {
-  node: Node,
-  attribute: Attribute,
-  before: Value?,
-  after: Value,
-}
+// A value that differs from the last refresh: `Change { node, attribute, before, after }`. `before`
+// is none if the node is new since then.
+pub type Change<Attribute: Owned, Value: Owned> = changes.Change<Attribute, Value>
 
 // The tree has been edited since its values were computed.
 pub data Stale {}
@@ -49,6 +46,7 @@ pub type Tree<Attribute: Key + Copy + Owned, Data: Equal + Owned, Value: Equal +
   shape: Shape,
   data_by_slot: List<Data?>,
   values: Values<Value>,
+  log: ChangeLog<Attribute, Value>,
   agenda: Agenda,
   edits: Edits<Data>,
   // The attributes that are stale at every node.
@@ -67,6 +65,7 @@ pub fn Tree.new(
     shape: Shape.new(),
     data_by_slot: [],
     values: Values<Value>.new(checked.attributes.size),
+    log: ChangeLog.new(),
     agenda: Agenda.new(checked.plan),
     edits: Edits<Data>.new(),
     schema: checked,
@@ -164,7 +163,6 @@ pub fn Tree.invalidate(edit self, attribute: Attribute) {
 fn Tree.fill(edit self, slot: Slot, take node_data: Data) {
   if slot == @data_by_slot.size {
     @data_by_slot.push(none)
-    @values.grow_to(slot + 1)
     @agenda.grow_to(slot + 1)
   }
 
@@ -192,15 +190,11 @@ pub fn Tree.refresh<Attribute, Data, Value, E>(
   tested claim succeeds == @is_current()
 
   @recompute(evaluate)
-  var changes = List<Change<Attribute, Value>>()
-  @values.take_changes((cell, before, after) => changes.push(Change {
-    node: @shape.node(cell.slot),
-    attribute: @schema.attributes[cell.attribute],
-    before,
-    after,
-  }))
-
-  changes
+  @log.take(@schema, (node, attribute) => if @shape.has(node) {
+    copy @values.get(slot_of(node), @schema.number(attribute))
+  } else {
+    none
+  })
 }
 
 // Brings every value up to date as `refresh` does, and returns one of them. The next `refresh`
@@ -213,7 +207,7 @@ pub fn Tree.value<Attribute, Data, Value, E>(
 ) -> Value fails Refusal | E {
   cell = Cell { slot: @shape.slot(node), attribute: @schema.number(attribute) }
   @recompute(evaluate)
-  @values.get(cell)
+  @values.get(cell.slot, cell.attribute)
 }
 
 // Reads a value without computing any. It fails if the tree has been edited since they were.
@@ -222,7 +216,7 @@ pub fn Tree.get(self, node: Node, attribute: Attribute) -> read Value fails Refu
 
   slot = @shape.slot(node)
   if not @is_current() { fail Stale {} }
-  @values.get(Cell { slot, attribute: @schema.number(attribute) })
+  @values.get(slot, @schema.number(attribute))
 }
 
 // Whether `get` can be used without a refresh.
@@ -232,11 +226,18 @@ fn Tree.recompute<Attribute, Data, Value, E>(
   edit self,
   evaluate: fn(Attribute, Inputs<Attribute, Data, Value>) -> Value fails E,
 ) fails E {
+  @log.merge(@schema)
+  @values.grow_to(@shape.links.size)
   @mark_stale()
   while @agenda.first(@shape) is some(cell) {
     value = evaluate(@schema.attributes[cell.attribute], Inputs { tree: self, cell })
     @agenda.unmark(cell)
-    if @values.put(cell, value) { @mark_readers(cell) }
+    before = @values.put(cell.slot, cell.attribute, value)
+    after = @values.get(cell.slot, cell.attribute)
+    if before is some(earlier) and earlier == after { continue }
+    attribute = @schema.attributes[cell.attribute]
+    @log.add(Change { node: @shape.node(cell.slot), attribute, before, after })
+    @mark_readers(cell)
   }
 
   @is_up_to_date = true
@@ -350,5 +351,5 @@ fn Inputs.declared(self, numbers: [Size], attribute: Attribute) -> Size {
 }
 
 fn Inputs.value_at(self, slot: Slot, attribute: Size) -> read Value {
-  @tree.values.get(Cell { slot, attribute })
+  @tree.values.get(slot, attribute)
 }

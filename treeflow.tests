@@ -241,3 +241,11 @@ test "a value that isn't equal to itself doesn't keep a refresh going" {
   expect tree.refresh((_, _) => 0.0 / 0.0).size == 2
   expect tree.refresh((_, _) => 0.0 / 0.0) == []
 }
+
+test "an equal value isn't a change, but it's the one that's kept" {
+  var tree = Tree<Attribute, Int, F64>.new([:font], inputs_of, 0)
+  _ = tree.refresh((_, _) => 0.0)
+  tree.set(tree.root(), 1)
+  expect tree.refresh((_, _) => -0.0) == []
+  expect 1.0 / tree.get(tree.root(), :font) < 0.0
+}
