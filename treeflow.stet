@@ -8,13 +8,14 @@ pub module
 import ./core/agenda { Agenda, Cell }
 import ./core/changes { ChangeLog }
 import ./core/edits { Edits }
+import ./core/nodes { Slot, slot_of }
 import ./core/order { Reads }
 import ./core/schema { Schema }
-import ./core/shape { Gap, Neighbors, Shape, Slot, has_no_circle, slot_of }
+import ./core/shape { Gap, Shape, has_no_circle }
 import ./core/values { Values }
 
 // Names a node, until it's removed. Use it only with the tree that it came from, or a copy of that.
-pub type Node = shape.Node
+pub type Node = nodes.Node
 
 // Where to put a node: `:first_in(parent)`, `:last_in(parent)`, `:before(node)` or `:after(node)`.
 pub type Place = shape.Place
@@ -71,13 +72,13 @@ pub fn Tree.new(
     schema: checked,
   }
 
-  tree.fill(shape.root, root_data)
+  tree.fill(nodes.root, root_data)
   tree
 }
 
 // ## Reading the tree
 
-pub fn Tree.root(self) -> Node { @shape.node(shape.root) }
+pub fn Tree.root(self) -> Node { @shape.node(nodes.root) }
 
 // Counts the nodes, including the root.
 pub fn Tree.size(self) -> Int { @shape.size() }

@@ -3,8 +3,9 @@
 // It walks the tree as a Plan says, but only makes the visits that are due. A visit is due if it
 // has a stale value to compute, or has to give a due visit to a child.
 
+import ./nodes { Slot, root }
 import ./plan { Plan }
-import ./shape { Shape, Slot, root }
+import ./shape { Shape }
 
 // One attribute of one node.
 pub data Cell { slot: Slot, attribute: Size }

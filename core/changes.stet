@@ -3,8 +3,8 @@
 // Usually one walk makes all the changes, and then the log is the list that the refresh returns.
 // But `value` and a failed refresh leave their changes behind, and those are merged with the next.
 
+import ./nodes { Node, slot_of }
 import ./schema { Schema }
-import ./shape { Node, slot_of }
 
 // A value that differs from the last refresh. `before` is none if the node is new since then.
 pub data Change<Attribute: Owned, Value: Owned> {

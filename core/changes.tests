@@ -1,4 +1,5 @@
-import ./shape { Shape, root }
+import ./nodes { root }
+import ./shape { Shape }
 
 type Attribute = color | height
 

@@ -3,7 +3,8 @@
 // A refresh works out what that makes stale, so edits that undo each other recompute nothing. A
 // note may be about a node that has since been removed.
 
-import ./shape { Neighbors, Node, Shape, Slot, slot_of }
+import ./nodes { Node, Slot, slot_of }
+import ./shape { Neighbors, Shape }
 
 // The lists that have a note about a slot, with a bit for each.
 const in_added: u8 = 1

@@ -1,22 +1,8 @@
 // The shape of an ordered tree, with nothing about what its nodes hold.
-//
-// Each node has a slot, which is its index here and in the lists that other modules keep. A removed
-// node's slot is reused, so users get a Node, which is checked once and turned into a slot.
+
+import ./nodes { Generation, Node, Slot, generation_of, node_in, retired, root, slot_of }
 
 part proofs/shape
-
-// A Node is one word, with a slot above a generation. Memory runs out long before the slots do,
-// since that many nodes would take hundreds of terabytes.
-const generation_bits = 20
-
-pub type Slot = Int where 0 <= it < 1 << (63 - generation_bits)
-
-// A slot that has been through all of its generations isn't used again.
-const retired = 1 << generation_bits
-
-type Generation = u32 where it <= retired
-
-pub const root: Slot = 0
 
 // Ranks rise from a parent's first child to its last, so that a few of them can be put in order
 // without passing over all the others.
@@ -26,16 +12,6 @@ pub type Rank = Int where 0 <= it < 1 << rank_bits
 
 // A new first or last child is ranked this far from its neighbor, to leave room for more.
 const rank_stride = 1 << 30
-
-// Names a node of one tree. Once the node is removed, it names nothing ever again.
-pub type Node { id: Int where it >= 0 }
-
-Node is Equal
-
-// This isn't a method, which the package's users could call.
-pub fn slot_of(node: Node) -> Slot { node.id >> generation_bits }
-
-fn Node.generation(self) -> Int { @id & (retired - 1) }
 
 // Where to put a node.
 pub type Place = first_in(Node) | last_in(Node) | before(Node) | after(Node)
@@ -76,16 +52,14 @@ pub fn Shape.new() -> Shape { Shape { links: [Links {}], vacant: [] } }
 
 pub fn Shape.size(self) -> Int { @links.size - @vacant.size - @retired_count }
 
-pub fn Shape.node(self, slot: Slot) -> Node {
-  Node { id: (slot << generation_bits) + @links[slot].generation }
-}
+pub fn Shape.node(self, slot: Slot) -> Node { node_in(slot, @links[slot].generation) }
 
 pub fn Shape.has(self, node: Node) -> Bool {
   tested claim if @has_expired(node) { not result }
 
   @links.get(slot_of(node)) is some(links)
     and not links.is_vacant
-    and links.generation == node.generation()
+    and links.generation == generation_of(node)
 }
 
 pub fn Shape.slot(self, node: Node) -> Slot fails Refusal {
@@ -281,7 +255,7 @@ fn Shape.spread_ranks(edit self, slot: Slot, near: Rank) {
 
 // A node's slot has moved on to a later generation, which lasts as long as generations only grow.
 pub spec fn Shape.has_expired(self, node: Node) -> Bool {
-  slot_of(node) < @links.size and node.generation() < @links[slot_of(node)].generation
+  slot_of(node) < @links.size and generation_of(node) < @links[slot_of(node)].generation
 }
 
 spec fn generations_only_grew(before: [Links], after: [Links]) -> Bool {

@@ -1,6 +1,6 @@
 // The value of each attribute of each node.
 
-import ./shape { Slot }
+import ./nodes { Slot }
 
 // There's a column for each attribute, so a refresh doesn't load the attributes that it leaves
 // alone. A value is none until it's first computed.

@@ -1,0 +1,238 @@
+// Seats siblings next to each other, so that a refresh can pass along them without following links.
+//
+// Each node has a seat, which is the index of its values. A parent's children sit in order in a
+// chain of blocks, and a block is a short range of seats. Unlike its slot, a node's seat changes as
+// its siblings come and go.
+
+import ./nodes { Node, Slot, node_in, root, slot_of }
+
+part ranks
+
+pub type Seat = Size
+pub type BlockId = Size
+
+// The seat of a neighbor that doesn't exist. It never has any values.
+pub const no_seat: Seat = 0
+
+// A node's values wait here while it's between parents.
+pub const spare_seat: Seat = 1
+
+// This block has no seats, and ends each chain.
+pub const no_block: BlockId = 0
+
+// An edit shifts at most this many siblings, and the agenda has a bit for each in one word.
+pub const max_capacity = 64
+
+type Count = u8 where it <= max_capacity
+
+// The first `count` seats are taken. `capacity` is a power of two.
+pub data Block {
+  start: Seat = no_seat,
+  count: Count = 0,
+  capacity: Count = 0,
+  next: BlockId = no_block,
+  previous: BlockId = no_block,
+  // Only the first block of a chain keeps this.
+  last: BlockId = no_block,
+  rank: Rank = 0,
+}
+
+pub fn Block.end(self) -> Seat { @start + @count }
+
+// `children` is the first block of the node's children.
+pub data Occupant { node: Node, children: BlockId = no_block }
+
+const nobody = Occupant { node: node_in(root, 0) }
+
+pub data Spot { seat: Seat, block: BlockId }
+
+// Some nodes have changed seats. Their new seats were empty, apart from those that they've left.
+pub data Shift { from: Seat, to: Seat, count: Size }
+
+pub type Seating {
+  pub readonly occupants: List<Occupant>,
+  pub readonly blocks: List<Block>,
+  // Where each slot's node sits.
+  pub readonly spots: List<Spot>,
+  unused_blocks: List<BlockId> = [],
+  // The starts of the unused ranges of 1, 2, 4 and so on up to `max_capacity` seats.
+  unused_ranges: [List<Seat>; 7] = [[], [], [], [], [], [], []],
+}
+
+// Seats only the root.
+pub fn Seating.new() -> Seating {
+  Seating {
+    occupants: [nobody, nobody, Occupant { node: node_in(root, 0) }],
+    blocks: [Block {}, Block { start: 2, count: 1, capacity: 1, last: 1 }],
+    spots: [Spot { seat: 2, block: 1 }],
+  }
+}
+
+// ## Finding neighbors. Each of these returns `no_seat` if there isn't one.
+
+pub fn Seating.previous(self, spot: Spot) -> Seat {
+  block = @blocks[spot.block]
+  if spot.seat > block.start { spot.seat - 1 } else { @last_in(block.previous) }
+}
+
+pub fn Seating.next(self, spot: Spot) -> Seat {
+  block = @blocks[spot.block]
+  if spot.seat + 1 < block.end() { spot.seat + 1 } else { @blocks[block.next].start }
+}
+
+pub fn Seating.first_child(self, parent: Seat) -> Seat {
+  @blocks[@occupants[parent].children].start
+}
+
+pub fn Seating.last_child(self, parent: Seat) -> Seat {
+  @last_in(@blocks[@occupants[parent].children].last)
+}
+
+fn Seating.last_in(self, block: BlockId) -> Seat {
+  if block == no_block { no_seat } else { @blocks[block].end() - 1 }
+}
+
+// Calls `visit` with each block of a node's children, from first to last.
+pub inline fn Seating.each_block(self, parent: Seat, visit: fn(BlockId, Block)) {
+  var id = @occupants[parent].children
+  while id != no_block {
+    block = @blocks[id]
+    visit(id, block)
+    id = block.next
+  }
+}
+
+// ## Editing. `follow` is told of each shift, so that values can move with their nodes.
+
+// Seats a child after a sibling, or first if there's none.
+pub fn Seating.add(edit self, child: Occupant, parent: Slot, after: Slot?, follow: fn(Shift)) {
+  parent_seat = @spots[parent].seat
+  var id = @occupants[parent_seat].children, position = 0
+  if after is some(sibling) {
+    id = @spots[sibling].block
+    position = @spots[sibling].seat + 1 - @blocks[id].start
+  } else if id == no_block {
+    id = @add_block(parent_seat, no_block, 1)
+  }
+
+  full = @blocks[id]
+  if full.count == full.capacity {
+    half: Count = max_capacity / 2
+    if full.capacity < max_capacity {
+      @resize(id, 2 * full.capacity, follow)
+    } else if position == max_capacity and full.next == no_block {
+      // Children that are added in order leave no gaps.
+      (id, position) = (@add_block(parent_seat, id, 1), 0)
+    } else {
+      second = @add_block(parent_seat, id, max_capacity)
+      @shift(
+        Shift { from: full.start + half, to: @blocks[second].start, count: half },
+        second,
+        follow,
+      )
+      @blocks[id].count = half
+      @blocks[second].count = half
+      if position > half { (id, position) = (second, position - half) }
+    }
+  }
+
+  seat = @blocks[id].start + position
+  @shift(Shift { from: seat, to: seat + 1, count: @blocks[id].end() - seat }, id, follow)
+  @blocks[id].count += 1
+  @occupants[seat] = child
+  slot = slot_of(child.node)
+  if slot == @spots.size {
+    @spots.push(Spot { seat, block: id })
+  } else {
+    @spots[slot] = Spot { seat, block: id }
+  }
+}
+
+// Takes a child out of its seat, whose values have to be gone already. It keeps its own children.
+pub fn Seating.remove(edit self, child: Slot, parent: Slot, follow: fn(Shift)) -> Occupant {
+  Spot { seat, block: id } = @spots[child]
+  occupant = @occupants[seat]
+  @blocks[id].count -= 1
+  block = @blocks[id]
+  @shift(Shift { from: seat + 1, to: seat, count: block.end() - seat }, id, follow)
+  if block.count == 0 {
+    @join(@spots[parent].seat, block.previous, block.next)
+    @release(id)
+  } else if block.count <= block.capacity / 4 {
+    @resize(id, block.capacity / 2, follow)
+  }
+
+  occupant
+}
+
+// Takes all of a node's children out of their seats. Their own children are left to the caller.
+pub fn Seating.remove_children(edit self, parent: Occupant, found: fn(Seat, Occupant)) {
+  var id = parent.children
+  while id != no_block {
+    block = @blocks[id]
+    for seat in block.start..block.end() { found(seat, @occupants[seat]) }
+    @release(id)
+    id = block.next
+  }
+}
+
+// Moves nodes to seats in the block `id`.
+fn Seating.shift(edit self, shift: Shift, id: BlockId, follow: fn(Shift)) {
+  if shift.count == 0 { return }
+  @occupants.copy_items(shift.from, shift.to, shift.count)
+  for seat in shift.to..shift.to + shift.count {
+    @spots[slot_of(@occupants[seat].node)] = Spot { seat, block: id }
+  }
+
+  follow(shift)
+}
+
+fn Seating.resize(edit self, id: BlockId, capacity: Count, follow: fn(Shift)) {
+  block = @blocks[id]
+  start = @allocate(capacity)
+  @shift(Shift { from: block.start, to: start, count: block.count }, id, follow)
+  @unused_ranges[block.capacity.trailing_zeros()].push(block.start)
+  @blocks[id].start = start
+  @blocks[id].capacity = capacity
+}
+
+// Returns the start of a range of empty seats.
+fn Seating.allocate(edit self, capacity: Count) -> Seat {
+  if @unused_ranges[capacity.trailing_zeros()].pop() is some(start) { return start }
+  start = @occupants.size
+  @occupants.grow_by(capacity, nobody)
+  start
+}
+
+fn Seating.release(edit self, id: BlockId) {
+  @unused_ranges[@blocks[id].capacity.trailing_zeros()].push(@blocks[id].start)
+  @unused_blocks.push(id)
+}
+
+// Adds an empty block to a parent's chain. `previous` is `no_block` only if the chain is empty.
+fn Seating.add_block(edit self, parent: Seat, previous: BlockId, capacity: Count) -> BlockId {
+  id = @unused_blocks.pop() else {
+    @blocks.push(Block {})
+    @blocks.size - 1
+  }
+
+  @blocks[id] = Block { start: @allocate(capacity), capacity, last: id }
+  if previous == no_block {
+    @occupants[parent].children = id
+    return id
+  }
+
+  @join(parent, id, @blocks[previous].next)
+  @join(parent, previous, id)
+  @rank(id)
+  id
+}
+
+// Makes two blocks neighbors. `no_block` stands for that end of the parent's chain.
+fn Seating.join(edit self, parent: Seat, left: BlockId, right: BlockId) {
+  last = if right == no_block { left } else { @blocks[@occupants[parent].children].last }
+  if left == no_block { @occupants[parent].children = right } else { @blocks[left].next = right }
+  if right != no_block { @blocks[right].previous = left }
+  first = @occupants[parent].children
+  if first != no_block { @blocks[first].last = last }
+}

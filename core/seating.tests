@@ -1,0 +1,111 @@
+import random
+
+// The root's children, as a seating and as a plain list, with a value for each seat.
+type Sample {
+  seating: Seating = Seating.new(),
+  children: List<Slot> = [],
+  values: Map<Seat, Slot> = Map(),
+}
+
+fn follow(edit values: Map<Seat, Slot>, shift: Shift) {
+  moved = List.filled_by(shift.count, i => values.swap_remove(shift.from + i))
+  for i, value in moved {
+    expect not values.has(shift.to + i)
+    values[shift.to + i] = value else panic("only taken seats are shifted")
+  }
+}
+
+fn Sample.add(edit self, position: Int) {
+  slot = Slot(@seating.spots.size)
+  after = @children.get(position - 1)
+  @seating.add(
+    Occupant { node: node_in(slot, 0) },
+    root,
+    after,
+    shift => follow(edit @values, shift),
+  )
+  @children.insert(position, slot)
+  @values[@seating.spots[slot].seat] = slot
+}
+
+fn Sample.remove(edit self, position: Int) {
+  slot = @children.remove(position)
+  @values.swap_remove(@seating.spots[slot].seat)
+  expect slot_of(@seating.remove(slot, root, shift => follow(edit @values, shift)).node) == slot
+}
+
+fn Sample.ranks(self) -> List<Int> {
+  var ranks = List<Int>()
+  @seating.each_block(@seating.spots[root].seat, (_, block) => ranks.push(block.rank))
+  ranks
+}
+
+fn rise(ranks: [Int]) -> Bool {
+  every i in 1..ranks.size { ranks[i - 1] < ranks[i] }
+}
+
+fn Sample.expect_same(self) {
+  top = @seating.spots[root].seat
+  var spots = List<Spot>()
+  @seating.each_block(top, (id, block) => {
+    expect block.capacity / 4 < block.count <= block.capacity
+    for seat in block.start..block.end() { spots.push(Spot { seat, block: id }) }
+  })
+
+  expect spots == @children.map(child => @seating.spots[child]) and rise(@ranks())
+  expect @seating.first_child(top) == (spots.first()?.seat else no_seat)
+  expect @seating.last_child(top) == (spots.last()?.seat else no_seat)
+  for position, spot in spots {
+    child = @children[position]
+    expect slot_of(@seating.occupants[spot.seat].node) == child and @values[spot.seat] == child
+    expect @seating.previous(spot) == (spots.get(position - 1)?.seat else no_seat)
+    expect @seating.next(spot) == (spots.get(position + 1)?.seat else no_seat)
+  }
+}
+
+test "a seating agrees with a list as it grows to several blocks and shrinks to nothing" {
+  var sample = Sample {}, rng = random.new(each(0..4))
+  end_chance = each(0.0, 0.9)
+  for adding_chance in [0.9, 0.5, 0.1, 0.9] {
+    for _ in 0..250 {
+      size = sample.children.size
+      position = if rng.chance(end_chance) { [0, size][rng.below(2)] } else { rng.below(size + 1) }
+      if rng.chance(adding_chance) {
+        sample.add(position)
+      } else if size > 0 {
+        sample.remove(min(position, size - 1))
+      }
+
+      sample.expect_same()
+    }
+  }
+}
+
+test "a steady turnover of children needs no more seats or blocks" {
+  var sample = Sample {}, sizes = Set<(Int, Int)>()
+  for _ in 0..5 {
+    for position in 0..200 { sample.add(position / 2) }
+    for _ in 0..200 { sample.remove(0) }
+    sizes.add((sample.seating.occupants.size, sample.seating.blocks.size))
+  }
+
+  expect sizes.size == 1
+}
+
+test "ranks keep rising when many blocks are added at the same few spots" {
+  var sample = Sample {}, rng = random.new(each(1, 2, 3))
+  top = sample.seating.spots[root].seat
+  only = sample.seating.add_block(top, no_block, 1)
+
+  // No test could add enough to reach either end of the ranks, so this may start there.
+  sample.seating.blocks[only].rank = each(0, 1 << 61, (1 << rank_bits) - 1)
+  var spots = [only; 3]
+  for _ in 0..400 {
+    spot = rng.below(spots.size)
+    previous = sample.seating.blocks[spots[spot]].previous
+    after = if previous != no_block and rng.chance(0.5) { previous } else { spots[spot] }
+    id = sample.seating.add_block(top, after, 1)
+    if rng.chance(0.8) { spots[spot] = id }
+    expect rise(sample.ranks())
+  }
+}
