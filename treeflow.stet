@@ -11,6 +11,7 @@ import ./core/edits { Edits }
 import ./core/nodes { Slot, slot_of }
 import ./core/order { Reads }
 import ./core/schema { Schema }
+import ./core/seating { Seat }
 import ./core/shape { Gap, Shape, has_no_circle }
 import ./core/values { Values }
 
@@ -88,12 +89,10 @@ pub fn Tree.has(self, node: Node) -> Bool { @shape.has(node) }
 pub fn Tree.data(self, node: Node) -> read Data fails Refusal { @data_in(@shape.slot(node)) }
 
 // Returns none for the root.
-pub fn Tree.parent(self, node: Node) -> Node? fails Refusal {
-  @shape.neighbors(@shape.slot(node)).parent
-}
+pub fn Tree.parent(self, node: Node) -> Node? fails Refusal { @shape.parent(@shape.slot(node)) }
 
 pub fn Tree.children(self, node: Node) -> List<Node> fails Refusal {
-  @shape.children(@shape.slot(node)).map(child => @shape.node(child))
+  @shape.children(@shape.slot(node))
 }
 
 fn Tree.data_in(self, slot: Slot) -> read Data {
@@ -107,7 +106,7 @@ pub fn Tree.insert(edit self, place: Place, take node_data: Data) -> Node fails 
 
   gap = @shape.gap_at(place)
   @note_around(gap)
-  slot = @shape.insert(gap)
+  slot = @shape.insert(gap, shift => @values.follow(shift))
   @fill(slot, node_data)
   @shape.node(slot)
 }
@@ -133,7 +132,7 @@ pub fn Tree.move(edit self, node: Node, place: Place) fails Refusal {
   @note_around(@shape.gap_around(slot) else panic("every place is inside the root"))
   @note_around(to)
   @edits.note_neighbors(@shape, slot)
-  @shape.move(slot, to)
+  @shape.move(slot, to, shift => @values.follow(shift))
 }
 
 // Removes a node with its descendants.
@@ -146,10 +145,7 @@ pub fn Tree.remove(edit self, node: Node) fails Refusal {
 
   slot = @shape.slot(node)
   @note_around(@shape.gap_around(slot) else fail Refusal.removing_root)
-  for gone in @shape.remove(slot) {
-    @data_by_slot[gone] = none
-    @values.forget(gone)
-  }
+  for gone in @shape.remove(slot, shift => @values.follow(shift)) { @data_by_slot[gone] = none }
 }
 
 // Makes an attribute stale at every node. Call it when the evaluator will compute that attribute
@@ -192,7 +188,7 @@ pub fn Tree.refresh<Attribute, Data, Value, E>(
 
   @recompute(evaluate)
   @log.take(@schema, (node, attribute) => if @shape.has(node) {
-    copy @values.get(slot_of(node), @schema.number(attribute))
+    copy @values.get(@shape.seat(slot_of(node)), @schema.number(attribute))
   } else {
     none
   })
@@ -208,7 +204,7 @@ pub fn Tree.value<Attribute, Data, Value, E>(
 ) -> Value fails Refusal | E {
   cell = Cell { slot: @shape.slot(node), attribute: @schema.number(attribute) }
   @recompute(evaluate)
-  @values.get(cell.slot, cell.attribute)
+  @values.get(@shape.seat(cell.slot), cell.attribute)
 }
 
 // Reads a value without computing any. It fails if the tree has been edited since they were.
@@ -217,7 +213,7 @@ pub fn Tree.get(self, node: Node, attribute: Attribute) -> read Value fails Refu
 
   slot = @shape.slot(node)
   if not @is_current() { fail Stale {} }
-  @values.get(slot, @schema.number(attribute))
+  @values.get(@shape.seat(slot), @schema.number(attribute))
 }
 
 // Whether `get` can be used without a refresh.
@@ -228,13 +224,13 @@ fn Tree.recompute<Attribute, Data, Value, E>(
   evaluate: fn(Attribute, Inputs<Attribute, Data, Value>) -> Value fails E,
 ) fails E {
   @log.merge(@schema)
-  @values.grow_to(@shape.links.size)
+  @values.grow_to(@shape.seating.occupants.size)
   @mark_stale()
   while @agenda.first(@shape) is some(cell) {
     value = evaluate(@schema.attributes[cell.attribute], Inputs { tree: self, cell })
     @agenda.unmark(cell)
-    before = @values.put(cell.slot, cell.attribute, value)
-    after = @values.get(cell.slot, cell.attribute)
+    before = @values.put(@shape.seat(cell.slot), cell.attribute, value)
+    after = @values.get(@shape.seat(cell.slot), cell.attribute)
     if before is some(earlier) and earlier == after { continue }
     attribute = @schema.attributes[cell.attribute]
     @log.add(Change { node: @shape.node(cell.slot), attribute, before, after })
@@ -290,10 +286,12 @@ fn Tree.mark_readers(edit self, cell: Cell) {
   readers = @schema.readers[cell.attribute]
   links = @shape.links[cell.slot]
   @agenda.mark_each(@shape, cell.slot, readers.own)
-  if links.next is some(next) { @agenda.mark_each(@shape, next, readers.previous) }
+  if @shape.next(cell.slot) is some(next) { @agenda.mark_each(@shape, next, readers.previous) }
   if links.parent is some(parent) { @agenda.mark_each(@shape, parent, readers.children) }
   if readers.parent.is_empty() { return }
-  for child in @shape.children(cell.slot) { @agenda.mark_each(@shape, child, readers.parent) }
+  for child in @shape.children(cell.slot) {
+    @agenda.mark_each(@shape, slot_of(child), readers.parent)
+  }
 }
 
 // ## What an evaluator reads
@@ -316,31 +314,36 @@ pub fn Inputs.data(self) -> read Data {
 }
 
 pub fn Inputs.own(self, attribute: Attribute) -> read Value {
-  @value_at(@cell.slot, @declared(@reads().own, attribute))
+  @tree.values.get(@seat(), @declared(@reads().own, attribute))
 }
 
 // Returns none at the root.
 pub fn Inputs.parent(self, attribute: Attribute) -> read Value? {
   number = @declared(@reads().parent, attribute)
-  @value_at(try @tree.shape.links[@cell.slot].parent, number)
+  @tree.values.find(@tree.shape.seat(try @tree.shape.links[@cell.slot].parent), number)
 }
 
 // Returns none at a first child, and at the root.
 pub fn Inputs.previous(self, attribute: Attribute) -> read Value? {
   number = @declared(@reads().previous, attribute)
-  @value_at(try @tree.shape.links[@cell.slot].previous, number)
+  @tree.values.find(@tree.shape.seating.previous(@tree.shape.seating.spots[@cell.slot]), number)
 }
 
 // Returns copies of the children's values, from first to last.
 pub fn Inputs.children(self, attribute: Attribute) -> List<Value> {
   number = @declared(@reads().children, attribute)
-  @tree.shape.children(@cell.slot).map(child => copy @value_at(child, number))
+  var found = List<Value>()
+  @tree.shape.seating.each_block(@seat(), (_, block) => {
+    for seat in block.start..block.end() { found.push(@tree.values.get(seat, number)) }
+  })
+
+  found
 }
 
 // Reads one of a `:children` input's values, without the cost of listing them all.
 pub fn Inputs.last_child(self, attribute: Attribute) -> read Value? {
   number = @declared(@reads().children, attribute)
-  @value_at(try @tree.shape.links[@cell.slot].last_child, number)
+  @tree.values.find(@tree.shape.seating.last_child(@seat()), number)
 }
 
 fn Inputs.reads(self) -> read Reads { @tree.schema.reads[@cell.attribute] }
@@ -351,6 +354,4 @@ fn Inputs.declared(self, numbers: [Size], attribute: Attribute) -> Size {
     else panic("an evaluator read an input that its attribute didn't declare")
 }
 
-fn Inputs.value_at(self, slot: Slot, attribute: Size) -> read Value {
-  @tree.values.get(slot, attribute)
-}
+fn Inputs.seat(self) -> Seat { @tree.shape.seat(@cell.slot) }

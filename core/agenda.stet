@@ -130,7 +130,10 @@ fn Agenda.start_waiting(edit self, shape: Shape, parent: Slot, visit: Size) {
   }
 
   if @stack.size > bottom + 1 {
-    @stack[bottom..].sort_by(frame => -shape.links[frame.slot].rank)
+    @stack[bottom..].sort_by(frame => {
+      spot = shape.seating.spots[frame.slot]
+      (-shape.seating.blocks[spot.block].rank, -spot.seat)
+    })
   }
 }
 

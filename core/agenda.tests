@@ -9,9 +9,9 @@ const size: Size = 2
 fn sample() -> (Shape, Agenda) {
   var shape = Shape.new()
   top = shape.node(root)
-  middle = shape.node(shape.insert(shape.gap_at(:last_in(top))))
+  middle = shape.node(shape.insert(shape.gap_at(:last_in(top)), _ => {}))
   for place in [:last_in(top), :first_in(top), Place.last_in(middle)] {
-    _ = shape.insert(shape.gap_at(place))
+    _ = shape.insert(shape.gap_at(place), _ => {})
   }
 
   reads = [Reads { parent: [depth] }, Reads { previous: [offset] }, Reads { children: [size] }]
@@ -60,7 +60,7 @@ test "a restart keeps a sibling that was waiting for a node that has since moved
   agenda.mark(shape, Cell { slot: 3, attribute: offset })
   expect agenda.first(shape)?.slot == 3
   agenda.mark(shape, Cell { slot: 1, attribute: offset })
-  shape.move(3, shape.gap_for_move(3, :last_in(shape.node(2))))
+  shape.move(3, shape.gap_for_move(3, :last_in(shape.node(2))), _ => {})
   agenda.restart(shape)
   expect drain(edit agenda, shape) == [1, 3]
 }

@@ -47,6 +47,7 @@ const nobody = Occupant { node: node_in(root, 0) }
 pub data Spot { seat: Seat, block: BlockId }
 
 // Some nodes have changed seats. Their new seats were empty, apart from those that they've left.
+// If `to` is `no_seat`, they've been removed.
 pub data Shift { from: Seat, to: Seat, count: Size }
 
 pub type Seating {
@@ -165,15 +166,24 @@ pub fn Seating.remove(edit self, child: Slot, parent: Slot, follow: fn(Shift)) -
   occupant
 }
 
-// Takes all of a node's children out of their seats. Their own children are left to the caller.
-pub fn Seating.remove_children(edit self, parent: Occupant, found: fn(Seat, Occupant)) {
-  var id = parent.children
-  while id != no_block {
-    block = @blocks[id]
-    for seat in block.start..block.end() { found(seat, @occupants[seat]) }
-    @release(id)
-    id = block.next
+// Takes the descendants of a node that has left its seat out of theirs. Returns its slot and
+// theirs.
+pub fn Seating.remove_descendants(edit self, top: Occupant, follow: fn(Shift)) -> List<Slot> {
+  var found: List<Occupant> = [top], done = 0
+  while found.get(done) is some(parent) {
+    var id = parent.children
+    while id != no_block {
+      block = @blocks[id]
+      found.extend(@occupants[block.start..block.end()])
+      follow(Shift { from: block.start, to: no_seat, count: block.count })
+      @release(id)
+      id = block.next
+    }
+
+    done += 1
   }
+
+  found.map(occupant => slot_of(occupant.node))
 }
 
 // Moves nodes to seats in the block `id`.

@@ -1,5 +1,3 @@
-import random
-
 // A plain tree: each node's children, in order.
 type Model { children: Map<Node, List<Node>> }
 
@@ -78,7 +76,7 @@ test "a shape agrees with lists of children" (steps: List<Step>) {
         expect refusal_of(() => _ = shape.gap_at(place))
           == refusal_of(() => _ = model.locate(place))
         gap = shape.gap_at(place) catch _ { continue }
-        node = shape.node(shape.insert(gap))
+        node = shape.node(shape.insert(gap, _ => {}))
         expect not nodes.has(node)
         nodes.push(node)
         model.insert(node, place)
@@ -86,14 +84,15 @@ test "a shape agrees with lists of children" (steps: List<Step>) {
       :move(pick, side, anchor) => {
         node = nodes[pick % nodes.size]
         place = side.of(nodes[anchor % nodes.size])
-        refusal =
-          refusal_of(() => shape.move(slot_of(node), shape.gap_for_move(shape.slot(node), place)))
+        refusal = refusal_of(
+          () => shape.move(slot_of(node), shape.gap_for_move(shape.slot(node), place), _ => {})
+        )
         expect refusal == refusal_of(() => model.move(node, place))
       }
       :remove(pick) => {
         node = nodes[pick % nodes.size]
         if slot_of(node) == root or not shape.has(node) { continue }
-        expect shape.remove(slot_of(node)).sorted()
+        expect shape.remove(slot_of(node), _ => {}).sorted()
           == model.subtree(node).map(gone => slot_of(gone)).sorted()
         model.remove(node)
       }
@@ -108,12 +107,12 @@ fn expect_same(shape: Shape, model: Model) {
   expect shape.size() == model.children.size
   for parent, children in model.children {
     slots = children.map(child => slot_of(child))
-    expect shape.children(slot_of(parent)).list() == slots
-    expect ranks_rise(shape, slot_of(parent))
-    expect shape.links[slot_of(parent)].last_child == slots.last()
+    expect shape.children(slot_of(parent)) == children
+    expect shape.neighbors(slot_of(parent)).last_child == children.last()
     for position, slot in slots {
       expect shape.links[slot].parent == slot_of(parent)
-      expect shape.links[slot].previous == slots.get(position - 1)
+      expect shape.previous(slot) == slots.get(position - 1)
+      expect shape.next(slot) == slots.get(position + 1)
     }
   }
 }
@@ -121,7 +120,7 @@ fn expect_same(shape: Shape, model: Model) {
 test "a steady turnover of nodes needs no more slots" {
   var shape = Shape.new()
   for _ in 0..100 {
-    _ = shape.remove(shape.insert(shape.gap_at(:last_in(shape.node(root)))))
+    _ = shape.remove(shape.insert(shape.gap_at(:last_in(shape.node(root))), _ => {}), _ => {})
   }
 
   expect shape.links.size == 2
@@ -130,34 +129,13 @@ test "a steady turnover of nodes needs no more slots" {
 test "a slot that runs out of generations is retired, so no removed node comes back" {
   var shape = Shape.new(), seen = Set<Node>()
   place = Place.last_in(shape.node(root))
-  _ = shape.remove(shape.insert(shape.gap_at(place)))
+  _ = shape.remove(shape.insert(shape.gap_at(place), _ => {}), _ => {})
   shape.links[1].generation = retired - 2
   for _ in 0..4 {
-    node = shape.node(shape.insert(shape.gap_at(place)))
+    node = shape.node(shape.insert(shape.gap_at(place), _ => {}))
     expect seen.add(node) and seen.count(each => shape.has(each)) == 1 and shape.size() == 2
-    _ = shape.remove(slot_of(node))
+    _ = shape.remove(slot_of(node), _ => {})
   }
 
   expect shape.links.size == 3
-}
-
-fn ranks_rise(shape: Shape, parent: Slot) -> Bool {
-  ranks = shape.children(parent).map(child => shape.links[child].rank)
-  every i in 1..ranks.size { ranks[i - 1] < ranks[i] }
-}
-
-test "ranks keep rising when many nodes are inserted at the same few spots" {
-  var shape = Shape.new(), rng = random.new(each(1, 2, 3))
-  only = shape.insert(shape.gap_at(:last_in(shape.node(root))))
-
-  // No test could insert enough to reach either end of the ranks, so this may start there.
-  shape.links[only].rank = each(0, 1 << 61, (1 << rank_bits) - 1)
-  var spots = [only; 3]
-  for _ in 0..400 {
-    spot = rng.below(spots.size)
-    side: Side = if rng.chance(0.5) { :before } else { :after }
-    slot = shape.insert(shape.gap_at(side.of(shape.node(spots[spot]))))
-    if rng.chance(0.8) { spots[spot] = slot }
-    expect ranks_rise(shape, root)
-  }
 }

@@ -1,0 +1,19 @@
+// Returns the values of seats 2 to 7, with a dot for each that has none.
+fn shown(take values: Values<Text>) -> Text {
+  values.grow_to(8)
+  List.filled_by(6, i => copy (values.find(2 + i, 0) else ".")).join("")
+}
+
+fn after(shift: Shift) -> Text {
+  var values = Values<Text>.new(1)
+  values.grow_to(6)
+  for i, letter in ["a", "b", "c"] { expect values.put(3 + i, 0, letter) is none }
+  values.follow(shift)
+  shown(values)
+}
+
+expect after(Shift { from: 3, to: 2, count: 3 }) == "abc..."
+expect after(Shift { from: 4, to: 5, count: 2 }) == ".a.bc."
+expect after(Shift { from: 5, to: 6, count: 2 }) == ".ab.c."
+expect after(Shift { from: 6, to: 2, count: 1 }) == ".abc.."
+expect after(Shift { from: 3, to: no_seat, count: 2 }) == "...c.."
