@@ -1,0 +1,134 @@
+// Cuts a plan's visits into stages, whose steps are few enough to be the bits of a small number.
+//
+// A walk keeps the steps that are due in one word, which has a lane of bits for the node that it's
+// at and one for each neighbor. So when a value changes, a single `|` usually marks all that read
+// it. Most plans have one stage for each visit, and many have only one visit.
+
+import ./order { Reads }
+import ./plan { Plan }
+
+pub const lane_bits = 16
+
+// Some of one stage's steps, with a bit for each.
+pub type Steps = u16
+
+// Whose steps each lane holds, from the lowest bits up. They're steps of the node's current stage,
+// of the next sibling's first stage in this visit, of the children's first stage in the visit that
+// this stage gives them, and of the parent's stage that gave this visit.
+pub type Lane = own | next | children | parent
+
+pub inline fn Lane.holding(self, steps: Steps) -> u64 { u64(steps) << (lane_bits * Int(self)) }
+
+pub inline fn Lane.steps_in(self, lanes: u64) -> Steps {
+  u16.wrap(lanes >> (lane_bits * Int(self)))
+}
+
+pub type Step = compute(Size) | descend(Size) | go_on(Size)
+
+// A stage has at most one descent. Unless it ends its visit, its last step goes on to the next
+// stage, and is always taken. `going_on` has that step, if there is one.
+pub data Stage { visit: Size, first_step: Size, going_on: Steps = 0 }
+
+pub data Mark { stage: Size, steps: Steps }
+
+// `descent` is the step by which a parent gives this visit to its children.
+pub data Visit { first_stage: Size, descent: Mark }
+
+// What a change to an attribute makes due: some steps that the lanes can hold, and any others.
+pub data Effects { near: u64 = 0, far: List<(Lane, Mark)> = [] }
+
+pub type Stages {
+  // The steps of every stage, in order.
+  pub readonly steps: List<Step> = [],
+  pub readonly stages: List<Stage> = [],
+  pub readonly visits: List<Visit> = [],
+  // The step that computes each attribute.
+  computing: List<Mark> = [],
+}
+
+pub fn Stages.new(plan: Plan) -> Stages {
+  var cut = Stages {}, first_stages = List<Size>(), descents = List<Mark>()
+  for visit, steps in plan.steps {
+    first_stages.push(cut.stages.size)
+    cut.stages.push(Stage { visit, first_step: cut.steps.size })
+    for step in steps {
+      last = cut.stages.size - 1
+      is_full = cut.steps.size - cut.stages[last].first_step == lane_bits - 1
+      if is_full or (step is :descend(_) and descents.last()?.stage == last) {
+        cut.stages[last].going_on = cut.add(:go_on(last + 1)).steps
+        cut.stages.push(Stage { visit, first_step: cut.steps.size })
+      }
+
+      match step {
+        :compute(attribute) => cut.computing.push(cut.add(:compute(attribute)))
+        :descend(child_visit) => descents.push(cut.add(:descend(child_visit)))
+      }
+    }
+  }
+
+  for visit, descent in descents {
+    cut.visits.push(Visit { first_stage: first_stages[visit], descent })
+  }
+
+  cut
+}
+
+// Adds a step to the last stage.
+fn Stages.add(edit self, step: Step) -> Mark {
+  stage = @stages.size - 1
+  @steps.push(step)
+  Mark { stage, steps: u16(1) << (@steps.size - 1 - @stages[stage].first_step) }
+}
+
+pub fn Stages.visit_of(self, mark: Mark) -> Size { @stages[mark.stage].visit }
+
+// Returns the steps that compute some attributes, which have to be in order, with a mark per stage.
+pub fn Stages.marks(self, attributes: [Size]) -> List<Mark> {
+  var marks = List<Mark>()
+  for attribute in attributes {
+    mark = @computing[attribute]
+    if edit marks.last() is some(last) and last.stage == mark.stage {
+      last.steps |= mark.steps
+    } else {
+      marks.push(mark)
+    }
+  }
+
+  marks
+}
+
+// `readers` has the attributes that read this one as their own, as their parent's and so on.
+pub fn Stages.effects(self, attribute: Size, readers: Reads) -> Effects {
+  stage = @computing[attribute].stage
+  visit = @visits[@stages[stage].visit]
+  var effects = Effects {}
+  for mark in @marks(readers.own) { effects.add(:own, mark, mark.stage == stage) }
+  for mark in @marks(readers.children) {
+    effects.add(:parent, mark, mark.stage == visit.descent.stage)
+  }
+
+  for mark in @marks(readers.previous) {
+    effects.add(:next, mark, mark.stage == visit.first_stage)
+
+    // This brings the walk to the next sibling, even if only a later stage has work for it.
+    if @visit_of(mark) == @stages[stage].visit {
+      effects.near |= Lane.next.holding(@stages[visit.first_stage].going_on)
+    }
+  }
+
+  for mark in @marks(readers.parent) {
+    Visit { first_stage, descent } = @visits[@visit_of(mark)]
+    effects.add(:own, descent, descent.stage == stage)
+    if descent.stage == stage and mark.stage == first_stage {
+      effects.near |= Lane.children.holding(mark.steps | @stages[first_stage].going_on)
+    } else {
+      effects.far.push((:children, mark))
+    }
+  }
+
+  effects
+}
+
+fn Effects.add(edit self, lane: Lane, mark: Mark, is_near: Bool) {
+  if is_near { @near |= lane.holding(mark.steps) } else { @far.push((lane, mark)) }
+}
