@@ -5,15 +5,16 @@
 
 pub module
 
-import ./core/agenda { Agenda, Cell }
+import hint
+import ./core/agenda { Agenda }
 import ./core/changes { ChangeLog }
 import ./core/edits { Edits }
 import ./core/nodes { Slot, slot_of }
-import ./core/order { Reads }
+import ./core/rules { Rule, rules_of }
 import ./core/schema { Schema }
-import ./core/seating { Seat }
+import ./core/seating { no_block }
 import ./core/shape { Gap, Shape, has_no_circle }
-import ./core/values { Values }
+import ./core/values { Cell, Values, gather }
 
 // Names a node, until it's removed. Use it only with the tree that it came from, or a copy of that.
 pub type Node = nodes.Node
@@ -45,6 +46,7 @@ Stale is Shown {
 // An ordered tree whose nodes each hold a Data, and have a Value for each Attribute.
 pub type Tree<Attribute: Key + Copy + Owned, Data: Equal + Owned, Value: Equal + Copy + Owned> {
   schema: Schema<Attribute>,
+  rules: List<Rule<Attribute>?>,
   shape: Shape,
   data_by_slot: List<Data?>,
   values: Values<Value>,
@@ -53,6 +55,8 @@ pub type Tree<Attribute: Key + Copy + Owned, Data: Equal + Owned, Value: Equal +
   edits: Edits<Data>,
   // The attributes that are stale at every node.
   invalidated: List<Size> = [],
+  // The values that were still stale when an evaluator failed.
+  left_over: List<(Node, Size)> = [],
   is_up_to_date: Bool = false,
 }
 
@@ -64,11 +68,12 @@ pub fn Tree.new(
 ) -> Tree<Attribute, Data, Value> fails SchemaError<Attribute> {
   checked = Schema<Attribute>.new(attributes, inputs_of)
   var tree = Tree<Attribute, Data, Value> {
+    rules: rules_of(checked),
     shape: Shape.new(),
     data_by_slot: [],
     values: Values<Value>.new(checked.attributes.size),
     log: ChangeLog.new(),
-    agenda: Agenda.new(checked.plan),
+    agenda: Agenda.new(checked.stages),
     edits: Edits<Data>.new(),
     schema: checked,
   }
@@ -159,11 +164,11 @@ pub fn Tree.invalidate(edit self, attribute: Attribute) {
 
 fn Tree.fill(edit self, slot: Slot, take node_data: Data) {
   if slot == @data_by_slot.size {
-    @data_by_slot.push(none)
-    @agenda.grow_to(slot + 1)
+    @data_by_slot.push(node_data)
+  } else {
+    @data_by_slot[slot] = node_data
   }
 
-  @data_by_slot[slot] = node_data
   @edits.note_added(slot)
 }
 
@@ -202,9 +207,10 @@ pub fn Tree.value<Attribute, Data, Value, E>(
   attribute: Attribute,
   evaluate: fn(Attribute, Inputs<Attribute, Data, Value>) -> Value fails E,
 ) -> Value fails Refusal | E {
-  cell = Cell { slot: @shape.slot(node), attribute: @schema.number(attribute) }
+  seat = @shape.seat(@shape.slot(node))
+  number = @schema.number(attribute)
   @recompute(evaluate)
-  @values.get(@shape.seat(cell.slot), cell.attribute)
+  @values.get(seat, number)
 }
 
 // Reads a value without computing any. It fails if the tree has been edited since they were.
@@ -223,74 +229,99 @@ fn Tree.recompute<Attribute, Data, Value, E>(
   edit self,
   evaluate: fn(Attribute, Inputs<Attribute, Data, Value>) -> Value fails E,
 ) fails E {
-  @log.merge(@schema)
-  @values.grow_to(@shape.seating.occupants.size)
-  @mark_stale()
-  while @agenda.first(@shape) is some(cell) {
-    value = evaluate(@schema.attributes[cell.attribute], Inputs { tree: self, cell })
-    @agenda.unmark(cell)
-    before = @values.put(@shape.seat(cell.slot), cell.attribute, value)
-    after = @values.get(@shape.seat(cell.slot), cell.attribute)
-    if before is some(earlier) and earlier == after { continue }
-    attribute = @schema.attributes[cell.attribute]
-    @log.add(Change { node: @shape.node(cell.slot), attribute, before, after })
-    @mark_readers(cell)
+  @prepare()
+  while @agenda.next(@shape.seating) is some(step) {
+    rule = @rules[step] else {
+      @agenda.turn(@shape.seating, step)
+      continue
+    }
+
+    value = evaluate(rule.attribute, Inputs { tree: self, rule }) catch failure {
+      @abandon(step)
+      fail failure
+    }
+
+    edit stored = @values.cell(@agenda.walk.seat, rule.number).value
+    if stored is some(before) and before == value {
+      stored = value
+      continue
+    }
+
+    @log.add(Change {
+      node: @shape.seating.occupants[@agenda.walk.seat].node,
+      attribute: rule.attribute,
+      before: replace(edit stored, value),
+      after: value,
+    })
+
+    @agenda.mark_near(rule.near_readers)
+    if not rule.far_readers.is_empty() { @agenda.mark_far(@shape, rule.far_readers) }
   }
 
   @is_up_to_date = true
 }
 
-// Puts all that has gone stale on the agenda.
-fn Tree.mark_stale(edit self) {
-  @agenda.restart(@shape)
+// Ends a walk whose evaluator failed at a step, and notes all the values that are still stale.
+fn Tree.abandon(edit self, failed: Size) {
+  hint.no_inline()
+  var step = failed
+  loop {
+    if @rules[step] is some(rule) {
+      @left_over.push((@shape.seating.occupants[@agenda.walk.seat].node, rule.number))
+    } else {
+      @agenda.turn(@shape.seating, step)
+    }
+
+    step = @agenda.next(@shape.seating) else return
+  }
+}
+
+// Gets ready for a walk, and puts all that has gone stale on the agenda.
+fn Tree.prepare(edit self) {
+  hint.no_inline()
+  @log.merge(@schema)
+  @values.grow_to(@shape.seating.occupants.size)
+  @agenda.grow_to(@shape.seating)
   @mark_edited()
   @edits.clear()
-  for attribute in replace(edit @invalidated, []) {
+  for (node, attribute) in @left_over.take() {
+    if @has(node) {
+      @agenda.mark(@shape, slot_of(node), [@schema.stages.computing[attribute]])
+    }
+  }
+
+  for attribute in @invalidated.take() {
+    marks = [@schema.stages.computing[attribute]]
     for slot, links in @shape.links {
-      if not links.is_vacant { @agenda.mark(@shape, Cell { slot, attribute }) }
+      if not links.is_vacant { @agenda.mark(@shape, Slot(slot), marks) }
     }
   }
 }
 
 // Marks the values that read something of an edited node's that's no longer as it was.
 fn Tree.mark_edited(edit self) {
+  triggers = @schema.triggers
   for slot in @edits.added {
-    if @shape.links[slot].is_vacant { continue }
-
     // Its parent's readers are marked as its first values are stored.
-    for attribute in 0..@schema.attributes.size { @agenda.mark(@shape, Cell { slot, attribute }) }
+    if not @shape.links[slot].is_vacant { @agenda.mark(@shape, slot, triggers.new_node) }
   }
 
   for (node, then) in @edits.replaced {
     if @has(node) and then != @data_in(slot_of(node)) {
-      @agenda.mark_each(@shape, slot_of(node), @schema.data_readers)
+      @agenda.mark(@shape, slot_of(node), triggers.new_data)
     }
   }
 
-  readers = @schema.neighbor_readers
   for (node, then) in @edits.rearranged {
     if not @has(node) { continue }
     slot = slot_of(node)
     now = @shape.neighbors(slot)
-    if now.parent != then.parent { @agenda.mark_each(@shape, slot, readers.parent) }
-    if now.previous != then.previous { @agenda.mark_each(@shape, slot, readers.previous) }
-    if now.last_child != then.last_child { @agenda.mark_each(@shape, slot, readers.children) }
-    if now.previous != then.previous and @shape.links[slot].parent is some(parent) {
-      @agenda.mark_each(@shape, parent, readers.children)
+    if now.parent != then.parent { @agenda.mark(@shape, slot, triggers.new_parent) }
+    if now.previous != then.previous { @agenda.mark(@shape, slot, triggers.new_previous) }
+    if now.last_child != then.last_child { @agenda.mark(@shape, slot, triggers.new_children) }
+    if now.previous != then.previous and now.parent is some(parent) {
+      @agenda.mark(@shape, slot_of(parent), triggers.new_children)
     }
-  }
-}
-
-// Marks the values that read one that has changed.
-fn Tree.mark_readers(edit self, cell: Cell) {
-  readers = @schema.readers[cell.attribute]
-  links = @shape.links[cell.slot]
-  @agenda.mark_each(@shape, cell.slot, readers.own)
-  if @shape.next(cell.slot) is some(next) { @agenda.mark_each(@shape, next, readers.previous) }
-  if links.parent is some(parent) { @agenda.mark_each(@shape, parent, readers.children) }
-  if readers.parent.is_empty() { return }
-  for child in @shape.children(cell.slot) {
-    @agenda.mark_each(@shape, slot_of(child), readers.parent)
   }
 }
 
@@ -300,58 +331,50 @@ fn Tree.mark_readers(edit self, cell: Cell) {
 // a panic, since the value would otherwise go stale unnoticed.
 pub type Inputs<Attribute: Key + Copy + Owned, Data: Equal + Owned, Value: Equal + Copy + Owned> {
   tree: read Tree<Attribute, Data, Value>,
-  cell: Cell,
+  rule: read Rule<Attribute>,
 }
 
-pub fn Inputs.node(self) -> Node { @tree.shape.node(@cell.slot) }
+pub inline fn Inputs.node(self) -> Node {
+  @tree.shape.seating.occupants[@tree.agenda.walk.seat].node
+}
 
-pub fn Inputs.data(self) -> read Data {
-  if not @tree.schema.data_readers.has(@cell.attribute) {
+pub inline fn Inputs.data(self) -> read Data {
+  if not @rule.reads_data {
     panic("an evaluator read data that its attribute didn't declare")
   }
 
-  @tree.data_in(@cell.slot)
+  @tree.data_in(slot_of(@node()))
 }
 
-pub fn Inputs.own(self, attribute: Attribute) -> read Value {
-  @tree.values.get(@seat(), @declared(@reads().own, attribute))
+pub inline fn Inputs.own(self, attribute: Attribute) -> read Value {
+  @column(@rule.own.number(attribute))[@tree.agenda.walk.seat].computed()
 }
 
 // Returns none at the root.
-pub fn Inputs.parent(self, attribute: Attribute) -> read Value? {
-  number = @declared(@reads().parent, attribute)
-  @tree.values.find(@tree.shape.seat(try @tree.shape.links[@cell.slot].parent), number)
+pub inline fn Inputs.parent(self, attribute: Attribute) -> read Value? {
+  @column(@rule.parent.number(attribute))[@tree.agenda.walk.parent].value
 }
 
 // Returns none at a first child, and at the root.
-pub fn Inputs.previous(self, attribute: Attribute) -> read Value? {
-  number = @declared(@reads().previous, attribute)
-  @tree.values.find(@tree.shape.seating.previous(@tree.shape.seating.spots[@cell.slot]), number)
+pub inline fn Inputs.previous(self, attribute: Attribute) -> read Value? {
+  @column(@rule.previous.number(attribute))[@tree.agenda.walk.previous].value
 }
 
 // Returns copies of the children's values, from first to last.
-pub fn Inputs.children(self, attribute: Attribute) -> List<Value> {
-  number = @declared(@reads().children, attribute)
-  var found = List<Value>()
-  @tree.shape.seating.each_block(@seat(), (_, block) => {
-    for seat in block.start..block.end() { found.push(@tree.values.get(seat, number)) }
-  })
-
-  found
+pub inline fn Inputs.children(self, attribute: Attribute) -> List<Value> {
+  column = @column(@rule.children.number(attribute))
+  first = @tree.shape.seating.occupants[@tree.agenda.walk.seat].children
+  if first == no_block { [] } else { gather(column, @tree.shape.seating.blocks, first) }
 }
 
 // Reads one of a `:children` input's values, without the cost of listing them all.
-pub fn Inputs.last_child(self, attribute: Attribute) -> read Value? {
-  number = @declared(@reads().children, attribute)
-  @tree.values.find(@tree.shape.seating.last_child(@seat()), number)
+pub inline fn Inputs.last_child(self, attribute: Attribute) -> read Value? {
+  @column(@rule.children.number(attribute))[
+    @tree.shape.seating.last_child(@tree.agenda.walk.seat)
+  ].value
 }
 
-fn Inputs.reads(self) -> read Reads { @tree.schema.reads[@cell.attribute] }
-
-// Returns an attribute's number, which has to be among those that were declared.
-fn Inputs.declared(self, numbers: [Size], attribute: Attribute) -> Size {
-  numbers.first_where(number => @tree.schema.attributes[number] == attribute)
+inline fn Inputs.column(self, number: Size) -> [Cell<Value>] {
+  @tree.values.columns.get(number)
     else panic("an evaluator read an input that its attribute didn't declare")
 }
-
-fn Inputs.seat(self) -> Seat { @tree.shape.seat(@cell.slot) }

@@ -249,3 +249,17 @@ test "an equal value isn't a change, but it's the one that's kept" {
   expect tree.refresh((_, _) => -0.0) == []
   expect 1.0 / tree.get(tree.root(), :font) < 0.0
 }
+
+test "a failed refresh keeps a sibling that was waiting for a node that has since moved" {
+  var Sample { page, heading, title, body, word, .. } = sample()
+  page.set(title, Block { lines: 2 })
+  page.invalidate(:top)
+  expect page.refresh((attribute, inputs) => {
+    if attribute == :top and inputs.node() == heading { fail NegativeLines { node: heading } }
+    lay_out(attribute, inputs)
+  }) fails NegativeLines { .. }
+
+  page.move(heading, :last_in(word))
+  calls = computed(edit page)
+  expect calls.has((body, :top)) and calls.has((heading, :top)) and page.get(body, :top) == 0
+}

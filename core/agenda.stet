@@ -1,146 +1,288 @@
-// Keeps track of which values are stale, and hands them out in dependency order.
+// Keeps track of which steps are due, and hands them out in dependency order.
 //
 // It walks the tree as a Plan says, but only makes the visits that are due. A visit is due if it
-// has a stale value to compute, or has to give a due visit to a child.
+// has a stale value to compute, or has to give a due visit to a child. Steps are only marked while
+// values are being computed, so the agenda is empty whenever nodes change seats.
 
-import ./nodes { Slot, root }
-import ./plan { Plan }
+import hint
+import ./nodes { Slot, root, slot_of }
+import ./seating { BlockId, Seat, Seating, Spot, no_block, no_seat }
 import ./shape { Shape }
+import ./stages { Lane, Mark, Stage, Stages, Steps }
 
-// One attribute of one node.
-pub data Cell { slot: Slot, attribute: Size }
+// The nodes of one block that have one visit due, with a bit for each. The blocks that have any
+// wait in a linked list that starts at the first block of their chain, so the others are skipped.
+type Queue { due: u64 = 0, next_waiting: BlockId = no_block, first_waiting: BlockId = no_block }
 
-// The children whose visit is due wait in a linked list that starts at their parent, so that it
-// needn't look at its other children.
-type VisitState { is_due: Bool = false, first_waiting: Slot? = none, next_waiting: Slot? = none }
-
-// A visit that's under way or about to be, and the step that it has reached. It keeps the parent
-// that gave it, since `restart` finishes a walk after nodes have moved.
-type Frame { slot: Slot, parent: Slot?, visit: Size, step: Size = 0 }
+// One visit that a parent is giving to its children, and the child that it has reached.
+pub type Walk {
+  pub readonly seat: Seat = no_seat,
+  pub readonly previous: Seat = no_seat,
+  pub readonly parent: Seat = no_seat,
+  // The steps that are due nearby, as stages.stet describes.
+  lanes: u64 = 0,
+  // The steps that are due for every one of the children.
+  for_all: u64 = 0,
+  // No seat between this one and `stop` has any steps in `marks`, or is in another block.
+  stop: Seat = no_seat,
+  // Where the steps of the child's current stage start, and those of the visit's first stage.
+  first_step: Size = 0,
+  visit_step: Size = 0,
+  visit: Size = 0,
+  block: BlockId = no_block,
+  // The rest of that block's queue, and the next block that's waiting.
+  due: u64 = 0,
+  waiting: BlockId = no_block,
+}
 
 pub type Agenda {
-  plan: Plan,
-  is_stale: List<Bool> = [],
-  visits: List<VisitState> = [],
-  stale_count: Size = 0,
-  stack: List<Frame> = [],
-  root_visits_made: Size = 0,
-}
-  claim @stale_count == @is_stale.count(is_stale => is_stale)
-
-pub fn Agenda.new(take plan: Plan) -> Agenda { Agenda { plan } }
-
-pub fn Agenda.grow_to(edit self, slots: Size) {
-  @is_stale.grow_to(slots * @plan.visit_of.size, false)
-  @visits.grow_to(slots * @plan.steps.size, VisitState {})
+  stages: Stages,
+  // For each stage of each seat, the due steps that aren't in a walk's lanes.
+  marks: List<Steps> = [],
+  // For each visit of each block.
+  queues: List<Queue> = [],
+  // How many of the queues aren't empty.
+  queue_count: Size = 0,
+  pub readonly walk: Walk = Walk {},
+  // The walks that are under way above that one.
+  outer_walks: List<Walk> = [],
 }
 
-// Marks a value as stale. Once a walk has begun, that has to be a value that it hasn't passed.
-pub fn Agenda.mark(edit self, shape: Shape, cell: Cell) {
-  if replace(edit @stale_flag(cell), true) { return }
-  @stale_count += 1
+pub fn Agenda.new(take stages: Stages) -> Agenda { Agenda { stages } }
 
-  var slot = cell.slot, visit = @plan.visit_of[cell.attribute]
-  while not replace(edit @state(slot, visit).is_due, true) {
-    parent = shape.links[slot].parent else return
-    @state(slot, visit).next_waiting = replace(edit @state(parent, visit).first_waiting, slot)
-    slot = parent
-    visit = @plan.given_in[visit]
+pub fn Agenda.grow_to(edit self, seating: Seating) {
+  @marks.grow_to(seating.occupants.size * @stages.stages.size, 0)
+  @queues.grow_to(seating.blocks.size * @stages.visits.size, Queue {})
+}
+
+// ## Marking steps
+
+// Marks some of a node's steps as due, before a walk.
+pub fn Agenda.mark(edit self, shape: Shape, slot: Slot, marks: [Mark]) {
+  for mark in marks { @mark_from_root(shape, slot, mark, none) }
+}
+
+// Marks steps near the node that the walk has reached.
+pub inline fn Agenda.mark_near(edit self, lanes: u64) { @walk.lanes |= lanes }
+
+// Marks the steps of that node and its neighbors that the lanes can't hold.
+pub fn Agenda.mark_far(edit self, shape: Shape, marks: [(Lane, Mark)]) {
+  hint.no_inline()
+  slot = slot_of(shape.seating.occupants[@walk.seat].node)
+  visit = @walk.visit
+  for (lane, mark) in marks {
+    match lane {
+      :own => @mark_from_root(shape, slot, mark, visit)
+      :next => if shape.next(slot) is some(next) { @mark_from_root(shape, next, mark, visit) }
+      :parent => if shape.links[slot].parent is some(parent) {
+        @mark_from_root(shape, parent, mark, @given_in(visit))
+      }
+      // The descent to them is marked as one of the node's own steps.
+      :children => shape.seating.each_block(@walk.seat, (id, block) => {
+        for seat in block.start..block.end() {
+          @marked(seat, mark.stage) |= mark.steps
+          _ = @enqueue(shape, slot, Spot { seat, block: id }, @stages.visit_of(mark))
+        }
+      })
+    }
   }
 }
 
-pub fn Agenda.mark_each(edit self, shape: Shape, slot: Slot, attributes: [Size]) {
-  for attribute in attributes { @mark(shape, Cell { slot, attribute }) }
+// Marks some steps, and the descents that lead to them. `running` is the visit that the node's
+// siblings are getting now, if any, which needs nothing to lead to it.
+fn Agenda.mark_from_root(edit self, shape: Shape, node: Slot, steps: Mark, running: Size?) {
+  var slot = node, mark = steps, running_here = running
+  loop {
+    spot = shape.seating.spots[slot]
+    @marked(spot.seat, mark.stage) |= mark.steps
+    visit = @stages.visit_of(mark)
+    parent = shape.links[slot].parent
+    if visit == running_here or not @enqueue(shape, parent, spot, visit) { return }
+    slot = parent else return
+    mark = @stages.visits[visit].descent
+    running_here = running_here.map(each => @given_in(each))
+  }
 }
 
-// Returns the first stale value, which stays first until it's passed to `unmark`. Returning none
-// ends the walk.
-pub fn Agenda.first(edit self, shape: Shape) -> Cell? {
-  claim (result is none) == @is_empty()
+// Makes a node's visit due, and returns whether it's the first among its siblings.
+inline fn Agenda.enqueue(edit self, shape: Shape, parent: Slot?, spot: Spot, visit: Size) -> Bool {
+  edit due = @queue(spot.block, visit).due
+  was_waiting = due != 0
+  due |= u64(1) << (spot.seat - shape.seating.blocks[spot.block].start)
+  if was_waiting { return false }
+  @queue_count += 1
+  first = shape.seating.occupants[shape.seat(parent else return false)].children
+  others = replace(edit @queue(first, visit).first_waiting, spot.block)
+  @queue(spot.block, visit).next_waiting = others
+  others == no_block
+}
 
-  while @stack.size > 0 or @start_root_visit() {
-    top = @stack.size - 1
-    Frame { slot, parent, visit, step } = @stack[top]
-    match @plan.steps[visit].get(step) {
-      some(:compute(attribute)) => {
-        if @stale_flag(Cell { slot, attribute }) { return Cell { slot, attribute } }
-        @stack[top].step += 1
-      }
-      some(:descend(child_visit)) => {
-        @stack[top].step += 1
-        @start_waiting(shape, slot, child_visit)
-      }
-      none => {
-        @stack.truncate(top)
-        @state(slot, visit).is_due = false
+fn Agenda.given_in(self, visit: Size) -> Size { @stages.visit_of(@stages.visits[visit].descent) }
 
-        // This visit may have made the next sibling's due, and then that one goes first.
-        if parent is some(giver) { @start_waiting(shape, giver, visit) }
-      }
+fn Agenda.marked(self, seat: Seat, stage: Size) -> edit Steps {
+  @marks[seat * @stages.stages.size + stage]
+}
+
+fn Agenda.queue(self, block: BlockId, visit: Size) -> edit Queue {
+  @queues[block * @stages.visits.size + visit]
+}
+
+// ## Walking
+
+// Takes the next due step, which is one of the node at `walk.seat`. If it doesn't compute an
+// attribute, pass it to `turn`. Returning none ends the walk, and then the agenda is empty.
+pub inline fn Agenda.next(edit self, seating: Seating) -> Size? {
+  var lanes = @walk.lanes
+  if Lane.own.steps_in(lanes) == 0 {
+    steps = u64(Lane.next.steps_in(lanes)) | @walk.for_all
+    if steps != 0 and @walk.seat + 1 < @walk.stop {
+      @walk.previous = @walk.seat
+      @walk.seat += 1
+      @walk.first_step = @walk.visit_step
+      lanes = (lanes & parent_lane) | steps
+    } else {
+      if not @find_due_node(seating) { return none }
+      lanes = @walk.lanes
     }
   }
 
-  if @stale_count > 0 { panic("a walk reaches every stale value") }
-  @root_visits_made = 0
-  none
+  @walk.lanes = lanes & (lanes - 1)
+  @walk.first_step + lanes.trailing_zeros()
 }
 
-pub fn Agenda.unmark(edit self, cell: Cell) {
-  if replace(edit @stale_flag(cell), false) { @stale_count -= 1 }
+const parent_lane = Lane.parent.holding(0xffff)
+const children_lane = Lane.children.holding(0xffff)
+
+// Takes a step that leads to other steps.
+pub fn Agenda.turn(edit self, seating: Seating, step: Size) {
+  match @stages.steps[step] {
+    :descend(visit) => @descend(seating, visit)
+    :go_on(stage) => {
+      Stage { first_step, going_on, .. } = @stages.stages[stage]
+      @walk.first_step = first_step
+      @walk.lanes |= u64(replace(edit @marked(@walk.seat, stage), 0) | going_on)
+    }
+    :compute(_) => panic("the agenda doesn't compute values")
+  }
 }
 
-pub fn Agenda.is_empty(self) -> Bool {
-  claim result == not @is_stale.has(true)
-
-  @stale_count == 0
-}
-
-// Starts an interrupted walk again, in a tree that may have been edited since. The old walk can
-// still list the values that are stale, though no longer in a useful order.
-pub fn Agenda.restart(edit self, shape: Shape) {
-  var left = List<Cell>()
-  while @first(shape) is some(cell) {
-    @unmark(cell)
-    if not shape.links[cell.slot].is_vacant { left.push(cell) }
+inline fn Agenda.descend(edit self, seating: Seating, visit: Size) {
+  for_all = u64(Lane.children.steps_in(@walk.lanes))
+  @walk.lanes &= ~children_lane
+  parent = @walk.seat
+  first = seating.occupants[parent].children
+  if first == no_block { return }
+  var waiting = replace(edit @queue(first, visit).first_waiting, no_block)
+  @outer_walks.push(@walk)
+  if for_all != 0 {
+    waiting = first
+  } else if waiting != no_block and @queue(waiting, visit).next_waiting != no_block {
+    waiting = @sort_waiting(seating, waiting, visit)
   }
 
-  for cell in left { @mark(shape, cell) }
+  @start_walk(parent, visit, for_all, waiting)
 }
 
-// Stacks the root's next due visit, if it has one.
-fn Agenda.start_root_visit(edit self) -> Bool {
-  for visit in @root_visits_made..@plan.steps.size {
-    if @state(root, visit).is_due {
-      @root_visits_made = visit + 1
-      @stack.push(Frame { slot: root, parent: none, visit })
+inline fn Agenda.start_walk(edit self, parent: Seat, visit: Size, for_all: u64, waiting: BlockId) {
+  visit_step = @stages.stages[@stages.visits[visit].first_stage].first_step
+  @walk = Walk { parent, for_all, visit, visit_step, waiting }
+}
+
+// Puts a list of waiting blocks in the order of their chain, and returns its new start.
+fn Agenda.sort_waiting(edit self, seating: Seating, start: BlockId, visit: Size) -> BlockId {
+  hint.no_inline()
+  var ids = List<BlockId>(), id = start
+  while id != no_block {
+    ids.push(id)
+    id = @queue(id, visit).next_waiting
+  }
+
+  ids.sort_by(each => seating.blocks[each].rank)
+  for earlier in reverse ids {
+    @queue(earlier, visit).next_waiting = id
+    id = earlier
+  }
+
+  id
+}
+
+// Moves on from a node that has no steps left to one that has, if there is one.
+fn Agenda.find_due_node(edit self, seating: Seating) -> Bool {
+  hint.no_inline()
+  while Lane.own.steps_in(@walk.lanes) == 0 {
+    if @find_due_sibling(seating) { continue }
+    if @outer_walks.pop() is some(outer) {
+      for_parent = Lane.parent.steps_in(@walk.lanes)
+      @walk = outer
+      @walk.lanes |= Lane.own.holding(for_parent)
+    } else if not @start_root_visit(seating) {
+      return false
+    }
+  }
+
+  true
+}
+
+inline fn Agenda.find_due_sibling(edit self, seating: Seating) -> Bool {
+  // Any steps that are handed on are for the very next sibling.
+  var steps = u64(Lane.next.steps_in(@walk.lanes)) | @walk.for_all
+  var id = @walk.block, seat = @walk.seat + 1, due = @walk.due
+  if due == 0 and (steps == 0 or seat >= seating.blocks[id].end()) {
+    if steps != 0 {
+      id = if id == no_block { @walk.waiting } else { seating.blocks[id].next }
+      if id == no_block { return false }
+      due = @take_due(id)
+    } else {
+      // A block's queue is empty if steps were handed on to it before its turn came.
+      while due == 0 {
+        id = @walk.waiting
+        if id == no_block { return false }
+        @walk.waiting = @queue(id, @walk.visit).next_waiting
+        due = @take_due(id)
+      }
+    }
+
+    @walk.block = id
+    seat = seating.blocks[id].start
+  }
+
+  block = seating.blocks[id]
+  if steps == 0 { seat = block.start + due.trailing_zeros() }
+  if due != 0 and seat == block.start + due.trailing_zeros() {
+    stage = @stages.visits[@walk.visit].first_stage
+    steps |= u64(replace(edit @marked(seat, stage), 0) | @stages.stages[stage].going_on)
+    due &= due - 1
+  }
+
+  @walk.due = due
+  @walk.stop = if due == 0 { block.end() } else { block.start + due.trailing_zeros() }
+  @walk.previous = seating.previous(Spot { seat, block: id })
+  @walk.seat = seat
+  @walk.first_step = @walk.visit_step
+  @walk.lanes = (@walk.lanes & parent_lane) | steps
+  true
+}
+
+inline fn Agenda.take_due(edit self, block: BlockId) -> u64 {
+  due = replace(edit @queue(block, @walk.visit).due, 0)
+  @queue_count -= Int(due != 0)
+  due
+}
+
+// Starts the root's next due visit, if it has one.
+fn Agenda.start_root_visit(edit self, seating: Seating) -> Bool {
+  if @queue_count == 0 {
+    @walk = Walk {}
+    return false
+  }
+
+  block = seating.spots[root].block
+  for visit in 0..@stages.visits.size {
+    if @queue(block, visit).due != 0 {
+      @start_walk(no_seat, visit, 0, block)
       return true
     }
   }
 
-  false
-}
-
-// Stacks the children that are waiting for a visit, with the earliest sibling on top.
-fn Agenda.start_waiting(edit self, shape: Shape, parent: Slot, visit: Size) {
-  bottom = @stack.size
-  var waiting = @state(parent, visit).first_waiting.take()
-  while waiting is some(slot) {
-    @stack.push(Frame { slot, parent, visit })
-    waiting = @state(slot, visit).next_waiting
-  }
-
-  if @stack.size > bottom + 1 {
-    @stack[bottom..].sort_by(frame => {
-      spot = shape.seating.spots[frame.slot]
-      (-shape.seating.blocks[spot.block].rank, -spot.seat)
-    })
-  }
-}
-
-fn Agenda.stale_flag(self, cell: Cell) -> edit Bool {
-  @is_stale[cell.slot * @plan.visit_of.size + cell.attribute]
-}
-
-fn Agenda.state(self, slot: Slot, visit: Size) -> edit VisitState {
-  @visits[slot * @plan.steps.size + visit]
+  panic("a walk reaches every stale value")
 }

@@ -1,12 +1,22 @@
 import ./order { Reads }
+import ./plan { Plan }
 import ./shape { Place }
 
 const depth: Size = 0
 const offset: Size = 1
 const size: Size = 2
 
+type Sample { shape: Shape, agenda: Agenda }
+
+fn Sample.new(take shape: Shape) -> Sample {
+  reads = [Reads { parent: [depth] }, Reads { previous: [offset] }, Reads { children: [size] }]
+  var agenda = Agenda.new(Stages.new(Plan.new(reads)))
+  agenda.grow_to(shape.seating)
+  Sample { shape, agenda }
+}
+
 // Returns a root whose children are 3, 1 and 2 in that order, where 1 has the child 4.
-fn sample() -> (Shape, Agenda) {
+fn small() -> Sample {
   var shape = Shape.new()
   top = shape.node(root)
   middle = shape.node(shape.insert(shape.gap_at(:last_in(top)), _ => {}))
@@ -14,53 +24,67 @@ fn sample() -> (Shape, Agenda) {
     _ = shape.insert(shape.gap_at(place), _ => {})
   }
 
-  reads = [Reads { parent: [depth] }, Reads { previous: [offset] }, Reads { children: [size] }]
-  var agenda = Agenda.new(Plan.new(reads))
-  agenda.grow_to(shape.links.size)
-  (shape, agenda)
+  Sample.new(shape)
 }
 
-fn drain(edit agenda: Agenda, shape: Shape) -> List<Slot> {
+fn Sample.mark(edit self, slots: [Slot], attribute: Size) {
+  for slot in slots {
+    @agenda.mark(@shape, slot, @agenda.stages.marks([attribute]))
+  }
+}
+
+// Walks to the end, and returns the nodes that computed a value. At the nodes in `changing`, that
+// makes the next sibling's offset due.
+fn Sample.drain(edit self, changing: [Slot] = []) -> List<Slot> {
   var slots = List<Slot>()
-  while agenda.first(shape) is some(cell) {
-    slots.push(cell.slot)
-    agenda.unmark(cell)
+  while @agenda.next(@shape.seating) is some(step) {
+    if @agenda.stages.steps[step] is not :compute(_) {
+      @agenda.turn(@shape.seating, step)
+      continue
+    }
+
+    slot = slot_of(@shape.seating.occupants[@agenda.walk.seat].node)
+    slots.push(slot)
+    expect @agenda.walk.previous
+      == (@shape.previous(slot).map(each => @shape.seat(each)) else no_seat)
+    if changing.has(slot) {
+      @agenda.mark_near(@agenda.stages.effects(offset, Reads { previous: [offset] }).near)
+    }
   }
 
+  expect @agenda.marks.all(steps => steps == 0)
+  expect @agenda.queues.all(queue => queue.due == 0 and queue.first_waiting == no_block)
   slots
 }
 
 test "values that flow down come parents first, and those that flow up come children first" {
-  var (shape, agenda) = sample()
-  for slot in 0..5 { agenda.mark(shape, Cell { slot, attribute: depth }) }
-  expect drain(edit agenda, shape) == [0, 3, 1, 4, 2]
-  for slot in 0..5 { agenda.mark(shape, Cell { slot, attribute: size }) }
-  expect drain(edit agenda, shape) == [3, 4, 1, 2, 0]
+  var sample = small()
+  sample.mark([0, 1, 2, 3, 4], depth)
+  expect sample.drain() == [0, 3, 1, 4, 2]
+  sample.mark([0, 1, 2, 3, 4], size)
+  expect sample.drain() == [3, 4, 1, 2, 0]
 }
 
 test "a value that's marked twice comes once" {
-  var (shape, agenda) = sample()
-  for _ in 0..2 { agenda.mark(shape, Cell { slot: 4, attribute: size }) }
-  expect drain(edit agenda, shape) == [4]
-  expect drain(edit agenda, shape) == []
+  var sample = small()
+  sample.mark([4, 4], size)
+  expect sample.drain() == [4]
+  expect sample.drain() == []
 }
 
 test "a sibling that's marked during a walk comes before the later ones" {
-  var (shape, agenda) = sample()
-  for slot in [2, 3] { agenda.mark(shape, Cell { slot, attribute: offset }) }
-  cell = try agenda.first(shape)
-  expect cell.slot == 3
-  agenda.unmark(cell)
-  agenda.mark(shape, Cell { slot: 1, attribute: offset })
-  expect drain(edit agenda, shape) == [1, 2]
+  var sample = small()
+  sample.mark([2, 3], offset)
+  expect sample.drain([3]) == [3, 1, 2]
 }
 
-test "a restart keeps a sibling that was waiting for a node that has since moved" {
-  var (shape, agenda) = sample()
-  agenda.mark(shape, Cell { slot: 3, attribute: offset })
-  expect agenda.first(shape)?.slot == 3
-  agenda.mark(shape, Cell { slot: 1, attribute: offset })
-  shape.move(3, shape.gap_for_move(3, :last_in(shape.node(2))), _ => {})
-  agenda.restart(shape)
-  expect drain(edit agenda, shape) == [1, 3]
+test "siblings in different blocks come in order, and once each" {
+  var shape = Shape.new()
+  for _ in 0..300 {
+    _ = shape.insert(shape.gap_at(:last_in(shape.node(root))), _ => {})
+  }
+
+  var sample = Sample.new(shape)
+  sample.mark([300, 64, 66, 1, 200, 128], offset)
+  expect sample.drain([64, 128, 300]) == [1, 64, 65, 66, 128, 129, 200, 300]
 }

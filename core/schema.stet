@@ -2,6 +2,7 @@
 
 import ./order { Reads, evaluation_order, renumbered }
 import ./plan { Plan }
+import ./stages { Mark, Stages }
 
 // Something that an attribute of a node reads: the node's data, or an attribute of the node itself,
 // of its parent, of its previous sibling or of its children.
@@ -32,9 +33,17 @@ pub type Schema<Attribute: Key + Copy + Owned> {
   pub readonly data_readers: List<Size>,
   // For each attribute, the attributes that read it as their own, as their parent's and so on.
   pub readonly readers: List<Reads>,
-  // The attributes that read anything of each neighbor.
-  pub readonly neighbor_readers: Reads,
-  pub readonly plan: Plan,
+  pub readonly stages: Stages,
+  pub readonly triggers: Triggers,
+}
+
+// The steps that each kind of edit makes due at a node.
+pub data Triggers {
+  new_node: List<Mark>,
+  new_data: List<Mark>,
+  new_parent: List<Mark>,
+  new_previous: List<Mark>,
+  new_children: List<Mark>,
 }
 
 // Declares attributes, in any order. `inputs_of` says what each one reads.
@@ -57,13 +66,23 @@ pub fn Schema.new(
     if inputs[position].has(:data) { data_readers.push(number) }
   }
 
+  stages = Stages.new(Plan.new(reads))
+  neighbor_readers = neighbor_readers_of(reads)
+  triggers = Triggers {
+    new_node: stages.marks(List.filled_by(order.size, number => Size(number))),
+    new_data: stages.marks(data_readers),
+    new_parent: stages.marks(neighbor_readers.parent),
+    new_previous: stages.marks(neighbor_readers.previous),
+    new_children: stages.marks(neighbor_readers.children),
+  }
+
   Schema {
     numbers: numbered(ordered),
     attributes: ordered,
     data_readers,
     readers: readers_of(reads),
-    neighbor_readers: neighbor_readers_of(reads),
-    plan: Plan.new(reads),
+    stages,
+    triggers,
     reads,
   }
 }
@@ -108,6 +127,7 @@ fn readers_of(reads: [Reads]) -> List<Reads> {
   readers
 }
 
+// Returns the attributes that read anything of each neighbor.
 fn neighbor_readers_of(reads: [Reads]) -> Reads {
   var readers = Reads {}
   for reader, each in reads {

@@ -43,7 +43,7 @@ pub type Stages {
   pub readonly stages: List<Stage> = [],
   pub readonly visits: List<Visit> = [],
   // The step that computes each attribute.
-  computing: List<Mark> = [],
+  pub readonly computing: List<Mark> = [],
 }
 
 pub fn Stages.new(plan: Plan) -> Stages {

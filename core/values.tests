@@ -1,13 +1,13 @@
 // Returns the values of seats 2 to 7, with a dot for each that has none.
 fn shown(take values: Values<Text>) -> Text {
   values.grow_to(8)
-  List.filled_by(6, i => copy (values.find(2 + i, 0) else ".")).join("")
+  List.filled_by(6, i => copy (values.cell(2 + i, 0).value else ".")).join("")
 }
 
 fn after(shift: Shift) -> Text {
   var values = Values<Text>.new(1)
   values.grow_to(6)
-  for i, letter in ["a", "b", "c"] { expect values.put(3 + i, 0, letter) is none }
+  for i, letter in ["a", "b", "c"] { values.cell(3 + i, 0).value = letter }
   values.follow(shift)
   shown(values)
 }

@@ -1,0 +1,76 @@
+// What a walk needs to know as it computes an attribute, laid out to be read quickly.
+
+import hint
+import ./schema { Schema }
+import ./stages { Lane, Mark }
+
+pub type Rule<Attribute: Key + Copy + Owned> {
+  pub readonly attribute: Attribute,
+  pub readonly number: Size,
+  pub readonly reads_data: Bool,
+  pub readonly own: Declared<Attribute>,
+  pub readonly parent: Declared<Attribute>,
+  pub readonly previous: Declared<Attribute>,
+  pub readonly children: Declared<Attribute>,
+  // The steps that read this attribute, as in stages.Effects.
+  pub readonly near_readers: u64,
+  pub readonly far_readers: List<(Lane, Mark)>,
+}
+
+// Returns a rule for each of a schema's steps that computes an attribute.
+pub fn rules_of<Attribute: Key + Copy + Owned>(
+  schema: Schema<Attribute>,
+) -> List<Rule<Attribute>?> {
+  schema.stages.steps.map(step => {
+    :compute(number) = step else return none
+    reads = schema.reads[number]
+    effects = schema.stages.effects(number, schema.readers[number])
+    some(Rule {
+      attribute: schema.attributes[number],
+      number,
+      reads_data: schema.data_readers.has(number),
+      own: Declared.new(schema.attributes, reads.own),
+      parent: Declared.new(schema.attributes, reads.parent),
+      previous: Declared.new(schema.attributes, reads.previous),
+      children: Declared.new(schema.attributes, reads.children),
+      near_readers: effects.near,
+      far_readers: effects.far,
+    })
+  })
+}
+
+// The attributes that a rule may read of one neighbor, with their numbers. There are seldom more
+// than two, so those are found without a loop.
+pub type Declared<Attribute: Key + Copy + Owned> {
+  first: (Attribute, Size),
+  second: (Attribute, Size),
+  others: List<(Attribute, Size)>,
+}
+
+// No attribute has this number.
+const undeclared: Size = 1 << 56
+
+fn Declared.new(attributes: [Attribute], numbers: [Size]) -> Declared<Attribute> {
+  Declared {
+    first: entry_at(attributes, numbers, 0),
+    second: entry_at(attributes, numbers, 1),
+    others: List.filled_by(max(numbers.size - 2, 0), i => entry_at(attributes, numbers, i + 2)),
+  }
+}
+
+fn entry_at<Attribute: Copy>(
+  attributes: [Attribute],
+  numbers: [Size],
+  position: Int,
+) -> (Attribute, Size) {
+  number = numbers.get(position) else return (attributes[0], undeclared)
+  (attributes[number], number)
+}
+
+// Returns an attribute's number if it was declared, and otherwise a number that no attribute has.
+pub inline fn Declared.number(self, attribute: Attribute) -> Size {
+  if @first.0 == attribute { return @first.1 }
+  if @second.0 == attribute { return @second.1 }
+  hint.cold_path()
+  @others.first_where(other => other.0 == attribute)?.1 else undeclared
+}
