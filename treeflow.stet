@@ -10,11 +10,11 @@ import ./core/agenda { Agenda }
 import ./core/changes { ChangeLog }
 import ./core/edits { Edits }
 import ./core/nodes { Slot, slot_of }
-import ./core/rules { Rule, rules_of }
+import ./core/rules { Rule, rules_of, undeclared }
 import ./core/schema { Schema }
 import ./core/seating { no_block }
 import ./core/shape { Gap, Shape, has_no_circle }
-import ./core/values { Cell, Values, gather }
+import ./core/values { Cell, Row, Values }
 
 // Names a node, until it's removed. Use it only with the tree that it came from, or a copy of that.
 pub type Node = nodes.Node
@@ -241,14 +241,14 @@ fn Tree.recompute<Attribute, Data, Value, E>(
       fail failure
     }
 
-    edit stored = @values.cell(@agenda.walk.seat, rule.number).value
+    edit stored = @values.cells[@agenda.walk.row + rule.number].value
     if stored is some(before) and before == value {
       stored = value
       continue
     }
 
     @log.add(Change {
-      node: @shape.seating.occupants[@agenda.walk.seat].node,
+      node: @agenda.walk.node,
       attribute: rule.attribute,
       before: replace(edit stored, value),
       after: value,
@@ -262,12 +262,12 @@ fn Tree.recompute<Attribute, Data, Value, E>(
 }
 
 // Ends a walk whose evaluator failed at a step, and notes all the values that are still stale.
-fn Tree.abandon(edit self, failed: Size) {
+fn Tree.abandon(edit self, failed: Int) {
   hint.no_inline()
   var step = failed
   loop {
     if @rules[step] is some(rule) {
-      @left_over.push((@shape.seating.occupants[@agenda.walk.seat].node, rule.number))
+      @left_over.push((@agenda.walk.node, rule.number))
     } else {
       @agenda.turn(@shape.seating, step)
     }
@@ -334,9 +334,7 @@ pub type Inputs<Attribute: Key + Copy + Owned, Data: Equal + Owned, Value: Equal
   rule: read Rule<Attribute>,
 }
 
-pub inline fn Inputs.node(self) -> Node {
-  @tree.shape.seating.occupants[@tree.agenda.walk.seat].node
-}
+pub inline fn Inputs.node(self) -> Node { @tree.agenda.walk.node }
 
 pub inline fn Inputs.data(self) -> read Data {
   if not @rule.reads_data {
@@ -347,34 +345,41 @@ pub inline fn Inputs.data(self) -> read Data {
 }
 
 pub inline fn Inputs.own(self, attribute: Attribute) -> read Value {
-  @column(@rule.own.number(attribute))[@tree.agenda.walk.seat].computed()
+  @cell(@tree.agenda.walk.row, @rule.own.number(attribute)).computed()
 }
 
 // Returns none at the root.
 pub inline fn Inputs.parent(self, attribute: Attribute) -> read Value? {
-  @column(@rule.parent.number(attribute))[@tree.agenda.walk.parent].value
+  @cell(@tree.agenda.walk.parent_row, @rule.parent.number(attribute)).value
 }
 
 // Returns none at a first child, and at the root.
 pub inline fn Inputs.previous(self, attribute: Attribute) -> read Value? {
-  @column(@rule.previous.number(attribute))[@tree.agenda.walk.previous].value
+  @cell(@tree.agenda.walk.previous_row, @rule.previous.number(attribute)).value
 }
 
 // Returns copies of the children's values, from first to last.
 pub inline fn Inputs.children(self, attribute: Attribute) -> List<Value> {
-  column = @column(@rule.children.number(attribute))
-  first = @tree.shape.seating.occupants[@tree.agenda.walk.seat].children
-  if first == no_block { [] } else { gather(column, @tree.shape.seating.blocks, first) }
+  number = @rule.children.number(attribute)
+  if number == undeclared { refuse_undeclared() }
+  first = @tree.agenda.walk.children
+  if first == no_block {
+    []
+  } else {
+    @tree.values.gather(number, @tree.shape.seating.blocks, first)
+  }
 }
 
 // Reads one of a `:children` input's values, without the cost of listing them all.
 pub inline fn Inputs.last_child(self, attribute: Attribute) -> read Value? {
-  @column(@rule.children.number(attribute))[
-    @tree.shape.seating.last_child(@tree.agenda.walk.seat)
-  ].value
+  seat = @tree.shape.seating.last_child(@tree.agenda.walk.seat)
+  @cell(@tree.values.row(seat), @rule.children.number(attribute)).value
 }
 
-inline fn Inputs.column(self, number: Size) -> [Cell<Value>] {
-  @tree.values.columns.get(number)
-    else panic("an evaluator read an input that its attribute didn't declare")
+inline fn Inputs.cell(self, row: Row, number: Size) -> read Cell<Value> {
+  @tree.values.cells.get(row + number) else refuse_undeclared()
+}
+
+fn refuse_undeclared() -> never {
+  panic("an evaluator read an input that its attribute didn't declare")
 }

@@ -5,10 +5,11 @@
 // values are being computed, so the agenda is empty whenever nodes change seats.
 
 import hint
-import ./nodes { Slot, root, slot_of }
+import ./nodes { Node, Slot, node_in, root, slot_of }
 import ./seating { BlockId, Seat, Seating, Spot, no_block, no_seat }
 import ./shape { Shape }
 import ./stages { Lane, Mark, Stage, Stages, Steps }
+import ./values { Row }
 
 // The nodes of one block that have one visit due, with a bit for each. The blocks that have any
 // wait in a linked list that starts at the first block of their chain, so the others are skipped.
@@ -17,8 +18,12 @@ type Queue { due: u64 = 0, next_waiting: BlockId = no_block, first_waiting: Bloc
 // One visit that a parent is giving to its children, and the child that it has reached.
 pub type Walk {
   pub readonly seat: Seat = no_seat,
-  pub readonly previous: Seat = no_seat,
-  pub readonly parent: Seat = no_seat,
+  pub readonly node: Node = node_in(root, 0),
+  pub readonly children: BlockId = no_block,
+  // Where the values of that child and its neighbors are.
+  pub readonly row: Row = 0,
+  pub readonly previous_row: Row = 0,
+  pub readonly parent_row: Row = 0,
   // The steps that are due nearby, as stages.stet describes.
   lanes: u64 = 0,
   // The steps that are due for every one of the children.
@@ -68,7 +73,7 @@ pub inline fn Agenda.mark_near(edit self, lanes: u64) { @walk.lanes |= lanes }
 // Marks the steps of that node and its neighbors that the lanes can't hold.
 pub fn Agenda.mark_far(edit self, shape: Shape, marks: [(Lane, Mark)]) {
   hint.no_inline()
-  slot = slot_of(shape.seating.occupants[@walk.seat].node)
+  slot = slot_of(@walk.node)
   visit = @walk.visit
   for (lane, mark) in marks {
     match lane {
@@ -131,14 +136,12 @@ fn Agenda.queue(self, block: BlockId, visit: Size) -> edit Queue {
 
 // Takes the next due step, which is one of the node at `walk.seat`. If it doesn't compute an
 // attribute, pass it to `turn`. Returning none ends the walk, and then the agenda is empty.
-pub inline fn Agenda.next(edit self, seating: Seating) -> Size? {
+pub inline fn Agenda.next(edit self, seating: Seating) -> Int? {
   var lanes = @walk.lanes
   if Lane.own.steps_in(lanes) == 0 {
     steps = u64(Lane.next.steps_in(lanes)) | @walk.for_all
     if steps != 0 and @walk.seat + 1 < @walk.stop {
-      @walk.previous = @walk.seat
-      @walk.seat += 1
-      @walk.first_step = @walk.visit_step
+      @arrive(seating, @walk.seat + 1, @walk.row + @stages.computing.size, @walk.row)
       lanes = (lanes & parent_lane) | steps
     } else {
       if not @find_due_node(seating) { return none }
@@ -150,11 +153,22 @@ pub inline fn Agenda.next(edit self, seating: Seating) -> Size? {
   @walk.first_step + lanes.trailing_zeros()
 }
 
+inline fn Agenda.arrive(edit self, seating: Seating, seat: Seat, row: Row, previous_row: Row) {
+  @walk.seat = seat
+  @walk.node = seating.occupants[seat].node
+  @walk.children = seating.occupants[seat].children
+  @walk.row = row
+  @walk.previous_row = previous_row
+  @walk.first_step = @walk.visit_step
+}
+
+inline fn Agenda.row(self, seat: Seat) -> Row { seat * @stages.computing.size }
+
 const parent_lane = Lane.parent.holding(0xffff)
 const children_lane = Lane.children.holding(0xffff)
 
 // Takes a step that leads to other steps.
-pub fn Agenda.turn(edit self, seating: Seating, step: Size) {
+pub fn Agenda.turn(edit self, seating: Seating, step: Int) {
   match @stages.steps[step] {
     :descend(visit) => @descend(seating, visit)
     :go_on(stage) => {
@@ -169,8 +183,7 @@ pub fn Agenda.turn(edit self, seating: Seating, step: Size) {
 inline fn Agenda.descend(edit self, seating: Seating, visit: Size) {
   for_all = u64(Lane.children.steps_in(@walk.lanes))
   @walk.lanes &= ~children_lane
-  parent = @walk.seat
-  first = seating.occupants[parent].children
+  first = @walk.children
   if first == no_block { return }
   var waiting = replace(edit @queue(first, visit).first_waiting, no_block)
   @outer_walks.push(@walk)
@@ -180,12 +193,18 @@ inline fn Agenda.descend(edit self, seating: Seating, visit: Size) {
     waiting = @sort_waiting(seating, waiting, visit)
   }
 
-  @start_walk(parent, visit, for_all, waiting)
+  @start_walk(@walk.row, visit, for_all, waiting)
 }
 
-inline fn Agenda.start_walk(edit self, parent: Seat, visit: Size, for_all: u64, waiting: BlockId) {
+inline fn Agenda.start_walk(
+  edit self,
+  parent_row: Row,
+  visit: Size,
+  for_all: u64,
+  waiting: BlockId,
+) {
   visit_step = @stages.stages[@stages.visits[visit].first_stage].first_step
-  @walk = Walk { parent, for_all, visit, visit_step, waiting }
+  @walk = Walk { parent_row, for_all, visit, visit_step, waiting }
 }
 
 // Puts a list of waiting blocks in the order of their chain, and returns its new start.
@@ -256,9 +275,7 @@ inline fn Agenda.find_due_sibling(edit self, seating: Seating) -> Bool {
 
   @walk.due = due
   @walk.stop = if due == 0 { block.end() } else { block.start + due.trailing_zeros() }
-  @walk.previous = seating.previous(Spot { seat, block: id })
-  @walk.seat = seat
-  @walk.first_step = @walk.visit_step
+  @arrive(seating, seat, @row(seat), @row(seating.previous(Spot { seat, block: id })))
   @walk.lanes = (@walk.lanes & parent_lane) | steps
   true
 }

@@ -45,8 +45,8 @@ fn Sample.drain(edit self, changing: [Slot] = []) -> List<Slot> {
 
     slot = slot_of(@shape.seating.occupants[@agenda.walk.seat].node)
     slots.push(slot)
-    expect @agenda.walk.previous
-      == (@shape.previous(slot).map(each => @shape.seat(each)) else no_seat)
+    previous = @shape.previous(slot).map(each => @shape.seat(each)) else no_seat
+    expect @agenda.walk.previous_row == previous * 3
     if changing.has(slot) {
       @agenda.mark_near(@agenda.stages.effects(offset, Reads { previous: [offset] }).near)
     }

@@ -47,8 +47,8 @@ pub type Declared<Attribute: Key + Copy + Owned> {
   others: List<(Attribute, Size)>,
 }
 
-// No attribute has this number.
-const undeclared: Size = 1 << 56
+// This is past the end of the values, whatever the row.
+pub const undeclared: Size = 1 << 56
 
 fn Declared.new(attributes: [Attribute], numbers: [Size]) -> Declared<Attribute> {
   Declared {
@@ -67,10 +67,15 @@ fn entry_at<Attribute: Copy>(
   (attributes[number], number)
 }
 
-// Returns an attribute's number if it was declared, and otherwise a number that no attribute has.
+// Returns an attribute's number, or `undeclared`.
 pub inline fn Declared.number(self, attribute: Attribute) -> Size {
   if @first.0 == attribute { return @first.1 }
   if @second.0 == attribute { return @second.1 }
   hint.cold_path()
+  @other_number(attribute)
+}
+
+fn Declared.other_number(self, attribute: Attribute) -> Size {
+  hint.no_inline()
   @others.first_where(other => other.0 == attribute)?.1 else undeclared
 }

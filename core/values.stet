@@ -1,41 +1,36 @@
 // The value of each attribute of each node.
+//
+// Each seat has a row, with a value for each attribute. So a node's values are adjacent, and are
+// followed by its next sibling's.
 
 import hint
 import ./seating { Block, BlockId, Seat, Shift, no_block, no_seat }
 
+// The index of a seat's first value.
+pub type Row = Size
+
 // A value is none until it's first computed, and so is an empty seat's.
 pub data Cell<Value: Owned> { value: Value? = none }
-
-// There's a column for each attribute, so a refresh doesn't load the attributes that it leaves
-// alone. Between refreshes, the columns may stop short of the newest seats.
-pub type Values<Value: Owned + Copy> { pub readonly columns: List<List<Cell<Value>>> }
-
-pub fn Values.new(attribute_count: Size) -> Values<Value> {
-  Values { columns: List.filled_by(attribute_count, _ => List<Cell<Value>>()) }
-}
-
-pub fn Values.grow_to(edit self, seats: Size) {
-  for edit column in @columns { column.grow_to(seats, Cell {}) }
-}
-
-pub fn Values.cell(self, seat: Seat, attribute: Size) -> edit Cell<Value> {
-  @columns[attribute][seat]
-}
-
-pub fn Values.get(self, seat: Seat, attribute: Size) -> read Value {
-  @cell(seat, attribute).computed()
-}
 
 pub inline fn Cell.computed(self) -> read Value {
   @value else panic("a value is computed before it's read")
 }
 
-// Copies a column's values for the chain of blocks that starts at `first`.
-pub fn gather<Value: Owned + Copy>(
-  column: [Cell<Value>],
-  blocks: [Block],
-  first: BlockId,
-) -> List<Value> {
+// Between refreshes, the rows may stop short of the newest seats.
+pub type Values<Value: Owned + Copy> { attribute_count: Size, pub cells: List<Cell<Value>> = [] }
+
+pub fn Values.new(attribute_count: Size) -> Values<Value> { Values { attribute_count } }
+
+pub inline fn Values.grow_to(edit self, seats: Size) { @cells.grow_to(@row(seats), Cell {}) }
+
+pub inline fn Values.row(self, seat: Seat) -> Row { seat * @attribute_count }
+
+pub fn Values.get(self, seat: Seat, attribute: Size) -> read Value {
+  @cells[@row(seat) + attribute].computed()
+}
+
+// Copies an attribute's values for the chain of blocks that starts at `first`.
+pub fn Values.gather(self, attribute: Size, blocks: [Block], first: BlockId) -> List<Value> {
   hint.no_inline()
   var count = 0, id = first
   while id != no_block {
@@ -48,7 +43,8 @@ pub fn gather<Value: Owned + Copy>(
   id = first
   while id != no_block {
     block = blocks[id]
-    for cell in column[block.start..block.end()] { values.push(cell.computed()) }
+    start = @row(block.start) + attribute
+    for i in 0..Int(block.count) { values.push(@cells[start + i * @attribute_count].computed()) }
     id = block.next
   }
 
@@ -57,16 +53,16 @@ pub fn gather<Value: Owned + Copy>(
 
 // Moves values along with their nodes, or drops them if those have been removed.
 pub fn Values.follow(edit self, shift: Shift) {
-  Shift { from, to, count } = shift
-  for edit column in @columns {
-    if from >= column.size { return }
-    column.grow_to(max(from, to) + count, Cell {})
-    if to == no_seat {
-      for edit cell in column[from..from + count] { cell.value = none }
-    } else if to < from {
-      for i in 0..count { column[to + i].value = column[from + i].value.take() }
-    } else {
-      for i in reverse 0..count { column[to + i].value = column[from + i].value.take() }
-    }
+  from = @row(shift.from)
+  if from >= @cells.size { return }
+  @grow_to(max(shift.from, shift.to) + shift.count)
+  to = @row(shift.to)
+  count = shift.count * @attribute_count
+  if shift.to == no_seat {
+    for edit cell in @cells[from..from + count] { cell.value = none }
+  } else if to < from {
+    for i in 0..count { @cells[to + i].value = @cells[from + i].value.take() }
+  } else {
+    for i in reverse 0..count { @cells[to + i].value = @cells[from + i].value.take() }
   }
 }

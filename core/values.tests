@@ -1,15 +1,12 @@
-// Returns the values of seats 2 to 7, with a dot for each that has none.
-fn shown(take values: Values<Text>) -> Text {
-  values.grow_to(8)
-  List.filled_by(6, i => copy (values.cell(2 + i, 0).value else ".")).join("")
-}
-
+// Shifts the values in seats 3 to 5, and returns those of seats 2 to 7, with a dot for each that
+// has none.
 fn after(shift: Shift) -> Text {
-  var values = Values<Text>.new(1)
+  var values = Values<Text>.new(2)
   values.grow_to(6)
-  for i, letter in ["a", "b", "c"] { values.cell(3 + i, 0).value = letter }
+  for i, letter in ["a", "b", "c"] { values.cells[values.row(3 + i) + 1].value = letter }
   values.follow(shift)
-  shown(values)
+  values.grow_to(8)
+  List.filled_by(6, i => copy (values.cells[values.row(2 + i) + 1].value else ".")).join("")
 }
 
 expect after(Shift { from: 3, to: 2, count: 3 }) == "abc..."
