@@ -254,8 +254,7 @@ fn Tree.recompute<Attribute, Data, Value, E>(
       after: value,
     })
 
-    @agenda.mark_near(rule.near_readers)
-    if not rule.far_readers.is_empty() { @agenda.mark_far(@shape, rule.far_readers) }
+    @agenda.mark_readers(@shape, rule.effects)
   }
 
   @is_up_to_date = true

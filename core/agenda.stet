@@ -8,7 +8,7 @@ import hint
 import ./nodes { Node, Slot, node_in, root, slot_of }
 import ./seating { BlockId, Seat, Seating, Spot, no_block, no_seat }
 import ./shape { Shape }
-import ./stages { Lane, Mark, Stage, Stages, Steps }
+import ./stages { Effects, Lane, Mark, Stage, Stages, Steps }
 import ./values { Row }
 
 // The nodes of one block that have one visit due, with a bit for each. The blocks that have any
@@ -38,6 +38,8 @@ pub type Walk {
   // The rest of that block's queue, and the next block that's waiting.
   due: u64 = 0,
   waiting: BlockId = no_block,
+  // Whether there may be siblings to visit from `stop` on.
+  goes_further: Bool = false,
 }
 
 pub type Agenda {
@@ -67,11 +69,18 @@ pub fn Agenda.mark(edit self, shape: Shape, slot: Slot, marks: [Mark]) {
   for mark in marks { @mark_from_root(shape, slot, mark, none) }
 }
 
-// Marks steps near the node that the walk has reached.
-pub inline fn Agenda.mark_near(edit self, lanes: u64) { @walk.lanes |= lanes }
+// Marks the steps that read a value of the node that the walk has reached.
+pub inline fn Agenda.mark_readers(edit self, shape: Shape, effects: Effects) {
+  @walk.lanes |= if @walk.children == no_block {
+    effects.near
+  } else {
+    effects.near | effects.below
+  }
 
-// Marks the steps of that node and its neighbors that the lanes can't hold.
-pub fn Agenda.mark_far(edit self, shape: Shape, marks: [(Lane, Mark)]) {
+  if not effects.far.is_empty() { @mark_far(shape, effects.far) }
+}
+
+fn Agenda.mark_far(edit self, shape: Shape, marks: [(Lane, Mark)]) {
   hint.no_inline()
   slot = slot_of(@walk.node)
   visit = @walk.visit
@@ -138,15 +147,24 @@ fn Agenda.queue(self, block: BlockId, visit: Size) -> edit Queue {
 // attribute, pass it to `turn`. Returning none ends the walk, and then the agenda is empty.
 pub inline fn Agenda.next(edit self, seating: Seating) -> Int? {
   var lanes = @walk.lanes
-  if Lane.own.steps_in(lanes) == 0 {
+  while Lane.own.steps_in(lanes) == 0 {
     steps = u64(Lane.next.steps_in(lanes)) | @walk.for_all
     if steps != 0 and @walk.seat + 1 < @walk.stop {
       @arrive(seating, @walk.seat + 1, @walk.row + @stages.computing.size, @walk.row)
       lanes = (lanes & parent_lane) | steps
-    } else {
-      if not @find_due_node(seating) { return none }
-      lanes = @walk.lanes
+      break
     }
+
+    if not (@walk.goes_further and @find_due_sibling(seating)) {
+      if @outer_walks.pop() is some(outer) {
+        @walk = outer
+        @walk.lanes |= Lane.own.holding(Lane.parent.steps_in(lanes))
+      } else if not @start_root_visit(seating) {
+        return none
+      }
+    }
+
+    lanes = @walk.lanes
   }
 
   @walk.lanes = lanes & (lanes - 1)
@@ -185,8 +203,23 @@ inline fn Agenda.descend(edit self, seating: Seating, visit: Size) {
   @walk.lanes &= ~children_lane
   first = @walk.children
   if first == no_block { return }
-  var waiting = replace(edit @queue(first, visit).first_waiting, no_block)
   @outer_walks.push(@walk)
+  if for_all == 0 or @queue_count > 0 { return @descend_to_waiting(seating, visit, for_all) }
+
+  // A change is spreading down, and nothing else is due.
+  block = seating.blocks[first]
+  @start_walk(@walk.row, visit, for_all, no_block)
+  @walk.lanes = for_all
+  @walk.block = first
+  @walk.stop = block.end()
+  @walk.goes_further = block.next != no_block
+  @arrive(seating, block.start, @row(block.start), @row(no_seat))
+}
+
+fn Agenda.descend_to_waiting(edit self, seating: Seating, visit: Size, for_all: u64) {
+  hint.no_inline()
+  first = @walk.children
+  var waiting = replace(edit @queue(first, visit).first_waiting, no_block)
   if for_all != 0 {
     waiting = first
   } else if waiting != no_block and @queue(waiting, visit).next_waiting != no_block {
@@ -204,7 +237,7 @@ inline fn Agenda.start_walk(
   waiting: BlockId,
 ) {
   visit_step = @stages.stages[@stages.visits[visit].first_stage].first_step
-  @walk = Walk { parent_row, for_all, visit, visit_step, waiting }
+  @walk = Walk { parent_row, for_all, visit, visit_step, waiting, goes_further: true }
 }
 
 // Puts a list of waiting blocks in the order of their chain, and returns its new start.
@@ -225,24 +258,10 @@ fn Agenda.sort_waiting(edit self, seating: Seating, start: BlockId, visit: Size)
   id
 }
 
-// Moves on from a node that has no steps left to one that has, if there is one.
-fn Agenda.find_due_node(edit self, seating: Seating) -> Bool {
+// Moves on from a node that has no steps left to the next sibling that's due, if there is one.
+fn Agenda.find_due_sibling(edit self, seating: Seating) -> Bool {
   hint.no_inline()
-  while Lane.own.steps_in(@walk.lanes) == 0 {
-    if @find_due_sibling(seating) { continue }
-    if @outer_walks.pop() is some(outer) {
-      for_parent = Lane.parent.steps_in(@walk.lanes)
-      @walk = outer
-      @walk.lanes |= Lane.own.holding(for_parent)
-    } else if not @start_root_visit(seating) {
-      return false
-    }
-  }
 
-  true
-}
-
-inline fn Agenda.find_due_sibling(edit self, seating: Seating) -> Bool {
   // Any steps that are handed on are for the very next sibling.
   var steps = u64(Lane.next.steps_in(@walk.lanes)) | @walk.for_all
   var id = @walk.block, seat = @walk.seat + 1, due = @walk.due
@@ -274,6 +293,7 @@ inline fn Agenda.find_due_sibling(edit self, seating: Seating) -> Bool {
   }
 
   @walk.due = due
+  @walk.goes_further = due != 0 or block.next != no_block
   @walk.stop = if due == 0 { block.end() } else { block.start + due.trailing_zeros() }
   @arrive(seating, seat, @row(seat), @row(seating.previous(Spot { seat, block: id })))
   @walk.lanes = (@walk.lanes & parent_lane) | steps
@@ -288,6 +308,7 @@ inline fn Agenda.take_due(edit self, block: BlockId) -> u64 {
 
 // Starts the root's next due visit, if it has one.
 fn Agenda.start_root_visit(edit self, seating: Seating) -> Bool {
+  hint.no_inline()
   if @queue_count == 0 {
     @walk = Walk {}
     return false

@@ -48,7 +48,7 @@ fn Sample.drain(edit self, changing: [Slot] = []) -> List<Slot> {
     previous = @shape.previous(slot).map(each => @shape.seat(each)) else no_seat
     expect @agenda.walk.previous_row == previous * 3
     if changing.has(slot) {
-      @agenda.mark_near(@agenda.stages.effects(offset, Reads { previous: [offset] }).near)
+      @agenda.mark_readers(@shape, @agenda.stages.effects(offset, Reads { previous: [offset] }))
     }
   }
 

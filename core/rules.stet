@@ -2,7 +2,7 @@
 
 import hint
 import ./schema { Schema }
-import ./stages { Lane, Mark }
+import ./stages { Effects }
 
 pub type Rule<Attribute: Key + Copy + Owned> {
   pub readonly attribute: Attribute,
@@ -12,9 +12,7 @@ pub type Rule<Attribute: Key + Copy + Owned> {
   pub readonly parent: Declared<Attribute>,
   pub readonly previous: Declared<Attribute>,
   pub readonly children: Declared<Attribute>,
-  // The steps that read this attribute, as in stages.Effects.
-  pub readonly near_readers: u64,
-  pub readonly far_readers: List<(Lane, Mark)>,
+  pub readonly effects: Effects,
 }
 
 // Returns a rule for each of a schema's steps that computes an attribute.
@@ -24,7 +22,6 @@ pub fn rules_of<Attribute: Key + Copy + Owned>(
   schema.stages.steps.map(step => {
     :compute(number) = step else return none
     reads = schema.reads[number]
-    effects = schema.stages.effects(number, schema.readers[number])
     some(Rule {
       attribute: schema.attributes[number],
       number,
@@ -33,8 +30,7 @@ pub fn rules_of<Attribute: Key + Copy + Owned>(
       parent: Declared.new(schema.attributes, reads.parent),
       previous: Declared.new(schema.attributes, reads.previous),
       children: Declared.new(schema.attributes, reads.children),
-      near_readers: effects.near,
-      far_readers: effects.far,
+      effects: schema.stages.effects(number, schema.readers[number]),
     })
   })
 }

@@ -35,7 +35,8 @@ pub data Mark { stage: Size, steps: Steps }
 pub data Visit { first_stage: Size, descent: Mark }
 
 // What a change to an attribute makes due: some steps that the lanes can hold, and any others.
-pub data Effects { near: u64 = 0, far: List<(Lane, Mark)> = [] }
+// `below` is for a node that has children.
+pub data Effects { near: u64 = 0, below: u64 = 0, far: List<(Lane, Mark)> = [] }
 
 pub type Stages {
   // The steps of every stage, in order.
@@ -118,9 +119,14 @@ pub fn Stages.effects(self, attribute: Size, readers: Reads) -> Effects {
 
   for mark in @marks(readers.parent) {
     Visit { first_stage, descent } = @visits[@visit_of(mark)]
-    effects.add(:own, descent, descent.stage == stage)
+    if descent.stage == stage {
+      effects.below |= Lane.own.holding(descent.steps)
+    } else {
+      effects.far.push((:own, descent))
+    }
+
     if descent.stage == stage and mark.stage == first_stage {
-      effects.near |= Lane.children.holding(mark.steps | @stages[first_stage].going_on)
+      effects.below |= Lane.children.holding(mark.steps | @stages[first_stage].going_on)
     } else {
       effects.far.push((:children, mark))
     }

@@ -5,8 +5,11 @@ test "in a plan with one stage, the lanes hold every reader" {
   stages = Stages.new(Plan.new(reads))
   expect stages.steps == [:compute(0), :descend(0), :compute(1), :compute(2)]
   expect stages.marks([0, 2]) == [Mark { stage: 0, steps: 0b1001 }]
-  expect stages.effects(0, Reads { own: [1], parent: [0] })
-    == Effects { near: Lane.own.holding(0b0110) | Lane.children.holding(0b0001) }
+  expect stages.effects(0, Reads { own: [1], parent: [0] }) == Effects {
+    near: Lane.own.holding(0b0100),
+    below: Lane.own.holding(0b0010) | Lane.children.holding(0b0001),
+  }
+
   expect stages.effects(1, Reads { previous: [2], children: [1] })
     == Effects { near: Lane.next.holding(0b1000) | Lane.parent.holding(0b0100) }
 }
