@@ -230,7 +230,7 @@ fn Tree.recompute<Attribute, Data, Value, E>(
   evaluate: fn(Attribute, Inputs<Attribute, Data, Value>) -> Value fails E,
 ) fails E {
   @prepare()
-  while @agenda.next(@shape.seating) is some(step) {
+  while @agenda.next(@shape) is some(step) {
     rule = @rules[step] else {
       @agenda.turn(@shape.seating, step)
       continue
@@ -271,7 +271,7 @@ fn Tree.abandon(edit self, failed: Int) {
       @agenda.turn(@shape.seating, step)
     }
 
-    step = @agenda.next(@shape.seating) else return
+    step = @agenda.next(@shape) else return
   }
 }
 
@@ -306,7 +306,10 @@ fn Tree.mark_edited(edit self) {
   }
 
   for (node, then) in @edits.replaced {
-    if @has(node) and then != @data_in(slot_of(node)) {
+    if not @has(node) or then == @data_in(slot_of(node)) { continue }
+    if @edits.count() == 1 and @left_over.is_empty() and @invalidated.is_empty() {
+      @agenda.mark_only(@shape, slot_of(node), triggers.new_data)
+    } else {
       @agenda.mark(@shape, slot_of(node), triggers.new_data)
     }
   }

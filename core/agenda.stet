@@ -53,6 +53,9 @@ pub type Agenda {
   pub readonly walk: Walk = Walk {},
   // The walks that are under way above that one.
   outer_walks: List<Walk> = [],
+  // If so, ancestors may have steps that only `marks` knows of, and the walk has to climb to the
+  // root.
+  has_far_marks: Bool = false,
 }
 
 pub fn Agenda.new(take stages: Stages) -> Agenda { Agenda { stages } }
@@ -67,6 +70,14 @@ pub fn Agenda.grow_to(edit self, seating: Seating) {
 // Marks some of a node's steps as due, before a walk.
 pub fn Agenda.mark(edit self, shape: Shape, slot: Slot, marks: [Mark]) {
   for mark in marks { @mark_from_root(shape, slot, mark, none) }
+}
+
+// Marks some of a node's steps as due, when nothing else is or will be before the walk. The walk
+// then starts at that node instead of the root, and climbs only as far as it has to.
+pub fn Agenda.mark_only(edit self, shape: Shape, slot: Slot, marks: [Mark]) {
+  [first, ..] = marks else return
+  @start_at(shape, slot, first)
+  for mark in marks[1..] { @mark_far(shape, [(:own, mark)]) }
 }
 
 // Marks the steps that read a value of the node that the walk has reached.
@@ -84,6 +95,7 @@ fn Agenda.mark_far(edit self, shape: Shape, marks: [(Lane, Mark)]) {
   hint.no_inline()
   slot = slot_of(@walk.node)
   visit = @walk.visit
+  @has_far_marks = true
   for (lane, mark) in marks {
     match lane {
       :own => @mark_from_root(shape, slot, mark, visit)
@@ -145,7 +157,8 @@ fn Agenda.queue(self, block: BlockId, visit: Size) -> edit Queue {
 
 // Takes the next due step, which is one of the node at `walk.seat`. If it doesn't compute an
 // attribute, pass it to `turn`. Returning none ends the walk, and then the agenda is empty.
-pub inline fn Agenda.next(edit self, seating: Seating) -> Int? {
+pub inline fn Agenda.next(edit self, shape: Shape) -> Int? {
+  seating = shape.seating
   var lanes = @walk.lanes
   while Lane.own.steps_in(lanes) == 0 {
     steps = u64(Lane.next.steps_in(lanes)) | @walk.for_all
@@ -159,7 +172,7 @@ pub inline fn Agenda.next(edit self, seating: Seating) -> Int? {
       if @outer_walks.pop() is some(outer) {
         @walk = outer
         @walk.lanes |= Lane.own.holding(Lane.parent.steps_in(lanes))
-      } else if not @start_root_visit(seating) {
+      } else if not @start_next_walk(shape) {
         return none
       }
     }
@@ -306,18 +319,41 @@ inline fn Agenda.take_due(edit self, block: BlockId) -> u64 {
   due
 }
 
-// Starts the root's next due visit, if it has one.
-fn Agenda.start_root_visit(edit self, seating: Seating) -> Bool {
+// Starts a walk at a node, as if it had come there from the root and found nothing due on the way.
+fn Agenda.start_at(edit self, shape: Shape, slot: Slot, mark: Mark) {
+  spot = shape.seating.spots[slot]
+  block = shape.seating.blocks[spot.block]
+  parent = shape.links[slot].parent.map(each => shape.seat(each)) else no_seat
+  stage = @stages.stages[mark.stage]
+  @start_walk(@row(parent), stage.visit, 0, no_block)
+  @arrive(shape.seating, spot.seat, @row(spot.seat), @row(shape.seating.previous(spot)))
+  @walk.first_step = stage.first_step
+  @walk.lanes = Lane.own.holding(mark.steps | stage.going_on)
+  @walk.block = spot.block
+  @walk.stop = block.end()
+  @walk.goes_further = block.next != no_block
+}
+
+// Follows the outermost walk with the rest of its parent's visit, or else the root's next due
+// visit. Returns false if nothing is left.
+fn Agenda.start_next_walk(edit self, shape: Shape) -> Bool {
   hint.no_inline()
+  steps = Lane.parent.steps_in(@walk.lanes)
+  if (steps != 0 or @has_far_marks) and shape.links[slot_of(@walk.node)].parent is some(parent) {
+    @start_at(shape, parent, Mark { stage: @stages.visits[@walk.visit].descent.stage, steps })
+    return true
+  }
+
+  @has_far_marks = false
   if @queue_count == 0 {
     @walk = Walk {}
     return false
   }
 
-  block = seating.spots[root].block
+  block = shape.seating.spots[root].block
   for visit in 0..@stages.visits.size {
     if @queue(block, visit).due != 0 {
-      @start_walk(no_seat, visit, 0, block)
+      @start_walk(@row(no_seat), visit, 0, block)
       return true
     }
   }

@@ -37,7 +37,7 @@ fn Sample.mark(edit self, slots: [Slot], attribute: Size) {
 // makes the next sibling's offset due.
 fn Sample.drain(edit self, changing: [Slot] = []) -> List<Slot> {
   var slots = List<Slot>()
-  while @agenda.next(@shape.seating) is some(step) {
+  while @agenda.next(@shape) is some(step) {
     if @agenda.stages.steps[step] is not :compute(_) {
       @agenda.turn(@shape.seating, step)
       continue
@@ -87,4 +87,11 @@ test "siblings in different blocks come in order, and once each" {
   var sample = Sample.new(shape)
   sample.mark([300, 64, 66, 1, 200, 128], offset)
   expect sample.drain([64, 128, 300]) == [1, 64, 65, 66, 128, 129, 200, 300]
+}
+
+test "a walk that starts at a lone node goes on to its siblings, and queues none of its ancestors" {
+  var sample = small()
+  sample.agenda.mark_only(sample.shape, 3, sample.agenda.stages.marks([depth, offset]))
+  expect sample.agenda.queue_count == 0
+  expect sample.drain([3]) == [3, 3, 1]
 }
