@@ -232,6 +232,7 @@ fn Tree.recompute<Attribute, Data, Value, E>(
   @prepare()
   while @agenda.next(@shape) is some(step) {
     rule = @rules[step] else {
+      if @agenda.is_spreading() { @look_ahead() }
       @agenda.turn(@shape.seating, step)
       continue
     }
@@ -258,6 +259,29 @@ fn Tree.recompute<Attribute, Data, Value, E>(
   }
 
   @is_up_to_date = true
+}
+
+// Starts to load the next few siblings and their first children, as a change spreads down through
+// them. Each load finds the address for the next, so those that come first reach furthest ahead.
+// Near the end of a block it loads other nodes, which does no harm.
+inline fn Tree.look_ahead(self) {
+  seating = @shape.seating
+  seat = @agenda.walk.seat
+  [_, next, second, _, fourth] = seating.occupants.slice(seat, seat + 5) else return
+  seating.occupants.prefetch(seat + 12)
+
+  seating.blocks.prefetch(fourth.children)
+  @values.prefetch(seat + 4, 1)
+  @data_by_slot.prefetch(slot_of(fourth.node))
+
+  start = seating.blocks[second.children].start
+  seating.occupants.prefetch(start)
+  seating.occupants.prefetch(start + 3)
+  @values.prefetch(start, 5)
+
+  // Siblings that were added together have consecutive slots.
+  first_child = slot_of(seating.occupants[seating.blocks[next.children].start].node)
+  for i in 0..4 { @data_by_slot.prefetch(first_child + i) }
 }
 
 // Ends a walk whose evaluator failed at a step, and notes all the values that are still stale.

@@ -198,6 +198,9 @@ inline fn Agenda.row(self, seat: Seat) -> Row { seat * @stages.computing.size }
 const parent_lane = Lane.parent.holding(0xffff)
 const children_lane = Lane.children.holding(0xffff)
 
+// Whether the walk is going to come to every sibling of its node.
+pub inline fn Agenda.is_spreading(self) -> Bool { @walk.for_all != 0 }
+
 // Takes a step that leads to other steps.
 pub fn Agenda.turn(edit self, seating: Seating, step: Int) {
   match @stages.steps[step] {

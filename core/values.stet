@@ -25,6 +25,11 @@ pub inline fn Values.grow_to(edit self, seats: Size) { @cells.grow_to(@row(seats
 
 pub inline fn Values.row(self, seat: Seat) -> Row { seat * @attribute_count }
 
+// Starts to load the first value in each of a few rows.
+pub inline fn Values.prefetch(self, first: Int, count: Size) {
+  for i in 0..count { @cells.prefetch((first + i) * @attribute_count) }
+}
+
 pub fn Values.get(self, seat: Seat, attribute: Size) -> read Value {
   @cells[@row(seat) + attribute].computed()
 }
