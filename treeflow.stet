@@ -233,6 +233,7 @@ fn Tree.recompute<Attribute, Data, Value, E>(
   while @agenda.next(@shape) is some(step) {
     rule = @rules[step] else {
       if @agenda.is_spreading() { @look_ahead() }
+      @log.plan_for(@values.cells.size)
       @agenda.turn(@shape.seating, step)
       continue
     }
@@ -243,18 +244,13 @@ fn Tree.recompute<Attribute, Data, Value, E>(
     }
 
     edit stored = @values.cells[@agenda.walk.row + rule.number].value
-    if stored is some(before) and before == value {
+    if stored is some(earlier) and earlier == value {
       stored = value
       continue
     }
 
-    @log.add(Change {
-      node: @agenda.walk.node,
-      attribute: rule.attribute,
-      before: replace(edit stored, value),
-      after: value,
-    })
-
+    before = replace(edit stored, value)
+    @log.add(Change { node: @agenda.walk.node, attribute: rule.attribute, before, after: value })
     @agenda.mark_readers(@shape, rule.effects)
   }
 

@@ -27,6 +27,15 @@ pub fn ChangeLog.new() -> ChangeLog<Attribute, Value> { ChangeLog {} }
 
 pub fn ChangeLog.add(edit self, take change: Change<Attribute, Value>) { @entries.push(change) }
 
+// Makes room in a long log for all of a tree's values, since a change that has spread this far may
+// reach them all. Doubling would keep copying the list, and room that isn't used is never touched.
+pub inline fn ChangeLog.plan_for(edit self, value_count: Size) {
+  if short_log < @entries.size < value_count { @entries.reserve_exact(value_count - @entries.size) }
+}
+
+// A log that's no longer than this keeps its room for the next refresh.
+const short_log = 1 << 15
+
 // Merges the last walk's entries into the earlier ones. Call it before each walk.
 pub fn ChangeLog.merge(edit self, schema: Schema<Attribute>) {
   for position in @merged..@entries.size {
@@ -53,7 +62,10 @@ pub fn ChangeLog.take(
   schema: Schema<Attribute>,
   current: fn(Node, Attribute) -> Value?,
 ) -> List<Change<Attribute, Value>> {
-  if @merged == 0 { return @entries.take() }
+  if @merged == 0 {
+    return if @entries.size <= short_log { @entries.split_off(0) } else { @entries.take() }
+  }
+
   @merge(schema)
   @merged = 0
   var changes = @entries.take(), kept = 0

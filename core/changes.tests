@@ -72,3 +72,13 @@ test "a removed node's changes aren't reported, or passed on to the next node in
   sample.put(third, :height, "tall")
   expect sample.changes() == [(third, none, "tall")]
 }
+
+test "a log of any length is taken whole" {
+  var (sample, first, _) = settled()
+  count = each(short_log - 1, short_log, short_log + 1)
+  for _ in 0..count {
+    sample.log.add(Change { node: first, attribute: :color, before: none, after: "" })
+  }
+
+  expect sample.changes().size == count and sample.changes() == []
+}
