@@ -250,7 +250,13 @@ fn Tree.recompute<Attribute, Data, Value, E>(
     }
 
     before = replace(edit stored, value)
-    @log.add(Change { node: @agenda.walk.node, attribute: rule.attribute, before, after: value })
+    @log.add(Change {
+      node: @agenda.walk.word.node(),
+      attribute: rule.attribute,
+      before,
+      after: value,
+    })
+
     @agenda.mark_readers(@shape, rule.effects)
   }
 
@@ -268,7 +274,7 @@ inline fn Tree.look_ahead(self) {
 
   seating.blocks.prefetch(fourth.children)
   @values.prefetch(seat + 4, 1)
-  @data_by_slot.prefetch(slot_of(fourth.node))
+  @data_by_slot.prefetch(fourth.word.slot())
 
   start = seating.blocks[second.children].start
   seating.occupants.prefetch(start)
@@ -276,7 +282,7 @@ inline fn Tree.look_ahead(self) {
   @values.prefetch(start, 5)
 
   // Siblings that were added together have consecutive slots.
-  first_child = slot_of(seating.occupants[seating.blocks[next.children].start].node)
+  first_child = seating.occupants[seating.blocks[next.children].start].word.slot()
   for i in 0..4 { @data_by_slot.prefetch(first_child + i) }
 }
 
@@ -286,7 +292,7 @@ fn Tree.abandon(edit self, failed: Int) {
   var step = failed
   loop {
     if @rules[step] is some(rule) {
-      @left_over.push((@agenda.walk.node, rule.number))
+      @left_over.push((@agenda.walk.word.node(), rule.number))
     } else {
       @agenda.turn(@shape.seating, step)
     }
@@ -356,14 +362,14 @@ pub type Inputs<Attribute: Key + Copy + Owned, Data: Equal + Owned, Value: Equal
   rule: read Rule<Attribute>,
 }
 
-pub inline fn Inputs.node(self) -> Node { @tree.agenda.walk.node }
+pub inline fn Inputs.node(self) -> Node { @tree.agenda.walk.word.node() }
 
 pub inline fn Inputs.data(self) -> read Data {
   if not @rule.reads_data {
     panic("an evaluator read data that its attribute didn't declare")
   }
 
-  @tree.data_in(slot_of(@node()))
+  @tree.data_in(@tree.agenda.walk.word.slot())
 }
 
 pub inline fn Inputs.own(self, attribute: Attribute) -> read Value {

@@ -5,7 +5,7 @@
 // values are being computed, so the agenda is empty whenever nodes change seats.
 
 import hint
-import ./nodes { Node, Slot, node_in, root, slot_of }
+import ./nodes { NodeWord, Slot, root, root_word }
 import ./seating { BlockId, Seat, Seating, Spot, no_block, no_seat }
 import ./shape { Shape }
 import ./stages { Effects, Lane, Mark, Stage, Stages, Steps }
@@ -18,7 +18,7 @@ type Queue { due: u64 = 0, next_waiting: BlockId = no_block, first_waiting: Bloc
 // One visit that a parent is giving to its children, and the child that it has reached.
 pub type Walk {
   pub readonly seat: Seat = no_seat,
-  pub readonly node: Node = node_in(root, 0),
+  pub readonly word: NodeWord = root_word,
   pub readonly children: BlockId = no_block,
   // Where the values of that child and its neighbors are.
   pub readonly row: Row = 0,
@@ -93,7 +93,7 @@ pub inline fn Agenda.mark_readers(edit self, shape: Shape, effects: Effects) {
 
 fn Agenda.mark_far(edit self, shape: Shape, marks: [(Lane, Mark)]) {
   hint.no_inline()
-  slot = slot_of(@walk.node)
+  slot = @walk.word.slot()
   visit = @walk.visit
   @has_far_marks = true
   for (lane, mark) in marks {
@@ -186,7 +186,7 @@ pub inline fn Agenda.next(edit self, shape: Shape) -> Int? {
 
 inline fn Agenda.arrive(edit self, seating: Seating, seat: Seat, row: Row, previous_row: Row) {
   @walk.seat = seat
-  @walk.node = seating.occupants[seat].node
+  @walk.word = seating.occupants[seat].word
   @walk.children = seating.occupants[seat].children
   @walk.row = row
   @walk.previous_row = previous_row
@@ -342,7 +342,7 @@ fn Agenda.start_at(edit self, shape: Shape, slot: Slot, mark: Mark) {
 fn Agenda.start_next_walk(edit self, shape: Shape) -> Bool {
   hint.no_inline()
   steps = Lane.parent.steps_in(@walk.lanes)
-  if (steps != 0 or @has_far_marks) and shape.links[slot_of(@walk.node)].parent is some(parent) {
+  if (steps != 0 or @has_far_marks) and shape.links[@walk.word.slot()].parent is some(parent) {
     @start_at(shape, parent, Mark { stage: @stages.visits[@walk.visit].descent.stage, steps })
     return true
   }

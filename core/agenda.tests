@@ -43,7 +43,7 @@ fn Sample.drain(edit self, changing: [Slot] = []) -> List<Slot> {
       continue
     }
 
-    slot = slot_of(@shape.seating.occupants[@agenda.walk.seat].node)
+    slot = @agenda.walk.word.slot()
     slots.push(slot)
     previous = @shape.previous(slot).map(each => @shape.seat(each)) else no_seat
     expect @agenda.walk.previous_row == previous * 3

@@ -4,7 +4,7 @@
 // chain of blocks, and a block is a short range of seats. Unlike its slot, a node's seat changes as
 // its siblings come and go.
 
-import ./nodes { Node, Slot, node_in, root, slot_of }
+import ./nodes { NodeWord, Slot, root_word }
 
 part ranks
 
@@ -40,9 +40,9 @@ pub data Block {
 pub fn Block.end(self) -> Seat { @start + @count }
 
 // `children` is the first block of the node's children.
-pub data Occupant { node: Node, children: BlockId = no_block }
+pub data Occupant { word: NodeWord, children: BlockId = no_block }
 
-const nobody = Occupant { node: node_in(root, 0) }
+const nobody = Occupant { word: root_word }
 
 pub data Spot { seat: Seat, block: BlockId }
 
@@ -63,7 +63,7 @@ pub type Seating {
 // Seats only the root.
 pub fn Seating.new() -> Seating {
   Seating {
-    occupants: [nobody, nobody, Occupant { node: node_in(root, 0) }],
+    occupants: [nobody, nobody, Occupant { word: root_word }],
     blocks: [Block {}, Block { start: 2, count: 1, capacity: 1, last: 1 }],
     spots: [Spot { seat: 2, block: 1 }],
   }
@@ -141,7 +141,7 @@ pub fn Seating.add(edit self, child: Occupant, parent: Slot, after: Slot?, follo
   @shift(Shift { from: seat, to: seat + 1, count: @blocks[id].end() - seat }, id, follow)
   @blocks[id].count += 1
   @occupants[seat] = child
-  slot = slot_of(child.node)
+  slot = child.word.slot()
   if slot == @spots.size {
     @spots.push(Spot { seat, block: id })
   } else {
@@ -183,7 +183,7 @@ pub fn Seating.remove_descendants(edit self, top: Occupant, follow: fn(Shift)) -
     done += 1
   }
 
-  found.map(occupant => slot_of(occupant.node))
+  found.map(occupant => occupant.word.slot())
 }
 
 // Moves nodes to seats in the block `id`.
@@ -191,7 +191,7 @@ fn Seating.shift(edit self, shift: Shift, id: BlockId, follow: fn(Shift)) {
   if shift.count == 0 { return }
   @occupants.copy_items(shift.from, shift.to, shift.count)
   for seat in shift.to..shift.to + shift.count {
-    @spots[slot_of(@occupants[seat].node)] = Spot { seat, block: id }
+    @spots[@occupants[seat].word.slot()] = Spot { seat, block: id }
   }
 
   follow(shift)

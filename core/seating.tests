@@ -1,4 +1,5 @@
 import random
+import ./nodes { node_in, root }
 
 // The root's children, as a seating and as a plain list, with a value for each seat.
 type Sample {
@@ -19,7 +20,7 @@ fn Sample.add(edit self, position: Int) {
   slot = Slot(@seating.spots.size)
   after = @children.get(position - 1)
   @seating.add(
-    Occupant { node: node_in(slot, 0) },
+    Occupant { word: NodeWord.of(node_in(slot, 0)) },
     root,
     after,
     shift => follow(edit @values, shift),
@@ -31,7 +32,7 @@ fn Sample.add(edit self, position: Int) {
 fn Sample.remove(edit self, position: Int) {
   slot = @children.remove(position)
   @values.swap_remove(@seating.spots[slot].seat)
-  expect slot_of(@seating.remove(slot, root, shift => follow(edit @values, shift)).node) == slot
+  expect @seating.remove(slot, root, shift => follow(edit @values, shift)).word.slot() == slot
 }
 
 fn Sample.ranks(self) -> List<Int> {
@@ -57,7 +58,7 @@ fn Sample.expect_same(self) {
   expect @seating.last_child(top) == (spots.last()?.seat else no_seat)
   for position, spot in spots {
     child = @children[position]
-    expect slot_of(@seating.occupants[spot.seat].node) == child and @values[spot.seat] == child
+    expect @seating.occupants[spot.seat].word.slot() == child and @values[spot.seat] == child
     expect @seating.previous(spot) == (spots.get(position - 1)?.seat else no_seat)
     expect @seating.next(spot) == (spots.get(position + 1)?.seat else no_seat)
   }

@@ -1,6 +1,6 @@
 // The shape of an ordered tree, with nothing about what its nodes hold.
 
-import ./nodes { Generation, Node, Slot, generation_of, node_in, retired, root, slot_of }
+import ./nodes { Generation, Node, NodeWord, Slot, generation_of, node_in, retired, root, slot_of }
 import ./seating { Occupant, Seat, Seating, Shift, no_seat, spare_seat }
 
 part proofs/shape
@@ -58,10 +58,12 @@ pub fn Shape.slot(self, node: Node) -> Slot fails Refusal {
 pub fn Shape.seat(self, slot: Slot) -> Seat { @seating.spots[slot].seat }
 
 fn Shape.node_at(self, seat: Seat) -> Node? {
-  if seat == no_seat { none } else { @seating.occupants[seat].node }
+  if seat == no_seat { none } else { @seating.occupants[seat].word.node() }
 }
 
-fn Shape.slot_at(self, seat: Seat) -> Slot? { slot_of(try @node_at(seat)) }
+fn Shape.slot_at(self, seat: Seat) -> Slot? {
+  if seat == no_seat { none } else { @seating.occupants[seat].word.slot() }
+}
 
 pub fn Shape.previous(self, slot: Slot) -> Slot? {
   @slot_at(@seating.previous(@seating.spots[slot]))
@@ -87,7 +89,7 @@ pub fn Shape.parent(self, slot: Slot) -> Node? { @node(try @links[slot].parent) 
 pub fn Shape.children(self, parent: Slot) -> List<Node> {
   var children = List<Node>()
   @seating.each_block(@seat(parent), (_, block) => {
-    for child in @seating.occupants[block.start..block.end()] { children.push(child.node) }
+    for child in @seating.occupants[block.start..block.end()] { children.push(child.word.node()) }
   })
 
   children
@@ -152,7 +154,7 @@ pub fn Shape.insert(edit self, gap: Gap, follow: fn(Shift)) -> Slot {
 
   @links[slot].is_vacant = false
   @links[slot].parent = gap.parent
-  @seating.add(Occupant { node: @node(slot) }, gap.parent, gap.previous, follow)
+  @seating.add(Occupant { word: NodeWord.of(@node(slot)) }, gap.parent, gap.previous, follow)
   slot
 }
 
