@@ -122,6 +122,7 @@ pub fn Tree.set(edit self, node: Node, take node_data: Data) fails Refusal {
   tested claim if fails { identical(self, old self) } else { not @is_current() }
 
   slot = @shape.slot(node)
+  if @is_up_to_date { @look_around(slot) }
   replaced = replace(edit @data_by_slot[slot], node_data) else panic("every node has data")
   @edits.note_replaced(node, replaced)
   @is_up_to_date = false
@@ -284,6 +285,26 @@ inline fn Tree.look_ahead(self) {
   // Siblings that were added together have consecutive slots.
   first_child = seating.occupants[seating.blocks[next.children].start].word.slot()
   for i in 0..4 { @data_by_slot.prefetch(first_child + i) }
+}
+
+// Starts to load what a refresh will read first after an edit to a node's data, so that those cache
+// misses overlap.
+inline fn Tree.look_around(self, slot: Slot) {
+  seating = @shape.seating
+
+  // A parent was often added just before its children.
+  seating.spots.prefetch(slot - 4)
+  spot = seating.spots[slot]
+  seating.blocks.prefetch(spot.block)
+  seating.occupants.prefetch(spot.seat)
+  @values.prefetch(spot.seat - 1, 4)
+  parent = @shape.links[slot].parent else return
+  @data_by_slot.prefetch(parent)
+  @shape.links.prefetch(parent)
+  above = seating.spots[parent]
+  @values.prefetch(above.seat - 1, 3)
+  seating.blocks.prefetch(above.block)
+  seating.occupants.prefetch(above.seat)
 }
 
 // Ends a walk whose evaluator failed at a step, and notes all the values that are still stale.

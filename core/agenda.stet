@@ -77,26 +77,21 @@ pub fn Agenda.mark(edit self, shape: Shape, slot: Slot, marks: [Mark]) {
 pub fn Agenda.mark_only(edit self, shape: Shape, slot: Slot, marks: [Mark]) {
   [first, ..] = marks else return
   @start_at(shape, slot, first)
-  for mark in marks[1..] { @mark_far(shape, [(:own, mark)]) }
+  for mark in marks[1..] { @mark_from_root(shape, slot, mark, @walk.visit) }
 }
 
 // Marks the steps that read a value of the node that the walk has reached.
 pub inline fn Agenda.mark_readers(edit self, shape: Shape, effects: Effects) {
-  @walk.lanes |= if @walk.children == no_block {
-    effects.near
-  } else {
-    effects.near | effects.below
-  }
-
-  if not effects.far.is_empty() { @mark_far(shape, effects.far) }
+  @walk.lanes |= effects.near
+  if @walk.children != no_block { @walk.lanes |= effects.below }
+  if not effects.far.is_empty() { @mark_far(shape, effects) }
 }
 
-fn Agenda.mark_far(edit self, shape: Shape, marks: [(Lane, Mark)]) {
+fn Agenda.mark_far(edit self, shape: Shape, effects: Effects) {
   hint.no_inline()
   slot = @walk.word.slot()
   visit = @walk.visit
-  @has_far_marks = true
-  for (lane, mark) in marks {
+  for (lane, mark) in effects.far {
     match lane {
       :own => @mark_from_root(shape, slot, mark, visit)
       :next => if shape.next(slot) is some(next) { @mark_from_root(shape, next, mark, visit) }
@@ -123,7 +118,12 @@ fn Agenda.mark_from_root(edit self, shape: Shape, node: Slot, steps: Mark, runni
     @marked(spot.seat, mark.stage) |= mark.steps
     visit = @stages.visit_of(mark)
     parent = shape.links[slot].parent
-    if visit == running_here or not @enqueue(shape, parent, spot, visit) { return }
+    if visit == running_here {
+      if slot != @walk.word.slot() { @has_far_marks = true }
+      return
+    }
+
+    if not @enqueue(shape, parent, spot, visit) { return }
     slot = parent else return
     mark = @stages.visits[visit].descent
     running_here = running_here.map(each => @given_in(each))
@@ -317,6 +317,7 @@ fn Agenda.find_due_sibling(edit self, seating: Seating) -> Bool {
 }
 
 inline fn Agenda.take_due(edit self, block: BlockId) -> u64 {
+  if @queue_count == 0 { return 0 }
   due = replace(edit @queue(block, @walk.visit).due, 0)
   @queue_count -= Int(due != 0)
   due
