@@ -219,10 +219,10 @@ inline fn Agenda.descend(edit self, seating: Seating, visit: Size) {
   @walk.lanes &= ~children_lane
   first = @walk.children
   if first == no_block { return }
-  @outer_walks.push(@walk)
   if for_all == 0 or @queue_count > 0 { return @descend_to_waiting(seating, visit, for_all) }
 
   // A change is spreading down, and nothing else is due.
+  @outer_walks.push(@walk)
   block = seating.blocks[first]
   @start_walk(@walk.row, visit, for_all, no_block)
   @walk.lanes = for_all
@@ -234,6 +234,11 @@ inline fn Agenda.descend(edit self, seating: Seating, visit: Size) {
 
 fn Agenda.descend_to_waiting(edit self, seating: Seating, visit: Size, for_all: u64) {
   hint.no_inline()
+
+  // An outermost walk with nothing left to do is dropped, since `start_next_walk` can climb back.
+  is_spent = @walk.lanes | @walk.for_all | @walk.due == 0 and @walk.waiting == no_block
+  if not is_spent or @has_far_marks or not @outer_walks.is_empty() { @outer_walks.push(@walk) }
+
   first = @walk.children
   var waiting = replace(edit @queue(first, visit).first_waiting, no_block)
   if for_all != 0 {

@@ -95,3 +95,13 @@ test "a walk that starts at a lone node goes on to its siblings, and queues none
   expect sample.agenda.queue_count == 0
   expect sample.drain([3]) == [3, 3, 1]
 }
+
+test "a walk keeps nothing for the ancestors that it only passes through" {
+  var sample = small()
+  sample.mark([4], size)
+  while sample.agenda.next(sample.shape) is some(step) and sample.agenda.walk.word.slot() != 4 {
+    sample.agenda.turn(sample.shape.seating, step)
+  }
+
+  expect sample.agenda.walk.word.slot() == 4 and sample.agenda.outer_walks.is_empty()
+}
