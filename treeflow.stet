@@ -10,6 +10,7 @@ import ./core/agenda { Agenda }
 import ./core/changes { ChangeLog }
 import ./core/edits { Edits }
 import ./core/nodes { Slot, slot_of }
+import ./core/prefetching { prefetch_after, prefetch_around }
 import ./core/rules { Rule, rules_of, undeclared }
 import ./core/schema { Schema }
 import ./core/seating { no_block }
@@ -122,7 +123,7 @@ pub fn Tree.set(edit self, node: Node, take node_data: Data) fails Refusal {
   tested claim if fails { identical(self, old self) } else { not @is_current() }
 
   slot = @shape.slot(node)
-  if @is_up_to_date { @look_around(slot) }
+  if @is_up_to_date { prefetch_around(@shape, @values, @data_by_slot, slot) }
   replaced = replace(edit @data_by_slot[slot], node_data) else panic("every node has data")
   @edits.note_replaced(node, replaced)
   @is_up_to_date = false
@@ -230,10 +231,14 @@ fn Tree.recompute<Attribute, Data, Value, E>(
   edit self,
   evaluate: fn(Attribute, Inputs<Attribute, Data, Value>) -> Value fails E,
 ) fails E {
+  if @is_up_to_date { return }
   @prepare()
   while @agenda.next(@shape) is some(step) {
     rule = @rules[step] else {
-      if @agenda.is_spreading() { @look_ahead() }
+      if @agenda.is_spreading() {
+        prefetch_after(@shape.seating, @values, @data_by_slot, @agenda.walk.seat)
+      }
+
       @log.plan_for(@values.cells.size)
       @agenda.turn(@shape.seating, step)
       continue
@@ -262,49 +267,6 @@ fn Tree.recompute<Attribute, Data, Value, E>(
   }
 
   @is_up_to_date = true
-}
-
-// Starts to load the next few siblings and their first children, as a change spreads down through
-// them. Each load finds the address for the next, so those that come first reach furthest ahead.
-// Near the end of a block it loads other nodes, which does no harm.
-inline fn Tree.look_ahead(self) {
-  seating = @shape.seating
-  seat = @agenda.walk.seat
-  [_, next, second, _, fourth] = seating.occupants.slice(seat, seat + 5) else return
-  seating.occupants.prefetch(seat + 12)
-
-  seating.blocks.prefetch(fourth.children)
-  @values.prefetch(seat + 4, 1)
-  @data_by_slot.prefetch(fourth.word.slot())
-
-  start = seating.blocks[second.children].start
-  seating.occupants.prefetch(start)
-  seating.occupants.prefetch(start + 3)
-  @values.prefetch(start, 5)
-
-  // Siblings that were added together have consecutive slots.
-  first_child = seating.occupants[seating.blocks[next.children].start].word.slot()
-  for i in 0..4 { @data_by_slot.prefetch(first_child + i) }
-}
-
-// Starts to load what a refresh will read first after an edit to a node's data, so that those cache
-// misses overlap.
-inline fn Tree.look_around(self, slot: Slot) {
-  seating = @shape.seating
-
-  // A parent was often added just before its children.
-  seating.spots.prefetch(slot - 4)
-  spot = seating.spots[slot]
-  seating.blocks.prefetch(spot.block)
-  seating.occupants.prefetch(spot.seat)
-  @values.prefetch(spot.seat - 1, 4)
-  parent = @shape.links[slot].parent else return
-  @data_by_slot.prefetch(parent)
-  @shape.links.prefetch(parent)
-  above = seating.spots[parent]
-  @values.prefetch(above.seat - 1, 3)
-  seating.blocks.prefetch(above.block)
-  seating.occupants.prefetch(above.seat)
 }
 
 // Ends a walk whose evaluator failed at a step, and notes all the values that are still stale.

@@ -53,9 +53,9 @@ pub type Agenda {
   pub readonly walk: Walk = Walk {},
   // The walks that are under way above that one.
   outer_walks: List<Walk> = [],
-  // If so, ancestors may have steps that only `marks` knows of, and the walk has to climb to the
-  // root.
-  has_far_marks: Bool = false,
+  // Whether an ancestor may have steps that only `marks` knows of, so that the walk has to climb
+  // all the way to the root.
+  must_climb: Bool = false,
 }
 
 pub fn Agenda.new(take stages: Stages) -> Agenda { Agenda { stages } }
@@ -119,7 +119,7 @@ fn Agenda.mark_from_root(edit self, shape: Shape, node: Slot, steps: Mark, runni
     visit = @stages.visit_of(mark)
     parent = shape.links[slot].parent
     if visit == running_here {
-      if slot != @walk.word.slot() { @has_far_marks = true }
+      if slot != @walk.word.slot() { @must_climb = true }
       return
     }
 
@@ -237,7 +237,7 @@ fn Agenda.descend_to_waiting(edit self, seating: Seating, visit: Size, for_all: 
 
   // An outermost walk with nothing left to do is dropped, since `start_next_walk` can climb back.
   is_spent = @walk.lanes | @walk.for_all | @walk.due == 0 and @walk.waiting == no_block
-  if not is_spent or @has_far_marks or not @outer_walks.is_empty() { @outer_walks.push(@walk) }
+  if not is_spent or @must_climb or not @outer_walks.is_empty() { @outer_walks.push(@walk) }
 
   first = @walk.children
   var waiting = replace(edit @queue(first, visit).first_waiting, no_block)
@@ -348,12 +348,12 @@ fn Agenda.start_at(edit self, shape: Shape, slot: Slot, mark: Mark) {
 fn Agenda.start_next_walk(edit self, shape: Shape) -> Bool {
   hint.no_inline()
   steps = Lane.parent.steps_in(@walk.lanes)
-  if (steps != 0 or @has_far_marks) and shape.links[@walk.word.slot()].parent is some(parent) {
+  if (steps != 0 or @must_climb) and shape.links[@walk.word.slot()].parent is some(parent) {
     @start_at(shape, parent, Mark { stage: @stages.visits[@walk.visit].descent.stage, steps })
     return true
   }
 
-  @has_far_marks = false
+  @must_climb = false
   if @queue_count == 0 {
     @walk = Walk {}
     return false

@@ -82,8 +82,6 @@ pub type Step = compute(Size) | descend(Size)
 pub type Plan {
   // What a node does in each visit.
   pub readonly steps: List<List<Step>> = [],
-  // The visit that computes each attribute.
-  pub readonly visit_of: List<Size> = [],
   // For each visit, the visit in which a parent gives it to its children.
   pub readonly given_in: List<Size> = [],
 }
@@ -91,12 +89,11 @@ pub type Plan {
 pub fn Plan.new(reads: [Reads]) -> Plan {
   visits = split_into_visits(reads)
   var plan = Plan {}
-  for number, visit in visits {
+  for visit in visits {
     var steps = List<Step>()
     for attribute in visit.start..visit.end {
       plan.add_descents(edit steps, visits, attribute)
       steps.push(:compute(attribute))
-      plan.visit_of.push(number)
     }
 
     if visit.end == reads.size { plan.add_descents(edit steps, visits, reads.size) }

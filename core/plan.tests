@@ -29,10 +29,7 @@ test "children can get two visits during one of their parent's" {
 fn walk(plan: Plan, path: [Int], visit: Int, edit computed: List<(List<Int>, Int)>) {
   for step in plan.steps[visit] {
     match step {
-      :compute(attribute) => {
-        expect plan.visit_of[attribute] == visit
-        computed.push((copy path, attribute))
-      }
+      :compute(attribute) => computed.push((copy path, attribute))
       :descend(child_visit) => if path.size < 3 {
         expect plan.given_in[child_visit] == visit
         for child in 0..3 { walk(plan, path + [child], child_visit, edit computed) }
@@ -71,5 +68,5 @@ test "attributes that aren't circular always get a plan" (seed: Int) {
   var rng = random.new(seed)
   declared = random_reads(edit rng)
   reads = renumbered(declared, evaluation_order(declared) catch _ { return })
-  expect Plan.new(reads).visit_of.size == declared.size
+  expect Plan.new(reads).steps.flatten().count(step => step is :compute(_)) == declared.size
 }

@@ -35,7 +35,7 @@ pub data Mark { stage: Size, steps: Steps }
 pub data Visit { first_stage: Size, descent: Mark }
 
 // What a change to an attribute makes due: some steps that the lanes can hold, and any others.
-// `below` is for a node that has children.
+// `below` only applies to a node that has children.
 pub data Effects { near: u64 = 0, below: u64 = 0, far: List<(Lane, Mark)> = [] }
 
 pub type Stages {
