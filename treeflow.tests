@@ -263,3 +263,47 @@ test "a failed refresh keeps a sibling that was waiting for a node that has sinc
   calls = computed(edit page)
   expect calls.has((body, :top)) and calls.has((heading, :top)) and page.get(body, :top) == 0
 }
+
+test "a lone edit reaches every one of several hundred siblings" {
+  var page = Page.new(Attribute.all, inputs_of, Block {})
+  lines = List.filled_by(300, _ => page.insert(:last_in(page.root()), Block { lines: 1 }))
+  _ = page.refresh(lay_out)
+  page.set(page.root(), Block { font: 12 })
+  _ = page.refresh(lay_out)
+  expect lines.all(line => page.get(line, :font) == 12)
+  page.set(lines[0], Block { lines: 2 })
+  _ = page.refresh(lay_out)
+  expect page.get(lines[299], :top) == 300 * 12
+}
+
+test "a lone edit is handed along several hundred siblings within one visit" {
+  var tree = Tree<Int, Int, Int>.new([0], _ => [:data, :previous(0)], 0)
+  items = List.filled_by(300, _ => tree.insert(:last_in(tree.root()), 1))
+  for first in [1, 5] {
+    tree.set(items[0], first)
+    total = tree.value(items[299], 0, (_, inputs) => inputs.data() + (inputs.previous(0) else 0))
+    expect total == 299 + first
+  }
+}
+
+test "a lone edit reaches a parent's attribute that comes long after its children's" {
+  // The first reads the children before anything else, so that's when they get their visit.
+  declared = List.filled_by(40, attribute => match attribute {
+    0 => [Input<Int>.children(0)].list()
+    38 => [:data, :own(37)]
+    39 => [:children(38)]
+    else => [:own(attribute - 1)]
+  })
+
+  var tree =
+    Tree<Int, Int, Int>.new(List.filled_by(40, i => i), attribute => declared[attribute], 0)
+  child = tree.insert(:last_in(tree.root()), 0)
+  for number in [1, 2] {
+    tree.set(child, number)
+    expect tree.value(tree.root(), 39, (attribute, inputs) => match attribute {
+      38 => inputs.data()
+      39 => inputs.children(38).sum()
+      else => 0
+    }) == number
+  }
+}

@@ -266,6 +266,14 @@ fn Trial.run(edit self, inserts: Int, steps: Int) {
   @refresh(Int.max_value())
 }
 
+// A refresh after one change of data takes a shortcut, which a mix of edits seldom reaches.
+fn Trial.run_lone_edits(edit self, count: Int) {
+  for _ in 0..count {
+    @set()
+    @refresh(Int.max_value())
+  }
+}
+
 fn run_trial(seed: Int, steps: Int) {
   var trial = Trial.new(seed, random_declarations)
   trial.run(trial.rng.below(15), steps)
@@ -283,6 +291,7 @@ test "edits keep every rule with dozens of attributes" {
   for seed in 0..40 {
     var trial = Trial.new(seed, many_declarations)
     trial.run(trial.rng.below(15), 50)
+    trial.run_lone_edits(20)
   }
 }
 
@@ -298,5 +307,6 @@ test "edits keep every rule among a hundred siblings" {
     trial.insert()
     trial.crowded = trial.model.children.keys()
     trial.run(trial.rng.between(130, 260), 40)
+    trial.run_lone_edits(10)
   }
 }
