@@ -108,7 +108,7 @@ fn Tree.data_in(self, slot: Slot) -> read Data {
 // ## Editing it
 
 pub fn Tree.insert(edit self, place: Place, take node_data: Data) -> Node fails Refusal {
-  tested claim if fails { identical(self, old self) } else { @has(result) and not @is_current() }
+  claim if fails { identical(self, old self) } else { @has(result) and not @is_current() }
 
   gap = @shape.gap_at(place)
   @note_around(gap)
@@ -119,8 +119,8 @@ pub fn Tree.insert(edit self, place: Place, take node_data: Data) -> Node fails 
 
 // Replaces a node's data.
 pub fn Tree.set(edit self, node: Node, take node_data: Data) fails Refusal {
-  tested claim fails == not (old self).has(node)
-  tested claim if fails { identical(self, old self) } else { not @is_current() }
+  claim fails == not (old self).has(node)
+  claim if fails { identical(self, old self) } else { not @is_current() }
 
   slot = @shape.slot(node)
   if @is_up_to_date { prefetch_around(@shape, @values, @data_by_slot, slot) }
@@ -131,8 +131,8 @@ pub fn Tree.set(edit self, node: Node, take node_data: Data) fails Refusal {
 
 // Moves a node with its descendants. A place beside the node itself leaves it where it is.
 pub fn Tree.move(edit self, node: Node, place: Place) fails Refusal {
-  tested claim if fails { identical(self, old self) } else { not @is_current() }
-  tested claim if has_no_circle(old @shape.links) { has_no_circle(@shape.links) }
+  claim if fails { identical(self, old self) } else { not @is_current() }
+  claim if has_no_circle(old @shape.links) { has_no_circle(@shape.links) }
 
   slot = @shape.slot(node)
   to = @shape.gap_for_move(slot, place)
@@ -144,11 +144,7 @@ pub fn Tree.move(edit self, node: Node, place: Place) fails Refusal {
 
 // Removes a node with its descendants.
 pub fn Tree.remove(edit self, node: Node) fails Refusal {
-  tested claim if fails {
-    identical(self, old self)
-  } else {
-    not @has(node) and @shape.has_expired(node)
-  }
+  claim if fails { identical(self, old self) } else { not @has(node) and @shape.has_expired(node) }
 
   slot = @shape.slot(node)
   @note_around(@shape.gap_around(slot) else fail Refusal.removing_root)
@@ -158,7 +154,7 @@ pub fn Tree.remove(edit self, node: Node) fails Refusal {
 // Makes an attribute stale at every node. Call it when the evaluator will compute that attribute
 // differently, as after a change to a setting that it reads from outside the tree.
 pub fn Tree.invalidate(edit self, attribute: Attribute) {
-  tested claim not @is_current()
+  claim not @is_current()
 
   _ = @invalidated.push_unique(@schema.number(attribute))
   @is_up_to_date = false
@@ -191,7 +187,7 @@ pub fn Tree.refresh<Attribute, Data, Value, E>(
   edit self,
   evaluate: fn(Attribute, Inputs<Attribute, Data, Value>) -> Value fails E,
 ) -> List<Change<Attribute, Value>> fails E {
-  tested claim succeeds == @is_current()
+  claim succeeds == @is_current()
 
   @recompute(evaluate)
   @log.take(@schema, (node, attribute) => if @shape.has(node) {
@@ -217,7 +213,7 @@ pub fn Tree.value<Attribute, Data, Value, E>(
 
 // Reads a value without computing any. It fails if the tree has been edited since they were.
 pub fn Tree.get(self, node: Node, attribute: Attribute) -> read Value fails Refusal | Stale {
-  tested claim succeeds == (@has(node) and @is_current())
+  claim succeeds == (@has(node) and @is_current())
 
   slot = @shape.slot(node)
   if not @is_current() { fail Stale {} }

@@ -158,6 +158,8 @@ fn Agenda.queue(self, block: BlockId, visit: Size) -> edit Queue {
 // Takes the next due step, which is one of the node at `walk.seat`. If it doesn't compute an
 // attribute, pass it to `turn`. Returning none ends the walk, and then the agenda is empty.
 pub inline fn Agenda.next(edit self, shape: Shape) -> Int? {
+  claim if result is none { @queue_count == 0 }
+
   seating = shape.seating
   var lanes = @walk.lanes
   while Lane.own.steps_in(lanes) == 0 {
@@ -346,6 +348,8 @@ fn Agenda.start_at(edit self, shape: Shape, slot: Slot, mark: Mark) {
 // Follows the outermost walk with the rest of its parent's visit, or else the root's next due
 // visit. Returns false if nothing is left.
 fn Agenda.start_next_walk(edit self, shape: Shape) -> Bool {
+  claim result or @queue_count == 0
+
   hint.no_inline()
   steps = Lane.parent.steps_in(@walk.lanes)
   if (steps != 0 or @must_climb) and shape.links[@walk.word.slot()].parent is some(parent) {

@@ -43,7 +43,7 @@ pub fn Shape.size(self) -> Int { @links.size - @vacant.size - @retired_count }
 pub fn Shape.node(self, slot: Slot) -> Node { node_in(slot, @links[slot].generation) }
 
 pub fn Shape.has(self, node: Node) -> Bool {
-  tested claim if @has_expired(node) { not result }
+  claim if @has_expired(node) { not result }
 
   @links.get(slot_of(node)) is some(links)
     and not links.is_vacant
@@ -123,7 +123,7 @@ pub fn Shape.gap_at(self, place: Place) -> Gap fails Refusal {
 
 // Returns the gap that a node would fill if it moved to a place, once it has left its own.
 pub fn Shape.gap_for_move(self, slot: Slot, place: Place) -> Gap fails Refusal {
-  tested claim if succeeds { is_outside(@links, result.parent, slot) }
+  claim if succeeds { is_outside(@links, result.parent, slot) }
 
   gap = @gap_at(place)
   if @is_inside(gap.parent, slot) { fail :inside_itself }
@@ -134,7 +134,7 @@ pub fn Shape.gap_for_move(self, slot: Slot, place: Place) -> Gap fails Refusal {
 
 // Whether a node is `top` or one of its descendants.
 fn Shape.is_inside(self, slot: Slot, top: Slot) -> Bool {
-  tested claim result or is_outside(@links, slot, top)
+  claim result or is_outside(@links, slot, top)
 
   var ancestor = slot
   while ancestor != top {
@@ -160,7 +160,7 @@ pub fn Shape.insert(edit self, gap: Gap, follow: fn(Shift)) -> Slot {
 
 // Moves a node with its descendants, to a gap from `gap_for_move`.
 pub fn Shape.move(edit self, slot: Slot, gap: Gap, follow: fn(Shift)) {
-  tested claim if has_no_circle(old @links) and is_outside(old @links, gap.parent, slot) {
+  claim if has_no_circle(old @links) and is_outside(old @links, gap.parent, slot) {
     has_no_circle(@links)
   } by {
     moving_makes_no_circle(old @links, @links, slot, gap.parent)
@@ -174,7 +174,7 @@ pub fn Shape.move(edit self, slot: Slot, gap: Gap, follow: fn(Shift)) {
 
 // Removes a node with its descendants, and returns their slots.
 pub fn Shape.remove(edit self, slot: Slot, follow: fn(Shift)) -> List<Slot> {
-  tested claim @links[slot].generation > (old @links)[slot].generation
+  claim @links[slot].generation > (old @links)[slot].generation
 
   removed = @seating.remove_descendants(@unseat(slot, no_seat, follow), follow)
   @vacate(slot)
