@@ -26,3 +26,8 @@
 - An attribute that's listed twice is declared once.
 - Passing `get`, `value` or `invalidate` an attribute that wasn't declared is a panic.
 - A NaN isn't equal to itself, so it counts as a change whenever it's computed or set.
+- A Node has room to name 2^40 nodes at once, which would take over 50 terabytes of memory.
+- A removed node's memory is reused 65,535 times, and then a few dozen bytes and the room for one
+  Data are given up, so that an old Node can never name a new node.
+- A list of more than 32,768 changes may have unused room for all of the tree's values. A `copy` of
+  it doesn't.

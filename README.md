@@ -80,14 +80,20 @@ and the next one carries on from there. Use a node only with its own tree or a c
 in another tree it may name a different node.
 
 ## Speed
-A refresh takes time for the values that it recomputes, and for the paths from the root down to
-them. It doesn't look at other siblings or subtrees, unless an attribute reads them. A move takes
-time for the depth of its destination, and not for the size of the subtree. Nothing is recursive, so
-a tree can be as deep as memory allows.
+A refresh takes time for the values that it recomputes, and at most for the paths from the root down
+to them. After a single `set`, it usually goes up only as far as values change. It doesn't look at
+other siblings or subtrees, unless an attribute reads them. Siblings are stored side by side, so an
+insert, a move or a removal shifts up to 64 of them. A move also takes time for the depth of its
+destination, but not for the size of the subtree. Nothing is recursive, so a tree can be as deep as
+memory allows.
 
-On a million nodes with three attributes, bench/main.stet measured about 0.3 s for the first refresh.
-An insert and its refresh took 2 µs with eight children to a node, 8 ms with a million siblings to
-add up, and 20 ms in a chain a million deep.
+bench/layout.stet lays out a document of 500,000 nodes with seven attributes, and refreshes it after
+each of 325,000 edits. With 25 million changes read, that measured 0.6 to 0.8 s and 175 MB in all.
+The first refresh took about 45 ms, and a keystroke with its refresh under 1 µs.
+
+On a million nodes with three attributes, bench/main.stet measured about 0.1 s for the first refresh,
+or 0.2 s in a chain. An insert and its refresh took 2 µs with eight children to a node, 2 to 8 ms
+with a million siblings to add up, and 25 ms in a chain a million deep.
 
 ## What's proved, and what's tested
 Proved, for trees of Ints:
@@ -95,14 +101,15 @@ Proved, for trees of Ints:
   an insert, a set, a move, an `invalidate` or a refresh that failed, and it is after a refresh that
   succeeded.
 - A refused edit changes nothing. Which inserts, moves and removals are refused is only tested.
-- A move never makes a node its own ancestor.
+- A move never makes a node its own ancestor, going by `parent`. That `children` agrees with `parent`
+  is only tested.
 - The node that you pass to `remove` is gone, and no later edit brings it back.
 - The attributes are split into visits to a node so that each visit comes after what it reads of the
   parent and the previous sibling, and before the parent reads its results. Ordering the attributes
   and making those visits are only tested.
 
 Checked on every call: an evaluator reads only what was declared, and a refresh that succeeds has
-reached every value that was marked stale.
+visited every node that it queued. That it computes all of their stale values is only tested.
 
 Only tested, on random attributes and edits, against a plain tree that evaluates everything afresh:
 - Every value read equals a fresh evaluation, so a moved subtree keeps nothing stale.
