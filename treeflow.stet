@@ -5,7 +5,6 @@
 
 pub module
 
-import hint
 import ./core/agenda { Agenda }
 import ./core/changes { ChangeLog }
 import ./core/edits { Edits }
@@ -267,7 +266,6 @@ fn Tree.recompute<Attribute, Data, Value, E>(
 
 // Ends a walk whose evaluator failed at a step, and notes all the values that are still stale.
 fn Tree.abandon(edit self, failed: Int) {
-  hint.no_inline()
   var step = failed
   loop {
     if @rules[step] is some(rule) {
@@ -282,7 +280,6 @@ fn Tree.abandon(edit self, failed: Int) {
 
 // Gets ready for a walk, and puts all that has gone stale on the agenda.
 fn Tree.prepare(edit self) {
-  hint.no_inline()
   @log.merge(@schema)
   @values.grow_to(@shape.seating.occupants.size)
   @agenda.grow_to(@shape.seating)

@@ -4,7 +4,6 @@
 // has a stale value to compute, or has to give a due visit to a child. Steps are only marked while
 // values are being computed, so the agenda is empty whenever nodes change seats.
 
-import hint
 import ./nodes { NodeWord, Slot, root, root_word }
 import ./seating { BlockId, Seat, Seating, Spot, no_block, no_seat }
 import ./shape { Shape }
@@ -88,7 +87,6 @@ pub inline fn Agenda.mark_readers(edit self, shape: Shape, effects: Effects) {
 }
 
 fn Agenda.mark_far(edit self, shape: Shape, effects: Effects) {
-  hint.no_inline()
   slot = @walk.word.slot()
   visit = @walk.visit
   for (lane, mark) in effects.far {
@@ -235,8 +233,6 @@ inline fn Agenda.descend(edit self, seating: Seating, visit: Size) {
 }
 
 fn Agenda.descend_to_waiting(edit self, seating: Seating, visit: Size, for_all: u64) {
-  hint.no_inline()
-
   // An outermost walk with nothing left to do is dropped, since `start_next_walk` can climb back.
   is_spent = @walk.lanes | @walk.for_all | @walk.due == 0 and @walk.waiting == no_block
   if not is_spent or @must_climb or not @outer_walks.is_empty() { @outer_walks.push(@walk) }
@@ -265,7 +261,6 @@ inline fn Agenda.start_walk(
 
 // Puts a list of waiting blocks in the order of their chain, and returns its new start.
 fn Agenda.sort_waiting(edit self, seating: Seating, start: BlockId, visit: Size) -> BlockId {
-  hint.no_inline()
   var ids = List<BlockId>(), id = start
   while id != no_block {
     ids.push(id)
@@ -283,8 +278,6 @@ fn Agenda.sort_waiting(edit self, seating: Seating, start: BlockId, visit: Size)
 
 // Moves on from a node that has no steps left to the next sibling that's due, if there is one.
 fn Agenda.find_due_sibling(edit self, seating: Seating) -> Bool {
-  hint.no_inline()
-
   // Any steps that are handed on are for the very next sibling.
   var steps = u64(Lane.next.steps_in(@walk.lanes)) | @walk.for_all
   var id = @walk.block, seat = @walk.seat + 1, due = @walk.due
@@ -350,7 +343,6 @@ fn Agenda.start_at(edit self, shape: Shape, slot: Slot, mark: Mark) {
 fn Agenda.start_next_walk(edit self, shape: Shape) -> Bool {
   claim result or @queue_count == 0
 
-  hint.no_inline()
   steps = Lane.parent.steps_in(@walk.lanes)
   if (steps != 0 or @must_climb) and shape.links[@walk.word.slot()].parent is some(parent) {
     @start_at(shape, parent, Mark { stage: @stages.visits[@walk.visit].descent.stage, steps })

@@ -1,6 +1,5 @@
 // What a walk needs to know as it computes an attribute, laid out to be read quickly.
 
-import hint
 import ./schema { Schema }
 import ./stages { Effects }
 
@@ -67,11 +66,9 @@ fn entry_at<Attribute: Copy>(
 pub inline fn Declared.number(self, attribute: Attribute) -> Size {
   if @first.0 == attribute { return @first.1 }
   if @second.0 == attribute { return @second.1 }
-  hint.cold_path()
   @other_number(attribute)
 }
 
 fn Declared.other_number(self, attribute: Attribute) -> Size {
-  hint.no_inline()
   @others.first_where(other => other.0 == attribute)?.1 else undeclared
 }

@@ -3,7 +3,6 @@
 // Each seat has a row, with a value for each attribute. So a node's values are adjacent, and are
 // followed by its next sibling's.
 
-import hint
 import ./seating { Block, BlockId, Seat, Shift, no_block, no_seat }
 
 // The index of a seat's first value.
@@ -36,7 +35,6 @@ pub fn Values.get(self, seat: Seat, attribute: Size) -> read Value {
 
 // Copies an attribute's values for the chain of blocks that starts at `first`.
 pub fn Values.gather(self, attribute: Size, blocks: [Block], first: BlockId) -> List<Value> {
-  hint.no_inline()
   var count = 0, id = first
   while id != no_block {
     count += blocks[id].count
