@@ -222,6 +222,39 @@ test "reading an input that wasn't declared is a panic, even where the neighbor 
   }) fails tasks.StopReport { .. }
 }
 
+test "an evaluator can read each attribute that it declared of a neighbor, and no other" {
+  sim.allow_panics(1)
+  count = each(0..=4)
+  read = each(0..=4)
+  input = each(Input<Int>.own(0), :parent(0), :previous(0), :children(0))
+
+  // The last attribute reads the first `count`, each of which has its own number as its value.
+  declared = List.filled_by(count, attribute => match input {
+    :own(_) => Input<Int>.own(attribute)
+    :parent(_) => :parent(attribute)
+    :previous(_) => :previous(attribute)
+    else => :children(attribute)
+  })
+
+  found = tasks.isolated(() => {
+    var tree =
+      Tree<Int, Int, Int>.new([0, 1, 2, 3, 4, 5], it => if it == 5 { declared } else { [] }, 0)
+    middle = tree.insert(:after(tree.insert(:last_in(tree.root()), 0)), 0)
+    _ = tree.insert(:last_in(middle), 0)
+    tree.value(middle, 5, (attribute, inputs) => match input {
+      _ if attribute < 5 => attribute
+      :own(_) => inputs.own(read)
+      :parent(_) => inputs.parent(read) else -1
+      :previous(_) => inputs.previous(read) else -1
+      else => inputs.last_child(read) else -1
+    })
+  }) catch tasks.StopReport(_) {
+    undeclared
+  }
+
+  expect found == if read < count { read } else { undeclared }
+}
+
 test "a tree needn't have any attributes" {
   var page = Page.new([], inputs_of, Block {})
   page.move(page.insert(:first_in(page.root()), Block {}), :last_in(page.root()))

@@ -18,6 +18,15 @@ pub type Rule<Attribute: Key + Copy + Owned> {
 pub fn rules_of<Attribute: Key + Copy + Owned>(
   schema: Schema<Attribute>,
 ) -> List<Rule<Attribute>?> {
+  claim result.size == schema.stages.steps.size
+  claim every position, step in schema.stages.steps {
+    if step is :compute(number) {
+      result[position] is some(rule) and rule.number == number and rule.follows(schema)
+    } else {
+      result[position] is none
+    }
+  }
+
   schema.stages.steps.map(step => {
     :compute(number) = step else return none
     reads = schema.reads[number]
@@ -46,6 +55,8 @@ pub type Declared<Attribute: Key + Copy + Owned> {
 pub const undeclared: Size = 1 << 56
 
 fn Declared.new(attributes: [Attribute], numbers: [Size]) -> Declared<Attribute> {
+  claim result.allows_only(attributes, numbers)
+
   Declared {
     first: entry_at(attributes, numbers, 0),
     second: entry_at(attributes, numbers, 1),
@@ -71,4 +82,26 @@ pub inline fn Declared.number(self, attribute: Attribute) -> Size {
 
 fn Declared.other_number(self, attribute: Attribute) -> Size {
   @others.first_where(other => other.0 == attribute)?.1 else undeclared
+}
+
+// A rule lets an evaluator read all that its attribute declared, and nothing else.
+spec fn Rule.follows(self, schema: Schema<Attribute>) -> Bool {
+  schema.attributes.get(@number) == @attribute
+    and @reads_data == schema.data_readers.has(@number)
+    and schema.reads.get(@number) is some(reads)
+    and @own.allows_only(schema.attributes, reads.own)
+    and @parent.allows_only(schema.attributes, reads.parent)
+    and @previous.allows_only(schema.attributes, reads.previous)
+    and @children.allows_only(schema.attributes, reads.children)
+}
+
+// Each of these numbers is found by its attribute, and any other attribute is `undeclared`.
+spec fn Declared.allows_only(self, attributes: [Attribute], numbers: [Size]) -> Bool {
+  every attribute: Attribute {
+    if any number in numbers { attributes.get(number) == attribute } {
+      numbers.has(@number(attribute)) and attributes.get(@number(attribute)) == attribute
+    } else {
+      @number(attribute) == undeclared
+    }
+  }
 }
