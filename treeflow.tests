@@ -309,6 +309,21 @@ test "a lone edit reaches every one of several hundred siblings" {
   expect page.get(lines[299], :top) == 300 * 12
 }
 
+test "thousands of edits of each kind are dealt with by one refresh, and not again by the next" {
+  var page = Page.new(Attribute.all, inputs_of, Block {})
+  lines = List.filled_by(3000, _ => page.insert(:last_in(page.root()), Block { lines: 1 }))
+  expect computed(edit page).size == 3 * 3001
+  for line in lines {
+    page.set(line, Block { lines: 2 })
+    page.move(line, :first_in(page.root()))
+  }
+
+  expect computed(edit page).size == 3 * 3000 + 1 and page.get(lines[0], :top) == 2999 * 20
+  page.set(lines[0], Block { lines: 3 })
+  expect Set.of(computed(edit page))
+    == Set.of([(lines[0], Attribute.font), (lines[0], :height), (page.root(), :height)])
+}
+
 test "a lone edit is handed along several hundred siblings within one visit" {
   var tree = Tree<Int, Int, Int>.new([0], _ => [:data, :previous(0)], 0)
   items = List.filled_by(300, _ => tree.insert(:last_in(tree.root()), 1))

@@ -49,6 +49,8 @@ fn Edits.is_first_note(edit self, slot: Slot, list: u8) -> Bool {
 pub fn Edits.count(self) -> Int { @added.size + @rearranged.size + @replaced.size }
 
 pub fn Edits.clear(edit self) {
+  claim @count() == 0
+
   for slot in @added { @lists_by_slot[slot] = 0 }
   for (node, _) in @rearranged { @lists_by_slot[slot_of(node)] = 0 }
   for (node, _) in @replaced { @lists_by_slot[slot_of(node)] = 0 }
