@@ -27,6 +27,16 @@ fn small() -> Sample {
   Sample.new(shape)
 }
 
+// Returns a root whose children are 1 to 300 in order, with 64 to a block.
+fn wide() -> Sample {
+  var shape = Shape.new()
+  for _ in 0..300 {
+    _ = shape.insert(shape.gap_at(:last_in(shape.node(root))), _ => {})
+  }
+
+  Sample.new(shape)
+}
+
 fn Sample.mark(edit self, slots: [Slot], attribute: Size) {
   for slot in slots {
     @agenda.mark(@shape, slot, @agenda.stages.marks([attribute]))
@@ -78,13 +88,21 @@ test "a sibling that's marked during a walk comes before the later ones" {
   expect sample.drain([3]) == [3, 1, 2]
 }
 
-test "siblings in different blocks come in order, and once each" {
-  var shape = Shape.new()
-  for _ in 0..300 {
-    _ = shape.insert(shape.gap_at(:last_in(shape.node(root))), _ => {})
-  }
+test "a waiting block is skipped if steps were handed on to it before its turn" {
+  var sample = wide()
+  sample.mark([64, 128, 130, 300], offset)
+  expect sample.drain([64, 128]) == [64, 65, 128, 129, 130, 300]
 
-  var sample = Sample.new(shape)
+  // Splitting the first block puts its second half, from 33 on, after all the other seats.
+  var shape = copy sample.shape
+  _ = shape.insert(shape.gap_at(:first_in(shape.node(root))), _ => {})
+  sample = Sample.new(shape)
+  sample.mark([32, 40, 200], offset)
+  expect sample.drain([32]) == [32, 33, 40, 200]
+}
+
+test "siblings in different blocks come in order, and once each" {
+  var sample = wide()
   sample.mark([300, 64, 66, 1, 200, 128], offset)
   expect sample.drain([64, 128, 300]) == [1, 64, 65, 66, 128, 129, 200, 300]
 }

@@ -20,19 +20,6 @@ pub data Model {
   modulus: Int,
 }
 
-pub fn Model.parent(self, node: Node) -> Node? {
-  for parent, children in @children {
-    if children.has(node) { return parent }
-  }
-
-  none
-}
-
-pub fn Model.previous(self, node: Node) -> Node? {
-  siblings = @children[try @parent(node)]
-  siblings.get((try siblings.find(node)) - 1)
-}
-
 pub fn Model.subtree(self, node: Node) -> List<Node> {
   [node].list() + @children[node].flat_map(child => @subtree(child))
 }
@@ -56,37 +43,48 @@ pub fn Model.mix(self, attribute: Int, inputs: [List<Int>]) -> Int {
 // A value, and what it read from each of its inputs.
 pub data Evaluated { value: Int, readings: List<List<Reading>> }
 
-pub fn Model.evaluate_all(self) -> Map<Cell, Evaluated> {
-  var known = Map<Cell, Evaluated>()
-  for node, _ in @children {
-    for attribute in 0..@declared.size { _ = @evaluate(node, attribute, edit known) }
-  }
-
-  known
+// One evaluation of a whole model, and the values that it has found so far.
+type Evaluation {
+  model: read Model,
+  parents: Map<Node, Node> = Map(),
+  previous: Map<Node, Node> = Map(),
+  known: Map<Cell, Evaluated> = Map(),
 }
 
-fn Model.evaluate(self, node: Node, attribute: Int, edit known: Map<Cell, Evaluated>) -> Int {
-  if known.get((node, attribute)) is some(found) { return found.value }
-  readings = @declared[attribute].map(input => match input {
-    :data => [(node, @node_data[node])].list()
-    :own(read) => @read_each([node], read, edit known)
-    :parent(read) => @read_each(listed(@parent(node)), read, edit known)
-    :previous(read) => @read_each(listed(@previous(node)), read, edit known)
-    :children(read) => @read_each(@children[node], read, edit known)
+pub fn Model.evaluate_all(self) -> Map<Cell, Evaluated> {
+  var evaluation = Evaluation { model: self }
+  for parent, children in @children {
+    for position, child in children {
+      evaluation.parents[child] = parent
+      if position > 0 { evaluation.previous[child] = children[position - 1] }
+    }
+  }
+
+  for node in @subtree(@root) {
+    for attribute in 0..@declared.size { _ = evaluation.value(node, attribute) }
+  }
+
+  evaluation.known
+}
+
+fn Evaluation.value(edit self, node: Node, attribute: Int) -> Int {
+  if @known.get((node, attribute)) is some(found) { return found.value }
+  model = @model
+  readings = model.declared[attribute].map(input => match input {
+    :data => [(node, model.node_data[node])].list()
+    :own(read) => @read_each([node], read)
+    :parent(read) => @read_each(listed(@parents.get(node)), read)
+    :previous(read) => @read_each(listed(@previous.get(node)), read)
+    :children(read) => @read_each(model.children[node], read)
   })
 
-  value = @mix(attribute, numbers_in(readings))
-  known[(node, attribute)] = Evaluated { value, readings }
+  value = model.mix(attribute, numbers_in(readings))
+  @known[(node, attribute)] = Evaluated { value, readings }
   value
 }
 
-fn Model.read_each(
-  self,
-  nodes: [Node],
-  read: Int,
-  edit known: Map<Cell, Evaluated>,
-) -> List<Reading> {
-  nodes.map(node => (node, @evaluate(node, read, edit known)))
+fn Evaluation.read_each(edit self, nodes: [Node], read: Int) -> List<Reading> {
+  nodes.map(node => (node, @value(node, read)))
 }
 
 pub fn numbers_in(readings: [List<Reading>]) -> List<List<Int>> {

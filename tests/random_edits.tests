@@ -41,6 +41,9 @@ const flexible_widths: List<List<Input<Int>>> = [
   [:data, :parent(0)],
 ]
 
+// A change is handed along the siblings until a value comes out the same, and up to their parent.
+const fading_count: List<List<Input<Int>>> = [[:data, :previous(0)], [:children(0)]]
+
 fn random_declarations(edit rng: random.Rng) -> List<List<Input<Int>>> {
   if rng.chance(0.2) {
     return if rng.chance(0.5) { running_count } else { flexible_widths }
@@ -308,5 +311,25 @@ test "edits keep every rule among a hundred siblings" {
     trial.crowded = trial.model.children.keys()
     trial.run(trial.rng.between(130, 260), 40)
     trial.run_lone_edits(10)
+  }
+}
+
+// With several blocks of siblings, a change can be handed on into one that's waiting for its turn.
+test "edits keep every rule among several hundred siblings" {
+  set_time_limit(120s)
+  for seed in 0..24 {
+    var trial = Trial.new(seed, (edit rng) => if seed % 2 == 0 {
+      fading_count
+    } else {
+      random_declarations(edit rng)
+    })
+
+    trial.insert()
+    trial.crowded = [trial.any_node()]
+    trial.run(trial.rng.between(300, 600), 10)
+    for _ in 0..20 {
+      for _ in 0..trial.rng.between(2, 40) { trial.set() }
+      trial.run(0, 2)
+    }
   }
 }
