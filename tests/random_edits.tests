@@ -4,10 +4,11 @@
 import random
 import treeflow { Change, Input, Inputs, Node, Place, Stale, Tree }
 import ./model { Cell, Evaluated, Model, Reading, listed, numbers_in }
+import ./payloads { Parcel, Payload }
 
-type Trial {
+type Trial<T: Payload> {
   rng: random.Rng,
-  tree: Tree<Int, Int, Int>,
+  tree: Tree<Int, T, T>,
   model: Model,
   // Most inserts and moves go into these nodes, if there are any.
   crowded: List<Node> = [],
@@ -74,15 +75,15 @@ fn many_declarations(edit rng: random.Rng) -> List<List<Input<Int>>> {
   }))
 }
 
-fn Trial.new(seed: Int, declare: fn(edit random.Rng) -> List<List<Input<Int>>>) -> Trial {
+fn Trial.new(seed: Int, declare: fn(edit random.Rng) -> List<List<Input<Int>>>) -> Trial<T> {
   var rng = random.new(seed)
   loop {
     declared = declare(edit rng)
     attributes = List.filled_by(declared.size, attribute => attribute)
-    tree = Tree<Int, Int, Int>.new(
+    tree = Tree<Int, T, T>.new(
       attributes,
       attribute => declared[attribute],
-      0,
+      T.holding(0),
     ) catch :circular(_) {
       continue
     }
@@ -127,7 +128,7 @@ fn Trial.insert(edit self) {
   parent = @any_parent()
   (place, position) = @place_in(parent)
   number = @rng.below(3)
-  node = @tree.insert(place, number)
+  node = @tree.insert(place, T.holding(number))
   @model.children[parent].insert(position, node)
   @model.children[node] = []
   @model.node_data[node] = number
@@ -136,7 +137,7 @@ fn Trial.insert(edit self) {
 fn Trial.set(edit self) {
   node = @any_node()
   @model.node_data[node] = @rng.below(3)
-  @tree.set(node, @model.node_data[node])
+  @tree.set(node, T.holding(@model.node_data[node]))
 }
 
 fn Trial.move(edit self) {
@@ -183,7 +184,12 @@ data Interrupted {}
 
 // The evaluator. It checks that the tree had a reason to call it, which also rules out a second
 // call, and that every input is already what a fresh evaluation gives.
-fn Ledger.evaluate(edit self, model: Model, attribute: Int, inputs: Inputs<Int, Int, Int>) -> Int {
+fn Ledger.evaluate<T: Payload>(
+  edit self,
+  model: Model,
+  attribute: Int,
+  inputs: Inputs<Int, T, T>,
+) -> T {
   if @calls_left == 0 {
     @left_over.add_all(@owed)
     fail Interrupted {}
@@ -196,32 +202,39 @@ fn Ledger.evaluate(edit self, model: Model, attribute: Int, inputs: Inputs<Int, 
   was_left_over = @left_over.swap_remove(cell)
   expect was_owed or was_left_over
   numbers = model.declared[attribute].map(input => match input {
-    :data => [inputs.data()].list()
-    :own(read) => [inputs.own(read)].list()
-    :parent(read) => listed(inputs.parent(read))
-    :previous(read) => listed(inputs.previous(read))
+    :data => [inputs.data().number()].list()
+    :own(read) => [inputs.own(read).number()].list()
+    :parent(read) => listed(inputs.parent(read).map(value => value.number()))
+    :previous(read) => listed(inputs.previous(read).map(value => value.number()))
     :children(read) => {
       expect inputs.last_child(read) == inputs.children(read).last()
-      inputs.children(read)
+      inputs.children(read).map(value => value.number())
     }
   })
 
   expect numbers == numbers_in(@fresh[cell].readings)
   @last_read[cell] = @fresh[cell].readings
-  model.mix(attribute, numbers)
+  T.holding(model.mix(attribute, numbers))
 }
 
 fn Trial.expect_finished(edit self) {
   @ledger.left_over.clear()
   expect @ledger.owed.is_empty() and @tree.size() == @model.children.size
-  for (node, attribute), fresh in @ledger.fresh { expect @tree.get(node, attribute) == fresh.value }
+  for node, children in @model.children {
+    expect @tree.data(node).number() == @model.node_data[node] and @tree.children(node) == children
+    expect children.all(child => @tree.parent(child) == node)
+  }
+
+  for (node, attribute), fresh in @ledger.fresh {
+    expect @tree.get(node, attribute).number() == fresh.value
+  }
 }
 
 fn Trial.read_one_value(edit self) {
   @ledger.start(@model, Int.max_value())
   node = @any_node()
   value = @tree.value(node, 0, (attribute, inputs) => @ledger.evaluate(@model, attribute, inputs))
-  expect value == @ledger.fresh[(node, 0)].value
+  expect value.number() == @ledger.fresh[(node, 0)].value
   @expect_finished()
 }
 
@@ -240,7 +253,12 @@ fn Trial.refresh(edit self, calls_allowed: Int) {
     if before == fresh.value {
       none
     } else {
-      Change { node, attribute, before, after: fresh.value }
+      Change {
+        node,
+        attribute,
+        before: before.map(number => T.holding(number)),
+        after: T.holding(fresh.value),
+      }
     }
   })
 
@@ -277,22 +295,35 @@ fn Trial.run_lone_edits(edit self, count: Int) {
   }
 }
 
-fn run_trial(seed: Int, steps: Int) {
-  var trial = Trial.new(seed, random_declarations)
+fn run_trial<T: Payload>(seed: Int, steps: Int) {
+  var trial = Trial<T>.new(seed, random_declarations)
   trial.run(trial.rng.below(15), steps)
 }
 
-test "a short run of edits keeps every rule" (seed: Int) { run_trial(seed, 20) }
+fn run_crowded_trial<T: Payload>(seed: Int) {
+  var trial = Trial<T>.new(seed, (edit rng) => if seed % 8 == 0 {
+    many_declarations(edit rng)
+  } else {
+    random_declarations(edit rng)
+  })
+
+  trial.insert()
+  trial.crowded = trial.model.children.keys()
+  trial.run(trial.rng.between(130, 260), 40)
+  trial.run_lone_edits(10)
+}
+
+test "a short run of edits keeps every rule" (seed: Int) { run_trial<Int>(seed, 20) }
 
 test "long runs of edits keep every rule" {
   set_time_limit(120s)
-  for seed in 0..150 { run_trial(seed, 100) }
+  for seed in 0..150 { run_trial<Int>(seed, 100) }
 }
 
 test "edits keep every rule with dozens of attributes" {
   set_time_limit(120s)
   for seed in 0..40 {
-    var trial = Trial.new(seed, many_declarations)
+    var trial = Trial<Int>.new(seed, many_declarations)
     trial.run(trial.rng.below(15), 50)
     trial.run_lone_edits(20)
   }
@@ -300,17 +331,19 @@ test "edits keep every rule with dozens of attributes" {
 
 test "edits keep every rule among a hundred siblings" {
   set_time_limit(120s)
-  for seed in 0..16 {
-    var trial = Trial.new(seed, (edit rng) => if seed % 8 == 0 {
-      many_declarations(edit rng)
-    } else {
-      random_declarations(edit rng)
-    })
+  for seed in 0..16 { run_crowded_trial<Int>(seed) }
+}
 
-    trial.insert()
-    trial.crowded = trial.model.children.keys()
-    trial.run(trial.rng.between(130, 260), 40)
-    trial.run_lone_edits(10)
+test "edits keep every rule with values and data that own memory, or are optional" {
+  set_time_limit(120s)
+  for seed in 0..60 {
+    run_trial<Parcel>(seed, 100)
+    run_trial<Parcel?>(seed, 100)
+  }
+
+  for seed in 0..8 {
+    run_crowded_trial<Parcel>(seed)
+    run_crowded_trial<Parcel?>(seed)
   }
 }
 
@@ -318,7 +351,7 @@ test "edits keep every rule among a hundred siblings" {
 test "edits keep every rule among several hundred siblings" {
   set_time_limit(120s)
   for seed in 0..24 {
-    var trial = Trial.new(seed, (edit rng) => if seed % 2 == 0 {
+    var trial = Trial<Int>.new(seed, (edit rng) => if seed % 2 == 0 {
       fading_count
     } else {
       random_declarations(edit rng)
