@@ -14,7 +14,7 @@ import ./core/rules { Rule, rules_of, undeclared }
 import ./core/schema { Schema }
 import ./core/seating { no_block }
 import ./core/shape { Gap, Shape, has_no_circle }
-import ./core/values { Cell, Row, Values }
+import ./core/values { Cell, Row, Values, no_row }
 
 // Names a node, until it's removed. Use it only with the tree that it came from, or a copy of that.
 pub type Node = nodes.Node
@@ -354,12 +354,12 @@ pub inline fn Inputs.own(self, attribute: Attribute) -> read Value {
 
 // Returns none at the root.
 pub inline fn Inputs.parent(self, attribute: Attribute) -> read Value? {
-  @cell(@tree.agenda.walk.parent_row, @rule.parent.number(attribute)).value
+  @neighbor(@tree.agenda.walk.parent_row, @rule.parent.number(attribute))
 }
 
 // Returns none at a first child, and at the root.
 pub inline fn Inputs.previous(self, attribute: Attribute) -> read Value? {
-  @cell(@tree.agenda.walk.previous_row, @rule.previous.number(attribute)).value
+  @neighbor(@tree.agenda.walk.previous_row, @rule.previous.number(attribute))
 }
 
 // Returns copies of the children's values, from first to last.
@@ -377,7 +377,15 @@ pub inline fn Inputs.children(self, attribute: Attribute) -> List<Value> {
 // Reads one of a `:children` input's values, without the cost of listing them all.
 pub inline fn Inputs.last_child(self, attribute: Attribute) -> read Value? {
   seat = @tree.shape.seating.last_child(@tree.agenda.walk.seat)
-  @cell(@tree.values.row(seat), @rule.children.number(attribute)).value
+  @neighbor(@tree.values.row(seat), @rule.children.number(attribute))
+}
+
+// Returns none only if there's no such neighbor, and never for a value that hasn't been computed.
+inline fn Inputs.neighbor(self, row: Row, number: Size) -> read Value? {
+  claim (result is none) == (row == no_row)
+
+  cell = @cell(row, number)
+  if row == no_row { none } else { cell.computed() }
 }
 
 inline fn Inputs.cell(self, row: Row, number: Size) -> read Cell<Value> {

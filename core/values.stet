@@ -8,6 +8,9 @@ import ./seating { Block, BlockId, Seat, Shift, no_block, no_seat }
 // The index of a seat's first value.
 pub type Row = Size
 
+// The row of `no_seat`.
+pub const no_row: Row = 0
+
 // A value is none until it's first computed, and so is an empty seat's.
 pub data Cell<Value: Owned> { value: Value? = none }
 
