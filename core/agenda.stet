@@ -233,9 +233,14 @@ inline fn Agenda.descend(edit self, seating: Seating, visit: Size) {
 }
 
 fn Agenda.descend_to_waiting(edit self, seating: Seating, visit: Size, for_all: u64) {
+  claim if old @walk.lanes != 0 or old @walk.for_all != 0 {
+    @outer_walks == old @outer_walks + [old @walk]
+  }
+
   // An outermost walk with nothing left to do is dropped, since `start_next_walk` can climb back.
+  // It always does while `must_climb` is set.
   is_spent = @walk.lanes | @walk.for_all | @walk.due == 0 and @walk.waiting == no_block
-  if not is_spent or @must_climb or not @outer_walks.is_empty() { @outer_walks.push(@walk) }
+  if not is_spent or not @outer_walks.is_empty() { @outer_walks.push(@walk) }
 
   first = @walk.children
   var waiting = replace(edit @queue(first, visit).first_waiting, no_block)
