@@ -4,10 +4,11 @@
 // has a stale value to compute, or has to give a due visit to a child. Steps are only marked while
 // values are being computed, so the agenda is empty whenever nodes change seats.
 
+import ./marks { Marks }
 import ./nodes { NodeWord, Slot, root, root_word }
 import ./seating { BlockId, Seat, Seating, Spot, no_block, no_seat }
 import ./shape { Shape }
-import ./stages { Effects, Lane, Mark, Stage, Stages, Steps }
+import ./stages { Effects, Lane, Mark, Stage, Stages }
 import ./values { Row }
 
 // The nodes of one block that have one visit due, with a bit for each. The blocks that have any
@@ -43,8 +44,8 @@ pub type Walk {
 
 pub type Agenda {
   stages: Stages,
-  // For each stage of each seat, the due steps that aren't in a walk's lanes.
-  marks: List<Steps> = [],
+  // The due steps that aren't in a walk's lanes.
+  marks: Marks,
   // For each visit of each block.
   queues: List<Queue> = [],
   // How many of the queues aren't empty.
@@ -57,11 +58,18 @@ pub type Agenda {
   must_climb: Bool = false,
 }
 
-pub fn Agenda.new(take stages: Stages) -> Agenda { Agenda { stages } }
+pub fn Agenda.new(take stages: Stages) -> Agenda {
+  Agenda { marks: Marks.new(stages.stages.size), stages }
+}
 
 pub fn Agenda.grow_to(edit self, seating: Seating) {
-  @marks.grow_to(seating.occupants.size * @stages.stages.size, 0)
+  @marks.grow_to(seating.occupants.size)
   @queues.grow_to(seating.blocks.size * @stages.visits.size, Queue {})
+}
+
+// Whether no step is due, either in the marks or in a walk.
+pub inline fn Agenda.is_empty(self) -> Bool {
+  @marks.is_empty() and @walk.lanes | @walk.for_all == 0 and @outer_walks.is_empty()
 }
 
 // ## Marking steps
@@ -99,7 +107,7 @@ fn Agenda.mark_far(edit self, shape: Shape, effects: Effects) {
       // The descent to them is marked as one of the node's own steps.
       :children => shape.seating.each_block(@walk.seat, (id, block) => {
         for seat in block.start..block.end() {
-          @marked(seat, mark.stage) |= mark.steps
+          @marks.add(seat, mark)
           _ = @enqueue(shape, slot, Spot { seat, block: id }, @stages.visit_of(mark))
         }
       })
@@ -113,7 +121,7 @@ fn Agenda.mark_from_root(edit self, shape: Shape, node: Slot, steps: Mark, runni
   var slot = node, mark = steps, running_here = running
   loop {
     spot = shape.seating.spots[slot]
-    @marked(spot.seat, mark.stage) |= mark.steps
+    @marks.add(spot.seat, mark)
     visit = @stages.visit_of(mark)
     parent = shape.links[slot].parent
     if visit == running_here {
@@ -143,10 +151,6 @@ inline fn Agenda.enqueue(edit self, shape: Shape, parent: Slot?, spot: Spot, vis
 
 fn Agenda.given_in(self, visit: Size) -> Size { @stages.visit_of(@stages.visits[visit].descent) }
 
-fn Agenda.marked(self, seat: Seat, stage: Size) -> edit Steps {
-  @marks[seat * @stages.stages.size + stage]
-}
-
 fn Agenda.queue(self, block: BlockId, visit: Size) -> edit Queue {
   @queues[block * @stages.visits.size + visit]
 }
@@ -156,7 +160,7 @@ fn Agenda.queue(self, block: BlockId, visit: Size) -> edit Queue {
 // Takes the next due step, which is one of the node at `walk.seat`. If it doesn't compute an
 // attribute, pass it to `turn`. Returning none ends the walk, and then the agenda is empty.
 pub inline fn Agenda.next(edit self, shape: Shape) -> Int? {
-  claim if result is none { @queue_count == 0 }
+  claim if result is none { @is_empty() and @queue_count == 0 }
 
   seating = shape.seating
   var lanes = @walk.lanes
@@ -208,7 +212,7 @@ pub fn Agenda.turn(edit self, seating: Seating, step: Int) {
     :go_on(stage) => {
       Stage { first_step, going_on, .. } = @stages.stages[stage]
       @walk.first_step = first_step
-      @walk.lanes |= u64(replace(edit @marked(@walk.seat, stage), 0) | going_on)
+      @walk.lanes |= u64(@marks.take(@walk.seat, stage) | going_on)
     }
     :compute(_) => panic("the agenda doesn't compute values")
   }
@@ -309,7 +313,7 @@ fn Agenda.find_due_sibling(edit self, seating: Seating) -> Bool {
   if steps == 0 { seat = block.start + due.trailing_zeros() }
   if due != 0 and seat == block.start + due.trailing_zeros() {
     stage = @stages.visits[@walk.visit].first_stage
-    steps |= u64(replace(edit @marked(seat, stage), 0) | @stages.stages[stage].going_on)
+    steps |= u64(@marks.take(seat, stage) | @stages.stages[stage].going_on)
     due &= due - 1
   }
 
@@ -346,7 +350,7 @@ fn Agenda.start_at(edit self, shape: Shape, slot: Slot, mark: Mark) {
 // Follows the outermost walk with the rest of its parent's visit, or else the root's next due
 // visit. Returns false if nothing is left.
 fn Agenda.start_next_walk(edit self, shape: Shape) -> Bool {
-  claim result or @queue_count == 0
+  claim result or (@queue_count == 0 and @marks.is_empty() and @walk == Walk {})
 
   steps = Lane.parent.steps_in(@walk.lanes)
   if (steps != 0 or @must_climb) and shape.links[@walk.word.slot()].parent is some(parent) {
@@ -355,7 +359,7 @@ fn Agenda.start_next_walk(edit self, shape: Shape) -> Bool {
   }
 
   @must_climb = false
-  if @queue_count == 0 {
+  if @queue_count == 0 and @marks.is_empty() {
     @walk = Walk {}
     return false
   }

@@ -1,3 +1,5 @@
+import sim
+import tasks
 import ./order { Reads }
 import ./plan { Plan }
 import ./shape { Place }
@@ -62,7 +64,7 @@ fn Sample.drain(edit self, changing: [Slot] = []) -> List<Slot> {
     }
   }
 
-  expect @agenda.marks.all(steps => steps == 0)
+  expect @agenda.is_empty()
   expect @agenda.queues.all(queue => queue.due == 0 and queue.first_waiting == no_block)
   slots
 }
@@ -122,4 +124,13 @@ test "a walk keeps nothing for the ancestors that it only passes through" {
   }
 
   expect sample.agenda.walk.word.slot() == 4 and sample.agenda.outer_walks.is_empty()
+}
+
+test "a walk that misses a marked step is a panic" {
+  sim.allow_panics(1)
+  expect tasks.isolated(() => {
+    var sample = small()
+    sample.agenda.marks.add(sample.shape.seat(4), sample.agenda.stages.computing[size])
+    _ = sample.agenda.next(sample.shape)
+  }) fails tasks.StopReport { .. }
 }
