@@ -57,7 +57,6 @@ pub type Tree<Attribute: Key + Copy + Owned, Data: Equal + Owned, Value: Equal +
   invalidated: List<Size> = [],
   // The values that were still stale when an evaluator failed.
   left_over: List<(Node, Size)> = [],
-  is_up_to_date: Bool = false,
 }
 
 // Returns a tree that has only a root. `inputs_of` says what each attribute reads.
@@ -122,10 +121,9 @@ pub fn Tree.set(edit self, node: Node, take node_data: Data) fails Refusal {
   claim if fails { identical(self, old self) } else { not @is_current() }
 
   slot = @shape.slot(node)
-  if @is_up_to_date { prefetch_around(@shape, @values, @data_by_slot, slot) }
+  if @is_current() { prefetch_around(@shape, @values, @data_by_slot, slot) }
   replaced = replace(edit @data_by_slot[slot], node_data) else panic("every node has data")
   @edits.note_replaced(node, replaced)
-  @is_up_to_date = false
 }
 
 // Moves a node with its descendants. A place beside the node itself leaves it where it is.
@@ -143,7 +141,8 @@ pub fn Tree.move(edit self, node: Node, place: Place) fails Refusal {
 
 // Removes a node with its descendants.
 pub fn Tree.remove(edit self, node: Node) fails Refusal {
-  claim if fails { identical(self, old self) } else { not @has(node) and @shape.has_expired(node) }
+  claim if fails { identical(self, old self) } else { not @is_current() }
+  claim if succeeds { not @has(node) and @shape.has_expired(node) }
 
   slot = @shape.slot(node)
   @note_around(@shape.gap_around(slot) else fail Refusal.removing_root)
@@ -156,7 +155,6 @@ pub fn Tree.invalidate(edit self, attribute: Attribute) {
   claim not @is_current()
 
   _ = @invalidated.push_unique(@schema.number(attribute))
-  @is_up_to_date = false
 }
 
 fn Tree.fill(edit self, slot: Slot, take node_data: Data) {
@@ -173,7 +171,6 @@ fn Tree.fill(edit self, slot: Slot, take node_data: Data) {
 fn Tree.note_around(edit self, gap: Gap) {
   @edits.note_neighbors(@shape, gap.parent)
   if gap.next is some(next) { @edits.note_neighbors(@shape, next) }
-  @is_up_to_date = false
 }
 
 // ## Asking for values
@@ -204,6 +201,8 @@ pub fn Tree.value<Attribute, Data, Value, E>(
   attribute: Attribute,
   evaluate: fn(Attribute, Inputs<Attribute, Data, Value>) -> Value fails E,
 ) -> Value fails Refusal | E {
+  claim if succeeds { @is_current() }
+
   seat = @shape.seat(@shape.slot(node))
   number = @schema.number(attribute)
   @recompute(evaluate)
@@ -219,16 +218,22 @@ pub fn Tree.get(self, node: Node, attribute: Attribute) -> read Value fails Refu
   @values.get(@shape.seat(slot), @schema.number(attribute))
 }
 
-// Whether `get` can be used without a refresh.
-pub fn Tree.is_current(self) -> Bool { @is_up_to_date }
+// Whether `get` can be used without a refresh, because no edit is pending and no value is stale.
+pub inline fn Tree.is_current(self) -> Bool {
+  @edits.is_empty() and @invalidated.is_empty() and @left_over.is_empty() and @agenda.is_empty()
+}
 
 fn Tree.recompute<Attribute, Data, Value, E>(
   edit self,
   evaluate: fn(Attribute, Inputs<Attribute, Data, Value>) -> Value fails E,
 ) fails E {
-  if @is_up_to_date { return }
+  claim succeeds == @is_current()
+
+  if @is_current() { return }
   @prepare()
   while @agenda.next(@shape) is some(step) {
+    invariant @edits.is_empty() and @invalidated.is_empty() and @left_over.is_empty()
+
     rule = @rules[step] else {
       if @agenda.is_spreading() {
         prefetch_after(@shape.seating, @values, @data_by_slot, @agenda.walk.seat)
@@ -260,12 +265,12 @@ fn Tree.recompute<Attribute, Data, Value, E>(
 
     @agenda.mark_readers(@shape, rule.effects)
   }
-
-  @is_up_to_date = true
 }
 
 // Ends a walk whose evaluator failed at a step, and notes all the values that are still stale.
 fn Tree.abandon(edit self, failed: Int) {
+  claim if @rules.get(failed) is some(some(_)) { not @left_over.is_empty() }
+
   var step = failed
   loop {
     if @rules[step] is some(rule) {
@@ -280,6 +285,8 @@ fn Tree.abandon(edit self, failed: Int) {
 
 // Gets ready for a walk, and puts all that has gone stale on the agenda.
 fn Tree.prepare(edit self) {
+  claim @edits.is_empty() and @invalidated.is_empty() and @left_over.is_empty()
+
   @log.merge(@schema)
   @values.grow_to(@shape.seating.occupants.size)
   @agenda.grow_to(@shape.seating)

@@ -19,28 +19,41 @@ pub type Edits<Data: Owned> {
   pub readonly rearranged: List<(Node, Neighbors)> = [],
   pub readonly replaced: List<(Node, Data)> = [],
 }
+  // A note is only left out if the lists have one already.
+  claim every slot, lists in @lists_by_slot {
+    (lists & in_added == 0 or @added.any(each => each == slot))
+      and (lists & in_rearranged == 0 or @rearranged.any(note => slot_of(note.0) == slot))
+      and (lists & in_replaced == 0 or @replaced.any(note => slot_of(note.0) == slot))
+  }
 
 pub fn Edits.new() -> Edits<Data> { Edits {} }
 
 pub fn Edits.note_added(edit self, slot: Slot) {
+  claim not @is_empty()
+
   if slot == @lists_by_slot.size { @lists_by_slot.push(0) }
-  if @is_first_note(slot, in_added) { @added.push(slot) }
+  if is_first_note(edit @lists_by_slot[slot], in_added) { @added.push(slot) }
 }
 
 // Call this before a node's neighbors change.
 pub fn Edits.note_neighbors(edit self, shape: Shape, slot: Slot) {
-  if @is_first_note(slot, in_rearranged) {
+  claim not @is_empty()
+
+  if is_first_note(edit @lists_by_slot[slot], in_rearranged) {
     @rearranged.push((shape.node(slot), shape.neighbors(slot)))
   }
 }
 
 pub fn Edits.note_replaced(edit self, node: Node, take node_data: Data) {
-  if @is_first_note(slot_of(node), in_replaced) { @replaced.push((node, node_data)) }
+  claim not @is_empty()
+
+  if is_first_note(edit @lists_by_slot[slot_of(node)], in_replaced) {
+    @replaced.push((node, node_data))
+  }
 }
 
 // A new node needs no other notes, since all of its values are stale.
-fn Edits.is_first_note(edit self, slot: Slot, list: u8) -> Bool {
-  edit lists = @lists_by_slot[slot]
+fn is_first_note(edit lists: u8, list: u8) -> Bool {
   if lists & (list | in_added) != 0 { return false }
   lists |= list
   true
@@ -48,8 +61,12 @@ fn Edits.is_first_note(edit self, slot: Slot, list: u8) -> Bool {
 
 pub fn Edits.count(self) -> Int { @added.size + @rearranged.size + @replaced.size }
 
+pub inline fn Edits.is_empty(self) -> Bool {
+  @added.is_empty() and @rearranged.is_empty() and @replaced.is_empty()
+}
+
 pub fn Edits.clear(edit self) {
-  claim @count() == 0
+  claim @is_empty()
 
   for slot in @added { @lists_by_slot[slot] = 0 }
   for (node, _) in @rearranged { @lists_by_slot[slot_of(node)] = 0 }
