@@ -110,7 +110,8 @@ pub fn Tree.insert(edit self, place: Place, take node_data: Data) -> Node fails 
 
   gap = @shape.gap_at(place)
   @note_around(gap)
-  slot = @shape.insert(gap, shift => @values.follow(shift))
+  slot = @shape.insert(gap)
+  @values.follow_each(@shape.seating.shifts)
   @fill(slot, node_data)
   @shape.node(slot)
 }
@@ -136,7 +137,8 @@ pub fn Tree.move(edit self, node: Node, place: Place) fails Refusal {
   @note_around(@shape.gap_around(slot) else panic("every place is inside the root"))
   @note_around(to)
   @edits.note_neighbors(@shape, slot)
-  @shape.move(slot, to, shift => @values.follow(shift))
+  @shape.move(slot, to)
+  @values.follow_each(@shape.seating.shifts)
 }
 
 // Removes a node with its descendants.
@@ -146,7 +148,8 @@ pub fn Tree.remove(edit self, node: Node) fails Refusal {
 
   slot = @shape.slot(node)
   @note_around(@shape.gap_around(slot) else fail Refusal.removing_root)
-  for gone in @shape.remove(slot, shift => @values.follow(shift)) { @data_by_slot[gone] = none }
+  for gone in @shape.remove(slot) { @data_by_slot[gone] = none }
+  @values.follow_each(@shape.seating.shifts)
 }
 
 // Makes an attribute stale at every node. Call it when the evaluator will compute that attribute

@@ -21,9 +21,9 @@ fn Sample.new(take shape: Shape) -> Sample {
 fn small() -> Sample {
   var shape = Shape.new()
   top = shape.node(root)
-  middle = shape.node(shape.insert(shape.gap_at(:last_in(top)), _ => {}))
+  middle = shape.node(shape.insert(shape.gap_at(:last_in(top))))
   for place in [:last_in(top), :first_in(top), Place.last_in(middle)] {
-    _ = shape.insert(shape.gap_at(place), _ => {})
+    _ = shape.insert(shape.gap_at(place))
   }
 
   Sample.new(shape)
@@ -32,9 +32,7 @@ fn small() -> Sample {
 // Returns a root whose children are 1 to 300 in order, with 64 to a block.
 fn wide() -> Sample {
   var shape = Shape.new()
-  for _ in 0..300 {
-    _ = shape.insert(shape.gap_at(:last_in(shape.node(root))), _ => {})
-  }
+  for _ in 0..300 { _ = shape.insert(shape.gap_at(:last_in(shape.node(root)))) }
 
   Sample.new(shape)
 }
@@ -97,7 +95,7 @@ test "a waiting block is skipped if steps were handed on to it before its turn" 
 
   // Splitting the first block puts its second half, from 33 on, after all the other seats.
   var shape = copy sample.shape
-  _ = shape.insert(shape.gap_at(:first_in(shape.node(root))), _ => {})
+  _ = shape.insert(shape.gap_at(:first_in(shape.node(root))))
   sample = Sample.new(shape)
   sample.mark([32, 40, 200], offset)
   expect sample.drain([32]) == [32, 33, 40, 200]

@@ -30,7 +30,7 @@ fn Sample.changes(edit self) -> List<(Node, Text?, Text)> {
 }
 
 fn Sample.add_child(edit self) -> Node {
-  @shape.node(@shape.insert(@shape.gap_at(:last_in(@shape.node(root))), _ => {}))
+  @shape.node(@shape.insert(@shape.gap_at(:last_in(@shape.node(root)))))
 }
 
 // Returns a sample whose log has just been taken, with its two nodes.
@@ -63,9 +63,7 @@ test "a removed node's changes aren't reported, or passed on to the next node in
   var (sample, first, second) = settled()
   sample.put(first, :color, "green")
   sample.put(second, :height, "short")
-  for node in [first, second] {
-    _ = sample.shape.remove(slot_of(node), _ => {})
-  }
+  for node in [first, second] { _ = sample.shape.remove(slot_of(node)) }
 
   third = sample.add_child()
   expect slot_of(third) == slot_of(second)

@@ -22,9 +22,7 @@ test "clearing leaves no notes however many there were, and each node can be not
   count = each(1, 1024, 1025, 3000)
   place = Place.last_in(shape.node(0))
   edits.note_added(0)
-  for _ in 1..count {
-    edits.note_added(shape.insert(shape.gap_at(place), _ => {}))
-  }
+  for _ in 1..count { edits.note_added(shape.insert(shape.gap_at(place))) }
 
   for _ in 0..2 {
     edits.clear()

@@ -55,6 +55,8 @@ pub type Seating {
   pub readonly blocks: List<Block>,
   // Where each slot's node sits.
   pub readonly spots: List<Spot>,
+  // The shifts that the latest edit made, in order, so that values can move with their nodes.
+  pub readonly shifts: List<Shift> = [],
   unused_blocks: List<BlockId> = [],
   // The starts of the unused ranges of 1, 2, 4 and so on up to `max_capacity` seats.
   unused_ranges: [List<Seat>; 7] = [[], [], [], [], [], [], []],
@@ -103,10 +105,33 @@ pub inline fn Seating.each_block(self, parent: Seat, visit: fn(BlockId, Block)) 
   }
 }
 
-// ## Editing. `follow` is told of each shift, so that values can move with their nodes.
+// ## Editing
 
-// Seats a child after a sibling, or first if there's none.
-pub fn Seating.add(edit self, child: Occupant, parent: Slot, after: Slot?, follow: fn(Shift)) {
+// Seats a new node after a sibling, or first if there's none.
+pub fn Seating.insert(edit self, word: NodeWord, parent: Slot, after: Slot?) {
+  @forget_shifts()
+  @add(Occupant { word }, parent, after)
+}
+
+// Seats a child of `from` after one of `to`'s other children, or first if there's none.
+pub fn Seating.move(edit self, child: Slot, from: Slot, to: Slot, after: Slot?) {
+  @forget_shifts()
+  @add(@unseat(child, from, spare_seat), to, after)
+  @shifts.push(Shift { from: spare_seat, to: @spots[child].seat, count: 1 })
+}
+
+// Takes a child and its descendants out of their seats. Returns its slot and then theirs.
+pub fn Seating.remove(edit self, child: Slot, parent: Slot) -> List<Slot> {
+  @forget_shifts()
+  @remove_descendants(@unseat(child, parent, no_seat))
+}
+
+// Only a removal makes more than a few shifts, and the room for those isn't kept.
+inline fn Seating.forget_shifts(edit self) {
+  if @shifts.size > 1024 { @shifts = [] } else { @shifts.clear() }
+}
+
+fn Seating.add(edit self, child: Occupant, parent: Slot, after: Slot?) {
   parent_seat = @spots[parent].seat
   var id = @occupants[parent_seat].children, position = 0
   if after is some(sibling) {
@@ -120,17 +145,13 @@ pub fn Seating.add(edit self, child: Occupant, parent: Slot, after: Slot?, follo
   if full.count == full.capacity {
     half: Count = max_capacity / 2
     if full.capacity < max_capacity {
-      @resize(id, 2 * full.capacity, follow)
+      @resize(id, 2 * full.capacity)
     } else if position == max_capacity and full.next == no_block {
       // Children that are added in order leave no gaps.
       (id, position) = (@add_block(parent_seat, id, 1), 0)
     } else {
       second = @add_block(parent_seat, id, max_capacity)
-      @shift(
-        Shift { from: full.start + half, to: @blocks[second].start, count: half },
-        second,
-        follow,
-      )
+      @shift(Shift { from: full.start + half, to: @blocks[second].start, count: half }, second)
       @blocks[id].count = half
       @blocks[second].count = half
       if position > half { (id, position) = (second, position - half) }
@@ -138,7 +159,7 @@ pub fn Seating.add(edit self, child: Occupant, parent: Slot, after: Slot?, follo
   }
 
   seat = @blocks[id].start + position
-  @shift(Shift { from: seat, to: seat + 1, count: @blocks[id].end() - seat }, id, follow)
+  @shift(Shift { from: seat, to: seat + 1, count: @blocks[id].end() - seat }, id)
   @blocks[id].count += 1
   @occupants[seat] = child
   slot = child.word.slot()
@@ -149,18 +170,19 @@ pub fn Seating.add(edit self, child: Occupant, parent: Slot, after: Slot?, follo
   }
 }
 
-// Takes a child out of its seat, whose values have to be gone already. It keeps its own children.
-pub fn Seating.remove(edit self, child: Slot, parent: Slot, follow: fn(Shift)) -> Occupant {
+// Takes a child out of its seat, and sends its values to the seat `to`. It keeps its own children.
+fn Seating.unseat(edit self, child: Slot, parent: Slot, to: Seat) -> Occupant {
   Spot { seat, block: id } = @spots[child]
+  @shifts.push(Shift { from: seat, to, count: 1 })
   occupant = @occupants[seat]
   @blocks[id].count -= 1
   block = @blocks[id]
-  @shift(Shift { from: seat + 1, to: seat, count: block.end() - seat }, id, follow)
+  @shift(Shift { from: seat + 1, to: seat, count: block.end() - seat }, id)
   if block.count == 0 {
     @join(@spots[parent].seat, block.previous, block.next)
     @release(id)
   } else if block.count <= block.capacity / 4 {
-    @resize(id, block.capacity / 2, follow)
+    @resize(id, block.capacity / 2)
   }
 
   occupant
@@ -168,14 +190,14 @@ pub fn Seating.remove(edit self, child: Slot, parent: Slot, follow: fn(Shift)) -
 
 // Takes the descendants of a node that has left its seat out of theirs. Returns its slot and
 // theirs.
-pub fn Seating.remove_descendants(edit self, top: Occupant, follow: fn(Shift)) -> List<Slot> {
+fn Seating.remove_descendants(edit self, top: Occupant) -> List<Slot> {
   var found: List<Occupant> = [top], done = 0
   while found.get(done) is some(parent) {
     var id = parent.children
     while id != no_block {
       block = @blocks[id]
       found.extend(@occupants[block.start..block.end()])
-      follow(Shift { from: block.start, to: no_seat, count: block.count })
+      @shifts.push(Shift { from: block.start, to: no_seat, count: block.count })
       @release(id)
       id = block.next
     }
@@ -187,20 +209,20 @@ pub fn Seating.remove_descendants(edit self, top: Occupant, follow: fn(Shift)) -
 }
 
 // Moves nodes to seats in the block `id`.
-fn Seating.shift(edit self, shift: Shift, id: BlockId, follow: fn(Shift)) {
+fn Seating.shift(edit self, shift: Shift, id: BlockId) {
   if shift.count == 0 { return }
   @occupants.copy_items(shift.from, shift.to, shift.count)
   for seat in shift.to..shift.to + shift.count {
     @spots[@occupants[seat].word.slot()] = Spot { seat, block: id }
   }
 
-  follow(shift)
+  @shifts.push(shift)
 }
 
-fn Seating.resize(edit self, id: BlockId, capacity: Count, follow: fn(Shift)) {
+fn Seating.resize(edit self, id: BlockId, capacity: Count) {
   block = @blocks[id]
   start = @allocate(capacity)
-  @shift(Shift { from: block.start, to: start, count: block.count }, id, follow)
+  @shift(Shift { from: block.start, to: start, count: block.count }, id)
   @unused_ranges[block.capacity.trailing_zeros()].push(block.start)
   @blocks[id].start = start
   @blocks[id].capacity = capacity

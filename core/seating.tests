@@ -8,31 +8,31 @@ type Sample {
   values: Map<Seat, Slot> = Map(),
 }
 
-fn follow(edit values: Map<Seat, Slot>, shift: Shift) {
-  moved = List.filled_by(shift.count, i => values.swap_remove(shift.from + i))
-  for i, value in moved {
-    expect not values.has(shift.to + i)
-    values[shift.to + i] = value else panic("only taken seats are shifted")
+fn Sample.follow_shifts(edit self) {
+  for shift in @seating.shifts {
+    moved = List.filled_by(shift.count, i => @values.swap_remove(shift.from + i))
+    if shift.to == no_seat { continue }
+    for i, value in moved {
+      expect not @values.has(shift.to + i)
+      @values[shift.to + i] = value else panic("only taken seats are shifted")
+    }
   }
 }
 
 fn Sample.add(edit self, position: Int) {
   slot = Slot(@seating.spots.size)
-  after = @children.get(position - 1)
-  @seating.add(
-    Occupant { word: NodeWord.of(node_in(slot, 0)) },
-    root,
-    after,
-    shift => follow(edit @values, shift),
-  )
+  @seating.insert(NodeWord.of(node_in(slot, 0)), root, @children.get(position - 1))
+  @follow_shifts()
   @children.insert(position, slot)
+  expect not @values.has(@seating.spots[slot].seat)
   @values[@seating.spots[slot].seat] = slot
 }
 
 fn Sample.remove(edit self, position: Int) {
   slot = @children.remove(position)
-  @values.swap_remove(@seating.spots[slot].seat)
-  expect @seating.remove(slot, root, shift => follow(edit @values, shift)).word.slot() == slot
+  expect @seating.remove(slot, root) == [slot]
+  @follow_shifts()
+  expect @values.size == @children.size
 }
 
 fn Sample.ranks(self) -> List<Int> {

@@ -1,7 +1,7 @@
 // The shape of an ordered tree, with nothing about what its nodes hold.
 
 import ./nodes { Generation, Node, NodeWord, Slot, generation_of, node_in, retired, root, slot_of }
-import ./seating { Occupant, Seat, Seating, Shift, no_seat, spare_seat }
+import ./seating { Seat, Seating, no_seat }
 
 part proofs/shape
 
@@ -145,8 +145,8 @@ fn Shape.is_inside(self, slot: Slot, top: Slot) -> Bool {
   true
 }
 
-// Adds a node, in a gap from `gap_at`. Each of these edits tells `follow` when nodes change seats.
-pub fn Shape.insert(edit self, gap: Gap, follow: fn(Shift)) -> Slot {
+// Adds a node, in a gap from `gap_at`. After each of these edits, see `seating.shifts`.
+pub fn Shape.insert(edit self, gap: Gap) -> Slot {
   slot = @vacant.pop() else {
     @links.push(Links {})
     Slot(@links.size - 1)
@@ -154,39 +154,34 @@ pub fn Shape.insert(edit self, gap: Gap, follow: fn(Shift)) -> Slot {
 
   @links[slot].is_vacant = false
   @links[slot].parent = gap.parent
-  @seating.add(Occupant { word: NodeWord.of(@node(slot)) }, gap.parent, gap.previous, follow)
+  @seating.insert(NodeWord.of(@node(slot)), gap.parent, gap.previous)
   slot
 }
 
 // Moves a node with its descendants, to a gap from `gap_for_move`.
-pub fn Shape.move(edit self, slot: Slot, gap: Gap, follow: fn(Shift)) {
+pub fn Shape.move(edit self, slot: Slot, gap: Gap) {
   claim if has_no_circle(old @links) and is_outside(old @links, gap.parent, slot) {
     has_no_circle(@links)
   } by {
     moving_makes_no_circle(old @links, @links, slot, gap.parent)
   }
 
-  occupant = @unseat(slot, spare_seat, follow)
+  @seating.move(slot, @parent_to_leave(slot), gap.parent, gap.previous)
   @links[slot].parent = gap.parent
-  @seating.add(occupant, gap.parent, gap.previous, follow)
-  follow(Shift { from: spare_seat, to: @seat(slot), count: 1 })
 }
 
 // Removes a node with its descendants, and returns their slots.
-pub fn Shape.remove(edit self, slot: Slot, follow: fn(Shift)) -> List<Slot> {
+pub fn Shape.remove(edit self, slot: Slot) -> List<Slot> {
   claim @links[slot].generation > (old @links)[slot].generation
 
-  removed = @seating.remove_descendants(@unseat(slot, no_seat, follow), follow)
+  removed = @seating.remove(slot, @parent_to_leave(slot))
   @vacate(slot)
   for descendant in removed[1..] { @vacate(descendant) }
   removed
 }
 
-// Takes a node out from among its siblings, and sends its values to the seat `to`.
-fn Shape.unseat(edit self, slot: Slot, to: Seat, follow: fn(Shift)) -> Occupant {
-  parent = @links[slot].parent else panic("the root is never moved or removed")
-  follow(Shift { from: @seat(slot), to, count: 1 })
-  @seating.remove(slot, parent, follow)
+fn Shape.parent_to_leave(self, slot: Slot) -> Slot {
+  @links[slot].parent else panic("the root is never moved or removed")
 }
 
 fn Shape.vacate(edit self, slot: Slot) {

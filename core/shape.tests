@@ -76,7 +76,7 @@ test "a shape agrees with lists of children" (steps: List<Step>) {
         expect refusal_of(() => _ = shape.gap_at(place))
           == refusal_of(() => _ = model.locate(place))
         gap = shape.gap_at(place) catch _ { continue }
-        node = shape.node(shape.insert(gap, _ => {}))
+        node = shape.node(shape.insert(gap))
         expect not nodes.has(node)
         nodes.push(node)
         model.insert(node, place)
@@ -84,15 +84,14 @@ test "a shape agrees with lists of children" (steps: List<Step>) {
       :move(pick, side, anchor) => {
         node = nodes[pick % nodes.size]
         place = side.of(nodes[anchor % nodes.size])
-        refusal = refusal_of(
-          () => shape.move(slot_of(node), shape.gap_for_move(shape.slot(node), place), _ => {})
-        )
+        refusal =
+          refusal_of(() => shape.move(slot_of(node), shape.gap_for_move(shape.slot(node), place)))
         expect refusal == refusal_of(() => model.move(node, place))
       }
       :remove(pick) => {
         node = nodes[pick % nodes.size]
         if slot_of(node) == root or not shape.has(node) { continue }
-        expect shape.remove(slot_of(node), _ => {}).sorted()
+        expect shape.remove(slot_of(node)).sorted()
           == model.subtree(node).map(gone => slot_of(gone)).sorted()
         model.remove(node)
       }
@@ -120,7 +119,7 @@ fn expect_same(shape: Shape, model: Model) {
 test "a steady turnover of nodes needs no more slots" {
   var shape = Shape.new()
   for _ in 0..100 {
-    _ = shape.remove(shape.insert(shape.gap_at(:last_in(shape.node(root))), _ => {}), _ => {})
+    _ = shape.remove(shape.insert(shape.gap_at(:last_in(shape.node(root)))))
   }
 
   expect shape.links.size == 2
@@ -129,12 +128,12 @@ test "a steady turnover of nodes needs no more slots" {
 test "a slot that runs out of generations is retired, so no removed node comes back" {
   var shape = Shape.new(), seen = Set<Node>()
   place = Place.last_in(shape.node(root))
-  _ = shape.remove(shape.insert(shape.gap_at(place), _ => {}), _ => {})
+  _ = shape.remove(shape.insert(shape.gap_at(place)))
   shape.links[1].generation = retired - 2
   for _ in 0..4 {
-    node = shape.node(shape.insert(shape.gap_at(place), _ => {}))
+    node = shape.node(shape.insert(shape.gap_at(place)))
     expect seen.add(node) and seen.count(each => shape.has(each)) == 1 and shape.size() == 2
-    _ = shape.remove(slot_of(node), _ => {})
+    _ = shape.remove(slot_of(node))
   }
 
   expect shape.links.size == 3

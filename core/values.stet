@@ -58,7 +58,11 @@ pub fn Values.gather(self, attribute: Size, blocks: [Block], first: BlockId) -> 
 }
 
 // Moves values along with their nodes, or drops them if those have been removed.
-pub fn Values.follow(edit self, shift: Shift) {
+pub fn Values.follow_each(edit self, shifts: [Shift]) {
+  for shift in shifts { @follow(shift) }
+}
+
+fn Values.follow(edit self, shift: Shift) {
   from = @row(shift.from)
   if from >= @cells.size { return }
   @grow_to(max(shift.from, shift.to) + shift.count)
