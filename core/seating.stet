@@ -6,7 +6,7 @@
 
 import ./nodes { NodeWord, Slot, root_word }
 
-part ranks
+part ranks, proofs/blocks
 
 pub type Seat = Size
 pub type BlockId = Size
@@ -60,14 +60,21 @@ pub type Seating {
   unused_blocks: List<BlockId> = [],
   // The starts of the unused ranges of 1, 2, 4 and so on up to `max_capacity` seats.
   unused_ranges: [List<Seat>; 7] = [[], [], [], [], [], [], []],
+  // What each block is being used for, and the first block of each slot's children.
+  roles: ProofOnly<List<Role>>,
+  heads: ProofOnly<List<BlockId>>,
 }
 
 // Seats only the root.
 pub fn Seating.new() -> Seating {
+  claim result.has_sound_blocks()
+
   Seating {
     occupants: [nobody, nobody, Occupant { word: root_word }],
     blocks: [Block {}, Block { start: 2, count: 1, capacity: 1, last: 1 }],
     spots: [Spot { seat: 2, block: 1 }],
+    roles: proof_only([Role {}, Role { is_used: true }]),
+    heads: proof_only([no_block]),
   }
 }
 
@@ -138,7 +145,7 @@ fn Seating.add(edit self, child: Occupant, parent: Slot, after: Slot?) {
     id = @spots[sibling].block
     position = @spots[sibling].seat + 1 - @blocks[id].start
   } else if id == no_block {
-    id = @add_block(parent_seat, no_block, 1)
+    id = @add_block(parent, no_block, 1)
   }
 
   full = @blocks[id]
@@ -148,9 +155,9 @@ fn Seating.add(edit self, child: Occupant, parent: Slot, after: Slot?) {
       @resize(id, 2 * full.capacity)
     } else if position == max_capacity and full.next == no_block {
       // Children that are added in order leave no gaps.
-      (id, position) = (@add_block(parent_seat, id, 1), 0)
+      (id, position) = (@add_block(parent, id, 1), 0)
     } else {
-      second = @add_block(parent_seat, id, max_capacity)
+      second = @add_block(parent, id, max_capacity)
       @shift(Shift { from: full.start + half, to: @blocks[second].start, count: half }, second)
       @blocks[id].count = half
       @blocks[second].count = half
@@ -179,8 +186,7 @@ fn Seating.unseat(edit self, child: Slot, parent: Slot, to: Seat) -> Occupant {
   block = @blocks[id]
   @shift(Shift { from: seat + 1, to: seat, count: block.end() - seat }, id)
   if block.count == 0 {
-    @join(@spots[parent].seat, block.previous, block.next)
-    @release(id)
+    @remove_block(parent, id)
   } else if block.count <= block.capacity / 4 {
     @resize(id, block.capacity / 2)
   }
@@ -223,41 +229,92 @@ fn Seating.resize(edit self, id: BlockId, capacity: Count) {
   block = @blocks[id]
   start = @allocate(capacity)
   @shift(Shift { from: block.start, to: start, count: block.count }, id)
-  @unused_ranges[block.capacity.trailing_zeros()].push(block.start)
   @blocks[id].start = start
   @blocks[id].capacity = capacity
+  @free(block.start, block.capacity)
 }
 
 // Returns the start of a range of empty seats.
 fn Seating.allocate(edit self, capacity: Count) -> Seat {
+  claim if (old self).has_ranges_apart() and is_capacity(capacity) {
+    @has_ranges_apart() and @is_clear(result, capacity)
+  }
+
+  claim (old @occupants).is_prefix_of(@occupants)
+
+  proof capacity_has_a_class(capacity)
   if @unused_ranges[capacity.trailing_zeros()].pop() is some(start) { return start }
   start = @occupants.size
   @occupants.grow_by(capacity, nobody)
   start
 }
 
+inline fn Seating.free(edit self, start: Seat, capacity: Count) {
+  claim if (old self).has_ranges_apart()
+      and is_capacity(capacity)
+      and (old self).is_clear(start, capacity) {
+    @has_ranges_apart()
+  }
+
+  proof capacity_has_a_class(capacity)
+  @unused_ranges[capacity.trailing_zeros()].push(start)
+}
+
 fn Seating.release(edit self, id: BlockId) {
-  @unused_ranges[@blocks[id].capacity.trailing_zeros()].push(@blocks[id].start)
+  claim if (old self).has_room_apart() and (old self).is_used(id) {
+    @has_room_apart() and @roles == (old @roles).with_item_at(id, Role {})
+  }
+
+  @roles = proof_only(with_role(@roles, id, Role {}))
+  @free(@blocks[id].start, @blocks[id].capacity)
   @unused_blocks.push(id)
 }
 
-// Adds an empty block to a parent's chain. `previous` is `no_block` only if the chain is empty.
-fn Seating.add_block(edit self, parent: Seat, previous: BlockId, capacity: Count) -> BlockId {
+// Returns an empty block that isn't in a chain yet.
+inline fn Seating.take_block(edit self, capacity: Count, role: ProofOnly<Role>) -> BlockId {
+  spec was = old self
+  claim if was.has_room_apart() and is_capacity(capacity) and role.is_used {
+    @has_room_apart()
+      and not was.is_used(result)
+      and @role(result) == role
+      and @block(result) == Block { start: @block(result).start, capacity, last: result }
+      and every id: BlockId {
+        id == result or (@role(id) == was.role(id) and @block(id) == was.block(id))
+      }
+  }
+
+  claim (old @occupants).is_prefix_of(@occupants)
+
   id = @unused_blocks.pop() else {
     @blocks.push(Block {})
+    @roles = proof_only(@roles + [Role {}])
     @blocks.size - 1
   }
 
   @blocks[id] = Block { start: @allocate(capacity), capacity, last: id }
+  @roles = proof_only(with_role(@roles, id, role))
+  id
+}
+
+// Adds an empty block to a parent's chain. `previous` is `no_block` only if the chain is empty.
+fn Seating.add_block(edit self, parent: Slot, previous: BlockId, capacity: Count) -> BlockId {
+  seat = @spots[parent].seat
+  id = @take_block(capacity, proof_only(Role { is_used: true, parent }))
   if previous == no_block {
-    @occupants[parent].children = id
+    @occupants[seat].children = id
     return id
   }
 
-  @join(parent, id, @blocks[previous].next)
-  @join(parent, previous, id)
+  @join(seat, id, @blocks[previous].next)
+  @join(seat, previous, id)
   @rank(id)
   id
+}
+
+// Takes an empty block out of a parent's chain.
+fn Seating.remove_block(edit self, parent: Slot, id: BlockId) {
+  @join(@spots[parent].seat, @blocks[id].previous, @blocks[id].next)
+  @release(id)
 }
 
 // Makes two blocks neighbors. `no_block` stands for that end of the parent's chain.

@@ -95,8 +95,7 @@ test "a steady turnover of children needs no more seats or blocks" {
 
 test "ranks keep rising when many blocks are added at the same few spots" {
   var sample = Sample {}, rng = random.new(each(1, 2, 3))
-  top = sample.seating.spots[root].seat
-  only = sample.seating.add_block(top, no_block, 1)
+  only = sample.seating.add_block(root, no_block, 1)
 
   // No test could add enough to reach either end of the ranks, so this may start there.
   sample.seating.blocks[only].rank = each(0, 1 << 61, (1 << rank_bits) - 1)
@@ -105,7 +104,7 @@ test "ranks keep rising when many blocks are added at the same few spots" {
     spot = rng.below(spots.size)
     previous = sample.seating.blocks[spots[spot]].previous
     after = if previous != no_block and rng.chance(0.5) { previous } else { spots[spot] }
-    id = sample.seating.add_block(top, after, 1)
+    id = sample.seating.add_block(root, after, 1)
     if rng.chance(0.8) { spots[spot] = id }
     expect rise(sample.ranks())
   }
