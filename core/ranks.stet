@@ -12,6 +12,8 @@ const rank_stride = 1 << 30
 
 // Ranks a block that has just been added after another.
 fn Seating.rank(edit self, id: BlockId) {
+  claim differ_only_in_rank(old @blocks, @blocks)
+
   Block { previous, next, .. } = @blocks[id]
   low = @blocks[previous].rank
   high = if next == no_block { 1 << rank_bits } else { Int(@blocks[next].rank) }
@@ -25,6 +27,8 @@ fn Seating.rank(edit self, id: BlockId) {
 // blocks evenly. Larger ranges have to be sparser, which keeps the amortized cost logarithmic
 // (Bender et al., "Two simplified algorithms for maintaining order in a list").
 fn Seating.spread_ranks(edit self, id: BlockId, near: Rank) {
+  claim differ_only_in_rank(old @blocks, @blocks)
+
   var first = id, last = id, count = 1, bits = 0, start = 0
   while bits < rank_bits and count >= 1 << (bits / 2) {
     bits += 1
@@ -44,6 +48,8 @@ fn Seating.spread_ranks(edit self, id: BlockId, near: Rank) {
   spacing = (1 << bits) / count
   var block = first
   for position in 0..count {
+    invariant differ_only_in_rank(old @blocks, @blocks)
+
     @blocks[block].rank = start + position * spacing + spacing / 2
     block = @blocks[block].next
   }

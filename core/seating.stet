@@ -67,7 +67,7 @@ pub type Seating {
 
 // Seats only the root.
 pub fn Seating.new() -> Seating {
-  claim result.has_sound_blocks()
+  claim result.has_room_apart(), result.has_sound_chains()
 
   Seating {
     occupants: [nobody, nobody, Occupant { word: root_word }],
@@ -236,11 +236,8 @@ fn Seating.resize(edit self, id: BlockId, capacity: Count) {
 
 // Returns the start of a range of empty seats.
 fn Seating.allocate(edit self, capacity: Count) -> Seat {
-  claim if (old self).has_ranges_apart() and is_capacity(capacity) {
-    @has_ranges_apart() and @is_clear(result, capacity)
-  }
-
-  claim (old @occupants).is_prefix_of(@occupants)
+  proved require @has_ranges_apart(), is_capacity(capacity)
+  claim @has_ranges_apart(), @is_clear(result, capacity), (old @occupants).is_prefix_of(@occupants)
 
   proof capacity_has_a_class(capacity)
   if @unused_ranges[capacity.trailing_zeros()].pop() is some(start) { return start }
@@ -250,40 +247,32 @@ fn Seating.allocate(edit self, capacity: Count) -> Seat {
 }
 
 inline fn Seating.free(edit self, start: Seat, capacity: Count) {
-  claim if (old self).has_ranges_apart()
-      and is_capacity(capacity)
-      and (old self).is_clear(start, capacity) {
-    @has_ranges_apart()
-  }
+  proved require @has_ranges_apart(), is_capacity(capacity), @is_clear(start, capacity)
+  claim @has_ranges_apart()
 
   proof capacity_has_a_class(capacity)
   @unused_ranges[capacity.trailing_zeros()].push(start)
 }
 
 fn Seating.release(edit self, id: BlockId) {
-  claim if (old self).has_room_apart() and (old self).is_used(id) {
-    @has_room_apart() and @roles == (old @roles).with_item_at(id, Role {})
-  }
+  proved require @has_room_apart(), @is_used(id)
+  claim @has_room_apart(), @roles == (old @roles).with_item_at(id, Role {})
 
-  @roles = proof_only(with_role(@roles, id, Role {}))
+  @roles = proof_only(@roles.with_item_at(id, Role {}))
   @free(@blocks[id].start, @blocks[id].capacity)
   @unused_blocks.push(id)
 }
 
-// Returns an empty block that isn't in a chain yet.
+// Returns an empty block that isn't linked to any other yet.
 inline fn Seating.take_block(edit self, capacity: Count, role: ProofOnly<Role>) -> BlockId {
+  proved require @has_room_apart(), is_capacity(capacity), role.is_used
   spec was = old self
-  claim if was.has_room_apart() and is_capacity(capacity) and role.is_used {
-    @has_room_apart()
-      and not was.is_used(result)
-      and @role(result) == role
-      and @block(result) == Block { start: @block(result).start, capacity, last: result }
-      and every id: BlockId {
-        id == result or (@role(id) == was.role(id) and @block(id) == was.block(id))
-      }
+  claim @has_room_apart(), was.occupants.is_prefix_of(@occupants)
+  claim result != no_block, not was.is_used(result), @role(result) == role
+  claim @block(result) == Block { start: @block(result).start, capacity, last: result }
+  claim every id: BlockId {
+    id == result or (@role(id) == was.role(id) and @block(id) == was.block(id))
   }
-
-  claim (old @occupants).is_prefix_of(@occupants)
 
   id = @unused_blocks.pop() else {
     @blocks.push(Block {})
@@ -292,33 +281,96 @@ inline fn Seating.take_block(edit self, capacity: Count, role: ProofOnly<Role>) 
   }
 
   @blocks[id] = Block { start: @allocate(capacity), capacity, last: id }
-  @roles = proof_only(with_role(@roles, id, role))
+  @roles = proof_only(@roles.with_item_at(id, role))
   id
 }
 
 // Adds an empty block to a parent's chain. `previous` is `no_block` only if the chain is empty.
 fn Seating.add_block(edit self, parent: Slot, previous: BlockId, capacity: Count) -> BlockId {
+  proved require @has_room_apart(), @has_sound_chains(), @knows_head(parent), is_capacity(capacity)
+  proved require if previous == no_block {
+    @head(parent) == no_block
+  } else {
+    @is_in_chain(previous, parent)
+  }
+
+  claim @has_room_apart(), @has_sound_chains(), @has_relinked(old self, parent)
+  claim @has_added(old self, result, parent, previous), @block(result).capacity == capacity
+
   seat = @spots[parent].seat
-  id = @take_block(capacity, proof_only(Role { is_used: true, parent }))
+  @double_positions()
+  spec spread = self
+  id = @take_block(
+    capacity,
+    proof_only(Role { is_used: true, parent, position: @role(previous).position + 1 }),
+  )
+
+  spec taken = self
   if previous == no_block {
     @occupants[seat].children = id
+    @heads = proof_only(@heads.with_item_at(parent, id))
+    proof room_is_kept(taken, self)
+    proof first_block_is_a_chain(spread, self, parent, id)
     return id
   }
 
   @join(seat, id, @blocks[previous].next)
   @join(seat, previous, id)
   @rank(id)
+  proof room_is_kept(taken, self)
+  proof linking_keeps_chains(spread, self, parent, previous, id)
   id
+}
+
+// Leaves room for a position between any two. It does nothing at run time.
+inline fn Seating.double_positions(edit self) {
+  proved require @has_room_apart(), @has_sound_chains()
+  claim @has_room_apart(), @has_sound_chains()
+  claim every id: BlockId {
+    @role(id) == Role { ..(old self).role(id), position: 2 * (old self).role(id).position }
+  }
+
+  @roles = proof_only(@roles.map(role => Role { ..role, position: 2 * role.position }))
+  proof room_is_kept(old self, self)
+  proof doubling_keeps_chains(old self, self)
 }
 
 // Takes an empty block out of a parent's chain.
 fn Seating.remove_block(edit self, parent: Slot, id: BlockId) {
-  @join(@spots[parent].seat, @blocks[id].previous, @blocks[id].next)
+  proved require @has_room_apart(),
+    @has_sound_chains(),
+    @knows_head(parent),
+    @is_in_chain(id, parent)
+  claim @has_room_apart(), @has_sound_chains(), @has_relinked(old self, parent)
+  claim @has_removed(old self, id)
+
+  seat = @spots[parent].seat
+  @join(seat, @blocks[id].previous, @blocks[id].next)
+  @heads = proof_only(@heads.with_item_at(parent, @occupant(seat).children))
+  proof room_is_kept(old self, self)
   @release(id)
+  proof unlinking_keeps_chains(old self, self, parent, id)
 }
 
 // Makes two blocks neighbors. `no_block` stands for that end of the parent's chain.
 fn Seating.join(edit self, parent: Seat, left: BlockId, right: BlockId) {
+  spec was = old self
+  spec head = if left == no_block { right } else { was.occupant(parent).children }
+  spec tail = if right == no_block { left } else { was.block(was.occupant(parent).children).last }
+  claim @occupants.size == was.occupants.size, @blocks.size == was.blocks.size
+  claim every seat: Seat {
+    @occupant(seat)
+      == if seat == parent {
+        Occupant { ..was.occupant(seat), children: head }
+      } else {
+        was.occupant(seat)
+      }
+  }
+
+  claim every id: BlockId {
+    @block(id) == joined(was.block(id), id, left, right, head, tail)
+  }
+
   last = if right == no_block { left } else { @blocks[@occupants[parent].children].last }
   if left == no_block { @occupants[parent].children = right } else { @blocks[left].next = right }
   if right != no_block { @blocks[right].previous = left }
