@@ -4,9 +4,9 @@
 // chain of blocks, and a block is a short range of seats. Unlike its slot, a node's seat changes as
 // its siblings come and go.
 
-import ./nodes { NodeWord, Slot, root_word }
+import ./nodes { NodeWord, Slot, root, root_word }
 
-part ranks, proofs/blocks
+part ranks, proofs/blocks, proofs/seats
 
 pub type Seat = Size
 pub type BlockId = Size
@@ -24,6 +24,8 @@ pub const no_block: BlockId = 0
 pub const max_capacity = 64
 
 type Count = u8 where it <= max_capacity
+
+const half_capacity: Count = max_capacity / 2
 
 // The first `count` seats are taken. `capacity` is a power of two.
 pub data Block {
@@ -67,7 +69,9 @@ pub type Seating {
 
 // Seats only the root.
 pub fn Seating.new() -> Seating {
-  claim result.has_room_apart(), result.has_sound_chains()
+  claim result.is_valid(), result.parent_of(root) is none, result.word_of(root) == root_word
+  claim every slot: Slot { result.is_seated(slot) == (slot == root) }
+  claim result.spots.size == 1
 
   Seating {
     occupants: [nobody, nobody, Occupant { word: root_word }],
@@ -124,7 +128,7 @@ pub fn Seating.insert(edit self, word: NodeWord, parent: Slot, after: Slot?) {
 pub fn Seating.move(edit self, child: Slot, from: Slot, to: Slot, after: Slot?) {
   @forget_shifts()
   @add(@unseat(child, from, spare_seat), to, after)
-  @shifts.push(Shift { from: spare_seat, to: @spots[child].seat, count: 1 })
+  @note(Shift { from: spare_seat, to: @spots[child].seat, count: 1 })
 }
 
 // Takes a child and its descendants out of their seats. Returns its slot and then theirs.
@@ -138,60 +142,200 @@ inline fn Seating.forget_shifts(edit self) {
   if @shifts.size > 1024 { @shifts = [] } else { @shifts.clear() }
 }
 
+// Seats a child after a sibling, or first if there's none.
 fn Seating.add(edit self, child: Occupant, parent: Slot, after: Slot?) {
-  parent_seat = @spots[parent].seat
-  var id = @occupants[parent_seat].children, position = 0
+  spec slot = child.word.slot()
+  proved require @is_valid(),
+    @is_seated(parent),
+    not @is_seated(slot),
+    child.children == @head(slot)
+  proved require if after is some(sibling) { @is_child(sibling, parent) }
+  claim @is_valid(), @has_seated(old self, child.word, parent, after), @keeps_others(old self, slot)
+  claim @spots.size == max(old @spots.size, slot + 1),
+    @origin(spare_seat) == (old self).origin(spare_seat)
+
+  var (id, position) = @find_opening(parent, after)
+  spec found = self
+  if @blocks[id].count == @blocks[id].capacity { (id, position) = @make_room(parent, id, position) }
+
+  spec roomy = self
+  prove roomy.keeps_others(old self, none)
+  @sit(child, id, position)
+}
+
+// Returns the block and the position in it that come straight after a sibling. The block may be
+// full.
+inline fn Seating.find_opening(edit self, parent: Slot, after: Slot?) -> (BlockId, Int) {
+  proved require @is_valid(), @is_seated(parent)
+  proved require if after is some(sibling) { @is_child(sibling, parent) }
+  claim @is_sound(), @has_only_grown(old self, parent), @has_opening(parent, result.0, result.1)
+  claim every slot: Slot {
+    @sits_ahead(slot, result.0, result.1)
+      == (after is some(sibling) and (slot == sibling or (old self).is_before(slot, sibling)))
+  }
+
   if after is some(sibling) {
-    id = @spots[sibling].block
-    position = @spots[sibling].seat + 1 - @blocks[id].start
-  } else if id == no_block {
-    id = @add_block(parent, no_block, 1)
+    Spot { seat, block } = @spots[sibling]
+    return (block, seat + 1 - @blocks[block].start)
+  }
+
+  first = @occupants[@spots[parent].seat].children
+  if first != no_block { return (first, 0) }
+  id = @add_block(parent, no_block, 1)
+  proof new_block_keeps_nodes(old self, self, id, parent, no_block)
+  (id, 0)
+}
+
+// Returns an opening between the same siblings as one in a full block, in a block that has room.
+inline fn Seating.make_room(edit self, parent: Slot, id: BlockId, position: Int) -> (BlockId, Int) {
+  proved require @is_sound(), @is_seated(parent), @has_opening(parent, id, position)
+  proved require @block(id).count == @block(id).capacity
+  claim @is_sound(), @has_only_grown(old self, parent), @has_opening(parent, result.0, result.1)
+  claim @block(result.0).count < @block(result.0).capacity
+  claim every slot: Slot {
+    @sits_ahead(slot, result.0, result.1) == (old self).sits_ahead(slot, id, position)
   }
 
   full = @blocks[id]
-  if full.count == full.capacity {
-    half: Count = max_capacity / 2
-    if full.capacity < max_capacity {
-      @resize(id, 2 * full.capacity)
-    } else if position == max_capacity and full.next == no_block {
-      // Children that are added in order leave no gaps.
-      (id, position) = (@add_block(parent, id, 1), 0)
-    } else {
-      second = @add_block(parent, id, max_capacity)
-      @shift(Shift { from: full.start + half, to: @blocks[second].start, count: half }, second)
-      @blocks[id].count = half
-      @blocks[second].count = half
-      if position > half { (id, position) = (second, position - half) }
+  if full.capacity < max_capacity {
+    @resize(id, 2 * full.capacity)
+    return (id, position)
+  }
+
+  if position == max_capacity and full.next == no_block {
+    // Children that are added in order leave no gaps.
+    last = @add_block(parent, id, 1)
+    proof new_block_keeps_nodes(old self, self, last, parent, id)
+    return (last, 0)
+  }
+
+  second = @add_block(parent, id, max_capacity)
+  proof new_block_keeps_nodes(old self, self, second, parent, id)
+  @split(id, second)
+  if position > half_capacity { (second, position - half_capacity) } else { (id, position) }
+}
+
+// Moves half of a full block to an empty one that follows it.
+inline fn Seating.split(edit self, id: BlockId, second: BlockId) {
+  spec was = old self
+  proved require @is_sound(),
+    @is_earlier(id, second),
+    @role(second).position == @role(id).position + 1
+  proved require @block(id).count == max_capacity,
+    @block(second).count == 0,
+    @block(second).capacity == max_capacity
+  claim @is_sound(),
+    @keeps_others(was, none),
+    @origin(spare_seat) == was.origin(spare_seat),
+    @spots.size == was.spots.size
+  claim every other: BlockId {
+    @block(other)
+      == if other == id or other == second {
+        Block { ..was.block(other), count: half_capacity }
+      } else {
+        was.block(other)
+      }
+  }
+
+  claim every slot: Slot {
+    if was.is_seated(slot) {
+      @spot(slot)
+        == if was.spot(slot).block == id and was.position_of(slot) >= half_capacity {
+          Spot {
+            seat: Seat(@block(second).start + was.position_of(slot) - half_capacity),
+            block: second,
+          }
+        } else {
+          was.spot(slot)
+        }
     }
+  }
+
+  from = @blocks[id].start + half_capacity
+  @shift(Shift { from, to: @blocks[second].start, count: half_capacity }, second)
+  @blocks[id].count = half_capacity
+  @blocks[second].count = half_capacity
+  proof room_is_kept(was, self)
+  proof chains_are_kept(was, self)
+}
+
+// Seats a child in a block that has room.
+inline fn Seating.sit(edit self, child: Occupant, id: BlockId, position: Int) {
+  spec was = old self
+  spec slot = child.word.slot()
+  proved require @is_sound(), @is_used(id), 0 <= position <= @block(id).count < @block(id).capacity
+  proved require not @is_seated(slot), child.children == @head(slot)
+  claim @is_sound(), @keeps_others(was, slot), @origin(spare_seat) == was.origin(spare_seat)
+  claim @is_seated(slot),
+    @spot(slot).block == id,
+    @word_of(slot) == child.word,
+    @spots.size == max(was.spots.size, slot + 1)
+  claim every other: Slot {
+    @is_before(other, slot) == was.sits_ahead(other, id, position)
+  }
+
+  claim every other: BlockId {
+    @block(other).count == was.block(other).count + Int(other == id)
   }
 
   seat = @blocks[id].start + position
   @shift(Shift { from: seat, to: seat + 1, count: @blocks[id].end() - seat }, id)
   @blocks[id].count += 1
   @occupants[seat] = child
-  slot = child.word.slot()
-  if slot == @spots.size {
+  if child.word.slot() == @spots.size {
     @spots.push(Spot { seat, block: id })
+    @heads = proof_only(@heads + [no_block])
   } else {
-    @spots[slot] = Spot { seat, block: id }
+    @spots[child.word.slot()] = Spot { seat, block: id }
   }
+
+  proof room_is_kept(was, self)
+  proof chains_are_kept(was, self)
 }
 
 // Takes a child out of its seat, and sends its values to the seat `to`. It keeps its own children.
 fn Seating.unseat(edit self, child: Slot, parent: Slot, to: Seat) -> Occupant {
+  spec was = old self
+  proved require @is_valid(),
+    @is_child(child, parent),
+    @is_seated(parent),
+    child != parent,
+    to <= spare_seat
+  claim @is_valid(), @keeps_others(was, child), not @is_seated(child), @spots.size == was.spots.size
+  claim result.word == was.word_of(child), result.children == @head(child)
+  claim if to == spare_seat { @origin(spare_seat) == was.origin(was.spot(child).seat) }
+
   Spot { seat, block: id } = @spots[child]
-  @shifts.push(Shift { from: seat, to, count: 1 })
   occupant = @occupants[seat]
-  @blocks[id].count -= 1
+  @close_up(child, to)
+  spec closed = self
   block = @blocks[id]
-  @shift(Shift { from: seat + 1, to: seat, count: block.end() - seat }, id)
   if block.count == 0 {
     @remove_block(parent, id)
+    proof lost_block_keeps_nodes(closed, self, id, parent)
   } else if block.count <= block.capacity / 4 {
     @resize(id, block.capacity / 2)
   }
 
   occupant
+}
+
+// Shifts a child's later siblings in its block over it, once its values have gone to `to`.
+inline fn Seating.close_up(edit self, child: Slot, to: Seat) {
+  spec was = old self
+  proved require @is_sound(), @is_seated(child), to <= spare_seat
+  claim @is_sound(), @keeps_others(was, child), not @is_seated(child), @spots.size == was.spots.size
+  claim if to == spare_seat { @origin(spare_seat) == was.origin(was.spot(child).seat) }
+  claim every id: BlockId {
+    @block(id).count == was.block(id).count - Int(id == was.spot(child).block)
+  }
+
+  Spot { seat, block: id } = @spots[child]
+  @note(Shift { from: seat, to, count: 1 })
+  @shift(Shift { from: seat + 1, to: seat, count: @blocks[id].end() - seat - 1 }, id)
+  @blocks[id].count -= 1
+  proof room_is_kept(was, self)
+  proof chains_are_kept(was, self)
 }
 
 // Takes the descendants of a node that has left its seat out of theirs. Returns its slot and
@@ -203,7 +347,7 @@ fn Seating.remove_descendants(edit self, top: Occupant) -> List<Slot> {
     while id != no_block {
       block = @blocks[id]
       found.extend(@occupants[block.start..block.end()])
-      @shifts.push(Shift { from: block.start, to: no_seat, count: block.count })
+      @note(Shift { from: block.start, to: no_seat, count: block.count })
       @release(id)
       id = block.next
     }
@@ -216,22 +360,62 @@ fn Seating.remove_descendants(edit self, top: Occupant) -> List<Slot> {
 
 // Moves nodes to seats in the block `id`.
 fn Seating.shift(edit self, shift: Shift, id: BlockId) {
+  spec was = old self
+  proved require shift.to != no_seat
+  proved require every seat: Seat {
+    if shift.leaves(seat) { @spot(@slot_in(seat)).seat == seat }
+  }
+
+  claim @occupants.size == was.occupants.size, @spots.size == was.spots.size
+  claim every seat: Seat { @origin(seat) == was.origin(shift.source(seat)) }
+  claim every seat: Seat {
+    @occupant(seat)
+      == was.occupant(if shift.fills(seat) { seat - shift.to + shift.from } else { seat })
+  }
+
+  claim every slot: Slot { @follows(was, slot, shift, id, shift.count) }
+
   if shift.count == 0 { return }
   @occupants.copy_items(shift.from, shift.to, shift.count)
   for seat in shift.to..shift.to + shift.count {
+    invariant @spots.size == was.spots.size
+    invariant every slot: Slot { @follows(was, slot, shift, id, seat - shift.to) }
+
     @spots[@occupants[seat].word.slot()] = Spot { seat, block: id }
   }
+
+  @note(shift)
+}
+
+inline fn Seating.note(edit self, shift: Shift) {
+  claim every seat: Seat { @origin(seat) == (old self).origin(shift.source(seat)) }
 
   @shifts.push(shift)
 }
 
 fn Seating.resize(edit self, id: BlockId, capacity: Count) {
+  spec was = old self
+  proved require @is_sound(), @is_used(id), is_capacity(capacity), @block(id).count <= capacity
+  claim @is_sound(),
+    @keeps_others(was, none),
+    @origin(spare_seat) == was.origin(spare_seat),
+    @spots.size == was.spots.size
+  claim @block(id).capacity == capacity
+  claim every other: BlockId { @block(other).count == was.block(other).count }
+  claim every slot: Slot {
+    if was.is_seated(slot) {
+      @spot(slot).block == was.spot(slot).block and @position_of(slot) == was.position_of(slot)
+    }
+  }
+
   block = @blocks[id]
   start = @allocate(capacity)
+  spec allocated = self
   @shift(Shift { from: block.start, to: start, count: block.count }, id)
   @blocks[id].start = start
   @blocks[id].capacity = capacity
   @free(block.start, block.capacity)
+  proof chains_are_kept(was, self)
 }
 
 // Returns the start of a range of empty seats.

@@ -139,6 +139,18 @@ spec fn differ_only_in_rank(before: [Block], after: [Block]) -> Bool {
     and every id, block in before { after[id] == Block { ..block, rank: after[id].rank } }
 }
 
+proof fn chains_are_kept(was: Seating, now: Seating) {
+  require was.has_sound_chains(), now.roles == was.roles, now.heads.size == now.spots.size
+  require now.block(no_block) == was.block(no_block),
+    every slot: Slot { now.head(slot) == was.head(slot) }
+  require every id: BlockId {
+    now.has_links(id, was.block(id).next, was.block(id).previous)
+      and now.block(id).last == was.block(id).last
+  }
+
+  claim now.has_sound_chains()
+}
+
 proof fn doubling_keeps_chains(was: Seating, now: Seating) {
   require was.has_sound_chains(),
     now.blocks == was.blocks,
@@ -165,7 +177,6 @@ proof fn first_block_is_a_chain(was: Seating, now: Seating, parent: Slot, added:
   claim now.has_sound_chains()
 }
 
-// The chain's links are the old ones, except that two blocks have a new next and previous block.
 spec fn Seating.has_links(self, id: BlockId, next: BlockId, previous: BlockId) -> Bool {
   @block(id).next == next and @block(id).previous == previous
 }
