@@ -6,7 +6,7 @@
 
 import ./nodes { NodeWord, Slot, root, root_word }
 
-part ranks, proofs/blocks, proofs/seats
+part ranks, proofs/blocks, proofs/seats, proofs/removal
 
 pub type Seat = Size
 pub type BlockId = Size
@@ -120,25 +120,58 @@ pub inline fn Seating.each_block(self, parent: Seat, visit: fn(BlockId, Block)) 
 
 // Seats a new node after a sibling, or first if there's none.
 pub fn Seating.insert(edit self, word: NodeWord, parent: Slot, after: Slot?) {
+  spec was = old self
+  proved require @is_valid(), @has_place(parent, after), not @is_seated(word.slot())
+  proved require every slot: Slot { not @is_child(slot, word.slot()) }
+  claim @is_valid(),
+    @has_seated(was, word, parent, after),
+    @spots.size == max(was.spots.size, word.slot() + 1)
+  claim @keeps_others(was.without_shifts(), word.slot())
+
+  proof first_block_has_a_child(self, word.slot())
   @forget_shifts()
   @add(Occupant { word }, parent, after)
 }
 
 // Seats a child of `from` after one of `to`'s other children, or first if there's none.
 pub fn Seating.move(edit self, child: Slot, from: Slot, to: Slot, after: Slot?) {
+  spec was = old self
+  proved require @is_valid(), @is_child(child, from), @is_seated(from), @has_place(to, after)
+  proved require child != from, child != to, after != child
+  claim @is_valid(), @has_seated(was, was.word_of(child), to, after), @spots.size == was.spots.size
+  claim @keeps_others(was.without_shifts(), child),
+    @origin(@spot(child).seat) == was.spot(child).seat
+
   @forget_shifts()
   @add(@unseat(child, from, spare_seat), to, after)
+  @fetch_spare(child)
+}
+
+inline fn Seating.fetch_spare(edit self, child: Slot) {
+  proved require @is_valid(), @is_seated(child)
+  claim @is_valid(),
+    @keeps_others(old self, child),
+    @origin(@spot(child).seat) == (old self).origin(spare_seat)
+
   @note(Shift { from: spare_seat, to: @spots[child].seat, count: 1 })
 }
 
 // Takes a child and its descendants out of their seats. Returns its slot and then theirs.
 pub fn Seating.remove(edit self, child: Slot, parent: Slot) -> List<Slot> {
+  spec was = old self
+  proved require @is_valid(), @is_child(child, parent), @is_seated(parent), child != parent
+  claim @is_valid(), was.is_subtree(result, child), @keeps_all_but(was.without_shifts(), result)
+  claim @spots.size == was.spots.size
+
   @forget_shifts()
   @remove_descendants(@unseat(child, parent, no_seat))
 }
 
 // Only a removal makes more than a few shifts, and the room for those isn't kept.
 inline fn Seating.forget_shifts(edit self) {
+  claim self == (old self).without_shifts()
+  claim if (old self).is_valid() { @is_valid() }
+
   if @shifts.size > 1024 { @shifts = [] } else { @shifts.clear() }
 }
 
@@ -146,10 +179,9 @@ inline fn Seating.forget_shifts(edit self) {
 fn Seating.add(edit self, child: Occupant, parent: Slot, after: Slot?) {
   spec slot = child.word.slot()
   proved require @is_valid(),
-    @is_seated(parent),
+    @has_place(parent, after),
     not @is_seated(slot),
     child.children == @head(slot)
-  proved require if after is some(sibling) { @is_child(sibling, parent) }
   claim @is_valid(), @has_seated(old self, child.word, parent, after), @keeps_others(old self, slot)
   claim @spots.size == max(old @spots.size, slot + 1),
     @origin(spare_seat) == (old self).origin(spare_seat)
@@ -166,8 +198,7 @@ fn Seating.add(edit self, child: Occupant, parent: Slot, after: Slot?) {
 // Returns the block and the position in it that come straight after a sibling. The block may be
 // full.
 inline fn Seating.find_opening(edit self, parent: Slot, after: Slot?) -> (BlockId, Int) {
-  proved require @is_valid(), @is_seated(parent)
-  proved require if after is some(sibling) { @is_child(sibling, parent) }
+  proved require @is_valid(), @has_place(parent, after)
   claim @is_sound(), @has_only_grown(old self, parent), @has_opening(parent, result.0, result.1)
   claim every slot: Slot {
     @sits_ahead(slot, result.0, result.1)
@@ -341,21 +372,49 @@ inline fn Seating.close_up(edit self, child: Slot, to: Seat) {
 // Takes the descendants of a node that has left its seat out of theirs. Returns its slot and
 // theirs.
 fn Seating.remove_descendants(edit self, top: Occupant) -> List<Slot> {
+  spec was = old self
+  proved require @is_valid(),
+    not @is_seated(top.word.slot()),
+    top.children == @head(top.word.slot())
+  claim @is_valid(), was.is_subtree(result, top.word.slot()), @keeps_all_but(was, result)
+
   var found: List<Occupant> = [top], done = 0
+  spec var search = Search { was, top: top.word.slot(), offsets: was.blocks.map(_ => -1) }
   while found.get(done) is some(parent) {
+    invariant search.was == was, search.top == top.word.slot(), 0 <= done <= found.size
+    invariant search.has_found(found),
+      search.has_released(self),
+      search.has_reached(done - 1, no_block)
+
     var id = parent.children
     while id != no_block {
+      invariant search.was == was,
+        search.top == top.word.slot(),
+        done < found.size,
+        found[done] == parent
+      invariant search.has_found(found), search.has_released(self), search.has_reached(done, id)
+      invariant id == no_block or was.is_in_chain(id, parent.word.slot())
+
+      spec before = self
+      spec listed = found
       block = @blocks[id]
       found.extend(@occupants[block.start..block.end()])
       @note(Shift { from: block.start, to: no_seat, count: block.count })
       @release(id)
+      proof search_goes_on(search, listed, found, done, id)
+      proof search_releases(search, before, self, id, listed.size)
+      spec search = search.with_block(id, listed.size)
       id = block.next
     }
 
     done += 1
   }
 
-  found.map(occupant => occupant.word.slot())
+  spec released = self
+  @heads = proof_only(@heads.map(id => if @is_used(id) { id } else { no_block }))
+  slots = found.map(occupant => occupant.word.slot())
+  proof search_ends(search, found, slots, released, self)
+  slots
 }
 
 // Moves nodes to seats in the block `id`.

@@ -63,6 +63,10 @@ spec fn Seating.has_sound_seats(self) -> Bool {
     }
 }
 
+pub spec fn Seating.has_place(self, parent: Slot, after: Slot?) -> Bool {
+  @is_seated(parent) and if after is some(sibling) { @is_child(sibling, parent) }
+}
+
 // A child could go at this position, in the only block that may be empty.
 spec fn Seating.has_opening(self, parent: Slot, id: BlockId, position: Int) -> Bool {
   @is_in_chain(id, parent) and 0 <= position <= @block(id).count and every other: BlockId {
@@ -133,6 +137,8 @@ pub spec fn source_before(shifts: [Shift], seat: Int) -> Int {
   source_before(shifts[..shifts.size - 1], last.source(seat))
 }
 
+pub spec fn Seating.without_shifts(self) -> Seating { Seating { ..self, shifts: [] } }
+
 // Where a seat's values were before this edit.
 pub spec fn Seating.origin(self, seat: Int) -> Int { source_before(@shifts, seat) }
 
@@ -154,6 +160,12 @@ spec fn Seating.follows(
 }
 
 // ## Lemmas
+
+proof fn first_block_has_a_child(seating: Seating, parent: Slot) {
+  require seating.is_valid()
+  claim seating.head(parent) == no_block
+    or seating.is_child(seating.slot_in(seating.block(seating.head(parent)).start), parent)
+}
 
 proof fn new_block_keeps_nodes(
   was: Seating,
