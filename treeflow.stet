@@ -13,7 +13,7 @@ import ./core/prefetching { prefetch_after, prefetch_around }
 import ./core/rules { Rule, rules_of, undeclared }
 import ./core/schema { Schema }
 import ./core/seating { no_block }
-import ./core/shape { Gap, Shape, has_no_circle }
+import ./core/shape { Gap, Shape, is_outside }
 import ./core/values { Cell, Row, Values, no_row }
 
 // Names a node, until it's removed. Use it only with the tree that it came from, or a copy of that.
@@ -106,7 +106,16 @@ fn Tree.data_in(self, slot: Slot) -> read Data {
 // ## Editing it
 
 pub fn Tree.insert(edit self, place: Place, take node_data: Data) -> Node fails Refusal {
-  claim if fails { identical(self, old self) } else { @has(result) and not @is_current() }
+  spec was = old @shape
+  claim if was.refusal_at(place) is some(reason) { fails reason } else { succeeds }
+  claim if fails { identical(self, old self) } else { not @is_current() }
+  claim if succeeds {
+    not was.holds(result) and @shape.parent_of(result) == was.parent_at(place)
+  }
+
+  claim if succeeds {
+    every node: Node { @has(node) == (was.holds(node) or node == result) }
+  }
 
   gap = @shape.gap_at(place)
   @note_around(gap)
@@ -130,7 +139,19 @@ pub fn Tree.set(edit self, node: Node, take node_data: Data) fails Refusal {
 // Moves a node with its descendants. A place beside the node itself leaves it where it is.
 pub fn Tree.move(edit self, node: Node, place: Place) fails Refusal {
   claim if fails { identical(self, old self) } else { not @is_current() }
-  claim if has_no_circle(old @shape.links) { has_no_circle(@shape.links) }
+  spec was = old @shape
+  spec refusal = if was.holds(node) {
+    was.refusal_to_move(slot_of(node), place)
+  } else {
+    some(Refusal.no_such_node)
+  }
+
+  claim if refusal is some(reason) { fails reason } else { succeeds }
+  claim if succeeds { @shape.parent_of(node) == was.parent_at(place) }
+  claim every other: Node {
+    @has(other) == was.holds(other)
+      and (other == node or not was.holds(other) or @shape.parent_of(other) == was.parent_of(other))
+  }
 
   slot = @shape.slot(node)
   to = @shape.gap_for_move(slot, place)
@@ -144,7 +165,24 @@ pub fn Tree.move(edit self, node: Node, place: Place) fails Refusal {
 // Removes a node with its descendants.
 pub fn Tree.remove(edit self, node: Node) fails Refusal {
   claim if fails { identical(self, old self) } else { not @is_current() }
-  claim if succeeds { not @has(node) and @shape.has_expired(node) }
+  spec was = old @shape
+  claim if not was.holds(node) {
+    fails :no_such_node
+  } else if slot_of(node) == nodes.root {
+    fails :removing_root
+  } else {
+    succeeds
+  }
+
+  claim if succeeds {
+    every other: Node {
+      if was.holds(other) and not is_outside(was.links, slot_of(other), slot_of(node)) {
+        not @has(other) and @shape.has_expired(other)
+      } else {
+        @has(other) == was.holds(other)
+      }
+    }
+  }
 
   slot = @shape.slot(node)
   @note_around(@shape.gap_around(slot) else fail Refusal.removing_root)

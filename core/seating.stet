@@ -6,7 +6,7 @@
 
 import ./nodes { NodeWord, Slot, root, root_word }
 
-part ranks, proofs/blocks, proofs/seats, proofs/removal
+part ranks, proofs/blocks, proofs/seats, proofs/removal, proofs/neighbors
 
 pub type Seat = Size
 pub type BlockId = Size

@@ -1,7 +1,7 @@
 // The shape of an ordered tree, with nothing about what its nodes hold.
 
 import ./nodes { Generation, Node, NodeWord, Slot, generation_of, node_in, retired, root, slot_of }
-import ./seating { Seat, Seating, no_seat }
+import ./seating { Seat, Seating, finds_neighbors, no_seat, siblings_are_ordered }
 
 part proofs/shape
 
@@ -32,17 +32,29 @@ pub type Shape {
   vacant: List<Slot> = [],
   retired_count: Size = 0,
 }
+  claim @is_tree()
+  claim has_no_circle(@links)
   // A removed node never comes back.
   claim every pub method { generations_only_grew(old @links, @links) }
 
 // Returns a tree that has only its root.
-pub fn Shape.new() -> Shape { Shape { links: [Links {}], seating: Seating.new() } }
+pub fn Shape.new() -> Shape {
+  claim every slot: Slot { result.is_live(slot) == (slot == root) }
 
-pub fn Shape.size(self) -> Int { @links.size - @vacant.size - @retired_count }
+  proof lone_root_has_no_circle([Links {}])
+  Shape { links: [Links {}], seating: Seating.new() }
+}
+
+pub fn Shape.size(self) -> Int {
+  claim result == @links.size - @links.count(links => links.is_vacant)
+
+  @links.size - @vacant.size - @retired_count
+}
 
 pub fn Shape.node(self, slot: Slot) -> Node { node_in(slot, @links[slot].generation) }
 
 pub fn Shape.has(self, node: Node) -> Bool {
+  claim result == @holds(node)
   claim if @has_expired(node) { not result }
 
   @links.get(slot_of(node)) is some(links)
@@ -66,10 +78,16 @@ fn Shape.slot_at(self, seat: Seat) -> Slot? {
 }
 
 pub fn Shape.previous(self, slot: Slot) -> Slot? {
+  claim if @is_live(slot) { result == @seating.previous_of(slot) }
+
   @slot_at(@seating.previous(@seating.spots[slot]))
 }
 
-pub fn Shape.next(self, slot: Slot) -> Slot? { @slot_at(@seating.next(@seating.spots[slot])) }
+pub fn Shape.next(self, slot: Slot) -> Slot? {
+  claim if @is_live(slot) { result == @seating.next_of(slot) }
+
+  @slot_at(@seating.next(@seating.spots[slot]))
+}
 
 // The nodes next to one. A parent has the same children as before if it has the same last child,
 // and each child has the same previous sibling.
@@ -97,10 +115,30 @@ pub fn Shape.children(self, parent: Slot) -> List<Node> {
 
 // Returns the gap that a node would leave, or none for the root.
 pub fn Shape.gap_around(self, slot: Slot) -> Gap? {
+  claim if @is_live(slot) {
+    if result is some(gap) {
+      gap == Gap {
+        parent: gap.parent,
+        previous: @seating.previous_of(slot),
+        next: @seating.next_of(slot),
+      } and @seating.is_child(slot, gap.parent)
+    } else {
+      slot == root
+    }
+  }
+
   Gap { parent: try @links[slot].parent, previous: @previous(slot), next: @next(slot) }
 }
 
 pub fn Shape.gap_at(self, place: Place) -> Gap fails Refusal {
+  claim if @refusal_at(place) is some(reason) { fails reason } else { succeeds }
+  claim if succeeds {
+    @is_live(result.parent) and @seating.is_gap(result.parent, result.previous, result.next)
+  }
+
+  claim if succeeds { @names(place, result) }
+
+  proof if @holds(anchor_of(place)) { finds_neighbors(@seating, slot_of(anchor_of(place))) }
   match place {
     :first_in(node) => {
       parent = @slot(node)
@@ -123,9 +161,15 @@ pub fn Shape.gap_at(self, place: Place) -> Gap fails Refusal {
 
 // Returns the gap that a node would fill if it moved to a place, once it has left its own.
 pub fn Shape.gap_for_move(self, slot: Slot, place: Place) -> Gap fails Refusal {
-  claim if succeeds { is_outside(@links, result.parent, slot) }
+  proved require @is_live(slot)
+  claim if @refusal_to_move(slot, place) is some(reason) { fails reason } else { succeeds }
+  claim if succeeds {
+    @can_move(slot, result) and result.parent == @parent_at(place)
+  }
 
   gap = @gap_at(place)
+  proof finds_neighbors(@seating, slot)
+  proof siblings_are_ordered(@seating)
   if @is_inside(gap.parent, slot) { fail :inside_itself }
   if gap.previous == slot { return Gap { ..gap, previous: @previous(slot) } }
   if gap.next == slot { return Gap { ..gap, next: @next(slot) } }
@@ -134,11 +178,13 @@ pub fn Shape.gap_for_move(self, slot: Slot, place: Place) -> Gap fails Refusal {
 
 // Whether a node is `top` or one of its descendants.
 fn Shape.is_inside(self, slot: Slot, top: Slot) -> Bool {
-  claim result or is_outside(@links, slot, top)
+  claim result != is_outside(@links, slot, top)
 
   var ancestor = slot
   while ancestor != top {
-    proof outside_if_parent_is(@links, ancestor, top)
+    invariant is_outside(@links, ancestor, top) == is_outside(@links, slot, top)
+
+    proof outside_as_parent_is(@links, ancestor, top)
     ancestor = @links[ancestor].parent else return false
   }
 
@@ -147,6 +193,13 @@ fn Shape.is_inside(self, slot: Slot, top: Slot) -> Bool {
 
 // Adds a node, in a gap from `gap_at`. After each of these edits, see `seating.shifts`.
 pub fn Shape.insert(edit self, gap: Gap) -> Slot {
+  spec was = old self
+  proved require @seating.has_place(gap.parent, gap.previous)
+  claim not was.is_live(result),
+    result <= was.links.size,
+    @links.size == max(was.links.size, result + 1)
+  claim @has_placed(was, result, gap)
+
   slot = @vacant.pop() else {
     @links.push(Links {})
     Slot(@links.size - 1)
@@ -154,40 +207,155 @@ pub fn Shape.insert(edit self, gap: Gap) -> Slot {
 
   @links[slot].is_vacant = false
   @links[slot].parent = gap.parent
-  @seating.insert(NodeWord.of(@node(slot)), gap.parent, gap.previous)
+  @seating.insert(NodeWord.of(node_in(slot, @links[slot].generation)), gap.parent, gap.previous)
+  proof new_node_is_outside(was, gap.parent, slot)
+  proof moving_makes_no_circle(was.links, @links, slot, gap.parent)
   slot
 }
 
 // Moves a node with its descendants, to a gap from `gap_for_move`.
 pub fn Shape.move(edit self, slot: Slot, gap: Gap) {
-  claim if has_no_circle(old @links) and is_outside(old @links, gap.parent, slot) {
-    has_no_circle(@links)
-  } by {
-    moving_makes_no_circle(old @links, @links, slot, gap.parent)
-  }
+  spec was = old self
+  proved require @is_live(slot), @can_move(slot, gap)
+  claim @has_placed(was, slot, gap), @links.size == was.links.size
+  claim @seating.origin(@seating.spot(slot).seat) == was.seating.spot(slot).seat
 
-  @seating.move(slot, @parent_to_leave(slot), gap.parent, gap.previous)
+  from = @parent_to_leave(slot)
+  @seating.move(slot, from, gap.parent, gap.previous)
   @links[slot].parent = gap.parent
+  proof moving_makes_no_circle(was.links, @links, slot, gap.parent)
 }
 
 // Removes a node with its descendants, and returns their slots.
 pub fn Shape.remove(edit self, slot: Slot) -> List<Slot> {
-  claim @links[slot].generation > (old @links)[slot].generation
+  spec was = old self
+  proved require @is_live(slot)
+  claim every each: Slot {
+    result.has(each) == (was.is_live(each) and not is_outside(was.links, each, slot))
+  }
 
-  removed = @seating.remove(slot, @parent_to_leave(slot))
-  @vacate(slot)
-  for descendant in removed[1..] { @vacate(descendant) }
+  claim @has_vacated(was, result), @seating.keeps_all_but(was.seating.without_shifts(), result)
+
+  parent = @parent_to_leave(slot)
+  removed = @seating.remove(slot, parent)
+  for done, gone in removed {
+    invariant @has_vacated(was, removed[..done]), @lists_vacant_slots()
+
+    generation = @links[gone].generation + 1
+    @links[gone] = Links { generation, is_vacant: true }
+    if generation == retired { @retired_count += 1 } else { @vacant.push(gone) }
+  }
+
+  proof subtree_is_inside(was, removed, slot)
+  proof cutting_makes_no_circle(was.links, @links)
   removed
 }
 
 fn Shape.parent_to_leave(self, slot: Slot) -> Slot {
+  claim @links[slot].parent == result, result != slot
+
+  proof no_node_is_its_parent(@links, slot)
   @links[slot].parent else panic("the root is never moved or removed")
 }
 
-fn Shape.vacate(edit self, slot: Slot) {
-  generation = @links[slot].generation + 1
-  @links[slot] = Links { generation, is_vacant: true }
-  if generation == retired { @retired_count += 1 } else { @vacant.push(slot) }
+// ## What the claims mean
+
+pub spec fn Shape.is_live(self, slot: Slot) -> Bool {
+  slot < @links.size and not @links[slot].is_vacant
+}
+
+pub spec fn Shape.holds(self, node: Node) -> Bool {
+  @is_live(slot_of(node)) and @links[slot_of(node)].generation == generation_of(node)
+}
+
+pub spec fn Shape.parent_of(self, node: Node) -> Slot? { parent_of(@links, slot_of(node)) }
+
+// Every node but the root has a parent, and sits among that parent's children and nowhere else.
+spec fn Shape.is_tree(self) -> Bool {
+  @seating.is_valid()
+    and @seating.spots.size == @links.size
+    and @is_live(root)
+    and @lists_vacant_slots()
+    and every slot: Slot {
+      @seating.is_seated(slot) == @is_live(slot)
+        and (parent_of(@links, slot) is none) == (slot == root or not @is_live(slot))
+        and if @is_live(slot) {
+          @seating.parent_of(slot) == @links[slot].parent
+            and @seating.word_of(slot) == NodeWord.of(node_in(slot, @links[slot].generation))
+            and if @links[slot].parent is some(parent) { @is_live(parent) }
+        }
+    }
+}
+
+// The slots that can be reused are each listed once, and `size` counts the others.
+spec fn Shape.lists_vacant_slots(self) -> Bool {
+  @vacant.size + @retired_count == @links.count(links => links.is_vacant)
+    and every i, slot in @vacant {
+      slot < @links.size and not @is_live(slot) and every j in 0..i { @vacant[j] != slot }
+    }
+}
+
+pub spec fn anchor_of(place: Place) -> Node {
+  match place {
+    :first_in(node) | :last_in(node) | :before(node) | :after(node) => node
+  }
+}
+
+// The parent that a node has once it's put in a place.
+pub spec fn Shape.parent_at(self, place: Place) -> Slot? {
+  anchor = slot_of(anchor_of(place))
+  if place is :first_in(_) | :last_in(_) { anchor } else { parent_of(@links, anchor) }
+}
+
+pub spec fn Shape.refusal_at(self, place: Place) -> Refusal? {
+  if not @holds(anchor_of(place)) { return :no_such_node }
+  if place is :before(_) | :after(_) and slot_of(anchor_of(place)) == root { return :beside_root }
+  none
+}
+
+pub spec fn Shape.refusal_to_move(self, slot: Slot, place: Place) -> Refusal? {
+  if @refusal_at(place) is some(reason) { return reason }
+  if is_outside(@links, try @parent_at(place), slot) { none } else { :inside_itself }
+}
+
+spec fn Shape.names(self, place: Place, gap: Gap) -> Bool {
+  gap.parent == @parent_at(place) and match place {
+    :first_in(_) => gap.previous is none
+    :last_in(_) => gap.next is none
+    :before(node) => gap.next == slot_of(node)
+    :after(node) => gap.previous == slot_of(node)
+  }
+}
+
+pub spec fn Shape.can_move(self, slot: Slot, gap: Gap) -> Bool {
+  is_outside(@links, gap.parent, slot)
+    and @seating.has_place(gap.parent, gap.previous)
+    and gap.previous != slot
+}
+
+// A node is in a gap, and no other has changed its name, its parent or its order.
+pub spec fn Shape.has_placed(self, was: Shape, slot: Slot, gap: Gap) -> Bool {
+  slot < @links.size
+    and @links[slot]
+      == Links { generation: was.links.get(slot)?.generation else 0, parent: gap.parent }
+    and (every other: Slot { other == slot or @links.get(other) == was.links.get(other) })
+    and @seating.has_seated(was.seating, @seating.word_of(slot), gap.parent, gap.previous)
+    and @seating.keeps_others(was.seating.without_shifts(), slot)
+}
+
+// Some slots have gone on to their next generation with no node, and the others are as they were.
+pub spec fn Shape.has_vacated(self, was: Shape, gone: [Slot]) -> Bool {
+  @links.size == was.links.size and every slot: Slot {
+    if slot < @links.size {
+      if gone.has(slot) {
+        @links[slot].is_vacant
+          and @links[slot].parent is none
+          and @links[slot].generation > was.links[slot].generation
+      } else {
+        @links[slot] == was.links[slot]
+      }
+    }
+  }
 }
 
 // A node's slot has moved on to a later generation, which lasts as long as generations only grow.

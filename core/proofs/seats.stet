@@ -16,7 +16,7 @@ pub spec fn Seating.word_of(self, slot: Slot) -> NodeWord { @occupant(@spot(slot
 
 pub spec fn Seating.parent_of(self, slot: Slot) -> Slot? { @role(@spot(slot).block).parent }
 
-pub spec fn Seating.is_child(self, slot: Slot, parent: Slot) -> Bool {
+pub spec fn Seating.is_child(self, slot: Slot, parent: Slot?) -> Bool {
   @is_seated(slot) and @parent_of(slot) == parent
 }
 

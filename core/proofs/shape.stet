@@ -1,15 +1,19 @@
-// The lemmas that show that a move can't make a node its own ancestor.
+// The lemmas that show that no edit makes a node its own ancestor.
 
 part of shape
 
-proof fn outside_if_parent_is(links: [Links], slot: Slot, top: Slot) {
+proof fn outside_as_parent_is(links: [Links], slot: Slot, top: Slot) {
   require slot != top
-  claim if parent_of(links, slot) is none { is_outside(links, slot, top) }
-  claim if parent_of(links, slot) is some(parent) and is_outside(links, parent, top) {
-    is_outside(links, slot, top)
-  }
+  claim is_outside(links, slot, top)
+    == if parent_of(links, slot) is some(parent) { is_outside(links, parent, top) } else { true }
 
   if parent_of(links, slot) is some(parent) {
+    prove every steps: Steps {
+      if avoids_within(links, slot, top, steps.count) { is_outside(links, parent, top) }
+    } by {
+      is_outside_after(links, parent, top, Steps { count: steps.count - 1 })
+    }
+
     prove every steps: Steps {
       if avoids_within(links, parent, top, steps.count) { is_outside(links, slot, top) }
     } by {
@@ -88,5 +92,131 @@ proof fn outside_is_untouched(
 
   if parent_of(before, slot) is some(above) {
     outside_is_untouched(before, after, moved, parent, above, steps - 1, spare)
+  }
+}
+
+proof fn lone_root_has_no_circle(links: [Links]) {
+  require links == [Links {}]
+  claim has_no_circle(links)
+
+  spec one = Steps { count: 1 }
+  prove every slot: Slot {
+    any steps: Steps { ends_within(links, slot, steps.count) }
+  } by {
+    ends_after(links, slot, one)
+  }
+}
+
+proof fn ends_after(links: [Links], slot: Slot, steps: Steps) {
+  claim if ends_within(links, slot, steps.count) {
+    any each: Steps { ends_within(links, slot, each.count) }
+  }
+}
+
+proof fn no_node_is_its_parent(links: [Links], slot: Slot) {
+  require has_no_circle(links)
+  claim parent_of(links, slot) != slot
+
+  prove every steps: Steps {
+    if ends_within(links, slot, steps.count) { parent_of(links, slot) != slot }
+  } by {
+    loop_never_ends(links, slot, steps.count)
+  }
+}
+
+proof fn loop_never_ends(links: [Links], slot: Slot, steps: Int) {
+  claim if parent_of(links, slot) == slot { not ends_within(links, slot, steps) }
+
+  if steps > 0 { loop_never_ends(links, slot, steps - 1) }
+}
+
+// A set of slots that has each one's parent, and not `top`, has only nodes that are outside it.
+proof fn stays_outside(links: [Links], set: [Bool], slot: Slot, top: Slot, steps: Int) {
+  require set.get(top) != true, set.get(slot) == true, ends_within(links, slot, steps)
+  require every each: Slot {
+    if set.get(each) == true and parent_of(links, each) is some(parent) { set.get(parent) == true }
+  }
+
+  claim avoids_within(links, slot, top, steps)
+
+  if parent_of(links, slot) is some(parent) { stays_outside(links, set, parent, top, steps - 1) }
+}
+
+proof fn new_node_is_outside(shape: Shape, parent: Slot, slot: Slot) {
+  require shape.is_live(parent), not shape.is_live(slot)
+  claim is_outside(shape.links, parent, slot)
+
+  prove every steps: Steps {
+    if ends_within(shape.links, parent, steps.count) { is_outside(shape.links, parent, slot) }
+  } by {
+    stays_outside(
+      shape.links,
+      shape.links.map(links => not links.is_vacant),
+      parent,
+      slot,
+      steps.count,
+    )
+  }
+}
+
+proof fn cutting_makes_no_circle(before: [Links], after: [Links]) {
+  require has_no_circle(before)
+  require every slot: Slot {
+    parent_of(after, slot) is none or parent_of(after, slot) == parent_of(before, slot)
+  }
+
+  claim has_no_circle(after)
+
+  prove every slot: Slot {
+    every steps: Steps {
+      if ends_within(before, slot, steps.count) { ends_within(after, slot, steps.count) }
+    }
+  } by {
+    ends_sooner(before, after, slot, steps.count)
+  }
+}
+
+proof fn ends_sooner(before: [Links], after: [Links], slot: Slot, steps: Int) {
+  require ends_within(before, slot, steps)
+  require every each: Slot {
+    parent_of(after, each) is none or parent_of(after, each) == parent_of(before, each)
+  }
+
+  claim ends_within(after, slot, steps)
+
+  if parent_of(before, slot) is some(parent) { ends_sooner(before, after, parent, steps - 1) }
+}
+
+// Going down from a node by its children finds just the nodes that meet it on their way up.
+proof fn subtree_is_inside(shape: Shape, slots: [Slot], top: Slot) {
+  require shape.is_live(top), shape.seating.is_subtree(slots, top)
+  claim every slot: Slot {
+    slots.has(slot) == (shape.is_live(slot) and not is_outside(shape.links, slot, top))
+  }
+
+  prove every slot: Slot {
+    slots.has(slot) == (shape.is_live(slot) and not is_outside(shape.links, slot, top))
+  } by {
+    prove every steps: Steps {
+      if shape.is_live(slot) and ends_within(shape.links, slot, steps.count) {
+        slots.has(slot) != is_outside(shape.links, slot, top)
+      }
+    } by {
+      is_listed_if_inside(shape, slots, top, slot, steps.count)
+    }
+  }
+}
+
+proof fn is_listed_if_inside(shape: Shape, slots: [Slot], top: Slot, slot: Slot, steps: Int) {
+  require shape.is_live(slot),
+    shape.seating.is_subtree(slots, top),
+    ends_within(shape.links, slot, steps)
+  claim slots.has(slot) != is_outside(shape.links, slot, top)
+
+  if slot != top {
+    outside_as_parent_is(shape.links, slot, top)
+    if parent_of(shape.links, slot) is some(parent) {
+      is_listed_if_inside(shape, slots, top, parent, steps - 1)
+    }
   }
 }
