@@ -12,7 +12,7 @@ import ./core/nodes { Slot, slot_of }
 import ./core/prefetching { prefetch_after, prefetch_around }
 import ./core/rules { Rule, rules_of, undeclared }
 import ./core/schema { Schema }
-import ./core/seating { no_block }
+import ./core/seating { finds_children, no_block }
 import ./core/shape { Gap, Shape, is_outside }
 import ./core/values { Cell, Row, Values, no_row }
 
@@ -93,9 +93,34 @@ pub fn Tree.has(self, node: Node) -> Bool { @shape.has(node) }
 pub fn Tree.data(self, node: Node) -> read Data fails Refusal { @data_in(@shape.slot(node)) }
 
 // Returns none for the root.
-pub fn Tree.parent(self, node: Node) -> Node? fails Refusal { @shape.parent(@shape.slot(node)) }
+pub fn Tree.parent(self, node: Node) -> Node? fails Refusal {
+  claim succeeds == @has(node)
+  claim if succeeds {
+    if result is some(parent) {
+      @has(parent) and @shape.parent_of(node) == slot_of(parent)
+    } else {
+      node == @root()
+    }
+  }
+
+  @shape.parent(@shape.slot(node))
+}
 
 pub fn Tree.children(self, node: Node) -> List<Node> fails Refusal {
+  claim succeeds == @has(node)
+  claim if succeeds {
+    every child: Node {
+      result.has(child) == (@has(child) and @shape.parent_of(child) == slot_of(node))
+    }
+  }
+
+  claim if succeeds {
+    every j in 0..result.size {
+      every i in 0..j { result[i] != result[j] }
+    }
+  }
+
+  proof finds_children(@shape.seating, slot_of(node))
   @shape.children(@shape.slot(node))
 }
 

@@ -1,7 +1,10 @@
 // The shape of an ordered tree, with nothing about what its nodes hold.
 
 import ./nodes { Generation, Node, NodeWord, Slot, generation_of, node_in, retired, root, slot_of }
-import ./seating { Seat, Seating, finds_neighbors, no_seat, siblings_are_ordered }
+import ./seating {
+  Seat, Seating, chain_goes_on, chain_starts, finds_neighbors, no_block, no_seat,
+  siblings_are_ordered,
+}
 
 part proofs/shape
 
@@ -105,10 +108,26 @@ pub fn Shape.neighbors(self, slot: Slot) -> Neighbors {
 pub fn Shape.parent(self, slot: Slot) -> Node? { @node(try @links[slot].parent) }
 
 pub fn Shape.children(self, parent: Slot) -> List<Node> {
-  var children = List<Node>()
-  @seating.each_block(@seat(parent), (_, block) => {
-    for child in @seating.occupants[block.start..block.end()] { children.push(child.word.node()) }
-  })
+  proved require @is_live(parent)
+  claim @names_each(result, @seating.children_of(parent))
+
+  var children = List<Node>(), id = @seating.occupants[@seat(parent)].children
+  proof chain_starts(@seating, parent)
+  while id != no_block {
+    invariant id == no_block or @seating.is_in_chain(id, parent)
+    invariant @names_each(children, @seating.children_ahead(parent, id))
+
+    spec ahead = @seating.children_ahead(parent, id)
+    block = @seating.blocks[id]
+    for i, child in @seating.occupants[block.start..block.end()] {
+      invariant @names_each(children, ahead + @seating.slots_in(id)[..i])
+
+      children.push(child.word.node())
+    }
+
+    proof chain_goes_on(@seating, parent, id)
+    id = block.next
+  }
 
   children
 }
@@ -269,6 +288,11 @@ pub spec fn Shape.holds(self, node: Node) -> Bool {
 }
 
 pub spec fn Shape.parent_of(self, node: Node) -> Slot? { parent_of(@links, slot_of(node)) }
+
+// These are the nodes in some slots.
+pub spec fn Shape.names_each(self, nodes: [Node], slots: [Slot]) -> Bool {
+  nodes.size == slots.size and every i, node in nodes { @holds(node) and slot_of(node) == slots[i] }
+}
 
 // Every node but the root has a parent, and sits among that parent's children and nowhere else.
 spec fn Shape.is_tree(self) -> Bool {

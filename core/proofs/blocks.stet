@@ -35,11 +35,13 @@ pub spec fn Seating.is_earlier(self, id: BlockId, later: BlockId) -> Bool {
 // The links of each chain lead through all of its blocks in order, in both directions.
 spec fn Seating.has_sound_chains(self) -> Bool {
   Block { ..@block(no_block), rank: 0 } == Block {}
+    and @role(no_block).position == 0
     and @heads.size == @spots.size
     and (every id: BlockId {
       if @is_used(id) {
         Block { next, previous, .. } = @block(id)
-        (next == no_block or @is_earlier(id, next))
+        @role(id).position >= 0
+          and (next == no_block or @is_earlier(id, next))
           and (previous == no_block or @is_earlier(previous, id))
           and if @role(id).parent is some(parent) { @head(parent) != no_block }
       }
@@ -166,7 +168,10 @@ proof fn doubling_keeps_chains(was: Seating, now: Seating) {
 proof fn first_block_is_a_chain(was: Seating, now: Seating, parent: Slot, added: BlockId) {
   require was.has_sound_chains(), was.head(parent) == no_block, now.spots == was.spots
   require parent < was.heads.size, now.heads == was.heads.with_item_at(parent, added)
-  require added != no_block, not was.is_used(added), now.is_in_chain(added, parent)
+  require added != no_block,
+    not was.is_used(added),
+    now.is_in_chain(added, parent),
+    now.role(added).position >= 0
   require now.block(added).next == no_block,
     now.block(added).previous == no_block,
     now.block(added).last == added

@@ -63,3 +63,108 @@ pub proof fn siblings_are_ordered(seating: Seating) {
     }
   }
 }
+
+// ## All of a node's children
+
+pub spec fn Seating.children_of(self, parent: Slot) -> [Slot] {
+  opaque
+  @slots_through(@block(@head(parent)).last)
+}
+
+// The children that come before a block, or all of them once the chain has ended.
+pub spec fn Seating.children_ahead(self, parent: Slot, id: BlockId) -> [Slot] {
+  if id == no_block { @children_of(parent) } else { @slots_through(@block(id).previous) }
+}
+
+spec fn Seating.slots_through(self, id: BlockId) -> [Slot] {
+  decreases max(@role(id).position, 0)
+
+  if not @is_used(id) { return [] }
+  previous = @block(id).previous
+  if 0 <= @role(previous).position and @is_earlier(previous, id) {
+    @slots_through(previous) + @slots_in(id)
+  } else {
+    @slots_in(id)
+  }
+}
+
+pub spec fn Seating.slots_in(self, id: BlockId) -> [Slot] {
+  claim result.size == @block(id).count
+  claim every i, slot in result { slot == @slot_in(@block(id).start + i) }
+
+  range_list(0, @block(id).count).map(i => @slot_in(@block(id).start + i))
+}
+
+// A list has a parent's children in order, as far as the end of a block.
+spec fn Seating.lists_through(self, slots: [Slot], id: BlockId) -> Bool {
+  slots.last() == @last_of(id)
+    and (every slot: Slot { slots.has(slot) == @sits_ahead(slot, id, @block(id).count) })
+    and (every i, slot in slots { @previous_of(slot) == slots.get(i - 1) })
+    and every j in 0..slots.size {
+      every i in 0..j { @is_before(slots[i], slots[j]) }
+    }
+}
+
+proof fn blocks_list_their_nodes(seating: Seating, id: BlockId) {
+  require seating.is_valid(), seating.is_used(id)
+  decreases seating.role(id).position
+  claim seating.lists_through(seating.slots_through(id), id)
+
+  previous = seating.block(id).previous
+  own = seating.slots_in(id)
+  prove every i, slot in own {
+    seating.is_seated(slot) and seating.spot(slot).block == id and seating.position_of(slot) == i
+  }
+
+  prove every slot: Slot {
+    if seating.is_seated(slot) and seating.spot(slot).block == id {
+      own[seating.position_of(slot)] == slot
+    }
+  }
+
+  if previous != no_block { blocks_list_their_nodes(seating, previous) }
+}
+
+// `children_of` has each node whose parent this is, once and in order, and no other.
+pub proof fn finds_children(seating: Seating, parent: Slot) {
+  spec children = seating.children_of(parent)
+
+  require seating.is_valid()
+
+  claim every slot: Slot { children.has(slot) == seating.is_child(slot, parent) }
+  claim every j in 0..children.size {
+    every i in 0..j { seating.is_before(children[i], children[j]) }
+  }
+
+  claim children.last() == seating.last_child_of(parent)
+  claim every i, slot in children { seating.previous_of(slot) == children.get(i - 1) }
+
+  unfold seating.children_of(parent)
+  if seating.head(parent) != no_block {
+    blocks_list_their_nodes(seating, seating.block(seating.head(parent)).last)
+  }
+}
+
+// What a loop over a parent's blocks needs to know as it starts, and as it leaves each one.
+pub proof fn chain_starts(seating: Seating, parent: Slot) {
+  spec first = seating.head(parent)
+
+  require seating.is_valid()
+
+  claim first == no_block or seating.is_in_chain(first, parent)
+  claim seating.children_ahead(parent, first) == []
+
+  unfold seating.children_of(parent)
+}
+
+pub proof fn chain_goes_on(seating: Seating, parent: Slot, id: BlockId) {
+  spec next = seating.block(id).next
+
+  require seating.is_valid(), seating.is_in_chain(id, parent)
+
+  claim next == no_block or seating.is_in_chain(next, parent)
+  claim seating.children_ahead(parent, next)
+    == seating.children_ahead(parent, id) + seating.slots_in(id)
+
+  unfold seating.children_of(parent)
+}
