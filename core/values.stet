@@ -3,7 +3,7 @@
 // Each seat has a row, with a value for each attribute. So a node's values are adjacent, and are
 // followed by its next sibling's.
 
-import ./seating { Block, BlockId, Seat, Shift, no_block, no_seat }
+import ./seating { Block, BlockId, Seat, Shift, no_block, no_seat, source_before }
 
 // The index of a seat's first value.
 pub type Row = Size
@@ -19,11 +19,19 @@ pub inline fn Cell.computed(self) -> read Value {
 }
 
 // Between refreshes, the rows may stop short of the newest seats.
-pub type Values<Value: Owned + Copy> { attribute_count: Size, pub cells: List<Cell<Value>> = [] }
+pub type Values<Value: Owned + Copy> {
+  pub readonly attribute_count: Size,
+  pub cells: List<Cell<Value>> = [],
+}
 
 pub fn Values.new(attribute_count: Size) -> Values<Value> { Values { attribute_count } }
 
-pub inline fn Values.grow_to(edit self, seats: Size) { @cells.grow_to(@row(seats), Cell {}) }
+pub inline fn Values.grow_to(edit self, seats: Size) {
+  claim @cells.size == max(old @cells.size, seats * @attribute_count)
+  claim every index: Size { identical(@at_index(index), (old self).at_index(index)) }
+
+  @cells.grow_to(@row(seats), Cell {})
+}
 
 pub inline fn Values.row(self, seat: Seat) -> Row { seat * @attribute_count }
 
@@ -33,6 +41,8 @@ pub inline fn Values.prefetch(self, first: Int, count: Size) {
 }
 
 pub fn Values.get(self, seat: Seat, attribute: Size) -> read Value {
+  claim identical(@at(seat, attribute), result)
+
   @cells[@row(seat) + attribute].computed()
 }
 
@@ -59,20 +69,108 @@ pub fn Values.gather(self, attribute: Size, blocks: [Block], first: BlockId) -> 
 
 // Moves values along with their nodes, or drops them if those have been removed.
 pub fn Values.follow_each(edit self, shifts: [Shift]) {
-  for shift in shifts { @follow(shift) }
+  claim @have_followed(old self, shifts)
+
+  for done, shift in shifts {
+    invariant @have_followed(old self, shifts[..done])
+
+    @follow(shift)
+  }
 }
 
 fn Values.follow(edit self, shift: Shift) {
+  spec was = old self
+  claim every seat: Seat {
+    every attribute in 0..@attribute_count {
+      shift.source(seat) == no_seat
+        or is_kept(was.at(shift.source(seat), attribute), @at(seat, attribute))
+    }
+  }
+
   from = @row(shift.from)
+  to = @row(shift.to)
+  proof rows_are_apart(@attribute_count, shift.from, shift.count)
+  proof rows_are_apart(@attribute_count, shift.to, shift.count)
   if from >= @cells.size { return }
   @grow_to(max(shift.from, shift.to) + shift.count)
-  to = @row(shift.to)
   count = shift.count * @attribute_count
-  if shift.to == no_seat {
-    for edit cell in @cells[from..from + count] { cell.value = none }
-  } else if to < from {
-    for i in 0..count { @cells[to + i].value = @cells[from + i].value.take() }
+  if shift.to == no_seat { @drop_cells(from, count) } else { @move_cells(from, to, count) }
+}
+
+inline fn Values.drop_cells(edit self, from: Size, count: Size) {
+  claim every index: Size {
+    from <= index < from + count or identical(@at_index(index), (old self).at_index(index))
+  }
+
+  for edit cell in @cells[from..from + count] { cell.value = none }
+}
+
+inline fn Values.move_cells(edit self, from: Size, to: Size, count: Size) {
+  spec was = old self
+  claim @have_moved(was, from, to, 0, count)
+
+  if to < from {
+    for i in 0..count {
+      invariant @have_moved(was, from, to, 0, i)
+
+      @cells[to + i].value = @cells[from + i].value.take()
+    }
   } else {
-    for i in reverse 0..count { @cells[to + i].value = @cells[from + i].value.take() }
+    for i in reverse 0..count {
+      invariant @have_moved(was, from, to, i, count)
+
+      @cells[to + i].value = @cells[from + i].value.take()
+    }
+  }
+}
+
+// ## What the claims mean
+
+pub spec fn Values.at(self, seat: Int, attribute: Int) -> Value? {
+  @at_index(seat * @attribute_count + attribute)
+}
+
+pub spec fn Values.at_index(self, index: Int) -> Value? { (try @cells.get(index)).value }
+
+// If there was a value, it's the same now.
+pub spec fn is_kept<Value: Exact>(before: Value?, after: Value?) -> Bool {
+  before is none or identical(after, before)
+}
+
+// Each seat has the values of the one that some shifts have filled it from.
+pub spec fn Values.have_followed(self, was: Values<Value>, shifts: [Shift]) -> Bool {
+  every seat: Seat {
+    every attribute in 0..@attribute_count {
+      source = source_before(shifts, seat)
+      source == no_seat or is_kept(was.at(source, attribute), @at(seat, attribute))
+    }
+  }
+}
+
+// The cells at the offsets in start..end have moved, and those outside both ranges are as they
+// were.
+spec fn Values.have_moved(
+  self,
+  was: Values<Value>,
+  from: Int,
+  to: Int,
+  start: Int,
+  end: Int,
+) -> Bool {
+  @cells.size == was.cells.size and every index: Size {
+    if to + start <= index < to + end {
+      identical(@at_index(index), was.at_index(index - to + from))
+    } else {
+      from + start <= index < from + end or identical(@at_index(index), was.at_index(index))
+    }
+  }
+}
+
+proof fn rows_are_apart(width: Size, first: Seat, count: Size) {
+  claim every seat: Seat {
+    every attribute in 0..width {
+      (first * width <= seat * width + attribute) == (first <= seat)
+        and (seat * width + attribute < first * width + count * width) == (seat < first + count)
+    }
   }
 }

@@ -128,11 +128,19 @@ pub spec fn Shift.leaves(self, seat: Int) -> Bool { @from <= seat < @from + @cou
 pub spec fn Shift.fills(self, seat: Int) -> Bool { @to != no_seat and @to <= seat < @to + @count }
 
 // Where a seat's values were before this shift, or `no_seat` if it has emptied the seat.
-pub spec fn Shift.source(self, seat: Int) -> Int {
-  if @fills(seat) { seat - @to + @from } else if @leaves(seat) { no_seat } else { seat }
+pub spec fn Shift.source(self, seat: Seat) -> Seat {
+  if @fills(seat) {
+    Seat.of(seat - @to + @from) else no_seat
+  } else if @leaves(seat) {
+    no_seat
+  } else {
+    seat
+  }
 }
 
-pub spec fn source_before(shifts: [Shift], seat: Int) -> Int {
+pub spec fn source_before(shifts: [Shift], seat: Seat) -> Seat {
+  claim if seat == no_seat { result == no_seat }
+
   last = shifts.last() else return seat
   source_before(shifts[..shifts.size - 1], last.source(seat))
 }
@@ -140,7 +148,7 @@ pub spec fn source_before(shifts: [Shift], seat: Int) -> Int {
 pub spec fn Seating.without_shifts(self) -> Seating { Seating { ..self, shifts: [] } }
 
 // Where a seat's values were before this edit.
-pub spec fn Seating.origin(self, seat: Int) -> Int { source_before(@shifts, seat) }
+pub spec fn Seating.origin(self, seat: Seat) -> Seat { source_before(@shifts, seat) }
 
 // A node's spot has followed it, if it's among the first `count` that a shift moved.
 spec fn Seating.follows(
