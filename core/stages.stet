@@ -7,6 +7,8 @@
 import ./order { Reads }
 import ./plan { Plan }
 
+part proofs/stages
+
 pub const lane_bits = 16
 
 // Some of one stage's steps, with a bit for each.
@@ -47,35 +49,70 @@ pub type Stages {
   pub readonly computing: List<Mark> = [],
 }
 
-pub fn Stages.new(plan: Plan) -> Stages {
-  var cut = Stages {}, first_stages = List<Size>(), descents = List<Mark>()
-  for visit, steps in plan.steps {
-    first_stages.push(cut.stages.size)
-    cut.stages.push(Stage { visit, first_step: cut.steps.size })
-    for step in steps {
-      last = cut.stages.size - 1
-      is_full = cut.steps.size - cut.stages[last].first_step == lane_bits - 1
-      if is_full or (step is :descend(_) and descents.last()?.stage == last) {
-        cut.stages[last].going_on = cut.add(:go_on(last + 1)).steps
-        cut.stages.push(Stage { visit, first_step: cut.steps.size })
-      }
+pub fn Stages.new(planned: Plan) -> Stages {
+  claim result.is_sound()
 
-      match step {
-        :compute(attribute) => cut.computing.push(cut.add(:compute(attribute)))
-        :descend(child_visit) => descents.push(cut.add(:descend(child_visit)))
-      }
+  var cut = Stages {}, first_stages = List<Size>(), descents = List<Mark>()
+  for visit, steps in planned.steps {
+    invariant cut.is_cut(descents), cut.starts_visits(first_stages), first_stages.size == visit
+
+    first_stages.push(cut.stages.size)
+    cut.start_stage(visit, proof_only(descents))
+    for step in steps {
+      invariant cut.is_cut(descents),
+        cut.starts_visits(first_stages),
+        first_stages.size == visit + 1
+      invariant cut.stages.last()?.visit == visit
+
+      cut.add_to_visit(step, edit descents)
     }
   }
 
-  for visit, descent in descents {
-    cut.visits.push(Visit { first_stage: first_stages[visit], descent })
-  }
+  if descents.size != first_stages.size { panic("a plan has a descent for each visit") }
+  cut.visits = List.filled_by(descents.size, visit => Visit {
+    first_stage: first_stages[visit],
+    descent: descents[visit],
+  })
 
   cut
 }
 
+fn Stages.start_stage(edit self, visit: Size, _descents: ProofOnly<List<Mark>>) {
+  proved require @is_cut(_descents)
+  claim @is_cut(_descents), @stages == old @stages + [Stage { visit, first_step: @steps.size }]
+
+  @stages.push(Stage { visit, first_step: @steps.size })
+}
+
+// Adds a step to the last stage, or to a new one if that can't take it.
+fn Stages.add_to_visit(edit self, step: plan.Step, edit descents: List<Mark>) {
+  proved require @is_cut(descents), @stages.size > 0
+  claim @is_cut(descents), @stages.size >= old @stages.size
+  claim every stage in 0..@stages.size {
+    @stage(stage).visit == (old self).stage(min(stage, old @stages.size - 1)).visit
+  }
+
+  last = @stages.size - 1
+  is_full = @steps.size - @stages[last].first_step == lane_bits - 1
+  if is_full or (step is :descend(_) and descents.last()?.stage == last) {
+    going_on = @add(:go_on(last + 1)).steps
+    @stages[last].going_on = going_on
+    @stages.push(Stage { visit: @stages[last].visit, first_step: @steps.size })
+  }
+
+  prove @is_cut(descents)
+  match step {
+    :compute(attribute) if attribute == @computing.size =>
+      @computing.push(@add(:compute(attribute)))
+    :descend(visit) if visit == descents.size => descents.push(@add(:descend(visit)))
+    else => panic("a plan has its attributes and its descents in order")
+  }
+}
+
 // Adds a step to the last stage.
 fn Stages.add(edit self, step: Step) -> Mark {
+  claim @steps == old @steps + [step], result == @mark_at(@stages.size - 1, old @steps.size)
+
   stage = @stages.size - 1
   @steps.push(step)
   Mark { stage, steps: u16(1) << (@steps.size - 1 - @stages[stage].first_step) }
