@@ -36,6 +36,8 @@ pub fn evaluation_order(reads: [Reads]) -> List<Size> fails Circular {
 
 // Returns the reads with each attribute numbered by its position in an order.
 pub fn renumbered(reads: [Reads], order: [Size]) -> List<Reads> {
+  claim result.size == order.size
+
   var positions = List.filled(order.size, Size(0))
   for position, attribute in order { positions[attribute] = position }
   order.map(attribute => Reads {

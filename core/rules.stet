@@ -1,6 +1,6 @@
 // What a walk needs to know as it computes an attribute, laid out to be read quickly.
 
-import ./schema { Schema }
+import ./schema { Schema, reads_at }
 import ./stages { Effects }
 
 pub type Rule<Attribute: Key + Copy + Owned> {
@@ -84,8 +84,9 @@ fn Declared.other_number(self, attribute: Attribute) -> Size {
   @others.first_where(other => other.0 == attribute)?.1 else undeclared
 }
 
-// A rule lets an evaluator read all that its attribute declared, and nothing else.
-spec fn Rule.follows(self, schema: Schema<Attribute>) -> Bool {
+// A rule lets an evaluator read all that its attribute declared, and nothing else. Its effects
+// reach all that read the attribute, and nothing else.
+pub spec fn Rule.follows(self, schema: Schema<Attribute>) -> Bool {
   schema.attributes.get(@number) == @attribute
     and @reads_data == schema.data_readers.has(@number)
     and schema.reads.get(@number) is some(reads)
@@ -93,10 +94,11 @@ spec fn Rule.follows(self, schema: Schema<Attribute>) -> Bool {
     and @parent.allows_only(schema.attributes, reads.parent)
     and @previous.allows_only(schema.attributes, reads.previous)
     and @children.allows_only(schema.attributes, reads.children)
+    and schema.stages.reaches_just(@number, @effects, reads_at(schema.readers, @number))
 }
 
 // Each of these numbers is found by its attribute, and any other attribute is `undeclared`.
-spec fn Declared.allows_only(self, attributes: [Attribute], numbers: [Size]) -> Bool {
+pub spec fn Declared.allows_only(self, attributes: [Attribute], numbers: [Size]) -> Bool {
   every attribute: Attribute {
     if any number in numbers { attributes.get(number) == attribute } {
       numbers.has(@number(attribute)) and attributes.get(@number(attribute)) == attribute

@@ -2,7 +2,7 @@
 
 import ./order { Reads, evaluation_order, renumbered }
 import ./plan { Plan }
-import ./stages { Mark, Stages }
+import ./stages { Lane, Mark, Stages }
 
 // Something that an attribute of a node reads: the node's data, or an attribute of the node itself,
 // of its parent, of its previous sibling or of its children.
@@ -36,6 +36,12 @@ pub type Schema<Attribute: Key + Copy + Owned> {
   pub readonly stages: Stages,
   pub readonly triggers: Triggers,
 }
+  claim @stages.is_sound(),
+    @stages.computing.size == @attributes.size,
+    @reads.size == @attributes.size
+  claim are_numbered(@attributes, @numbers)
+  claim are_readers(@readers, @reads)
+  claim @triggers.are_right(@stages, @reads, @data_readers)
 
 // The steps that each kind of edit makes due at a node.
 pub data Triggers {
@@ -67,6 +73,8 @@ pub fn Schema.new(
   }
 
   stages = Stages.new(Plan.new(reads))
+  numbers = numbered(ordered)
+  if stages.computing.size != ordered.size { panic("a plan computes every attribute") }
   neighbor_readers = neighbor_readers_of(reads)
   triggers = Triggers {
     new_node: stages.marks(List.filled_by(order.size, number => Size(number))),
@@ -77,7 +85,7 @@ pub fn Schema.new(
   }
 
   Schema {
-    numbers: numbered(ordered),
+    numbers,
     attributes: ordered,
     data_readers,
     readers: readers_of(reads),
@@ -88,12 +96,22 @@ pub fn Schema.new(
 }
 
 pub fn Schema.number(self, attribute: Attribute) -> Size {
+  claim @attributes.get(result) == attribute
+
   @numbers.get(attribute) else panic("the attribute isn't in the tree's schema")
 }
 
 fn numbered<Attribute: Key + Copy + Owned>(attributes: [Attribute]) -> Map<Attribute, Size> {
+  claim are_numbered(attributes, result)
+
   var numbers = Map<Attribute, Size>()
-  for number, attribute in attributes { numbers[attribute] = number }
+  for number, attribute in attributes {
+    invariant are_numbered(attributes[..number], numbers)
+
+    if numbers.has(attribute) { panic("an attribute is numbered once") }
+    numbers[attribute] = number
+  }
+
   numbers
 }
 
@@ -116,25 +134,116 @@ fn reads_of<Attribute: Key + Copy + Owned>(
 }
 
 fn readers_of(reads: [Reads]) -> List<Reads> {
-  var readers = List.filled(reads.size, Reads {})
-  for reader, each in reads {
-    for read in each.own { readers[read].own.push(reader) }
-    for read in each.parent { readers[read].parent.push(reader) }
-    for read in each.previous { readers[read].previous.push(reader) }
-    for read in each.children { readers[read].children.push(reader) }
+  claim are_readers(result, reads)
+
+  own = inverted(reads.map(each => copy each.own))
+  parent = inverted(reads.map(each => copy each.parent))
+  previous = inverted(reads.map(each => copy each.previous))
+  children = inverted(reads.map(each => copy each.children))
+  List.filled_by(reads.size, read => Reads {
+    own: own[read],
+    parent: parent[read],
+    previous: previous[read],
+    children: children[read],
+  })
+}
+
+// Returns the positions of the lists that each number is in.
+fn inverted(lists: [List<Size>]) -> List<List<Size>> {
+  claim result.size == lists.size, inverts(result, lists, [])
+
+  var positions = List.filled(lists.size, List<Size>())
+  for position, list in lists {
+    invariant positions.size == lists.size, inverts(positions, lists[..position], [])
+
+    for done, number in list {
+      invariant positions.size == lists.size, inverts(positions, lists[..position], list[..done])
+
+      positions[number].push(position)
+    }
   }
 
-  readers
+  positions
 }
 
 // Returns the attributes that read anything of each neighbor.
 fn neighbor_readers_of(reads: [Reads]) -> Reads {
+  claim read_neighbors(result, reads)
+
   var readers = Reads {}
   for reader, each in reads {
+    invariant read_neighbors(readers, reads[..reader])
+
     if not each.parent.is_empty() { readers.parent.push(reader) }
     if not each.previous.is_empty() { readers.previous.push(reader) }
     if not each.children.is_empty() { readers.children.push(reader) }
   }
 
   readers
+}
+
+// ## What the claims mean
+
+pub spec fn reads_at(reads: [Reads], attribute: Size) -> Reads {
+  reads.get(attribute) else Reads {}
+}
+
+spec fn are_numbered<Attribute: Key>(
+  attributes: [Attribute],
+  numbers: Map<Attribute, Size>,
+) -> Bool {
+  (every number, attribute in attributes { numbers.get(attribute) == number })
+    and every attribute, number in numbers { attributes.get(number) == attribute }
+}
+
+spec fn are_readers(readers: [Reads], reads: [Reads]) -> Bool {
+  readers.size == reads.size and every lane: Lane {
+    every read: Size {
+      every reader: Size {
+        lane.readers_in(reads_at(readers, read)).has(reader)
+          == lane.readers_in(reads_at(reads, reader)).has(read)
+      }
+    }
+  }
+}
+
+// `partial` is the start of the list that comes after `lists`.
+spec fn inverts(positions: [List<Size>], lists: [List<Size>], partial: [Size]) -> Bool {
+  every number: Size {
+    every position: Size {
+      (number < positions.size and positions[number].has(position))
+        == if position < lists.size {
+          lists[position].has(number)
+        } else {
+          position == lists.size and partial.has(number)
+        }
+    }
+  }
+}
+
+spec fn read_neighbors(readers: Reads, reads: [Reads]) -> Bool {
+  every reader: Size {
+    readers.parent.has(reader) != reads_at(reads, reader).parent.is_empty()
+      and readers.previous.has(reader) != reads_at(reads, reader).previous.is_empty()
+      and readers.children.has(reader) != reads_at(reads, reader).children.is_empty()
+  }
+}
+
+// Each kind of edit marks the attributes that read what it changes, and no others.
+spec fn Triggers.are_right(self, stages: Stages, reads: [Reads], data_readers: [Size]) -> Bool {
+  stages.all_fit(@new_node)
+    and stages.all_fit(@new_data)
+    and stages.all_fit(@new_parent)
+    and stages.all_fit(@new_previous)
+    and stages.all_fit(@new_children)
+    and every attribute: Size {
+      stages.has_marked(@new_node, attribute) == (attribute < reads.size)
+        and stages.has_marked(@new_data, attribute) == data_readers.has(attribute)
+        and stages.has_marked(@new_parent, attribute)
+          != reads_at(reads, attribute).parent.is_empty()
+        and stages.has_marked(@new_previous, attribute)
+          != reads_at(reads, attribute).previous.is_empty()
+        and stages.has_marked(@new_children, attribute)
+          != reads_at(reads, attribute).children.is_empty()
+    }
 }

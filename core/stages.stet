@@ -7,7 +7,7 @@
 import ./order { Reads }
 import ./plan { Plan }
 
-part proofs/stages
+part proofs/stages, proofs/lanes
 
 pub const lane_bits = 16
 
@@ -19,9 +19,17 @@ pub type Steps = u16
 // this stage gives them, and of the parent's stage that gave this visit.
 pub type Lane = own | next | children | parent
 
-pub inline fn Lane.holding(self, steps: Steps) -> u64 { u64(steps) << (lane_bits * Int(self)) }
+pub inline fn Lane.holding(self, steps: Steps) -> u64 {
+  claim every lane: Lane {
+    lane.of(result) == if lane == self { steps } else { 0 }
+  }
+
+  u64(steps) << (lane_bits * Int(self))
+}
 
 pub inline fn Lane.steps_in(self, lanes: u64) -> Steps {
+  claim result == @of(lanes)
+
   u16.wrap(lanes >> (lane_bits * Int(self)))
 }
 
@@ -74,6 +82,7 @@ pub fn Stages.new(planned: Plan) -> Stages {
     descent: descents[visit],
   })
 
+  proof cut_is_sound(cut)
   cut
 }
 
@@ -122,14 +131,24 @@ pub fn Stages.visit_of(self, mark: Mark) -> Size { @stages[mark.stage].visit }
 
 // Returns the steps that compute some attributes, which have to be in order, with a mark per stage.
 pub fn Stages.marks(self, attributes: [Size]) -> List<Mark> {
+  proved require @is_sound()
+  claim @marks_just(result, attributes)
+
   var marks = List<Mark>()
-  for attribute in attributes {
+  for done, attribute in attributes {
+    invariant @marks_just(marks, attributes[..done])
+
+    spec before = marks
     mark = @computing[attribute]
     if edit marks.last() is some(last) and last.stage == mark.stage {
+      proof unite(last.steps, mark.steps)
       last.steps |= mark.steps
     } else {
       marks.push(mark)
     }
+
+    proof last_mark_counts(self, marks)
+    proof last_mark_counts(self, before)
   }
 
   marks
@@ -137,41 +156,116 @@ pub fn Stages.marks(self, attributes: [Size]) -> List<Mark> {
 
 // `readers` has the attributes that read this one as their own, as their parent's and so on.
 pub fn Stages.effects(self, attribute: Size, readers: Reads) -> Effects {
+  proved require @is_sound()
+  claim @reaches_just(attribute, result, readers)
+
   stage = @computing[attribute].stage
-  visit = @visits[@stages[stage].visit]
   var effects = Effects {}
-  for mark in @marks(readers.own) { effects.add(:own, mark, mark.stage == stage) }
-  for mark in @marks(readers.children) {
-    effects.add(:parent, mark, mark.stage == visit.descent.stage)
-  }
-
-  for mark in @marks(readers.previous) {
-    effects.add(:next, mark, mark.stage == visit.first_stage)
-
-    // This brings the walk to the next sibling, even if only a later stage has work for it.
-    if @visit_of(mark) == @stages[stage].visit {
-      effects.near |= Lane.next.holding(@stages[visit.first_stage].going_on)
-    }
-  }
-
-  for mark in @marks(readers.parent) {
-    Visit { first_stage, descent } = @visits[@visit_of(mark)]
-    if descent.stage == stage {
-      effects.below |= Lane.own.holding(descent.steps)
-    } else {
-      effects.far.push((:own, descent))
-    }
-
-    if descent.stage == stage and mark.stage == first_stage {
-      effects.below |= Lane.children.holding(mark.steps | @stages[first_stage].going_on)
-    } else {
-      effects.far.push((:children, mark))
-    }
-  }
-
+  @add_readers(edit effects, stage, :own, readers.own)
+  @add_readers(edit effects, stage, :parent, readers.children)
+  @add_readers(edit effects, stage, :next, readers.previous)
+  @add_readers(edit effects, stage, :children, readers.parent)
   effects
 }
 
-fn Effects.add(edit self, lane: Lane, mark: Mark, is_near: Bool) {
-  if is_near { @near |= lane.holding(mark.steps) } else { @far.push((lane, mark)) }
+fn Stages.add_readers(self, edit effects: Effects, stage: Size, lane: Lane, readers: [Size]) {
+  proved require @is_sound(), @can_apply(stage, effects)
+  claim @can_apply(stage, effects)
+  claim every other: Lane {
+    every reader: Size {
+      @reaches(stage, effects, other, reader)
+        == (@reaches(stage, old effects, other, reader) or (other == lane and readers.has(reader)))
+    }
+  }
+
+  marks = @marks(readers)
+  for done, mark in marks {
+    invariant @can_apply(stage, effects)
+    invariant every other: Lane {
+      every reader: Size {
+        @reaches(stage, effects, other, reader)
+          == (@reaches(stage, old effects, other, reader)
+            or (other == lane and @has_marked(marks[..done], reader)))
+      }
+    }
+
+    @add_mark(edit effects, stage, lane, mark)
+  }
+}
+
+fn Stages.add_mark(self, edit effects: Effects, stage: Size, lane: Lane, mark: Mark) {
+  proved require @is_sound(), @can_apply(stage, effects), @fits(mark)
+  claim @can_apply(stage, effects), @adds_just(stage, old effects, effects, lane, mark)
+
+  visit = @visits[@stages[stage].visit]
+  match lane {
+    :own => @add_near_or_far(edit effects, stage, lane, mark, stage)
+    :parent => @add_near_or_far(edit effects, stage, lane, mark, visit.descent.stage)
+    :next => {
+      @add_near_or_far(edit effects, stage, lane, mark, visit.first_stage)
+
+      // This brings the walk to the next sibling, even if only a later stage has work for it.
+      if @visit_of(mark) == @stages[stage].visit {
+        going_on = Mark { stage: visit.first_stage, steps: @stages[visit.first_stage].going_on }
+        @add_near_or_far(edit effects, stage, lane, going_on, visit.first_stage)
+      }
+    }
+    :children => {
+      Visit { first_stage, descent } = @visits[@visit_of(mark)]
+      if descent.stage != stage {
+        @add_far(edit effects, stage, :own, descent)
+        @add_far(edit effects, stage, lane, mark)
+      } else if mark.stage != first_stage {
+        @add_below(edit effects, @visit_of(mark), 0)
+        @add_far(edit effects, stage, lane, mark)
+      } else {
+        proof unite(mark.steps, @stages[first_stage].going_on)
+        @add_below(edit effects, @visit_of(mark), mark.steps | @stages[first_stage].going_on)
+      }
+    }
+  }
+}
+
+// `in_lane` is the stage whose steps the lane holds.
+fn Stages.add_near_or_far(
+  self,
+  edit effects: Effects,
+  stage: Size,
+  lane: Lane,
+  mark: Mark,
+  in_lane: Size,
+) {
+  proved require @can_apply(stage, effects),
+    @fits(mark),
+    lane != :children,
+    @is_in_lane(stage, lane, in_lane)
+  claim @can_apply(stage, effects), @adds_just(stage, old effects, effects, lane, mark)
+
+  if mark.stage == in_lane {
+    proof unite_lanes(effects.near, lane.holding(mark.steps))
+    effects.near |= lane.holding(mark.steps)
+  } else {
+    @add_far(edit effects, stage, lane, mark)
+  }
+}
+
+fn Stages.add_far(self, edit effects: Effects, _stage: Size, lane: Lane, mark: Mark) {
+  proved require @can_apply(_stage, effects), @fits(mark)
+  claim @can_apply(_stage, effects), @adds_just(_stage, old effects, effects, lane, mark)
+
+  effects.far.push((lane, mark))
+  prove effects.far[effects.far.size - 1] == (lane, mark)
+}
+
+// Adds the descent that gives a visit, and some steps of its first stage for the children.
+fn Stages.add_below(self, edit effects: Effects, visit: Size, steps: Steps) {
+  spec stage = @visit(visit).descent.stage
+  spec mark = Mark { stage: @visit(visit).first_stage, steps }
+  proved require @is_sound(), visit < @visits.size, @can_apply(stage, effects), @fits(mark)
+  claim @can_apply(stage, effects), @adds_just(stage, old effects, effects, :children, mark)
+
+  descent = Lane.own.holding(@visits[visit].descent.steps)
+  proof unite_lanes(effects.below, descent)
+  proof unite_lanes(effects.below | descent, Lane.children.holding(steps))
+  effects.below = effects.below | descent | Lane.children.holding(steps)
 }
