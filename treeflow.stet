@@ -306,7 +306,7 @@ fn Tree.recompute<Attribute, Data, Value, E>(
       }
 
       @log.plan_for(@values.cells.size)
-      @agenda.turn(@shape.seating, step)
+      @agenda.turn(@shape, step)
       continue
     }
 
@@ -342,7 +342,7 @@ fn Tree.abandon(edit self, failed: Int) {
     if @rules[step] is some(rule) {
       @left_over.push((@agenda.walk.word.node(), rule.number))
     } else {
-      @agenda.turn(@shape.seating, step)
+      @agenda.turn(@shape, step)
     }
 
     step = @agenda.next(@shape) else return

@@ -49,7 +49,7 @@ fn Sample.drain(edit self, changing: [Slot] = []) -> List<Slot> {
   var slots = List<Slot>()
   while @agenda.next(@shape) is some(step) {
     if @agenda.stages.steps[step] is not :compute(_) {
-      @agenda.turn(@shape.seating, step)
+      @agenda.turn(@shape, step)
       continue
     }
 
@@ -118,7 +118,7 @@ test "a walk keeps nothing for the ancestors that it only passes through" {
   var sample = small()
   sample.mark([4], size)
   while sample.agenda.next(sample.shape) is some(step) and sample.agenda.walk.word.slot() != 4 {
-    sample.agenda.turn(sample.shape.seating, step)
+    sample.agenda.turn(sample.shape, step)
   }
 
   expect sample.agenda.walk.word.slot() == 4 and sample.agenda.outer_walks.is_empty()

@@ -106,16 +106,6 @@ fn Seating.last_in(self, block: BlockId) -> Seat {
   if block == no_block { no_seat } else { @blocks[block].end() - 1 }
 }
 
-// Calls `visit` with each block of a node's children, from first to last.
-pub inline fn Seating.each_block(self, parent: Seat, visit: fn(BlockId, Block)) {
-  var id = @occupants[parent].children
-  while id != no_block {
-    block = @blocks[id]
-    visit(id, block)
-    id = block.next
-  }
-}
-
 // ## Editing
 
 // Seats a new node after a sibling, or first if there's none.

@@ -35,6 +35,16 @@ fn Sample.remove(edit self, position: Int) {
   expect @values.size == @children.size
 }
 
+// Calls `visit` with each block of a node's children, from first to last.
+fn Seating.each_block(self, parent: Seat, visit: fn(BlockId, Block)) {
+  var id = @occupants[parent].children
+  while id != no_block {
+    block = @blocks[id]
+    visit(id, block)
+    id = block.next
+  }
+}
+
 fn Sample.ranks(self) -> List<Int> {
   var ranks = List<Int>()
   @seating.each_block(@seating.spots[root].seat, (_, block) => ranks.push(block.rank))

@@ -2,7 +2,7 @@
 
 import ./nodes { Generation, Node, NodeWord, Slot, generation_of, node_in, retired, root, slot_of }
 import ./seating {
-  Seat, Seating, chain_goes_on, chain_starts, finds_neighbors, no_block, no_seat,
+  Seat, Seating, Spot, chain_goes_on, chain_starts, finds_neighbors, no_block, no_seat,
   siblings_are_ordered,
 }
 
@@ -71,6 +71,13 @@ pub fn Shape.slot(self, node: Node) -> Slot fails Refusal {
 }
 
 pub fn Shape.seat(self, slot: Slot) -> Seat { @seating.spots[slot].seat }
+
+pub inline fn Shape.has_child_at(self, parent: Slot?, spot: Spot) -> Bool {
+  claim if result { @seating.has_child_at(parent, spot) }
+
+  slot = @seating.occupants[spot.seat].word.slot()
+  not @links[slot].is_vacant and @links[slot].parent == parent and @seating.spots[slot] == spot
+}
 
 fn Shape.node_at(self, seat: Seat) -> Node? {
   if seat == no_seat { none } else { @seating.occupants[seat].word.node() }

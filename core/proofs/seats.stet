@@ -20,6 +20,14 @@ pub spec fn Seating.is_child(self, slot: Slot, parent: Slot?) -> Bool {
   @is_seated(slot) and @parent_of(slot) == parent
 }
 
+pub spec fn Seating.has_child_at(self, parent: Slot?, spot: Spot) -> Bool {
+  @is_child(@slot_in(spot.seat), parent) and @spot(@slot_in(spot.seat)) == spot
+}
+
+pub spec fn Seating.seat_of(self, slot: Slot?) -> Seat {
+  if slot is some(it) { @spot(it).seat } else { no_seat }
+}
+
 spec fn Seating.position_of(self, slot: Slot) -> Int {
   @spot(slot).seat - @block(@spot(slot).block).start
 }
@@ -30,7 +38,7 @@ pub spec fn Seating.is_before(self, slot: Slot, later: Slot) -> Bool {
 }
 
 // A node is in a block's chain, and ahead of a position in that block.
-spec fn Seating.sits_ahead(self, slot: Slot, id: BlockId, position: Int) -> Bool {
+pub spec fn Seating.sits_ahead(self, slot: Slot, id: BlockId, position: Int) -> Bool {
   @is_seated(slot)
     and (@is_earlier(@spot(slot).block, id)
       or (@spot(slot).block == id and @position_of(slot) < position))
