@@ -265,7 +265,7 @@ test "a neighbor's value that has gone missing is a panic, and isn't taken for n
     _ = tree.insert(:last_in(middle), 0)
     _ = tree.refresh((_, _) => 7)
     if is_lost {
-      for edit cell in tree.values.cells { cell.value = none }
+      for edit cell in tree.engine.values.cells { cell.value = none }
     }
 
     tree.invalidate(1)
