@@ -19,17 +19,21 @@ pub type Edits<Data: Owned> {
   pub readonly rearranged: List<(Node, Neighbors)> = [],
   pub readonly replaced: List<(Node, Data)> = [],
 }
-  // A note is only left out if the lists have one already.
-  claim every slot, lists in @lists_by_slot {
-    (lists & in_added == 0 or @added.any(each => each == slot))
-      and (lists & in_rearranged == 0 or @rearranged.any(note => slot_of(note.0) == slot))
-      and (lists & in_replaced == 0 or @replaced.any(note => slot_of(note.0) == slot))
+  claim every slot: Slot {
+    lists = lists_of(@lists_by_slot, slot)
+    (lists & in_added != 0) == @added.has(slot)
+      and (lists & in_rearranged != 0) == has_note(@rearranged, slot)
+      and (lists & in_replaced != 0) == has_note(@replaced, slot)
   }
 
-pub fn Edits.new() -> Edits<Data> { Edits {} }
+pub fn Edits.new() -> Edits<Data> {
+  claim result.is_empty()
+
+  Edits {}
+}
 
 pub fn Edits.note_added(edit self, slot: Slot) {
-  claim not @is_empty()
+  claim @added == if (old @added).has(slot) { old @added } else { old @added + [slot] }
 
   if slot == @lists_by_slot.size { @lists_by_slot.push(0) }
   if is_first_note(edit @lists_by_slot[slot], in_added) { @added.push(slot) }
@@ -37,7 +41,16 @@ pub fn Edits.note_added(edit self, slot: Slot) {
 
 // Call this before a node's neighbors change.
 pub fn Edits.note_neighbors(edit self, shape: Shape, slot: Slot) {
-  claim not @is_empty()
+  spec notes = old @rearranged
+  proved require shape.is_live(slot)
+  claim @rearranged
+    == if @added.has(slot) or has_note(notes, slot) {
+      notes
+    } else {
+      notes + [(shape.node_of(slot), shape.neighbors_of(slot))]
+    }
+
+  claim @added.has(slot) or has_note(@rearranged, slot)
 
   if is_first_note(edit @lists_by_slot[slot], in_rearranged) {
     @rearranged.push((shape.node(slot), shape.neighbors(slot)))
@@ -45,11 +58,24 @@ pub fn Edits.note_neighbors(edit self, shape: Shape, slot: Slot) {
 }
 
 pub fn Edits.note_replaced(edit self, node: Node, take node_data: Data) {
-  claim not @is_empty()
+  spec notes = old @replaced
+  claim identical(
+    @replaced,
+    if @added.has(slot_of(node)) or has_note(notes, slot_of(node)) {
+      notes
+    } else {
+      notes + [(node, node_data)]
+    },
+  )
+  claim @added.has(slot_of(node)) or has_note(@replaced, slot_of(node))
 
   if is_first_note(edit @lists_by_slot[slot_of(node)], in_replaced) {
     @replaced.push((node, node_data))
   }
+}
+
+pub spec fn has_note<T: Exact>(notes: [(Node, T)], slot: Slot) -> Bool {
+  any note in notes { slot_of(note.0) == slot }
 }
 
 // A new node needs no other notes, since all of its values are stale.
@@ -68,13 +94,39 @@ pub inline fn Edits.is_empty(self) -> Bool {
 pub fn Edits.clear(edit self) {
   claim @is_empty()
 
-  for slot in @added { @lists_by_slot[slot] = 0 }
-  for (node, _) in @rearranged { @lists_by_slot[slot_of(node)] = 0 }
-  for (node, _) in @replaced { @lists_by_slot[slot_of(node)] = 0 }
+  for done, slot in @added {
+    invariant every each: Slot {
+      lists_of(@lists_by_slot, each)
+        == if @added[..done].has(each) { 0 } else { lists_of(old @lists_by_slot, each) }
+    }
+
+    @lists_by_slot[slot] = 0
+  }
+
+  forget(edit @lists_by_slot, @rearranged)
+  forget(edit @lists_by_slot, @replaced)
   reuse(edit @added)
   reuse(edit @rearranged)
   reuse(edit @replaced)
 }
+
+inline fn forget<T>(edit lists_by_slot: [u8], notes: [(Node, T)]) {
+  claim every slot: Slot {
+    lists_of(lists_by_slot, slot)
+      == if has_note(notes, slot) { 0 } else { lists_of(old lists_by_slot, slot) }
+  }
+
+  for done, (node, _) in notes {
+    invariant every slot: Slot {
+      lists_of(lists_by_slot, slot)
+        == if has_note(notes[..done], slot) { 0 } else { lists_of(old lists_by_slot, slot) }
+    }
+
+    lists_by_slot[slot_of(node)] = 0
+  }
+}
+
+spec fn lists_of(lists_by_slot: [u8], slot: Slot) -> u8 { lists_by_slot.get(slot) else 0 }
 
 // Empties a list. It keeps the room for a few edits, but not for a whole tree's.
 fn reuse<T>(edit notes: List<T>) {

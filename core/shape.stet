@@ -2,11 +2,11 @@
 
 import ./nodes { Generation, Node, NodeWord, Slot, generation_of, node_in, retired, root, slot_of }
 import ./seating {
-  Seat, Seating, Spot, chain_goes_on, chain_starts, finds_neighbors, no_block, no_seat,
-  siblings_are_ordered,
+  Seat, Seating, Spot, chain_goes_on, chain_starts, finds_neighbors, gap_is_between_neighbors,
+  gap_is_kept, no_block, no_seat, siblings_are_ordered,
 }
 
-part proofs/shape
+part proofs/shape, proofs/edited_shapes
 
 // Where to put a node.
 pub type Place = first_in(Node) | last_in(Node) | before(Node) | after(Node)
@@ -104,6 +104,9 @@ pub fn Shape.next(self, slot: Slot) -> Slot? {
 pub data Neighbors { parent: Node?, previous: Node?, last_child: Node? }
 
 pub fn Shape.neighbors(self, slot: Slot) -> Neighbors {
+  claim if @is_live(slot) { result == @neighbors_of(slot) }
+
+  proof if @is_live(slot) { finds_neighbors(@seating, slot) }
   spot = @seating.spots[slot]
   Neighbors {
     parent: @parent(slot),
@@ -158,11 +161,7 @@ pub fn Shape.gap_around(self, slot: Slot) -> Gap? {
 
 pub fn Shape.gap_at(self, place: Place) -> Gap fails Refusal {
   claim if @refusal_at(place) is some(reason) { fails reason } else { succeeds }
-  claim if succeeds {
-    @is_live(result.parent) and @seating.is_gap(result.parent, result.previous, result.next)
-  }
-
-  claim if succeeds { @names(place, result) }
+  claim if succeeds { @has_gap(result) and @names(place, result) }
 
   proof if @holds(anchor_of(place)) { finds_neighbors(@seating, slot_of(anchor_of(place))) }
   match place {
@@ -220,11 +219,11 @@ fn Shape.is_inside(self, slot: Slot, top: Slot) -> Bool {
 // Adds a node, in a gap from `gap_at`. After each of these edits, see `seating.shifts`.
 pub fn Shape.insert(edit self, gap: Gap) -> Slot {
   spec was = old self
-  proved require @seating.has_place(gap.parent, gap.previous)
+  proved require @has_gap(gap)
   claim not was.is_live(result),
     result <= was.links.size,
     @links.size == max(was.links.size, result + 1)
-  claim @has_placed(was, result, gap)
+  claim @has_placed(was, result, gap), @keeps_neighbors(was, [gap.parent, gap.next])
 
   slot = @vacant.pop() else {
     @links.push(Links {})
@@ -236,6 +235,7 @@ pub fn Shape.insert(edit self, gap: Gap) -> Slot {
   @seating.insert(NodeWord.of(node_in(slot, @links[slot].generation)), gap.parent, gap.previous)
   proof new_node_is_outside(was, gap.parent, slot)
   proof moving_makes_no_circle(was.links, @links, slot, gap.parent)
+  proof inserting_keeps_neighbors(was, self, slot, gap)
   slot
 }
 
@@ -245,11 +245,19 @@ pub fn Shape.move(edit self, slot: Slot, gap: Gap) {
   proved require @is_live(slot), @can_move(slot, gap)
   claim @has_placed(was, slot, gap), @links.size == was.links.size
   claim @seating.origin(@seating.spot(slot).seat) == was.seating.spot(slot).seat
+  claim @keeps_neighbors(was, [
+    gap.parent,
+    gap.next,
+    slot,
+    was.seating.parent_of(slot),
+    was.seating.next_of(slot),
+  ])
 
   from = @parent_to_leave(slot)
   @seating.move(slot, from, gap.parent, gap.previous)
   @links[slot].parent = gap.parent
   proof moving_makes_no_circle(was.links, @links, slot, gap.parent)
+  proof moving_keeps_neighbors(was, self, slot, gap)
 }
 
 // Removes a node with its descendants, and returns their slots.
@@ -261,6 +269,7 @@ pub fn Shape.remove(edit self, slot: Slot) -> List<Slot> {
   }
 
   claim @has_vacated(was, result), @seating.keeps_all_but(was.seating.without_shifts(), result)
+  claim @keeps_neighbors(was, [was.seating.parent_of(slot), was.seating.next_of(slot)])
 
   parent = @parent_to_leave(slot)
   removed = @seating.remove(slot, parent)
@@ -274,6 +283,7 @@ pub fn Shape.remove(edit self, slot: Slot) -> List<Slot> {
 
   proof subtree_is_inside(was, removed, slot)
   proof cutting_makes_no_circle(was.links, @links)
+  proof removing_keeps_neighbors(was, self, removed, slot)
   removed
 }
 
@@ -362,6 +372,34 @@ pub spec fn Shape.can_move(self, slot: Slot, gap: Gap) -> Bool {
   is_outside(@links, gap.parent, slot)
     and @seating.has_place(gap.parent, gap.previous)
     and gap.previous != slot
+    and gap.next != slot
+    and (@has_gap(gap)
+      or (@seating.is_child(slot, gap.parent) and gap.previous == @seating.previous_of(slot)))
+}
+
+pub spec fn Shape.has_gap(self, gap: Gap) -> Bool {
+  @is_live(gap.parent) and @seating.is_gap(gap.parent, gap.previous, gap.next)
+}
+
+pub spec fn Shape.node_of(self, slot: Slot) -> Node {
+  node_in(slot, @links.get(slot)?.generation else 0)
+}
+
+pub spec fn Shape.neighbors_of(self, slot: Slot) -> Neighbors {
+  Neighbors {
+    parent: @seating.parent_of(slot).map(each => @node_of(each)),
+    previous: @seating.previous_of(slot).map(each => @node_of(each)),
+    last_child: @seating.last_child_of(slot).map(each => @node_of(each)),
+  }
+}
+
+// A node that's still there has the neighbors that it had, unless it's one of these.
+pub spec fn Shape.keeps_neighbors(self, was: Shape, touched: [Slot?]) -> Bool {
+  every slot: Slot {
+    if @is_live(slot) and was.is_live(slot) and not touched.has(slot) {
+      @neighbors_of(slot) == was.neighbors_of(slot)
+    }
+  }
 }
 
 // A node is in a gap, and no other has changed its name, its parent or its order.

@@ -50,6 +50,67 @@ pub proof fn finds_neighbors(seating: Seating, slot: Slot) {
   claim seating.is_gap(slot, seating.last_child_of(slot), none)
 }
 
+pub proof fn gap_is_between_neighbors(
+  seating: Seating,
+  parent: Slot?,
+  previous: Slot?,
+  next: Slot?,
+) {
+  require seating.is_valid(), seating.is_gap(parent, previous, next)
+  claim if next is some(slot) { seating.previous_of(slot) == previous }
+  claim if previous is some(slot) { seating.next_of(slot) == next }
+  claim if previous is none and parent is some(slot) and seating.is_seated(slot) {
+    seating.first_child_of(slot) == next
+  }
+
+  claim if next is none and parent is some(slot) and seating.is_seated(slot) {
+    seating.last_child_of(slot) == previous
+  }
+
+  siblings_are_ordered(seating)
+  if next is some(slot) { finds_neighbors(seating, slot) }
+  if previous is some(slot) { finds_neighbors(seating, slot) }
+  if parent is some(slot) and seating.is_seated(slot) { finds_neighbors(seating, slot) }
+}
+
+// Seating a node somewhere else leaves a gap as it is.
+pub proof fn gap_is_kept(
+  was: Seating,
+  now: Seating,
+  placed: Slot,
+  after: Slot?,
+  parent: Slot?,
+  previous: Slot?,
+  next: Slot?,
+) {
+  require was.is_valid(), now.is_valid(), now.keeps_others(was.without_shifts(), placed)
+  require now.is_seated(placed), after != placed
+  require now.parent_of(placed) is some(to)
+    and was.has_place(to, after)
+    and now.has_seated(was, now.word_of(placed), to, after)
+  require was.is_gap(parent, previous, next), previous != placed, next != placed
+  require parent != now.parent_of(placed) or previous != after
+  claim now.is_gap(parent, previous, next)
+
+  siblings_are_ordered(was)
+  siblings_are_ordered(now)
+  prove every slot: Slot {
+    every other: Slot {
+      was.without_shifts().is_before(slot, other) == was.is_before(slot, other)
+    }
+  }
+
+  if now.is_child(placed, parent) {
+    if next is some(slot) and after is some(sibling) {
+      prove now.is_before(slot, placed) == (slot == sibling or was.is_before(slot, sibling))
+    }
+
+    if previous is some(slot) and after is some(sibling) {
+      prove now.is_before(slot, placed) == (slot == sibling or was.is_before(slot, sibling))
+    }
+  }
+}
+
 // Siblings are in a strict order, with no ties.
 pub proof fn siblings_are_ordered(seating: Seating) {
   require seating.is_valid()
