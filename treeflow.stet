@@ -7,16 +7,18 @@ pub module
 
 import ./core/agenda { Agenda }
 import ./core/changes { ChangeLog }
-import ./core/edits { Edits }
+import ./core/edits { Edits, has_note }
 import ./core/nodes { Slot, slot_of }
+import ./core/order { Reads }
 import ./core/prefetching { prefetch_after, prefetch_around }
-import ./core/rules { Rule, rules_of, undeclared }
-import ./core/schema { Schema }
-import ./core/seating { finds_children, no_block }
+import ./core/rules { Rule, are_rules_of, rules_of, undeclared }
+import ./core/schema { Schema, reads_at }
+import ./core/seating { Seating, finds_children, finds_neighbors, no_block }
 import ./core/shape { Gap, Shape, is_outside }
-import ./core/values { Cell, Row, Values, no_row }
+import ./core/stages { Lane }
+import ./core/values { Cell, Row, Values, is_kept, no_row }
 
-part core/engine
+part core/engine, core/proofs/views, core/proofs/engine
 
 // Names a node, until it's removed. Use it only with the tree that it came from, or a copy of that.
 pub type Node = nodes.Node
@@ -49,6 +51,9 @@ Stale is Shown {
 pub type Tree<Attribute: Key + Copy + Owned, Data: Equal + Owned, Value: Equal + Copy + Owned> {
   engine: Engine<Attribute, Data, Value>,
 }
+  claim @engine.is_resting()
+  // Each value either has the inputs that it was computed from, or has a note that says why not.
+  claim @engine.is_tracking()
 
 // Returns a tree that has only a root. `inputs_of` says what each attribute reads.
 pub fn Tree.new(

@@ -15,17 +15,36 @@ type Engine<Attribute: Key + Copy + Owned, Data: Equal + Owned, Value: Equal + C
   invalidated: List<Size> = [],
   // The values that were still stale when an evaluator failed.
   left_over: List<(Node, Size)> = [],
+  // What the proofs remember: the tree as the last walk left it, and the calls of `invalidate` and
+  // of evaluators.
+  base: ProofOnly<View<Data, Value>>,
+  invalidations: ProofOnly<List<Size>> = proof_only([]),
+  calls: ProofOnly<List<Call<Data, Value>>> = proof_only([]),
 }
 
 fn Engine.new(
   take checked: Schema<Attribute>,
   take root_data: Data,
 ) -> Engine<Attribute, Data, Value> {
+  claim result.is_resting(), result.is_tracking(), not result.is_current()
+  claim every slot: Slot { result.shape.is_live(slot) == (slot == nodes.root) }
+
+  first_shape = Shape.new()
+  no_values = Values<Value>.new(checked.attributes.size)
   var engine = Engine<Attribute, Data, Value> {
+    base: proof_only(
+      View {
+        is_blank: true,
+        shape: first_shape,
+        values: no_values,
+        data_by_slot: [],
+        invalidations: [],
+      }
+    ),
     rules: rules_of(checked),
-    shape: Shape.new(),
+    shape: first_shape,
     data_by_slot: [],
-    values: Values<Value>.new(checked.attributes.size),
+    values: no_values,
     log: ChangeLog.new(),
     agenda: Agenda.new(checked.stages),
     edits: Edits<Data>.new(),
@@ -47,36 +66,102 @@ fn Engine.data_in(self, slot: Slot) -> read Data {
 // ## Editing
 
 fn Engine.insert(edit self, gap: Gap, take node_data: Data) -> Slot {
+  proved require @is_resting(), @shape.has_gap(gap)
+  proved require @is_tracking()
+  claim @is_resting(),
+    not @is_current(),
+    not (old @shape).is_live(result),
+    @shape.has_placed(old @shape, result, gap)
+  claim @is_tracking()
+
   @note_around(gap)
+  spec was = self
   slot = @shape.insert(gap)
-  @values.follow_each(@shape.seating.shifts)
+  @follow_shifts(proof_only(was.shape))
   @fill(slot, node_data)
+  proof reshaping_is_noted(@base, was.view(), @view(), was.edits, @edits)
   slot
 }
 
 fn Engine.set(edit self, slot: Slot, take node_data: Data) {
+  proved require @is_resting(), @shape.is_live(slot)
+  proved require @is_tracking()
+  claim @is_resting(), not @is_current(), identical(@view().data(slot), some(node_data))
+  claim @is_tracking()
+
   if @is_current() { prefetch_around(@shape, @values, @data_by_slot, slot) }
   replaced = replace(edit @data_by_slot[slot], node_data) else panic("every node has data")
   @edits.note_replaced(@shape.node(slot), replaced)
 }
 
 fn Engine.move(edit self, slot: Slot, to: Gap) {
-  @note_around(@shape.gap_around(slot) else panic("every place is inside the root"))
+  proved require @is_resting(), @shape.is_live(slot), @shape.can_move(slot, to)
+  proved require @is_tracking()
+  claim @is_resting(), not @is_current(), @shape.has_placed(old @shape, slot, to)
+  claim @is_tracking()
+
+  @note_leaving(slot)
   @note_around(to)
-  @edits.note_neighbors(@shape, slot)
+  @note_neighbors(slot)
+  spec was = self
   @shape.move(slot, to)
-  @values.follow_each(@shape.seating.shifts)
+  @follow_shifts(proof_only(was.shape))
+  proof reshaping_is_noted(@base, was.view(), @view(), @edits, @edits)
 }
 
 fn Engine.remove(edit self, slot: Slot) {
-  @note_around(@shape.gap_around(slot) else panic("the root is never removed"))
-  for gone in @shape.remove(slot) { @data_by_slot[gone] = none }
+  proved require @is_resting(), @shape.is_live(slot)
+  proved require @is_tracking()
+  claim @is_resting(), not @is_current(), @shape.has_cut(old @shape, slot)
+  claim @is_tracking()
+
+  @note_leaving(slot)
+  spec was = self
+  removed = @shape.remove(slot)
+  @follow_shifts(proof_only(was.shape))
+  forget_data(edit @data_by_slot, removed)
+  proof reshaping_is_noted(@base, was.view(), @view(), @edits, @edits)
+}
+
+inline fn Engine.follow_shifts(edit self, _was: ProofOnly<Shape>) {
+  proved require @shape.has_shifted(_was)
+  claim @values.attribute_count == old @values.attribute_count
+  claim every slot: Slot {
+    if @shape.is_live(slot) and _was.is_live(slot) {
+      @view().keeps_values(View { ..(old self).view(), shape: _was }, slot)
+    }
+  }
+
   @values.follow_each(@shape.seating.shifts)
 }
 
-fn Engine.invalidate(edit self, attribute: Size) { _ = @invalidated.push_unique(attribute) }
+inline fn forget_data<Data>(edit data_by_slot: [Data?], slots: [Slot]) {
+  claim every slot: Slot {
+    slots.has(slot) or identical(data_by_slot.get(slot), (old data_by_slot).get(slot))
+  }
+
+  for slot in slots { data_by_slot[slot] = none }
+}
+
+fn Engine.invalidate(edit self, attribute: Size) {
+  proved require @is_resting()
+  proved require @is_tracking()
+  claim @is_resting(), not @is_current(), @invalidations == old @invalidations + [attribute]
+  claim @is_tracking()
+
+  _ = @invalidated.push_unique(attribute)
+  @invalidations = proof_only(@invalidations + [attribute])
+}
 
 fn Engine.fill(edit self, slot: Slot, take node_data: Data) {
+  claim every each: Slot {
+    @edits.added.has(each) == (each == slot or (old @edits).added.has(each))
+      and identical(
+        @view().data(each),
+        if each == slot { some(node_data) } else { (old self).view().data(each) },
+      )
+  }
+
   if slot == @data_by_slot.size {
     @data_by_slot.push(node_data)
   } else {
@@ -86,10 +171,30 @@ fn Engine.fill(edit self, slot: Slot, take node_data: Data) {
   @edits.note_added(slot)
 }
 
+inline fn Engine.note_leaving(edit self, slot: Slot) {
+  spec seating = old @shape.seating
+  proved require @shape.is_live(slot)
+  claim @has_noted(old self, [seating.parent_of(slot), seating.next_of(slot)]),
+    not @edits.is_empty()
+
+  proof finds_neighbors(seating, slot)
+  @note_around(@shape.gap_around(slot) else panic("the root is never moved or removed"))
+}
+
 // Notes the nodes whose neighbors are about to change as a gap is filled or left.
 fn Engine.note_around(edit self, gap: Gap) {
-  @edits.note_neighbors(@shape, gap.parent)
-  if gap.next is some(next) { @edits.note_neighbors(@shape, next) }
+  proved require @shape.is_live(gap.parent), if gap.next is some(next) { @shape.is_live(next) }
+  claim @has_noted(old self, [some(gap.parent), gap.next]), not @edits.is_empty()
+
+  @note_neighbors(gap.parent)
+  if gap.next is some(next) { @note_neighbors(next) }
+}
+
+inline fn Engine.note_neighbors(edit self, slot: Slot) {
+  proved require @shape.is_live(slot)
+  claim @has_noted(old self, [some(slot)]), not @edits.is_empty()
+
+  @edits.note_neighbors(@shape, slot)
 }
 
 // ## Refreshing

@@ -18,14 +18,7 @@ pub type Rule<Attribute: Key + Copy + Owned> {
 pub fn rules_of<Attribute: Key + Copy + Owned>(
   schema: Schema<Attribute>,
 ) -> List<Rule<Attribute>?> {
-  claim result.size == schema.stages.steps.size
-  claim every position, step in schema.stages.steps {
-    if step is :compute(number) {
-      result[position] is some(rule) and rule.number == number and rule.follows(schema)
-    } else {
-      result[position] is none
-    }
-  }
+  claim are_rules_of(result, schema)
 
   schema.stages.steps.map(step => {
     :compute(number) = step else return none
@@ -82,6 +75,19 @@ pub inline fn Declared.number(self, attribute: Attribute) -> Size {
 
 fn Declared.other_number(self, attribute: Attribute) -> Size {
   @others.first_where(other => other.0 == attribute)?.1 else undeclared
+}
+
+pub spec fn are_rules_of<Attribute: Key + Copy + Owned>(
+  rules: [Rule<Attribute>?],
+  schema: Schema<Attribute>,
+) -> Bool {
+  rules.size == schema.stages.steps.size and every position, step in schema.stages.steps {
+    if step is :compute(number) {
+      rules[position] is some(rule) and rule.number == number and rule.follows(schema)
+    } else {
+      rules[position] is none
+    }
+  }
 }
 
 // A rule lets an evaluator read all that its attribute declared, and nothing else. Its effects

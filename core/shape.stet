@@ -223,7 +223,9 @@ pub fn Shape.insert(edit self, gap: Gap) -> Slot {
   claim not was.is_live(result),
     result <= was.links.size,
     @links.size == max(was.links.size, result + 1)
-  claim @has_placed(was, result, gap), @keeps_neighbors(was, [gap.parent, gap.next])
+  claim @has_placed(was, result, gap),
+    @has_shifted(was),
+    @keeps_neighbors(was, [gap.parent, gap.next])
 
   slot = @vacant.pop() else {
     @links.push(Links {})
@@ -243,8 +245,7 @@ pub fn Shape.insert(edit self, gap: Gap) -> Slot {
 pub fn Shape.move(edit self, slot: Slot, gap: Gap) {
   spec was = old self
   proved require @is_live(slot), @can_move(slot, gap)
-  claim @has_placed(was, slot, gap), @links.size == was.links.size
-  claim @seating.origin(@seating.spot(slot).seat) == was.seating.spot(slot).seat
+  claim @has_placed(was, slot, gap), @has_shifted(was), @links.size == was.links.size
   claim @keeps_neighbors(was, [
     gap.parent,
     gap.next,
@@ -268,7 +269,9 @@ pub fn Shape.remove(edit self, slot: Slot) -> List<Slot> {
     result.has(each) == (was.is_live(each) and not is_outside(was.links, each, slot))
   }
 
-  claim @has_vacated(was, result), @seating.keeps_all_but(was.seating.without_shifts(), result)
+  claim @has_vacated(was, result),
+    @has_shifted(was),
+    @seating.keeps_all_but(was.seating.without_shifts(), result)
   claim @keeps_neighbors(was, [was.seating.parent_of(slot), was.seating.next_of(slot)])
 
   parent = @parent_to_leave(slot)
@@ -373,6 +376,7 @@ pub spec fn Shape.can_move(self, slot: Slot, gap: Gap) -> Bool {
     and @seating.has_place(gap.parent, gap.previous)
     and gap.previous != slot
     and gap.next != slot
+    and (if gap.next is some(next) { @is_live(next) })
     and (@has_gap(gap)
       or (@seating.is_child(slot, gap.parent) and gap.previous == @seating.previous_of(slot)))
 }
@@ -410,6 +414,27 @@ pub spec fn Shape.has_placed(self, was: Shape, slot: Slot, gap: Gap) -> Bool {
     and (every other: Slot { other == slot or @links.get(other) == was.links.get(other) })
     and @seating.has_seated(was.seating, @seating.word_of(slot), gap.parent, gap.previous)
     and @seating.keeps_others(was.seating.without_shifts(), slot)
+}
+
+// A node and its descendants are gone for good, and the others are as they were.
+pub spec fn Shape.has_cut(self, was: Shape, top: Slot) -> Bool {
+  every slot: Slot {
+    if was.is_live(slot) and not is_outside(was.links, slot, top) {
+      not @is_live(slot) and @has_expired(was.node_of(slot))
+    } else {
+      @links.get(slot) == was.links.get(slot)
+    }
+  }
+}
+
+// The seating's shifts take each remaining node's values from its old seat to its new one.
+pub spec fn Shape.has_shifted(self, was: Shape) -> Bool {
+  every slot: Slot {
+    if @is_live(slot) and was.is_live(slot) {
+      @seating.origin(@seating.spot(slot).seat) == was.seating.spot(slot).seat
+        and was.seating.spot(slot).seat != no_seat
+    }
+  }
 }
 
 // Some slots have gone on to their next generation with no node, and the others are as they were.
