@@ -5,7 +5,7 @@
 
 pub module
 
-import ./core/agenda { Agenda }
+import ./core/agenda { Agenda, is_in_lane, nothing_is_due }
 import ./core/changes { ChangeLog }
 import ./core/edits { Edits, has_note }
 import ./core/nodes { Slot, slot_of }
@@ -13,12 +13,18 @@ import ./core/order { Reads }
 import ./core/prefetching { prefetch_after, prefetch_around }
 import ./core/rules { Rule, are_rules_of, rules_of, undeclared }
 import ./core/schema { Schema, reads_at }
-import ./core/seating { Seating, finds_children, finds_neighbors, no_block }
-import ./core/shape { Gap, Shape, is_outside }
+import ./core/seating {
+  Seating, finds_children, finds_neighbors, gap_is_between_neighbors, no_block,
+}
+import ./core/shape { Gap, Neighbors, Shape, is_outside }
 import ./core/stages { Lane }
-import ./core/values { Cell, Row, Values, is_kept, no_row }
+import ./core/values { Cell, Row, Values, is_kept, rows_share_no_cell, no_row }
 
-part core/engine, core/proofs/views, core/proofs/engine
+part core/engine
+part core/proofs/views
+part core/proofs/engine
+part core/proofs/staleness
+part core/proofs/refreshing
 
 // Names a node, until it's removed. Use it only with the tree that it came from, or a copy of that.
 pub type Node = nodes.Node

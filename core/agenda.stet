@@ -48,7 +48,7 @@ pub type Walk {
   waiting: BlockId = no_block,
   // Whether there may be siblings to visit from `stop` on.
   goes_further: Bool = false,
-  stage: ProofOnly<Size> = proof_only(0),
+  pub readonly stage: ProofOnly<Size> = proof_only(0),
 }
 
 pub type Agenda {
@@ -78,7 +78,7 @@ pub fn Agenda.new(take stages: Stages) -> Agenda {
 }
 
 pub fn Agenda.grow_to(edit self, seating: Seating) {
-  claim @adds_marks(old self, seating, root, Mark { stage: 0, steps: 0 })
+  claim @keeps_due(old self, seating)
 
   @marks.grow_to(seating.occupants.size)
   @queues.grow_to(seating.blocks.size * @stages.visits.size, Queue {})
@@ -94,23 +94,29 @@ pub inline fn Agenda.is_empty(self) -> Bool {
 // Marks some of a node's steps as due, before a walk.
 pub fn Agenda.mark(edit self, shape: Shape, slot: Slot, marks: [Mark]) {
   proved require shape.is_live(slot), @stages.all_fit(marks)
-  claim @adds_each(old self, shape.seating, slot, marks)
+  claim @adds_due(old self, shape.seating, slot, marks)
 
   @mark_each(shape, slot, marks, none)
+}
+
+pub inline fn Agenda.mark_attribute(edit self, shape: Shape, slot: Slot, attribute: Size) {
+  proved require shape.is_live(slot)
+  claim every each: Slot {
+    every other: Size {
+      @is_due(shape.seating, each, other)
+        == ((old self).is_due(shape.seating, each, other) or (each == slot and other == attribute))
+    }
+  }
+
+  mark = @stages.computing[attribute]
+  @mark_from_root(shape, slot, mark, none)
 }
 
 // Marks some of a node's steps as due, when nothing else is or will be before the walk. The walk
 // then starts at that node instead of the root, and climbs only as far as it has to.
 pub fn Agenda.mark_only(edit self, shape: Shape, slot: Slot, marks: [Mark]) {
   proved require shape.is_live(slot), @stages.all_fit(marks), @is_idle()
-  claim @can_go_on(shape.seating)
-  claim every each: Slot {
-    every attribute: Size {
-      @is_due(shape.seating, each, attribute)
-        == ((old self).is_due(shape.seating, each, attribute)
-          or (each == slot and @stages.has_marked(marks, attribute)))
-    }
-  }
+  claim @can_go_on(shape.seating), @adds_due(old self, shape.seating, slot, marks)
 
   [first, ..] = marks else return
   @start_at(shape, slot, first)

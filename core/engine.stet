@@ -211,111 +211,270 @@ fn Engine.recompute<Attribute, Data, Value, E>(
   edit self,
   evaluate: fn(Attribute, Inputs<Attribute, Data, Value>) -> Value fails E,
 ) fails E {
-  claim succeeds == @is_current()
+  spec start = old self
+  proved require @is_resting()
+  proved require @is_tracking()
+  claim @is_resting(), succeeds == @is_current()
+  claim @is_tracking()
+  claim start.needs_each(@calls), @leaves_only_needed(start)
 
   if @is_current() { return }
   @prepare()
-  while @agenda.next(@shape) is some(step) {
-    invariant @edits.is_empty() and @invalidated.is_empty() and @left_over.is_empty()
+  loop {
+    invariant @is_walking(), @agenda.can_go_on(@shape.seating)
+    invariant @has_stale_due(none)
+    invariant start.needs_each(@calls), @has_only_needed_due(start, none)
 
+    step = @agenda.next(@shape) else break
+    prove @has_stale_due(step), @has_only_needed_due(start, step)
     rule = @rules[step] else {
-      if @agenda.is_spreading() {
-        prefetch_after(@shape.seating, @values, @data_by_slot, @agenda.walk.seat)
-      }
-
-      @log.plan_for(@values.cells.size)
-      @agenda.turn(@shape, step)
+      @turn(step)
       continue
     }
 
     value = evaluate(rule.attribute, Inputs { engine: self, rule }) catch failure {
       @abandon(step)
+      @base = proof_only(@view())
       fail failure
     }
 
-    edit stored = @values.cells[@agenda.walk.row + rule.number].value
-    if stored is some(earlier) and earlier == value {
-      stored = value
-      continue
-    }
-
-    before = replace(edit stored, value)
-    @log.add(Change {
-      node: @agenda.walk.word.node(),
-      attribute: rule.attribute,
-      before,
-      after: value,
-    })
-
-    @agenda.mark_readers(@shape, rule.effects)
+    spec calls = @calls
+    spec call = @call_at(step, value)
+    @store(step, value)
+    proof call_settles_its_value(@view(), calls, call, @declared())
   }
+
+  proof nothing_is_due(@agenda, @shape.seating)
+  @base = proof_only(@view())
+}
+
+inline fn Engine.turn(edit self, step: Int) {
+  proved require @agenda.has_taken(@shape.seating, step)
+  claim @agenda.can_go_on(@shape.seating),
+    @agenda.keeps_due(old @agenda, @shape.seating),
+    @agenda.stages == old @agenda.stages
+
+  if @agenda.is_spreading() {
+    prefetch_after(@shape.seating, @values, @data_by_slot, @agenda.walk.seat)
+  }
+
+  @log.plan_for(@values.cells.size)
+  @agenda.turn(@shape, step)
+}
+
+// Keeps the value that a step has computed. If it's a change, this logs it and marks its readers.
+inline fn Engine.store(edit self, step: Int, take value: Value) {
+  spec was = old self
+  spec call = was.call_at(step, old value)
+  proved require @follows_schema(), @agenda.has_taken(@shape.seating, step)
+  claim @follows_schema(), @agenda.can_go_on(@shape.seating)
+  claim identical(@calls, was.calls + [call]),
+    @view().has_stored(call),
+    @agenda.computes(step, call.slot, call.attribute)
+  claim every slot: Slot {
+    every attribute: Size {
+      @agenda.is_due(@shape.seating, slot, attribute)
+        == (was.agenda.is_due(@shape.seating, slot, attribute)
+          or call.affects(@declared(), slot, attribute))
+    }
+  }
+
+  rule = @rules[step] else panic("the step computes a value")
+  @calls = proof_only(@calls + [@call_at(step, value)])
+  proof rows_share_no_cell(@values.attribute_count, @agenda.walk.seat, rule.number)
+  prove call.attribute == rule.number,
+    @schema.stages.computing[rule.number].stage == @agenda.walk.stage
+  prove every lane: Lane {
+    every reader: Size {
+      @agenda.stages.reaches(@agenda.walk.stage, rule.effects, lane, reader)
+        == lane.readers_in(reads_at(@schema.reads, reader)).has(rule.number)
+    }
+  }
+
+  prove identical(
+    call.seen.value(call.slot, call.attribute),
+    @values.at_index(@agenda.walk.row + rule.number),
+  )
+  edit stored = @values.cells[@agenda.walk.row + rule.number].value
+  if stored is some(earlier) and earlier == value {
+    stored = value
+    return
+  }
+
+  before = replace(edit stored, value)
+  @log.add(Change {
+    node: @agenda.walk.word.node(),
+    attribute: rule.attribute,
+    before,
+    after: value,
+  })
+
+  @agenda.mark_readers(@shape, rule.effects)
 }
 
 // Ends a walk whose evaluator failed at a step, and notes all the values that are still stale.
 fn Engine.abandon(edit self, failed: Int) {
-  claim if @rules.get(failed) is some(some(_)) { not @left_over.is_empty() }
+  proved require @is_walking(),
+    @agenda.has_taken(@shape.seating, failed),
+    @rules.get(failed) is some(some(_))
+  claim @is_resting(), not @left_over.is_empty()
+  claim every slot: Slot {
+    every attribute: Size {
+      if @shape.is_live(slot) {
+        @is_left_over(@left_over, slot, attribute) == (old self).is_pending(failed, slot, attribute)
+      }
+    }
+  }
 
   var step = failed
   loop {
+    invariant @follows_schema(),
+      @agenda.has_taken(@shape.seating, step),
+      not @left_over.is_empty() or step == failed
+    invariant every slot: Slot {
+      every attribute: Size {
+        if @shape.is_live(slot) {
+          (@is_left_over(@left_over, slot, attribute) or @is_pending(step, slot, attribute))
+            == (old self).is_pending(failed, slot, attribute)
+        }
+      }
+    }
+
     if @rules[step] is some(rule) {
       @left_over.push((@agenda.walk.word.node(), rule.number))
     } else {
       @agenda.turn(@shape, step)
     }
 
-    step = @agenda.next(@shape) else return
+    step = @agenda.next(@shape) else break
   }
+
+  proof nothing_is_due(@agenda, @shape.seating)
 }
 
 // Gets ready for a walk, and puts all that has gone stale on the agenda.
 fn Engine.prepare(edit self) {
-  claim @edits.is_empty() and @invalidated.is_empty() and @left_over.is_empty()
+  spec start = old self
+  proved require @is_resting()
+  proved require @is_tracking()
+  claim @is_walking(), @agenda.can_go_on(@shape.seating)
+  claim @has_stale_due(none), @has_only_needed_due(start, none)
 
+  proof nothing_is_due(@agenda, @shape.seating)
   @log.merge(@schema)
   @values.grow_to(@shape.seating.occupants.size)
   @agenda.grow_to(@shape.seating)
-  @mark_edited()
+  @mark_added()
+  @mark_replaced()
+  @mark_rearranged()
+  @mark_left_over()
+  @mark_invalidated()
+  proof notes_cover_all_that_is_stale(start, @view())
   @edits.clear()
-  for (node, attribute) in @left_over.take() {
-    if @shape.has(node) {
-      @agenda.mark(@shape, slot_of(node), [@schema.stages.computing[attribute]])
-    }
-  }
+  @left_over = []
+  @invalidated = []
+}
 
-  for attribute in @invalidated.take() {
-    marks = [@schema.stages.computing[attribute]]
-    for slot, links in @shape.links {
-      if not links.is_vacant { @agenda.mark(@shape, Slot(slot), marks) }
+fn Engine.mark_added(edit self) {
+  proved require @follows_schema()
+  claim @adds_due(old self, (slot, attribute) => @is_added(@edits.added, slot, attribute))
+
+  for done, slot in @edits.added {
+    invariant @adds_due(
+      old self,
+      (each, attribute) => @is_added(@edits.added[..done], each, attribute),
+    )
+
+    if not @shape.links[slot].is_vacant { @agenda.mark(@shape, slot, @schema.triggers.new_node) }
+  }
+}
+
+fn Engine.mark_replaced(edit self) {
+  proved require @follows_schema(), @agenda.is_idle(), @agenda.can_go_on(@shape.seating)
+  claim @agenda.can_go_on(@shape.seating)
+  claim @adds_due(old self, (slot, attribute) => @is_replaced(@edits.replaced, slot, attribute))
+
+  is_lone = @edits.count() == 1 and @left_over.is_empty() and @invalidated.is_empty()
+  for done, (node, then) in @edits.replaced {
+    invariant @agenda.can_go_on(@shape.seating), done > 0 or @agenda.is_idle()
+    invariant @adds_due(
+      old self,
+      (slot, attribute) => @is_replaced(@edits.replaced[..done], slot, attribute),
+    )
+
+    if not @shape.has(node) or then == @data_in(slot_of(node)) { continue }
+    if is_lone {
+      @agenda.mark_only(@shape, slot_of(node), @schema.triggers.new_data)
+    } else {
+      @agenda.mark(@shape, slot_of(node), @schema.triggers.new_data)
     }
   }
 }
 
-// Marks the values that read something of an edited node's that's no longer as it was.
-fn Engine.mark_edited(edit self) {
+fn Engine.mark_rearranged(edit self) {
+  proved require @follows_schema()
+  claim @adds_due(old self, (slot, attribute) => @is_rearranged(@edits.rearranged, slot, attribute))
+
+  for done in 0..@edits.rearranged.size {
+    invariant @adds_due(
+      old self,
+      (slot, attribute) => @is_rearranged(@edits.rearranged[..done], slot, attribute),
+    )
+
+    (node, then) = @edits.rearranged[done]
+    if @shape.has(node) { @mark_new_neighbors(slot_of(node), then) }
+  }
+}
+
+inline fn Engine.mark_new_neighbors(edit self, slot: Slot, then: Neighbors) {
+  proved require @follows_schema(), @shape.is_live(slot)
+  claim @adds_due(old self, (each, attribute) => @has_new_neighbors(slot, then, each, attribute))
+
   triggers = @schema.triggers
-  for slot in @edits.added {
-    // Its parent's readers are marked as its first values are stored.
-    if not @shape.links[slot].is_vacant { @agenda.mark(@shape, slot, triggers.new_node) }
+  now = @shape.neighbors(slot)
+  if now.parent != then.parent { @agenda.mark(@shape, slot, triggers.new_parent) }
+  if now.previous != then.previous { @agenda.mark(@shape, slot, triggers.new_previous) }
+  if now.last_child != then.last_child { @agenda.mark(@shape, slot, triggers.new_children) }
+  if now.previous != then.previous and now.parent is some(parent) {
+    @agenda.mark(@shape, slot_of(parent), triggers.new_children)
   }
+}
 
-  for (node, then) in @edits.replaced {
-    if not @shape.has(node) or then == @data_in(slot_of(node)) { continue }
-    if @edits.count() == 1 and @left_over.is_empty() and @invalidated.is_empty() {
-      @agenda.mark_only(@shape, slot_of(node), triggers.new_data)
-    } else {
-      @agenda.mark(@shape, slot_of(node), triggers.new_data)
-    }
+fn Engine.mark_left_over(edit self) {
+  proved require @follows_schema()
+  claim @adds_due(old self, (slot, attribute) => @is_left_over(@left_over, slot, attribute))
+
+  for done, (node, number) in @left_over {
+    invariant @adds_due(
+      old self,
+      (slot, attribute) => @is_left_over(@left_over[..done], slot, attribute),
+    )
+
+    if @shape.has(node) { @agenda.mark_attribute(@shape, slot_of(node), number) }
   }
+}
 
-  for (node, then) in @edits.rearranged {
-    if not @shape.has(node) { continue }
-    slot = slot_of(node)
-    now = @shape.neighbors(slot)
-    if now.parent != then.parent { @agenda.mark(@shape, slot, triggers.new_parent) }
-    if now.previous != then.previous { @agenda.mark(@shape, slot, triggers.new_previous) }
-    if now.last_child != then.last_child { @agenda.mark(@shape, slot, triggers.new_children) }
-    if now.previous != then.previous and now.parent is some(parent) {
-      @agenda.mark(@shape, slot_of(parent), triggers.new_children)
+fn Engine.mark_invalidated(edit self) {
+  proved require @follows_schema()
+  claim @adds_due(
+    old self,
+    (slot, attribute) => @shape.is_live(slot) and @invalidated.has(attribute),
+  )
+
+  for done, number in @invalidated {
+    invariant @adds_due(
+      old self,
+      (slot, attribute) => @shape.is_live(slot) and @invalidated[..done].has(attribute),
+    )
+
+    for next, links in @shape.links {
+      invariant @adds_due(
+        old self,
+        (slot, attribute) => @shape.is_live(slot)
+          and (@invalidated[..done].has(attribute) or (attribute == number and slot < next)),
+      )
+
+      if not links.is_vacant { @agenda.mark_attribute(@shape, Slot(next), number) }
     }
   }
 }

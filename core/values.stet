@@ -174,3 +174,13 @@ proof fn rows_are_apart(width: Size, first: Seat, count: Size) {
     }
   }
 }
+
+// Writing one cell changes one attribute of one seat.
+pub proof fn rows_share_no_cell(width: Size, seat: Seat, attribute: Size) {
+  require attribute < width
+  claim every other: Seat {
+    every each in 0..width {
+      (other * width + each == seat * width + attribute) == (other == seat and each == attribute)
+    }
+  }
+}

@@ -88,13 +88,23 @@ pub spec fn Agenda.keeps_due(self, was: Agenda, seating: Seating) -> Bool {
   }
 }
 
-pub spec fn Agenda.adds_marks(
+pub spec fn Agenda.adds_due(
   self,
   was: Agenda,
   seating: Seating,
   marked: Slot,
-  mark: Mark,
+  marks: [Mark],
 ) -> Bool {
+  every slot: Slot {
+    every attribute: Size {
+      @is_due(seating, slot, attribute)
+        == (was.is_due(seating, slot, attribute)
+          or (slot == marked and @stages.has_marked(marks, attribute)))
+    }
+  }
+}
+
+spec fn Agenda.adds_marks(self, was: Agenda, seating: Seating, marked: Slot, mark: Mark) -> Bool {
   every slot: Slot {
     every attribute: Size {
       @is_marked(seating, slot, attribute)
@@ -104,13 +114,7 @@ pub spec fn Agenda.adds_marks(
   }
 }
 
-pub spec fn Agenda.adds_each(
-  self,
-  was: Agenda,
-  seating: Seating,
-  marked: Slot,
-  marks: [Mark],
-) -> Bool {
+spec fn Agenda.adds_each(self, was: Agenda, seating: Seating, marked: Slot, marks: [Mark]) -> Bool {
   every slot: Slot {
     every attribute: Size {
       @is_marked(seating, slot, attribute)
@@ -314,6 +318,14 @@ spec fn lead_to(
 }
 
 // ## Lemmas
+
+pub proof fn nothing_is_due(agenda: Agenda, seating: Seating) {
+  require agenda.is_idle(), agenda.is_empty()
+  claim agenda.can_go_on(seating)
+  claim every slot: Slot {
+    every attribute: Size { not agenda.is_due(seating, slot, attribute) }
+  }
+}
 
 proof fn first_bit_is_own(lanes: u64) {
   require Lane.own.of(lanes) != 0

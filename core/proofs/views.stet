@@ -56,6 +56,39 @@ spec fn sources(seating: Seating, slot: Slot, lane: Lane) -> [Slot] {
   }
 }
 
+// A call gave a new value, and an attribute of a node reads that.
+spec fn Call.affects(self, declared: Declarations, slot: Slot, attribute: Size) -> Bool {
+  not identical(@seen.value(@slot, @attribute), some(@result)) and any lane: Lane {
+    is_in_lane(@seen.shape.seating, @slot, lane, slot)
+      and lane.readers_in(reads_at(declared.reads, attribute)).has(@attribute)
+  }
+}
+
+// A node has the same neighbors in a lane as it had then.
+spec fn View.keeps_sources(self, then: View<Data, Value>, slot: Slot, lane: Lane) -> Bool {
+  nodes = sources(@shape.seating, slot, lane)
+  nodes == sources(then.shape.seating, slot, lane)
+    and every source in nodes { @keeps(then, source) }
+}
+
+// Edits have changed something that an attribute of a node reads, or the node is new.
+spec fn View.is_disturbed(
+  self,
+  then: View<Data, Value>,
+  declared: Declarations,
+  slot: Slot,
+  attribute: Size,
+) -> Bool {
+  opaque
+  not @keeps(then, slot)
+    or @invalidations.count_of(attribute) != then.invalidations.count_of(attribute)
+    or (declared.data_readers.has(attribute) and not identical(@data(slot), then.data(slot)))
+    or any lane: Lane {
+      not lane.readers_in(reads_at(declared.reads, attribute)).is_empty()
+        and not @keeps_sources(then, slot, lane)
+    }
+}
+
 // All that an attribute of a node declared that it reads is as it was then, and the attribute
 // hasn't been invalidated since.
 spec fn View.has_inputs_of(

@@ -1,0 +1,154 @@
+// What holds during a refresh: each stale value is due, and each due value has a reason to be.
+
+part of treeflow
+
+spec fn Engine.is_walking(self) -> Bool {
+  @follows_schema() and @edits.is_empty() and @invalidated.is_empty() and @left_over.is_empty()
+}
+
+// A value is due, or is computed by the step that the walk has just handed out.
+spec fn Engine.is_pending(self, taken: Int?, slot: Slot, attribute: Size) -> Bool {
+  @agenda.is_due(@shape.seating, slot, attribute)
+    or (taken is some(step) and @agenda.computes(step, slot, attribute))
+}
+
+spec fn Engine.has_stale_due(self, taken: Int?) -> Bool {
+  every slot: Slot {
+    every attribute: Size {
+      if @has_cell(slot, attribute) {
+        @is_pending(taken, slot, attribute)
+          or @view().is_settled(@calls, @declared(), slot, attribute)
+      }
+    }
+  }
+}
+
+// `start` is the engine as the refresh found it.
+spec fn Engine.has_only_needed_due(
+  self,
+  start: Engine<Attribute, Data, Value>,
+  taken: Int?,
+) -> Bool {
+  every slot: Slot {
+    every attribute: Size {
+      if @has_cell(slot, attribute) and @is_pending(taken, slot, attribute) {
+        start.needs(@calls, slot, attribute)
+      }
+    }
+  }
+}
+
+spec fn Engine.leaves_only_needed(self, start: Engine<Attribute, Data, Value>) -> Bool {
+  every slot: Slot {
+    every attribute: Size {
+      if @has_cell(slot, attribute) and @is_left_over(@left_over, slot, attribute) {
+        start.needs(@calls, slot, attribute)
+      }
+    }
+  }
+}
+
+// A value was stale when a refresh found this engine, or reads one that a later call has changed.
+spec fn Engine.needs(self, calls: [Call<Data, Value>], slot: Slot, attribute: Size) -> Bool {
+  if calls.size <= @calls.size { return @is_stale(slot, attribute) }
+  calls[calls.size - 1].affects(@declared(), slot, attribute)
+    or @needs(calls[..calls.size - 1], slot, attribute)
+}
+
+// Each call since this engine's last one was needed when it was made.
+spec fn Engine.needs_each(self, calls: [Call<Data, Value>]) -> Bool {
+  if calls.size <= @calls.size { return calls.size == @calls.size }
+  last = calls[calls.size - 1]
+  @needs(calls[..calls.size - 1], last.slot, last.attribute)
+    and @needs_each(calls[..calls.size - 1])
+}
+
+spec fn Engine.call_at(self, step: Int, result: Value) -> Call<Data, Value> {
+  attribute = if @rules.get(step) is some(some(rule)) { rule.number } else { 0 }
+  Call { slot: @agenda.walk.word.slot(), attribute, seen: @view(), result }
+}
+
+// This is what a call saw, with the value that it gave.
+spec fn View.has_stored(self, call: Call<Data, Value>) -> Bool {
+  identical(self, View { ..call.seen, values: @values }) and @has(call.slot) and every slot: Slot {
+    every attribute in 0..@values.attribute_count {
+      if @has(slot) {
+        identical(
+          @value(slot, attribute),
+          if slot == call.slot and attribute == call.attribute {
+            some(call.result)
+          } else {
+            call.seen.value(slot, attribute)
+          },
+        )
+      }
+    }
+  }
+}
+
+// A call settles its own value, and unsettles only those that it affects.
+proof fn call_settles_its_value<Data: Owned, Value: Owned + Copy>(
+  now: View<Data, Value>,
+  calls: [Call<Data, Value>],
+  call: Call<Data, Value>,
+  declared: Declarations,
+) {
+  require now.has_stored(call), declared.are_within(now.values.attribute_count)
+  claim every slot: Slot {
+    every attribute: Size {
+      if now.has(slot)
+          and attribute < now.values.attribute_count
+          and not call.affects(declared, slot, attribute)
+          and ((slot == call.slot and attribute == call.attribute)
+            or call.seen.is_settled(calls, declared, slot, attribute)) {
+        now.is_settled(calls + [call], declared, slot, attribute)
+      }
+    }
+  } by {
+    unaffected_inputs_are_kept(now, call, declared, slot, attribute)
+    if slot != call.slot or attribute != call.attribute {
+      same_inputs_keep_it_settled(call.seen, now, calls, declared, slot, attribute)
+      unfold now.is_settled(calls, declared, slot, attribute)
+    }
+
+    unfold now.is_settled(calls + [call], declared, slot, attribute)
+  }
+}
+
+spec fn Declarations.are_within(self, count: Size) -> Bool {
+  every lane: Lane {
+    every attribute: Size {
+      every read in lane.readers_in(reads_at(@reads, attribute)) { read < count }
+    }
+  }
+}
+
+proof fn unaffected_inputs_are_kept<Data: Owned, Value: Owned + Copy>(
+  now: View<Data, Value>,
+  call: Call<Data, Value>,
+  declared: Declarations,
+  slot: Slot,
+  attribute: Size,
+) {
+  require now.has_stored(call),
+    declared.are_within(now.values.attribute_count),
+    now.has(slot),
+    not call.affects(declared, slot, attribute)
+  claim now.has_inputs_of(call.seen, declared, slot, attribute)
+
+  sources_have_it_in_lane(now.shape, slot)
+}
+
+proof fn sources_have_it_in_lane(tree: Shape, slot: Slot) {
+  require tree.is_live(slot)
+  claim every lane: Lane {
+    every source in sources(tree.seating, slot, lane) {
+      tree.is_live(source) and is_in_lane(tree.seating, source, lane, slot)
+    }
+  }
+
+  seating = tree.seating
+  finds_neighbors(seating, slot)
+  finds_children(seating, slot)
+  gap_is_between_neighbors(seating, seating.parent_of(slot), seating.previous_of(slot), slot)
+}
