@@ -11,10 +11,10 @@ import ./core/edits { Edits, has_note }
 import ./core/nodes { Slot, slot_of }
 import ./core/order { Reads }
 import ./core/prefetching { prefetch_after, prefetch_around }
-import ./core/rules { Rule, are_rules_of, rules_of, undeclared }
+import ./core/rules { Rule, are_rules_of, finds_what_it_reads, rules_of, undeclared }
 import ./core/schema { Schema, reads_at }
 import ./core/seating {
-  Seating, finds_children, finds_neighbors, gap_is_between_neighbors, no_block,
+  Seating, chain_starts, finds_children, finds_neighbors, gap_is_between_neighbors, no_block,
 }
 import ./core/shape { Gap, Neighbors, Shape, is_outside }
 import ./core/stages { Lane }
@@ -142,6 +142,9 @@ pub fn Tree.insert(edit self, place: Place, take node_data: Data) -> Node fails 
 pub fn Tree.set(edit self, node: Node, take node_data: Data) fails Refusal {
   claim fails == not (old self).has(node)
   claim if fails { identical(self, old self) } else { not @is_current() }
+  claim if succeeds {
+    identical(@engine.view().data(slot_of(node)), some(node_data))
+  }
 
   @engine.set(@engine.shape.slot(node), node_data)
 }
@@ -200,6 +203,8 @@ pub fn Tree.remove(edit self, node: Node) fails Refusal {
 // differently, as after a change to a setting that it reads from outside the tree.
 pub fn Tree.invalidate(edit self, attribute: Attribute) {
   claim not @is_current()
+  claim @engine.schema.number_of(attribute) is some(number)
+    and @engine.invalidations == old @engine.invalidations + [number]
 
   @engine.invalidate(@engine.schema.number(attribute))
 }
@@ -215,6 +220,7 @@ pub fn Tree.refresh<Attribute, Data, Value, E>(
   evaluate: fn(Attribute, Inputs<Attribute, Data, Value>) -> Value fails E,
 ) -> List<Change<Attribute, Value>> fails E {
   claim succeeds == @is_current()
+  claim (old @engine).needs_each(@engine.calls), @engine.leaves_only_needed(old @engine)
 
   @engine.recompute(evaluate)
   @engine.take_changes()
@@ -228,25 +234,45 @@ pub fn Tree.value<Attribute, Data, Value, E>(
   attribute: Attribute,
   evaluate: fn(Attribute, Inputs<Attribute, Data, Value>) -> Value fails E,
 ) -> Value fails Refusal | E {
-  claim if succeeds { @is_current() }
+  claim if succeeds { @is_current() and @is_fresh(node, attribute, result) }
+  claim (old @engine).needs_each(@engine.calls)
 
   seat = @engine.shape.seat(@engine.shape.slot(node))
   number = @engine.schema.number(attribute)
   @engine.recompute(evaluate)
+  proof current_value_is_fresh(@engine, slot_of(node), number)
   @engine.values.get(seat, number)
 }
 
 // Reads a value without computing any. It fails if the tree has been edited since they were.
 pub fn Tree.get(self, node: Node, attribute: Attribute) -> read Value fails Refusal | Stale {
   claim succeeds == (@has(node) and @is_current())
+  claim if succeeds { @is_fresh(node, attribute, result) }
 
   slot = @engine.shape.slot(node)
   if not @is_current() { fail Stale {} }
-  @engine.values.get(@engine.shape.seat(slot), @engine.schema.number(attribute))
+  number = @engine.schema.number(attribute)
+  proof current_value_is_fresh(@engine, slot, number)
+  @engine.values.get(@engine.shape.seat(slot), number)
 }
 
 // Whether `get` can be used without a refresh, because no edit is pending and no value is stale.
-pub fn Tree.is_current(self) -> Bool { @engine.is_current() }
+pub fn Tree.is_current(self) -> Bool {
+  claim if result {
+    @engine.view().is_settled_but_for([], @engine.calls, @engine.declared())
+  }
+
+  @engine.is_current()
+}
+
+// An evaluator returned this value when it last computed the attribute of the node, and all that it
+// could read then is the same now.
+spec fn Tree.is_fresh(self, node: Node, attribute: Attribute, value: Value) -> Bool {
+  @engine.schema.number_of(attribute) is some(number)
+    and latest_call(@engine.calls, slot_of(node), number) is some(call)
+    and identical(call.result, value)
+    and @engine.view().has_inputs_of(call.seen, @engine.declared(), slot_of(node), number)
+}
 
 // ## What an evaluator reads
 
@@ -256,10 +282,19 @@ pub type Inputs<Attribute: Key + Copy + Owned, Data: Equal + Owned, Value: Equal
   engine: read Engine<Attribute, Data, Value>,
   rule: read Rule<Attribute>,
 }
+  claim @engine.follows_schema(), @rule.follows(@engine.schema)
+  claim @engine.agenda.walk.is_at_its_node(@engine.shape.seating, @engine.schema.attributes.size)
 
-pub inline fn Inputs.node(self) -> Node { @engine.agenda.walk.word.node() }
+pub inline fn Inputs.node(self) -> Node {
+  claim result == @engine.shape.node_of(@slot())
+
+  @engine.agenda.walk.word.node()
+}
 
 pub inline fn Inputs.data(self) -> read Data {
+  claim @engine.schema.data_readers.has(@rule.number),
+    identical(@engine.view().data(@slot()), some(result))
+
   if not @rule.reads_data {
     panic("an evaluator read data that its attribute didn't declare")
   }
@@ -268,49 +303,100 @@ pub inline fn Inputs.data(self) -> read Data {
 }
 
 pub inline fn Inputs.own(self, attribute: Attribute) -> read Value {
+  claim @are_inputs([result], :own, attribute)
+
+  proof finds_what_it_reads(@rule, @engine.schema, attribute)
   @cell(@engine.agenda.walk.row, @rule.own.number(attribute)).computed()
 }
 
 // Returns none at the root.
 pub inline fn Inputs.parent(self, attribute: Attribute) -> read Value? {
+  claim @are_inputs(listed(result), :children, attribute)
+
+  proof finds_what_it_reads(@rule, @engine.schema, attribute)
   @neighbor(@engine.agenda.walk.parent_row, @rule.parent.number(attribute))
 }
 
 // Returns none at a first child, and at the root.
 pub inline fn Inputs.previous(self, attribute: Attribute) -> read Value? {
+  claim @are_inputs(listed(result), :next, attribute)
+
+  proof finds_neighbors(@engine.shape.seating, @slot())
+  proof finds_what_it_reads(@rule, @engine.schema, attribute)
   @neighbor(@engine.agenda.walk.previous_row, @rule.previous.number(attribute))
 }
 
 // Returns copies of the children's values, from first to last.
 pub inline fn Inputs.children(self, attribute: Attribute) -> List<Value> {
+  claim @are_inputs(result, :parent, attribute)
+
+  proof finds_what_it_reads(@rule, @engine.schema, attribute)
   number = @rule.children.number(attribute)
+  proof chain_starts(@engine.shape.seating, @slot())
   if number == undeclared { refuse_undeclared() }
   first = @engine.agenda.walk.children
   if first == no_block {
     []
   } else {
-    @engine.values.gather(number, @engine.shape.seating.blocks, first)
+    @engine.values.gather(number, @engine.shape.seating, first, proof_only(@slot()))
   }
 }
 
 // Reads one of a `:children` input's values, without the cost of listing them all.
 pub inline fn Inputs.last_child(self, attribute: Attribute) -> read Value? {
+  claim @are_values_at(
+    listed(result),
+    listed(@engine.shape.seating.children_of(@slot()).last()),
+    :parent,
+    attribute,
+  )
+
+  proof finds_children(@engine.shape.seating, @slot())
+  proof finds_neighbors(@engine.shape.seating, @slot())
+  proof finds_what_it_reads(@rule, @engine.schema, attribute)
   seat = @engine.shape.seating.last_child(@engine.agenda.walk.seat)
   @neighbor(@engine.values.row(seat), @rule.children.number(attribute))
 }
 
 // Returns none only if there's no such neighbor, and never for a value that hasn't been computed.
 inline fn Inputs.neighbor(self, row: Row, number: Size) -> read Value? {
-  claim (result is none) == (row == no_row)
+  claim (result is none) == (row == no_row), number != undeclared
+  claim result is none or identical(result, @engine.values.at_index(row + number))
 
   cell = @cell(row, number)
   if row == no_row { none } else { cell.computed() }
 }
 
 inline fn Inputs.cell(self, row: Row, number: Size) -> read Cell<Value> {
+  claim number != undeclared, identical(result.value, @engine.values.at_index(row + number))
+
   @engine.values.cells.get(row + number) else refuse_undeclared()
 }
 
 fn refuse_undeclared() -> never {
   panic("an evaluator read an input that its attribute didn't declare")
+}
+
+spec fn Inputs.slot(self) -> Slot { @engine.agenda.walk.word.slot() }
+
+// These are an attribute's values at the nodes that have this one in a lane, as its rule declared.
+spec fn Inputs.are_inputs(self, found: [Value], lane: Lane, attribute: Attribute) -> Bool {
+  @are_values_at(found, sources(@engine.shape.seating, @slot(), lane), lane, attribute)
+}
+
+spec fn Inputs.are_values_at(
+  self,
+  found: [Value],
+  slots: [Slot],
+  lane: Lane,
+  attribute: Attribute,
+) -> Bool {
+  @engine.schema.number_of(attribute) is some(read)
+    and lane.readers_in(reads_at(@engine.schema.reads, @rule.number)).has(read)
+    and found.size == slots.size
+    and every i, slot in slots { identical(@engine.view().value(slot, read), some(found[i])) }
+}
+
+spec fn listed<T: Exact>(item: T?) -> [T] {
+  if item is some(it) { [it] } else { [] }
 }

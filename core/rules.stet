@@ -113,3 +113,31 @@ pub spec fn Declared.allows_only(self, attributes: [Attribute], numbers: [Size])
     }
   }
 }
+
+pub proof fn finds_what_it_reads<Attribute: Key + Copy + Owned>(
+  rule: Rule<Attribute>,
+  schema: Schema<Attribute>,
+  attribute: Attribute,
+) {
+  spec reads = reads_at(schema.reads, rule.number)
+
+  require rule.follows(schema)
+
+  claim rule.own.finds(schema, reads.own, attribute),
+    rule.parent.finds(schema, reads.parent, attribute)
+  claim rule.previous.finds(schema, reads.previous, attribute),
+    rule.children.finds(schema, reads.children, attribute)
+}
+
+pub spec fn Declared.finds(
+  self,
+  schema: Schema<Attribute>,
+  numbers: [Size],
+  attribute: Attribute,
+) -> Bool {
+  number = @number(attribute)
+  number == undeclared
+    or (number < schema.attributes.size
+      and schema.number_of(attribute) == number
+      and numbers.has(number))
+}

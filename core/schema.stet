@@ -96,7 +96,7 @@ pub fn Schema.new(
 }
 
 pub fn Schema.number(self, attribute: Attribute) -> Size {
-  claim @attributes.get(result) == attribute
+  claim @number_of(attribute) == result, @attributes.get(result) == attribute
 
   @numbers.get(attribute) else panic("the attribute isn't in the tree's schema")
 }
@@ -183,6 +183,8 @@ fn neighbor_readers_of(reads: [Reads]) -> Reads {
 }
 
 // ## What the claims mean
+
+pub spec fn Schema.number_of(self, attribute: Attribute) -> Size? { @numbers.get(attribute) }
 
 pub spec fn reads_at(reads: [Reads], attribute: Size) -> Reads {
   reads.get(attribute) else Reads {}

@@ -3,7 +3,10 @@
 // Each seat has a row, with a value for each attribute. So a node's values are adjacent, and are
 // followed by its next sibling's.
 
-import ./seating { Block, BlockId, Seat, Shift, no_block, no_seat, source_before }
+import ./nodes { Slot }
+import ./seating {
+  BlockId, Seat, Seating, Shift, chain_goes_on, chain_starts, no_block, no_seat, source_before,
+}
 
 // The index of a seat's first value.
 pub type Row = Size
@@ -46,8 +49,18 @@ pub fn Values.get(self, seat: Seat, attribute: Size) -> read Value {
   @cells[@row(seat) + attribute].computed()
 }
 
-// Copies an attribute's values for the chain of blocks that starts at `first`.
-pub fn Values.gather(self, attribute: Size, blocks: [Block], first: BlockId) -> List<Value> {
+// Copies an attribute's values for a parent's chain of blocks, which starts at `first`.
+pub fn Values.gather(
+  self,
+  attribute: Size,
+  seating: Seating,
+  first: BlockId,
+  _parent: ProofOnly<Slot>,
+) -> List<Value> {
+  proved require seating.is_valid(), first == seating.head(_parent)
+  claim @are_at(result, seating, seating.children_of(_parent), attribute)
+
+  blocks = seating.blocks
   var count = 0, id = first
   while id != no_block {
     count += blocks[id].count
@@ -57,10 +70,22 @@ pub fn Values.gather(self, attribute: Size, blocks: [Block], first: BlockId) -> 
   var values = List<Value>()
   values.reserve_exact(count)
   id = first
+  proof chain_starts(seating, _parent)
   while id != no_block {
+    invariant id == no_block or seating.is_in_chain(id, _parent)
+    invariant @are_at(values, seating, seating.children_ahead(_parent, id), attribute)
+
+    spec ahead = seating.children_ahead(_parent, id)
     block = blocks[id]
     start = @row(block.start) + attribute
-    for i in 0..Int(block.count) { values.push(@cells[start + i * @attribute_count].computed()) }
+    for i in 0..Int(block.count) {
+      invariant @are_at(values, seating, ahead + seating.slots_in(id)[..i], attribute)
+
+      prove seating.spot(seating.slots_in(id)[i]).seat == block.start + i
+      values.push(@cells[start + i * @attribute_count].computed())
+    }
+
+    proof chain_goes_on(seating, _parent, id)
     id = block.next
   }
 
@@ -131,6 +156,18 @@ pub spec fn Values.at(self, seat: Int, attribute: Int) -> Value? {
 }
 
 pub spec fn Values.at_index(self, index: Int) -> Value? { (try @cells.get(index)).value }
+
+pub spec fn Values.are_at(
+  self,
+  found: [Value],
+  seating: Seating,
+  slots: [Slot],
+  attribute: Size,
+) -> Bool {
+  found.size == slots.size and every i, slot in slots {
+    identical(@at(seating.spot(slot).seat, attribute), some(found[i]))
+  }
+}
 
 // If there was a value, it's the same now.
 pub spec fn is_kept<Value: Exact>(before: Value?, after: Value?) -> Bool {

@@ -135,3 +135,18 @@ proof fn reshaping_is_noted<Data: Owned, Value: Owned + Copy>(
 
   claim now.is_noted_since(base, after)
 }
+
+proof fn current_value_is_fresh<Attribute: Key + Copy + Owned, Data: Equal + Owned, Value: Equal + Copy + Owned>(
+  engine: Engine<Attribute, Data, Value>,
+  slot: Slot,
+  attribute: Size,
+) {
+  require engine.is_tracking(), engine.is_current(), engine.has_cell(slot, attribute)
+  claim latest_call(engine.calls, slot, attribute) is some(call)
+    and identical(engine.view().value(slot, attribute), some(call.result))
+    and engine.view().has_inputs_of(call.seen, engine.declared(), slot, attribute)
+
+  prove engine.view().is_settled(engine.calls, engine.declared(), slot, attribute)
+
+  unfold engine.view().is_settled(engine.calls, engine.declared(), slot, attribute)
+}
