@@ -5,26 +5,21 @@
 
 pub module
 
-import ./core/agenda { Agenda, is_in_lane, nothing_is_due }
-import ./core/changes { ChangeLog }
-import ./core/edits { Edits, has_note }
-import ./core/nodes { Slot, slot_of }
-import ./core/order { Reads }
-import ./core/prefetching { prefetch_after, prefetch_around }
-import ./core/rules { Rule, are_rules_of, finds_what_it_reads, rules_of, undeclared }
-import ./core/schema { Schema, reads_at }
-import ./core/seating {
-  Seating, chain_starts, finds_children, finds_neighbors, gap_is_between_neighbors, no_block,
-}
-import ./core/shape { Gap, Neighbors, Shape, is_outside }
-import ./core/stages { Lane }
-import ./core/values { Cell, Row, Values, is_kept, rows_share_no_cell, no_row }
+import ./core/changes
+import ./core/nodes
+import ./core/schema
+import ./core/shape
+import ./core/tree
 
-part core/engine
-part core/proofs/views
-part core/proofs/engine
-part core/proofs/staleness
-part core/proofs/refreshing
+// An ordered tree whose nodes each hold a Data, and have a Value for each Attribute. Its calls are
+// in core/tree.stet.
+pub type Tree<Attribute: Key + Copy + Owned, Data: Equal + Owned, Value: Equal + Copy + Owned> =
+  tree.Tree<Attribute, Data, Value>
+
+// What an evaluator can read as it computes a value. Reading an input that its attribute didn't
+// declare is a panic.
+pub type Inputs<Attribute: Key + Copy + Owned, Data: Equal + Owned, Value: Equal + Copy + Owned> =
+  tree.Inputs<Attribute, Data, Value>
 
 // Names a node, until it's removed. Use it only with the tree that it came from, or a copy of that.
 pub type Node = nodes.Node
@@ -47,356 +42,4 @@ pub type SchemaError<Attribute: Owned> = schema.SchemaError<Attribute>
 pub type Change<Attribute: Owned, Value: Owned> = changes.Change<Attribute, Value>
 
 // The tree has been edited since its values were computed.
-pub data Stale {}
-
-Stale is Shown {
-  fn text(self) -> Text { "the tree needs a refresh" }
-}
-
-// An ordered tree whose nodes each hold a Data, and have a Value for each Attribute.
-pub type Tree<Attribute: Key + Copy + Owned, Data: Equal + Owned, Value: Equal + Copy + Owned> {
-  engine: Engine<Attribute, Data, Value>,
-}
-  claim @engine.is_resting()
-  // Each value either has the inputs that it was computed from, or has a note that says why not.
-  claim @engine.is_tracking()
-
-// Returns a tree that has only a root. `inputs_of` says what each attribute reads.
-pub fn Tree.new(
-  attributes: [Attribute],
-  inputs_of: fn(Attribute) -> List<Input<Attribute>>,
-  take root_data: Data,
-) -> Tree<Attribute, Data, Value> fails SchemaError<Attribute> {
-  Tree {
-    engine: Engine<Attribute, Data, Value>.new(
-      Schema<Attribute>.new(attributes, inputs_of),
-      root_data,
-    ),
-  }
-}
-
-// ## Reading the tree
-
-pub fn Tree.root(self) -> Node { @engine.shape.node(nodes.root) }
-
-// Counts the nodes, including the root.
-pub fn Tree.size(self) -> Int { @engine.shape.size() }
-
-pub fn Tree.has(self, node: Node) -> Bool { @engine.shape.has(node) }
-
-pub fn Tree.data(self, node: Node) -> read Data fails Refusal {
-  @engine.data_in(@engine.shape.slot(node))
-}
-
-// Returns none for the root.
-pub fn Tree.parent(self, node: Node) -> Node? fails Refusal {
-  claim succeeds == @has(node)
-  claim if succeeds {
-    if result is some(parent) {
-      @has(parent) and @engine.shape.parent_of(node) == slot_of(parent)
-    } else {
-      node == @root()
-    }
-  }
-
-  @engine.shape.parent(@engine.shape.slot(node))
-}
-
-pub fn Tree.children(self, node: Node) -> List<Node> fails Refusal {
-  claim succeeds == @has(node)
-  claim if succeeds {
-    every child: Node {
-      result.has(child) == (@has(child) and @engine.shape.parent_of(child) == slot_of(node))
-    }
-  }
-
-  claim if succeeds {
-    every j in 0..result.size {
-      every i in 0..j { result[i] != result[j] }
-    }
-  }
-
-  proof finds_children(@engine.shape.seating, slot_of(node))
-  @engine.shape.children(@engine.shape.slot(node))
-}
-
-// ## Editing it
-
-pub fn Tree.insert(edit self, place: Place, take node_data: Data) -> Node fails Refusal {
-  spec was = old @engine.shape
-  claim if was.refusal_at(place) is some(reason) { fails reason } else { succeeds }
-  claim if fails { identical(self, old self) } else { not @is_current() }
-  claim if succeeds {
-    not was.holds(result) and @engine.shape.parent_of(result) == was.parent_at(place)
-  }
-
-  claim if succeeds {
-    every node: Node { @has(node) == (was.holds(node) or node == result) }
-  }
-
-  slot = @engine.insert(@engine.shape.gap_at(place), node_data)
-  @engine.shape.node(slot)
-}
-
-// Replaces a node's data.
-pub fn Tree.set(edit self, node: Node, take node_data: Data) fails Refusal {
-  claim fails == not (old self).has(node)
-  claim if fails { identical(self, old self) } else { not @is_current() }
-  claim if succeeds {
-    identical(@engine.view().data(slot_of(node)), some(node_data))
-  }
-
-  @engine.set(@engine.shape.slot(node), node_data)
-}
-
-// Moves a node with its descendants. A place beside the node itself leaves it where it is.
-pub fn Tree.move(edit self, node: Node, place: Place) fails Refusal {
-  claim if fails { identical(self, old self) } else { not @is_current() }
-  spec was = old @engine.shape
-  spec refusal = if was.holds(node) {
-    was.refusal_to_move(slot_of(node), place)
-  } else {
-    some(Refusal.no_such_node)
-  }
-
-  claim if refusal is some(reason) { fails reason } else { succeeds }
-  claim if succeeds { @engine.shape.parent_of(node) == was.parent_at(place) }
-  claim every other: Node {
-    @has(other) == was.holds(other)
-      and (other == node
-        or not was.holds(other)
-        or @engine.shape.parent_of(other) == was.parent_of(other))
-  }
-
-  slot = @engine.shape.slot(node)
-  @engine.move(slot, @engine.shape.gap_for_move(slot, place))
-}
-
-// Removes a node with its descendants.
-pub fn Tree.remove(edit self, node: Node) fails Refusal {
-  claim if fails { identical(self, old self) } else { not @is_current() }
-  spec was = old @engine.shape
-  claim if not was.holds(node) {
-    fails :no_such_node
-  } else if slot_of(node) == nodes.root {
-    fails :removing_root
-  } else {
-    succeeds
-  }
-
-  claim if succeeds {
-    every other: Node {
-      if was.holds(other) and not is_outside(was.links, slot_of(other), slot_of(node)) {
-        not @has(other) and @engine.shape.has_expired(other)
-      } else {
-        @has(other) == was.holds(other)
-      }
-    }
-  }
-
-  slot = @engine.shape.slot(node)
-  if slot == nodes.root { fail Refusal.removing_root }
-  @engine.remove(slot)
-}
-
-// Makes an attribute stale at every node. Call it when the evaluator will compute that attribute
-// differently, as after a change to a setting that it reads from outside the tree.
-pub fn Tree.invalidate(edit self, attribute: Attribute) {
-  claim not @is_current()
-  claim @engine.schema.number_of(attribute) is some(number)
-    and @engine.invalidations == old @engine.invalidations + [number]
-
-  @engine.invalidate(@engine.schema.number(attribute))
-}
-
-// ## Asking for values
-
-// Brings every value up to date, and lists those that differ from the last refresh.
-//
-// `evaluate` has to give equal values for equal inputs. If it fails, so does the refresh, and the
-// next one carries on with the work that's left and lists the changes from both.
-pub fn Tree.refresh<Attribute, Data, Value, E>(
-  edit self,
-  evaluate: fn(Attribute, Inputs<Attribute, Data, Value>) -> Value fails E,
-) -> List<Change<Attribute, Value>> fails E {
-  claim succeeds == @is_current()
-  claim (old @engine).needs_each(@engine.calls), @engine.leaves_only_needed(old @engine)
-
-  @engine.recompute(evaluate)
-  @engine.take_changes()
-}
-
-// Brings every value up to date as `refresh` does, and returns one of them. The next `refresh`
-// still lists the changes.
-pub fn Tree.value<Attribute, Data, Value, E>(
-  edit self,
-  node: Node,
-  attribute: Attribute,
-  evaluate: fn(Attribute, Inputs<Attribute, Data, Value>) -> Value fails E,
-) -> Value fails Refusal | E {
-  claim if succeeds { @is_current() and @is_fresh(node, attribute, result) }
-  claim (old @engine).needs_each(@engine.calls)
-
-  seat = @engine.shape.seat(@engine.shape.slot(node))
-  number = @engine.schema.number(attribute)
-  @engine.recompute(evaluate)
-  proof current_value_is_fresh(@engine, slot_of(node), number)
-  @engine.values.get(seat, number)
-}
-
-// Reads a value without computing any. It fails if the tree has been edited since they were.
-pub fn Tree.get(self, node: Node, attribute: Attribute) -> read Value fails Refusal | Stale {
-  claim succeeds == (@has(node) and @is_current())
-  claim if succeeds { @is_fresh(node, attribute, result) }
-
-  slot = @engine.shape.slot(node)
-  if not @is_current() { fail Stale {} }
-  number = @engine.schema.number(attribute)
-  proof current_value_is_fresh(@engine, slot, number)
-  @engine.values.get(@engine.shape.seat(slot), number)
-}
-
-// Whether `get` can be used without a refresh, because no edit is pending and no value is stale.
-pub fn Tree.is_current(self) -> Bool {
-  claim if result {
-    @engine.view().is_settled_but_for([], @engine.calls, @engine.declared())
-  }
-
-  @engine.is_current()
-}
-
-// An evaluator returned this value when it last computed the attribute of the node, and all that it
-// could read then is the same now.
-spec fn Tree.is_fresh(self, node: Node, attribute: Attribute, value: Value) -> Bool {
-  @engine.schema.number_of(attribute) is some(number)
-    and latest_call(@engine.calls, slot_of(node), number) is some(call)
-    and identical(call.result, value)
-    and @engine.view().has_inputs_of(call.seen, @engine.declared(), slot_of(node), number)
-}
-
-// ## What an evaluator reads
-
-// The inputs of the value that's being computed. Reading one that its attribute didn't declare is
-// a panic, since the value would otherwise go stale unnoticed.
-pub type Inputs<Attribute: Key + Copy + Owned, Data: Equal + Owned, Value: Equal + Copy + Owned> {
-  engine: read Engine<Attribute, Data, Value>,
-  rule: read Rule<Attribute>,
-}
-  claim @engine.follows_schema(), @rule.follows(@engine.schema)
-  claim @engine.agenda.walk.is_at_its_node(@engine.shape.seating, @engine.schema.attributes.size)
-
-pub inline fn Inputs.node(self) -> Node {
-  claim result == @engine.shape.node_of(@slot())
-
-  @engine.agenda.walk.word.node()
-}
-
-pub inline fn Inputs.data(self) -> read Data {
-  claim @engine.schema.data_readers.has(@rule.number),
-    identical(@engine.view().data(@slot()), some(result))
-
-  if not @rule.reads_data {
-    panic("an evaluator read data that its attribute didn't declare")
-  }
-
-  @engine.data_in(@engine.agenda.walk.word.slot())
-}
-
-pub inline fn Inputs.own(self, attribute: Attribute) -> read Value {
-  claim @are_inputs([result], :own, attribute)
-
-  proof finds_what_it_reads(@rule, @engine.schema, attribute)
-  @cell(@engine.agenda.walk.row, @rule.own.number(attribute)).computed()
-}
-
-// Returns none at the root.
-pub inline fn Inputs.parent(self, attribute: Attribute) -> read Value? {
-  claim @are_inputs(listed(result), :children, attribute)
-
-  proof finds_what_it_reads(@rule, @engine.schema, attribute)
-  @neighbor(@engine.agenda.walk.parent_row, @rule.parent.number(attribute))
-}
-
-// Returns none at a first child, and at the root.
-pub inline fn Inputs.previous(self, attribute: Attribute) -> read Value? {
-  claim @are_inputs(listed(result), :next, attribute)
-
-  proof finds_neighbors(@engine.shape.seating, @slot())
-  proof finds_what_it_reads(@rule, @engine.schema, attribute)
-  @neighbor(@engine.agenda.walk.previous_row, @rule.previous.number(attribute))
-}
-
-// Returns copies of the children's values, from first to last.
-pub inline fn Inputs.children(self, attribute: Attribute) -> List<Value> {
-  claim @are_inputs(result, :parent, attribute)
-
-  proof finds_what_it_reads(@rule, @engine.schema, attribute)
-  number = @rule.children.number(attribute)
-  proof chain_starts(@engine.shape.seating, @slot())
-  if number == undeclared { refuse_undeclared() }
-  first = @engine.agenda.walk.children
-  if first == no_block {
-    []
-  } else {
-    @engine.values.gather(number, @engine.shape.seating, first, proof_only(@slot()))
-  }
-}
-
-// Reads one of a `:children` input's values, without the cost of listing them all.
-pub inline fn Inputs.last_child(self, attribute: Attribute) -> read Value? {
-  claim @are_values_at(
-    listed(result),
-    listed(@engine.shape.seating.children_of(@slot()).last()),
-    :parent,
-    attribute,
-  )
-
-  proof finds_children(@engine.shape.seating, @slot())
-  proof finds_neighbors(@engine.shape.seating, @slot())
-  proof finds_what_it_reads(@rule, @engine.schema, attribute)
-  seat = @engine.shape.seating.last_child(@engine.agenda.walk.seat)
-  @neighbor(@engine.values.row(seat), @rule.children.number(attribute))
-}
-
-// Returns none only if there's no such neighbor, and never for a value that hasn't been computed.
-inline fn Inputs.neighbor(self, row: Row, number: Size) -> read Value? {
-  claim (result is none) == (row == no_row), number != undeclared
-  claim result is none or identical(result, @engine.values.at_index(row + number))
-
-  cell = @cell(row, number)
-  if row == no_row { none } else { cell.computed() }
-}
-
-inline fn Inputs.cell(self, row: Row, number: Size) -> read Cell<Value> {
-  claim number != undeclared, identical(result.value, @engine.values.at_index(row + number))
-
-  @engine.values.cells.get(row + number) else refuse_undeclared()
-}
-
-fn refuse_undeclared() -> never {
-  panic("an evaluator read an input that its attribute didn't declare")
-}
-
-spec fn Inputs.slot(self) -> Slot { @engine.agenda.walk.word.slot() }
-
-// These are an attribute's values at the nodes that have this one in a lane, as its rule declared.
-spec fn Inputs.are_inputs(self, found: [Value], lane: Lane, attribute: Attribute) -> Bool {
-  @are_values_at(found, sources(@engine.shape.seating, @slot(), lane), lane, attribute)
-}
-
-spec fn Inputs.are_values_at(
-  self,
-  found: [Value],
-  slots: [Slot],
-  lane: Lane,
-  attribute: Attribute,
-) -> Bool {
-  @engine.schema.number_of(attribute) is some(read)
-    and lane.readers_in(reads_at(@engine.schema.reads, @rule.number)).has(read)
-    and found.size == slots.size
-    and every i, slot in slots { identical(@engine.view().value(slot, read), some(found[i])) }
-}
-
-spec fn listed<T: Exact>(item: T?) -> [T] {
-  if item is some(it) { [it] } else { [] }
-}
+pub type Stale = tree.Stale

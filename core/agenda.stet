@@ -70,7 +70,7 @@ pub type Agenda {
     @marks.stage_count == @stages.stages.size,
     are_in_stages(@marks, @stages)
 
-pub fn Agenda.new(take stages: Stages) -> Agenda {
+internal fn Agenda.new(take stages: Stages) -> Agenda {
   proved require stages.is_sound()
   claim result.stages == stages, result.is_idle(), result.is_empty()
 
@@ -92,14 +92,14 @@ pub inline fn Agenda.is_empty(self) -> Bool {
 // ## Marking steps
 
 // Marks some of a node's steps as due, before a walk.
-pub fn Agenda.mark(edit self, shape: Shape, slot: Slot, marks: [Mark]) {
+internal fn Agenda.mark(edit self, shape: Shape, slot: Slot, marks: [Mark]) {
   proved require shape.is_live(slot), @stages.all_fit(marks)
   claim @adds_due(old self, shape.seating, slot, marks)
 
   @mark_each(shape, slot, marks, none)
 }
 
-pub inline fn Agenda.mark_attribute(edit self, shape: Shape, slot: Slot, attribute: Size) {
+internal inline fn Agenda.mark_attribute(edit self, shape: Shape, slot: Slot, attribute: Size) {
   proved require shape.is_live(slot)
   claim every each: Slot {
     every other: Size {
@@ -114,7 +114,7 @@ pub inline fn Agenda.mark_attribute(edit self, shape: Shape, slot: Slot, attribu
 
 // Marks some of a node's steps as due, when nothing else is or will be before the walk. The walk
 // then starts at that node instead of the root, and climbs only as far as it has to.
-pub fn Agenda.mark_only(edit self, shape: Shape, slot: Slot, marks: [Mark]) {
+internal fn Agenda.mark_only(edit self, shape: Shape, slot: Slot, marks: [Mark]) {
   proved require shape.is_live(slot), @stages.all_fit(marks), @is_idle()
   claim @can_go_on(shape.seating), @adds_due(old self, shape.seating, slot, marks)
 
@@ -135,7 +135,7 @@ inline fn Agenda.mark_each(edit self, shape: Shape, slot: Slot, marks: [Mark], r
 }
 
 // Marks the steps that read a value of the node that the walk has reached.
-pub inline fn Agenda.mark_readers(edit self, shape: Shape, effects: Effects) {
+internal inline fn Agenda.mark_readers(edit self, shape: Shape, effects: Effects) {
   spec seating = shape.seating
   proved require @can_go_on(seating), @walk.has_arrived(), @stages.can_apply(@walk.stage, effects)
   claim @can_go_on(seating)
@@ -294,7 +294,7 @@ fn Agenda.queue(self, block: BlockId, visit: Size) -> edit Queue {
 
 // Takes the next due step, which is one of the node at `walk.seat`. If it doesn't compute an
 // attribute, pass it to `turn`. Returning none ends the walk, and then the agenda is empty.
-pub inline fn Agenda.next(edit self, shape: Shape) -> Int? {
+internal inline fn Agenda.next(edit self, shape: Shape) -> Int? {
   spec seating = shape.seating
   proved require @can_go_on(seating)
   claim if result is some(step) {
@@ -442,7 +442,7 @@ const children_lane = Lane.children.holding(0xffff)
 pub inline fn Agenda.is_spreading(self) -> Bool { @walk.for_all != 0 }
 
 // Takes a step that leads to other steps.
-pub fn Agenda.turn(edit self, shape: Shape, step: Int) {
+internal fn Agenda.turn(edit self, shape: Shape, step: Int) {
   proved require @has_taken(shape.seating, step)
   claim @can_go_on(shape.seating), @keeps_due(old self, shape.seating)
 

@@ -40,7 +40,7 @@ pub fn Edits.note_added(edit self, slot: Slot) {
 }
 
 // Call this before a node's neighbors change.
-pub fn Edits.note_neighbors(edit self, shape: Shape, slot: Slot) {
+internal fn Edits.note_neighbors(edit self, shape: Shape, slot: Slot) {
   spec notes = old @rearranged
   proved require shape.is_live(slot)
   claim @rearranged

@@ -1,6 +1,6 @@
 // What a Tree holds, and the work behind its calls once they've been accepted.
 
-part of treeflow
+part of tree
 
 type Engine<Attribute: Key + Copy + Owned, Data: Equal + Owned, Value: Equal + Copy + Owned> {
   schema: Schema<Attribute>,

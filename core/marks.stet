@@ -20,7 +20,7 @@ pub inline fn Marks.grow_to(edit self, seats: Size) {
   @rows.grow_to(seats * @stage_count, 0)
 }
 
-pub inline fn Marks.add(edit self, seat: Seat, mark: Mark) {
+internal inline fn Marks.add(edit self, seat: Seat, mark: Mark) {
   proved require mark.stage < @stage_count
   claim is_union(@at(seat, mark.stage), (old self).at(seat, mark.stage), mark.steps)
   claim @differs_only_at(old self, seat, mark.stage)
@@ -31,7 +31,7 @@ pub inline fn Marks.add(edit self, seat: Seat, mark: Mark) {
   steps |= mark.steps
 }
 
-pub inline fn Marks.take(edit self, seat: Seat, stage: Size) -> Steps {
+internal inline fn Marks.take(edit self, seat: Seat, stage: Size) -> Steps {
   proved require stage < @stage_count
   claim result == (old self).at(seat, stage),
     @at(seat, stage) == 0,

@@ -109,7 +109,7 @@ fn Seating.last_in(self, block: BlockId) -> Seat {
 // ## Editing
 
 // Seats a new node after a sibling, or first if there's none.
-pub fn Seating.insert(edit self, word: NodeWord, parent: Slot, after: Slot?) {
+internal fn Seating.insert(edit self, word: NodeWord, parent: Slot, after: Slot?) {
   spec was = old self
   proved require @is_valid(), @has_place(parent, after), not @is_seated(word.slot())
   proved require every slot: Slot { not @is_child(slot, word.slot()) }
@@ -124,7 +124,7 @@ pub fn Seating.insert(edit self, word: NodeWord, parent: Slot, after: Slot?) {
 }
 
 // Seats a child of `from` after one of `to`'s other children, or first if there's none.
-pub fn Seating.move(edit self, child: Slot, from: Slot, to: Slot, after: Slot?) {
+internal fn Seating.move(edit self, child: Slot, from: Slot, to: Slot, after: Slot?) {
   spec was = old self
   proved require @is_valid(), @is_child(child, from), @is_seated(from), @has_place(to, after)
   proved require child != from, child != to, after != child
@@ -147,7 +147,7 @@ inline fn Seating.fetch_spare(edit self, child: Slot) {
 }
 
 // Takes a child and its descendants out of their seats. Returns its slot and then theirs.
-pub fn Seating.remove(edit self, child: Slot, parent: Slot) -> List<Slot> {
+internal fn Seating.remove(edit self, child: Slot, parent: Slot) -> List<Slot> {
   spec was = old self
   proved require @is_valid(), @is_child(child, parent), @is_seated(parent), child != parent
   claim @is_valid(), was.is_subtree(result, child), @keeps_all_but(was.without_shifts(), result)

@@ -117,7 +117,7 @@ pub fn Shape.neighbors(self, slot: Slot) -> Neighbors {
 
 pub fn Shape.parent(self, slot: Slot) -> Node? { @node(try @links[slot].parent) }
 
-pub fn Shape.children(self, parent: Slot) -> List<Node> {
+internal fn Shape.children(self, parent: Slot) -> List<Node> {
   proved require @is_live(parent)
   claim @names_each(result, @seating.children_of(parent))
 
@@ -185,7 +185,7 @@ pub fn Shape.gap_at(self, place: Place) -> Gap fails Refusal {
 }
 
 // Returns the gap that a node would fill if it moved to a place, once it has left its own.
-pub fn Shape.gap_for_move(self, slot: Slot, place: Place) -> Gap fails Refusal {
+internal fn Shape.gap_for_move(self, slot: Slot, place: Place) -> Gap fails Refusal {
   proved require @is_live(slot)
   claim if @refusal_to_move(slot, place) is some(reason) { fails reason } else { succeeds }
   claim if succeeds {
@@ -217,7 +217,7 @@ fn Shape.is_inside(self, slot: Slot, top: Slot) -> Bool {
 }
 
 // Adds a node, in a gap from `gap_at`. After each of these edits, see `seating.shifts`.
-pub fn Shape.insert(edit self, gap: Gap) -> Slot {
+internal fn Shape.insert(edit self, gap: Gap) -> Slot {
   spec was = old self
   proved require @has_gap(gap)
   claim not was.is_live(result),
@@ -242,7 +242,7 @@ pub fn Shape.insert(edit self, gap: Gap) -> Slot {
 }
 
 // Moves a node with its descendants, to a gap from `gap_for_move`.
-pub fn Shape.move(edit self, slot: Slot, gap: Gap) {
+internal fn Shape.move(edit self, slot: Slot, gap: Gap) {
   spec was = old self
   proved require @is_live(slot), @can_move(slot, gap)
   claim @has_placed(was, slot, gap), @has_shifted(was), @links.size == was.links.size
@@ -262,7 +262,7 @@ pub fn Shape.move(edit self, slot: Slot, gap: Gap) {
 }
 
 // Removes a node with its descendants, and returns their slots.
-pub fn Shape.remove(edit self, slot: Slot) -> List<Slot> {
+internal fn Shape.remove(edit self, slot: Slot) -> List<Slot> {
   spec was = old self
   proved require @is_live(slot)
   claim every each: Slot {

@@ -130,7 +130,7 @@ fn Stages.add(edit self, step: Step) -> Mark {
 pub fn Stages.visit_of(self, mark: Mark) -> Size { @stages[mark.stage].visit }
 
 // Returns the steps that compute some attributes, which have to be in order, with a mark per stage.
-pub fn Stages.marks(self, attributes: [Size]) -> List<Mark> {
+internal fn Stages.marks(self, attributes: [Size]) -> List<Mark> {
   proved require @is_sound()
   claim @marks_just(result, attributes)
 
@@ -155,7 +155,7 @@ pub fn Stages.marks(self, attributes: [Size]) -> List<Mark> {
 }
 
 // `readers` has the attributes that read this one as their own, as their parent's and so on.
-pub fn Stages.effects(self, attribute: Size, readers: Reads) -> Effects {
+internal fn Stages.effects(self, attribute: Size, readers: Reads) -> Effects {
   proved require @is_sound()
   claim @reaches_just(attribute, result, readers)
 

@@ -50,7 +50,7 @@ pub fn Values.get(self, seat: Seat, attribute: Size) -> read Value {
 }
 
 // Copies an attribute's values for a parent's chain of blocks, which starts at `first`.
-pub fn Values.gather(
+internal fn Values.gather(
   self,
   attribute: Size,
   seating: Seating,

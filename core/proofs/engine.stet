@@ -1,6 +1,6 @@
 // What holds of an engine between calls, and the lemmas that show that each edit keeps it.
 
-part of treeflow
+part of tree
 
 spec fn Engine.view(self) -> View<Data, Value> {
   View {

@@ -1,6 +1,6 @@
 // What holds during a refresh: each stale value is due, and each due value has a reason to be.
 
-part of treeflow
+part of tree
 
 spec fn Engine.is_walking(self) -> Bool {
   @follows_schema() and @edits.is_empty() and @invalidated.is_empty() and @left_over.is_empty()
@@ -139,15 +139,15 @@ proof fn unaffected_inputs_are_kept<Data: Owned, Value: Owned + Copy>(
   sources_have_it_in_lane(now.shape, slot)
 }
 
-proof fn sources_have_it_in_lane(tree: Shape, slot: Slot) {
-  require tree.is_live(slot)
+proof fn sources_have_it_in_lane(edited: Shape, slot: Slot) {
+  require edited.is_live(slot)
   claim every lane: Lane {
-    every source in sources(tree.seating, slot, lane) {
-      tree.is_live(source) and is_in_lane(tree.seating, source, lane, slot)
+    every source in sources(edited.seating, slot, lane) {
+      edited.is_live(source) and is_in_lane(edited.seating, source, lane, slot)
     }
   }
 
-  seating = tree.seating
+  seating = edited.seating
   finds_neighbors(seating, slot)
   finds_children(seating, slot)
   gap_is_between_neighbors(seating, seating.parent_of(slot), seating.previous_of(slot), slot)

@@ -1,6 +1,6 @@
 // The proof that the notes name exactly the values that edits have disturbed.
 
-part of treeflow
+part of tree
 
 spec fn Engine.adds_due(
   self,

@@ -1,6 +1,6 @@
 // What it means for a value to be right. None of this mentions how a refresh finds its work.
 
-part of treeflow
+part of tree
 
 // All that an evaluator could read at one moment. A blank view is from before there were any nodes.
 spec data View<Data: Owned, Value: Owned + Copy> {
