@@ -29,6 +29,7 @@ fn Engine.new(
   claim result.is_resting(), result.is_tracking(), not result.is_current()
   claim every slot: Slot { result.shape.is_live(slot) == (slot == nodes.root) }
 
+  proof reads_only_its_attributes(checked)
   first_shape = Shape.new()
   no_values = Values<Value>.new(checked.attributes.size)
   var engine = Engine<Attribute, Data, Value> {

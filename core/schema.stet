@@ -249,3 +249,25 @@ spec fn Triggers.are_right(self, stages: Stages, reads: [Reads], data_readers: [
           != reads_at(reads, attribute).children.is_empty()
     }
 }
+
+pub spec fn are_within(reads: [Reads], count: Size) -> Bool {
+  every lane: Lane {
+    every reader: Size {
+      every read in lane.readers_in(reads_at(reads, reader)) { read < count }
+    }
+  }
+}
+
+pub proof fn reads_only_its_attributes<Attribute: Key + Copy + Owned>(schema: Schema<Attribute>) {
+  claim are_within(schema.reads, schema.attributes.size)
+
+  prove every lane: Lane {
+    every reader: Size {
+      every read in lane.readers_in(reads_at(schema.reads, reader)) {
+        read < schema.attributes.size
+      }
+    }
+  } by {
+    prove lane.readers_in(reads_at(schema.readers, read)).has(reader)
+  }
+}

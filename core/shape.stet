@@ -2,8 +2,8 @@
 
 import ./nodes { Generation, Node, NodeWord, Slot, generation_of, node_in, retired, root, slot_of }
 import ./seating {
-  Seat, Seating, Spot, chain_goes_on, chain_starts, finds_neighbors, gap_is_between_neighbors,
-  gap_is_kept, no_block, no_seat, siblings_are_ordered,
+  Seat, Seating, Spot, chain_goes_on, chain_starts, finds_children, finds_neighbors,
+  gap_is_between_neighbors, gap_is_kept, no_block, no_seat, siblings_are_ordered,
 }
 
 part proofs/shape, proofs/edited_shapes
@@ -119,7 +119,7 @@ pub fn Shape.parent(self, slot: Slot) -> Node? { @node(try @links[slot].parent) 
 
 internal fn Shape.children(self, parent: Slot) -> List<Node> {
   proved require @is_live(parent)
-  claim @names_each(result, @seating.children_of(parent))
+  claim @names_each(result, @seating.children_of(parent)), @lists_children(result, parent)
 
   var children = List<Node>(), id = @seating.occupants[@seat(parent)].children
   proof chain_starts(@seating, parent)
@@ -139,6 +139,7 @@ internal fn Shape.children(self, parent: Slot) -> List<Node> {
     id = block.next
   }
 
+  proof children_agree_with_parents(self, children, parent)
   children
 }
 
@@ -308,6 +309,16 @@ pub spec fn Shape.holds(self, node: Node) -> Bool {
 }
 
 pub spec fn Shape.parent_of(self, node: Node) -> Slot? { parent_of(@links, slot_of(node)) }
+
+// These are the nodes that have this parent, once each.
+pub spec fn Shape.lists_children(self, nodes: [Node], parent: Slot) -> Bool {
+  (every node: Node {
+    nodes.has(node) == (@holds(node) and @parent_of(node) == parent)
+  })
+    and every j in 0..nodes.size {
+      every i in 0..j { nodes[i] != nodes[j] }
+    }
+}
 
 // These are the nodes in some slots.
 pub spec fn Shape.names_each(self, nodes: [Node], slots: [Slot]) -> Bool {

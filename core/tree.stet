@@ -7,7 +7,7 @@ import ./nodes { Node, Slot, slot_of }
 import ./order { Reads }
 import ./prefetching { prefetch_after, prefetch_around }
 import ./rules { Rule, are_rules_of, finds_what_it_reads, rules_of, undeclared }
-import ./schema { Input, Schema, SchemaError, reads_at }
+import ./schema { Input, Schema, SchemaError, are_within, reads_at, reads_only_its_attributes }
 import ./seating {
   Seating, chain_starts, finds_children, finds_neighbors, gap_is_between_neighbors, no_block,
 }
@@ -16,7 +16,7 @@ import ./stages { Lane }
 import ./values { Cell, Row, Values, is_kept, rows_share_no_cell, no_row }
 
 part engine
-part proofs/views
+part proofs/equality, proofs/views
 part proofs/engine
 part proofs/staleness
 part proofs/refreshing
@@ -79,19 +79,8 @@ pub fn Tree.parent(self, node: Node) -> Node? fails Refusal {
 
 pub fn Tree.children(self, node: Node) -> List<Node> fails Refusal {
   claim succeeds == @has(node)
-  claim if succeeds {
-    every child: Node {
-      result.has(child) == (@has(child) and @engine.shape.parent_of(child) == slot_of(node))
-    }
-  }
+  claim if succeeds { @engine.shape.lists_children(result, slot_of(node)) }
 
-  claim if succeeds {
-    every j in 0..result.size {
-      every i in 0..j { result[i] != result[j] }
-    }
-  }
-
-  proof finds_children(@engine.shape.seating, slot_of(node))
   @engine.shape.children(@engine.shape.slot(node))
 }
 

@@ -19,6 +19,7 @@ spec fn Engine.follows_schema(self) -> Bool {
   @agenda.stages == @schema.stages
     and @values.attribute_count == @schema.attributes.size
     and are_rules_of(@rules, @schema)
+    and are_within(@schema.reads, @schema.attributes.size)
 }
 
 spec fn Engine.is_resting(self) -> Bool {

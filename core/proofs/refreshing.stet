@@ -93,7 +93,7 @@ proof fn call_settles_its_value<Data: Owned, Value: Owned + Copy>(
   call: Call<Data, Value>,
   declared: Declarations,
 ) {
-  require now.has_stored(call), declared.are_within(now.values.attribute_count)
+  require now.has_stored(call), are_within(declared.reads, now.values.attribute_count)
   claim every slot: Slot {
     every attribute: Size {
       if now.has(slot)
@@ -115,14 +115,6 @@ proof fn call_settles_its_value<Data: Owned, Value: Owned + Copy>(
   }
 }
 
-spec fn Declarations.are_within(self, count: Size) -> Bool {
-  every lane: Lane {
-    every attribute: Size {
-      every read in lane.readers_in(reads_at(@reads, attribute)) { read < count }
-    }
-  }
-}
-
 proof fn unaffected_inputs_are_kept<Data: Owned, Value: Owned + Copy>(
   now: View<Data, Value>,
   call: Call<Data, Value>,
@@ -131,7 +123,7 @@ proof fn unaffected_inputs_are_kept<Data: Owned, Value: Owned + Copy>(
   attribute: Size,
 ) {
   require now.has_stored(call),
-    declared.are_within(now.values.attribute_count),
+    are_within(declared.reads, now.values.attribute_count),
     now.has(slot),
     not call.affects(declared, slot, attribute)
   claim now.has_inputs_of(call.seen, declared, slot, attribute)

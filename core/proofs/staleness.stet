@@ -29,7 +29,7 @@ spec fn Engine.is_replaced(self, notes: [(Node, Data)], slot: Slot, attribute: S
   @schema.data_readers.has(attribute) and any note in notes {
     @shape.holds(note.0)
       and slot_of(note.0) == slot
-      and not identical(@view().data(slot), some(note.1))
+      and not (@view().data(slot) is some(now) and note.1 == now)
   }
 }
 
@@ -77,6 +77,13 @@ spec fn Engine.is_noted_stale(self, slot: Slot, attribute: Size) -> Bool {
 spec fn Engine.is_stale(self, slot: Slot, attribute: Size) -> Bool {
   @is_left_over(@left_over, slot, attribute)
     or @view().is_disturbed(@base, @declared(), slot, attribute)
+    or (@schema.data_readers.has(attribute) and @has_new_data(slot))
+}
+
+// A node's data has been set, and isn't equal to what it was.
+spec fn Engine.has_new_data(self, slot: Slot) -> Bool {
+  has_note(@edits.replaced, slot)
+    and not (@base.data(slot) is some(then) and @view().data(slot) is some(now) and then == now)
 }
 
 // ## Lemmas
@@ -126,7 +133,6 @@ proof fn undisturbed_stays_settled<Attribute: Key + Copy + Owned, Data: Equal + 
     if engine.view().keeps(engine.base, each) { grown.keeps_values(engine.base, each) }
   }
 
-  prove engine.declared().are_within(grown.values.attribute_count)
   prove every lane: Lane {
     lane.readers_in(reads_at(engine.schema.reads, attribute)).is_empty()
       or engine.view().keeps_sources(engine.base, slot, lane)
@@ -144,7 +150,8 @@ proof fn same_sources_are_same_inputs<Data: Owned, Value: Owned + Copy>(
   attribute: Size,
 ) {
   require not now.is_disturbed(then, declared, slot, attribute),
-    declared.are_within(now.values.attribute_count)
+    are_within(declared.reads, now.values.attribute_count)
+  require not declared.data_readers.has(attribute) or is_as_it_was(then.data(slot), now.data(slot))
   require every each: Slot {
     if now.keeps(then, each) { now.keeps_values(then, each) }
   }
@@ -187,8 +194,7 @@ proof fn notes_say_if_it_is_stale<Attribute: Key + Copy + Owned, Data: Equal + O
     same_neighbors_are_same_sources(base, now, slot)
     same_links_are_same_children(base, now, slot)
     prove engine.is_replaced(engine.edits.replaced, slot, attribute)
-      == (engine.schema.data_readers.has(attribute)
-        and not identical(now.data(slot), base.data(slot)))
+      == (engine.schema.data_readers.has(attribute) and engine.has_new_data(slot))
     prove engine.is_rearranged(engine.edits.rearranged, slot, attribute) == any noted: Slot {
       now.keeps(base, noted)
         and engine.has_new_neighbors(noted, base.shape.neighbors_of(noted), slot, attribute)

@@ -58,7 +58,7 @@ spec fn sources(seating: Seating, slot: Slot, lane: Lane) -> [Slot] {
 
 // A call gave a new value, and an attribute of a node reads that.
 spec fn Call.affects(self, declared: Declarations, slot: Slot, attribute: Size) -> Bool {
-  not identical(@seen.value(@slot, @attribute), some(@result)) and any lane: Lane {
+  not (@seen.value(@slot, @attribute) is some(earlier) and earlier == @result) and any lane: Lane {
     is_in_lane(@seen.shape.seating, @slot, lane, slot)
       and lane.readers_in(reads_at(declared.reads, attribute)).has(@attribute)
   }
@@ -71,7 +71,7 @@ spec fn View.keeps_sources(self, then: View<Data, Value>, slot: Slot, lane: Lane
     and every source in nodes { @keeps(then, source) }
 }
 
-// Edits have changed something that an attribute of a node reads, or the node is new.
+// A node is new, or an attribute of it has been invalidated or has other neighbors to read.
 spec fn View.is_disturbed(
   self,
   then: View<Data, Value>,
@@ -82,7 +82,6 @@ spec fn View.is_disturbed(
   opaque
   not @keeps(then, slot)
     or @invalidations.count_of(attribute) != then.invalidations.count_of(attribute)
-    or (declared.data_readers.has(attribute) and not identical(@data(slot), then.data(slot)))
     or any lane: Lane {
       not lane.readers_in(reads_at(declared.reads, attribute)).is_empty()
         and not @keeps_sources(then, slot, lane)
@@ -100,13 +99,13 @@ spec fn View.has_inputs_of(
 ) -> Bool {
   @keeps(then, slot)
     and @invalidations.count_of(attribute) == then.invalidations.count_of(attribute)
-    and (not declared.data_readers.has(attribute) or identical(@data(slot), then.data(slot)))
+    and (not declared.data_readers.has(attribute) or is_as_it_was(then.data(slot), @data(slot)))
     and every lane: Lane {
       reads = lane.readers_in(reads_at(declared.reads, attribute))
       nodes = sources(then.shape.seating, slot, lane)
       reads.is_empty()
         or (sources(@shape.seating, slot, lane) == nodes and every source in nodes {
-          every read in reads { is_kept(then.value(source, read), @value(source, read)) }
+          every read in reads { is_as_it_was(then.value(source, read), @value(source, read)) }
         })
     }
 }
