@@ -31,6 +31,7 @@ pub type Walk {
   pub readonly row: Row = 0,
   pub readonly previous_row: Row = 0,
   pub readonly parent_row: Row = 0,
+  // None if the child is the root.
   parent: Slot? = none,
   // The steps that are due nearby, as stages.stet describes.
   lanes: u64 = 0,
@@ -48,6 +49,7 @@ pub type Walk {
   waiting: BlockId = no_block,
   // Whether there may be siblings to visit from `stop` on.
   goes_further: Bool = false,
+  // The child's current stage.
   pub readonly stage: ProofOnly<Size> = proof_only(0),
 }
 

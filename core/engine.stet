@@ -239,10 +239,10 @@ fn Engine.recompute<Attribute, Data, Value, E>(
       fail failure
     }
 
-    spec calls = @calls
+    spec before = self
     spec call = @call_at(step, value)
     @store(step, value)
-    proof call_settles_its_value(@view(), calls, call, @declared())
+    proof walk_goes_on(start, before, self, step, call)
   }
 
   proof nothing_is_due(@agenda, @shape.seating)
@@ -265,37 +265,14 @@ inline fn Engine.turn(edit self, step: Int) {
 
 // Keeps the value that a step has computed. If it's a change, this logs it and marks its readers.
 inline fn Engine.store(edit self, step: Int, take value: Value) {
-  spec was = old self
-  spec call = was.call_at(step, old value)
+  spec call = (old self).call_at(step, old value)
   proved require @follows_schema(), @agenda.has_taken(@shape.seating, step)
-  claim @follows_schema(), @agenda.can_go_on(@shape.seating)
-  claim identical(@calls, was.calls + [call]),
-    @view().has_stored(call),
-    @agenda.computes(step, call.slot, call.attribute)
-  claim every slot: Slot {
-    every attribute: Size {
-      @agenda.is_due(@shape.seating, slot, attribute)
-        == (was.agenda.is_due(@shape.seating, slot, attribute)
-          or call.affects(@declared(), slot, attribute))
-    }
-  }
+  claim @follows_schema(), @agenda.can_go_on(@shape.seating), @has_made(old self, step, call)
 
   rule = @rules[step] else panic("the step computes a value")
-  @calls = proof_only(@calls + [@call_at(step, value)])
+  proof rule_is_for_the_call(self, step, rule)
   proof rows_share_no_cell(@values.attribute_count, @agenda.walk.seat, rule.number)
-  prove call.attribute == rule.number,
-    @schema.stages.computing[rule.number].stage == @agenda.walk.stage
-  prove every lane: Lane {
-    every reader: Size {
-      @agenda.stages.reaches(@agenda.walk.stage, rule.effects, lane, reader)
-        == lane.readers_in(reads_at(@schema.reads, reader)).has(rule.number)
-    }
-  }
-
-  prove identical(
-    call.seen.value(call.slot, call.attribute),
-    @values.at_index(@agenda.walk.row + rule.number),
-  )
+  @calls = proof_only(@calls + [@call_at(step, value)])
   edit stored = @values.cells[@agenda.walk.row + rule.number].value
   if stored is some(earlier) and earlier == value {
     stored = value

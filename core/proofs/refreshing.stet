@@ -86,6 +86,71 @@ spec fn View.has_stored(self, call: Call<Data, Value>) -> Bool {
   }
 }
 
+// The call for a step has been remembered and its value stored, and what it affects is due.
+spec fn Engine.has_made(
+  self,
+  was: Engine<Attribute, Data, Value>,
+  step: Int,
+  call: Call<Data, Value>,
+) -> Bool {
+  identical(@calls, was.calls + [call])
+    and @view().has_stored(call)
+    and was.agenda.computes(step, call.slot, call.attribute)
+    and @adds_due(was, (slot, attribute) => call.affects(@declared(), slot, attribute))
+}
+
+proof fn rule_is_for_the_call<Attribute: Key + Copy + Owned, Data: Equal + Owned, Value: Equal + Copy + Owned>(
+  engine: Engine<Attribute, Data, Value>,
+  step: Int,
+  rule: Rule<Attribute>,
+) {
+  spec walk = engine.agenda.walk
+
+  require engine.follows_schema(),
+    engine.agenda.has_taken(engine.shape.seating, step),
+    identical(engine.rules.get(step), some(some(rule)))
+
+  claim engine.has_cell(walk.word.slot(), rule.number),
+    engine.agenda.computes(step, walk.word.slot(), rule.number)
+  claim engine.agenda.can_go_on(engine.shape.seating),
+    engine.agenda.stages.can_apply(walk.stage, rule.effects)
+  claim identical(
+    engine.view().value(walk.word.slot(), rule.number),
+    engine.values.at_index(walk.row + rule.number),
+  )
+  claim every lane: Lane {
+    every reader: Size {
+      engine.agenda.stages.reaches(walk.stage, rule.effects, lane, reader)
+        == lane.readers_in(reads_at(engine.schema.reads, reader)).has(rule.number)
+    }
+  }
+}
+
+proof fn walk_goes_on<Attribute: Key + Copy + Owned, Data: Equal + Owned, Value: Equal + Copy + Owned>(
+  start: Engine<Attribute, Data, Value>,
+  was: Engine<Attribute, Data, Value>,
+  now: Engine<Attribute, Data, Value>,
+  step: Int,
+  call: Call<Data, Value>,
+) {
+  require was.has_stale_due(step), was.has_only_needed_due(start, step), start.needs_each(was.calls)
+  require now.follows_schema(),
+    now.has_made(was, step, call),
+    identical(call.seen, was.view()),
+    was.has_cell(call.slot, call.attribute)
+  require identical(now.schema, was.schema), start.declared() == was.declared()
+  claim now.has_stale_due(none), now.has_only_needed_due(start, none), start.needs_each(now.calls)
+
+  call_settles_its_value(now.view(), was.calls, call, now.declared())
+  prove every slot: Slot {
+    every attribute: Size {
+      start.needs(now.calls, slot, attribute)
+        == (call.affects(now.declared(), slot, attribute)
+          or start.needs(was.calls, slot, attribute))
+    }
+  }
+}
+
 // A call settles its own value, and unsettles only those that it affects.
 proof fn call_settles_its_value<Data: Owned, Value: Owned + Copy>(
   now: View<Data, Value>,
