@@ -338,7 +338,6 @@ internal inline fn Agenda.next(edit self, shape: Shape) -> Int? {
 inline fn Walk.handed_on(self) -> Steps {
   claim is_union(result, Lane.next.of(@lanes), @for_all)
 
-  proof unite(Lane.next.of(@lanes), @for_all)
   Lane.next.steps_in(@lanes) | @for_all
 }
 
@@ -658,8 +657,6 @@ inline fn Agenda.due_spot(edit self, shape: Shape) -> Spot? {
   // A block's queue is empty if steps were handed on to it before its turn came.
   var id = @walk.block
   while @walk.due == 0 {
-    invariant @walk == Walk { ..old @walk, due: @walk.due, waiting: @walk.waiting }
-
     id = @walk.waiting
     if id == no_block { return none }
     @walk.waiting = @queue(id, @walk.visit).next_waiting

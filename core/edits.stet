@@ -116,14 +116,7 @@ inline fn forget<T>(edit lists_by_slot: [u8], notes: [(Node, T)]) {
       == if has_note(notes, slot) { 0 } else { lists_of(old lists_by_slot, slot) }
   }
 
-  for done, (node, _) in notes {
-    invariant every slot: Slot {
-      lists_of(lists_by_slot, slot)
-        == if has_note(notes[..done], slot) { 0 } else { lists_of(old lists_by_slot, slot) }
-    }
-
-    lists_by_slot[slot_of(node)] = 0
-  }
+  for (node, _) in notes { lists_by_slot[slot_of(node)] = 0 }
 }
 
 spec fn lists_of(lists_by_slot: [u8], slot: Slot) -> u8 { lists_by_slot.get(slot) else 0 }

@@ -48,8 +48,6 @@ fn Seating.spread_ranks(edit self, id: BlockId, near: Rank) {
   spacing = (1 << bits) / count
   var block = first
   for position in 0..count {
-    invariant differ_only_in_rank(old @blocks, @blocks)
-
     @blocks[block].rank = start + position * spacing + spacing / 2
     block = @blocks[block].next
   }

@@ -106,8 +106,6 @@ fn numbered<Attribute: Key + Copy + Owned>(attributes: [Attribute]) -> Map<Attri
 
   var numbers = Map<Attribute, Size>()
   for number, attribute in attributes {
-    invariant are_numbered(attributes[..number], numbers)
-
     if numbers.has(attribute) { panic("an attribute is numbered once") }
     numbers[attribute] = number
   }
@@ -154,8 +152,6 @@ fn inverted(lists: [List<Size>]) -> List<List<Size>> {
 
   var positions = List.filled(lists.size, List<Size>())
   for position, list in lists {
-    invariant positions.size == lists.size, inverts(positions, lists[..position], [])
-
     for done, number in list {
       invariant positions.size == lists.size, inverts(positions, lists[..position], list[..done])
 
@@ -172,8 +168,6 @@ fn neighbor_readers_of(reads: [Reads]) -> Reads {
 
   var readers = Reads {}
   for reader, each in reads {
-    invariant read_neighbors(readers, reads[..reader])
-
     if not each.parent.is_empty() { readers.parent.push(reader) }
     if not each.previous.is_empty() { readers.previous.push(reader) }
     if not each.children.is_empty() { readers.children.push(reader) }

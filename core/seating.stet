@@ -226,7 +226,6 @@ inline fn Seating.make_room(edit self, parent: Slot, id: BlockId, position: Int)
   if position == max_capacity and full.next == no_block {
     // Children that are added in order leave no gaps.
     last = @add_block(parent, id, 1)
-    proof new_block_keeps_nodes(old self, self, last, parent, id)
     return (last, 0)
   }
 
@@ -258,24 +257,16 @@ inline fn Seating.split(edit self, id: BlockId, second: BlockId) {
       }
   }
 
-  claim every slot: Slot {
-    if was.is_seated(slot) {
-      @spot(slot)
-        == if was.spot(slot).block == id and was.position_of(slot) >= half_capacity {
-          Spot {
-            seat: Seat(@block(second).start + was.position_of(slot) - half_capacity),
-            block: second,
-          }
-        } else {
-          was.spot(slot)
-        }
-    }
-  }
+  claim @has_split(was, id, second)
 
   from = @blocks[id].start + half_capacity
   @shift(Shift { from, to: @blocks[second].start, count: half_capacity }, second)
   @blocks[id].count = half_capacity
   @blocks[second].count = half_capacity
+
+  // Each node's new place is what shows that the siblings are in the same order.
+  prove @has_split(was, id, second)
+  prove every slot: Slot { @is_seated(slot) == was.is_seated(slot) }
   proof room_is_kept(was, self)
   proof chains_are_kept(was, self)
 }
@@ -472,7 +463,6 @@ fn Seating.allocate(edit self, capacity: Count) -> Seat {
   proved require @has_ranges_apart(), is_capacity(capacity)
   claim @has_ranges_apart(), @is_clear(result, capacity), (old @occupants).is_prefix_of(@occupants)
 
-  proof capacity_has_a_class(capacity)
   if @unused_ranges[capacity.trailing_zeros()].pop() is some(start) { return start }
   start = @occupants.size
   @occupants.grow_by(capacity, nobody)
@@ -542,7 +532,6 @@ fn Seating.add_block(edit self, parent: Slot, previous: BlockId, capacity: Count
   if previous == no_block {
     @occupants[seat].children = id
     @heads = proof_only(@heads.with_item_at(parent, id))
-    proof room_is_kept(taken, self)
     proof first_block_is_a_chain(spread, self, parent, id)
     return id
   }
@@ -564,8 +553,6 @@ inline fn Seating.double_positions(edit self) {
   }
 
   @roles = proof_only(@roles.map(role => Role { ..role, position: 2 * role.position }))
-  proof room_is_kept(old self, self)
-  proof doubling_keeps_chains(old self, self)
 }
 
 // Takes an empty block out of a parent's chain.

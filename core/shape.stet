@@ -208,6 +208,7 @@ fn Shape.is_inside(self, slot: Slot, top: Slot) -> Bool {
 
   var ancestor = slot
   while ancestor != top {
+    // A node is outside `top` just when the ancestor that it has got to is.
     invariant is_outside(@links, ancestor, top) == is_outside(@links, slot, top)
 
     proof outside_as_parent_is(@links, ancestor, top)

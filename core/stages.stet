@@ -66,14 +66,7 @@ pub fn Stages.new(planned: Plan) -> Stages {
 
     first_stages.push(cut.stages.size)
     cut.start_stage(visit, proof_only(descents))
-    for step in steps {
-      invariant cut.is_cut(descents),
-        cut.starts_visits(first_stages),
-        first_stages.size == visit + 1
-      invariant cut.stages.last()?.visit == visit
-
-      cut.add_to_visit(step, edit descents)
-    }
+    for step in steps { cut.add_to_visit(step, edit descents) }
   }
 
   if descents.size != first_stages.size { panic("a plan has a descent for each visit") }
@@ -109,7 +102,6 @@ fn Stages.add_to_visit(edit self, step: plan.Step, edit descents: List<Mark>) {
     @stages.push(Stage { visit: @stages[last].visit, first_step: @steps.size })
   }
 
-  prove @is_cut(descents)
   match step {
     :compute(attribute) if attribute == @computing.size =>
       @computing.push(@add(:compute(attribute)))
@@ -138,7 +130,6 @@ internal fn Stages.marks(self, attributes: [Size]) -> List<Mark> {
   for done, attribute in attributes {
     invariant @marks_just(marks, attributes[..done])
 
-    spec before = marks
     mark = @computing[attribute]
     if edit marks.last() is some(last) and last.stage == mark.stage {
       proof unite(last.steps, mark.steps)
@@ -146,9 +137,6 @@ internal fn Stages.marks(self, attributes: [Size]) -> List<Mark> {
     } else {
       marks.push(mark)
     }
-
-    proof last_mark_counts(self, marks)
-    proof last_mark_counts(self, before)
   }
 
   marks
@@ -180,7 +168,6 @@ fn Stages.add_readers(self, edit effects: Effects, stage: Size, lane: Lane, read
 
   marks = @marks(readers)
   for done, mark in marks {
-    invariant @can_apply(stage, effects)
     invariant every other: Lane {
       every reader: Size {
         @reaches(stage, effects, other, reader)
@@ -254,7 +241,6 @@ fn Stages.add_far(self, edit effects: Effects, _stage: Size, lane: Lane, mark: M
   claim @can_apply(_stage, effects), @adds_just(_stage, old effects, effects, lane, mark)
 
   effects.far.push((lane, mark))
-  prove effects.far[effects.far.size - 1] == (lane, mark)
 }
 
 // Adds the descent that gives a visit, and some steps of its first stage for the children.

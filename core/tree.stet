@@ -269,7 +269,6 @@ pub inline fn Inputs.data(self) -> read Data {
 pub inline fn Inputs.own(self, attribute: Attribute) -> read Value {
   claim @are_inputs([result], :own, attribute)
 
-  proof finds_what_it_reads(@rule, @engine.schema, attribute)
   @cell(@engine.agenda.walk.row, @rule.own.number(attribute)).computed()
 }
 

@@ -70,10 +70,8 @@ internal fn Values.gather(
   var values = List<Value>()
   values.reserve_exact(count)
   id = first
-  proof chain_starts(seating, _parent)
   while id != no_block {
     invariant id == no_block or seating.is_in_chain(id, _parent)
-    invariant @are_at(values, seating, seating.children_ahead(_parent, id), attribute)
 
     spec ahead = seating.children_ahead(_parent, id)
     block = blocks[id]
@@ -114,8 +112,6 @@ fn Values.follow(edit self, shift: Shift) {
 
   from = @row(shift.from)
   to = @row(shift.to)
-  proof rows_are_apart(@attribute_count, shift.from, shift.count)
-  proof rows_are_apart(@attribute_count, shift.to, shift.count)
   if from >= @cells.size { return }
   @grow_to(max(shift.from, shift.to) + shift.count)
   count = shift.count * @attribute_count
@@ -134,6 +130,7 @@ inline fn Values.move_cells(edit self, from: Size, to: Size, count: Size) {
   spec was = old self
   claim @have_moved(was, from, to, 0, count)
 
+  // Each cell is taken before another lands on it, which is what the invariants rely on.
   if to < from {
     for i in 0..count {
       invariant @have_moved(was, from, to, 0, i)
@@ -199,15 +196,6 @@ spec fn Values.have_moved(
       identical(@at_index(index), was.at_index(index - to + from))
     } else {
       from + start <= index < from + end or identical(@at_index(index), was.at_index(index))
-    }
-  }
-}
-
-proof fn rows_are_apart(width: Size, first: Seat, count: Size) {
-  claim every seat: Seat {
-    every attribute in 0..width {
-      (first * width <= seat * width + attribute) == (first <= seat)
-        and (seat * width + attribute < first * width + count * width) == (seat < first + count)
     }
   }
 }

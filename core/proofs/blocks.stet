@@ -153,18 +153,6 @@ proof fn chains_are_kept(was: Seating, now: Seating) {
   claim now.has_sound_chains()
 }
 
-proof fn doubling_keeps_chains(was: Seating, now: Seating) {
-  require was.has_sound_chains(),
-    now.blocks == was.blocks,
-    now.heads == was.heads,
-    now.spots == was.spots
-  require every id: BlockId {
-    now.role(id) == Role { ..was.role(id), position: 2 * was.role(id).position }
-  }
-
-  claim now.has_sound_chains()
-}
-
 proof fn first_block_is_a_chain(was: Seating, now: Seating, parent: Slot, added: BlockId) {
   require was.has_sound_chains(), was.head(parent) == no_block, now.spots == was.spots
   require parent < was.heads.size, now.heads == was.heads.with_item_at(parent, added)

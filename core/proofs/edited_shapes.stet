@@ -85,7 +85,6 @@ proof fn placing_keeps_gaps(was: Shape, now: Shape, placed: Slot, gap: Gap, slot
   last = seating.last_child_of(slot)
   finds_neighbors(seating, slot)
   gap_is_between_neighbors(seating, parent, previous, slot)
-  gap_is_between_neighbors(seating, slot, last, none)
   if was.has_gap(gap) {
     gap_is_between_neighbors(seating, gap.parent, gap.previous, gap.next)
   } else {

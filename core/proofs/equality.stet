@@ -24,8 +24,6 @@ spec fn Run.leads(self, from: T?, to: T?) -> Bool {
 
 proof fn run_is_enough<T: Owned>(run: Run<T>, before: T?, after: T?) {
   claim if run.leads(before, after) { is_as_it_was(before, after) }
-
-  unfold is_as_it_was(before, after)
 }
 
 proof fn kept_or_equal_is_as_it_was<T: Owned>(before: T?, after: T?) {

@@ -200,7 +200,6 @@ pub proof fn finds_children(seating: Seating, parent: Slot) {
   claim children.last() == seating.last_child_of(parent)
   claim every i, slot in children { seating.previous_of(slot) == children.get(i - 1) }
 
-  unfold seating.children_of(parent)
   if seating.head(parent) != no_block {
     blocks_list_their_nodes(seating, seating.block(seating.head(parent)).last)
   }
@@ -214,8 +213,6 @@ pub proof fn chain_starts(seating: Seating, parent: Slot) {
 
   claim first == no_block or seating.is_in_chain(first, parent)
   claim seating.children_ahead(parent, first) == []
-
-  unfold seating.children_of(parent)
 }
 
 pub proof fn chain_goes_on(seating: Seating, parent: Slot, id: BlockId) {

@@ -173,10 +173,7 @@ proof fn call_settles_its_value<Data: Owned, Value: Owned + Copy>(
     unaffected_inputs_are_kept(now, call, declared, slot, attribute)
     if slot != call.slot or attribute != call.attribute {
       same_inputs_keep_it_settled(call.seen, now, calls, declared, slot, attribute)
-      unfold now.is_settled(calls, declared, slot, attribute)
     }
-
-    unfold now.is_settled(calls + [call], declared, slot, attribute)
   }
 }
 

@@ -113,6 +113,19 @@ spec fn Seating.has_only_grown(self, was: Seating, parent: Slot) -> Bool {
     and every slot: Slot { slot == parent or @head(slot) == was.head(slot) }
 }
 
+// The nodes in the second half of a block are now at the start of another.
+spec fn Seating.has_split(self, was: Seating, id: BlockId, second: BlockId) -> Bool {
+  every slot: Slot {
+    if was.is_seated(slot) {
+      if was.spot(slot).block == id and was.position_of(slot) >= half_capacity {
+        @spot(slot).block == second and @position_of(slot) == was.position_of(slot) - half_capacity
+      } else {
+        @spot(slot) == was.spot(slot)
+      }
+    }
+  }
+}
+
 // A node is now a parent's child, straight after a sibling or else first.
 pub spec fn Seating.has_seated(
   self,

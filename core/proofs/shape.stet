@@ -229,8 +229,6 @@ proof fn children_agree_with_parents(shape: Shape, nodes: [Node], parent: Slot) 
   finds_children(shape.seating, parent)
   prove every node: Node {
     nodes.has(node) == (shape.holds(node) and slots.has(slot_of(node)))
-  } by {
-    if slots.find(slot_of(node)) is some(i) { parts_name_one_node(node, nodes[i]) }
   }
 
   prove every j in 0..nodes.size {
@@ -238,9 +236,4 @@ proof fn children_agree_with_parents(shape: Shape, nodes: [Node], parent: Slot) 
   } by {
     prove shape.seating.is_before(slots[i], slots[j]), slots[i] != slots[j]
   }
-}
-
-proof fn parts_name_one_node(first: Node, second: Node) {
-  claim (first == second)
-    == (slot_of(first) == slot_of(second) and generation_of(first) == generation_of(second))
 }

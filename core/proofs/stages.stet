@@ -167,58 +167,16 @@ pub spec fn is_union(both: Steps, first: Steps, second: Steps) -> Bool {
     }
 }
 
-pub proof fn unite(first: Steps, second: Steps) {
-  claim is_union(first | second, first, second)
-
-  prove every others: Steps {
-    overlaps(first | second, others) == (overlaps(first, others) or overlaps(second, others))
-  } by {
-    steps_overlap_if_either_does(first, second, others)
-  }
-
-  prove every count: Int {
-    if is_within(first, count) and is_within(second, count) { is_within(first | second, count) }
-  } by {
-    steps_are_within_if_both_are(first, second, count)
-  }
-}
-
-proof fn steps_overlap_if_either_does(first: Steps, second: Steps, others: Steps) {
-  claim overlaps(first | second, others) == (overlaps(first, others) or overlaps(second, others))
-}
+pub proof fn unite(first: Steps, second: Steps) { claim is_union(first | second, first, second) }
 
 proof fn no_steps_overlap_none(steps: Steps, others: Steps) {
   about overlaps(steps, others)
   claim if steps == 0 { not overlaps(steps, others) }
 }
 
-proof fn steps_are_within_if_both_are(first: Steps, second: Steps, count: Int) {
-  claim if is_within(first, count) and is_within(second, count) { is_within(first | second, count) }
-}
-
 proof fn no_steps_are_within_any(steps: Steps, count: Int) {
   about is_within(steps, count)
   claim if steps == 0 { is_within(steps, count) }
-}
-
-proof fn last_mark_counts(stages: Stages, marks: [Mark]) {
-  claim if marks.last() is some(last) {
-    every attribute: Size {
-      stages.has_marked(marks, attribute)
-        == (stages.has_marked(marks[..marks.size - 1], attribute)
-          or stages.includes(last, attribute))
-    }
-  }
-}
-
-proof fn bits_are_apart(first: Int, second: Int) {
-  require 0 <= first < lane_bits, 0 <= second < lane_bits
-  claim overlaps(bit(first), bit(second)) == (first == second)
-}
-
-proof fn bit_is_within(position: Int, count: Int) {
-  require 0 <= position < count <= lane_bits
-  claim is_within(bit(position), count)
 }
 
 proof fn steps_are_apart(stages: Stages, mark: Mark, step: Step) {
@@ -228,14 +186,8 @@ proof fn steps_are_apart(stages: Stages, mark: Mark, step: Step) {
     stages.includes(mark, attribute) == (step == :compute(attribute))
   }
 
-  unfold stages.is_laid_out()
   position = position_of(mark.steps)
-  bit_is_within(position, stages.size_of(mark.stage))
-  prove every other in 0..lane_bits {
-    overlaps(bit(position), bit(other)) == (position == other)
-  } by {
-    bits_are_apart(position, other)
-  }
+  prove every other in 0..lane_bits { overlaps(bit(position), bit(other)) == (position == other) }
 }
 
 proof fn cut_is_sound(stages: Stages) {
@@ -243,7 +195,6 @@ proof fn cut_is_sound(stages: Stages) {
   require stages.starts_visits(stages.visits.map(visit => visit.first_stage))
   claim stages.is_sound()
 
-  prove stages.is_laid_out()
   prove every number, stage in stages.stages {
     stages.only_turns(Mark { stage: number, steps: stage.going_on })
   } by {
@@ -322,11 +273,6 @@ proof fn bit_is_a_step(stages: Stages, stage: Size, position: Int) {
     }
   }
 
-  unfold stages.is_laid_out()
   steps_are_apart(stages, mark, stages.steps[step])
-  prove every other in 0..lane_bits {
-    overlaps(bit(position), bit(other)) == (position == other)
-  } by {
-    bits_are_apart(position, other)
-  }
+  prove every other in 0..lane_bits { overlaps(bit(position), bit(other)) == (position == other) }
 }

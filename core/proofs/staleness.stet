@@ -128,7 +128,6 @@ proof fn undisturbed_stays_settled<Attribute: Key + Copy + Owned, Data: Equal + 
   require engine.has_cell(slot, attribute), not engine.is_stale(slot, attribute)
   claim grown.is_settled(engine.calls, engine.declared(), slot, attribute)
 
-  unfold engine.view().is_disturbed(engine.base, engine.declared(), slot, attribute)
   prove every each: Slot {
     if engine.view().keeps(engine.base, each) { grown.keeps_values(engine.base, each) }
   }
@@ -157,8 +156,6 @@ proof fn same_sources_are_same_inputs<Data: Owned, Value: Owned + Copy>(
   }
 
   claim now.has_inputs_of(then, declared, slot, attribute)
-
-  unfold now.is_disturbed(then, declared, slot, attribute)
 }
 
 proof fn same_inputs_keep_it_settled<Data: Owned, Value: Owned + Copy>(
@@ -173,9 +170,6 @@ proof fn same_inputs_keep_it_settled<Data: Owned, Value: Owned + Copy>(
     now.has_inputs_of(then, declared, slot, attribute)
   require is_kept(then.value(slot, attribute), now.value(slot, attribute))
   claim now.is_settled(calls, declared, slot, attribute)
-
-  unfold then.is_settled(calls, declared, slot, attribute)
-  unfold now.is_settled(calls, declared, slot, attribute)
 }
 
 proof fn notes_say_if_it_is_stale<Attribute: Key + Copy + Owned, Data: Equal + Owned, Value: Equal + Copy + Owned>(
@@ -251,7 +245,6 @@ proof fn same_links_are_same_children<Data: Owned, Value: Owned + Copy>(
   if now.keeps_links(base, parent) {
     children_end_the_same(base, now, parent, children.size)
     if children.size > 0 { children_end_the_same(base, now, parent, children.size - 1) }
-    prove children.size == then.size
     prove every i, child in children { child == then[i] and now.keeps(base, child) } by {
       children_end_the_same(base, now, parent, children.size - 1 - i)
     }
