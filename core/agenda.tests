@@ -132,3 +132,10 @@ test "a walk that misses a marked step is a panic" {
     _ = sample.agenda.next(sample.shape)
   }) fails tasks.StopReport { .. }
 }
+
+test "a walk that had to climb to the root doesn't make the next one climb" {
+  var sample = small()
+  sample.agenda.must_climb = true
+  sample.agenda.mark_only(sample.shape, 4, sample.agenda.stages.marks([depth]))
+  expect sample.drain() == [4] and not sample.agenda.must_climb
+}

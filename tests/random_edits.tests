@@ -75,6 +75,19 @@ fn many_declarations(edit rng: random.Rng) -> List<List<Input<Int>>> {
   }))
 }
 
+// Returns attributes that read their neighbors' nearest ones, earlier or later. Those that aren't
+// circular often need several visits, and give one visit to the children during another.
+fn tangled_declarations(edit rng: random.Rng) -> List<List<Input<Int>>> {
+  count = rng.between(4, 14)
+  List.filled_by(count, reader => List.filled_by(1 + rng.below(3), _ => match rng.below(6) {
+    1 if reader > 0 => Input<Int>.own(reader - 1)
+    2 => :parent(rng.below(min(count, reader + 3)))
+    3 => :previous(rng.below(min(count, reader + 2)))
+    4 | 5 => :children(rng.below(min(count, reader + 3)))
+    else => :data
+  }))
+}
+
 fn Trial.new(seed: Int, declare: fn(edit random.Rng) -> List<List<Input<Int>>>) -> Trial<T> {
   var rng = random.new(seed)
   loop {
@@ -325,6 +338,15 @@ test "edits keep every rule with dozens of attributes" {
   for seed in 0..40 {
     var trial = Trial<Int>.new(seed, many_declarations)
     trial.run(trial.rng.below(15), 50)
+    trial.run_lone_edits(20)
+  }
+}
+
+test "edits keep every rule with attributes that need several visits" {
+  set_time_limit(120s)
+  for seed in 0..800 {
+    var trial = Trial<Int>.new(seed, tangled_declarations)
+    trial.run(trial.rng.below(15), 20)
     trial.run_lone_edits(20)
   }
 }
