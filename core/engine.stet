@@ -73,6 +73,7 @@ fn Engine.insert(edit self, gap: Gap, take node_data: Data) -> Slot {
     not @is_current(),
     not (old @shape).is_live(result),
     @shape.has_placed(old @shape, result, gap)
+  claim identical(@view().data(result), some(node_data))
   claim @is_tracking()
 
   @note_around(gap)

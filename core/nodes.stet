@@ -27,6 +27,8 @@ Node is Equal
 Front is Equal
 
 pub fn node_in(slot: Slot, generation: Generation) -> Node {
+  claim slot_of(result) == slot, generation_of(result) == generation
+
   Node { front: Front { slot_low: u32.wrap(slot), generation }, slot_high: u8(slot >> 32) }
 }
 
@@ -38,6 +40,8 @@ pub fn generation_of(node: Node) -> Generation { node.front.generation }
 pub type NodeWord { bits: Int where 0 <= it < 1 << 56 }
 
 pub fn NodeWord.of(node: Node) -> NodeWord {
+  claim result.slot() == slot_of(node), result.node() == node
+
   NodeWord { bits: (slot_of(node) << 16) + generation_of(node) }
 }
 

@@ -13,10 +13,11 @@ import ./seating {
 }
 import ./shape { Gap, Neighbors, Place, Refusal, Shape, is_outside }
 import ./stages { Lane }
-import ./values { Cell, Row, Values, is_kept, rows_share_no_cell, no_row }
+import ./values { Cell, Row, Values, is_kept, no_row, rows_share_no_cell }
 
 part engine
-part proofs/equality, proofs/views
+part proofs/equality
+part proofs/views
 part proofs/engine
 part proofs/staleness
 part proofs/refreshing
@@ -60,6 +61,9 @@ pub fn Tree.size(self) -> Int { @engine.shape.size() }
 pub fn Tree.has(self, node: Node) -> Bool { @engine.shape.has(node) }
 
 pub fn Tree.data(self, node: Node) -> read Data fails Refusal {
+  claim succeeds == @has(node)
+  claim if succeeds { identical(@engine.view().data(slot_of(node)), some(result)) }
+
   @engine.data_in(@engine.shape.slot(node))
 }
 
@@ -96,6 +100,10 @@ pub fn Tree.insert(edit self, place: Place, take node_data: Data) -> Node fails 
 
   claim if succeeds {
     every node: Node { @has(node) == (was.holds(node) or node == result) }
+  }
+
+  claim if succeeds {
+    identical(@engine.view().data(slot_of(result)), some(node_data))
   }
 
   slot = @engine.insert(@engine.shape.gap_at(place), node_data)
