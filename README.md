@@ -74,10 +74,11 @@ else, such as a zoom level, call `invalidate` when that changes.
 | `get(node, attribute)` | Reads a value without an evaluator, and fails with `Stale` unless `is_current()` |
 | `root()`, `size()`, `has(node)`, `data(node)`, `parent(node)`, `children(node)` | Read the tree |
 
-A call fails with `:no_such_node` for a removed node. An edit can also fail with `:inside_itself`,
-`:beside_root` or `:removing_root`. If the evaluator fails, so does the call that it was passed to,
-and the next one carries on from there. Use a node only with its own tree or a copy of that, since
-in another tree it may name a different node.
+A call fails with `:no_such_node` for a removed node. An edit can also fail with `:beside_root` for a
+place before or after the root, `:inside_itself` for a move into the node or one of its descendants,
+or `:removing_root`. If the evaluator fails, so does the call that it was passed to, and the next one
+carries on from there. Use a node only with its own tree or a copy of that, since in another tree it
+may name a different node.
 
 ## Speed
 A refresh takes time for the values that it recomputes, and at most for the paths from the root down
@@ -96,24 +97,52 @@ or 0.2 s in a chain. An insert and its refresh took 2 µs with eight children to
 with a million siblings to add up, and 25 ms in a chain a million deep.
 
 ## What's proved, and what's tested
-Proved, for trees of Ints:
-- `get` gives a value exactly when the node exists and the tree is current. It isn't current after
-  an insert, a set, a move, an `invalidate` or a refresh that failed, and it is after a refresh that
-  succeeded.
-- A refused edit changes nothing. Which inserts, moves and removals are refused is only tested.
-- A move never makes a node its own ancestor, going by `parent`. That `children` agrees with `parent`
-  is only tested.
-- The node that you pass to `remove` is gone, and no later edit brings it back.
-- The attributes are split into visits to a node so that each visit comes after what it reads of the
-  parent and the previous sibling, and before the parent reads its results. Ordering the attributes
-  and making those visits are only tested.
+The proofs are about calls that return, so they don't rule out a panic or an endless loop. They're
+for Ints, for floats (proved.stet) and for the demo's types. Your release doesn't repeat them, unless
+a claim of yours depends on a call to a tree. Then it proves them for your types, which can take a
+minute or two.
 
-Checked on every call: an evaluator reads only what was declared, and a refresh that succeeds has
-visited every node that it queued. That it computes all of their stale values is only tested.
+**Proved of values**
+- A value from `get` or `value` is what an evaluator returned when it last computed that attribute
+  of that node. All that it could read then is the same or equal now, and the attribute hasn't been
+  invalidated since. That holds after any edits, moves and failed refreshes. So if the evaluator
+  gives equal values for equal inputs, it's what a fresh evaluation gives, and a moved subtree keeps
+  nothing stale. That last step also needs attributes that aren't circular, which is only tested.
+- An evaluator is given its own node's data, and the stored values of that node and of its actual
+  parent, previous sibling and children. It gets none only where there's no such neighbor.
+- A value is computed only for a reason: its node is new, the data or the neighbors that it reads
+  are different, it was invalidated, a failed refresh left it stale, or a value that it reads has
+  changed in this refresh. That it's computed at most once is only tested.
+- `get` gives a value exactly when the node exists and the tree is current. In a current tree no
+  value is stale. It isn't current after an edit, an `invalidate` or a refresh that failed, and it is
+  after a refresh that succeeded.
 
-Only tested, on random attributes and edits, against a plain tree that evaluates everything afresh:
-- Every value read equals a fresh evaluation, so a moved subtree keeps nothing stale.
-- An attribute is computed at most once per refresh, after its inputs, and only if one has changed.
+core/proofs/views.stet defines the first of those. The proofs take an attribute's inputs as a Tree
+has numbered them, and turning your declarations into those numbers is only tested.
+
+**Proved of the tree**
+- Every node but the root has a parent in the tree, and none is its own ancestor.
+- `children` lists exactly the nodes that have that `parent`, once each.
+- An insert, a set, a move or a removal is refused just when this page says, and a refused edit
+  changes nothing.
+- An insert or a move gives the node the parent that its place names. Its position among its
+  siblings is only tested.
+- A removal takes the node and all of its descendants, and no other node. None of them comes back.
+
+**Proved of the plan:** the attributes are split into visits to a node so that each visit comes
+after what it reads of the parent and the previous sibling, and before the parent reads its results.
+
+**Checked at run time,** by a panic. The proofs rely on these checks, and that they always pass is
+only tested.
+- An evaluator reads only what was declared, and only values that have been computed.
+- A refresh has reached every step that was marked when it ends, and each node that it takes from a
+  queue is a child of the parent that it's at.
+- A new tree's plan has each attribute once, and its steps in order.
+
+**Only tested,** on random attributes and edits, against a plain tree that evaluates everything
+afresh. Those tests cover the proved rules too, with up to 40 attributes, several hundred siblings,
+and values and data that own memory or are optional.
+- An attribute is computed at most once per refresh, and after its inputs.
 - A refresh lists exactly the values that changed, even after the evaluator has failed.
 
 Which attributes are refused as circular is tested against the dependencies in real trees.
