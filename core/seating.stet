@@ -419,6 +419,8 @@ fn Seating.shift(edit self, shift: Shift, id: BlockId) {
   @occupants.copy_items(shift.from, shift.to, shift.count)
   for seat in shift.to..shift.to + shift.count {
     invariant @spots.size == was.spots.size
+
+    // Only the nodes that have been passed know their new spots.
     invariant every slot: Slot { @follows(was, slot, shift, id, seat - shift.to) }
 
     @spots[@occupants[seat].word.slot()] = Spot { seat, block: id }

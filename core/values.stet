@@ -130,15 +130,16 @@ inline fn Values.move_cells(edit self, from: Size, to: Size, count: Size) {
   spec was = old self
   claim @have_moved(was, from, to, 0, count)
 
-  // Each cell is taken before another lands on it, which is what the invariants rely on.
   if to < from {
     for i in 0..count {
+      // Going this way, each cell is taken before another lands on it.
       invariant @have_moved(was, from, to, 0, i)
 
       @cells[to + i].value = @cells[from + i].value.take()
     }
   } else {
     for i in reverse 0..count {
+      // The same goes for a move to the right, starting from the end.
       invariant @have_moved(was, from, to, i, count)
 
       @cells[to + i].value = @cells[from + i].value.take()
