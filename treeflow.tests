@@ -1,3 +1,4 @@
+import random
 import sim
 import tasks
 
@@ -354,4 +355,19 @@ test "a lone edit reaches a parent's attribute that comes long after its childre
       else => 0
     }) == number
   }
+}
+
+test "three hundred attributes that all read each other are declared quickly" {
+  // Half flow down and along, and half flow up, as in a layout where each box follows the last.
+  var rng = random.new(1)
+  declared = List.filled_by(300, attribute => if attribute < 150 {
+    [Input<Int>.parent(rng.below(150)), :previous(150 + rng.below(150))].list()
+  } else {
+    [Input<Int>.own(rng.below(150)), :children(150 + rng.below(150))].list()
+  })
+
+  var attributes = List.filled_by(300, attribute => attribute)
+  rng.shuffle(edit attributes)
+  var tree = Tree<Int, Int, Int>.new(attributes, attribute => declared[attribute], 0)
+  expect tree.refresh((attribute, _) => attribute).size == 300
 }
