@@ -91,6 +91,56 @@ test "a circle of a hundred attributes is ordered quickly" {
   expect evaluation_order(reads) == List.filled_by(100, attribute => attribute)
 }
 
+// Returns a few attributes that aren't circular, though each reads all the others at some remove.
+fn small_circle(edit rng: random.Rng) -> List<Reads> {
+  loop {
+    reads = random_reads(edit rng)
+    is_one_circle = mentions(reads).strongly_connected_components().count == 1
+    if reads.size > 1 and is_one_circle and circular_in_real_trees(reads).is_empty() {
+      return reads
+    }
+  }
+}
+
+fn mentions(reads: [Reads]) -> graph.Graph {
+  graph.Graph.of_lists(reads.map(each => each.all().map(read => Int(read))))
+}
+
+// Makes copies of each attribute, which read random copies of its inputs. A circle of values among
+// them would be one among the originals too.
+fn enlarged(edit rng: random.Rng, reads: [Reads], copies: Int) -> List<Reads> {
+  var order = List.filled_by(reads.size * copies, attribute => Size(attribute))
+  rng.shuffle(edit order)
+  renumbered(
+    List.filled_by(order.size, attribute => {
+      Reads { own, parent, previous, children } = reads[attribute / copies]
+      Reads {
+        own: any_copies(edit rng, own, copies),
+        parent: any_copies(edit rng, parent, copies),
+        previous: any_copies(edit rng, previous, copies),
+        children: any_copies(edit rng, children, copies),
+      }
+    }),
+    order,
+  )
+}
+
+fn any_copies(edit rng: random.Rng, attributes: [Size], copies: Int) -> List<Size> {
+  (attributes + attributes).map(attribute => Size(attribute * copies + rng.below(copies)))
+}
+
+test "large circles of any kind are ordered, and quickly" {
+  var rng = random.new(3)
+  for _ in 0..12 {
+    small = small_circle(edit rng)
+    var reads = enlarged(edit rng, small, 360 / small.size)
+    order = evaluation_order(reads)
+    expect order.sorted() == List.filled_by(reads.size, attribute => attribute)
+    for position in 1..order.size { reads[order[position]].own.push(order[position - 1]) }
+    expect value_graph(reads, 3, 3).cycles().all(cycle => cycle is none)
+  }
+}
+
 test "a first guess that doesn't work is mended" {
   // `late` can't come before `early`, which it reads in both its parent and its children, or before
   // the attribute that its children's `early` reads back from it.
