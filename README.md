@@ -88,6 +88,9 @@ insert, a move or a removal shifts up to 64 of them. A move also takes time for 
 destination, but not for the size of the subtree. Nothing is recursive, so a tree can be as deep as
 memory allows.
 
+`Tree.new` has to search for an order among attributes that read each other in a circle. The time
+grows with about the cube of their number, and measured up to 0.6 s for 400 in one circle.
+
 bench/layout.stet lays out a document of 500,000 nodes with seven attributes, and refreshes it after
 each of 325,000 edits. With 25 million changes read, that measured 0.6 to 0.8 s and 175 MB in all.
 The first refresh took about 45 ms, and a keystroke with its refresh under 1 µs.

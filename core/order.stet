@@ -3,6 +3,7 @@
 // Attributes may read each other in a circle, as long as no value depends on itself. A node's width
 // can read its parent's total, which reads the children's wishes, which read the parent's width.
 
+import bitset { BitSet }
 import graph
 
 // The attributes that one attribute reads from each neighbor, by their numbers.
@@ -19,7 +20,7 @@ pub fn Reads.all(self) -> List<Size> { @own + @parent + @previous + @children }
 pub data Circular { attribute: Size }
 
 pub fn evaluation_order(reads: [Reads]) -> List<Size> fails Circular {
-  first_guess = same_node_needs(reads).reverse_toposort() catch cycle {
+  first_guess = same_node_needs(reads, own_needs(reads)).reverse_toposort() catch cycle {
     fail Circular { attribute: cycle.nodes[0] }
   }
 
@@ -60,7 +61,10 @@ fn order_group(reads: [Reads], take group: List<Size>) -> List<Size> {
   while waiting.size > 1 and not can_start_with(reads, ordered[..] + waiting[..], []) {
     position = waiting.find_where(next => can_start_with(reads, ordered[..] + [next], waiting))
       else panic("attributes that aren't circular have an order")
-    ordered.push(waiting.remove(position))
+    ordered.push(waiting[position])
+
+    // Those that were passed over go last, since they'd probably be passed over again.
+    waiting = waiting[position + 1..] + waiting[..position]
   }
 
   ordered + waiting
@@ -68,38 +72,66 @@ fn order_group(reads: [Reads], take group: List<Size>) -> List<Size> {
 
 // Whether every node can compute `start` in that order, and before the others that are waiting.
 fn can_start_with(reads: [Reads], start: [Size], waiting: [Size]) -> Bool {
-  var constrained = copy reads
-  for position in 1..start.size { constrained[start[position]].own.push(start[position - 1]) }
+  var needs = own_needs(reads)
+  for position in 1..start.size { needs[start[position]].add(start[position - 1]) }
   last = start[start.size - 1]
   for other in waiting {
-    if other != last { constrained[other].own.push(last) }
+    if other != last { needs[other].add(last) }
   }
 
-  same_node_needs(constrained).cycles().all(cycle => cycle is none)
+  same_node_needs(reads, needs).cycles().all(cycle => cycle is none)
 }
 
-// Returns what each attribute depends on in the same node, directly or by a trip through the
-// children. This has a cycle exactly when some tree has a value that depends on itself.
+fn own_needs(reads: [Reads]) -> List<BitSet> { reads.map(each => BitSet.of(each.own)) }
+
+// Returns what each attribute depends on in the same node, directly as `needs` says or by a trip
+// through the children. This has a cycle exactly when some tree has a value that depends on itself.
 //
 // Seen from its highest node, a circle of values consists of that node's own attributes and trips
 // down to its children and back. It can't step to that node's previous sibling, since nothing leads
 // forward again but the parent.
-fn same_node_needs(reads: [Reads]) -> graph.Graph {
-  var needs = reads.map(each => Set.of(each.own)), has_grown = true
+fn same_node_needs(reads: [Reads], take needs: List<BitSet>) -> graph.Graph {
+  var found = needs, has_grown = true
   while has_grown {
     has_grown = false
+    in_parent = needs_in_parent(reads, found)
     for attribute, each in reads {
-      in_children =
-        graph.reachable(each.children, read => needs[read].keys() + reads[read].previous)
-      for in_child in in_children {
-        for read in reads[in_child].parent {
-          if needs[attribute].add(read) { has_grown = true }
-        }
+      for read in each.children {
+        if found[attribute].has_all(in_parent[read]) { continue }
+        found[attribute].add_all(in_parent[read])
+        has_grown = true
       }
     }
   }
 
-  graph.Graph.of(needs, (edges, each) => {
-    for read in each { edges.add(read) }
+  graph.Graph.of(found, (edges, each) => {
+    for read in each.iter() { edges.add(read) }
   })
+}
+
+// Returns what each attribute reads of its parent, itself or by way of its node's and its earlier
+// siblings' attributes.
+fn needs_in_parent(reads: [Reads], needs: [BitSet]) -> List<BitSet> {
+  among_siblings = graph.Graph.filled_by(reads.size, (edges, attribute) => {
+    for read in needs[attribute].iter() { edges.add(read) }
+    for read in reads[attribute].previous { edges.add(read) }
+  })
+
+  // The attributes of a component share one answer, and it comes after all those that it leads to.
+  components = among_siblings.strongly_connected_components()
+  var answers = List<BitSet>()
+  for component in 0..components.count {
+    var answer = BitSet.new()
+    for attribute in components.members(component) {
+      for read in reads[attribute].parent { answer.add(read) }
+      for read in among_siblings.successors(attribute) {
+        other = components.labels[read]
+        if other != component { answer.add_all(answers[other]) }
+      }
+    }
+
+    answers.push(answer)
+  }
+
+  components.labels.map(component => answers[component])
 }

@@ -147,5 +147,5 @@ test "a first guess that doesn't work is mended" {
   late = Reads { parent: [1], children: [1] }
   early = Reads { parent: [2] }
   reads = [late, early, Reads { parent: [3] }, Reads { parent: [0] }]
-  expect order_group(reads, [0, 1, 2, 3]) == [1, 2, 0, 3]
+  expect order_group(reads, [0, 1, 2, 3]) == [1, 2, 3, 0]
 }
