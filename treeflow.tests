@@ -371,3 +371,23 @@ test "three hundred attributes that all read each other are declared quickly" {
   var tree = Tree<Int, Int, Int>.new(attributes, attribute => declared[attribute], 0)
   expect tree.refresh((attribute, _) => attribute).size == 300
 }
+
+data OutOfTime {}
+
+test "a refresh that's cut into many short ones doesn't start its work again for each" {
+  var page = Page.new(Attribute.all, inputs_of, Block {})
+  lines = List.filled_by(40_000, _ => page.insert(:last_in(page.root()), Block { lines: 1 }))
+  var changes = List<Change<Attribute, Int>>()
+  while not page.is_current() {
+    var calls = 0
+    changes = page.refresh((attribute, inputs) => {
+      calls += 1
+      if calls > 5 { fail OutOfTime {} }
+      lay_out(attribute, inputs)
+    }) catch _ {
+      continue
+    }
+  }
+
+  expect changes.size == 3 * 40_001 and page.get(lines[39_999], :top) == 39_999 * 10
+}
