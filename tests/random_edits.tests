@@ -193,6 +193,23 @@ fn Ledger.start(edit self, model: Model, calls_allowed: Int) {
   }
 }
 
+fn read_inputs<T: Payload>(
+  model: Model,
+  attribute: Int,
+  inputs: Inputs<Int, T, T>,
+) -> List<List<Int>> {
+  model.declared[attribute].map(input => match input {
+    :data => [inputs.data().number()].list()
+    :own(read) => [inputs.own(read).number()].list()
+    :parent(read) => listed(inputs.parent(read).map(value => value.number()))
+    :previous(read) => listed(inputs.previous(read).map(value => value.number()))
+    :children(read) => {
+      expect inputs.last_child(read) == inputs.children(read).last()
+      inputs.children(read).map(value => value.number())
+    }
+  })
+}
+
 data Interrupted {}
 
 // The evaluator. It checks that the tree had a reason to call it, which also rules out a second
@@ -214,17 +231,7 @@ fn Ledger.evaluate<T: Payload>(
   was_owed = @owed.swap_remove(cell)
   was_left_over = @left_over.swap_remove(cell)
   expect was_owed or was_left_over
-  numbers = model.declared[attribute].map(input => match input {
-    :data => [inputs.data().number()].list()
-    :own(read) => [inputs.own(read).number()].list()
-    :parent(read) => listed(inputs.parent(read).map(value => value.number()))
-    :previous(read) => listed(inputs.previous(read).map(value => value.number()))
-    :children(read) => {
-      expect inputs.last_child(read) == inputs.children(read).last()
-      inputs.children(read).map(value => value.number())
-    }
-  })
-
+  numbers = read_inputs(model, attribute, inputs)
   expect numbers == numbers_in(@fresh[cell].readings)
   @last_read[cell] = @fresh[cell].readings
   T.holding(model.mix(attribute, numbers))
@@ -385,6 +392,67 @@ test "edits keep every rule among several hundred siblings" {
     for _ in 0..20 {
       for _ in 0..trial.rng.between(2, 40) { trial.set() }
       trial.run(0, 2)
+    }
+  }
+}
+
+// Refreshes a tree with an evaluator that fails after every few calls, and sometimes asks by way of
+// `value`. Returns how many values were computed, and the changes.
+fn refresh_in_parts(
+  edit tree: Tree<Int, Int, Int>,
+  model: Model,
+  calls_per_part: Int,
+) -> (Int, Set<Change<Int, Int>>) {
+  var calls = 0, parts = 0
+  loop {
+    parts += 1
+    if parts % 2 == 0 {
+      _ = tree.value(model.root, 0, (attribute, inputs) => {
+        evaluate_up_to(parts * calls_per_part, edit calls, model, attribute, inputs)
+      }) catch Interrupted(_) {
+        continue
+      }
+    }
+
+    changes = tree.refresh((attribute, inputs) => {
+      evaluate_up_to(parts * calls_per_part, edit calls, model, attribute, inputs)
+    }) catch _ {
+      continue
+    }
+
+    return (calls, Set.of(changes))
+  }
+}
+
+fn evaluate_up_to(
+  limit: Int,
+  edit calls: Int,
+  model: Model,
+  attribute: Int,
+  inputs: Inputs<Int, Int, Int>,
+) -> Int {
+  if calls == limit { fail Interrupted {} }
+  calls += 1
+  model.mix(attribute, read_inputs(model, attribute, inputs))
+}
+
+// This runs out of time if a part takes time for the values that are left to later ones.
+test "a large refresh in parts does the work of a whole one, and no more" {
+  for seed in 0..6 {
+    var trial = Trial<Int>.new(seed, (edit rng) => if seed % 2 == 0 {
+      tangled_declarations(edit rng)
+    } else {
+      random_declarations(edit rng)
+    })
+
+    if seed % 3 == 0 { trial.crowded = [trial.any_node()] }
+    for _ in 0..3 {
+      for _ in 0..3000 { trial.insert() }
+      for _ in 0..100 { trial.set() }
+      trial.change_setting()
+      var whole = copy trial.tree
+      expect refresh_in_parts(edit trial.tree, trial.model, trial.rng.between(1, 2))
+        == refresh_in_parts(edit whole, trial.model, Int.max_value())
     }
   }
 }
