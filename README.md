@@ -88,6 +88,10 @@ insert, a move or a removal shifts up to 64 of them. A move also takes time for 
 destination, but not for the size of the subtree. Nothing is recursive, so a tree can be as deep as
 memory allows.
 
+An evaluator can fail to spread a long refresh over time, and the parts then cost about what the
+whole would. But the first edit after a failure takes time for all the values that are still stale,
+and so does the next refresh.
+
 `Tree.new` has to search for an order among attributes that read each other in a circle. The time
 grows with about the cube of their number, and measured up to 0.6 s for 400 in one circle.
 

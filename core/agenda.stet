@@ -1,8 +1,9 @@
 // Keeps track of which steps are due, and hands them out in dependency order.
 //
 // It walks the tree as a Plan says, but only makes the visits that are due. A visit is due if it
-// has a stale value to compute, or has to give a due visit to a child. Steps are only marked while
-// values are being computed, so the agenda is empty whenever nodes change seats.
+// has a stale value to compute, or has to give a due visit to a child. Steps are only marked for a
+// walk, and an edit ends a walk that has paused, so the agenda is empty whenever nodes change
+// seats.
 
 import ./marks { Marks }
 import ./nodes { NodeWord, Slot, root, root_word }
@@ -332,6 +333,23 @@ internal inline fn Agenda.next(edit self, shape: Shape) -> Int? {
   }
 
   @take_step(shape)
+}
+
+// Makes a step that `next` has just handed out to compute a value due again, so that it comes next.
+internal fn Agenda.put_back(edit self, shape: Shape, step: Int) {
+  spec seating = shape.seating
+  proved require @has_taken(seating, step)
+  claim @can_go_on(seating), not @is_empty()
+  claim every slot: Slot {
+    every attribute: Size {
+      @is_due(seating, slot, attribute)
+        == ((old self).is_due(seating, slot, attribute)
+          or (old self).computes(step, slot, attribute))
+    }
+  }
+
+  :compute(attribute) = @stages.steps[step] else panic("only an evaluator can fail")
+  @add_lanes(shape, Lane.own.holding(@stages.computing[attribute].steps))
 }
 
 // The steps that the walk has for the very next sibling.

@@ -13,7 +13,7 @@ type Engine<Attribute: Key + Copy + Owned, Data: Equal + Owned, Value: Equal + C
   edits: Edits<Data>,
   // The attributes that are stale at every node.
   invalidated: List<Size> = [],
-  // The values that were still stale when an evaluator failed.
+  // The values that were still stale when an edit ended a paused walk.
   left_over: List<(Node, Size)> = [],
   // What the proofs remember: the tree as the last walk left it, and the calls of `invalidate` and
   // of evaluators.
@@ -67,8 +67,7 @@ fn Engine.data_in(self, slot: Slot) -> read Data {
 // ## Editing
 
 fn Engine.insert(edit self, gap: Gap, take node_data: Data) -> Slot {
-  proved require @is_resting(), @shape.has_gap(gap)
-  proved require @is_tracking()
+  proved require @is_sound(), @shape.has_gap(gap)
   claim @is_resting(),
     not @is_current(),
     not (old @shape).is_live(result),
@@ -76,6 +75,7 @@ fn Engine.insert(edit self, gap: Gap, take node_data: Data) -> Slot {
   claim identical(@view().data(result), some(node_data))
   claim @is_tracking()
 
+  @stop_walking()
   @note_around(gap)
   spec was = self
   slot = @shape.insert(gap)
@@ -86,22 +86,26 @@ fn Engine.insert(edit self, gap: Gap, take node_data: Data) -> Slot {
 }
 
 fn Engine.set(edit self, slot: Slot, take node_data: Data) {
-  proved require @is_resting(), @shape.is_live(slot)
-  proved require @is_tracking()
+  proved require @is_sound(), @shape.is_live(slot)
   claim @is_resting(), not @is_current(), identical(@view().data(slot), some(node_data))
   claim @is_tracking()
 
-  if @is_current() { prefetch_around(@shape, @values, @data_by_slot, slot) }
+  if @is_current() {
+    prefetch_around(@shape, @values, @data_by_slot, slot)
+  } else {
+    @stop_walking()
+  }
+
   replaced = replace(edit @data_by_slot[slot], node_data) else panic("every node has data")
   @edits.note_replaced(@shape.node(slot), replaced)
 }
 
 fn Engine.move(edit self, slot: Slot, to: Gap) {
-  proved require @is_resting(), @shape.is_live(slot), @shape.can_move(slot, to)
-  proved require @is_tracking()
+  proved require @is_sound(), @shape.is_live(slot), @shape.can_move(slot, to)
   claim @is_resting(), not @is_current(), @shape.has_placed(old @shape, slot, to)
   claim @is_tracking()
 
+  @stop_walking()
   @note_leaving(slot)
   @note_around(to)
   @note_neighbors(slot)
@@ -112,17 +116,58 @@ fn Engine.move(edit self, slot: Slot, to: Gap) {
 }
 
 fn Engine.remove(edit self, slot: Slot) {
-  proved require @is_resting(), @shape.is_live(slot)
-  proved require @is_tracking()
+  proved require @is_sound(), @shape.is_live(slot)
   claim @is_resting(), not @is_current(), @shape.has_cut(old @shape, slot)
   claim @is_tracking()
 
+  @stop_walking()
   @note_leaving(slot)
   spec was = self
   removed = @shape.remove(slot)
   @follow_shifts(proof_only(was.shape))
   forget_data(edit @data_by_slot, removed)
   proof reshaping_is_noted(@base, was.view(), @view(), @edits, @edits)
+}
+
+// Call this before any edit, since a paused walk can only carry on in the tree that it started in.
+inline fn Engine.stop_walking(edit self) {
+  proved require @is_sound()
+  claim @is_resting(), @is_tracking()
+
+  if not @agenda.is_empty() { @abandon() }
+}
+
+// Ends a paused walk, and notes all the values that are still stale.
+fn Engine.abandon(edit self) {
+  proved require @is_paused()
+  claim @is_resting()
+  claim every slot: Slot {
+    every attribute: Size {
+      if @shape.is_live(slot) {
+        @is_left_over(@left_over, slot, attribute) == (old self).is_pending(none, slot, attribute)
+      }
+    }
+  }
+
+  while @agenda.next(@shape) is some(step) {
+    invariant @follows_schema(), @agenda.can_go_on(@shape.seating)
+    invariant every slot: Slot {
+      every attribute: Size {
+        if @shape.is_live(slot) {
+          (@is_left_over(@left_over, slot, attribute) or @is_pending(none, slot, attribute))
+            == (old self).is_pending(none, slot, attribute)
+        }
+      }
+    }
+
+    if @rules[step] is some(rule) {
+      @left_over.push((@agenda.walk.word.node(), rule.number))
+    } else {
+      @agenda.turn(@shape, step)
+    }
+  }
+
+  proof nothing_is_due(@agenda, @shape.seating)
 }
 
 inline fn Engine.follow_shifts(edit self, _was: ProofOnly<Shape>) {
@@ -146,11 +191,11 @@ inline fn forget_data<Data>(edit data_by_slot: [Data?], slots: [Slot]) {
 }
 
 fn Engine.invalidate(edit self, attribute: Size) {
-  proved require @is_resting()
-  proved require @is_tracking()
+  proved require @is_sound()
   claim @is_resting(), not @is_current(), @invalidations == old @invalidations + [attribute]
   claim @is_tracking()
 
+  @stop_walking()
   _ = @invalidated.push_unique(attribute)
   @invalidations = proof_only(@invalidations + [attribute])
 }
@@ -209,19 +254,19 @@ fn Engine.take_changes(edit self) -> List<Change<Attribute, Value>> {
   })
 }
 
+// If the evaluator fails, the walk is left paused at that value, and the next call carries on
+// there.
 fn Engine.recompute<Attribute, Data, Value, E>(
   edit self,
   evaluate: fn(Attribute, Inputs<Attribute, Data, Value>) -> Value fails E,
 ) fails E {
   spec start = old self
-  proved require @is_resting()
-  proved require @is_tracking()
-  claim @is_resting(), succeeds == @is_current()
-  claim @is_tracking()
+  proved require @is_sound()
+  claim @is_sound(), succeeds == @is_current()
   claim start.needs_each(@calls), @leaves_only_needed(start)
 
   if @is_current() { return }
-  @prepare()
+  if @agenda.is_empty() { @prepare() }
   loop {
     invariant @is_walking(), @agenda.can_go_on(@shape.seating)
     invariant @has_stale_due(none)
@@ -235,7 +280,7 @@ fn Engine.recompute<Attribute, Data, Value, E>(
     }
 
     value = evaluate(rule.attribute, Inputs { engine: self, rule }) catch failure {
-      @abandon(step)
+      @agenda.put_back(@shape, step)
       @base = proof_only(@view())
       fail failure
     }
@@ -246,8 +291,8 @@ fn Engine.recompute<Attribute, Data, Value, E>(
     proof walk_goes_on(start, before, self, step, call)
   }
 
-  proof nothing_is_due(@agenda, @shape.seating)
   @base = proof_only(@view())
+  proof finished_walk_is_sound(self)
 }
 
 inline fn Engine.turn(edit self, step: Int) {
@@ -289,46 +334,6 @@ inline fn Engine.store(edit self, step: Int, take value: Value) {
   })
 
   @agenda.mark_readers(@shape, rule.effects)
-}
-
-// Ends a walk whose evaluator failed at a step, and notes all the values that are still stale.
-fn Engine.abandon(edit self, failed: Int) {
-  proved require @is_walking(),
-    @agenda.has_taken(@shape.seating, failed),
-    @rules.get(failed) is some(some(_))
-  claim @is_resting(), not @left_over.is_empty()
-  claim every slot: Slot {
-    every attribute: Size {
-      if @shape.is_live(slot) {
-        @is_left_over(@left_over, slot, attribute) == (old self).is_pending(failed, slot, attribute)
-      }
-    }
-  }
-
-  var step = failed
-  loop {
-    invariant @follows_schema(),
-      @agenda.has_taken(@shape.seating, step),
-      not @left_over.is_empty() or step == failed
-    invariant every slot: Slot {
-      every attribute: Size {
-        if @shape.is_live(slot) {
-          (@is_left_over(@left_over, slot, attribute) or @is_pending(step, slot, attribute))
-            == (old self).is_pending(failed, slot, attribute)
-        }
-      }
-    }
-
-    if @rules[step] is some(rule) {
-      @left_over.push((@agenda.walk.word.node(), rule.number))
-    } else {
-      @agenda.turn(@shape, step)
-    }
-
-    step = @agenda.next(@shape) else break
-  }
-
-  proof nothing_is_due(@agenda, @shape.seating)
 }
 
 // Gets ready for a walk, and puts all that has gone stale on the agenda.

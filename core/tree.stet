@@ -33,9 +33,8 @@ Stale is Shown {
 pub type Tree<Attribute: Key + Copy + Owned, Data: Equal + Owned, Value: Equal + Copy + Owned> {
   engine: Engine<Attribute, Data, Value>,
 }
-  claim @engine.is_resting()
-  // Each value either has the inputs that it was computed from, or has a note that says why not.
-  claim @engine.is_tracking()
+  // Each value either has the inputs that it was computed from, or is noted or due as stale.
+  claim @engine.is_sound()
 
 // Returns a tree that has only a root. `inputs_of` says what each attribute reads.
 pub fn Tree.new(

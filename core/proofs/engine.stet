@@ -22,6 +22,18 @@ spec fn Engine.follows_schema(self) -> Bool {
     and are_within(@schema.reads, @schema.attributes.size)
 }
 
+spec fn Engine.is_sound(self) -> Bool {
+  if @agenda.is_empty() { @is_resting() and @is_tracking() } else { @is_paused() }
+}
+
+// An evaluator has failed, and there has been no edit since.
+spec fn Engine.is_paused(self) -> Bool {
+  @is_walking()
+    and @agenda.can_go_on(@shape.seating)
+    and @has_stale_due(none)
+    and identical(@view(), @base)
+}
+
 spec fn Engine.is_resting(self) -> Bool {
   @follows_schema() and @agenda.is_idle() and @agenda.is_empty()
 }

@@ -38,10 +38,15 @@ spec fn Engine.has_only_needed_due(
   }
 }
 
+// A refresh that failed has left a value stale.
+spec fn Engine.is_unfinished(self, slot: Slot, attribute: Size) -> Bool {
+  @is_pending(none, slot, attribute) or @is_left_over(@left_over, slot, attribute)
+}
+
 spec fn Engine.leaves_only_needed(self, start: Engine<Attribute, Data, Value>) -> Bool {
   every slot: Slot {
     every attribute: Size {
-      if @has_cell(slot, attribute) and @is_left_over(@left_over, slot, attribute) {
+      if @has_cell(slot, attribute) and @is_unfinished(slot, attribute) {
         start.needs(@calls, slot, attribute)
       }
     }
@@ -50,7 +55,10 @@ spec fn Engine.leaves_only_needed(self, start: Engine<Attribute, Data, Value>) -
 
 // A value was stale when a refresh found this engine, or reads one that a later call has changed.
 spec fn Engine.needs(self, calls: [Call<Data, Value>], slot: Slot, attribute: Size) -> Bool {
-  if calls.size <= @calls.size { return @is_stale(slot, attribute) }
+  if calls.size <= @calls.size {
+    return @is_stale(slot, attribute) or @is_unfinished(slot, attribute)
+  }
+
   calls[calls.size - 1].affects(@declared(), slot, attribute)
     or @needs(calls[..calls.size - 1], slot, attribute)
 }
@@ -149,6 +157,19 @@ proof fn walk_goes_on<Attribute: Key + Copy + Owned, Data: Equal + Owned, Value:
           or start.needs(was.calls, slot, attribute))
     }
   }
+}
+
+proof fn finished_walk_is_sound<Attribute: Key + Copy + Owned, Data: Equal + Owned, Value: Equal + Copy + Owned>(
+  engine: Engine<Attribute, Data, Value>,
+) {
+  require engine.is_walking(), engine.agenda.is_idle(), engine.agenda.is_empty()
+  require engine.has_stale_due(none), identical(engine.view(), engine.base)
+  claim engine.is_sound()
+  claim every slot: Slot {
+    every attribute: Size { not engine.is_unfinished(slot, attribute) }
+  }
+
+  nothing_is_due(engine.agenda, engine.shape.seating)
 }
 
 // A call settles its own value, and unsettles only those that it affects.
