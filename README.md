@@ -122,7 +122,8 @@ minute or two.
   changed in this refresh. That it's computed at most once is only tested.
 - `get` gives a value exactly when the node exists and the tree is current. In a current tree no
   value is stale. It isn't current after an edit, an `invalidate` or a refresh that failed, and it is
-  after a refresh that succeeded.
+  after a refresh that succeeded. `value` leaves it current too, unless it fails, and it refuses a
+  node only if that isn't in the tree.
 
 core/proofs/views.stet defines the first of those. The proofs take an attribute's inputs as a Tree
 has numbered them, and turning your declarations into those numbers is only tested.
@@ -132,6 +133,8 @@ has numbered them, and turning your declarations into those numbers is only test
 - `children` lists exactly the nodes that have that `parent`, once each.
 - An insert, a set, a move or a removal is refused just when this page says, and a refused edit
   changes nothing.
+- Only `set` changes a node's data, and only that node's. Only an insert, a move or a removal changes
+  the tree's shape.
 - An insert or a move gives the node the parent that its place names. Its position among its
   siblings is only tested.
 - A removal takes the node and all of its descendants, and no other node. None of them comes back.

@@ -73,7 +73,7 @@ fn Engine.insert(edit self, gap: Gap, take node_data: Data) -> Slot {
     not (old @shape).is_live(result),
     @shape.has_placed(old @shape, result, gap)
   claim identical(@view().data(result), some(node_data))
-  claim @is_tracking()
+  claim @is_tracking(), (old self).has_left(@left_over)
 
   @stop_walking()
   @note_around(gap)
@@ -88,7 +88,7 @@ fn Engine.insert(edit self, gap: Gap, take node_data: Data) -> Slot {
 fn Engine.set(edit self, slot: Slot, take node_data: Data) {
   proved require @is_sound(), @shape.is_live(slot)
   claim @is_resting(), not @is_current(), identical(@view().data(slot), some(node_data))
-  claim @is_tracking()
+  claim @is_tracking(), (old self).has_left(@left_over)
 
   if @is_current() {
     prefetch_around(@shape, @values, @data_by_slot, slot)
@@ -103,7 +103,7 @@ fn Engine.set(edit self, slot: Slot, take node_data: Data) {
 fn Engine.move(edit self, slot: Slot, to: Gap) {
   proved require @is_sound(), @shape.is_live(slot), @shape.can_move(slot, to)
   claim @is_resting(), not @is_current(), @shape.has_placed(old @shape, slot, to)
-  claim @is_tracking()
+  claim @is_tracking(), (old self).has_left(@left_over)
 
   @stop_walking()
   @note_leaving(slot)
@@ -118,7 +118,11 @@ fn Engine.move(edit self, slot: Slot, to: Gap) {
 fn Engine.remove(edit self, slot: Slot) {
   proved require @is_sound(), @shape.is_live(slot)
   claim @is_resting(), not @is_current(), @shape.has_cut(old @shape, slot)
-  claim @is_tracking()
+  claim every each: Slot {
+    if @shape.is_live(each) { identical(@view().data(each), (old self).view().data(each)) }
+  }
+
+  claim @is_tracking(), (old self).has_left(@left_over)
 
   @stop_walking()
   @note_leaving(slot)
@@ -132,7 +136,7 @@ fn Engine.remove(edit self, slot: Slot) {
 // Call this before any edit, since a paused walk can only carry on in the tree that it started in.
 inline fn Engine.stop_walking(edit self) {
   proved require @is_sound()
-  claim @is_resting(), @is_tracking()
+  claim @is_resting(), @is_tracking(), (old self).has_left(@left_over)
 
   if not @agenda.is_empty() { @abandon() }
 }
@@ -140,14 +144,7 @@ inline fn Engine.stop_walking(edit self) {
 // Ends a paused walk, and notes all the values that are still stale.
 fn Engine.abandon(edit self) {
   proved require @is_paused()
-  claim @is_resting()
-  claim every slot: Slot {
-    every attribute: Size {
-      if @shape.is_live(slot) {
-        @is_left_over(@left_over, slot, attribute) == (old self).is_pending(none, slot, attribute)
-      }
-    }
-  }
+  claim @is_resting(), (old self).has_left(@left_over)
 
   while @agenda.next(@shape) is some(step) {
     invariant @follows_schema(), @agenda.can_go_on(@shape.seating)
@@ -193,7 +190,7 @@ inline fn forget_data<Data>(edit data_by_slot: [Data?], slots: [Slot]) {
 fn Engine.invalidate(edit self, attribute: Size) {
   proved require @is_sound()
   claim @is_resting(), not @is_current(), @invalidations == old @invalidations + [attribute]
-  claim @is_tracking()
+  claim @is_tracking(), (old self).has_left(@left_over)
 
   @stop_walking()
   _ = @invalidated.push_unique(attribute)

@@ -35,6 +35,14 @@ pub type Tree<Attribute: Key + Copy + Owned, Data: Equal + Owned, Value: Equal +
 }
   // Each value either has the inputs that it was computed from, or is noted or due as stale.
   claim @engine.is_sound()
+  // The reasons for computing a value are real ones. No call invents an invalidation or a failure.
+  claim every pub method except [invalidate] { @engine.invalidations == old @engine.invalidations }
+  claim every pub method except [refresh, value] { @engine.keeps_history(old @engine) }
+  // Each call changes only what it's for.
+  claim every pub method except [insert, move, remove] { @engine.shape == old @engine.shape }
+  claim every pub method except [set] {
+    every node: Node { @keeps_data(old self, node) }
+  }
 
 // Returns a tree that has only a root. `inputs_of` says what each attribute reads.
 pub fn Tree.new(
@@ -116,6 +124,8 @@ pub fn Tree.set(edit self, node: Node, take node_data: Data) fails Refusal {
   claim if succeeds {
     identical(@engine.view().data(slot_of(node)), some(node_data))
   }
+
+  claim every other: Node { other == node or @keeps_data(old self, other) }
 
   @engine.set(@engine.shape.slot(node), node_data)
 }
@@ -206,7 +216,12 @@ pub fn Tree.value<Attribute, Data, Value, E>(
   evaluate: fn(Attribute, Inputs<Attribute, Data, Value>) -> Value fails E,
 ) -> Value fails Refusal | E {
   claim if succeeds { @is_current() and @is_fresh(node, attribute, result) }
-  claim (old @engine).needs_each(@engine.calls)
+  claim (old @engine).needs_each(@engine.calls), @engine.leaves_only_needed(old @engine)
+  claim if (old self).has(node) {
+    succeeds == @is_current()
+  } else {
+    fails Refusal.no_such_node and identical(self, old self)
+  }
 
   seat = @engine.shape.seat(@engine.shape.slot(node))
   number = @engine.schema.number(attribute)
@@ -243,6 +258,12 @@ spec fn Tree.is_fresh(self, node: Node, attribute: Attribute, value: Value) -> B
     and latest_call(@engine.calls, slot_of(node), number) is some(call)
     and identical(call.result, value)
     and @engine.view().has_inputs_of(call.seen, @engine.declared(), slot_of(node), number)
+}
+
+// If a node is in both trees, it has the same data.
+spec fn Tree.keeps_data(self, was: Tree<Attribute, Data, Value>, node: Node) -> Bool {
+  not (was.engine.shape.holds(node) and @engine.shape.holds(node))
+    or identical(@engine.view().data(slot_of(node)), was.engine.view().data(slot_of(node)))
 }
 
 // ## What an evaluator reads

@@ -45,6 +45,24 @@ spec fn Engine.is_tracking(self) -> Bool {
     and if @edits.is_empty() and @invalidated.is_empty() { identical(@view(), @base) }
 }
 
+// No evaluator has been called, and a failure has left the same values stale as before.
+spec fn Engine.keeps_history(self, was: Engine<Attribute, Data, Value>) -> Bool {
+  identical(@calls, was.calls)
+    and identical(@base, was.base)
+    and (identical(self, was) or (@agenda.is_empty() and was.has_left(@left_over)))
+}
+
+// Of this engine's values, the list has just those that a failure has left stale.
+spec fn Engine.has_left(self, left_over: [(Node, Size)]) -> Bool {
+  every slot: Slot {
+    every attribute: Size {
+      if @shape.is_live(slot) {
+        @is_left_over(left_over, slot, attribute) == @is_unfinished(slot, attribute)
+      }
+    }
+  }
+}
+
 spec fn View.is_settled_but_for(
   self,
   left_over: [(Node, Size)],
