@@ -130,13 +130,14 @@ has numbered them, and turning your declarations into those numbers is only test
 
 **Proved of the tree**
 - Every node but the root has a parent in the tree, and none is its own ancestor.
-- `children` lists exactly the nodes that have that `parent`, once each.
+- `children` lists exactly the nodes that have that `parent`, once each and in order. `size` counts
+  the nodes.
 - An insert, a set, a move or a removal is refused just when this page says, and a refused edit
   changes nothing.
 - Only `set` changes a node's data, and only that node's. Only an insert, a move or a removal changes
   the tree's shape.
-- An insert or a move gives the node the parent that its place names. Its position among its
-  siblings is only tested.
+- An insert or a move puts the node just where its place says. After that or a removal, the other
+  nodes have the parents and the order that they had.
 - A removal takes the node and all of its descendants, and no other node. None of them comes back.
 
 **Proved of the plan:** the attributes are split into visits to a node so that each visit comes

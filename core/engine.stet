@@ -72,7 +72,7 @@ fn Engine.insert(edit self, gap: Gap, take node_data: Data) -> Slot {
     not @is_current(),
     not (old @shape).is_live(result),
     @shape.has_placed(old @shape, result, gap)
-  claim identical(@view().data(result), some(node_data))
+  claim @shape.keeps_others(old @shape, result), identical(@view().data(result), some(node_data))
   claim @is_tracking(), (old self).has_left(@left_over)
 
   @stop_walking()
@@ -103,6 +103,7 @@ fn Engine.set(edit self, slot: Slot, take node_data: Data) {
 fn Engine.move(edit self, slot: Slot, to: Gap) {
   proved require @is_sound(), @shape.is_live(slot), @shape.can_move(slot, to)
   claim @is_resting(), not @is_current(), @shape.has_placed(old @shape, slot, to)
+  claim @shape.keeps_others(old @shape, slot)
   claim @is_tracking(), (old self).has_left(@left_over)
 
   @stop_walking()
@@ -118,6 +119,7 @@ fn Engine.move(edit self, slot: Slot, to: Gap) {
 fn Engine.remove(edit self, slot: Slot) {
   proved require @is_sound(), @shape.is_live(slot)
   claim @is_resting(), not @is_current(), @shape.has_cut(old @shape, slot)
+  claim @shape.keeps_others(old @shape, slot)
   claim every each: Slot {
     if @shape.is_live(each) { identical(@view().data(each), (old self).view().data(each)) }
   }

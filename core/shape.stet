@@ -120,6 +120,7 @@ pub fn Shape.parent(self, slot: Slot) -> Node? { @node(try @links[slot].parent) 
 internal fn Shape.children(self, parent: Slot) -> List<Node> {
   proved require @is_live(parent)
   claim @names_each(result, @seating.children_of(parent)), @lists_children(result, parent)
+  claim @are_in_order(result)
 
   var children = List<Node>(), id = @seating.occupants[@seat(parent)].children
   proof chain_starts(@seating, parent)
@@ -140,6 +141,7 @@ internal fn Shape.children(self, parent: Slot) -> List<Node> {
   }
 
   proof children_agree_with_parents(self, children, parent)
+  proof finds_children(@seating, parent)
   children
 }
 
@@ -163,7 +165,11 @@ pub fn Shape.gap_around(self, slot: Slot) -> Gap? {
 pub fn Shape.gap_at(self, place: Place) -> Gap fails Refusal {
   claim if @refusal_at(place) is some(reason) { fails reason } else { succeeds }
   claim if succeeds { @has_gap(result) and @names(place, result) }
+  claim if succeeds {
+    every slot: Slot { @is_place_for(slot, result, place) }
+  }
 
+  proof siblings_are_ordered(@seating)
   proof if @holds(anchor_of(place)) { finds_neighbors(@seating, slot_of(anchor_of(place))) }
   match place {
     :first_in(node) => {
@@ -192,6 +198,8 @@ internal fn Shape.gap_for_move(self, slot: Slot, place: Place) -> Gap fails Refu
   claim if succeeds {
     @can_move(slot, result) and result.parent == @parent_at(place)
   }
+
+  claim if succeeds { @is_place_for(slot, result, place) }
 
   gap = @gap_at(place)
   proof finds_neighbors(@seating, slot)
@@ -228,6 +236,7 @@ internal fn Shape.insert(edit self, gap: Gap) -> Slot {
   claim @has_placed(was, result, gap),
     @has_shifted(was),
     @keeps_neighbors(was, [gap.parent, gap.next])
+  claim @keeps_others(was, result)
 
   slot = @vacant.pop() else {
     @links.push(Links {})
@@ -248,6 +257,7 @@ internal fn Shape.move(edit self, slot: Slot, gap: Gap) {
   spec was = old self
   proved require @is_live(slot), @can_move(slot, gap)
   claim @has_placed(was, slot, gap), @has_shifted(was), @links.size == was.links.size
+  claim @keeps_others(was, slot)
   claim @keeps_neighbors(was, [
     gap.parent,
     gap.next,
@@ -319,6 +329,57 @@ pub spec fn Shape.lists_children(self, nodes: [Node], parent: Slot) -> Bool {
     and every j in 0..nodes.size {
       every i in 0..j { nodes[i] != nodes[j] }
     }
+}
+
+pub spec fn Shape.are_in_order(self, siblings: [Node]) -> Bool {
+  every j in 0..siblings.size {
+    every i in 0..j {
+      @seating.is_before(slot_of(siblings[i]), slot_of(siblings[j]))
+    }
+  }
+}
+
+// A node has the parent and the earlier siblings that a place named, and no other has moved.
+pub spec fn Shape.has_put(self, was: Shape, slot: Slot, place: Place) -> Bool {
+  parent_of(@links, slot) == was.parent_at(place)
+    and @keeps_others(was, slot)
+    and every other: Slot {
+      other == slot or @seating.is_before(other, slot) == was.is_ahead_of(other, place)
+    }
+}
+
+// A node is one of the siblings that come before a place.
+spec fn Shape.is_ahead_of(self, slot: Slot, place: Place) -> Bool {
+  anchor = slot_of(anchor_of(place))
+  match place {
+    :first_in(_) => false
+    :last_in(_) => @seating.is_child(slot, anchor)
+    :before(_) => @seating.is_before(slot, anchor)
+    :after(_) => slot == anchor or @seating.is_before(slot, anchor)
+  }
+}
+
+// A gap comes after the same siblings as a place does, leaving aside the node that's to fill it.
+spec fn Shape.is_place_for(self, slot: Slot, gap: Gap, place: Place) -> Bool {
+  every other: Slot {
+    other == slot
+      or @is_ahead_of(other, place)
+        == (gap.previous is some(previous)
+          and (other == previous or @seating.is_before(other, previous)))
+  }
+}
+
+// Apart from one, the nodes that are here have the parents and the order that they had.
+pub spec fn Shape.keeps_others(self, was: Shape, edited: Slot) -> Bool {
+  every slot: Slot {
+    if @is_live(slot) and slot != edited {
+      parent_of(@links, slot) == parent_of(was.links, slot) and every other: Slot {
+        if @is_live(other) and other != edited {
+          @seating.is_before(slot, other) == was.seating.is_before(slot, other)
+        }
+      }
+    }
+  }
 }
 
 // These are the nodes in some slots.

@@ -63,7 +63,11 @@ pub fn Tree.new(
 pub fn Tree.root(self) -> Node { @engine.shape.node(nodes.root) }
 
 // Counts the nodes, including the root.
-pub fn Tree.size(self) -> Int { @engine.shape.size() }
+pub fn Tree.size(self) -> Int {
+  claim result == @engine.shape.links.count(links => not links.is_vacant)
+
+  @engine.shape.size()
+}
 
 pub fn Tree.has(self, node: Node) -> Bool { @engine.shape.has(node) }
 
@@ -91,6 +95,7 @@ pub fn Tree.parent(self, node: Node) -> Node? fails Refusal {
 pub fn Tree.children(self, node: Node) -> List<Node> fails Refusal {
   claim succeeds == @has(node)
   claim if succeeds { @engine.shape.lists_children(result, slot_of(node)) }
+  claim if succeeds { @engine.shape.are_in_order(result) }
 
   @engine.shape.children(@engine.shape.slot(node))
 }
@@ -105,6 +110,7 @@ pub fn Tree.insert(edit self, place: Place, take node_data: Data) -> Node fails 
     not was.holds(result) and @engine.shape.parent_of(result) == was.parent_at(place)
   }
 
+  claim if succeeds { @engine.shape.has_put(was, slot_of(result), place) }
   claim if succeeds {
     every node: Node { @has(node) == (was.holds(node) or node == result) }
   }
@@ -142,6 +148,7 @@ pub fn Tree.move(edit self, node: Node, place: Place) fails Refusal {
 
   claim if refusal is some(reason) { fails reason } else { succeeds }
   claim if succeeds { @engine.shape.parent_of(node) == was.parent_at(place) }
+  claim if succeeds { @engine.shape.has_put(was, slot_of(node), place) }
   claim every other: Node {
     @has(other) == was.holds(other)
       and (other == node
@@ -174,6 +181,8 @@ pub fn Tree.remove(edit self, node: Node) fails Refusal {
       }
     }
   }
+
+  claim @engine.shape.keeps_others(was, slot_of(node))
 
   slot = @engine.shape.slot(node)
   if slot == nodes.root { fail Refusal.removing_root }
