@@ -38,6 +38,12 @@ pub type Tree<Attribute: Key + Copy + Owned, Data: Equal + Owned, Value: Equal +
   // The reasons for computing a value are real ones. No call invents an invalidation or a failure.
   claim every pub method except [invalidate] { @engine.invalidations == old @engine.invalidations }
   claim every pub method except [refresh, value] { @engine.keeps_history(old @engine) }
+  // A removed node never comes back.
+  claim every pub method {
+    every node: Node {
+      if (old @engine).shape.has_expired(node) { @engine.shape.has_expired(node) }
+    }
+  }
   // Each call changes only what it's for.
   claim every pub method except [insert, move, remove] { @engine.shape == old @engine.shape }
   claim every pub method except [set] {
