@@ -4,6 +4,11 @@
 - **What counts as "something it reads changed" after a move?** Here a new parent, a new previous
   sibling or a different list of children is a change, even if their values equal the old ones. The
   attributes that read them are recomputed once, and nothing beyond them if they come out the same.
+- **Is data or a value that's `==` to the last one unchanged?** Here it is, as is usual in Stet. So
+  reordering a Map, or turning 0.0 into -0.0, recomputes nothing, and an evaluator that can tell
+  them apart keeps its old result. With an `equals` that allows a tolerance, small steps add up
+  unnoticed. Counting every `set` as a change would mend that for data, but recompute what hasn't
+  changed.
 - **May attributes read each other in a circle?** Here they may, as a running count does through
   parents, siblings and children, unless there is a tree in which a value would depend on itself.
 - **Can nodes be removed?** The spec lists only inserting, moving and editing. Here they can.
@@ -20,6 +25,8 @@
 ## Other rules that a user would notice
 - Edits that undo each other before values are next asked for recompute nothing, though `get` fails
   until then. If an evaluator fails in between, the values that it left stale are still recomputed.
+- A program that only calls `value`, and never `refresh`, keeps a change for every value, which can
+  double the tree's memory.
 - The list of changes is in no promised order. It has every value of a new node, with no `before`,
   and nothing about a removed node.
 - Moving a node to just before or after itself is allowed, and leaves it where it is.

@@ -1,7 +1,7 @@
 # treeflow
 A Stet package that keeps values current as they flow down from parents, up from children and along
-from previous siblings in an editable tree. After an edit, it recomputes only the values whose inputs
-changed, stops where they come out the same, and lists what changed.
+from previous siblings in an editable tree. After an edit, it recomputes only the values whose
+inputs changed, stops where they come out the same, and lists what changed.
 
 Add it to a program with `stet add PATH-TO-THIS-FOLDER trees/treeflow`.
 
@@ -49,7 +49,7 @@ any other is a panic.
 
 | Declared | Read by | Gives |
 |-|-|-|
-| `:data` | `inputs.data()` | The node's data. Any change to it counts |
+| `:data` | `inputs.data()` | The node's data. A change to any part of it counts |
 | `:own(a)` | `inputs.own(a)` | Another attribute of the same node |
 | `:parent(a)` | `inputs.parent(a)` | The parent's value, or none at the root |
 | `:previous(a)` | `inputs.previous(a)` | The previous sibling's value, or none at a first child |
@@ -61,6 +61,11 @@ would depend on itself, and with `:undeclared(a)` if an input isn't among the at
 
 The evaluator has to give equal values for equal inputs, as `==` judges them. If it reads anything
 else, such as a zoom level, call `invalidate` when that changes.
+
+Data or a value that's equal to the last counts as unchanged. `==` ignores the order of a Map or a
+Set and the sign of a zero, so if those matter to your evaluator, use a List or the float's
+`bits()`. Don't give a type an `equals` that allows a tolerance, since many small steps would each
+go unnoticed. Round the value in the evaluator instead.
 
 ## Calls
 | Call | What it does |
@@ -74,19 +79,20 @@ else, such as a zoom level, call `invalidate` when that changes.
 | `get(node, attribute)` | Reads a value without an evaluator, and fails with `Stale` unless `is_current()` |
 | `root()`, `size()`, `has(node)`, `data(node)`, `parent(node)`, `children(node)` | Read the tree |
 
-A call fails with `:no_such_node` for a removed node. An edit can also fail with `:beside_root` for a
-place before or after the root, `:inside_itself` for a move into the node or one of its descendants,
-or `:removing_root`. If the evaluator fails, so does the call that it was passed to, and the next one
-carries on from there. Use a node only with its own tree or a copy of that, since in another tree it
-may name a different node.
+A call fails with `:no_such_node` for a removed node. An edit can also fail with `:beside_root` for
+a place before or after the root, `:inside_itself` for a move into the node or one of its
+descendants, or `:removing_root`. If the evaluator fails, so does the call that it was passed to,
+and the next one carries on from there. Use a node only with its own tree or a copy that was made
+after the node was inserted, since in any other tree it may name a different node.
 
 ## Speed
 A refresh takes time for the values that it recomputes, and at most for the paths from the root down
 to them. After a single `set`, it usually goes up only as far as values change. It doesn't look at
 other siblings or subtrees, unless an attribute reads them. Siblings are stored side by side, so an
 insert, a move or a removal shifts up to 64 of them. A move also takes time for the depth of its
-destination, but not for the size of the subtree. Nothing is recursive, so a tree can be as deep as
-memory allows.
+destination, but not for the size of the subtree. After `invalidate`, a refresh takes time for the
+most nodes that the tree has ever had. Nothing is recursive, so a tree can be as deep as memory
+allows.
 
 An evaluator can fail to spread a long refresh over time, and the parts then cost about what the
 whole would. But the first edit after a failure takes time for all the values that are still stale,
@@ -99,34 +105,37 @@ bench/layout.stet lays out a document of 500,000 nodes with seven attributes, an
 each of 325,000 edits. With 25 million changes read, that measured 0.6 to 0.8 s and 175 MB in all.
 The first refresh took about 45 ms, and a keystroke with its refresh under 1 µs.
 
-On a million nodes with three attributes, bench/main.stet measured about 0.1 s for the first refresh,
-or 0.2 s in a chain. An insert and its refresh took 2 µs with eight children to a node, 2 to 8 ms
-with a million siblings to add up, and 25 ms in a chain a million deep.
+On a million nodes with three attributes, bench/main.stet measured about 0.1 s for the first
+refresh, or 0.2 s in a chain. An insert and its refresh took 2 µs with eight children to a node, 2
+to 8 ms with a million siblings to add up, and 25 ms in a chain a million deep.
 
 ## What's proved, and what's tested
 The proofs are about calls that return, so they don't rule out a panic or an endless loop. They're
-for Ints, for floats (proved.stet) and for the demo's types. Your release doesn't repeat them, unless
-a claim of yours depends on a call to a tree. Then it proves them for your types, which can take a
-minute or two.
+for Ints, for floats (proved.stet) and for the demo's types. Your release doesn't repeat them,
+unless a claim of yours depends on a call to a tree. Then it proves them for your types, which can
+take a minute or two.
 
 **Proved of values**
 - A value from `get` or `value` is what an evaluator returned when it last computed that attribute
-  of that node. All that it could read then is the same or equal now, and the attribute hasn't been
-  invalidated since. That holds after any edits, moves and failed refreshes. So if the evaluator
-  gives equal values for equal inputs, it's what a fresh evaluation gives, and a moved subtree keeps
-  nothing stale. That last step also needs attributes that aren't circular, which is only tested.
+  of that node. All that it could read then is the same now or has only been replaced by equal
+  things, and the attribute hasn't been invalidated since. That holds after any edits, moves and
+  failed refreshes. So if the evaluator gives equal values for equal inputs, and `==` allows no
+  tolerance, it's what a fresh evaluation gives, and a moved subtree keeps nothing stale. That last
+  step also needs attributes that aren't circular, which is only tested.
 - An evaluator is given its own node's data, and the stored values of that node and of its actual
   parent, previous sibling and children. It gets none only where there's no such neighbor.
 - A value is computed only for a reason: its node is new, the data or the neighbors that it reads
   are different, it was invalidated, a failed refresh left it stale, or a value that it reads has
   changed in this refresh. That it's computed at most once is only tested.
 - `get` gives a value exactly when the node exists and the tree is current. In a current tree no
-  value is stale. It isn't current after an edit, an `invalidate` or a refresh that failed, and it is
-  after a refresh that succeeded. `value` leaves it current too, unless it fails, and it refuses a
-  node only if that isn't in the tree.
+  value is stale. It isn't current after an edit, an `invalidate` or a refresh that failed, and it
+  is after a refresh that succeeded. `value` leaves it current too, unless it fails, and it refuses
+  a node only if that isn't in the tree.
 
 core/proofs/views.stet defines the first of those. The proofs take an attribute's inputs as a Tree
-has numbered them, and turning your declarations into those numbers is only tested.
+has numbered them, and turning your declarations into those numbers is only tested. They also go by
+a record that's made as each value is stored. That your evaluator is called once for each entry,
+with its attribute, and that its result is what's stored, is only tested.
 
 **Proved of the tree**
 - Every node but the root has a parent in the tree, and none is its own ancestor.
@@ -134,14 +143,15 @@ has numbered them, and turning your declarations into those numbers is only test
   the nodes.
 - An insert, a set, a move or a removal is refused just when this page says, and a refused edit
   changes nothing.
-- Only `set` changes a node's data, and only that node's. Only an insert, a move or a removal changes
-  the tree's shape.
+- Only `set` changes a node's data, and only that node's. Only an insert, a move or a removal
+  changes the tree's shape.
 - An insert or a move puts the node just where its place says. After that or a removal, the other
   nodes have the parents and the order that they had.
 - A removal takes the node and all of its descendants, and no other node. None of them comes back.
 
 **Proved of the plan:** the attributes are split into visits to a node so that each visit comes
 after what it reads of the parent and the previous sibling, and before the parent reads its results.
+That a refresh follows those visits in order is only tested.
 
 **Checked at run time,** by a panic. The proofs rely on these checks, and that they always pass is
 only tested.
@@ -156,4 +166,5 @@ and values and data that own memory or are optional.
 - An attribute is computed at most once per refresh, and after its inputs.
 - A refresh lists exactly the values that changed, even after the evaluator has failed.
 
-Which attributes are refused as circular is tested against the dependencies in real trees.
+Which attributes are refused as circular is tested against the dependencies in real trees. Nothing
+is proved about speed.

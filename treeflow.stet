@@ -21,7 +21,8 @@ pub type Tree<Attribute: Key + Copy + Owned, Data: Equal + Owned, Value: Equal +
 pub type Inputs<Attribute: Key + Copy + Owned, Data: Equal + Owned, Value: Equal + Copy + Owned> =
   tree.Inputs<Attribute, Data, Value>
 
-// Names a node, until it's removed. Use it only with the tree that it came from, or a copy of that.
+// Names a node, until it's removed. Use it only with the tree that it came from, or a later copy
+// of that.
 pub type Node = nodes.Node
 
 // Where to put a node: `:first_in(parent)`, `:last_in(parent)`, `:before(node)` or `:after(node)`.

@@ -1,7 +1,8 @@
 // When a value or some data counts as unchanged.
 //
 // A tree replaces a value with an equal one, such as 0.0 with -0.0, and tells no reader. It may do
-// that many times, so this allows a run of equal items. The claims then hold for any type's `==`.
+// that many times, so this allows a run of equal items. The claims then hold for any type's `==`,
+// but the two ends of a run are only equal if that's transitive.
 
 part of tree
 
