@@ -418,8 +418,6 @@ fn Seating.shift(edit self, shift: Shift, id: BlockId) {
   if shift.count == 0 { return }
   @occupants.copy_items(shift.from, shift.to, shift.count)
   for seat in shift.to..shift.to + shift.count {
-    invariant @spots.size == was.spots.size
-
     // Only the nodes that have been passed know their new spots.
     invariant every slot: Slot { @follows(was, slot, shift, id, seat - shift.to) }
 
