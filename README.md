@@ -94,9 +94,9 @@ destination, but not for the size of the subtree. After `invalidate`, a refresh 
 most nodes that the tree has ever had. Nothing is recursive, so a tree can be as deep as memory
 allows.
 
-An evaluator can fail to spread a long refresh over time, and the parts then cost about what the
-whole would. But the first edit after a failure takes time for all the values that are still stale,
-and so does the next refresh.
+To spread a long refresh over time, have the evaluator fail when its time is up. The parts cost about
+what the whole would. But the first edit after a failure takes time for all the values that are
+still stale, and so does the refresh that follows it.
 
 `Tree.new` has to search for an order among attributes that read each other in a circle. The time
 grows with about the cube of their number, and measured up to 0.6 s for 400 in one circle.
@@ -129,8 +129,8 @@ take a minute or two.
   changed in this refresh. That it's computed at most once is only tested.
 - `get` gives a value exactly when the node exists and the tree is current. In a current tree no
   value is stale. It isn't current after an edit, an `invalidate` or a refresh that failed, and it
-  is after a refresh that succeeded. `value` leaves it current too, unless it fails, and it refuses
-  a node only if that isn't in the tree.
+  is after a refresh that succeeded. `value` refuses a removed node and changes nothing. For any
+  other node, it succeeds just when it leaves the tree current.
 
 core/proofs/views.stet defines the first of those. The proofs take an attribute's inputs as a Tree
 has numbered them, and turning your declarations into those numbers is only tested. They also go by
