@@ -1,37 +1,46 @@
 # Notes
 
 ## Open questions about the spec
-- **What counts as "something it reads changed" after a move?** Here a new parent, a new previous
-  sibling or a different list of children is a change, even if their values equal the old ones. The
-  attributes that read them are recomputed once, and nothing beyond them if they come out the same.
-- **Is data or a value that's `==` to the last one unchanged?** Here it is, as is usual in Stet. So
-  reordering a Map, or turning 0.0 into -0.0, recomputes nothing, and an evaluator that can tell
-  them apart keeps its old result. With an `equals` that allows a tolerance, small steps add up
-  unnoticed. Counting every `set` as a change would mend that for data, but recompute what hasn't
-  changed.
-- **May attributes read each other in a circle?** Here they may, as a running count does through
-  parents, siblings and children, unless there is a tree in which a value would depend on itself.
-- **Can nodes be removed?** The spec lists only inserting, moving and editing. Here they can.
+None. The four that were here are settled, and come first under the other rules.
 
 ## Rules that must always hold
-1. Every value that I read is what a fresh evaluation of the whole tree would give.
-2. A refresh computes an attribute of a node at most once, and after everything that it reads.
+1. Every value that I read is what a fresh evaluation of the whole tree would give, however long it
+   was owed.
+2. A refresh or an ask computes an attribute of a node at most once, and after everything that it
+   reads.
 3. An attribute is recomputed only if something that it reads has changed.
 4. A subtree that I move keeps nothing from its former ancestors.
-5. A refresh lists every value that differs from the last refresh, once, and no others.
-6. My tree stays a tree, and an edit that is refused changes nothing.
+5. A refresh lists every value that differs from the last refresh, once, and no others, whichever
+   call computed it.
+6. My tree stays a tree, and an edit or an ask that is refused changes nothing.
 7. Attributes that could depend on themselves are refused when I declare them, and no others are.
+8. An ask computes nothing but the values that I asked for and those that they need.
+9. With no edit between them, some asks and then a refresh compute just the values that the refresh
+   alone would, once each, and list the same changes.
 
 ## Other rules that a user would notice
-- Edits that undo each other before values are next asked for recompute nothing, though `get` fails
-  until then. If an evaluator fails in between, the values that it left stale are still recomputed.
-- A program that only calls `value`, and never `refresh`, keeps a change for every value, which can
-  double the tree's memory.
+- Settled: another neighbor is a changed input. A new parent, a new previous sibling or a different
+  list of children is a change, even if their values equal the old ones. The attributes that read
+  them are recomputed once, and nothing beyond them if they come out the same.
+- Settled: equal means unchanged. Data or a value that's `==` to the last one recomputes nothing,
+  even if an evaluator could tell them apart.
+- Settled: attributes may read each other in a circle, unless there is a tree in which a value would
+  depend on itself.
+- Settled: nodes can be removed. What a removed node owed is never computed.
+- Edits that undo each other before the next `refresh`, `value` or `ask` recompute nothing, though
+  `get` fails until the tree is refreshed. If an ask or a failed evaluator comes between them, the
+  values that were left owed are still computed, once.
+- An ask never changes whether the tree is current, even if it leaves nothing owed.
+- A value needs every input that its attribute declares, whether or not the evaluator reads it. So
+  one that only reads `last_child` needs all of the children's values.
+- A program that only calls `value` or `ask`, and never `refresh`, keeps a change for every value
+  that it has computed, which can double the tree's memory.
 - The list of changes is in no promised order. It has every value of a new node, with no `before`,
   and nothing about a removed node.
 - Moving a node to just before or after itself is allowed, and leaves it where it is.
 - An attribute that's listed twice is declared once.
-- Passing `get`, `value` or `invalidate` an attribute that wasn't declared is a panic.
+- Passing `get`, `value`, `ask` or `invalidate` an attribute that wasn't declared is a panic. An ask
+  that also names a removed node is refused instead.
 - A NaN isn't equal to itself, so it counts as a change whenever it's computed or set.
 - A Node has room to name 2^40 nodes at once, which would take over 50 terabytes of memory.
 - A removed node's memory is reused 65,535 times, and then a few dozen bytes and the room for one
