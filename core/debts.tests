@@ -1,0 +1,44 @@
+// Returns the debts of a root and its children 1 and 2, which have two attributes.
+fn sample() -> Debts {
+  var debts = Debts.new(2)
+  debts.catch_up(3)
+  debts
+}
+
+test "a value is owed until it's checked off, however often it's added" {
+  var debts = sample()
+  for _ in 0..2 { debts.add(1, 1) }
+  debts.catch_up(4)
+  expect debts.owes(0, 1, 1) and not debts.owes(0, 1, 0) and not debts.owes(0, 2, 1)
+  debts.check_off(1, 1)
+  expect not debts.owes(0, 1, 1) and debts.is_empty()
+}
+
+test "a sweep makes each child owe, even one that paid for the last sweep" {
+  var debts = sample()
+  for _ in 0..2 {
+    debts.sweep(0, 1)
+    expect debts.owes(0, 1, 1) and not debts.owes(0, 1, 0) and not debts.owes(none, 0, 1)
+    debts.check_off(1, 1)
+    expect not debts.owes(0, 1, 1) and debts.owes(0, 2, 1) and not debts.is_empty()
+  }
+
+  debts.end_sweep(0, 1)
+  expect debts.is_empty() and not debts.is_swept(0, 1)
+}
+
+test "a check lasts until the next edit" {
+  var debts = sample()
+  debts.check_off(1, 0)
+  expect debts.is_checked(1, 0) and not debts.is_checked(2, 0)
+  debts.catch_up(3)
+  expect not debts.is_checked(1, 0) and not debts.owes(0, 1, 0)
+}
+
+test "a removed node leaves no debts" {
+  var debts = sample()
+  debts.add(1, 0)
+  debts.sweep(1, 0)
+  debts.forget(1, 0)
+  expect debts.is_empty()
+}
