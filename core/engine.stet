@@ -15,6 +15,7 @@ type Engine<Attribute: Key + Copy + Owned, Data: Equal + Owned, Value: Equal + C
   invalidated: List<Size> = [],
   // The values that were still stale when an edit ended a paused walk.
   left_over: List<(Node, Size)> = [],
+  backlog: Backlog,
   // What the proofs remember: the tree as the last walk left it, and the calls of `invalidate` and
   // of evaluators.
   base: ProofOnly<View<Data, Value>>,
@@ -49,6 +50,7 @@ fn Engine.new(
     log: ChangeLog.new(),
     agenda: Agenda.new(checked.stages),
     edits: Edits<Data>.new(),
+    backlog: Backlog.new(checked.reads),
     schema: checked,
   }
 
@@ -57,7 +59,11 @@ fn Engine.new(
 }
 
 inline fn Engine.is_current(self) -> Bool {
-  @edits.is_empty() and @invalidated.is_empty() and @left_over.is_empty() and @agenda.is_empty()
+  @edits.is_empty()
+    and @invalidated.is_empty()
+    and @left_over.is_empty()
+    and @agenda.is_empty()
+    and not @backlog.is_open
 }
 
 fn Engine.data_in(self, slot: Slot) -> read Data {
@@ -132,6 +138,7 @@ fn Engine.remove(edit self, slot: Slot) {
   removed = @shape.remove(slot)
   @follow_shifts(proof_only(was.shape))
   forget_data(edit @data_by_slot, removed)
+  if @backlog.is_open { @backlog.note_removed(removed) }
   proof reshaping_is_noted(@base, was.view(), @view(), @edits, @edits)
 }
 
@@ -265,6 +272,7 @@ fn Engine.recompute<Attribute, Data, Value, E>(
   claim start.needs_each(@calls), @leaves_only_needed(start)
 
   if @is_current() { return }
+  if @backlog.is_open { return @pay_all(evaluate) }
   if @agenda.is_empty() { @prepare() }
   loop {
     invariant @is_walking(), @agenda.can_go_on(@shape.seating)
@@ -316,12 +324,18 @@ inline fn Engine.store(edit self, step: Int, take value: Value) {
 
   rule = @rules[step] else panic("the step computes a value")
   proof rule_is_for_the_call(self, step, rule)
+  if @keep(step, value) { @agenda.mark_readers(@shape, rule.effects) }
+}
+
+// Returns whether the value is a change, and logs it if so.
+inline fn Engine.keep(edit self, step: Int, take value: Value) -> Bool {
+  rule = @rules[step] else panic("the step computes a value")
   proof rows_share_no_cell(@values.attribute_count, @agenda.walk.seat, rule.number)
   @calls = proof_only(@calls + [@call_at(step, value)])
   edit stored = @values.cells[@agenda.walk.row + rule.number].value
   if stored is some(earlier) and earlier == value {
     stored = value
-    return
+    return false
   }
 
   before = replace(edit stored, value)
@@ -332,7 +346,7 @@ inline fn Engine.store(edit self, step: Int, take value: Value) {
     after: value,
   })
 
-  @agenda.mark_readers(@shape, rule.effects)
+  true
 }
 
 // Gets ready for a walk, and puts all that has gone stale on the agenda.

@@ -99,6 +99,8 @@ pub fn Shape.next(self, slot: Slot) -> Slot? {
   @slot_at(@seating.next(@seating.spots[slot]))
 }
 
+pub fn Shape.first_child(self, slot: Slot) -> Slot? { @slot_at(@seating.first_child(@seat(slot))) }
+
 // The nodes next to one. A parent has the same children as before if it has the same last child,
 // and each child has the same previous sibling.
 pub data Neighbors { parent: Node?, previous: Node?, last_child: Node? }

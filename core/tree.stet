@@ -1,6 +1,7 @@
 // The calls that users make on a tree, and that their evaluators make on its inputs.
 
 import ./agenda { Agenda, is_in_lane, nothing_is_due }
+import ./backlog { Backlog, Goal }
 import ./changes { Change, ChangeLog }
 import ./edits { Edits, has_note }
 import ./nodes { Node, Slot, slot_of }
@@ -16,6 +17,7 @@ import ./stages { Lane }
 import ./values { Cell, Row, Values, is_kept, no_row, rows_share_no_cell }
 
 part engine
+part asking
 part proofs/equality
 part proofs/views
 part proofs/engine
@@ -37,7 +39,7 @@ pub type Tree<Attribute: Key + Copy + Owned, Data: Equal + Owned, Value: Equal +
   claim @engine.is_sound()
   // The reasons for computing a value are real ones. No call invents an invalidation or a failure.
   claim every pub method except [invalidate] { @engine.invalidations == old @engine.invalidations }
-  claim every pub method except [refresh, value] { @engine.keeps_history(old @engine) }
+  claim every pub method except [refresh, value, ask] { @engine.keeps_history(old @engine) }
   // A removed node never comes back.
   claim every pub method {
     every node: Node {
@@ -243,6 +245,19 @@ pub fn Tree.value<Attribute, Data, Value, E>(
   @engine.recompute(evaluate)
   proof current_value_is_fresh(@engine, slot_of(node), number)
   @engine.values.get(seat, number)
+}
+
+// Returns some values in the order given, and computes only those and the ones that they need. The
+// rest stay owed until they're asked for or the tree is refreshed, and the next `refresh` lists all
+// the changes. If `evaluate` fails, so does the ask, and the values that it finished are kept.
+pub fn Tree.ask<Attribute, Data, Value, E>(
+  edit self,
+  wanted: [(Node, Attribute)],
+  evaluate: fn(Attribute, Inputs<Attribute, Data, Value>) -> Value fails E,
+) -> List<Value> fails Refusal | E {
+  goals = @engine.goals_of(wanted)
+  @engine.ask(goals, evaluate)
+  goals.map(goal => copy @engine.values.get(@engine.shape.seat(goal.slot), goal.attribute))
 }
 
 // Reads a value without computing any. It fails if the tree has been edited since they were.

@@ -1,0 +1,170 @@
+// The work that an ask has left owed, and the search for the part of it that some value needs.
+//
+// The first ask after an edit opens the backlog, and it stays open until a refresh has finished. So
+// a program that never asks only uses the agenda, which is quicker but can't outlast an edit.
+
+import ./debts { Debts }
+import ./nodes { Node, Slot, root, slot_of }
+import ./order { Reads }
+import ./schema { Input }
+import ./shape { Shape }
+
+// One attribute of one node.
+pub data Goal { slot: Slot, attribute: Size }
+
+// A value that's waiting for its inputs. Those before `position` are up to date, and if that one is
+// of the children, so are theirs as far as `child`.
+data Waiting { goal: Goal, position: Size = 0, child: Slot? = none }
+
+pub type Backlog {
+  pub readonly is_open: Bool = false,
+  // One more attribute, which has no value and needs all of a subtree's. A refresh is a search for
+  // the root's.
+  pub readonly everything: Size,
+  // Each attribute's inputs, in the order that they're searched.
+  inputs: List<List<Input<Size>>>,
+  debts: Debts,
+  // The slots whose nodes have been removed since the backlog last caught up.
+  vacated: List<Slot> = [],
+  // The search's goal, and then values that each are an input of the one before.
+  trail: List<Waiting> = [],
+  // The paused refresh's trail during an ask, and the failed ask's during a refresh.
+  other_trail: List<Waiting> = [],
+  is_refreshing: Bool = false,
+}
+
+pub fn Backlog.new(reads: [Reads]) -> Backlog {
+  Backlog {
+    everything: reads.size,
+    inputs: with_everything(reads).map(each => inputs_in_order(each)),
+    debts: Debts.new(reads.size + 1),
+  }
+}
+
+fn with_everything(reads: [Reads]) -> List<Reads> {
+  reads + [Reads { own: List.filled_by(reads.size, each => Size(each)), children: [reads.size] }]
+}
+
+fn inputs_in_order(reads: Reads) -> List<Input<Size>> {
+  reads.own.sorted().map(read => Input<Size>.own(read))
+    + reads.parent.sorted().map(read => Input<Size>.parent(read))
+    + reads.previous.sorted().map(read => Input<Size>.previous(read))
+    + reads.children.sorted().map(read => Input<Size>.children(read))
+}
+
+// ## Following edits
+
+// Call this after a removal, with the slots of the node and its descendants.
+pub fn Backlog.note_removed(edit self, slots: [Slot]) { @vacated.extend(slots) }
+
+// Opens the backlog if it's closed, and adds the values that edits have made stale.
+pub fn Backlog.catch_up(edit self, shape: Shape, stale: [(Node, Size)]) {
+  @is_open = true
+  @trail.clear()
+  @other_trail.clear()
+  @debts.catch_up(shape.links.size)
+  for slot in @vacated.take() {
+    if not shape.links[slot].is_vacant { continue }
+    for attribute in 0..@everything { @debts.forget(slot, attribute) }
+  }
+
+  for (node, attribute) in stale {
+    if shape.has(node) { @debts.add(slot_of(node), attribute) }
+  }
+}
+
+// Call this once the search for everything has ended.
+pub fn Backlog.close(edit self) {
+  if not @debts.is_empty() { panic("a refresh reaches every owed value") }
+  @is_open = false
+}
+
+// ## Searching
+
+pub fn Backlog.whole_tree(self) -> Goal { Goal { slot: root, attribute: @everything } }
+
+pub fn Backlog.is_checked(self, goal: Goal) -> Bool { @debts.is_checked(goal.slot, goal.attribute) }
+
+// Starts a search, or takes up the one that an evaluator's failure paused, if it had this goal.
+pub fn Backlog.head_for(edit self, goal: Goal) {
+  if @is_refreshing != (goal == @whole_tree()) {
+    @is_refreshing = not @is_refreshing
+    swap(edit @trail, edit @other_trail)
+  }
+
+  if @trail.first()?.goal != goal {
+    @trail.clear()
+    @trail.push(Waiting { goal })
+  }
+}
+
+// Returns an owed value that the goal needs and whose inputs are up to date, or none once the goal
+// is up to date itself. It returns the same one until that's paid.
+pub fn Backlog.next(edit self, shape: Shape) -> Goal? {
+  loop {
+    goal = (try @trail.last()).goal
+    if not @is_checked(goal) {
+      if @next_input(shape) is some(input) {
+        @trail.push(Waiting { goal: input })
+        continue
+      }
+
+      if @debts.owes(shape.links[goal.slot].parent, goal.slot, goal.attribute) { return goal }
+      @pay(goal)
+    }
+
+    _ = @trail.pop()
+  }
+}
+
+// Returns the next input that the last value of the trail has to wait for.
+fn Backlog.next_input(edit self, shape: Shape) -> Goal? {
+  last = @trail.size - 1
+  loop {
+    Waiting { goal, position, child } = @trail[last]
+    input = try @inputs[goal.attribute].get(position)
+    (source, read) = match input {
+      :data => panic("data is never owed")
+      :own(read) => (some(goal.slot), read)
+      :parent(read) => (shape.links[goal.slot].parent, read)
+      :previous(read) => (shape.previous(goal.slot), read)
+      :children(read) => (@next_child(shape, goal.slot, read, child), read)
+    }
+
+    @trail[last] = if input is :children(_) and source is not none {
+      Waiting { goal, position, child: source }
+    } else {
+      Waiting { goal, position: position + 1 }
+    }
+
+    if source is some(slot) and not @debts.is_checked(slot, read) {
+      return Goal { slot, attribute: read }
+    }
+  }
+}
+
+// Returns the next of a parent's children whose attribute may not be up to date.
+fn Backlog.next_child(edit self, shape: Shape, parent: Slot, read: Size, after: Slot?) -> Slot? {
+  next = if after is some(child) { shape.next(child) } else { shape.first_child(parent) }
+  if next is none and read == @everything {
+    for attribute in 0..@everything { @debts.end_sweep(parent, attribute) }
+  }
+
+  next
+}
+
+// Records that a value is up to date.
+pub fn Backlog.pay(edit self, goal: Goal) { @debts.check_off(goal.slot, goal.attribute) }
+
+// Makes the values that read a changed one owed. `readers` has the attributes that read it as their
+// own, as their parent's and so on.
+pub fn Backlog.owe_readers(edit self, shape: Shape, changed: Goal, readers: Reads) {
+  @owe_each(changed.slot, readers.own)
+  @owe_each(shape.next(changed.slot), readers.previous)
+  @owe_each(shape.links[changed.slot].parent, readers.children)
+  for reader in readers.parent { @debts.sweep(changed.slot, reader) }
+}
+
+fn Backlog.owe_each(edit self, slot: Slot?, attributes: [Size]) {
+  for attribute in attributes { @debts.add(slot else return, attribute) }
+}
