@@ -87,6 +87,24 @@ fn Evaluation.read_each(edit self, nodes: [Node], read: Int) -> List<Reading> {
   nodes.map(node => (node, @value(node, read)))
 }
 
+// Returns some values, those that they declare as inputs, and all that those need.
+pub fn Model.needs(self, evaluated: Map<Cell, Evaluated>, wanted: [Cell]) -> Set<Cell> {
+  var needed = Set<Cell>(), waiting = copy wanted
+  while waiting.pop() is some(cell) {
+    if not needed.add(cell) { continue }
+    for position, input in @declared[cell.1] {
+      read = match input {
+        :data => continue
+        :own(it) | :parent(it) | :previous(it) | :children(it) => it
+      }
+
+      for (node, _) in evaluated[cell].readings[position] { waiting.push((node, read)) }
+    }
+  }
+
+  needed
+}
+
 pub fn numbers_in(readings: [List<Reading>]) -> List<List<Int>> {
   readings.map(input => input.map(((_, number)) => number))
 }

@@ -1,5 +1,5 @@
-// Makes random edits to a tree with random attributes, and holds each refresh to the rules in
-// NOTES.md by comparing it with the model.
+// Makes random edits to a tree with random attributes, and holds each refresh and ask to the rules
+// in NOTES.md by comparing it with the model.
 
 import random
 import treeflow { Change, Input, Inputs, Node, Place, Stale, Tree }
@@ -12,6 +12,8 @@ type Trial<T: Payload> {
   model: Model,
   // Most inserts and moves go into these nodes, if there are any.
   crowded: List<Node> = [],
+  // How often it asks, next to a weight of 13 for edits.
+  asks: F64 = 0.0,
   ledger: Ledger = Ledger {},
   // The values as of the last refresh.
   reported: Map<Cell, Evaluated> = Map(),
@@ -24,10 +26,11 @@ type Ledger {
   last_read: Map<Cell, List<List<Reading>>> = Map(),
   // The values whose inputs aren't what they were then, so that they have to be computed.
   owed: Set<Cell> = Set(),
-  // Those that were owed when an evaluator failed. They may be computed even if their inputs have
-  // since changed back.
+  // Those that were owed when an evaluator failed or an ask ended. They may be computed even if
+  // their inputs have since changed back.
   left_over: Set<Cell> = Set(),
   calls_left: Int = 0,
+  computed: List<Cell> = [],
 }
 
 // Attributes that read each other in circles, which are rare among the random ones.
@@ -187,6 +190,7 @@ fn Ledger.start(edit self, model: Model, calls_allowed: Int) {
   @calls_left = calls_allowed
   @fresh = model.evaluate_all()
   @owed.clear()
+  @computed.clear()
   for cell, evaluated in @fresh {
     is_unchanged = @last_read.get(cell) is some(readings) and readings == evaluated.readings
     if not is_unchanged { @owed.add(cell) }
@@ -228,6 +232,7 @@ fn Ledger.evaluate<T: Payload>(
   @calls_left -= 1
 
   cell = (inputs.node(), attribute)
+  @computed.push(cell)
   was_owed = @owed.swap_remove(cell)
   was_left_over = @left_over.swap_remove(cell)
   expect was_owed or was_left_over
@@ -286,21 +291,79 @@ fn Trial.refresh(edit self, calls_allowed: Int) {
   @reported = @ledger.fresh
 }
 
+fn Trial.any_limit(edit self) -> Int {
+  @rng.below(if @rng.chance(0.7) { 8 } else { 4 * @tree.size() })
+}
+
+fn Trial.any_cells(edit self) -> List<Cell> {
+  List.filled_by(@rng.below(4), _ => (@any_parent(), @rng.below(@model.declared.size)))
+}
+
+fn Trial.ask(edit self, wanted: [Cell], calls_allowed: Int) {
+  @ledger.start(@model, calls_allowed)
+  needed = @model.needs(@ledger.fresh, wanted)
+  was_current = @tree.is_current()
+  values = some(@tree.ask(wanted, (attribute, inputs) => {
+    expect needed.has((inputs.node(), attribute))
+    @ledger.evaluate(@model, attribute, inputs)
+  })) catch Interrupted(_) {
+    none
+  }
+
+  expect @tree.is_current() == was_current
+  @ledger.left_over.add_all(@ledger.owed)
+  found = values else return
+  expect found.map(value => value.number()) == wanted.map(cell => @ledger.fresh[cell].value)
+  expect not @ledger.owed.has_any(needed)
+  @ledger.left_over.retain(cell => not needed.has(cell))
+}
+
+// Makes a few asks and parts of a refresh, and then finishes the refresh. Between them they have to
+// compute what a refresh alone does in a copy of the tree.
+fn Trial.race_a_refresh(edit self) {
+  var twin = copy @tree, alone = Set<Cell>(), computed = List<Cell>()
+  _ = twin.refresh((attribute, inputs) => {
+    alone.add((inputs.node(), attribute))
+    T.holding(@model.mix(attribute, read_inputs(@model, attribute, inputs)))
+  })
+
+  wanted = @any_cells()
+  for _ in 0..@rng.below(6) {
+    match @rng.below(3) {
+      0 => @refresh(@any_limit())
+      1 => @ask(wanted, @any_limit())
+      else => @ask(@any_cells(), Int.max_value())
+    }
+
+    computed.extend(@ledger.computed)
+  }
+
+  @refresh(Int.max_value())
+  computed.extend(@ledger.computed)
+  expect computed.size == alone.size and Set.of(computed) == alone
+}
+
 fn Trial.run(edit self, inserts: Int, steps: Int) {
   for _ in 0..inserts { @insert() }
 
-  // Some trials ask for values after most edits, and some let many edits pile up.
-  asking = [0.2, 1.0, 4.0][@rng.below(3)]
+  // Some trials refresh after most edits, and some let many edits pile up. Those that ask seldom
+  // finish a refresh, so that values stay owed for long.
+  parts = [0.2, 1.0, 4.0][@rng.below(3)]
+  whole = if @asks > 0.0 { parts / 8.0 } else { parts }
+  weights = [4.0, 3.0, 5.0, 1.0, 0.2, whole, parts, 2.0 * whole, @asks, @asks / 4.0, @asks / 16.0]
   for _ in 0..steps {
-    match @rng.weighted([4.0, 3.0, 5.0, 1.0, 0.2, asking, asking, 2.0 * asking]) else 0 {
+    match @rng.weighted(weights) else 0 {
       0 => @insert()
       1 => @set()
       2 => @move()
       3 => @remove()
       4 => @change_setting()
       5 => @read_one_value()
-      6 => @refresh(@rng.below(if @rng.chance(0.7) { 8 } else { 4 * @tree.size() }))
-      else => @refresh(Int.max_value())
+      6 => @refresh(@any_limit())
+      7 => @refresh(Int.max_value())
+      8 => @ask(@any_cells(), Int.max_value())
+      9 => @ask(@any_cells(), @any_limit())
+      else => @race_a_refresh()
     }
   }
 
@@ -394,6 +457,46 @@ test "edits keep every rule among several hundred siblings" {
       trial.run(0, 2)
     }
   }
+}
+
+fn run_asking_trial<T: Payload>(seed: Int, inserts: Int, steps: Int) {
+  var trial = Trial<T>.new(seed, (edit rng) => match rng.below(8) {
+    0 => many_declarations(edit rng)
+    1..=3 => tangled_declarations(edit rng)
+    else => random_declarations(edit rng)
+  })
+
+  trial.asks = [2.0, 12.0][trial.rng.below(2)]
+  trial.insert()
+  if trial.rng.chance(0.3) or inserts > 100 { trial.crowded = trial.model.children.keys() }
+  trial.run(inserts, steps)
+
+  // With few edits between them, most of what an ask needs is already up to date.
+  for _ in 0..steps / 2 {
+    trial.set()
+    trial.ask(trial.any_cells(), Int.max_value())
+  }
+
+  trial.race_a_refresh()
+}
+
+test "a short run of edits and asks keeps every rule" (seed: Int) {
+  run_asking_trial<Int>(seed, 5, 20)
+}
+
+test "long runs of edits and asks keep every rule" {
+  set_time_limit(120s)
+  for seed in 0..300 { run_asking_trial<Int>(seed, seed % 20, 60) }
+}
+
+test "asks keep every rule among a hundred siblings" {
+  set_time_limit(120s)
+  for seed in 0..12 { run_asking_trial<Int>(seed, 200, 40) }
+}
+
+test "asks keep every rule with values and data that own memory, or are optional" {
+  set_time_limit(120s)
+  for seed in 0..40 { run_asking_trial<Parcel?>(seed, 10, 40) }
 }
 
 // Refreshes a tree with an evaluator that fails after every few calls, and sometimes asks by way of
