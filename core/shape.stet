@@ -101,6 +101,13 @@ pub fn Shape.next(self, slot: Slot) -> Slot? {
 
 pub fn Shape.first_child(self, slot: Slot) -> Slot? { @slot_at(@seating.first_child(@seat(slot))) }
 
+// Whether a node comes before one of its siblings.
+pub fn Shape.comes_before(self, slot: Slot, sibling: Slot) -> Bool {
+  (one, other) = (@seating.spots[slot], @seating.spots[sibling])
+  if one.block == other.block { return one.seat < other.seat }
+  @seating.blocks[one.block].rank < @seating.blocks[other.block].rank
+}
+
 // The nodes next to one. A parent has the same children as before if it has the same last child,
 // and each child has the same previous sibling.
 pub data Neighbors { parent: Node?, previous: Node?, last_child: Node? }
