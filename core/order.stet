@@ -20,7 +20,7 @@ pub fn Reads.all(self) -> List<Size> { @own + @parent + @previous + @children }
 pub data Circular { attribute: Size }
 
 pub fn evaluation_order(reads: [Reads]) -> List<Size> fails Circular {
-  first_guess = same_node_needs(reads, own_needs(reads)).reverse_toposort() catch cycle {
+  first_guess = needs_within_subtree(reads).reverse_toposort() catch cycle {
     fail Circular { attribute: cycle.nodes[0] }
   }
 
@@ -33,6 +33,11 @@ pub fn evaluation_order(reads: [Reads]) -> List<Size> fails Circular {
   var groups = List.filled(components.count, List<Size>())
   for attribute in first_guess { groups[components.labels[attribute]].push(attribute) }
   groups.flat_map(group => order_group(reads, group))
+}
+
+// Returns the attributes of its own node that each one reads, or may need by way of the children.
+pub fn needs_within_subtree(reads: [Reads]) -> graph.Graph {
+  same_node_needs(reads, own_needs(reads))
 }
 
 // Returns the reads with each attribute numbered by its position in an order.
