@@ -56,7 +56,7 @@ fn Engine.pay_for<Attribute, Data, Value, E>(
 
     has_changed = @keep(step, value)
     @agenda.stand_down()
-    @backlog.pay(owed)
+    @backlog.pay(@shape, owed)
     if has_changed {
       @backlog.owe_readers(@shape, owed, @schema.readers[owed.attribute])
     }

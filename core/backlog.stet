@@ -4,6 +4,7 @@
 // a program that never asks only uses the agenda, which is quicker but can't outlast an edit.
 
 import ./debts { Debts }
+import ./doubts { Doubts }
 import ./nodes { Node, Slot, root, slot_of }
 import ./order { Reads }
 import ./schema { Input }
@@ -21,11 +22,11 @@ pub type Backlog {
   // One more attribute, which has no value and needs all of a subtree's. A refresh is a search for
   // the root's.
   pub readonly everything: Size,
+  reads: List<Reads>,
   // Each attribute's inputs, in the order that they're searched.
   inputs: List<List<Input<Size>>>,
   debts: Debts,
-  // The slots whose nodes have been removed since the backlog last caught up.
-  vacated: List<Slot> = [],
+  doubts: Doubts,
   // The search's goal, and then values that each are an input of the one before.
   trail: List<Waiting> = [],
   // The paused refresh's trail during an ask, and the failed ask's during a refresh.
@@ -36,8 +37,10 @@ pub type Backlog {
 pub fn Backlog.new(reads: [Reads]) -> Backlog {
   Backlog {
     everything: reads.size,
+    reads: with_everything(reads),
     inputs: with_everything(reads).map(each => inputs_in_order(each)),
     debts: Debts.new(reads.size + 1),
+    doubts: Doubts.new(reads.size + 1),
   }
 }
 
@@ -45,6 +48,8 @@ fn with_everything(reads: [Reads]) -> List<Reads> {
   reads + [Reads { own: List.filled_by(reads.size, each => Size(each)), children: [reads.size] }]
 }
 
+// A search that takes earlier attributes first soon comes to what they need of the parent, and can
+// then skip the rest of a long run of siblings.
 fn inputs_in_order(reads: Reads) -> List<Input<Size>> {
   reads.own.sorted().map(read => Input<Size>.own(read))
     + reads.parent.sorted().map(read => Input<Size>.parent(read))
@@ -54,8 +59,16 @@ fn inputs_in_order(reads: Reads) -> List<Input<Size>> {
 
 // ## Following edits
 
+// Call this before a node is moved or removed.
+pub inline fn Backlog.note_leaving(edit self, shape: Shape, slot: Slot) {
+  if @is_open { @doubts.set_aside(shape, slot) }
+}
+
 // Call this after a removal, with the slots of the node and its descendants.
-pub fn Backlog.note_removed(edit self, slots: [Slot]) { @vacated.extend(slots) }
+pub inline fn Backlog.note_removed(edit self, slots: [Slot]) {
+  if not @is_open { return }
+  for slot in slots { @doubts.forget(slot) }
+}
 
 // Opens the backlog if it's closed, and adds the values that edits have made stale.
 pub fn Backlog.catch_up(edit self, shape: Shape, stale: [(Node, Size)]) {
@@ -63,13 +76,17 @@ pub fn Backlog.catch_up(edit self, shape: Shape, stale: [(Node, Size)]) {
   @trail.clear()
   @other_trail.clear()
   @debts.catch_up(shape.links.size)
-  for slot in @vacated.take() {
-    if not shape.links[slot].is_vacant { continue }
-    for attribute in 0..@everything { @debts.forget(slot, attribute) }
+  for (slot, attribute) in @doubts.catch_up(@reads, shape.links.size) {
+    if not shape.links[slot].is_vacant {
+      @doubts.add(shape, @debts, slot, attribute)
+    } else if attribute == @everything {
+      // That's in doubt at any node that has a debt.
+      for each in 0..@everything { @debts.forget(slot, each) }
+    }
   }
 
   for (node, attribute) in stale {
-    if shape.has(node) { @debts.add(slot_of(node), attribute) }
+    if shape.has(node) { @owe(shape, slot_of(node), attribute) }
   }
 }
 
@@ -104,13 +121,14 @@ pub fn Backlog.next(edit self, shape: Shape) -> Goal? {
   loop {
     goal = (try @trail.last()).goal
     if not @is_checked(goal) {
-      if @next_input(shape) is some(input) {
+      can_skip = @doubts.can_skip(shape, @debts, goal.slot, goal.attribute)
+      if not can_skip and @next_input(shape) is some(input) {
         @trail.push(Waiting { goal: input })
         continue
       }
 
       if @debts.owes(shape.links[goal.slot].parent, goal.slot, goal.attribute) { return goal }
-      @pay(goal)
+      @pay(shape, goal)
     }
 
     _ = @trail.pop()
@@ -145,26 +163,52 @@ fn Backlog.next_input(edit self, shape: Shape) -> Goal? {
 
 // Returns the next of a parent's children whose attribute may not be up to date.
 fn Backlog.next_child(edit self, shape: Shape, parent: Slot, read: Size, after: Slot?) -> Slot? {
-  next = if after is some(child) { shape.next(child) } else { shape.first_child(parent) }
-  if next is none and read == @everything {
-    for attribute in 0..@everything { @debts.end_sweep(parent, attribute) }
+  if @doubts.has_given(@debts, parent, read) {
+    while @doubts.sweep_under(@debts, parent, read) is some(swept) {
+      @spell_out(shape, parent, swept)
+    }
+
+    doubted = try @doubts.earliest_child(shape, parent, read)
+
+    // A doubt that's left behind is about an attribute that only a later sibling can need.
+    if not (after is some(child) and not shape.comes_before(child, doubted)) { return doubted }
   }
 
-  next
+  if after is some(child) { shape.next(child) } else { shape.first_child(parent) }
 }
 
+// Replaces a sweep with a debt at each child that it left owing.
+fn Backlog.spell_out(edit self, shape: Shape, parent: Slot, attribute: Size) {
+  for child in shape.children(parent) {
+    if @debts.owes(parent, slot_of(child), attribute) { @owe(shape, slot_of(child), attribute) }
+  }
+
+  @debts.end_sweep(parent, attribute)
+}
+
+// ## Paying and owing
+
 // Records that a value is up to date.
-pub fn Backlog.pay(edit self, goal: Goal) { @debts.check_off(goal.slot, goal.attribute) }
+pub fn Backlog.pay(edit self, shape: Shape, goal: Goal) {
+  @debts.check_off(goal.slot, goal.attribute)
+  @doubts.clear(shape, goal.slot, goal.attribute)
+}
 
 // Makes the values that read a changed one owed. `readers` has the attributes that read it as their
 // own, as their parent's and so on.
 pub fn Backlog.owe_readers(edit self, shape: Shape, changed: Goal, readers: Reads) {
-  @owe_each(changed.slot, readers.own)
-  @owe_each(shape.next(changed.slot), readers.previous)
-  @owe_each(shape.links[changed.slot].parent, readers.children)
+  @owe_each(shape, changed.slot, readers.own)
+  @owe_each(shape, shape.next(changed.slot), readers.previous)
+  @owe_each(shape, shape.links[changed.slot].parent, readers.children)
   for reader in readers.parent { @debts.sweep(changed.slot, reader) }
+  @doubts.add_swept(shape, @debts, changed.slot, changed.attribute)
 }
 
-fn Backlog.owe_each(edit self, slot: Slot?, attributes: [Size]) {
-  for attribute in attributes { @debts.add(slot else return, attribute) }
+fn Backlog.owe_each(edit self, shape: Shape, slot: Slot?, attributes: [Size]) {
+  for attribute in attributes { @owe(shape, slot else return, attribute) }
+}
+
+fn Backlog.owe(edit self, shape: Shape, slot: Slot, attribute: Size) {
+  @debts.add(slot, attribute)
+  @doubts.add_owed(shape, @debts, slot, attribute)
 }

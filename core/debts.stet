@@ -39,8 +39,8 @@ pub fn Debts.catch_up(edit self, slots: Size) {
 pub fn Debts.is_empty(self) -> Bool { @open_count == 0 }
 
 pub fn Debts.owes(self, parent: Slot?, slot: Slot, attribute: Size) -> Bool {
-  entry = @entry(slot, attribute)
-  entry.is_owed or (parent is some(it) and entry.checked_at < @entry(it, attribute).swept_at)
+  @entry(slot, attribute).is_owed
+    or (parent is some(it) and @is_swept_since(it, attribute, slot, attribute))
 }
 
 // Whether a value has been found to be up to date since the last edit.
@@ -50,6 +50,11 @@ pub fn Debts.is_checked(self, slot: Slot, attribute: Size) -> Bool {
 
 pub fn Debts.is_swept(self, parent: Slot, attribute: Size) -> Bool {
   @entry(parent, attribute).swept_at != 0
+}
+
+// Whether a parent's children have been swept since a value of one of them was last checked.
+pub fn Debts.is_swept_since(self, parent: Slot, swept: Size, child: Slot, attribute: Size) -> Bool {
+  @entry(child, attribute).checked_at < @entry(parent, swept).swept_at
 }
 
 pub fn Debts.add(edit self, slot: Slot, attribute: Size) {

@@ -138,7 +138,7 @@ fn Engine.remove(edit self, slot: Slot) {
   removed = @shape.remove(slot)
   @follow_shifts(proof_only(was.shape))
   forget_data(edit @data_by_slot, removed)
-  if @backlog.is_open { @backlog.note_removed(removed) }
+  @backlog.note_removed(removed)
   proof reshaping_is_noted(@base, was.view(), @view(), @edits, @edits)
 }
 
@@ -231,6 +231,7 @@ inline fn Engine.note_leaving(edit self, slot: Slot) {
     not @edits.is_empty()
 
   proof finds_neighbors(seating, slot)
+  @backlog.note_leaving(@shape, slot)
   @note_around(@shape.gap_around(slot) else panic("the root is never moved or removed"))
 }
 
