@@ -352,15 +352,6 @@ internal fn Agenda.put_back(edit self, shape: Shape, step: Int) {
   @add_lanes(shape, Lane.own.holding(@stages.computing[attribute].steps))
 }
 
-// Hands out the step for one value when no walk is under way, so that an evaluator can find its
-// inputs. Call `stand_down` afterward.
-internal fn Agenda.stand_at(edit self, shape: Shape, slot: Slot, attribute: Size) -> Int {
-  @start_at(shape, slot, @stages.computing[attribute])
-  @take_step(shape)
-}
-
-pub fn Agenda.stand_down(edit self) { @walk = Walk {} }
-
 // The steps that the walk has for the very next sibling.
 inline fn Walk.handed_on(self) -> Steps {
   claim is_union(result, Lane.next.of(@lanes), @for_all)

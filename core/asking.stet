@@ -1,4 +1,4 @@
-// Computes just the values that are asked for, and refreshes a tree that has been asked.
+// Computes just the values that are asked for, by feeding a walk from the backlog.
 
 part of tree
 
@@ -18,47 +18,32 @@ fn Engine.ask<Attribute, Data, Value, E>(
 ) fails E {
   if @is_current() { return }
   @catch_up()
-  for goal in goals { @pay_for(goal, evaluate) }
-}
-
-fn Engine.pay_all<Attribute, Data, Value, E>(
-  edit self,
-  evaluate: fn(Attribute, Inputs<Attribute, Data, Value>) -> Value fails E,
-) fails E {
-  @catch_up()
-  @pay_for(@backlog.whole_tree(), evaluate)
-  @backlog.close()
+  for goal in goals {
+    if @backlog.is_checked(goal) { continue }
+    @backlog.head_for(goal)
+    @walk(evaluate)
+  }
 }
 
 // Moves all that has gone stale into the backlog, from the notes or from a paused walk.
 fn Engine.catch_up(edit self) {
-  if @backlog.is_open and @edits.is_empty() and @invalidated.is_empty() { return }
+  is_behind = not (@backlog.is_open and @edits.is_empty() and @invalidated.is_empty())
   if @agenda.is_empty() { @prepare() }
   @abandon()
-  @backlog.catch_up(@shape, @left_over.take())
+  if is_behind { @backlog.catch_up(@shape) }
+  @backlog.add(@shape, @left_over.take())
 }
 
-// Computes the owed values that a goal needs, and then the goal if it's owed.
-fn Engine.pay_for<Attribute, Data, Value, E>(
-  edit self,
-  goal: Goal,
-  evaluate: fn(Attribute, Inputs<Attribute, Data, Value>) -> Value fails E,
-) fails E {
-  if @backlog.is_checked(goal) { return }
-  @backlog.head_for(goal)
-  while @backlog.next(@shape) is some(owed) {
-    step = @agenda.stand_at(@shape, owed.slot, owed.attribute)
-    rule = @rules[step] else panic("the step computes a value")
-    value = evaluate(rule.attribute, Inputs { engine: self, rule }) catch failure {
-      @agenda.stand_down()
-      fail failure
-    }
+// Moves the next value that the backlog's search finds to the agenda, if there is one.
+fn Engine.take_owed(edit self) -> Bool {
+  hint.no_inline()
+  owed = @backlog.next(@shape) else return false
+  @agenda.mark_only(@shape, owed.slot, [@agenda.stages.computing[owed.attribute]])
+  true
+}
 
-    has_changed = @keep(step, value)
-    @agenda.stand_down()
-    @backlog.pay(@shape, owed)
-    if has_changed {
-      @backlog.owe_readers(@shape, owed, @schema.readers[owed.attribute])
-    }
-  }
+// Makes the values that read one of the walk's node owed.
+fn Engine.owe_readers(edit self, changed: Size) {
+  hint.no_inline()
+  @backlog.owe_readers(@shape, @agenda.walk.word.slot(), changed, @schema.readers[changed])
 }

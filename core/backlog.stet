@@ -70,8 +70,8 @@ pub inline fn Backlog.note_removed(edit self, slots: [Slot]) {
   for slot in slots { @doubts.forget(slot) }
 }
 
-// Opens the backlog if it's closed, and adds the values that edits have made stale.
-pub fn Backlog.catch_up(edit self, shape: Shape, stale: [(Node, Size)]) {
+// Opens the backlog if it's closed, and drops what its searches found before some edits.
+pub fn Backlog.catch_up(edit self, shape: Shape) {
   @is_open = true
   @trail.clear()
   @other_trail.clear()
@@ -84,7 +84,9 @@ pub fn Backlog.catch_up(edit self, shape: Shape, stale: [(Node, Size)]) {
       for each in 0..@everything { @debts.forget(slot, each) }
     }
   }
+}
 
+pub fn Backlog.add(edit self, shape: Shape, stale: [(Node, Size)]) {
   for (node, attribute) in stale {
     if shape.has(node) { @owe(shape, slot_of(node), attribute) }
   }
@@ -115,23 +117,26 @@ pub fn Backlog.head_for(edit self, goal: Goal) {
   }
 }
 
-// Returns an owed value that the goal needs and whose inputs are up to date, or none once the goal
-// is up to date itself. It returns the same one until that's paid.
+// Hands out an owed value that the goal needs and whose inputs are up to date, or returns none once
+// the goal is up to date itself. The value counts as paid, so `add` it again if it isn't computed.
 pub fn Backlog.next(edit self, shape: Shape) -> Goal? {
   loop {
     goal = (try @trail.last()).goal
-    if not @is_checked(goal) {
-      can_skip = @doubts.can_skip(shape, @debts, goal.slot, goal.attribute)
-      if not can_skip and @next_input(shape) is some(input) {
-        @trail.push(Waiting { goal: input })
-        continue
-      }
-
-      if @debts.owes(shape.links[goal.slot].parent, goal.slot, goal.attribute) { return goal }
-      @pay(shape, goal)
+    if @is_checked(goal) {
+      _ = @trail.pop()
+      continue
     }
 
-    _ = @trail.pop()
+    can_skip = @doubts.can_skip(shape, @debts, goal.slot, goal.attribute)
+    if not can_skip and @next_input(shape) is some(input) {
+      @trail.push(Waiting { goal: input })
+      continue
+    }
+
+    is_owed = @debts.owes(shape.links[goal.slot].parent, goal.slot, goal.attribute)
+    @debts.check_off(goal.slot, goal.attribute)
+    @doubts.clear(shape, goal.slot, goal.attribute)
+    if is_owed { return goal }
   }
 }
 
@@ -186,22 +191,16 @@ fn Backlog.spell_out(edit self, shape: Shape, parent: Slot, attribute: Size) {
   @debts.end_sweep(parent, attribute)
 }
 
-// ## Paying and owing
-
-// Records that a value is up to date.
-pub fn Backlog.pay(edit self, shape: Shape, goal: Goal) {
-  @debts.check_off(goal.slot, goal.attribute)
-  @doubts.clear(shape, goal.slot, goal.attribute)
-}
+// ## Owing
 
 // Makes the values that read a changed one owed. `readers` has the attributes that read it as their
 // own, as their parent's and so on.
-pub fn Backlog.owe_readers(edit self, shape: Shape, changed: Goal, readers: Reads) {
-  @owe_each(shape, changed.slot, readers.own)
-  @owe_each(shape, shape.next(changed.slot), readers.previous)
-  @owe_each(shape, shape.links[changed.slot].parent, readers.children)
-  for reader in readers.parent { @debts.sweep(changed.slot, reader) }
-  @doubts.add_swept(shape, @debts, changed.slot, changed.attribute)
+pub fn Backlog.owe_readers(edit self, shape: Shape, slot: Slot, changed: Size, readers: Reads) {
+  @owe_each(shape, slot, readers.own)
+  @owe_each(shape, shape.next(slot), readers.previous)
+  @owe_each(shape, shape.links[slot].parent, readers.children)
+  for reader in readers.parent { @debts.sweep(slot, reader) }
+  @doubts.add_swept(shape, @debts, slot, changed)
 }
 
 fn Backlog.owe_each(edit self, shape: Shape, slot: Slot?, attributes: [Size]) {

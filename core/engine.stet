@@ -273,14 +273,35 @@ fn Engine.recompute<Attribute, Data, Value, E>(
   claim start.needs_each(@calls), @leaves_only_needed(start)
 
   if @is_current() { return }
-  if @backlog.is_open { return @pay_all(evaluate) }
-  if @agenda.is_empty() { @prepare() }
+  if @backlog.is_open {
+    @catch_up()
+    @backlog.head_for(@backlog.whole_tree())
+  } else if @agenda.is_empty() {
+    @prepare()
+  }
+
+  @walk(evaluate)
+  if @backlog.is_open { @backlog.close() }
+}
+
+// Computes what's on the agenda. An open backlog puts its values there one at a time.
+//
+// Keep this the only call of the evaluator, which is otherwise not inlined.
+fn Engine.walk<Attribute, Data, Value, E>(
+  edit self,
+  evaluate: fn(Attribute, Inputs<Attribute, Data, Value>) -> Value fails E,
+) fails E {
+  spec start = old self
   loop {
     invariant @is_walking(), @agenda.can_go_on(@shape.seating)
     invariant @has_stale_due(none)
     invariant start.needs_each(@calls), @has_only_needed_due(start, none)
 
-    step = @agenda.next(@shape) else break
+    step = @agenda.next(@shape) else {
+      if @backlog.is_open and @take_owed() { continue }
+      break
+    }
+
     prove @has_stale_due(step), @has_only_needed_due(start, step)
     rule = @rules[step] else {
       @turn(step)
@@ -325,18 +346,12 @@ inline fn Engine.store(edit self, step: Int, take value: Value) {
 
   rule = @rules[step] else panic("the step computes a value")
   proof rule_is_for_the_call(self, step, rule)
-  if @keep(step, value) { @agenda.mark_readers(@shape, rule.effects) }
-}
-
-// Returns whether the value is a change, and logs it if so.
-inline fn Engine.keep(edit self, step: Int, take value: Value) -> Bool {
-  rule = @rules[step] else panic("the step computes a value")
   proof rows_share_no_cell(@values.attribute_count, @agenda.walk.seat, rule.number)
   @calls = proof_only(@calls + [@call_at(step, value)])
   edit stored = @values.cells[@agenda.walk.row + rule.number].value
   if stored is some(earlier) and earlier == value {
     stored = value
-    return false
+    return
   }
 
   before = replace(edit stored, value)
@@ -347,7 +362,12 @@ inline fn Engine.keep(edit self, step: Int, take value: Value) -> Bool {
     after: value,
   })
 
-  true
+  if @backlog.is_open {
+    hint.cold_path()
+    @owe_readers(rule.number)
+  } else {
+    @agenda.mark_readers(@shape, rule.effects)
+  }
 }
 
 // Gets ready for a walk, and puts all that has gone stale on the agenda.

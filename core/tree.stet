@@ -1,5 +1,6 @@
 // The calls that users make on a tree, and that their evaluators make on its inputs.
 
+import hint
 import ./agenda { Agenda, is_in_lane, nothing_is_due }
 import ./backlog { Backlog, Goal }
 import ./changes { Change, ChangeLog }
