@@ -95,6 +95,7 @@ pub fn Backlog.add(edit self, shape: Shape, stale: [(Node, Size)]) {
 // Call this once the search for everything has ended.
 pub fn Backlog.close(edit self) {
   if not @debts.is_empty() { panic("a refresh reaches every owed value") }
+  @doubts.forget_searches()
   @is_open = false
 }
 
@@ -168,18 +169,31 @@ fn Backlog.next_input(edit self, shape: Shape) -> Goal? {
 
 // Returns the next of a parent's children whose attribute may not be up to date.
 fn Backlog.next_child(edit self, shape: Shape, parent: Slot, read: Size, after: Slot?) -> Slot? {
-  if @doubts.has_given(@debts, parent, read) {
-    while @doubts.sweep_under(@debts, parent, read) is some(swept) {
-      @spell_out(shape, parent, swept)
-    }
-
-    doubted = try @doubts.earliest_child(shape, parent, read)
-
-    // A doubt that's left behind is about an attribute that only a later sibling can need.
-    if not (after is some(child) and not shape.comes_before(child, doubted)) { return doubted }
+  if after is none { @skip_ahead(shape, parent, read) }
+  next = if after is some(child) { shape.next(child) } else { shape.first_child(parent) }
+  if not @doubts.has_given(@debts, parent, read) {
+    if next is none and after is not none { @doubts.note_searched(@debts, parent, read) }
+    return next
   }
 
-  if after is some(child) { shape.next(child) } else { shape.first_child(parent) }
+  while @doubts.sweep_under(@debts, parent, read) is some(swept) {
+    @spell_out(shape, parent, swept)
+  }
+
+  // A doubt that has been left behind is about an attribute that only a later sibling can need.
+  doubted = try @doubts.earliest_child(shape, parent, read)
+  if after is some(child) and not shape.comes_before(child, doubted) { next } else { doubted }
+}
+
+// Checks off what the children may need of a parent, where that takes no search. If none of them
+// really needs it, they would otherwise all be searched in case one did.
+fn Backlog.skip_ahead(edit self, shape: Shape, parent: Slot, read: Size) {
+  for given in @doubts.needs_of_parent(read) {
+    if @doubts.can_skip(shape, @debts, parent, given)
+        and not @debts.owes(shape.links[parent].parent, parent, given) {
+      @debts.check_off(parent, given)
+    }
+  }
 }
 
 // Replaces a sweep with a debt at each child that it left owing.

@@ -5,7 +5,7 @@
 
 import ./nodes { Slot }
 
-type Time = Size
+pub type Time = Size
 
 data Entry {
   is_owed: Bool = false,
@@ -23,7 +23,7 @@ pub type Debts {
   open_count: Size = 0,
   clock: Time = 0,
   // A check from before this is out of date, since there have been edits.
-  edited_at: Time = 0,
+  pub readonly edited_at: Time = 0,
 }
 
 // `width` is the number of attributes.
@@ -45,7 +45,11 @@ pub fn Debts.owes(self, parent: Slot?, slot: Slot, attribute: Size) -> Bool {
 
 // Whether a value has been found to be up to date since the last edit.
 pub fn Debts.is_checked(self, slot: Slot, attribute: Size) -> Bool {
-  @entry(slot, attribute).checked_at >= @edited_at
+  @checked_at(slot, attribute) >= @edited_at and not @entry(slot, attribute).is_owed
+}
+
+pub fn Debts.checked_at(self, slot: Slot, attribute: Size) -> Time {
+  @entry(slot, attribute).checked_at
 }
 
 pub fn Debts.is_swept(self, parent: Slot, attribute: Size) -> Bool {
@@ -58,7 +62,7 @@ pub fn Debts.is_swept_since(self, parent: Slot, swept: Size, child: Slot, attrib
 }
 
 pub fn Debts.add(edit self, slot: Slot, attribute: Size) {
-  @put(slot, attribute, Entry { ..@entry(slot, attribute), is_owed: true, checked_at: 0 })
+  @put(slot, attribute, Entry { ..@entry(slot, attribute), is_owed: true })
 }
 
 // Makes each of a parent's children owe an attribute.

@@ -4,7 +4,7 @@
 // Doubt only spreads upward from a debt, and so takes no time for a subtree or for siblings. What a
 // value needs from outside its subtree is looked at when a search comes to it.
 
-import ./debts { Debts }
+import ./debts { Debts, Time }
 import ./heaps { Heaps }
 import ./nodes { Slot }
 import ./order { Reads }
@@ -29,6 +29,9 @@ pub type Doubts {
   heaps: Heaps,
   // The doubts that were set aside as their nodes were moved or removed.
   displaced: List<(Slot, Size)> = [],
+  // When all of a parent's children were last searched for an attribute, if they didn't need all
+  // that they might have of the parent. They can't come to need more without it being checked.
+  searched_at: Map<(Slot, Size), Time> = Map(),
   // The values whose doubt has yet to be passed on.
   spreading: List<(Slot, Size)> = [],
 }
@@ -141,10 +144,23 @@ pub fn Doubts.can_skip(self, shape: Shape, debts: Debts, slot: Slot, attribute: 
     })
 }
 
-// Whether all that its children's attribute may need of a parent has been checked.
+pub fn Doubts.needs_of_parent(self, attribute: Size) -> [Size] { @reaches[attribute].of_parent }
+
+// Whether all that its children's attribute needs of a parent is known to have been checked.
 pub fn Doubts.has_given(self, debts: Debts, parent: Slot, attribute: Size) -> Bool {
-  @reaches[attribute].of_parent.all(read => debts.is_checked(parent, read))
+  @needs_of_parent(attribute).all(read => {
+    debts.is_checked(parent, read)
+      or debts.checked_at(parent, read) < (@searched_at.get((parent, attribute)) else 0)
+  })
 }
+
+// Call this when the attribute has been checked at each child, and the parent still hasn't given.
+pub fn Doubts.note_searched(edit self, debts: Debts, parent: Slot, attribute: Size) {
+  @searched_at[(parent, attribute)] = debts.edited_at
+}
+
+// Call this before the tree is refreshed by other means, which could change needs unnoticed.
+pub fn Doubts.forget_searches(edit self) { @searched_at = Map() }
 
 // Returns an attribute that a parent's children owe by a sweep, and that another of theirs may
 // need.

@@ -1,10 +1,10 @@
 // Each of these runs out of time if a round takes time for the whole document.
 
-import treeflow { Node }
+import treeflow { Input, Node, Tree }
 import ./document { Attribute, Block, Document, Layout, Stopped, new_document }
 
-const size = 20_000
-const rounds = 5000
+const size = 50_000
+const rounds = 10_000
 
 type Editor { document: Document, root: Node, lines: List<Node> }
 
@@ -107,4 +107,26 @@ test "an ask and a refresh that are both cut into parts each carry on where they
   }
 
   expect editor.document.get(editor.root, :height) == 10 * size
+}
+
+// The last attribute of each is a total over the whole tree.
+const unusual_totals: List<List<List<Input<Int>>>> = [
+  // It's counted along the siblings, and down and up again.
+  [[:data, :parent(0), :previous(1)], [:own(0), :children(1)]],
+  // It never needs the last child's first attribute, which stays owed.
+  [[:data], [:previous(0)], [:own(1), :children(2)]],
+  // Only a grandchild could make it need the root's first attribute.
+  [[], [:parent(0)], [:parent(1)], [:data, :children(2), :children(3)]],
+]
+
+test "a total doesn't look at unaffected siblings, however its attributes read each other" {
+  declared = each(unusual_totals)
+  total = declared.size - 1
+  var tree = Tree<Int, Int, Int>.new(List.filled_by(declared.size, i => i), i => declared[i], 0)
+  lines = List.filled_by(size, _ => tree.insert(:last_in(tree.root()), 0))
+  if each(false, true) { _ = tree.refresh((_, _) => 7) }
+  for round in 1..=rounds {
+    tree.set(lines[round * 7919 % size], round)
+    expect tree.ask([(tree.root(), total)], (_, _) => 7) == [7]
+  }
 }
