@@ -311,6 +311,9 @@ fn Engine.walk<Attribute, Data, Value, E>(
     value = evaluate(rule.attribute, Inputs { engine: self, rule }) catch failure {
       @agenda.put_back(@shape, step)
       @base = proof_only(@view())
+
+      // Left on the agenda, this value would cost the next edit's ask the path down to it.
+      if @backlog.is_open { @catch_up() }
       fail failure
     }
 

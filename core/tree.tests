@@ -26,3 +26,12 @@ test "a neighbor's value that has gone missing is a panic, and isn't taken for n
 
   expect found == if is_lost { -1 } else { 7 }
 }
+
+data Stopped {}
+
+test "a value that an evaluator failed at goes back to an open backlog at once" {
+  var tree = Tree<Int, Int, Int>.new([0], _ => [], 0)
+  expect tree.ask([(tree.root(), 0)], (_, _) => fail Stopped {}) fails Stopped {}
+  expect tree.engine.agenda.is_empty() and tree.engine.left_over.is_empty()
+  expect tree.ask([(tree.root(), 0)], (_, _) => 7) == [7]
+}
