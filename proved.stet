@@ -20,6 +20,7 @@ pub fn make_every_call(place: Place, node: Node, item: Item) -> F64 {
   items.set(node, item)
   items.remove(node)
   items.invalidate("weight")
+  _ = items.ask([(node, "weight")], weigh)
   _ = items.refresh(weigh)
   items.value(node, "weight", weigh) + items.get(node, "weight")
 }

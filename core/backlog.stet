@@ -3,12 +3,17 @@
 // The first ask after an edit opens the backlog, and it stays open until a refresh has finished. So
 // a program that never asks only uses the agenda, which is quicker but can't outlast an edit.
 
+import ./agenda { is_in_lane }
 import ./debts { Debts }
 import ./doubts { Doubts }
 import ./nodes { Node, Slot, root, slot_of }
 import ./order { Reads }
-import ./schema { Input }
+import ./schema { Input, are_within, reads_at }
+import ./seating { finds_children, finds_neighbors }
 import ./shape { Shape }
+import ./stages { Lane }
+
+part proofs/backlog
 
 // One attribute of one node.
 pub data Goal { slot: Slot, attribute: Size }
@@ -17,30 +22,36 @@ pub data Goal { slot: Slot, attribute: Size }
 // of the children, so are theirs as far as `child`.
 data Waiting { goal: Goal, position: Size = 0, child: Slot? = none }
 
+// The trail starts at the goal, and each of its other values is an input of the one before.
+pub type Search { pub readonly goal: Goal, trail: List<Waiting> = [] }
+
 pub type Backlog {
   pub readonly is_open: Bool = false,
   // One more attribute, which has no value and needs all of a subtree's. A refresh is a search for
   // the root's.
   pub readonly everything: Size,
-  reads: List<Reads>,
   // Each attribute's inputs, in the order that they're searched.
   inputs: List<List<Input<Size>>>,
-  debts: Debts,
+  pub readonly debts: Debts,
   doubts: Doubts,
-  // The search's goal, and then values that each are an input of the one before.
-  trail: List<Waiting> = [],
-  // The paused refresh's trail during an ask, and the failed ask's during a refresh.
-  other_trail: List<Waiting> = [],
-  is_refreshing: Bool = false,
+  pub readonly search: Search,
+  // The paused refresh's during an ask, and the failed ask's during a refresh.
+  other_search: Search,
 }
+  claim are_inputs_of(@inputs, @debts.reads), are_within(@debts.reads, @debts.reads.size)
 
-pub fn Backlog.new(reads: [Reads]) -> Backlog {
+internal fn Backlog.new(reads: [Reads]) -> Backlog {
+  proved require are_within(reads, reads.size)
+  claim not result.is_open, result.debts.is_empty(), result.debts.reads == reads
+
+  all_reads = with_everything(reads)
   Backlog {
     everything: reads.size,
-    reads: with_everything(reads),
-    inputs: with_everything(reads).map(each => inputs_in_order(each)),
-    debts: Debts.new(reads.size + 1),
-    doubts: Doubts.new(reads.size + 1),
+    inputs: all_reads.map(each => inputs_in_order(each)),
+    debts: Debts.new(all_reads.size, proof_only(reads)),
+    doubts: Doubts.new(all_reads),
+    search: Search { goal: Goal { slot: root, attribute: 0 } },
+    other_search: Search { goal: Goal { slot: root, attribute: reads.size } },
   }
 }
 
@@ -51,6 +62,8 @@ fn with_everything(reads: [Reads]) -> List<Reads> {
 // A search that takes earlier attributes first soon comes to what they need of the parent, and can
 // then skip the rest of a long run of siblings.
 fn inputs_in_order(reads: Reads) -> List<Input<Size>> {
+  claim every input in result { declares(reads, input) }
+
   reads.own.sorted().map(read => Input<Size>.own(read))
     + reads.parent.sorted().map(read => Input<Size>.parent(read))
     + reads.previous.sorted().map(read => Input<Size>.previous(read))
@@ -72,28 +85,46 @@ pub inline fn Backlog.note_removed(edit self, slots: [Slot]) {
 
 // Opens the backlog if it's closed, and drops what its searches found before some edits.
 pub fn Backlog.catch_up(edit self, shape: Shape) {
+  claim @is_open, @is_on_track(shape), @keeps_owed(old self, shape)
+
   @is_open = true
-  @trail.clear()
-  @other_trail.clear()
+  @search.trail.clear()
+  @other_search.trail.clear()
   @debts.catch_up(shape.links.size)
-  for (slot, attribute) in @doubts.catch_up(@reads, shape.links.size) {
+  for (slot, attribute) in @doubts.catch_up(shape.links.size) {
+    invariant @keeps_owed(old self, shape)
+
     if not shape.links[slot].is_vacant {
       @doubts.add(shape, @debts, slot, attribute)
     } else if attribute == @everything {
       // That's in doubt at any node that has a debt.
-      for each in 0..@everything { @debts.forget(slot, each) }
+      for each in 0..@everything {
+        invariant @keeps_owed(old self, shape)
+
+        @debts.forget(slot, each)
+      }
     }
   }
 }
 
 pub fn Backlog.add(edit self, shape: Shape, stale: [(Node, Size)]) {
-  for (node, attribute) in stale {
+  claim @adds_owed(old self, shape, (slot, each) => stale.has((shape.node_of(slot), each)))
+
+  for done, (node, attribute) in stale {
+    invariant @adds_owed(
+      old self,
+      shape,
+      (slot, each) => stale[..done].has((shape.node_of(slot), each)),
+    )
+
     if shape.has(node) { @owe(shape, slot_of(node), attribute) }
   }
 }
 
 // Call this once the search for everything has ended.
 pub fn Backlog.close(edit self) {
+  claim not @is_open, @debts.is_empty()
+
   if not @debts.is_empty() { panic("a refresh reaches every owed value") }
   @doubts.forget_searches()
   @is_open = false
@@ -106,31 +137,45 @@ pub fn Backlog.whole_tree(self) -> Goal { Goal { slot: root, attribute: @everyth
 pub fn Backlog.is_checked(self, goal: Goal) -> Bool { @debts.is_checked(goal.slot, goal.attribute) }
 
 // Starts a search, or takes up the one that an evaluator's failure paused, if it had this goal.
-pub fn Backlog.head_for(edit self, goal: Goal) {
-  if @is_refreshing != (goal == @whole_tree()) {
-    @is_refreshing = not @is_refreshing
-    swap(edit @trail, edit @other_trail)
+internal fn Backlog.head_for(edit self, _shape: Shape, goal: Goal) {
+  proved require @is_on_track(_shape), _shape.is_live(goal.slot)
+  claim @is_on_track(_shape), @search.goal == goal
+
+  if (goal == @whole_tree()) != (@search.goal == @whole_tree()) {
+    swap(edit @search, edit @other_search)
   }
 
-  if @trail.first()?.goal != goal {
-    @trail.clear()
-    @trail.push(Waiting { goal })
-  }
+  if @search.goal == goal and not @search.trail.is_empty() { return }
+  proof goal_is_needed(_shape, @debts.reads, goal)
+  @search.goal = goal
+  @search.trail.clear()
+  @search.trail.push(Waiting { goal })
 }
 
 // Hands out an owed value that the goal needs and whose inputs are up to date, or returns none once
 // the goal is up to date itself. The value counts as paid, so `add` it again if it isn't computed.
-pub fn Backlog.next(edit self, shape: Shape) -> Goal? {
+internal fn Backlog.next(edit self, shape: Shape) -> Goal? {
+  proved require @is_on_track(shape)
+  claim @is_on_track(shape)
+  claim if result is some(owed) { is_on_the_way(shape, @debts.reads, @search.goal, owed) }
+
+  // A value stays owed until it's handed out, and no other is handed out.
+  claim (old self).adds_owed(self, shape, (slot, attribute) => result == Goal { slot, attribute })
+  claim if result is some(owed) { not @debts.is_owed_in(shape, owed.slot, owed.attribute) }
+
   loop {
-    goal = (try @trail.last()).goal
+    invariant @is_on_track(shape), @keeps_owed(old self, shape)
+
+    goal = (try @search.trail.last()).goal
     if @is_checked(goal) {
-      _ = @trail.pop()
+      _ = @search.trail.pop()
       continue
     }
 
     can_skip = @doubts.can_skip(shape, @debts, goal.slot, goal.attribute)
     if not can_skip and @next_input(shape) is some(input) {
-      @trail.push(Waiting { goal: input })
+      proof input_is_needed(shape, @debts.reads, @search.goal, goal, input)
+      @search.trail.push(Waiting { goal: input })
       continue
     }
 
@@ -143,10 +188,24 @@ pub fn Backlog.next(edit self, shape: Shape) -> Goal? {
 
 // Returns the next input that the last value of the trail has to wait for.
 fn Backlog.next_input(edit self, shape: Shape) -> Goal? {
-  last = @trail.size - 1
+  spec reader = (old @search.trail.last())?.goal
+  proved require @is_on_track(shape), @search.trail.size > 0
+  claim @is_on_track(shape), @keeps_owed(old self, shape)
+  claim if result is some(input) and reader is some(it) {
+    shape.is_live(input.slot)
+      and if it.attribute < @debts.reads.size {
+        input.attribute < @debts.reads.size and is_input(shape, @debts.reads, it, input)
+      }
+  }
+
+  last = @search.trail.size - 1
   loop {
-    Waiting { goal, position, child } = @trail[last]
+    invariant @is_on_track(shape), @keeps_owed(old self, shape)
+    invariant @search.trail.size == last + 1, @search.trail[last].goal == reader
+
+    Waiting { goal, position, child } = @search.trail[last]
     input = try @inputs[goal.attribute].get(position)
+    proof finds_neighbors(shape.seating, goal.slot)
     (source, read) = match input {
       :data => panic("data is never owed")
       :own(read) => (some(goal.slot), read)
@@ -155,7 +214,7 @@ fn Backlog.next_input(edit self, shape: Shape) -> Goal? {
       :children(read) => (@next_child(shape, goal.slot, read, child), read)
     }
 
-    @trail[last] = if input is :children(_) and source is not none {
+    @search.trail[last] = if input is :children(_) and source is not none {
       Waiting { goal, position, child: source }
     } else {
       Waiting { goal, position: position + 1 }
@@ -169,26 +228,40 @@ fn Backlog.next_input(edit self, shape: Shape) -> Goal? {
 
 // Returns the next of a parent's children whose attribute may not be up to date.
 fn Backlog.next_child(edit self, shape: Shape, parent: Slot, read: Size, after: Slot?) -> Slot? {
+  proved require shape.is_live(parent)
+  claim @keeps_owed(old self, shape)
+  claim if result is some(child) {
+    shape.is_live(child) and shape.seating.is_child(child, parent)
+  }
+
   if after is none { @skip_ahead(shape, parent, read) }
-  next = if after is some(child) { shape.next(child) } else { shape.first_child(parent) }
-  if not @doubts.has_given(@debts, parent, read) {
-    if next is none and after is not none { @doubts.note_searched(@debts, parent, read) }
-    return next
+  var next = if after is some(child) { shape.next(child) } else { shape.first_child(parent) }
+  if @doubts.has_given(@debts, parent, read) {
+    while @doubts.sweep_under(@debts, parent, read) is some(swept) {
+      invariant @keeps_owed(old self, shape)
+
+      @spell_out(shape, parent, swept)
+    }
+
+    // A doubt that has been left behind is about an attribute that only a later sibling can need.
+    doubted = try @doubts.earliest_child(shape, parent, read)
+    if not (after is some(child) and not shape.comes_before(child, doubted)) { next = doubted }
+  } else if next is none and after is not none {
+    @doubts.note_searched(@debts, parent, read)
   }
 
-  while @doubts.sweep_under(@debts, parent, read) is some(swept) {
-    @spell_out(shape, parent, swept)
-  }
-
-  // A doubt that has been left behind is about an attribute that only a later sibling can need.
-  doubted = try @doubts.earliest_child(shape, parent, read)
-  if after is some(child) and not shape.comes_before(child, doubted) { next } else { doubted }
+  if shape.links[try next].parent != parent { panic("a parent's heaps have only its children") }
+  next
 }
 
 // Checks off what the children may need of a parent, where that takes no search. If none of them
 // really needs it, they would otherwise all be searched in case one did.
 fn Backlog.skip_ahead(edit self, shape: Shape, parent: Slot, read: Size) {
+  claim @keeps_owed(old self, shape)
+
   for given in @doubts.needs_of_parent(read) {
+    invariant @keeps_owed(old self, shape)
+
     if @doubts.can_skip(shape, @debts, parent, given)
         and not @debts.owes(shape.links[parent].parent, parent, given) {
       @debts.check_off(parent, given)
@@ -198,10 +271,20 @@ fn Backlog.skip_ahead(edit self, shape: Shape, parent: Slot, read: Size) {
 
 // Replaces a sweep with a debt at each child that it left owing.
 fn Backlog.spell_out(edit self, shape: Shape, parent: Slot, attribute: Size) {
-  for child in shape.children(parent) {
+  proved require shape.is_live(parent)
+  claim @keeps_owed(old self, shape)
+
+  children = shape.children(parent)
+  for done, child in children {
+    invariant @keeps_owed(old self, shape)
+    invariant every each in children[..done] {
+      @debts.has(parent, slot_of(each), attribute) == @debts.has_own(slot_of(each), attribute)
+    }
+
     if @debts.owes(parent, slot_of(child), attribute) { @owe(shape, slot_of(child), attribute) }
   }
 
+  proof finds_children(shape.seating, parent)
   @debts.end_sweep(parent, attribute)
 }
 
@@ -209,19 +292,66 @@ fn Backlog.spell_out(edit self, shape: Shape, parent: Slot, attribute: Size) {
 
 // Makes the values that read a changed one owed. `readers` has the attributes that read it as their
 // own, as their parent's and so on.
-pub fn Backlog.owe_readers(edit self, shape: Shape, slot: Slot, changed: Size, readers: Reads) {
+internal fn Backlog.owe_readers(
+  edit self,
+  shape: Shape,
+  slot: Slot,
+  changed: Size,
+  readers: Reads,
+) {
+  proved require shape.is_live(slot)
+  proved require every reader in readers.parent {
+    not reads_at(@debts.reads, reader).parent.is_empty()
+  }
+
+  claim @adds_owed(old self, shape, (each, reader) => any lane: Lane {
+    is_in_lane(shape.seating, slot, lane, each) and lane.readers_in(readers).has(reader)
+  })
+
   @owe_each(shape, slot, readers.own)
   @owe_each(shape, shape.next(slot), readers.previous)
   @owe_each(shape, shape.links[slot].parent, readers.children)
-  for reader in readers.parent { @debts.sweep(slot, reader) }
+  @owe_children(shape, slot, readers.parent)
   @doubts.add_swept(shape, @debts, slot, changed)
 }
 
 fn Backlog.owe_each(edit self, shape: Shape, slot: Slot?, attributes: [Size]) {
-  for attribute in attributes { @owe(shape, slot else return, attribute) }
+  claim @adds_owed(old self, shape, (each, owed) => each == slot and attributes.has(owed))
+
+  for done, attribute in attributes {
+    invariant @adds_owed(
+      old self,
+      shape,
+      (each, owed) => each == slot and attributes[..done].has(owed),
+    )
+
+    @owe(shape, slot else return, attribute)
+  }
+}
+
+fn Backlog.owe_children(edit self, _shape: Shape, parent: Slot, attributes: [Size]) {
+  spec seating = _shape.seating
+  proved require every each in attributes { not reads_at(@debts.reads, each).parent.is_empty() }
+  claim @adds_owed(
+    old self,
+    _shape,
+    (each, owed) => seating.is_child(each, parent) and attributes.has(owed),
+  )
+
+  for done, attribute in attributes {
+    invariant @adds_owed(
+      old self,
+      _shape,
+      (each, owed) => seating.is_child(each, parent) and attributes[..done].has(owed),
+    )
+
+    @debts.sweep(parent, attribute)
+  }
 }
 
 fn Backlog.owe(edit self, shape: Shape, slot: Slot, attribute: Size) {
+  claim @debts.adds_own(old @debts, slot, attribute)
+
   @debts.add(slot, attribute)
   @doubts.add_owed(shape, @debts, slot, attribute)
 }

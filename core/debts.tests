@@ -1,6 +1,6 @@
 // Returns the debts of a root and its children 1 and 2, which have two attributes.
 fn sample() -> Debts {
-  var debts = Debts.new(2)
+  var debts = Debts.new(2, proof_only([Reads { parent: [0] }, Reads { parent: [1] }]))
   debts.catch_up(3)
   debts
 }

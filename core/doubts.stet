@@ -21,6 +21,7 @@ const certain: Doubt = 1 << 56
 
 pub type Doubts {
   width: Size,
+  reads: List<Reads>,
   // These take a while to work out, so they wait for the first ask.
   reaches: List<Reach> = [],
   doubts: List<Doubt> = [],
@@ -36,8 +37,9 @@ pub type Doubts {
   spreading: List<(Slot, Size)> = [],
 }
 
-// `width` is the number of attributes.
-pub fn Doubts.new(width: Size) -> Doubts { Doubts { width, heaps: Heaps.new(width) } }
+pub fn Doubts.new(take reads: List<Reads>) -> Doubts {
+  Doubts { width: reads.size, heaps: Heaps.new(reads.size), reads }
+}
 
 // ## Following edits
 
@@ -64,8 +66,8 @@ fn Doubts.width_at(self, slot: Slot) -> Size {
 }
 
 // Starts a round after some edits, and returns the doubts that they set aside.
-pub fn Doubts.catch_up(edit self, reads: [Reads], slots: Size) -> List<(Slot, Size)> {
-  if @reaches.is_empty() { @reaches = reaches_of(reads) }
+pub fn Doubts.catch_up(edit self, slots: Size) -> List<(Slot, Size)> {
+  if @reaches.is_empty() { @reaches = reaches_of(@reads) }
   @doubts.grow_to(slots * @width, no_doubt)
   @heaps.grow_to(slots)
   @round += 1

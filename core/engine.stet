@@ -275,12 +275,12 @@ fn Engine.recompute<Attribute, Data, Value, E>(
   if @is_current() { return }
   if @backlog.is_open {
     @catch_up()
-    @backlog.head_for(@backlog.whole_tree())
+    @backlog.head_for(@shape, @backlog.whole_tree())
   } else if @agenda.is_empty() {
     @prepare()
   }
 
-  @walk(evaluate)
+  @walk(evaluate, proof_only(start))
   if @backlog.is_open { @backlog.close() }
 }
 
@@ -290,41 +290,59 @@ fn Engine.recompute<Attribute, Data, Value, E>(
 fn Engine.walk<Attribute, Data, Value, E>(
   edit self,
   evaluate: fn(Attribute, Inputs<Attribute, Data, Value>) -> Value fails E,
+  _start: ProofOnly<Engine<Attribute, Data, Value>>,
 ) fails E {
-  spec start = old self
+  proved require @is_under_way(_start, none), @agenda.can_go_on(@shape.seating)
+  proved require not @backlog.is_open or @is_resting()
+  claim @is_sound(), @is_under_way(_start, none), identical(@view(), @base)
+  claim if succeeds or @backlog.is_open { @is_resting() } else { not @agenda.is_empty() }
+  claim @backlog.is_open == old @backlog.is_open,
+    @has_searched(old @calls, old @backlog.search.goal, none)
+
   loop {
-    invariant @is_walking(), @agenda.can_go_on(@shape.seating)
-    invariant @has_stale_due(none)
-    invariant start.needs_each(@calls), @has_only_needed_due(start, none)
+    invariant @is_under_way(_start, none), @agenda.can_go_on(@shape.seating)
+    invariant @has_searched(old @calls, old @backlog.search.goal, none)
 
     step = @agenda.next(@shape) else {
       if @backlog.is_open and @take_owed() { continue }
       break
     }
 
-    prove @has_stale_due(step), @has_only_needed_due(start, step)
+    prove @has_stale_due(step), @has_only_needed_due(_start, step)
+    prove @has_searched(old @calls, old @backlog.search.goal, step)
     rule = @rules[step] else {
       @turn(step)
       continue
     }
 
     value = evaluate(rule.attribute, Inputs { engine: self, rule }) catch failure {
-      @agenda.put_back(@shape, step)
-      @base = proof_only(@view())
-
-      // Left on the agenda, this value would cost the next edit's ask the path down to it.
-      if @backlog.is_open { @catch_up() }
+      @pause(step, proof_only(_start))
       fail failure
     }
 
     spec before = self
     spec call = @call_at(step, value)
     @store(step, value)
-    proof walk_goes_on(start, before, self, step, call)
+    proof walk_goes_on(_start, before, self, step, call)
+    proof search_goes_on(before, self, step, call, old @calls, old @backlog.search.goal)
   }
 
   @base = proof_only(@view())
   proof finished_walk_is_sound(self)
+}
+
+// Leaves the value that an evaluator has failed at for the next call.
+inline fn Engine.pause(edit self, step: Int, _start: ProofOnly<Engine<Attribute, Data, Value>>) {
+  proved require @is_under_way(_start, step), @agenda.has_taken(@shape.seating, step)
+  claim @is_sound(), @is_under_way(_start, none), identical(@view(), @base)
+  claim if @backlog.is_open { @is_resting() } else { not @agenda.is_empty() }
+  claim if @backlog.is_open { @has_only_due_toward(@backlog.search.goal, none) }
+
+  @agenda.put_back(@shape, step)
+  @base = proof_only(@view())
+
+  // Left on the agenda, the value would cost the next edit's ask the path down to it.
+  if @backlog.is_open { @defer() }
 }
 
 inline fn Engine.turn(edit self, step: Int) {
@@ -364,6 +382,17 @@ inline fn Engine.store(edit self, step: Int, take value: Value) {
     before,
     after: value,
   })
+
+  @mark_readers(rule)
+}
+
+inline fn Engine.mark_readers(edit self, rule: Rule<Attribute>) {
+  spec at = old @agenda.walk.word.slot()
+  proved require @follows_schema(), @agenda.can_go_on(@shape.seating), @agenda.walk.has_arrived()
+  proved require rule.follows(@schema),
+    @agenda.stages.computing.get(rule.number)?.stage == @agenda.walk.stage
+  claim @follows_schema(), @agenda.can_go_on(@shape.seating)
+  claim @adds_stale(old self, (slot, attribute) => @reads_from(slot, attribute, at, rule.number))
 
   if @backlog.is_open {
     hint.cold_path()

@@ -2,8 +2,9 @@
 
 import hint
 import ./agenda { Agenda, is_in_lane, nothing_is_due }
-import ./backlog { Backlog, Goal }
+import ./backlog { Backlog, Goal, is_needed, is_on_the_way }
 import ./changes { Change, ChangeLog }
+import ./debts { Debts }
 import ./edits { Edits, has_note }
 import ./nodes { Node, Slot, slot_of }
 import ./order { Reads }
@@ -24,6 +25,7 @@ part proofs/views
 part proofs/engine
 part proofs/staleness
 part proofs/refreshing
+part proofs/asking
 
 // The tree has been edited since its values were computed.
 pub data Stale {}
@@ -36,7 +38,7 @@ Stale is Shown {
 pub type Tree<Attribute: Key + Copy + Owned, Data: Equal + Owned, Value: Equal + Copy + Owned> {
   engine: Engine<Attribute, Data, Value>,
 }
-  // Each value either has the inputs that it was computed from, or is noted or due as stale.
+  // Each value either has the inputs that it was computed from, or is noted, due or owed.
   claim @engine.is_sound()
   // The reasons for computing a value are real ones. No call invents an invalidation or a failure.
   claim every pub method except [invalidate] { @engine.invalidations == old @engine.invalidations }
@@ -244,7 +246,7 @@ pub fn Tree.value<Attribute, Data, Value, E>(
   seat = @engine.shape.seat(@engine.shape.slot(node))
   number = @engine.schema.number(attribute)
   @engine.recompute(evaluate)
-  proof current_value_is_fresh(@engine, slot_of(node), number)
+  proof paid_value_is_fresh(@engine, slot_of(node), number)
   @engine.values.get(seat, number)
 }
 
@@ -256,9 +258,20 @@ pub fn Tree.ask<Attribute, Data, Value, E>(
   wanted: [(Node, Attribute)],
   evaluate: fn(Attribute, Inputs<Attribute, Data, Value>) -> Value fails E,
 ) -> List<Value> fails Refusal | E {
+  spec is_refused = any each in wanted { not (old self).has(each.0) }
+  claim if is_refused { fails Refusal.no_such_node and identical(self, old self) }
+  claim if (old self).is_current() and not is_refused { succeeds and identical(self, old self) }
+  claim @is_current() == (old self).is_current()
+  claim if succeeds {
+    result.size == wanted.size and every i, each in wanted { @is_fresh(each.0, each.1, result[i]) }
+  }
+
+  claim (old @engine).needs_each(@engine.calls), @engine.leaves_only_needed(old @engine)
+  claim @engine.has_only_called_for(wanted, old @engine.calls.size)
+
   goals = @engine.goals_of(wanted)
   @engine.ask(goals, evaluate)
-  goals.map(goal => copy @engine.values.get(@engine.shape.seat(goal.slot), goal.attribute))
+  goals.map(goal => copy @engine.paid_value(goal))
 }
 
 // Reads a value without computing any. It fails if the tree has been edited since they were.
@@ -269,14 +282,14 @@ pub fn Tree.get(self, node: Node, attribute: Attribute) -> read Value fails Refu
   slot = @engine.shape.slot(node)
   if not @is_current() { fail Stale {} }
   number = @engine.schema.number(attribute)
-  proof current_value_is_fresh(@engine, slot, number)
+  proof paid_value_is_fresh(@engine, slot, number)
   @engine.values.get(@engine.shape.seat(slot), number)
 }
 
 // Whether `get` can be used without a refresh, because no edit is pending and no value is stale.
 pub fn Tree.is_current(self) -> Bool {
   claim if result {
-    @engine.view().is_settled_but_for([], @engine.calls, @engine.declared())
+    @engine.view().is_all_settled(@engine.calls, @engine.declared())
   }
 
   @engine.is_current()

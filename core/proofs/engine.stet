@@ -20,10 +20,16 @@ spec fn Engine.follows_schema(self) -> Bool {
     and @values.attribute_count == @schema.attributes.size
     and are_rules_of(@rules, @schema)
     and are_within(@schema.reads, @schema.attributes.size)
+    and @backlog.debts.reads == @schema.reads
+    and (@backlog.is_open or @backlog.debts.is_empty())
 }
 
 spec fn Engine.is_sound(self) -> Bool {
-  if @agenda.is_empty() { @is_resting() and @is_tracking() } else { @is_paused() }
+  if @agenda.is_empty() {
+    @is_resting() and @is_tracking()
+  } else {
+    @is_paused() and not @backlog.is_open
+  }
 }
 
 // An evaluator has failed, and there has been no edit since.
@@ -32,6 +38,7 @@ spec fn Engine.is_paused(self) -> Bool {
     and @agenda.can_go_on(@shape.seating)
     and @has_stale_due(none)
     and identical(@view(), @base)
+    and (not @backlog.is_open or @backlog.is_on_track(@shape))
 }
 
 spec fn Engine.is_resting(self) -> Bool {
@@ -39,16 +46,18 @@ spec fn Engine.is_resting(self) -> Bool {
 }
 
 spec fn Engine.is_tracking(self) -> Bool {
-  @base.is_settled_but_for(@left_over, @calls, @declared())
+  @base.is_settled_but_for(@left_over, @backlog.debts, @calls, @declared())
+    and (not @backlog.is_open or @backlog.is_on_track(@base.shape))
     and @view().is_noted_since(@base, @edits)
     and @view().is_invalidated_since(@base, @invalidated)
     and if @edits.is_empty() and @invalidated.is_empty() { identical(@view(), @base) }
 }
 
-// No evaluator has been called, and a failure has left the same values stale as before.
+// No evaluator has been called, and failures and asks have left the same values stale as before.
 spec fn Engine.keeps_history(self, was: Engine<Attribute, Data, Value>) -> Bool {
   identical(@calls, was.calls)
     and identical(@base, was.base)
+    and identical(@backlog.debts, was.backlog.debts)
     and (identical(self, was) or (@agenda.is_empty() and was.has_left(@left_over)))
 }
 
@@ -66,6 +75,7 @@ spec fn Engine.has_left(self, left_over: [(Node, Size)]) -> Bool {
 spec fn View.is_settled_but_for(
   self,
   left_over: [(Node, Size)],
+  debts: Debts,
   calls: [Call<Data, Value>],
   declared: Declarations,
 ) -> Bool {
@@ -73,7 +83,18 @@ spec fn View.is_settled_but_for(
     every attribute: Size {
       if @has(slot) and attribute < declared.reads.size {
         left_over.has((@shape.node_of(slot), attribute))
+          or debts.is_owed_in(@shape, slot, attribute)
           or @is_settled(calls, declared, slot, attribute)
+      }
+    }
+  }
+}
+
+spec fn View.is_all_settled(self, calls: [Call<Data, Value>], declared: Declarations) -> Bool {
+  every slot: Slot {
+    every attribute: Size {
+      if @has(slot) and attribute < declared.reads.size {
+        @is_settled(calls, declared, slot, attribute)
       }
     }
   }
@@ -167,12 +188,13 @@ proof fn reshaping_is_noted<Data: Owned, Value: Owned + Copy>(
   claim now.is_noted_since(base, after)
 }
 
-proof fn current_value_is_fresh<Attribute: Key + Copy + Owned, Data: Equal + Owned, Value: Equal + Copy + Owned>(
+proof fn paid_value_is_fresh<Attribute: Key + Copy + Owned, Data: Equal + Owned, Value: Equal + Copy + Owned>(
   engine: Engine<Attribute, Data, Value>,
   slot: Slot,
   attribute: Size,
 ) {
-  require engine.is_tracking(), engine.is_current(), engine.has_cell(slot, attribute)
+  require engine.is_tracking(), engine.is_walking(), engine.has_cell(slot, attribute)
+  require not engine.owes(slot, attribute)
   claim latest_call(engine.calls, slot, attribute) is some(call)
     and identical(engine.view().value(slot, attribute), some(call.result))
     and engine.view().has_inputs_of(call.seen, engine.declared(), slot, attribute)

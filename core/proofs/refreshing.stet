@@ -1,4 +1,4 @@
-// What holds during a refresh: each stale value is due, and each due value has a reason to be.
+// What holds during a walk: each stale value is due or owed, and has a reason to be.
 
 part of tree
 
@@ -12,18 +12,23 @@ spec fn Engine.is_pending(self, taken: Int?, slot: Slot, attribute: Size) -> Boo
     or (taken is some(step) and @agenda.computes(step, slot, attribute))
 }
 
+spec fn Engine.owes(self, slot: Slot, attribute: Size) -> Bool {
+  @backlog.debts.is_owed_in(@shape, slot, attribute)
+}
+
 spec fn Engine.has_stale_due(self, taken: Int?) -> Bool {
   every slot: Slot {
     every attribute: Size {
       if @has_cell(slot, attribute) {
         @is_pending(taken, slot, attribute)
+          or @owes(slot, attribute)
           or @view().is_settled(@calls, @declared(), slot, attribute)
       }
     }
   }
 }
 
-// `start` is the engine as the refresh found it.
+// `start` is the engine as the refresh or the ask found it.
 spec fn Engine.has_only_needed_due(
   self,
   start: Engine<Attribute, Data, Value>,
@@ -31,7 +36,8 @@ spec fn Engine.has_only_needed_due(
 ) -> Bool {
   every slot: Slot {
     every attribute: Size {
-      if @has_cell(slot, attribute) and @is_pending(taken, slot, attribute) {
+      if @has_cell(slot, attribute)
+          and (@is_pending(taken, slot, attribute) or @owes(slot, attribute)) {
         start.needs(@calls, slot, attribute)
       }
     }
@@ -46,17 +52,18 @@ spec fn Engine.is_unfinished(self, slot: Slot, attribute: Size) -> Bool {
 spec fn Engine.leaves_only_needed(self, start: Engine<Attribute, Data, Value>) -> Bool {
   every slot: Slot {
     every attribute: Size {
-      if @has_cell(slot, attribute) and @is_unfinished(slot, attribute) {
+      if @has_cell(slot, attribute)
+          and (@is_unfinished(slot, attribute) or @owed(slot, attribute)) {
         start.needs(@calls, slot, attribute)
       }
     }
   }
 }
 
-// A value was stale when a refresh found this engine, or reads one that a later call has changed.
+// A value was stale or owed in this engine, or reads one that a later call has changed.
 spec fn Engine.needs(self, calls: [Call<Data, Value>], slot: Slot, attribute: Size) -> Bool {
   if calls.size <= @calls.size {
-    return @is_stale(slot, attribute) or @is_unfinished(slot, attribute)
+    return @is_stale(slot, attribute) or @is_unfinished(slot, attribute) or @owed(slot, attribute)
   }
 
   calls[calls.size - 1].affects(@declared(), slot, attribute)
@@ -94,7 +101,7 @@ spec fn View.has_stored(self, call: Call<Data, Value>) -> Bool {
   }
 }
 
-// The call for a step has been remembered and its value stored, and what it affects is due.
+// The call for a step has been remembered and its value stored, and what it affects is stale.
 spec fn Engine.has_made(
   self,
   was: Engine<Attribute, Data, Value>,
@@ -104,7 +111,33 @@ spec fn Engine.has_made(
   identical(@calls, was.calls + [call])
     and @view().has_stored(call)
     and was.agenda.computes(step, call.slot, call.attribute)
-    and @adds_due(was, (slot, attribute) => call.affects(@declared(), slot, attribute))
+    and @adds_stale(was, (slot, attribute) => call.affects(@declared(), slot, attribute))
+}
+
+// Some more values are due, or are owed if the backlog is open.
+spec fn Engine.adds_stale(
+  self,
+  was: Engine<Attribute, Data, Value>,
+  is_new: fn(Slot, Size) -> Bool,
+) -> Bool {
+  every slot: Slot {
+    every attribute: Size {
+      @agenda.is_due(@shape.seating, slot, attribute)
+          == (was.agenda.is_due(@shape.seating, slot, attribute)
+            or (not was.backlog.is_open and is_new(slot, attribute)))
+        and @owes(slot, attribute)
+          == (was.backlog.debts.is_owed_in(@shape, slot, attribute)
+            or (was.backlog.is_open and @shape.is_live(slot) and is_new(slot, attribute)))
+    }
+  }
+}
+
+// An attribute of one node reads an attribute of another.
+spec fn Engine.reads_from(self, slot: Slot, attribute: Size, source: Slot, read: Size) -> Bool {
+  any lane: Lane {
+    is_in_lane(@shape.seating, source, lane, slot)
+      and lane.readers_in(reads_at(@schema.reads, attribute)).has(read)
+  }
 }
 
 proof fn rule_is_for_the_call<Attribute: Key + Copy + Owned, Data: Equal + Owned, Value: Equal + Copy + Owned>(
@@ -164,6 +197,7 @@ proof fn finished_walk_is_sound<Attribute: Key + Copy + Owned, Data: Equal + Own
 ) {
   require engine.is_walking(), engine.agenda.is_idle(), engine.agenda.is_empty()
   require engine.has_stale_due(none), identical(engine.view(), engine.base)
+  require not engine.backlog.is_open or engine.backlog.is_on_track(engine.shape)
   claim engine.is_sound()
   claim every slot: Slot {
     every attribute: Size { not engine.is_unfinished(slot, attribute) }

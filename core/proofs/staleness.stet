@@ -80,6 +80,11 @@ spec fn Engine.is_stale(self, slot: Slot, attribute: Size) -> Bool {
     or (@schema.data_readers.has(attribute) and @has_new_data(slot))
 }
 
+// A value was owed before the latest edits, and its node is still there.
+spec fn Engine.owed(self, slot: Slot, attribute: Size) -> Bool {
+  @view().keeps(@base, slot) and @backlog.debts.is_owed_in(@base.shape, slot, attribute)
+}
+
 // A node's data has been set, and isn't equal to what it was.
 spec fn Engine.has_new_data(self, slot: Slot) -> Bool {
   has_note(@edits.replaced, slot)
@@ -99,13 +104,18 @@ proof fn notes_cover_all_that_is_stale<Attribute: Key + Copy + Owned, Data: Equa
       if engine.has_cell(slot, attribute) {
         engine.is_noted_stale(slot, attribute) == engine.is_stale(slot, attribute)
           and (engine.is_stale(slot, attribute)
-            or grown.is_settled(engine.calls, engine.declared(), slot, attribute))
+            or (engine.owes(slot, attribute) == engine.owed(slot, attribute)
+              and (engine.owed(slot, attribute)
+                or grown.is_settled(engine.calls, engine.declared(), slot, attribute))))
       }
     }
   } by {
     notes_say_if_it_is_stale(engine, slot, attribute)
     if not engine.is_stale(slot, attribute) {
-      undisturbed_stays_settled(engine, grown, slot, attribute)
+      undisturbed_owes_the_same(engine, slot, attribute)
+      if not engine.owed(slot, attribute) {
+        undisturbed_stays_settled(engine, grown, slot, attribute)
+      }
     }
   }
 }
@@ -118,6 +128,21 @@ spec fn View.has_grown_from(self, was: View<Data, Value>) -> Bool {
     }
 }
 
+proof fn undisturbed_owes_the_same<Attribute: Key + Copy + Owned, Data: Equal + Owned, Value: Equal + Copy + Owned>(
+  engine: Engine<Attribute, Data, Value>,
+  slot: Slot,
+  attribute: Size,
+) {
+  require engine.follows_schema(),
+    engine.has_cell(slot, attribute),
+    not engine.is_stale(slot, attribute)
+  claim engine.owes(slot, attribute) == engine.owed(slot, attribute)
+
+  unfold engine.view().is_disturbed(engine.base, engine.declared(), slot, attribute)
+  prove reads_at(engine.schema.reads, attribute).parent.is_empty()
+    or engine.view().keeps_sources(engine.base, slot, :children)
+}
+
 proof fn undisturbed_stays_settled<Attribute: Key + Copy + Owned, Data: Equal + Owned, Value: Equal + Copy + Owned>(
   engine: Engine<Attribute, Data, Value>,
   grown: View<Data, Value>,
@@ -126,6 +151,7 @@ proof fn undisturbed_stays_settled<Attribute: Key + Copy + Owned, Data: Equal + 
 ) {
   require engine.follows_schema(), engine.is_tracking(), grown.has_grown_from(engine.view())
   require engine.has_cell(slot, attribute), not engine.is_stale(slot, attribute)
+  require not engine.owed(slot, attribute)
   claim grown.is_settled(engine.calls, engine.declared(), slot, attribute)
 
   prove every each: Slot {
