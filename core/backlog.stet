@@ -98,11 +98,7 @@ pub fn Backlog.catch_up(edit self, shape: Shape) {
       @doubts.add(shape, @debts, slot, attribute)
     } else if attribute == @everything {
       // That's in doubt at any node that has a debt.
-      for each in 0..@everything {
-        invariant @keeps_owed(old self, shape)
-
-        @debts.forget(slot, each)
-      }
+      for each in 0..@everything { @debts.forget(slot, each) }
     }
   }
 }
@@ -200,7 +196,6 @@ fn Backlog.next_input(edit self, shape: Shape) -> Goal? {
 
   last = @search.trail.size - 1
   loop {
-    invariant @is_on_track(shape), @keeps_owed(old self, shape)
     invariant @search.trail.size == last + 1, @search.trail[last].goal == reader
 
     Waiting { goal, position, child } = @search.trail[last]
@@ -238,8 +233,6 @@ fn Backlog.next_child(edit self, shape: Shape, parent: Slot, read: Size, after: 
   var next = if after is some(child) { shape.next(child) } else { shape.first_child(parent) }
   if @doubts.has_given(@debts, parent, read) {
     while @doubts.sweep_under(@debts, parent, read) is some(swept) {
-      invariant @keeps_owed(old self, shape)
-
       @spell_out(shape, parent, swept)
     }
 
@@ -260,8 +253,6 @@ fn Backlog.skip_ahead(edit self, shape: Shape, parent: Slot, read: Size) {
   claim @keeps_owed(old self, shape)
 
   for given in @doubts.needs_of_parent(read) {
-    invariant @keeps_owed(old self, shape)
-
     if @doubts.can_skip(shape, @debts, parent, given)
         and not @debts.owes(shape.links[parent].parent, parent, given) {
       @debts.check_off(parent, given)

@@ -109,7 +109,6 @@ internal fn Debts.sweep(edit self, parent: Slot, attribute: Size) {
     }
   }
 
-  proof times_are_past(self)
   @clock += 1
   @put(parent, attribute, Entry { ..@entry(parent, attribute), swept_at: @clock })
 }
@@ -121,7 +120,6 @@ pub fn Debts.end_sweep(edit self, parent: Slot, attribute: Size) {
     swept_at: 0,
   })
 
-  proof times_are_past(self)
   @put(parent, attribute, Entry { ..@entry(parent, attribute), swept_at: 0 })
 }
 
@@ -136,7 +134,6 @@ pub fn Debts.check_off(edit self, slot: Slot, attribute: Size) {
     }
   }
 
-  proof times_are_past(self)
   @put(slot, attribute, Entry { ..@entry(slot, attribute), is_owed: false, checked_at: @clock })
 }
 
@@ -205,15 +202,6 @@ spec fn Debts.differs_at(
         } else {
           was.at(slot, attribute)
         }
-    }
-  }
-}
-
-proof fn times_are_past(debts: Debts) {
-  claim every slot: Slot {
-    every attribute: Size {
-      debts.at(slot, attribute).checked_at <= debts.clock
-        and debts.at(slot, attribute).swept_at <= debts.clock
     }
   }
 }

@@ -308,6 +308,7 @@ fn Engine.walk<Attribute, Data, Value, E>(
       break
     }
 
+    // The step that has been handed out counts as due until its value is stored.
     prove @has_stale_due(step), @has_only_needed_due(_start, step)
     prove @has_searched(old @calls, old @backlog.search.goal, step)
     rule = @rules[step] else {

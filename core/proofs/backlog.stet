@@ -72,7 +72,6 @@ proof fn input_is_needed(shape: Shape, reads: [Reads], goal: Goal, reader: Goal,
     is_needed(shape, reads, goal, input)
   }
 
-  unfold is_needed(shape, reads, goal, reader)
   prove every chain: Chain {
     if chain.leads(shape, reads, goal, reader) and is_input(shape, reads, reader, input) {
       is_needed(shape, reads, goal, input)

@@ -158,11 +158,13 @@ proof fn undisturbed_stays_settled<Attribute: Key + Copy + Owned, Data: Equal + 
     if engine.view().keeps(engine.base, each) { grown.keeps_values(engine.base, each) }
   }
 
+  // It reads the same nodes as it did.
   prove every lane: Lane {
     lane.readers_in(reads_at(engine.schema.reads, attribute)).is_empty()
       or engine.view().keeps_sources(engine.base, slot, lane)
   }
 
+  // Those have kept their values.
   same_sources_are_same_inputs(engine.base, grown, engine.declared(), slot, attribute)
   same_inputs_keep_it_settled(engine.base, grown, engine.calls, engine.declared(), slot, attribute)
 }
