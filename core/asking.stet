@@ -67,7 +67,7 @@ fn Engine.catch_up(edit self) {
   is_behind = not (@backlog.is_open and @edits.is_empty() and @invalidated.is_empty())
   if @agenda.is_empty() { @prepare() }
   prove @is_walking(), @has_stale_due(none), @has_only_needed_due(start, none)
-  if is_behind { @backlog.catch_up(@shape) }
+  if is_behind { @backlog.catch_up(@shape, @schema.reads) }
   @base = proof_only(@view())
   @defer()
 }

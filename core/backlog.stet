@@ -8,6 +8,7 @@ import ./debts { Debts }
 import ./doubts { Doubts }
 import ./nodes { Node, Slot, root, slot_of }
 import ./order { Reads }
+import ./reach { reaches_of }
 import ./schema { Input, are_within, reads_at }
 import ./seating { finds_children, finds_neighbors }
 import ./shape { Shape }
@@ -30,33 +31,38 @@ pub type Backlog {
   // One more attribute, which has no value and needs all of a subtree's. A refresh is a search for
   // the root's.
   pub readonly everything: Size,
-  // Each attribute's inputs, in the order that they're searched.
-  inputs: List<List<Input<Size>>>,
+  // Each attribute's inputs, in the order that they're searched. These and the doubts aren't set up
+  // until the first ask.
+  inputs: List<List<Input<Size>>> = [],
   pub readonly debts: Debts,
   doubts: Doubts,
   pub readonly search: Search,
   // The paused refresh's during an ask, and the failed ask's during a refresh.
   other_search: Search,
 }
-  claim are_inputs_of(@inputs, @debts.reads), are_within(@debts.reads, @debts.reads.size)
+  claim @inputs.is_empty() or are_inputs_of(@inputs, @debts.reads)
+  claim are_within(@debts.reads, @debts.reads.size)
 
 internal fn Backlog.new(reads: [Reads]) -> Backlog {
   proved require are_within(reads, reads.size)
   claim not result.is_open, result.debts.is_empty(), result.debts.reads == reads
 
-  all_reads = with_everything(reads)
   Backlog {
     everything: reads.size,
-    inputs: all_reads.map(each => inputs_in_order(each)),
-    debts: Debts.new(all_reads.size, proof_only(reads)),
-    doubts: Doubts.new(all_reads),
+    debts: Debts.new(reads.size + 1, proof_only(reads)),
+    doubts: Doubts.new([]),
     search: Search { goal: Goal { slot: root, attribute: 0 } },
     other_search: Search { goal: Goal { slot: root, attribute: reads.size } },
   }
 }
 
-fn with_everything(reads: [Reads]) -> List<Reads> {
-  reads + [Reads { own: List.filled_by(reads.size, each => Size(each)), children: [reads.size] }]
+fn Backlog.set_up(edit self, reads: [Reads]) {
+  proved require reads == @debts.reads
+
+  own = List.filled_by(reads.size, each => Size(each))
+  all_reads = reads + [Reads { own, children: [@everything] }]
+  @inputs = all_reads.map(each => inputs_in_order(each))
+  @doubts = Doubts.new(reaches_of(all_reads))
 }
 
 // A search that takes earlier attributes first soon comes to what they need of the parent, and can
@@ -84,9 +90,11 @@ pub inline fn Backlog.note_removed(edit self, slots: [Slot]) {
 }
 
 // Opens the backlog if it's closed, and drops what its searches found before some edits.
-pub fn Backlog.catch_up(edit self, shape: Shape) {
+internal fn Backlog.catch_up(edit self, shape: Shape, reads: [Reads]) {
+  proved require reads == @debts.reads
   claim @is_open, @is_on_track(shape), @keeps_owed(old self, shape)
 
+  if @inputs.is_empty() { @set_up(reads) }
   @is_open = true
   @search.trail.clear()
   @other_search.trail.clear()

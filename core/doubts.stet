@@ -7,8 +7,7 @@
 import ./debts { Debts, Time }
 import ./heaps { Heaps }
 import ./nodes { Slot }
-import ./order { Reads }
-import ./reach { Reach, reaches_of }
+import ./reach { Reach }
 import ./shape { Shape }
 
 // A doubt is `certain` if it came from a debt by real inputs. What needs such a value can't be
@@ -21,9 +20,7 @@ const certain: Doubt = 1 << 56
 
 pub type Doubts {
   width: Size,
-  reads: List<Reads>,
-  // These take a while to work out, so they wait for the first ask.
-  reaches: List<Reach> = [],
+  reaches: List<Reach>,
   doubts: List<Doubt> = [],
   round: Doubt = no_doubt,
   // The children that each attribute is in doubt at.
@@ -37,8 +34,8 @@ pub type Doubts {
   spreading: List<(Slot, Size)> = [],
 }
 
-pub fn Doubts.new(take reads: List<Reads>) -> Doubts {
-  Doubts { width: reads.size, heaps: Heaps.new(reads.size), reads }
+pub fn Doubts.new(take reaches: List<Reach>) -> Doubts {
+  Doubts { width: reaches.size, heaps: Heaps.new(reaches.size), reaches }
 }
 
 // ## Following edits
@@ -67,7 +64,6 @@ fn Doubts.width_at(self, slot: Slot) -> Size {
 
 // Starts a round after some edits, and returns the doubts that they set aside.
 pub fn Doubts.catch_up(edit self, slots: Size) -> List<(Slot, Size)> {
-  if @reaches.is_empty() { @reaches = reaches_of(@reads) }
   @doubts.grow_to(slots * @width, no_doubt)
   @heaps.grow_to(slots)
   @round += 1
