@@ -76,6 +76,7 @@ go unnoticed. Round the value in the evaluator instead.
 | `invalidate(attribute)` | Makes an attribute stale at every node |
 | `refresh(evaluate)` | Updates all values, and returns a `Change { node, attribute, before, after }` for each that differs from the last refresh |
 | `value(node, attribute, evaluate)` | Updates all values and returns one. The next `refresh` still lists the changes |
+| `ask(wanted, evaluate)` | Returns the values for a list of `(node, attribute)`, in that order, and computes only those and what they need |
 | `get(node, attribute)` | Reads a value without an evaluator, and fails with `Stale` unless `is_current()` |
 | `root()`, `size()`, `has(node)`, `data(node)`, `parent(node)`, `children(node)` | Read the tree |
 
@@ -84,6 +85,17 @@ a place before or after the root, `:inside_itself` for a move into the node or o
 descendants, or `:removing_root`. If the evaluator fails, so does the call that it was passed to,
 and the next one carries on from there. Use a node only with its own tree or a copy that was made
 after the node was inserted, since in any other tree it may name a different node.
+
+## Asking for a few values
+`page.ask([(text, :height), (heading, :font)], evaluate)` gives an editor what's on screen without
+waiting for the rest. A value needs the inputs that its attribute declares at its node, and all that
+those need. Of the wanted and needed values, an ask computes the ones that a refresh would.
+
+The rest stay owed, through any edits, until they're asked for or the tree is refreshed. An ask
+lists no changes, and the next `refresh` lists all that differ from the last one. An ask doesn't
+change `is_current()`, so `get` still waits for a refresh. If any wanted node has been removed, the
+ask is refused and computes nothing. Asks can come between the parts of a refresh, and each uses the
+other's work.
 
 ## Speed
 A refresh takes time for the values that it recomputes, and at most for the paths from the root down
@@ -94,9 +106,26 @@ destination, but not for the size of the subtree. After `invalidate`, a refresh 
 most nodes that the tree has ever had. Nothing is recursive, so a tree can be as deep as memory
 allows.
 
-To spread a long refresh over time, have the evaluator fail when its time is up. The parts cost about
-what the whole would. But the first edit after a failure takes time for all the values that are
-still stale, and so does the refresh that follows it.
+To spread a long refresh over time, have the evaluator fail when its time is up. The parts cost
+about what the whole would. But unless there has been an ask since the tree was last current, the
+first edit after a failure takes time for all the values that are still stale, and so does the
+refresh that follows it.
+
+An ask first notes the edits since the last one, as a refresh does, and once notes what a failed
+refresh had left. After that it looks only at values that it needs, and skips the subtrees and
+siblings that nothing owed can affect. So a keystroke and its ask take time for what they compute
+and for the paths from the root down to the edit and to the wanted values, however much else is
+owed. A part of a refresh that follows an edit takes time for the path down to where it stopped.
+Two things cost a pass over a node's children:
+- After a change to a value that they read of their parent, the first call that needs them all
+  passes over them once.
+- If an earlier sibling's owed value would be needed in a tree of another shape, as when only a
+  node's children read what it takes from its previous sibling, each ask that comes through that
+  family may pass over the later siblings.
+
+From an ask until a refresh finishes, each value takes about 0.2 µs more to compute, which made a
+whole refresh about seven times slower with a trivial evaluator. A tree that has been asked keeps
+about 65 more bytes for each value and for each node. One that's never asked pays neither.
 
 `Tree.new` has to search for an order among attributes that read each other in a circle. The time
 grows with about the cube of their number, and measured up to 0.6 s for 400 in one circle.
@@ -109,6 +138,11 @@ On a million nodes with three attributes, bench/main.stet measured about 0.1 s f
 refresh, or 0.2 s in a chain. An insert and its refresh took 2 µs with eight children to a node, 2
 to 8 ms with a million siblings to add up, and 25 ms in a chain a million deep.
 
+bench/asking.stet asks for one height in a new document of 500,000 nodes. That computes six values,
+and measured 0.14 to 0.26 s, nearly all of it to note the inserts. A keystroke and an ask for the
+total height then took about 5 µs. In a chain a million deep, asking for the deepest font took
+0.5 s. Asking again after an edit took 50 ms, for the path down to it.
+
 ## What's proved, and what's tested
 The proofs are about calls that return, so they don't rule out a panic or an endless loop. They're
 for Ints, for floats (proved.stet) and for the demo's types. Your release doesn't repeat them,
@@ -118,24 +152,35 @@ take a minute or two.
 **Proved of values**
 - A value from `get` or `value` is what an evaluator returned when it last computed that attribute
   of that node. All that it could read then is the same now or has only been replaced by equal
-  things, and the attribute hasn't been invalidated since. That holds after any edits, moves and
-  failed refreshes. So if the evaluator gives equal values for equal inputs, and `==` allows no
+  things, and the attribute hasn't been invalidated since. That holds after any edits, moves, asks
+  and failed refreshes. So if the evaluator gives equal values for equal inputs, and `==` allows no
   tolerance, it's what a fresh evaluation gives, and a moved subtree keeps nothing stale. That last
   step also needs attributes that aren't circular, which is only tested.
 - An evaluator is given its own node's data, and the stored values of that node and of its actual
   parent, previous sibling and children. It gets none only where there's no such neighbor.
 - A value is computed only for a reason: its node is new, the data or the neighbors that it reads
-  are different, it was invalidated, a failed refresh left it stale, or a value that it reads has
-  changed in this refresh. That it's computed at most once is only tested.
+  are different, it was invalidated, a failed refresh or an ask left it owed for one of these
+  reasons, or a value that it reads has changed in this call. That it's computed at most once is
+  only tested.
 - `get` gives a value exactly when the node exists and the tree is current. In a current tree no
   value is stale. It isn't current after an edit, an `invalidate` or a refresh that failed, and it
   is after a refresh that succeeded. `value` refuses a removed node and changes nothing. For any
   other node, it succeeds just when it leaves the tree current.
 
-core/proofs/views.stet defines the first of those. The proofs take an attribute's inputs as a Tree
-has numbered them, and turning your declarations into those numbers is only tested. They also go by
-a record that's made as each value is stored. That your evaluator is called once for each entry,
-with its attribute, and that its result is what's stored, is only tested.
+**Proved of an ask**
+- It computes nothing but the wanted values and those that they need.
+- It returns a value for each wanted one, in order. Each is what an evaluator last returned for it,
+  and the data and stored values that it could read are the same now, or equal. That it's no longer
+  owed is checked on every call. That nothing it needs is still owed, so that it's what a fresh
+  evaluation gives, is only tested.
+- It doesn't change `is_current()`. If a wanted node has been removed, it's refused and changes
+  nothing. Otherwise, in a current tree, it succeeds and changes nothing.
+
+core/proofs/views.stet defines the first claim about values, and core/proofs/backlog.stet what a
+value needs. The proofs take an attribute's inputs as a Tree has numbered them, and turning your
+declarations into those numbers is only tested. They also go by a record that's made as each value
+is stored. That your evaluator is called once for each entry, with its attribute, and that its
+result is what's stored, is only tested.
 
 **Proved of the tree**
 - Every node but the root has a parent in the tree, and none is its own ancestor.
@@ -156,15 +201,19 @@ That a refresh follows those visits in order is only tested.
 **Checked at run time,** by a panic. The proofs rely on these checks, and that they always pass is
 only tested.
 - An evaluator reads only what was declared, and only values that have been computed.
-- A refresh has reached every step that was marked when it ends, and each node that it takes from a
-  queue is a child of the parent that it's at.
+- When a refresh ends, it has reached every step that was marked and every value that was owed. Each
+  node that a refresh or an ask takes from a queue is a child of the parent that it's at.
 - A new tree's plan has each attribute once, and its steps in order.
 
 **Only tested,** on random attributes and edits, against a plain tree that evaluates everything
 afresh. Those tests cover the proved rules too, with up to 40 attributes, several hundred siblings,
 and values and data that own memory or are optional.
-- An attribute is computed at most once per refresh, and after its inputs.
-- A refresh lists exactly the values that changed, even after the evaluator has failed.
+- An attribute is computed at most once per refresh or ask, and after its inputs.
+- A refresh lists exactly the values that changed, even after asks, or after the evaluator has
+  failed.
+- An ask gives what a fresh evaluation does, however long its values were owed.
+- With no edit between them, some asks and then a refresh compute just the values that the refresh
+  alone would, once each.
 
 Which attributes are refused as circular is tested against the dependencies in real trees. Nothing
 is proved about speed.

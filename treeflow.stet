@@ -1,7 +1,8 @@
 // Keeps values current as they flow down from parents and up from children in an editable tree.
 //
 // Declare your attributes and what each one reads, edit the tree, and pass an evaluator to
-// `refresh`. It's called only for the values whose inputs have changed.
+// `refresh`, or to `ask` for just a few values. It's called only for those whose inputs have
+// changed.
 
 pub module
 

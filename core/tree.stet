@@ -286,7 +286,8 @@ pub fn Tree.get(self, node: Node, attribute: Attribute) -> read Value fails Refu
   @engine.values.get(@engine.shape.seat(slot), number)
 }
 
-// Whether `get` can be used without a refresh, because no edit is pending and no value is stale.
+// Whether `get` can be used, because a refresh has finished since the last edit. An ask doesn't
+// change this.
 pub fn Tree.is_current(self) -> Bool {
   claim if result {
     @engine.view().is_all_settled(@engine.calls, @engine.declared())
