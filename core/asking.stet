@@ -91,26 +91,26 @@ fn Engine.defer(edit self) {
   proof nothing_is_due(@agenda, @shape.seating)
 }
 
-// Moves the next value that the backlog's search finds to the agenda, if there is one.
-fn Engine.take_owed(edit self) -> Bool {
-  proved require @is_resting(), @backlog.is_open, @backlog.is_on_track(@shape)
-  claim @follows_schema(), @agenda.can_go_on(@shape.seating), @backlog.is_on_track(@shape)
-  claim result or @is_resting()
-  claim @has_only_due_toward(@backlog.search.goal, none)
+// Returns the step for the next value that an open backlog's search finds.
+fn Engine.next_owed(edit self) -> Int? {
+  proved require @is_resting(), not @backlog.is_open or @backlog.is_on_track(@shape)
+  claim @follows_schema(), not @backlog.is_open or @backlog.is_on_track(@shape)
+  claim if result is some(step) { @agenda.has_taken(@shape.seating, step) } else { @is_resting() }
+  claim @has_only_due_toward(@backlog.search.goal, result)
   claim every slot: Slot {
     every attribute: Size {
       if @shape.is_live(slot) {
         (old self).owes(slot, attribute)
-          == (@owes(slot, attribute) or @is_pending(none, slot, attribute))
+          == (@owes(slot, attribute) or @is_pending(result, slot, attribute))
       }
     }
   }
 
-  hint.no_inline()
   proof nothing_is_due(@agenda, @shape.seating)
-  owed = @backlog.next(@shape) else return false
+  if not @backlog.is_open { return none }
+  owed = try @backlog.next(@shape)
   @agenda.mark_only(@shape, owed.slot, [@agenda.stages.computing[owed.attribute]])
-  true
+  some(@agenda.next(@shape) else panic("the value has just been marked"))
 }
 
 // Makes the values that read one of the walk's node owed.
@@ -123,6 +123,5 @@ fn Engine.owe_readers(edit self, changed: Size) {
     (slot, attribute) => @reads_from(slot, attribute, at, changed),
   )
 
-  hint.no_inline()
   @backlog.owe_readers(@shape, @agenda.walk.word.slot(), changed, @schema.readers[changed])
 }

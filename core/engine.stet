@@ -303,10 +303,7 @@ fn Engine.walk<Attribute, Data, Value, E>(
     invariant @is_under_way(_start, none), @agenda.can_go_on(@shape.seating)
     invariant @has_searched(old @calls, old @backlog.search.goal, none)
 
-    step = @agenda.next(@shape) else {
-      if @backlog.is_open and @take_owed() { continue }
-      break
-    }
+    step = @agenda.next(@shape) else @next_owed() else break
 
     // The step that has been handed out counts as due until its value is stored.
     prove @has_stale_due(step), @has_only_needed_due(_start, step)
@@ -396,7 +393,6 @@ inline fn Engine.mark_readers(edit self, rule: Rule<Attribute>) {
   claim @adds_stale(old self, (slot, attribute) => @reads_from(slot, attribute, at, rule.number))
 
   if @backlog.is_open {
-    hint.cold_path()
     @owe_readers(rule.number)
   } else {
     @agenda.mark_readers(@shape, rule.effects)

@@ -1,6 +1,5 @@
 // The calls that users make on a tree, and that their evaluators make on its inputs.
 
-import hint
 import ./agenda { Agenda, is_in_lane, nothing_is_due }
 import ./backlog { Backlog, Goal, is_needed, is_on_the_way }
 import ./changes { Change, ChangeLog }
