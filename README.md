@@ -116,8 +116,10 @@ refresh had left. After that it looks only at values that it needs, and skips th
 siblings that nothing owed can affect. So a keystroke and its ask take time for what they compute
 and for the paths from the root down to the edit and to the wanted values, however much else is
 owed. A part of a refresh that follows an edit takes time for the path down to where it stopped.
-Two things cost a pass over a node's children:
-- After a change to a value that they read of their parent, the first call that needs them all
+Three things cost a pass over some siblings:
+- A value that's handed along from sibling to sibling is traced back to the earliest one that has
+  something owed for it, even if that then comes out the same.
+- After a change to a value that children read of their parent, the first call that needs them all
   passes over them once.
 - If an earlier sibling's owed value would be needed in a tree of another shape, as when only a
   node's children read what it takes from its previous sibling, each ask that comes through that
