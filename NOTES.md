@@ -1,7 +1,10 @@
 # Notes
 
 ## Open questions about the spec
-None. The four that were here are settled, and come first under the other rules.
+- Should a selection that's refused partway keep the moves before that? Its ticket says that the call
+  does just what the separate moves would, and those would leave the earlier nodes moved. Rule 6 says
+  that a refused edit changes nothing, so no node moves. The reason that's given is still that of
+  the first separate move that would be refused.
 
 ## Rules that must always hold
 1. Every value that I read is what a fresh evaluation of the whole tree would give, however long it
@@ -17,6 +20,10 @@ None. The four that were here are settled, and come first under the other rules.
 8. An ask computes nothing but the values that I asked for and those that they need.
 9. With no edit between them, some asks and then a refresh compute just the values that the refresh
    alone would, once each, and list the same changes.
+10. The nodes of a selection that I move end up side by side, in the order of their last mentions,
+    and all other nodes keep their parents and their order.
+11. After I move a selection, a refresh or an ask computes and gives just what it would after the
+    separate moves.
 
 ## Other rules that a user would notice
 - Settled: another neighbor is a changed input. A new parent, a new previous sibling or a different
