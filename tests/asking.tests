@@ -3,51 +3,7 @@
 import sim
 import tasks
 import treeflow { Change, Node, Stale }
-import ./document { Attribute, Block, Document, Layout, Stopped, new_document }
-
-// The root `r` has the children `a` and `b`, and they have the others.
-type Sample {
-  document: Document,
-  layout: Layout = Layout {},
-  r: Node,
-  a: Node,
-  b: Node,
-  a1: Node,
-  a2: Node,
-  b1: Node,
-}
-
-fn unrefreshed() -> Sample {
-  var document = new_document()
-  r = document.root()
-  a = document.insert(:last_in(r), Block {})
-  b = document.insert(:last_in(r), Block {})
-  a1 = document.insert(:last_in(a), Block { lines: 2 })
-  a2 = document.insert(:last_in(a), Block { lines: 3 })
-  b1 = document.insert(:last_in(b), Block { lines: 4 })
-  Sample { document, r, a, b, a1, a2, b1 }
-}
-
-fn refreshed() -> Sample {
-  var sample = unrefreshed()
-  _ = sample.refresh()
-  sample
-}
-
-fn Sample.ask(edit self, wanted: [(Node, Attribute)], limit: Int? = none) -> List<Int> {
-  @layout = Layout { last_resort: @layout.last_resort, limit }
-  @document.ask(wanted, (attribute, inputs) => @layout.evaluate(attribute, inputs))
-}
-
-fn Sample.refresh(edit self, limit: Int? = none) -> List<Change<Attribute, Int>> {
-  @layout = Layout { last_resort: @layout.last_resort, limit }
-  @document.refresh((attribute, inputs) => @layout.evaluate(attribute, inputs))
-}
-
-// Whether the last call computed just these values, once each.
-fn Sample.computed(self, cells: [(Node, Attribute)]) -> Bool {
-  @layout.computed.size == cells.size and Set.of(@layout.computed) == Set.of(cells)
-}
+import ./document { Block, Document, Sample, Stopped, refreshed, unrefreshed }
 
 fn Sample.computed_any_of(self, nodes: [Node]) -> Bool {
   @layout.computed.any(((node, _)) => nodes.has(node))

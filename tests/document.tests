@@ -1,6 +1,6 @@
-// The document that the tests of asks use.
+// The document that the tests of asks and of selections use.
 
-import treeflow { Input, Inputs, Node, Tree }
+import treeflow { Change, Input, Inputs, Node, Tree }
 
 pub type Attribute = font | height | top
 pub data Block { font: Int? = none, lines: Int = 0 }
@@ -37,4 +37,48 @@ pub fn Layout.evaluate(
     :height => inputs.data().lines * inputs.own(:font) + inputs.children(:height).sum()
     :top => (inputs.previous(:top) else 0) + (inputs.previous(:height) else 0)
   }
+}
+
+// The root `r` has the children `a` and `b`, and they have the others.
+pub data Sample {
+  document: Document,
+  layout: Layout = Layout {},
+  r: Node,
+  a: Node,
+  b: Node,
+  a1: Node,
+  a2: Node,
+  b1: Node,
+}
+
+pub fn unrefreshed() -> Sample {
+  var document = new_document()
+  r = document.root()
+  a = document.insert(:last_in(r), Block {})
+  b = document.insert(:last_in(r), Block {})
+  a1 = document.insert(:last_in(a), Block { lines: 2 })
+  a2 = document.insert(:last_in(a), Block { lines: 3 })
+  b1 = document.insert(:last_in(b), Block { lines: 4 })
+  Sample { document, r, a, b, a1, a2, b1 }
+}
+
+pub fn refreshed() -> Sample {
+  var sample = unrefreshed()
+  _ = sample.refresh()
+  sample
+}
+
+pub fn Sample.ask(edit self, wanted: [(Node, Attribute)], limit: Int? = none) -> List<Int> {
+  @layout = Layout { last_resort: @layout.last_resort, limit }
+  @document.ask(wanted, (attribute, inputs) => @layout.evaluate(attribute, inputs))
+}
+
+pub fn Sample.refresh(edit self, limit: Int? = none) -> List<Change<Attribute, Int>> {
+  @layout = Layout { last_resort: @layout.last_resort, limit }
+  @document.refresh((attribute, inputs) => @layout.evaluate(attribute, inputs))
+}
+
+// Whether the last call computed just these values, once each.
+pub fn Sample.computed(self, cells: [(Node, Attribute)]) -> Bool {
+  @layout.computed.size == cells.size and Set.of(@layout.computed) == Set.of(cells)
 }
