@@ -211,9 +211,20 @@ internal fn Shape.gap_for_move(self, slot: Slot, place: Place) -> Gap fails Refu
   claim if succeeds { @is_place_for(slot, result, place) }
 
   gap = @gap_at(place)
+  if @is_inside(gap.parent, slot) { fail :inside_itself }
+  @gap_without(slot, gap)
+}
+
+// Fails as the first of a selection's moves to be refused would. They all go into the place's
+// parent, and none can change that parent's ancestors, so each is judged in the tree as it is now.
+pub fn Shape.check_moves(self, selection: [Node], place: Place) fails Refusal {
+  for node in selection { _ = @gap_for_move(@slot(node), place) }
+}
+
+// Returns what a gap becomes once a node, which may be beside it, has left.
+internal inline fn Shape.gap_without(self, slot: Slot, gap: Gap) -> Gap {
   proof finds_neighbors(@seating, slot)
   proof siblings_are_ordered(@seating)
-  if @is_inside(gap.parent, slot) { fail :inside_itself }
   if gap.previous == slot { return Gap { ..gap, previous: @previous(slot) } }
   if gap.next == slot { return Gap { ..gap, next: @next(slot) } }
   gap

@@ -49,7 +49,9 @@ pub type Tree<Attribute: Key + Copy + Owned, Data: Equal + Owned, Value: Equal +
     }
   }
   // Each call changes only what it's for.
-  claim every pub method except [insert, move, remove] { @engine.shape == old @engine.shape }
+  claim every pub method except [insert, move, move_selection, remove] {
+    @engine.shape == old @engine.shape
+  }
   claim every pub method except [set] {
     every node: Node { @keeps_data(old self, node) }
   }
@@ -168,6 +170,18 @@ pub fn Tree.move(edit self, node: Node, place: Place) fails Refusal {
 
   slot = @engine.shape.slot(node)
   @engine.move(slot, @engine.shape.gap_for_move(slot, place))
+}
+
+// Moves the first node to a place, and each of the others to just after the one before it in the
+// list, as separate moves would. If any of those would be refused, so is this, and no node moves.
+pub fn Tree.move_selection(edit self, selection: [Node], place: Place) fails Refusal {
+  @engine.shape.check_moves(selection, place)
+  var next = place
+  for node in selection {
+    slot = slot_of(node)
+    @engine.move(slot, @engine.shape.gap_without(slot, @engine.shape.gap_at(next)))
+    next = :after(node)
+  }
 }
 
 // Removes a node with its descendants.
