@@ -29,6 +29,20 @@ pub fn Model.detach(edit self, node: Node) {
   for _, edit children in @children { children.retain(child => child != node) }
 }
 
+// Puts a selection side by side in the order of its last mentions, at a position among the children
+// that a parent has now.
+pub fn Model.move_selection(edit self, selection: [Node], parent: Node, position: Int) {
+  var row = List<Node>()
+  for i, node in selection {
+    if not selection[i + 1..].has(node) { row.push(node) }
+  }
+
+  ahead = @children[parent][..position].count(child => not row.has(child))
+  for node in row { @detach(node) }
+  others = @children[parent]
+  @children[parent] = others[..ahead] + row + others[ahead..]
+}
+
 // The rule for every attribute, which mixes the numbers that it got from each of its inputs.
 pub fn Model.mix(self, attribute: Int, inputs: [List<Int>]) -> Int {
   var mixed = attribute + @salts[attribute]

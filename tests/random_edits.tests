@@ -2,7 +2,7 @@
 // in NOTES.md by comparing it with the model.
 
 import random
-import treeflow { Change, Input, Inputs, Node, Place, Stale, Tree }
+import treeflow { Change, Input, Inputs, Node, Place, Refusal, Stale, Tree }
 import ./model { Cell, Evaluated, Model, Reading, listed, numbers_in }
 import ./payloads { Parcel, Payload }
 
@@ -12,8 +12,9 @@ type Trial<T: Payload> {
   model: Model,
   // Most inserts and moves go into these nodes, if there are any.
   crowded: List<Node> = [],
-  // How often it asks, next to a weight of 13 for edits.
+  // How often it asks, and moves a selection, next to a weight of 13 for other edits.
   asks: F64 = 0.0,
+  selections: F64 = 0.0,
   ledger: Ledger = Ledger {},
   // The values as of the last refresh.
   reported: Map<Cell, Evaluated> = Map(),
@@ -168,6 +169,78 @@ fn Trial.move(edit self) {
   (place, position) = @place_in(parent)
   @model.children[parent].insert(position, node)
   @tree.move(node, place)
+}
+
+// Returns some nodes, which are often repeated or among a parent's children, and seldom removed.
+fn Trial.any_selection(edit self, parent: Node) -> List<Node> {
+  var selection = List<Node>()
+  for _ in 0..@rng.below(if @rng.chance(0.9) { 6 } else { @tree.size() }) {
+    node = match @rng.below(40) {
+      0 => @model.node_data.key_at(@rng.below(@model.node_data.size))
+      1..=6 => copy @rng.choice(selection) else @any_node()
+      7..=18 => copy @rng.choice(@model.children[parent]) else @any_node()
+      else => @any_node()
+    }
+
+    // Without this, nearly every long selection would be refused.
+    if @rng.chance(0.05) or @can_go_in(node, parent) { selection.push(node) }
+  }
+
+  selection
+}
+
+fn Trial.can_go_in(self, node: Node, parent: Node) -> Bool {
+  not (@model.children.has(node) and @model.subtree(node).has(parent))
+}
+
+fn refusal_of(action: fn() fails Refusal) -> Refusal? {
+  action() catch refusal { return refusal }
+  none
+}
+
+// Moves a selection, and makes the separate moves in a copy of the tree. The two have to be refused
+// alike, and to do the same work afterwards. If they're refused, the copy is one that isn't edited.
+fn Trial.move_selection(edit self) {
+  parent = @any_parent()
+  (place, position) = @place_in(parent)
+  selection = @any_selection(parent)
+  before = copy @tree
+  var twin = copy @tree
+  refusal = refusal_of(() => {
+    for i, node in selection {
+      twin.move(node, if i == 0 { place } else { :after(selection[i - 1]) })
+    }
+  })
+
+  expect refusal_of(() => @tree.move_selection(selection, place)) == refusal
+  if refusal is none { @model.move_selection(selection, parent, position) } else { twin = before }
+  for node, children in @model.children { expect @tree.children(node) == children }
+  expect @tree.is_current() == twin.is_current()
+  wanted = if @rng.chance(0.5) { some(@any_cells()) } else { none }
+  expect work_of(@tree, @model, wanted) == work_of(twin, @model, wanted)
+}
+
+data Work<T: Payload> { computed: List<Cell>, asked: List<T>, changes: List<Change<Int, T>> }
+
+// Returns all that a refresh computes and gives, after an ask if any values are wanted.
+fn work_of<T: Payload>(take tree: Tree<Int, T, T>, model: Model, wanted: List<Cell>?) -> Work<T> {
+  var work = Work<T> { computed: [], asked: [], changes: [] }
+  if wanted is some(cells) {
+    work.asked = tree.ask(cells, (each, inputs) => record(edit work.computed, model, each, inputs))
+  }
+
+  work.changes = tree.refresh((each, inputs) => record(edit work.computed, model, each, inputs))
+  work
+}
+
+fn record<T: Payload>(
+  edit computed: List<Cell>,
+  model: Model,
+  attribute: Int,
+  inputs: Inputs<Int, T, T>,
+) -> T {
+  computed.push((inputs.node(), attribute))
+  T.holding(model.mix(attribute, read_inputs(model, attribute, inputs)))
 }
 
 fn Trial.remove(edit self) {
@@ -350,7 +423,20 @@ fn Trial.run(edit self, inserts: Int, steps: Int) {
   // finish a refresh, so that values stay owed for long.
   parts = [0.2, 1.0, 4.0][@rng.below(3)]
   whole = if @asks > 0.0 { parts / 8.0 } else { parts }
-  weights = [4.0, 3.0, 5.0, 1.0, 0.2, whole, parts, 2.0 * whole, @asks, @asks / 4.0, @asks / 16.0]
+  weights = [
+    4.0,
+    3.0,
+    5.0,
+    1.0,
+    0.2,
+    whole,
+    parts,
+    2.0 * whole,
+    @asks,
+    @asks / 4.0,
+    @asks / 16.0,
+    @selections,
+  ]
   for _ in 0..steps {
     match @rng.weighted(weights) else 0 {
       0 => @insert()
@@ -363,7 +449,8 @@ fn Trial.run(edit self, inserts: Int, steps: Int) {
       7 => @refresh(Int.max_value())
       8 => @ask(@any_cells(), Int.max_value())
       9 => @ask(@any_cells(), @any_limit())
-      else => @race_a_refresh()
+      10 => @race_a_refresh()
+      else => @move_selection()
     }
   }
 
@@ -497,6 +584,34 @@ test "asks keep every rule among a hundred siblings" {
 test "asks keep every rule with values and data that own memory, or are optional" {
   set_time_limit(120s)
   for seed in 0..40 { run_asking_trial<Parcel?>(seed, 10, 40) }
+}
+
+fn run_selecting_trial<T: Payload>(seed: Int, inserts: Int, steps: Int) {
+  var trial = Trial<T>.new(seed, (edit rng) => if rng.chance(0.3) {
+    tangled_declarations(edit rng)
+  } else {
+    random_declarations(edit rng)
+  })
+
+  trial.selections = 15.0
+  trial.asks = [0.0, 6.0][trial.rng.below(2)]
+  trial.insert()
+  if inserts > 100 { trial.crowded = trial.model.children.keys() }
+  trial.run(inserts, steps)
+}
+
+test "a short run of edits with selections keeps every rule" (seed: Int) {
+  run_selecting_trial<Int>(seed, 5, 20)
+}
+
+test "long runs of edits with selections keep every rule" {
+  set_time_limit(120s)
+  for seed in 0..200 { run_selecting_trial<Int>(seed, seed % 20, 60) }
+}
+
+test "selections keep every rule among a hundred siblings, with values that own memory" {
+  set_time_limit(120s)
+  for seed in 0..8 { run_selecting_trial<Parcel?>(seed, 200, 40) }
 }
 
 // Refreshes a tree with an evaluator that fails after every few calls, and sometimes asks by way of
