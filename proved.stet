@@ -17,6 +17,7 @@ fn weigh(attribute: Text, inputs: Inputs<Text, Item, F64>) -> F64 {
 pub fn make_every_call(place: Place, node: Node, item: Item) -> F64 {
   var items = Items.new(["weight"], _ => [:data], item)
   items.move(items.insert(place, item), place)
+  items.move_selection([node], place)
   items.set(node, item)
   items.remove(node)
   items.invalidate("weight")

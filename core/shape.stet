@@ -6,7 +6,7 @@ import ./seating {
   gap_is_between_neighbors, gap_is_kept, no_block, no_seat, siblings_are_ordered,
 }
 
-part proofs/shape, proofs/edited_shapes
+part proofs/shape, proofs/edited_shapes, proofs/selections
 
 // Where to put a node.
 pub type Place = first_in(Node) | last_in(Node) | before(Node) | after(Node)
@@ -218,11 +218,25 @@ internal fn Shape.gap_for_move(self, slot: Slot, place: Place) -> Gap fails Refu
 // Fails as the first of a selection's moves to be refused would. They all go into the place's
 // parent, and none can change that parent's ancestors, so each is judged in the tree as it is now.
 pub fn Shape.check_moves(self, selection: [Node], place: Place) fails Refusal {
-  for node in selection { _ = @gap_for_move(@slot(node), place) }
+  claim if @first_refusal(selection, place) is some(reason) { fails reason } else { succeeds }
+  claim succeeds == every node in selection { @refusal_for(node, place) is none }
+
+  for done, node in selection {
+    invariant @first_refusal(selection, place) == @first_refusal(selection[done..], place)
+    invariant every each in selection[..done] { @refusal_for(each, place) is none }
+
+    _ = @gap_for_move(@slot(node), place)
+  }
 }
 
 // Returns what a gap becomes once a node, which may be beside it, has left.
 internal inline fn Shape.gap_without(self, slot: Slot, gap: Gap) -> Gap {
+  proved require @is_live(slot), @has_gap(gap), is_outside(@links, gap.parent, slot)
+  claim @can_move(slot, result), result.parent == gap.parent
+  claim every place: Place {
+    if @is_place_for(slot, gap, place) { @is_place_for(slot, result, place) }
+  }
+
   proof finds_neighbors(@seating, slot)
   proof siblings_are_ordered(@seating)
   if gap.previous == slot { return Gap { ..gap, previous: @previous(slot) } }
@@ -368,6 +382,41 @@ pub spec fn Shape.has_put(self, was: Shape, slot: Slot, place: Place) -> Bool {
     }
 }
 
+// Some nodes have the parent that a place named, and the others have the parents and the order that
+// they had. Each of the others is ahead of them all if it was ahead of the place, and otherwise of
+// none, so they're side by side. A node's last mention puts it before all that are listed later.
+pub spec fn Shape.has_put_all(self, was: Shape, selection: [Node], place: Place) -> Bool {
+  (every slot: Slot {
+    parent_of(@links, slot)
+      == if is_among(selection, slot) { was.parent_at(place) } else { parent_of(was.links, slot) }
+  })
+    and (every other: Slot {
+      every slot: Slot {
+        is_among(selection, other)
+          or @seating.is_before(other, slot)
+            == if is_among(selection, slot) {
+              was.is_ahead_of(other, place)
+            } else {
+              was.seating.is_before(other, slot)
+            }
+      }
+    })
+    and every j in 0..selection.size {
+      every i in 0..j {
+        is_mentioned_again(selection, i)
+          or @seating.is_before(slot_of(selection[i]), slot_of(selection[j]))
+      }
+    }
+}
+
+spec fn is_among(nodes: [Node], slot: Slot) -> Bool {
+  any node in nodes { slot_of(node) == slot }
+}
+
+spec fn is_mentioned_again(nodes: [Node], i: Int) -> Bool {
+  any later, node in nodes { later > i and nodes.get(i) == node }
+}
+
 // A node is one of the siblings that come before a place.
 spec fn Shape.is_ahead_of(self, slot: Slot, place: Place) -> Bool {
   anchor = slot_of(anchor_of(place))
@@ -453,6 +502,14 @@ pub spec fn Shape.refusal_at(self, place: Place) -> Refusal? {
 pub spec fn Shape.refusal_to_move(self, slot: Slot, place: Place) -> Refusal? {
   if @refusal_at(place) is some(reason) { return reason }
   if is_outside(@links, try @parent_at(place), slot) { none } else { :inside_itself }
+}
+
+pub spec fn Shape.refusal_for(self, node: Node, place: Place) -> Refusal? {
+  if @holds(node) { @refusal_to_move(slot_of(node), place) } else { :no_such_node }
+}
+
+pub spec fn Shape.first_refusal(self, selection: [Node], place: Place) -> Refusal? {
+  @refusal_for(try selection.first(), place) else @first_refusal(selection[1..], place)
 }
 
 spec fn Shape.names(self, place: Place, gap: Gap) -> Bool {

@@ -13,7 +13,9 @@ import ./schema { Input, Schema, SchemaError, are_within, reads_at, reads_only_i
 import ./seating {
   Seating, chain_starts, finds_children, finds_neighbors, gap_is_between_neighbors, no_block,
 }
-import ./shape { Gap, Neighbors, Place, Refusal, Shape, is_outside }
+import ./shape {
+  Gap, Neighbors, Place, Refusal, Shape, is_outside, place_after, row_can_go_on, row_grows,
+}
 import ./stages { Lane }
 import ./values { Cell, Row, Values, is_kept, no_row, rows_share_no_cell }
 
@@ -175,11 +177,25 @@ pub fn Tree.move(edit self, node: Node, place: Place) fails Refusal {
 // Moves the first node to a place, and each of the others to just after the one before it in the
 // list, as separate moves would. If any of those would be refused, so is this, and no node moves.
 pub fn Tree.move_selection(edit self, selection: [Node], place: Place) fails Refusal {
+  spec was = old @engine.shape
+  claim if was.first_refusal(selection, place) is some(reason) { fails reason } else { succeeds }
+  claim if fails or selection.is_empty() { identical(self, old self) } else { not @is_current() }
+  claim if succeeds { @engine.shape.has_put_all(was, selection, place) }
+  claim every node: Node { @has(node) == was.holds(node) }
+
   @engine.shape.check_moves(selection, place)
   var next = place
-  for node in selection {
+  for done, node in selection {
+    invariant @engine.is_sound(), @engine.keeps_history(old @engine)
+    invariant if done == 0 { identical(self, old self) } else { not @is_current() }
+    invariant @engine.shape.has_begun_row(was, selection, done, place)
+    invariant next == place_after(selection, done, place)
+
+    spec before = @engine.shape
+    proof row_can_go_on(was, before, selection, done, place)
     slot = slot_of(node)
     @engine.move(slot, @engine.shape.gap_without(slot, @engine.shape.gap_at(next)))
+    proof row_grows(was, before, @engine.shape, selection, done, place)
     next = :after(node)
   }
 }
