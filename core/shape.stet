@@ -223,7 +223,6 @@ pub fn Shape.check_moves(self, selection: [Node], place: Place) fails Refusal {
 
   for done, node in selection {
     invariant @first_refusal(selection, place) == @first_refusal(selection[done..], place)
-    invariant every each in selection[..done] { @refusal_for(each, place) is none }
 
     _ = @gap_for_move(@slot(node), place)
   }

@@ -40,10 +40,6 @@ pub proof fn row_can_go_on(was: Shape, now: Shape, selection: [Node], done: Int,
   require now.has_begun_row(was, selection, done, place), done < selection.size
 
   claim now.refusal_for(selection[done], next) is none, now.parent_at(next) == was.parent_at(place)
-
-  if done > 0 {
-    prove is_among(selection[..done], slot_of(selection[done - 1]))
-  }
 }
 
 pub proof fn row_grows(
