@@ -191,6 +191,8 @@ pub fn Tree.move_selection(edit self, selection: [Node], place: Place) fails Ref
     invariant @engine.shape.has_begun_row(was, selection, done, place)
     invariant next == place_after(selection, done, place)
 
+    // Only the first move can end a paused walk, so the others leave the same values stale.
+    proof if done > 0 { nothing_is_due(@engine.agenda, @engine.shape.seating) }
     spec before = @engine.shape
     proof row_can_go_on(was, before, selection, done, place)
     slot = slot_of(node)
