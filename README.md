@@ -73,6 +73,7 @@ go unnoticed. Round the value in the evaluator instead.
 | `insert(place, data)` | Adds a node and returns it. A place is `:first_in(n)`, `:last_in(n)`, `:before(n)` or `:after(n)` |
 | `set(node, data)` | Replaces a node's data |
 | `move(node, place)`, `remove(node)` | Moves or removes a node with its descendants |
+| `move_selection(nodes, place)` | Moves a list of nodes to a place, side by side and in that order |
 | `invalidate(attribute)` | Makes an attribute stale at every node |
 | `refresh(evaluate)` | Updates all values, and returns a `Change { node, attribute, before, after }` for each that differs from the last refresh |
 | `value(node, attribute, evaluate)` | Updates all values and returns one. The next `refresh` still lists the changes |
@@ -85,6 +86,16 @@ a place before or after the root, `:inside_itself` for a move into the node or o
 descendants, or `:removing_root`. If the evaluator fails, so does the call that it was passed to,
 and the next one carries on from there. Use a node only with its own tree or a copy that was made
 after the node was inserted, since in any other tree it may name a different node.
+
+## Moving a selection
+`page.move_selection([heading, text], :first_in(section))` moves the first node to the place, and
+each of the others to just after the one before it in the list, as separate moves would. The nodes
+may have different parents, and the place may be beside one of them. A node that's listed with one
+of its ancestors comes out of that ancestor, and one that's listed more than once ends up where its
+last mention puts it. An empty list does nothing, whatever the place.
+
+If any of the separate moves would be refused, the call fails with the first one's reason. Unlike
+the separate moves, it then moves none of the nodes.
 
 ## Asking for a few values
 `page.ask([(text, :height), (heading, :font)], evaluate)` gives an editor what's on screen without
@@ -102,9 +113,9 @@ A refresh takes time for the values that it recomputes, and at most for the path
 to them. After a single `set`, it usually goes up only as far as values change. It doesn't look at
 other siblings or subtrees, unless an attribute reads them. Siblings are stored side by side, so an
 insert, a move or a removal shifts up to 64 of them. A move also takes time for the depth of its
-destination, but not for the size of the subtree. After `invalidate`, a refresh takes time for the
-most nodes that the tree has ever had. Nothing is recursive, so a tree can be as deep as memory
-allows.
+destination, but not for the size of the subtree, and a selection takes about as long as its
+separate moves. After `invalidate`, a refresh takes time for the most nodes that the tree has ever
+had. Nothing is recursive, so a tree can be as deep as memory allows.
 
 To spread a long refresh over time, have the evaluator fail when its time is up. The parts cost
 about what the whole would. But unless there has been an ask since the tree was last current, the
@@ -145,6 +156,9 @@ and measured 0.14 to 0.26 s, nearly all of it to note the inserts. A keystroke a
 total height then took about 5 µs. In a chain a million deep, asking for the deepest font took
 0.5 s. Asking again after an edit took 50 ms, for the path down to it.
 
+bench/selection.stet reverses 100,000 siblings in one call. That measured about 10 ms, and the
+refresh after it about 7 ms. A million took ten times as long.
+
 ## What's proved, and what's tested
 The proofs are about calls that return, so they don't rule out a panic or an endless loop. They're
 for Ints, for floats (proved.stet) and for the demo's types. Your release doesn't repeat them,
@@ -165,9 +179,9 @@ take a minute or two.
   reasons, or a value that it reads has changed in this call. That it's computed at most once is
   only tested.
 - `get` gives a value exactly when the node exists and the tree is current. In a current tree no
-  value is stale. It isn't current after an edit, an `invalidate` or a refresh that failed, and it
-  is after a refresh that succeeded. `value` refuses a removed node and changes nothing. For any
-  other node, it succeeds just when it leaves the tree current.
+  value is stale. It isn't current after an edit (unless it's an empty selection), an `invalidate`
+  or a refresh that failed, and it is after a refresh that succeeded. `value` refuses a removed node
+  and changes nothing. For any other node, it succeeds just when it leaves the tree current.
 
 **Proved of an ask**
 - It computes nothing but the wanted values and those that they need.
@@ -190,10 +204,14 @@ result is what's stored, is only tested.
   the nodes.
 - An insert, a set, a move or a removal is refused just when this page says, and a refused edit
   changes nothing.
-- Only `set` changes a node's data, and only that node's. Only an insert, a move or a removal
-  changes the tree's shape.
+- Only `set` changes a node's data, and only that node's. Only an insert, a removal or a move of a
+  node or a selection changes the tree's shape.
 - An insert or a move puts the node just where its place says. After that or a removal, the other
   nodes have the parents and the order that they had.
+- A selection ends up side by side where its place says, in the order of its last mentions. All
+  other nodes have the parents and the order that they had.
+- A selection is refused just when one of its nodes couldn't be moved to the place by itself, and
+  for the first such node's reason. A refused or empty selection changes nothing.
 - A removal takes the node and all of its descendants, and no other node. None of them comes back.
 
 **Proved of the plan:** the attributes are split into visits to a node so that each visit comes
@@ -216,6 +234,8 @@ and values and data that own memory or are optional.
 - An ask gives what a fresh evaluation does, however long its values were owed.
 - With no edit between them, some asks and then a refresh compute just the values that the refresh
   alone would, once each.
+- A selection is refused for the reason that its separate moves would be, one after another. If it
+  isn't, a refresh or an ask then computes and gives just what it would after them.
 
 Which attributes are refused as circular is tested against the dependencies in real trees. Nothing
 is proved about speed.
