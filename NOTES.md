@@ -1,10 +1,10 @@
 # Notes
 
 ## Open questions about the spec
-- Should a selection that's refused partway keep the moves before that? Its ticket says that the call
-  does just what the separate moves would, and those would leave the earlier nodes moved. Rule 6 says
-  that a refused edit changes nothing, so no node moves. The reason that's given is still that of
-  the first separate move that would be refused.
+- Should a selection that's refused partway keep the moves before that? Its ticket says that the
+  call does just what the separate moves would, and those would leave the earlier nodes moved. Rule
+  6 says that a refused edit changes nothing, so no node moves. The reason that's given is still
+  that of the first separate move that would be refused.
 
 ## Rules that must always hold
 1. Every value that I read is what a fresh evaluation of the whole tree would give, however long it
