@@ -160,43 +160,46 @@ bench/selection.stet reverses 100,000 siblings in one call. That measured about 
 refresh after it about 7 ms. A million took ten times as long.
 
 ## What's proved, and what's tested
-The proofs are about calls that return, so they don't rule out a panic or an endless loop. They're
-for Ints, for floats (proved.stet) and for the demo's types. Your release doesn't repeat them,
-unless a claim of yours depends on a call to a tree. Then it proves them for your types, which can
-take a minute or two.
+The proofs are about calls that return, so they don't rule out a panic or an endless loop. Nothing
+is proved about speed.
+
+They're for trees of Ints, of floats (proved.stet) and of the demo's types. Your release doesn't
+repeat them, unless a claim of yours depends on a call to a tree. Then it proves them for your
+types, which can take a minute or two.
 
 **Proved of values**
-- A value from `get` or `value` is what an evaluator returned when it last computed that attribute
-  of that node. All that it could read then is the same now or has only been replaced by equal
-  things, and the attribute hasn't been invalidated since. That holds after any edits, moves, asks
-  and failed refreshes. So if the evaluator gives equal values for equal inputs, and `==` allows no
-  tolerance, it's what a fresh evaluation gives, and a moved subtree keeps nothing stale. That last
-  step also needs attributes that aren't circular, which is only tested.
+- A value from `get` or `value` is up to date, after any edits, moves, asks and failed refreshes.
+  That is, it's what the evaluator last returned for that attribute of that node, its inputs are
+  equal to what they were then, and the attribute hasn't been invalidated since.
+- So it's what a fresh evaluation gives, and a moved subtree keeps nothing stale, as long as your
+  evaluator gives equal values for equal inputs and `==` allows no tolerance. This also needs
+  circular attributes to be refused, which is only tested.
 - An evaluator is given its own node's data, and the stored values of that node and of its actual
   parent, previous sibling and children. It gets none only where there's no such neighbor.
 - A value is computed only for a reason: its node is new, the data or the neighbors that it reads
-  are different, it was invalidated, a failed refresh or an ask left it owed for one of these
-  reasons, or a value that it reads has changed in this call. That it's computed at most once is
-  only tested.
+  are different, it was invalidated, or a value that it reads has changed. The reason may be left
+  from before an ask or a failed refresh.
 - `get` gives a value exactly when the node exists and the tree is current. In a current tree no
-  value is stale. It isn't current after an edit (unless it's an empty selection), an `invalidate`
-  or a refresh that failed, and it is after a refresh that succeeded. `value` refuses a removed node
-  and changes nothing. For any other node, it succeeds just when it leaves the tree current.
+  value is stale.
+- A tree is current after a refresh that succeeded. It isn't after one that failed, an `invalidate`
+  or an accepted edit, apart from an empty selection.
+- `value` refuses a removed node and changes nothing. For any other node, it succeeds just when it
+  leaves the tree current.
 
 **Proved of an ask**
 - It computes nothing but the wanted values and those that they need.
-- It returns a value for each wanted one, in order. Each is what an evaluator last returned for it,
-  and the data and stored values that it could read are the same now, or equal. That it's no longer
-  owed is checked on every call. That nothing it needs is still owed, so that it's what a fresh
-  evaluation gives, is only tested.
+- If it succeeds, it returns a value for each wanted one, in order. Each is what the evaluator last
+  returned for it, and its direct inputs are equal to what they were then. This is checked on every
+  call, which panics if a wanted value is still owed. That those inputs are up to date themselves,
+  so that the answer is what a fresh evaluation gives, is only tested.
 - It doesn't change `is_current()`. If a wanted node has been removed, it's refused and changes
-  nothing. Otherwise, in a current tree, it succeeds and changes nothing.
+  nothing. Otherwise, in a current tree, it succeeds and changes nothing. That it succeeds in any
+  other tree, unless the evaluator fails, is only tested.
 
-core/proofs/views.stet defines the first claim about values, and core/proofs/backlog.stet what a
-value needs. The proofs take an attribute's inputs as a Tree has numbered them, and turning your
-declarations into those numbers is only tested. They also go by a record that's made as each value
-is stored. That your evaluator is called once for each entry, with its attribute, and that its
-result is what's stored, is only tested.
+The rules above share two gaps. It's only tested that the tree records the inputs that you declared.
+And it's only tested that each value that it stores comes from one call of your evaluator, for that
+attribute. core/proofs/views.stet defines "up to date", and core/proofs/backlog.stet what a value
+needs.
 
 **Proved of the tree**
 - Every node but the root has a parent in the tree, and none is its own ancestor.
@@ -214,16 +217,16 @@ result is what's stored, is only tested.
   for the first such node's reason. A refused or empty selection changes nothing.
 - A removal takes the node and all of its descendants, and no other node. None of them comes back.
 
-**Proved of the plan:** the attributes are split into visits to a node so that each visit comes
-after what it reads of the parent and the previous sibling, and before the parent reads its results.
-That a refresh follows those visits in order is only tested.
+**Proved of the order of work:** `Tree.new` plans the passes that a refresh makes over the tree. No
+pass comes before the values that it reads of a parent or a previous sibling, or after a parent's
+value that reads its results. That a refresh keeps to this plan is only tested.
 
 **Checked at run time,** by a panic. The proofs rely on these checks, and that they always pass is
 only tested.
 - An evaluator reads only what was declared, and only values that have been computed.
-- When a refresh ends, it has reached every step that was marked and every value that was owed. Each
-  node that a refresh or an ask takes from a queue is a child of the parent that it's at.
-- A new tree's plan has each attribute once, and its steps in order.
+- A refresh that succeeds has left no stale value behind.
+- When a refresh or an ask picks a node's next child to work on, it is a child of that node.
+- A new tree's plan computes each attribute once.
 
 **Only tested,** on random attributes and edits, against a plain tree that evaluates everything
 afresh. Those tests cover the proved rules too, with up to 40 attributes, several hundred siblings,
@@ -237,5 +240,4 @@ and values and data that own memory or are optional.
 - A selection is refused for the reason that its separate moves would be, one after another. If it
   isn't, a refresh or an ask then computes and gives just what it would after them.
 
-Which attributes are refused as circular is tested against the dependencies in real trees. Nothing
-is proved about speed.
+Which attributes are refused as circular is tested against the dependencies in real trees.
