@@ -1,10 +1,7 @@
 # Notes
 
 ## Open questions about the spec
-- Should a selection that's refused partway keep the moves before that? Its ticket says that the
-  call does just what the separate moves would, and those would leave the earlier nodes moved. Rule
-  6 says that a refused edit changes nothing, so no node moves. The reason that's given is still
-  that of the first separate move that would be refused.
+None.
 
 ## Rules that must always hold
 1. Every value that I read is what a fresh evaluation of the whole tree would give, however long it
@@ -34,6 +31,12 @@
 - Settled: attributes may read each other in a circle, unless there is a tree in which a value would
   depend on itself.
 - Settled: nodes can be removed. What a removed node owed is never computed.
+- Settled: a selection that's refused partway moves no node. The reason that's given is that of the
+  first separate move that would be refused.
+- Settled: after going back to an older copy of a tree, a node that was inserted since may name a
+  different one.
+- Settled: until there has been an ask, an edit between the parts of a refresh takes time for all
+  that's stale.
 - Edits that undo each other before the next `refresh`, `value` or `ask` recompute nothing, though
   `get` fails until the tree is refreshed. If an ask or a failed evaluator comes between them, the
   values that were left owed are still computed, once.
