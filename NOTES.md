@@ -21,6 +21,8 @@ None.
     and all other nodes keep their parents and their order.
 11. After I move a selection, a refresh or an ask computes and gives just what it would after the
     separate moves.
+12. A list of changes holds memory in proportion to its own length, whatever the size of the tree,
+    and whichever calls computed its changes.
 
 ## Other rules that a user would notice
 - Settled: another neighbor is a changed input. A new parent, a new previous sibling or a different
@@ -55,5 +57,3 @@ None.
 - A Node has room to name 2^40 nodes at once, which would take over 50 terabytes of memory.
 - A removed node's memory is reused 65,535 times, and then a few dozen bytes and the room for one
   Data are given up, so that an old Node can never name a new node.
-- A list of more than 32,768 changes may have unused room for all of the tree's values. A `copy` of
-  it doesn't.

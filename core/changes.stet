@@ -60,10 +60,12 @@ pub fn ChangeLog.merge(edit self, schema: Schema<Attribute>) {
 pub fn ChangeLog.take(
   edit self,
   schema: Schema<Attribute>,
+  value_count: Size,
   current: fn(Node, Attribute) -> Value?,
 ) -> List<Change<Attribute, Value>> {
   if @merged == 0 {
-    return if @entries.size <= short_log { @entries.split_off(0) } else { @entries.take() }
+    if @entries.size <= short_log { return @entries.split_off(0) }
+    return trimmed(@entries.take(), value_count)
   }
 
   @merge(schema)
@@ -79,6 +81,13 @@ pub fn ChangeLog.take(
   }
 
   changes.truncate(kept)
+  trimmed(changes, value_count)
+}
+
+// A log may have had room for all of a tree's values, which a caller that keeps the list mustn't be
+// left holding. Giving it up takes a copy, which isn't worth it for a list that fills much of it.
+fn trimmed<T>(take changes: List<T>, value_count: Size) -> List<T> {
+  if changes.size < value_count / 2 { changes.shrink_to_fit() }
   changes
 }
 

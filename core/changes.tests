@@ -20,7 +20,7 @@ fn Sample.put(edit self, node: Node, attribute: Attribute, after: Str) {
 }
 
 fn Sample.changes(edit self) -> List<(Node, Text?, Text)> {
-  changes = @log.take(@schema, (node, attribute) => if @shape.has(node) {
+  changes = @log.take(@schema, @values.size, (node, attribute) => if @shape.has(node) {
     copy @values.get((node, attribute))
   } else {
     none

@@ -254,7 +254,7 @@ inline fn Engine.note_neighbors(edit self, slot: Slot) {
 // ## Refreshing
 
 fn Engine.take_changes(edit self) -> List<Change<Attribute, Value>> {
-  @log.take(@schema, (node, attribute) => if @shape.has(node) {
+  @log.take(@schema, @values.cells.size, (node, attribute) => if @shape.has(node) {
     copy @values.get(@shape.seat(slot_of(node)), @schema.number(attribute))
   } else {
     none
