@@ -1,0 +1,211 @@
+// Counts the steps that edits and asks take in a large family, with random attributes. They have to
+// be in proportion to the values that are computed, and not to the siblings.
+
+import random
+import runtime
+import treeflow { Input, Inputs, Node, Tree }
+
+type Declared = List<List<Input<Int>>>
+
+// An edit or a value may take this many steps. A pass over the siblings takes ten times as many.
+const steps_allowed = 25_000
+const sibling_count = 2000
+
+fn random_declarations(edit rng: random.Rng) -> Declared {
+  count = rng.between(2, 6)
+  List.filled_by(count, reader => List.filled_by(rng.between(1, 3), _ => match rng.below(6) {
+    1 | 2 if reader > 0 => Input<Int>.own(rng.below(reader))
+    3 => :parent(rng.below(min(count, reader + 2)))
+    4 => :previous(rng.below(min(count, reader + 2)))
+    2 | 5 => :children(rng.below(min(count, reader + 2)))
+    else => :data
+  }))
+}
+
+// Returns an attribute and all that it leads to by some kind of input.
+fn reached(declared: Declared, start: Int, read_by: fn(Input<Int>) -> Int?) -> Set<Int> {
+  var found = Set<Int>(), waiting = [start].list()
+  while waiting.pop() is some(attribute) {
+    if found.add(attribute) {
+      waiting.append(declared[attribute].filter_map(it => read_by(it)))
+    }
+  }
+
+  found
+}
+
+fn own_read(input: Input<Int>) -> Int? {
+  if input is :own(read) { read } else { none }
+}
+
+// This and the next are written from README.md, which makes an exception of a relay.
+fn is_running(declared: Declared, attribute: Int) -> Bool {
+  reached(declared, attribute, own_read).any(reader => declared[reader].any(input => {
+    input is :previous(read) and reached(declared, read, own_read).has(attribute)
+  }))
+}
+
+fn has_relay(declared: Declared) -> Bool {
+  for reader, inputs in declared {
+    for input in inputs {
+      :previous(start) = input else continue
+      onward = reached(declared, start, each => match each {
+        :data => none
+        :previous(read) if is_running(declared, read) => none
+        :own(read) | :parent(read) | :previous(read) | :children(read) => read
+      })
+
+      if not is_running(declared, start) and onward.has(reader) { return true }
+    }
+  }
+
+  false
+}
+
+type Trial {
+  rng: random.Rng,
+  declared: Declared,
+  tree: Tree<Int, Int, Int>,
+  // The large family's parent and those above it, the family, and the nodes below it.
+  ancestors: List<Node> = [],
+  siblings: List<Node> = [],
+  descendants: List<Node> = [],
+  // Each value is the largest of its inputs or else 0, so that changes spread or don't.
+  has_changes: Bool = false,
+  computed: Int = 0,
+}
+
+fn Trial.new(seed: Int) -> Trial {
+  var rng = random.new(seed)
+  loop {
+    declared = random_declarations(edit rng)
+    if has_relay(declared) { continue }
+    attributes = List.filled_by(declared.size, attribute => attribute)
+    tree = Tree<Int, Int, Int>.new(attributes, each => declared[each], 0) catch :circular(_) {
+      continue
+    }
+
+    var trial = Trial { rng, declared, tree }
+    trial.has_changes = trial.rng.chance(0.4)
+    trial.grow()
+    return trial
+  }
+}
+
+fn Trial.grow(edit self) {
+  var parent = @tree.root()
+  @ancestors.push(parent)
+  for _ in 0..@rng.below(4) {
+    if @rng.chance(0.5) { _ = @tree.insert(:last_in(parent), 0) }
+    parent = @tree.insert(:last_in(parent), 0)
+    @ancestors.push(parent)
+  }
+
+  // What a sibling needs may depend on its descendants, so a few have more of them than the rest.
+  @siblings = List.filled_by(sibling_count, _ => @tree.insert(:last_in(parent), 0))
+  if @rng.chance(0.3) {
+    @descendants = @siblings.map(each => @tree.insert(:last_in(each), 0))
+  }
+
+  for _ in 0..@rng.below(4) {
+    var subtree = [@any_sibling()].list()
+    for _ in 0..@rng.between(1, 6) {
+      subtree.push(@tree.insert(:last_in(subtree[@rng.below(subtree.size)]), 0))
+    }
+
+    @descendants.extend(subtree[1..])
+  }
+}
+
+fn Trial.any_sibling(edit self) -> Node {
+  match @rng.below(3) {
+    0 => @siblings[@rng.below(3)]
+    1 => @siblings[sibling_count - 1 - @rng.below(3)]
+    else => @siblings[@rng.below(sibling_count)]
+  }
+}
+
+fn Trial.any_node(edit self) -> Node {
+  match @rng.below(5) {
+    0 | 1 => @ancestors[@rng.below(@ancestors.size)]
+    2 => copy @rng.choice(@descendants) else @any_sibling()
+    else => @any_sibling()
+  }
+}
+
+fn largest_of(declared: [Input<Int>], inputs: Inputs<Int, Int, Int>) -> Int {
+  declared
+      .map(input => match input {
+        :data => inputs.data()
+        :own(read) => inputs.own(read)
+        :parent(read) => inputs.parent(read) else 0
+        :previous(read) => inputs.previous(read) else 0
+        :children(read) => inputs.last_child(read) else 0
+      })
+      .max()
+    else 0
+}
+
+fn Trial.refresh(edit self) {
+  _ = @tree.refresh((each, inputs) => Int(@has_changes) * largest_of(@declared[each], inputs))
+}
+
+fn Trial.ask(edit self, node: Node, attribute: Int) {
+  _ = @tree.ask([(node, attribute)], (each, inputs) => {
+    @computed += 1
+    Int(@has_changes) * largest_of(@declared[each], inputs)
+  })
+}
+
+type Edit = keystroke | add_child | add_sibling | drag
+
+// Makes an edit. One that adds a node also removes the one that it added the last time.
+fn Trial.make(edit self, change: Edit, node: Node, edit added: Node?) {
+  if added.take() is some(earlier) {
+    @tree.remove(earlier)
+    if @rng.chance(0.5) { return }
+  }
+
+  match change {
+    :add_child => added = @tree.insert(:last_in(node), 0)
+    :add_sibling => added = @tree.insert(:after(@any_sibling()), 0)
+    :drag => @tree.move(@any_sibling(), :before(@any_sibling()))
+    :keystroke => @tree.set(node, @tree.data(node) + 1)
+  }
+}
+
+fn steps_so_far() -> Int {
+  runtime.read(:test_steps) else panic("a test counts its steps")
+}
+
+// Makes one kind of edit and one ask again and again.
+fn Trial.repeat_an_ask(edit self) {
+  change = if @rng.chance(0.6) { Edit.keystroke } else { Edit.all[@rng.below(Edit.all.size)] }
+  (edited, wanted, attribute) = (@any_node(), @any_node(), @rng.below(@declared.size))
+  var added: Node? = none, computed_before = 0
+  for round in 0..6 {
+    started = steps_so_far()
+    @computed = 0
+    @make(change, edited, edit added)
+    @ask(wanted, attribute)
+
+    // The first ask may pay for earlier work, and any other for the ask before it.
+    allowed = steps_allowed * (2 + @computed + computed_before)
+    if round > 0 { expect steps_so_far() - started <= allowed }
+    computed_before = @computed
+  }
+}
+
+test "an ask takes steps for what it computes, whatever the attributes" {
+  set_time_limit(120s)
+  var trial = Trial.new(each(0..300))
+  for _ in 0..8 {
+    match trial.rng.below(6) {
+      0 => trial.refresh()
+      1 => trial.tree.invalidate(trial.rng.below(trial.declared.size))
+      else => {}
+    }
+
+    trial.repeat_an_ask()
+  }
+}
