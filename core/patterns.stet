@@ -1,0 +1,150 @@
+// Says exactly which values of a run of siblings need which others, given the run's shape.
+//
+// A run is some siblings that are side by side, with their subtrees. Its pattern follows from those
+// of its parts, and even a large tree has few different ones, so each is worked out once.
+
+import ./attribute_sets { AttributeSet }
+import ./order { Reads }
+
+// The attributes that need something at a run's last sibling, and at any of its siblings.
+pub data Spread { last: AttributeSet = AttributeSet.new(), any: AttributeSet = AttributeSet.new() }
+
+pub fn Spread.of_one(attributes: AttributeSet) -> Spread {
+  Spread { last: attributes, any: attributes }
+}
+
+pub inline fn Spread.add_all(edit self, other: Spread) {
+  @last.add_all(other.last)
+  @any.add_all(other.any)
+}
+
+pub inline fn Spread.has_all(self, other: Spread) -> Bool {
+  @last.has_all(other.last) and @any.has_all(other.any)
+}
+
+// Carries a spread on through the run that comes next.
+pub inline fn Spread.pass(edit self, run: Pattern) {
+  replace(edit @last, AttributeSet.new()).for_each(read => @add_all(run.from_previous[read]))
+}
+
+// For each attribute, what needs it of the sibling before the run, and of any sibling in the run.
+// Needs that go by way of the run's parent are left out.
+pub data Pattern { from_previous: List<Spread>, from_each: List<Spread> }
+
+// The ways by which an attribute's needs leave a run, from any of its siblings.
+pub data Exits {
+  // What it needs of the sibling before the run.
+  previous: AttributeSet,
+  // What it needs in the run that reads the parent.
+  heirs: AttributeSet,
+}
+
+pub type PatternId = Size
+
+pub const no_siblings: PatternId = 0
+pub const lone_leaf: PatternId = 1
+
+pub type Patterns {
+  reads: List<Reads>,
+  // The attributes of the parent that read each one of the children.
+  parent_readers: List<List<Size>>,
+  // A pattern's id is its position here, and in the exits.
+  ids: Map<Pattern, PatternId> = Map(),
+  exits: List<List<Exits>> = [],
+  joined: Map<(PatternId, PatternId), PatternId> = Map(),
+  parents: Map<PatternId, PatternId> = Map(),
+}
+
+// The attributes have to be numbered in evaluation order.
+pub fn Patterns.new(reads: [Reads]) -> Patterns {
+  var patterns = Patterns { reads, parent_readers: List.filled(reads.size, List<Size>()) }
+  for reader, each in reads {
+    for read in each.children { patterns.parent_readers[read].push(reader) }
+  }
+
+  _ = patterns.id_of(Pattern {
+    from_previous: List.filled_by(reads.size, read => Spread { last: AttributeSet.of([read]) }),
+    from_each: List.filled(reads.size, Spread {}),
+  })
+
+  _ = patterns.parent_of(no_siblings)
+  patterns
+}
+
+pub inline fn Patterns.get(self, id: PatternId) -> read Pattern { @ids.key_at(id) }
+
+pub inline fn Patterns.exits_of(self, id: PatternId, attribute: Size) -> read Exits {
+  @exits[id][attribute]
+}
+
+pub inline fn Patterns.parent_reads(self, heir: Size) -> [Size] { @reads[heir].parent }
+
+// Returns the attributes of a node that need any of some attributes of its children.
+pub fn Patterns.raised(self, node: PatternId, of_children: AttributeSet) -> AttributeSet {
+  var raised = AttributeSet.new()
+  of_children.for_each(read => {
+    for reader in @parent_readers[read] { raised.add_all(@get(node).from_each[reader].any) }
+  })
+
+  raised
+}
+
+// Returns the pattern of one run that's followed by another.
+pub fn Patterns.join(edit self, first: PatternId, second: PatternId) -> PatternId {
+  if first == no_siblings { return second }
+  if second == no_siblings { return first }
+  if @joined.get((first, second)) is some(id) { return id }
+
+  var pattern = copy @get(first)
+  for edit spread in pattern.from_previous { spread.pass(@get(second)) }
+  for read, edit spread in pattern.from_each {
+    spread.pass(@get(second))
+    spread.add_all(@get(second).from_each[read])
+  }
+
+  id = @id_of(pattern)
+  @joined[(first, second)] = id
+  id
+}
+
+// Returns the pattern of a node by itself, given that of all its children.
+pub fn Patterns.parent_of(edit self, children: PatternId) -> PatternId {
+  if @parents.get(children) is some(id) { return id }
+
+  count = @reads.size
+  var from_each = List.filled_by(count, read => Spread.of_one(AttributeSet.of([read])))
+  var from_previous = List.filled(count, Spread {})
+
+  // What needs a value of the same node comes later in the order, and so is complete by now.
+  for reader in reverse 0..count {
+    spread = copy from_each[reader]
+    for read in @reads[reader].previous { from_previous[read].add_all(spread) }
+    for read in @reads[reader].own { from_each[read].add_all(spread) }
+    for read in @reads[reader].children {
+      @exits_of(children, read).heirs.for_each(heir => {
+        for given in @parent_reads(heir) { from_each[given].add_all(spread) }
+      })
+    }
+  }
+
+  id = @id_of(Pattern { from_previous, from_each })
+  @parents[children] = id
+  id
+}
+
+fn Patterns.id_of(edit self, take pattern: Pattern) -> PatternId {
+  if @ids.get(pattern) is some(id) { return id }
+
+  none_yet = Exits { previous: AttributeSet.new(), heirs: AttributeSet.new() }
+  var exits = List.filled(@reads.size, none_yet)
+  for read, reads in @reads {
+    pattern.from_previous[read].any.for_each(reader => exits[reader].previous.add(read))
+    if reads.parent.is_empty() { continue }
+    pattern.from_each[read].any.for_each(reader => exits[reader].heirs.add(read))
+  }
+
+  @exits.push(exits)
+  id = @ids.size
+  @ids[pattern] = id
+  id
+}
