@@ -123,5 +123,5 @@ fn Engine.owe_readers(edit self, changed: Size) {
     (slot, attribute) => @reads_from(slot, attribute, at, changed),
   )
 
-  @backlog.owe_readers(@shape, @agenda.walk.word.slot(), changed, @schema.readers[changed])
+  @backlog.owe_readers(@shape, @agenda.walk.word.slot(), @schema.readers[changed])
 }

@@ -46,23 +46,22 @@ pub fn AttributeSet.remove(edit self, attribute: Size) -> Bool {
   true
 }
 
-pub inline fn AttributeSet.any(self, test: fn(Size) -> Bool) -> Bool {
-  for i in 0..=@high.size {
-    var word = if i == 0 { @low } else { @high[i - 1] }
-    while word != 0 {
-      if test(64 * i + word.trailing_zeros()) { return true }
-      word &= word - 1
+pub inline fn AttributeSet.iter(self) -> Members { Members { word: @low, high: @high } }
+
+// A set's attributes, from the lowest.
+pub type Members { word: u64, high: [u64], words_done: Size = 0 }
+
+pub Members is Iterator {
+  inline fn next(edit self) -> Size? {
+    while @word == 0 {
+      @word = try @high.get(@words_done)
+      @words_done += 1
     }
+
+    attribute = 64 * @words_done + @word.trailing_zeros()
+    @word &= @word - 1
+    Size(attribute)
   }
-
-  false
-}
-
-pub inline fn AttributeSet.for_each(self, visit: fn(Size)) {
-  _ = @any(attribute => {
-    visit(attribute)
-    false
-  })
 }
 
 fn AttributeSet.word(self, attribute: Size) -> edit u64 {

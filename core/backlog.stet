@@ -8,7 +8,6 @@ import ./debts { Debts }
 import ./doubts { Doubts }
 import ./nodes { Node, Slot, root, slot_of }
 import ./order { Reads }
-import ./reach { reaches_of }
 import ./schema { Input, are_within, reads_at }
 import ./seating { finds_children, finds_neighbors }
 import ./shape { Shape }
@@ -36,6 +35,8 @@ pub type Backlog {
   inputs: List<List<Input<Size>>> = [],
   pub readonly debts: Debts,
   doubts: Doubts,
+  // The slots of the nodes that have been removed with debts since the last search.
+  removed: List<Slot> = [],
   pub readonly search: Search,
   // The paused refresh's during an ask, and the failed ask's during a refresh.
   other_search: Search,
@@ -56,14 +57,17 @@ internal fn Backlog.new(reads: [Reads]) -> Backlog {
   }
 }
 
-fn Backlog.set_up(edit self, reads: [Reads]) {
+fn Backlog.set_up(edit self, shape: Shape, reads: [Reads]) {
   proved require reads == @debts.reads
 
   own = List.filled_by(reads.size, each => Size(each))
   all_reads = reads + [Reads { own, children: [@everything] }]
   @inputs = all_reads.map(each => inputs_in_order(each))
-  @doubts = Doubts.new(reaches_of(all_reads))
+  @doubts = Doubts.new(all_reads)
+  @doubts.adopt(shape)
 }
+
+inline fn Backlog.is_set_up(self) -> Bool { not @inputs.is_empty() }
 
 // A search that takes earlier attributes first soon comes to what they need of the parent, and can
 // then skip the rest of a long run of siblings.
@@ -78,15 +82,22 @@ fn inputs_in_order(reads: Reads) -> List<Input<Size>> {
 
 // ## Following edits
 
+// Call this after a node is inserted or moved.
+pub inline fn Backlog.note_arrived(edit self, shape: Shape, slot: Slot) {
+  if @is_set_up() { @doubts.note_arrived(shape, slot) }
+}
+
 // Call this before a node is moved or removed.
 pub inline fn Backlog.note_leaving(edit self, shape: Shape, slot: Slot) {
-  if @is_open { @doubts.set_aside(shape, slot) }
+  if @is_set_up() { @doubts.note_leaving(shape, slot) }
 }
 
 // Call this after a removal, with the slots of the node and its descendants.
 pub inline fn Backlog.note_removed(edit self, slots: [Slot]) {
-  if not @is_open { return }
-  for slot in slots { @doubts.forget(slot) }
+  if not @is_set_up() { return }
+  for slot in slots {
+    if @doubts.forget(slot) { @removed.push(slot) }
+  }
 }
 
 // Opens the backlog if it's closed, and drops what its searches found before some edits.
@@ -94,20 +105,17 @@ internal fn Backlog.catch_up(edit self, shape: Shape, reads: [Reads]) {
   proved require reads == @debts.reads
   claim @is_open, @is_on_track(shape), @keeps_owed(old self, shape)
 
-  if @inputs.is_empty() { @set_up(reads) }
+  if not @is_set_up() { @set_up(shape, reads) }
   @is_open = true
   @search.trail.clear()
   @other_search.trail.clear()
   @debts.catch_up(shape.links.size)
-  for (slot, attribute) in @doubts.catch_up(shape.links.size) {
+  @doubts.catch_up(shape, @debts)
+  for slot in @removed.take() {
     invariant @keeps_owed(old self, shape)
 
-    if not shape.links[slot].is_vacant {
-      @doubts.add(shape, @debts, slot, attribute)
-    } else if attribute == @everything {
-      // That's in doubt at any node that has a debt.
-      for each in 0..@everything { @debts.forget(slot, each) }
-    }
+    if not shape.links[slot].is_vacant { continue }
+    for each in 0..@everything { @debts.forget(slot, each) }
   }
 }
 
@@ -130,7 +138,6 @@ pub fn Backlog.close(edit self) {
   claim not @is_open, @debts.is_empty()
 
   if not @debts.is_empty() { panic("a refresh reaches every owed value") }
-  @doubts.forget_searches()
   @is_open = false
 }
 
@@ -185,7 +192,7 @@ internal fn Backlog.next(edit self, shape: Shape) -> Goal? {
 
     is_owed = @debts.owes(shape.links[goal.slot].parent, goal.slot, goal.attribute)
     @debts.check_off(goal.slot, goal.attribute)
-    @doubts.clear(shape, goal.slot, goal.attribute)
+    @doubts.clear(goal.slot, goal.attribute, is_owed)
     if is_owed { return goal }
   }
 }
@@ -237,67 +244,63 @@ fn Backlog.next_child(edit self, shape: Shape, parent: Slot, read: Size, after: 
     shape.is_live(child) and shape.seating.is_child(child, parent)
   }
 
-  if after is none { @skip_ahead(shape, parent, read) }
-  var next = if after is some(child) { shape.next(child) } else { shape.first_child(parent) }
-  if @doubts.has_given(@debts, parent, read) {
-    while @doubts.sweep_under(@debts, parent, read) is some(swept) {
-      @spell_out(shape, parent, swept)
-    }
-
-    // A doubt that has been left behind is about an attribute that only a later sibling can need.
-    doubted = try @doubts.earliest_child(shape, parent, read)
-    if not (after is some(child) and not shape.comes_before(child, doubted)) { next = doubted }
-  } else if next is none and after is not none {
-    @doubts.note_searched(@debts, parent, read)
+  next = @following(shape, after, read) else @earliest_child(shape, parent, read) else {
+    if read == @everything { @end_sweeps(shape, parent) }
+    return none
   }
 
-  if shape.links[try next].parent != parent { panic("a parent's heaps have only its children") }
+  if shape.links[next].parent != parent { panic("a parent's runs have only its children") }
   next
 }
 
-// Checks off what the children may need of a parent, where that takes no search. If none of them
-// really needs it, they would otherwise all be searched in case one did.
-fn Backlog.skip_ahead(edit self, shape: Shape, parent: Slot, read: Size) {
+// Returns the next sibling if its attribute is in doubt, which is quicker than a search of them
+// all.
+fn Backlog.following(self, shape: Shape, after: Slot?, read: Size) -> Slot? {
+  next = try shape.next(try after)
+  if @doubts.has(shape, @debts, next, read) { next } else { none }
+}
+
+fn Backlog.earliest_child(edit self, shape: Shape, parent: Slot, read: Size) -> Slot? {
   claim @keeps_owed(old self, shape)
 
-  for given in @doubts.needs_of_parent(read) {
-    if @doubts.can_skip(shape, @debts, parent, given)
+  // Checking these off here saves a search that would go down to the children and back up for them.
+  needs = @doubts.needs_of_parent(parent, read)
+  for given in needs.iter() {
+    if not @debts.is_checked(parent, given)
+        and @doubts.can_skip(shape, @debts, parent, given)
         and not @debts.owes(shape.links[parent].parent, parent, given) {
       @debts.check_off(parent, given)
     }
   }
+
+  child = try @doubts.earliest_child(@debts, parent, read)
+  if @debts.is_checked(child, read) { panic("a value that has been checked isn't in doubt") }
+  child
 }
 
-// Replaces a sweep with a debt at each child that it left owing.
-fn Backlog.spell_out(edit self, shape: Shape, parent: Slot, attribute: Size) {
+// Call this once all the values of a parent's children are up to date.
+fn Backlog.end_sweeps(edit self, shape: Shape, parent: Slot) {
   proved require shape.is_live(parent)
   claim @keeps_owed(old self, shape)
 
-  children = shape.children(parent)
-  for done, child in children {
+  swept = @doubts.take_swept(parent)
+  for attribute in swept.iter() {
     invariant @keeps_owed(old self, shape)
-    invariant every each in children[..done] {
-      @debts.has(parent, slot_of(each), attribute) == @debts.has_own(slot_of(each), attribute)
+
+    if shape.children(parent).any(child => @debts.owes(parent, slot_of(child), attribute)) {
+      panic("a refresh reaches every owed value")
     }
 
-    if @debts.owes(parent, slot_of(child), attribute) { @owe(shape, slot_of(child), attribute) }
+    proof finds_children(shape.seating, parent)
+    @debts.end_sweep(parent, attribute)
   }
-
-  proof finds_children(shape.seating, parent)
-  @debts.end_sweep(parent, attribute)
 }
 
 // ## Owing
 
 // Makes the values that read a changed one owed. `readers` has the attributes that read it as their
 // own, as their parent's and so on.
-internal fn Backlog.owe_readers(
-  edit self,
-  shape: Shape,
-  slot: Slot,
-  changed: Size,
-  readers: Reads,
-) {
+internal fn Backlog.owe_readers(edit self, shape: Shape, slot: Slot, readers: Reads) {
   proved require shape.is_live(slot)
   proved require every reader in readers.parent {
     not reads_at(@debts.reads, reader).parent.is_empty()
@@ -311,7 +314,6 @@ internal fn Backlog.owe_readers(
   @owe_each(shape, shape.next(slot), readers.previous)
   @owe_each(shape, shape.links[slot].parent, readers.children)
   @owe_children(shape, slot, readers.parent)
-  @doubts.add_swept(shape, @debts, slot, changed)
 }
 
 fn Backlog.owe_each(edit self, shape: Shape, slot: Slot?, attributes: [Size]) {
@@ -328,23 +330,28 @@ fn Backlog.owe_each(edit self, shape: Shape, slot: Slot?, attributes: [Size]) {
   }
 }
 
-fn Backlog.owe_children(edit self, _shape: Shape, parent: Slot, attributes: [Size]) {
-  spec seating = _shape.seating
+fn Backlog.owe_children(edit self, shape: Shape, parent: Slot, attributes: [Size]) {
+  spec seating = shape.seating
+  proved require shape.is_live(parent)
   proved require every each in attributes { not reads_at(@debts.reads, each).parent.is_empty() }
   claim @adds_owed(
     old self,
-    _shape,
+    shape,
     (each, owed) => seating.is_child(each, parent) and attributes.has(owed),
   )
 
+  // A search only comes to end a sweep that has left some child in doubt.
+  proof finds_neighbors(seating, parent)
+  if shape.first_child(parent) is none { return }
   for done, attribute in attributes {
     invariant @adds_owed(
       old self,
-      _shape,
+      shape,
       (each, owed) => seating.is_child(each, parent) and attributes[..done].has(owed),
     )
 
     @debts.sweep(parent, attribute)
+    @doubts.add_swept(shape, parent, attribute)
   }
 }
 
@@ -352,5 +359,5 @@ fn Backlog.owe(edit self, shape: Shape, slot: Slot, attribute: Size) {
   claim @debts.adds_own(old @debts, slot, attribute)
 
   @debts.add(slot, attribute)
-  @doubts.add_owed(shape, @debts, slot, attribute)
+  @doubts.add(shape, slot, attribute)
 }

@@ -24,9 +24,9 @@ pub type Debts {
   pub readonly width: Size,
   entries: List<Entry> = [],
   open_count: Size = 0,
-  clock: Time = 0,
+  pub readonly clock: Time = 0,
   // A check from before this is out of date, since there have been edits.
-  pub readonly edited_at: Time = 0,
+  edited_at: Time = 0,
   pub readonly reads: ProofOnly<List<Reads>>,
 }
   claim @open_count == @entries.count(entry => entry.is_open())
@@ -70,25 +70,17 @@ pub fn Debts.owes(self, parent: Slot?, slot: Slot, attribute: Size) -> Bool {
   claim result == @has(parent, slot, attribute)
 
   @entry(slot, attribute).is_owed
-    or (parent is some(it) and @is_swept_since(it, attribute, slot, attribute))
+    or (parent is some(it) and @is_swept_since(it, attribute, @entry(slot, attribute).checked_at))
 }
 
 // Whether a value has been found to be up to date since the last edit.
 pub fn Debts.is_checked(self, slot: Slot, attribute: Size) -> Bool {
-  @checked_at(slot, attribute) >= @edited_at and not @entry(slot, attribute).is_owed
+  @entry(slot, attribute).checked_at >= @edited_at and not @entry(slot, attribute).is_owed
 }
 
-pub fn Debts.checked_at(self, slot: Slot, attribute: Size) -> Time {
-  @entry(slot, attribute).checked_at
-}
-
-pub fn Debts.is_swept(self, parent: Slot, attribute: Size) -> Bool {
-  @entry(parent, attribute).swept_at != 0
-}
-
-// Whether a parent's children have been swept since a value of one of them was last checked.
-pub fn Debts.is_swept_since(self, parent: Slot, swept: Size, child: Slot, attribute: Size) -> Bool {
-  @entry(child, attribute).checked_at < @entry(parent, swept).swept_at
+// Whether a parent's children have been made to owe an attribute since some time.
+pub fn Debts.is_swept_since(self, parent: Slot, attribute: Size, time: Time) -> Bool {
+  time < @entry(parent, attribute).swept_at
 }
 
 pub fn Debts.add(edit self, slot: Slot, attribute: Size) {
@@ -113,7 +105,7 @@ internal fn Debts.sweep(edit self, parent: Slot, attribute: Size) {
   @put(parent, attribute, Entry { ..@entry(parent, attribute), swept_at: @clock })
 }
 
-// Call this once each child that owes the attribute has been added by itself.
+// Call this once no child owes the attribute.
 pub fn Debts.end_sweep(edit self, parent: Slot, attribute: Size) {
   claim @differs_at(old self, parent, attribute, Entry {
     ..(old self).at(parent, attribute),

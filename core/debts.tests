@@ -24,7 +24,7 @@ test "a sweep makes each child owe, even one that paid for the last sweep" {
   }
 
   debts.end_sweep(0, 1)
-  expect debts.is_empty() and not debts.is_swept(0, 1)
+  expect debts.is_empty() and not debts.is_swept_since(0, 1, 0)
 }
 
 test "a check lasts until the next edit" {

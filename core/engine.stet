@@ -86,6 +86,7 @@ fn Engine.insert(edit self, gap: Gap, take node_data: Data) -> Slot {
   spec was = self
   slot = @shape.insert(gap)
   @follow_shifts(proof_only(was.shape))
+  @backlog.note_arrived(@shape, slot)
   @fill(slot, node_data)
   proof reshaping_is_noted(@base, was.view(), @view(), was.edits, @edits)
   slot
@@ -119,6 +120,7 @@ fn Engine.move(edit self, slot: Slot, to: Gap) {
   spec was = self
   @shape.move(slot, to)
   @follow_shifts(proof_only(was.shape))
+  @backlog.note_arrived(@shape, slot)
   proof reshaping_is_noted(@base, was.view(), @view(), @edits, @edits)
 }
 

@@ -24,7 +24,8 @@ pub inline fn Spread.has_all(self, other: Spread) -> Bool {
 
 // Carries a spread on through the run that comes next.
 pub inline fn Spread.pass(edit self, run: Pattern) {
-  replace(edit @last, AttributeSet.new()).for_each(read => @add_all(run.from_previous[read]))
+  before = replace(edit @last, AttributeSet.new())
+  for read in before.iter() { @add_all(run.from_previous[read]) }
 }
 
 // For each attribute, what needs it of the sibling before the run, and of any sibling in the run.
@@ -77,14 +78,19 @@ pub inline fn Patterns.exits_of(self, id: PatternId, attribute: Size) -> read Ex
   @exits[id][attribute]
 }
 
+// Returns the attributes that need another in a run, at any of its siblings.
+pub inline fn Patterns.needing(self, id: PatternId, attribute: Size) -> read AttributeSet {
+  @get(id).from_each[attribute].any
+}
+
 pub inline fn Patterns.parent_reads(self, heir: Size) -> [Size] { @reads[heir].parent }
 
 // Returns the attributes of a node that need any of some attributes of its children.
 pub fn Patterns.raised(self, node: PatternId, of_children: AttributeSet) -> AttributeSet {
   var raised = AttributeSet.new()
-  of_children.for_each(read => {
-    for reader in @parent_readers[read] { raised.add_all(@get(node).from_each[reader].any) }
-  })
+  for read in of_children.iter() {
+    for reader in @parent_readers[read] { raised.add_all(@needing(node, reader)) }
+  }
 
   raised
 }
@@ -121,9 +127,9 @@ pub fn Patterns.parent_of(edit self, children: PatternId) -> PatternId {
     for read in @reads[reader].previous { from_previous[read].add_all(spread) }
     for read in @reads[reader].own { from_each[read].add_all(spread) }
     for read in @reads[reader].children {
-      @exits_of(children, read).heirs.for_each(heir => {
+      for heir in @exits_of(children, read).heirs.iter() {
         for given in @parent_reads(heir) { from_each[given].add_all(spread) }
-      })
+      }
     }
   }
 
@@ -138,9 +144,9 @@ fn Patterns.id_of(edit self, take pattern: Pattern) -> PatternId {
   none_yet = Exits { previous: AttributeSet.new(), heirs: AttributeSet.new() }
   var exits = List.filled(@reads.size, none_yet)
   for read, reads in @reads {
-    pattern.from_previous[read].any.for_each(reader => exits[reader].previous.add(read))
+    for reader in pattern.from_previous[read].any.iter() { exits[reader].previous.add(read) }
     if reads.parent.is_empty() { continue }
-    pattern.from_each[read].any.for_each(reader => exits[reader].heirs.add(read))
+    for reader in pattern.from_each[read].any.iter() { exits[reader].heirs.add(read) }
   }
 
   @exits.push(exits)

@@ -22,11 +22,12 @@ pub data Links {
 
 pub type Runs { pub readonly links: List<Links> }
 
-pub fn Runs.new() -> Runs { Runs { links: [Links {}] } }
+pub fn Runs.new() -> Runs { Runs { links: [] } }
+
+pub fn Runs.grow_to(edit self, slots: Size) { @links.grow_to(slots, Links {}) }
 
 // Adds a child between two that are side by side. Either may be nobody, at that end of the family.
 pub fn Runs.add(edit self, parent: Slot, slot: Slot, previous: Slot, next: Slot) {
-  @links.grow_to(max(parent, slot) + 1, Links {})
   if previous != nobody and @links[previous].later == nobody {
     @links[previous].later = slot
     @links[slot].outer = previous

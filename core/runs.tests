@@ -8,6 +8,7 @@ fn Runs.depth(self, leader: Slot) -> Int {
 test "the touched runs are enough to keep a list of each run's siblings" (seed: Int) {
   var rng = random.new(seed), runs = Runs.new(), siblings = List<Slot>()
   count = 40
+  runs.grow_to(count + 1)
   var members = List.filled(count + 1, List<Slot>())
   for _ in 0..200 {
     slot = Slot(rng.between(1, count))
@@ -35,6 +36,7 @@ test "the touched runs are enough to keep a list of each run's siblings" (seed: 
 
 test "children that are added in order are in few runs" {
   var runs = Runs.new()
+  runs.grow_to(10_001)
   is_reversed = each(false, true)
   for slot in 1..=10_000 {
     last = Slot(slot - 1)
