@@ -8,6 +8,7 @@ import ./debts { Debts }
 import ./doubts { Doubts }
 import ./nodes { Node, Slot, root, slot_of }
 import ./order { Reads }
+import ./running { find_running }
 import ./schema { Input, are_within, reads_at }
 import ./seating { finds_children, finds_neighbors }
 import ./shape { Shape }
@@ -33,6 +34,7 @@ pub type Backlog {
   // Each attribute's inputs, in the order that they're searched. These and the doubts aren't set up
   // until the first ask.
   inputs: List<List<Input<Size>>> = [],
+  is_running: List<Bool> = [],
   pub readonly debts: Debts,
   doubts: Doubts,
   // The slots of the nodes that have been removed with debts since the last search.
@@ -63,6 +65,7 @@ fn Backlog.set_up(edit self, shape: Shape, reads: [Reads]) {
   own = List.filled_by(reads.size, each => Size(each))
   all_reads = reads + [Reads { own, children: [@everything] }]
   @inputs = all_reads.map(each => inputs_in_order(each))
+  @is_running = find_running(reads)
   @doubts = Doubts.new(all_reads)
   @doubts.adopt(shape)
 }
@@ -220,11 +223,12 @@ fn Backlog.next_input(edit self, shape: Shape) -> Goal? {
       :data => panic("data is never owed")
       :own(read) => (some(goal.slot), read)
       :parent(read) => (shape.links[goal.slot].parent, read)
+      :previous(read) if @is_running[read] => (@next_earlier(shape, goal.slot, read, child), read)
       :previous(read) => (shape.previous(goal.slot), read)
       :children(read) => (@next_child(shape, goal.slot, read, child), read)
     }
 
-    @search.trail[last] = if input is :children(_) and source is not none {
+    @search.trail[last] = if source is not none and @has_many(input) {
       Waiting { goal, position, child: source }
     } else {
       Waiting { goal, position: position + 1 }
@@ -234,6 +238,18 @@ fn Backlog.next_input(edit self, shape: Shape) -> Goal? {
       return Goal { slot, attribute: read }
     }
   }
+}
+
+// Whether a search takes an input to stand for the values of many nodes.
+fn Backlog.has_many(self, input: Input<Size>) -> Bool {
+  input is :children(_) or (input is :previous(read) and @is_running[read])
+}
+
+// Returns the next of a node's earlier siblings whose attribute may not be up to date.
+fn Backlog.next_earlier(edit self, shape: Shape, slot: Slot, read: Size, after: Slot?) -> Slot? {
+  if @debts.is_checked(try shape.previous(slot), read) { return none }
+  next = try @next_child(shape, try shape.links[slot].parent, read, after)
+  if shape.comes_before(next, slot) { next } else { none }
 }
 
 // Returns the next of a parent's children whose attribute may not be up to date.
