@@ -20,8 +20,13 @@ part proofs/backlog
 pub data Goal { slot: Slot, attribute: Size }
 
 // A value that's waiting for its inputs. Those before `position` are up to date, and if that one is
-// of the children, so are theirs as far as `child`.
-data Waiting { goal: Goal, position: Size = 0, child: Slot? = none }
+// of many siblings, `child` is the last that was searched. The trail took `steps_back` steps from a
+// sibling to the previous one to get here.
+data Waiting { goal: Goal, position: Size = 0, child: Slot? = none, steps_back: Size = 0 }
+
+// A search that steps back from sibling to sibling looks at all the earlier ones this often, in
+// case it can stop. That costs about as much as this many steps.
+const stride = 16
 
 // The trail starts at the goal, and each of its other values is an input of the one before.
 pub type Search { pub readonly goal: Goal, trail: List<Waiting> = [] }
@@ -180,16 +185,25 @@ internal fn Backlog.next(edit self, shape: Shape) -> Goal? {
   loop {
     invariant @is_on_track(shape), @keeps_owed(old self, shape)
 
-    goal = (try @search.trail.last()).goal
+    Waiting { goal, position, child, steps_back } = try @search.trail.last()
     if @is_checked(goal) {
       _ = @search.trail.pop()
       continue
     }
 
-    can_skip = @doubts.can_skip(shape, @debts, goal.slot, goal.attribute)
+    can_skip = position == 0
+      and child is none
+      and @doubts.can_skip(
+        shape,
+        @debts,
+        goal.slot,
+        goal.attribute,
+        steps_back % stride == stride - 1,
+      )
     if not can_skip and @next_input(shape) is some(input) {
       proof input_is_needed(shape, @debts.reads, @search.goal, goal, input)
-      @search.trail.push(Waiting { goal: input })
+      is_back = input.slot == shape.previous(goal.slot)
+      @search.trail.push(Waiting { goal: input, steps_back: steps_back + Int(is_back) })
       continue
     }
 
@@ -216,7 +230,7 @@ fn Backlog.next_input(edit self, shape: Shape) -> Goal? {
   loop {
     invariant @search.trail.size == last + 1, @search.trail[last].goal == reader
 
-    Waiting { goal, position, child } = @search.trail[last]
+    Waiting { goal, position, child, steps_back } = @search.trail[last]
     input = try @inputs[goal.attribute].get(position)
     proof finds_neighbors(shape.seating, goal.slot)
     (source, read) = match input {
@@ -229,9 +243,9 @@ fn Backlog.next_input(edit self, shape: Shape) -> Goal? {
     }
 
     @search.trail[last] = if source is not none and @has_many(input) {
-      Waiting { goal, position, child: source }
+      Waiting { goal, position, child: source, steps_back }
     } else {
-      Waiting { goal, position: position + 1 }
+      Waiting { goal, position: position + 1, steps_back }
     }
 
     if source is some(slot) and not @debts.is_checked(slot, read) {
@@ -247,9 +261,26 @@ fn Backlog.has_many(self, input: Input<Size>) -> Bool {
 
 // Returns the next of a node's earlier siblings whose attribute may not be up to date.
 fn Backlog.next_earlier(edit self, shape: Shape, slot: Slot, read: Size, after: Slot?) -> Slot? {
-  if @debts.is_checked(try shape.previous(slot), read) { return none }
-  next = try @next_child(shape, try shape.links[slot].parent, read, after)
-  if shape.comes_before(next, slot) { next } else { none }
+  previous = try shape.previous(slot)
+  if @debts.is_checked(previous, read) { return none }
+
+  // This is how a change is handed along, and is quicker than a search of them all.
+  if shape.previous(previous) is some(it) and @debts.is_checked(it, read) { return previous }
+  if @next_child(shape, try shape.links[slot].parent, read, after) is some(next)
+      and shape.comes_before(next, slot) {
+    return next
+  }
+
+  @skip(shape, previous, read)
+  none
+}
+
+// Checks off a value that's known to need no owed one, without a search.
+fn Backlog.skip(edit self, shape: Shape, slot: Slot, attribute: Size) {
+  claim @keeps_owed(old self, shape)
+
+  if @debts.owes(shape.links[slot].parent, slot, attribute) { panic("an owed value is in doubt") }
+  @debts.check_off(slot, attribute)
 }
 
 // Returns the next of a parent's children whose attribute may not be up to date.
@@ -260,32 +291,27 @@ fn Backlog.next_child(edit self, shape: Shape, parent: Slot, read: Size, after: 
     shape.is_live(child) and shape.seating.is_child(child, parent)
   }
 
-  next = @following(shape, after, read) else @earliest_child(shape, parent, read) else {
-    if read == @everything { @end_sweeps(shape, parent) }
-    return none
-  }
+  next = @doubts.following(shape, @debts, after, read)
+    else @earliest_child(shape, parent, read) else {
+      if read == @everything { @end_sweeps(shape, parent) }
+      return none
+    }
 
   if shape.links[next].parent != parent { panic("a parent's runs have only its children") }
   next
 }
 
-// Returns the next sibling if its attribute is in doubt, which is quicker than a search of them
-// all.
-fn Backlog.following(self, shape: Shape, after: Slot?, read: Size) -> Slot? {
-  next = try shape.next(try after)
-  if @doubts.has(shape, @debts, next, read) { next } else { none }
-}
-
 fn Backlog.earliest_child(edit self, shape: Shape, parent: Slot, read: Size) -> Slot? {
   claim @keeps_owed(old self, shape)
+
+  if shape.first_child(parent) is none { return none }
 
   // Checking these off here saves a search that would go down to the children and back up for them.
   needs = @doubts.needs_of_parent(parent, read)
   for given in needs.iter() {
     if not @debts.is_checked(parent, given)
-        and @doubts.can_skip(shape, @debts, parent, given)
-        and not @debts.owes(shape.links[parent].parent, parent, given) {
-      @debts.check_off(parent, given)
+        and @doubts.can_skip(shape, @debts, parent, given, looks_back: true) {
+      @skip(shape, parent, given)
     }
   }
 

@@ -183,21 +183,30 @@ fn Doubts.update_children(edit self, debts: Debts, parent: Slot) -> Slot {
 // ## What a search can skip
 
 // Whether a value needs an owed one in its own subtree, or did.
-pub fn Doubts.has(self, shape: Shape, debts: Debts, slot: Slot, attribute: Size) -> Bool {
+fn Doubts.has(self, shape: Shape, debts: Debts, slot: Slot, attribute: Size) -> Bool {
   Subtree { pattern, doubted, .. } = @subtrees[slot]
   doubted.has(attribute) or @patterns.exits_of(pattern, attribute).heirs
     .iter()
     .any(heir => { debts.owes(shape.links[slot].parent, slot, heir) })
 }
 
-// Whether a value is sure to be up to date, along with all that it needs.
-pub fn Doubts.can_skip(edit self, shape: Shape, debts: Debts, slot: Slot, attribute: Size) -> Bool {
+// Whether a value is sure to be up to date, along with all that it needs. Unless `looks_back`, that
+// also takes what it needs of the previous sibling to have been checked, which is quicker to tell.
+pub fn Doubts.can_skip(
+  edit self,
+  shape: Shape,
+  debts: Debts,
+  slot: Slot,
+  attribute: Size,
+  looks_back: Bool,
+) -> Bool {
   if @has(shape, debts, slot, attribute) { return false }
   parent = shape.links[slot].parent else return true
   exits = @patterns.exits_of(@subtrees[slot].pattern, attribute)
   if exits.heirs.iter().any(heir => not @has_given(debts, parent, heir)) { return false }
   previous = shape.previous(slot) else return true
   if exits.previous.iter().all(read => debts.is_checked(previous, read)) { return true }
+  if not looks_back { return false }
 
   var leader = @update_children(debts, parent), spread = Spread {}
   scan = @scan_for(debts, parent, attribute)
@@ -212,6 +221,15 @@ pub fn Doubts.can_skip(edit self, shape: Shape, debts: Debts, slot: Slot, attrib
     if leader == slot { return not spread.last.has(attribute) }
     leader = later
   }
+}
+
+// Returns the next sibling if it's plain from the two of them that its attribute can't be skipped.
+pub fn Doubts.following(self, shape: Shape, debts: Debts, after: Slot?, attribute: Size) -> Slot? {
+  slot = try after
+  next = try shape.next(slot)
+  if @has(shape, debts, next, attribute) { return next }
+  reads = @patterns.exits_of(@subtrees[next].pattern, attribute).previous
+  if reads.iter().any(read => @has(shape, debts, slot, read)) { next } else { none }
 }
 
 // Returns the earliest of a node's children whose attribute can't be skipped.
