@@ -11,7 +11,7 @@ import ./order { Reads }
 import ./running { find_running }
 import ./schema { Input, are_within, reads_at }
 import ./seating { finds_children, finds_neighbors }
-import ./shape { Shape }
+import ./shape { Gap, Shape }
 import ./stages { Lane }
 
 part proofs/backlog
@@ -72,7 +72,7 @@ fn Backlog.set_up(edit self, shape: Shape, reads: [Reads]) {
   @inputs = all_reads.map(each => inputs_in_order(each))
   @is_running = find_running(reads)
   @doubts = Doubts.new(all_reads)
-  @doubts.adopt(shape)
+  @doubts.start(shape)
 }
 
 inline fn Backlog.is_set_up(self) -> Bool { not @inputs.is_empty() }
@@ -89,6 +89,11 @@ fn inputs_in_order(reads: Reads) -> List<Input<Size>> {
 }
 
 // ## Following edits
+
+// Call this before a node is inserted or moved.
+pub inline fn Backlog.note_opening(edit self, shape: Shape, gap: Gap) {
+  if @is_set_up() { @doubts.note_opening(shape, gap) }
+}
 
 // Call this after a node is inserted or moved.
 pub inline fn Backlog.note_arrived(edit self, shape: Shape, slot: Slot) {
@@ -401,5 +406,5 @@ fn Backlog.owe(edit self, shape: Shape, slot: Slot, attribute: Size) {
   claim @debts.adds_own(old @debts, slot, attribute)
 
   @debts.add(slot, attribute)
-  @doubts.add(shape, slot, attribute)
+  @doubts.add(shape, @debts, slot, attribute)
 }

@@ -2,25 +2,30 @@
 //
 // Doubt only spreads upward from a debt, to the runs and the ancestors that it's in, and so takes
 // no time for a subtree or for siblings. What a value needs from outside its subtree is worked out
-// from the runs' patterns when a search comes to it. A value is only doubted if it did need an owed
-// one, and then it stays in doubt until it's checked.
+// from the runs' patterns when a search comes to it. A doubted value stays so until it's checked.
 
 import ./attribute_sets { AttributeSet }
 import ./debts { Debts, Time }
-import ./nodes { Slot }
+import ./nodes { Slot, root }
 import ./order { Reads }
-import ./patterns { PatternId, Patterns, Spread, lone_leaf, no_siblings }
+import ./patterns { PatternId, Patterns, Spread, no_siblings, unknown_siblings }
 import ./runs { Links, Runs, nobody }
-import ./shape { Shape }
+import ./shape { Gap, Shape }
 
-// A node with its subtree.
-data Subtree {
-  pattern: PatternId = lone_leaf,
-  // The node's attributes that are in doubt from inside it.
+part exploring
+
+// A node in its parent's runs, with its subtree. Until it's explored, it also stands for the later
+// siblings as far as the next member, and none of them owes anything but by a sweep.
+data Member {
+  is_explored: Bool = false,
+  is_reshaped: Bool = false,
+  pattern: PatternId = unknown_siblings,
+  // The node's attributes that are in doubt from inside its subtree.
   doubted: AttributeSet = AttributeSet.new(),
   // The attributes that its children may owe by a sweep.
   swept: AttributeSet = AttributeSet.new(),
-  is_reshaped: Bool = false,
+  // The run that it leads.
+  run: Run = Run {},
 }
 
 // What's in doubt from inside a run. It leaves out the sweeps since it was updated, which all of
@@ -30,136 +35,68 @@ data Run { pattern: PatternId = no_siblings, doubted: Spread = Spread {}, update
 pub type Doubts {
   patterns: Patterns,
   runs: Runs = Runs.new(),
-  subtrees: List<Subtree> = [],
-  // The run that each node leads.
-  led: List<Run> = [],
+  // Each slot's position in `members`. The first of those is never changed, and is for all the
+  // nodes that aren't members.
+  positions: List<Size> = [],
+  members: List<Member> = [Member {}],
   // The nodes whose children, or their patterns, have changed since the last `catch_up`.
   reshaped: List<Slot> = [],
 }
 
-// The attributes have to be numbered in evaluation order. Call `catch_up` before anything else.
+// The attributes have to be numbered in evaluation order.
 pub fn Doubts.new(reads: [Reads]) -> Doubts { Doubts { patterns: Patterns.new(reads) } }
 
-// ## Following edits
-
-// Takes in all the nodes of a tree. From then on, it has to be told of each edit to its shape.
-pub fn Doubts.adopt(edit self, shape: Shape) {
-  @grow_to(shape.links.size)
-  for parent, links in shape.links {
-    if links.is_vacant { continue }
-    var previous = nobody, next = shape.first_child(Slot(parent))
-    while next is some(child) {
-      @runs.add(Slot(parent), child, previous, nobody)
-      (previous, next) = (child, shape.next(child))
-    }
-
-    if previous != nobody { @note_reshaped(Slot(parent)) }
-  }
-}
-
-// Call this after a node is inserted or moved.
-pub fn Doubts.note_arrived(edit self, shape: Shape, slot: Slot) {
-  parent = shape.links[slot].parent else return
-  @grow_to(shape.links.size)
-  @runs.add(parent, slot, shape.previous(slot) else nobody, shape.next(slot) else nobody)
-  @note_reshaped(parent)
-}
-
-// Call this before a node is moved or removed.
-pub fn Doubts.note_leaving(edit self, shape: Shape, slot: Slot) {
-  parent = shape.links[slot].parent else return
-  @runs.remove(parent, slot)
-  @note_reshaped(parent)
-}
-
-// Call this after a removal, for the node and each of its descendants. Returns whether it may have
-// had debts. Its sweeps are kept, since those pass to a node that takes its slot before a search.
-pub fn Doubts.forget(edit self, slot: Slot) -> Bool {
-  @runs.forget(slot)
-  @subtrees[slot].pattern = lone_leaf
-  replace(edit @subtrees[slot].doubted, AttributeSet.new()) != AttributeSet.new()
-}
-
-// Brings the patterns up to date after some edits, and spreads the doubts that have been moved.
-pub fn Doubts.catch_up(edit self, shape: Shape, debts: Debts) {
-  while @reshaped.pop() is some(slot) {
-    @subtrees[slot].is_reshaped = false
-    if shape.links[slot].is_vacant { continue }
-    children = @update_children(debts, slot)
-    pattern = @patterns.parent_of(@led[children].pattern)
-    var doubted = @patterns.raised(
-      pattern,
-      Scan { doubts: self, debts, parent: slot }.through_run(Spread {}, children).any,
-    )
-    for each in @subtrees[slot].doubted.iter() { doubted.add_all(@patterns.needing(pattern, each)) }
-
-    edit subtree = @subtrees[slot]
-    if subtree.pattern == pattern and subtree.doubted == doubted { continue }
-    (subtree.pattern, subtree.doubted) = (pattern, doubted)
-    parent = shape.links[slot].parent else continue
-    @runs.touch(slot)
-    @note_reshaped(parent)
-  }
-}
-
-fn Doubts.grow_to(edit self, slots: Size) {
-  @runs.grow_to(slots)
-  @subtrees.grow_to(slots, Subtree {})
-  @led.grow_to(slots, Run {})
-}
-
-fn Doubts.note_reshaped(edit self, slot: Slot) {
-  if not replace(edit @subtrees[slot].is_reshaped, true) { @reshaped.push(slot) }
-}
+inline fn Doubts.at(self, slot: Slot) -> edit Member { @members[@positions[slot]] }
 
 // ## Raising and clearing doubts
 
 // Doubts an owed value, and all above it that need it.
-pub fn Doubts.add(edit self, shape: Shape, slot: Slot, attribute: Size) {
-  @raise(shape, slot, @patterns.needing(@subtrees[slot].pattern, attribute))
+pub fn Doubts.add(edit self, shape: Shape, debts: Debts, slot: Slot, attribute: Size) {
+  @visit(shape, debts, slot)
+  @raise(shape, slot, @patterns.needing(@at(slot).pattern, attribute))
 }
 
 // Doubts all above a node's children that need what they owe by a sweep.
 pub fn Doubts.add_swept(edit self, shape: Shape, parent: Slot, attribute: Size) {
-  @subtrees[parent].swept.add(attribute)
-  of_children = @patterns.needing(@led[@runs.links[parent].children].pattern, attribute)
-  @raise(shape, parent, @patterns.raised(@subtrees[parent].pattern, of_children))
+  @at(parent).swept.add(attribute)
+  of_children = @patterns.needing(@at(@runs.links[parent].children).run.pattern, attribute)
+  @raise(shape, parent, @patterns.raised(@at(parent).pattern, of_children))
 }
 
 // It stops at a node or a run that has the doubts already, as do all that are above that.
 fn Doubts.raise(edit self, shape: Shape, start: Slot, take attributes: AttributeSet) {
   var slot = start, doubted = attributes
-  while not @subtrees[slot].doubted.has_all(doubted) {
-    @subtrees[slot].doubted.add_all(doubted)
+  while not @at(slot).doubted.has_all(doubted) {
+    @at(slot).doubted.add_all(doubted)
     parent = shape.links[slot].parent else return
     var spread = Spread.of_one(doubted), leader = slot
-    spread.pass(@patterns.get(@led[@runs.links[slot].later].pattern))
+    spread.pass(@patterns.get(@at(@runs.links[slot].later).run.pattern))
     loop {
-      if @led[leader].doubted.has_all(spread) { return }
-      @led[leader].doubted.add_all(spread)
+      if @at(leader).run.doubted.has_all(spread) { return }
+      @at(leader).run.doubted.add_all(spread)
       outer = @runs.links[leader].outer
       if outer == nobody { break }
       if @runs.links[outer].earlier == leader {
-        spread.pass(@patterns.get(@subtrees[outer].pattern))
-        spread.pass(@patterns.get(@led[@runs.links[outer].later].pattern))
+        spread.pass(@patterns.get(@at(outer).pattern))
+        spread.pass(@patterns.get(@at(@runs.links[outer].later).run.pattern))
       }
 
       leader = outer
     }
 
-    (slot, doubted) = (parent, @patterns.raised(@subtrees[parent].pattern, spread.any))
+    (slot, doubted) = (parent, @patterns.raised(@at(parent).pattern, spread.any))
   }
 }
 
 // Call this when a value has been checked. Its runs keep the doubt until a search looks at them.
 pub fn Doubts.clear(edit self, slot: Slot, attribute: Size, was_owed: Bool) {
-  was_doubted = @subtrees[slot].doubted.remove(attribute)
+  was_doubted = @at(slot).doubted.remove(attribute)
   if was_doubted or was_owed { @runs.touch(slot) }
 }
 
 // Returns the attributes that a node's children may owe by a sweep, and forgets them.
 pub fn Doubts.take_swept(edit self, parent: Slot) -> AttributeSet {
-  replace(edit @subtrees[parent].swept, AttributeSet.new())
+  replace(edit @at(parent).swept, AttributeSet.new())
 }
 
 // Updates the touched runs of a node's children, and returns the leader of them all.
@@ -167,13 +104,13 @@ fn Doubts.update_children(edit self, debts: Debts, parent: Slot) -> Slot {
   var done: Slot? = none
   while @runs.next_touched(parent, done) is some(leader) {
     Links { earlier, later, .. } = @runs.links[leader]
-    start = @patterns.join(@led[earlier].pattern, @subtrees[leader].pattern)
-    pattern = @patterns.join(start, @led[later].pattern)
+    start = @patterns.join(@at(earlier).run.pattern, @at(leader).pattern)
+    pattern = @patterns.join(start, @at(later).run.pattern)
 
     scan = Scan { doubts: self, debts, parent }
     doubted =
       scan.through_run(scan.through_child(scan.through_run(Spread {}, earlier), leader), later)
-    @led[leader] = Run { pattern, doubted, updated_at: debts.clock }
+    @at(leader).run = Run { pattern, doubted, updated_at: debts.clock }
     done = leader
   }
 
@@ -184,10 +121,10 @@ fn Doubts.update_children(edit self, debts: Debts, parent: Slot) -> Slot {
 
 // Whether a value needs an owed one in its own subtree, or did.
 fn Doubts.has(self, shape: Shape, debts: Debts, slot: Slot, attribute: Size) -> Bool {
-  Subtree { pattern, doubted, .. } = @subtrees[slot]
-  doubted.has(attribute) or @patterns.exits_of(pattern, attribute).heirs
-    .iter()
-    .any(heir => { debts.owes(shape.links[slot].parent, slot, heir) })
+  Member { pattern, doubted, .. } = @at(slot)
+  if doubted.has(attribute) { return true }
+  heirs = @patterns.exits_of(pattern, attribute).heirs
+  heirs.iter().any(heir => debts.owes(shape.links[slot].parent, slot, heir))
 }
 
 // Whether a value is sure to be up to date, along with all that it needs. Unless `looks_back`, that
@@ -200,9 +137,10 @@ pub fn Doubts.can_skip(
   attribute: Size,
   looks_back: Bool,
 ) -> Bool {
+  @visit(shape, debts, slot)
   if @has(shape, debts, slot, attribute) { return false }
   parent = shape.links[slot].parent else return true
-  exits = @patterns.exits_of(@subtrees[slot].pattern, attribute)
+  exits = @patterns.exits_of(@at(slot).pattern, attribute)
   if exits.heirs.iter().any(heir => not @has_given(debts, parent, heir)) { return false }
   previous = shape.previous(slot) else return true
   if exits.previous.iter().all(read => debts.is_checked(previous, read)) { return true }
@@ -228,7 +166,7 @@ pub fn Doubts.following(self, shape: Shape, debts: Debts, after: Slot?, attribut
   slot = try after
   next = try shape.next(slot)
   if @has(shape, debts, next, attribute) { return next }
-  reads = @patterns.exits_of(@subtrees[next].pattern, attribute).previous
+  reads = @patterns.exits_of(@at(next).pattern, attribute).previous
   if reads.iter().any(read => @has(shape, debts, slot, read)) { next } else { none }
 }
 
@@ -264,7 +202,7 @@ pub fn Doubts.needs_of_parent(self, parent: Slot, attribute: Size) -> AttributeS
 }
 
 fn Doubts.heirs_of(self, parent: Slot, attribute: Size) -> read AttributeSet {
-  @patterns.exits_of(@led[@runs.links[parent].children].pattern, attribute).heirs
+  @patterns.exits_of(@at(@runs.links[parent].children).run.pattern, attribute).heirs
 }
 
 // Whether all that its children's attribute reads of a parent has been checked.
@@ -294,7 +232,7 @@ fn Doubts.scan_for(self, debts: Debts, parent: Slot, attribute: Size) -> Scan {
 
 fn Scan.through_run(self, take spread: Spread, leader: Slot) -> Spread {
   if leader == nobody { return spread }
-  run = @doubts.led[leader]
+  run = @doubts.at(leader).run
   @through(
     spread,
     run.pattern,
@@ -304,7 +242,7 @@ fn Scan.through_run(self, take spread: Spread, leader: Slot) -> Spread {
 }
 
 fn Scan.through_child(self, take spread: Spread, child: Slot) -> Spread {
-  Subtree { pattern, doubted, .. } = @doubts.subtrees[child]
+  Member { pattern, doubted, .. } = @doubts.at(child)
   @through(spread, pattern, Spread.of_one(doubted), each => @debts.owes(@parent, child, each))
 }
 
@@ -319,7 +257,7 @@ inline fn Scan.through(
   spread.pass(pattern)
   spread.add_all(doubted)
   for heir in @waiting.iter() { spread.add_all(pattern.from_each[heir]) }
-  for heir in @doubts.subtrees[@parent].swept.iter() {
+  for heir in @doubts.at(@parent).swept.iter() {
     if owes_sweep(heir) { spread.add_all(pattern.from_each[heir]) }
   }
 

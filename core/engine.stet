@@ -82,6 +82,7 @@ fn Engine.insert(edit self, gap: Gap, take node_data: Data) -> Slot {
   claim @is_tracking(), (old self).has_left(@left_over)
 
   @stop_walking()
+  @backlog.note_opening(@shape, gap)
   @note_around(gap)
   spec was = self
   slot = @shape.insert(gap)
@@ -114,6 +115,7 @@ fn Engine.move(edit self, slot: Slot, to: Gap) {
   claim @is_tracking(), (old self).has_left(@left_over)
 
   @stop_walking()
+  @backlog.note_opening(@shape, to)
   @note_leaving(slot)
   @note_around(to)
   @note_neighbors(slot)

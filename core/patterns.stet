@@ -3,8 +3,9 @@
 // A run is some siblings that are side by side, with their subtrees. Its pattern follows from those
 // of its parts, and even a large tree has few different ones, so each is worked out once.
 
+import graph
 import ./attribute_sets { AttributeSet }
-import ./order { Reads }
+import ./order { Reads, needs_within_subtree }
 
 // The attributes that need something at a run's last sibling, and at any of its siblings.
 pub data Spread { last: AttributeSet = AttributeSet.new(), any: AttributeSet = AttributeSet.new() }
@@ -43,7 +44,9 @@ pub data Exits {
 pub type PatternId = Size
 
 pub const no_siblings: PatternId = 0
-pub const lone_leaf: PatternId = 1
+
+// This has every need that any run could have.
+pub const unknown_siblings: PatternId = 1
 
 pub type Patterns {
   reads: List<Reads>,
@@ -68,8 +71,29 @@ pub fn Patterns.new(reads: [Reads]) -> Patterns {
     from_each: List.filled(reads.size, Spread {}),
   })
 
-  _ = patterns.parent_of(no_siblings)
+  _ = patterns.id_of(pattern_of_all_runs(reads))
   patterns
+}
+
+fn pattern_of_all_runs(reads: [Reads]) -> Pattern {
+  within = needs_within_subtree(reads)
+  readers = graph.Graph
+    .filled_by(reads.size, (edges, attribute) => {
+      for read in within.successors(attribute) { edges.add(read) }
+      for read in reads[attribute].previous { edges.add(read) }
+    })
+    .reversed()
+
+  from_each = List.filled_by(reads.size, read => {
+    Spread.of_one(AttributeSet.of(readers.reachable([read]).map(each => Size(each))))
+  })
+
+  var from_previous = List.filled(reads.size, Spread {})
+  for reader, each in reads {
+    for read in each.previous { from_previous[read].add_all(from_each[reader]) }
+  }
+
+  Pattern { from_previous, from_each }
 }
 
 pub inline fn Patterns.get(self, id: PatternId) -> read Pattern { @ids.key_at(id) }

@@ -5,6 +5,7 @@ import ./samples { random_reads }
 test "a height needs its node's font only if there are children to read it" {
   (font, height) = (Size(0), Size(1))
   var patterns = Patterns.new([Reads { parent: [font] }, Reads { children: [font, height] }])
+  lone_leaf = patterns.parent_of(no_siblings)
   branch = patterns.parent_of(lone_leaf)
   expect not patterns.exits_of(lone_leaf, height).heirs.has(font)
   expect patterns.exits_of(branch, height).heirs.has(font)
@@ -65,13 +66,19 @@ test "a pattern has just the needs that following the inputs finds" {
     run = forest.children[0][1..]
     var patterns = Patterns.new(reads)
     id = forest.pattern_of(edit patterns, edit rng, run)
+    (exact, widest) = (patterns.get(id), patterns.get(unknown_siblings))
+    for read in 0..reads.size {
+      expect widest.from_previous[read].has_all(exact.from_previous[read])
+      expect widest.from_each[read].has_all(exact.from_each[read])
+    }
+
     for reader in 0..reads.size {
       needs = run.map(node => forest.needs(reads, (node, reader)))
       exits = patterns.exits_of(id, reader)
       for read in 0..reads.size {
         before = needs.map(needed => needed.has((1, read)))
         inside = needs.map(needed => run.any(node => needed.has((node, read))))
-        Pattern { from_previous, from_each } = patterns.get(id)
+        Pattern { from_previous, from_each } = exact
         expect from_previous[read].last.has(reader) == before.last()
         expect from_previous[read].any.has(reader) == before.has(true)
         expect from_each[read].last.has(reader) == inside.last()

@@ -26,16 +26,16 @@ pub fn Runs.new() -> Runs { Runs { links: [] } }
 
 pub fn Runs.grow_to(edit self, slots: Size) { @links.grow_to(slots, Links {}) }
 
-// Adds a child between two that are side by side. Either may be nobody, at that end of the family.
-pub fn Runs.add(edit self, parent: Slot, slot: Slot, previous: Slot, next: Slot) {
-  if previous != nobody and @links[previous].later == nobody {
-    @links[previous].later = slot
-    @links[slot].outer = previous
-  } else if next != nobody {
-    @links[next].earlier = slot
-    @links[slot].outer = next
-  } else {
+// Adds a child after another, or first if `previous` is nobody.
+pub fn Runs.add(edit self, parent: Slot, slot: Slot, previous: Slot) {
+  var outer = previous
+  var next = if previous == nobody { @links[parent].children } else { @links[previous].later }
+  while next != nobody { (outer, next) = (next, @links[next].earlier) }
+  @links[slot].outer = outer
+  if outer == nobody {
     @links[parent].children = slot
+  } else {
+    @part(outer, is_earlier: outer != previous) = slot
   }
 
   @touch(slot)
@@ -61,6 +61,17 @@ pub fn Runs.remove(edit self, parent: Slot, slot: Slot) {
 
 // Call this for each node of a removed subtree, once its top has been taken out.
 pub fn Runs.forget(edit self, slot: Slot) { @links[slot] = Links {} }
+
+// Returns the last of a parent's children that passes a test, if all that do are at the start.
+pub fn Runs.last_where(self, parent: Slot, test: fn(Slot) -> Bool) -> Slot {
+  var found = nobody, leader = @links[parent].children
+  while leader != nobody {
+    if test(leader) { found = leader }
+    leader = @part(leader, is_earlier: found != leader)
+  }
+
+  found
+}
 
 // Notes that something has changed in each run that a child is in.
 pub fn Runs.touch(edit self, slot: Slot) {

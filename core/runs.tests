@@ -16,8 +16,9 @@ test "the touched runs are enough to keep a list of each run's siblings" (seed: 
       runs.remove(root, siblings.remove(position))
     } else {
       position = rng.below(siblings.size + 1)
-      (previous, next) = (siblings.get(position - 1), siblings.get(position))
-      runs.add(root, slot, previous else nobody, next else nobody)
+      previous = siblings.get(position - 1) else nobody
+      expect runs.last_where(root, each => siblings[..position].has(each)) == previous
+      runs.add(root, slot, previous)
       siblings.insert(position, slot)
     }
 
@@ -39,12 +40,7 @@ test "children that are added in order are in few runs" {
   runs.grow_to(10_001)
   is_reversed = each(false, true)
   for slot in 1..=10_000 {
-    last = Slot(slot - 1)
-    if is_reversed {
-      runs.add(root, slot, nobody, last)
-    } else {
-      runs.add(root, slot, last, nobody)
-    }
+    runs.add(root, slot, if is_reversed { nobody } else { slot - 1 })
   }
 
   expect runs.depth(runs.links[root].children) < 45

@@ -4,6 +4,7 @@
 import random
 import runtime
 import treeflow { Input, Inputs, Node, Tree }
+import ./document { Attribute, Block, Layout, new_document }
 
 type Declared = List<List<Input<Int>>>
 
@@ -182,6 +183,7 @@ fn steps_so_far() -> Int {
 fn Trial.repeat_an_ask(edit self) {
   change = if @rng.chance(0.6) { Edit.keystroke } else { Edit.all[@rng.below(Edit.all.size)] }
   (edited, wanted, attribute) = (@any_node(), @any_node(), @rng.below(@declared.size))
+  refreshes = @rng.chance(0.2)
   var added: Node? = none, computed_before = 0
   for round in 0..6 {
     started = steps_so_far()
@@ -193,6 +195,7 @@ fn Trial.repeat_an_ask(edit self) {
     allowed = steps_allowed * (2 + @computed + computed_before)
     if round > 0 { expect steps_so_far() - started <= allowed }
     computed_before = @computed
+    if refreshes { @refresh() }
   }
 }
 
@@ -208,4 +211,18 @@ test "an ask takes steps for what it computes, whatever the attributes" {
 
     trial.repeat_an_ask()
   }
+}
+
+test "a tree's first ask takes no steps for the nodes that it doesn't come near" {
+  var document = new_document(), layout = Layout {}
+  root = document.root()
+  lines = List.filled_by(10 * sibling_count, _ => document.insert(:last_in(root), Block {}))
+  _ = document.refresh((each, inputs) => layout.evaluate(each, inputs))
+  wanted = each((root, Attribute.height), (lines[lines.size - 1], Attribute.top))
+  started = steps_so_far()
+  document.set(lines[sibling_count], Block { font: 10 })
+  _ = document.ask([wanted], (each, inputs) => layout.evaluate(each, inputs))
+
+  // Making room for the tree's debts takes a few steps for each node, though hardly any time.
+  expect steps_so_far() - started < 30 * lines.size
 }

@@ -67,7 +67,10 @@ fn random_declarations(edit rng: random.Rng) -> List<List<Input<Int>>> {
 // Returns dozens of attributes. Most of what they read comes earlier, or they'd all be circular.
 fn many_declarations(edit rng: random.Rng) -> List<List<Input<Int>>> {
   count = rng.between(12, 40)
+  ordered_declarations(edit rng, count)
+}
 
+fn ordered_declarations(edit rng: random.Rng, count: Size) -> List<List<Input<Int>>> {
   // Without the reads that go back down the tree, many attributes share a visit.
   turn = if rng.chance(0.5) { count } else { rng.below(count) }
   List.filled_by(count, reader => List.filled_by(rng.below(6), _ => match rng.below(5) {
@@ -584,6 +587,35 @@ test "asks keep every rule among a hundred siblings" {
 test "asks keep every rule with values and data that own memory, or are optional" {
   set_time_limit(120s)
   for seed in 0..40 { run_asking_trial<Parcel?>(seed, 10, 40) }
+}
+
+// A first ask in a tree that's up to date knows nothing yet of the nodes that edits haven't
+// touched.
+test "asks keep every rule in a tree that was refreshed before the first of them" {
+  set_time_limit(120s)
+  var trial = Trial<Int>.new(each(0..300), (edit rng) => if rng.chance(0.5) {
+    tangled_declarations(edit rng)
+  } else {
+    random_declarations(edit rng)
+  })
+
+  trial.insert()
+  if trial.rng.chance(0.6) { trial.crowded = trial.model.children.keys() }
+  for _ in 0..trial.rng.between(20, 70) { trial.insert() }
+  trial.refresh(Int.max_value())
+  (trial.asks, trial.selections) = (20.0, 1.0)
+  trial.run(0, 25)
+}
+
+test "asks keep every rule with more attributes than a word has bits" {
+  set_time_limit(120s)
+  var trial = Trial<Int>.new(each(0..8), (edit rng) => {
+    count = rng.between(60, 140)
+    ordered_declarations(edit rng, count)
+  })
+
+  trial.asks = 12.0
+  trial.run(12, 40)
 }
 
 fn run_selecting_trial<T: Payload>(seed: Int, inserts: Int, steps: Int) {
