@@ -60,6 +60,19 @@ pub fn Doubts.catch_up(edit self, shape: Shape, debts: Debts) {
     @runs.touch(slot)
     @note_reshaped(parent)
   }
+
+  if @patterns.work_done() > @members.size + spare_patterns { @drop_unused_patterns() }
+}
+
+// Most attributes never come near this many, but edits can keep making new patterns for some.
+const spare_patterns = 256
+
+fn Doubts.drop_unused_patterns(edit self) {
+  var ids = @members.flat_map(member => [member.pattern, member.run.pattern].list())
+  @patterns.keep_only(edit ids)
+  for i, edit member in @members {
+    (member.pattern, member.run.pattern) = (ids[2 * i], ids[2 * i + 1])
+  }
 }
 
 // Gets a node ready to be doubted or searched.

@@ -162,6 +162,17 @@ pub fn Patterns.parent_of(edit self, children: PatternId) -> PatternId {
   id
 }
 
+// Counts the times that a pattern has been worked out.
+pub fn Patterns.work_done(self) -> Int { @joined.size + @parents.size }
+
+// Forgets all the patterns but some, and changes their ids.
+pub fn Patterns.keep_only(edit self, edit kept: [PatternId]) {
+  earlier = replace(edit @ids, Map())
+  (@exits, @joined, @parents) = ([], Map(), Map())
+  for id in [no_siblings, unknown_siblings] { _ = @id_of(earlier.key_at(id)) }
+  for edit id in kept { id = @id_of(earlier.key_at(id)) }
+}
+
 fn Patterns.id_of(edit self, take pattern: Pattern) -> PatternId {
   if @ids.get(pattern) is some(id) { return id }
 

@@ -1,0 +1,47 @@
+import random
+import ./debts { Debts }
+import ./nodes { slot_of }
+
+test "edits that keep making new patterns don't keep taking more memory" {
+  // What these need depends on the exact depths and positions of the nodes.
+  reads = List.filled_by(24, reader => match reader % 3 {
+    _ if reader < 2 => Reads {}
+    0 => Reads { previous: [reader - 1], children: [reader - 2] }
+    1 => Reads { parent: [reader - 1], previous: [reader - 2] }
+    else => Reads { children: [reader - 1], parent: [reader - 2] }
+  })
+
+  var rng = random.new(1), shape = Shape.new(), doubts = Doubts.new(reads)
+  for slot in 1..40 {
+    _ = shape.insert(shape.gap_at(:last_in(shape.node(Slot(slot / 3)))))
+  }
+
+  var debts = Debts.new(reads.size, proof_only(reads)), drops = 0
+  debts.catch_up(40)
+  doubts.start(shape)
+  for _ in 0..1000 {
+    (slot, parent) = (Slot(rng.between(1, 39)), Slot(rng.below(12)))
+    gap = shape.gap_for_move(slot, :last_in(shape.node(parent))) catch _ { continue }
+    doubts.note_opening(shape, gap)
+    doubts.note_leaving(shape, slot)
+    shape.move(slot, gap)
+    doubts.note_arrived(shape, slot)
+    before = doubts.patterns.work_done()
+    doubts.catch_up(shape, debts)
+    drops += Int(doubts.patterns.work_done() < before)
+    expect doubts.patterns.work_done() <= 41 + spare_patterns
+  }
+
+  expect drops > 0
+  var fresh = Doubts.new(reads)
+  fresh.start(shape)
+  for slot in 0..40 {
+    fresh.visit(shape, debts, slot)
+    doubts.visit(shape, debts, slot)
+  }
+
+  for slot in 0..40 {
+    expect doubts.patterns.get(doubts.at(slot).pattern)
+      == fresh.patterns.get(fresh.at(slot).pattern)
+  }
+}
