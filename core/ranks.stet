@@ -10,9 +10,12 @@ pub type Rank = Int where 0 <= it < 1 << rank_bits
 // A new last block is ranked this far from the one before it, to leave room for more.
 const rank_stride = 1 << 30
 
-// Ranks a block that has just been added after another.
+// Ranks a block that has just been added after another, and has had that one's rank so far.
 fn Seating.rank(edit self, id: BlockId) {
-  claim differ_only_in_rank(old @blocks, @blocks)
+  proved require @is_ranked(), @has_matching_links(), @is_used(id), not @is_used(no_block)
+  proved require @block(id).previous != no_block
+  claim differ_only_in_rank(old @blocks, @blocks), @is_ranked()
+  claim @block(no_block) == (old self).block(no_block)
 
   Block { previous, next, .. } = @blocks[id]
   low = @blocks[previous].rank
@@ -27,7 +30,9 @@ fn Seating.rank(edit self, id: BlockId) {
 // blocks evenly. Larger ranges have to be sparser, which keeps the amortized cost logarithmic
 // (Bender et al., "Two simplified algorithms for maintaining order in a list").
 fn Seating.spread_ranks(edit self, id: BlockId, near: Rank) {
-  claim differ_only_in_rank(old @blocks, @blocks)
+  proved require @is_ranked(), @has_matching_links(), @is_used(id), not @is_used(no_block)
+  claim differ_only_in_rank(old @blocks, @blocks), @is_ranked()
+  claim @block(no_block) == (old self).block(no_block)
 
   var first = id, last = id, count = 1, bits = 0, start = 0
   while bits < rank_bits and count >= 1 << (bits / 2) {
@@ -48,7 +53,22 @@ fn Seating.spread_ranks(edit self, id: BlockId, near: Rank) {
   spacing = (1 << bits) / count
   var block = first
   for position in 0..count {
+    invariant differ_only_in_rank(old @blocks, @blocks), @is_ranked_but_for(block)
+    invariant @block(no_block) == (old self).block(no_block)
+
+    if block == no_block { panic("the range's blocks have been counted") }
     @blocks[block].rank = start + position * spacing + spacing / 2
+    @check_rank(block)
     block = @blocks[block].next
+  }
+
+  @check_rank(block)
+}
+
+// An ask relies on the ranks to tell which siblings a value needs.
+fn Seating.check_rank(self, id: BlockId) {
+  previous = @blocks[id].previous
+  if previous != no_block and @blocks[previous].rank > @blocks[id].rank {
+    panic("ranks are spread in the order of their blocks")
   }
 }

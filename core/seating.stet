@@ -511,6 +511,7 @@ inline fn Seating.take_block(edit self, capacity: Count, role: ProofOnly<Role>) 
 // Adds an empty block to a parent's chain. `previous` is `no_block` only if the chain is empty.
 fn Seating.add_block(edit self, parent: Slot, previous: BlockId, capacity: Count) -> BlockId {
   proved require @has_room_apart(), @has_sound_chains(), @knows_head(parent), is_capacity(capacity)
+  proved require @is_ranked()
   proved require if previous == no_block {
     @head(parent) == no_block
   } else {
@@ -519,6 +520,7 @@ fn Seating.add_block(edit self, parent: Slot, previous: BlockId, capacity: Count
 
   claim @has_room_apart(), @has_sound_chains(), @has_relinked(old self, parent)
   claim @has_added(old self, result, parent, previous), @block(result).capacity == capacity
+  claim @is_ranked()
 
   seat = @spots[parent].seat
   @double_positions()
@@ -538,9 +540,14 @@ fn Seating.add_block(edit self, parent: Slot, previous: BlockId, capacity: Count
 
   @join(seat, id, @blocks[previous].next)
   @join(seat, previous, id)
+  @blocks[id].rank = @blocks[previous].rank
+  spec linked = self
+  proof linking_keeps_chains(spread, self, parent, previous, id)
+  proof links_match(spread)
+  proof links_match(self)
   @rank(id)
   proof room_is_kept(taken, self)
-  proof linking_keeps_chains(spread, self, parent, previous, id)
+  proof chains_are_kept(linked, self)
   id
 }
 
@@ -560,10 +567,12 @@ fn Seating.remove_block(edit self, parent: Slot, id: BlockId) {
   proved require @has_room_apart(),
     @has_sound_chains(),
     @knows_head(parent),
-    @is_in_chain(id, parent)
+    @is_in_chain(id, parent),
+    @is_ranked()
   claim @has_room_apart(), @has_sound_chains(), @has_relinked(old self, parent)
-  claim @has_removed(old self, id)
+  claim @has_removed(old self, id), @is_ranked()
 
+  proof links_match(self)
   seat = @spots[parent].seat
   @join(seat, @blocks[id].previous, @blocks[id].next)
   @heads = proof_only(@heads.with_item_at(parent, @occupant(seat).children))

@@ -3,7 +3,7 @@
 import ./nodes { Generation, Node, NodeWord, Slot, generation_of, node_in, retired, root, slot_of }
 import ./seating {
   Seat, Seating, Spot, chain_goes_on, chain_starts, finds_children, finds_neighbors,
-  gap_is_between_neighbors, gap_is_kept, no_block, no_seat, siblings_are_ordered,
+  gap_is_between_neighbors, gap_is_kept, no_block, no_seat, ranks_never_fall, siblings_are_ordered,
 }
 
 part proofs/shape, proofs/edited_shapes, proofs/selections
@@ -103,8 +103,15 @@ pub fn Shape.first_child(self, slot: Slot) -> Slot? { @slot_at(@seating.first_ch
 
 // Whether a node comes before one of its siblings.
 pub fn Shape.comes_before(self, slot: Slot, sibling: Slot) -> Bool {
+  claim if result
+      and @seating.is_seated(slot)
+      and @seating.is_child(sibling, @seating.parent_of(slot)) {
+    @seating.is_before(slot, sibling)
+  }
+
   (one, other) = (@seating.spots[slot], @seating.spots[sibling])
   if one.block == other.block { return one.seat < other.seat }
+  proof ranks_never_fall(@seating, other.block, one.block)
   @seating.blocks[one.block].rank < @seating.blocks[other.block].rank
 }
 

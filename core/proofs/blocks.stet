@@ -228,6 +228,42 @@ proof fn unlinking_keeps_chains(was: Seating, now: Seating, parent: Slot, remove
   claim now.has_sound_chains()
 }
 
+// ## Ranks
+
+// No block has a lower rank than the one before it, apart from `pending`, which may be `no_block`.
+spec fn Seating.is_ranked_but_for(self, pending: BlockId) -> Bool {
+  every id: BlockId {
+    if @is_used(id) and id != pending and @block(id).previous != no_block {
+      @block(@block(id).previous).rank <= @block(id).rank
+    }
+  }
+}
+
+spec fn Seating.is_ranked(self) -> Bool { @is_ranked_but_for(no_block) }
+
+spec fn Seating.has_matching_links(self) -> Bool {
+  every id: BlockId {
+    Block { next, previous, .. } = @block(id)
+    if @is_used(id) {
+      (next == no_block or (@is_used(next) and @block(next).previous == id))
+        and (previous == no_block or (@is_used(previous) and @block(previous).next == id))
+    }
+  }
+}
+
+proof fn links_match(seating: Seating) {
+  require seating.has_sound_chains()
+  claim seating.has_matching_links()
+}
+
+pub proof fn ranks_never_fall(seating: Seating, id: BlockId, later: BlockId) {
+  require seating.is_valid()
+  decreases max(seating.role(later).position, 0)
+  claim if seating.is_earlier(id, later) { seating.block(id).rank <= seating.block(later).rank }
+
+  if seating.is_earlier(id, later) { ranks_never_fall(seating, id, seating.block(later).previous) }
+}
+
 // ## Room
 
 // No block or seat is handed out twice.

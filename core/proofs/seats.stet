@@ -53,7 +53,7 @@ pub spec fn Seating.is_valid(self) -> Bool {
 
 // This also holds between the steps of an edit, when a block may be empty.
 spec fn Seating.is_sound(self) -> Bool {
-  @has_room_apart() and @has_sound_chains() and @has_sound_seats()
+  @has_room_apart() and @has_sound_chains() and @is_ranked() and @has_sound_seats()
 }
 
 // Each taken seat has a different node, which knows its seat and its first block of children.
