@@ -8,9 +8,9 @@ import ./debts { Debts }
 import ./doubts { Doubts }
 import ./nodes { Node, Slot, root, slot_of }
 import ./order { Reads }
-import ./running { find_running }
+import ./running { are_running, find_running, is_running, needs_own, runs_by }
 import ./schema { Input, are_within, reads_at }
-import ./seating { finds_children, finds_neighbors }
+import ./seating { finds_children, finds_neighbors, siblings_are_ordered }
 import ./shape { Gap, Shape }
 import ./stages { Lane }
 
@@ -36,19 +36,20 @@ pub type Backlog {
   // One more attribute, which has no value and needs all of a subtree's. A refresh is a search for
   // the root's.
   pub readonly everything: Size,
-  // Each attribute's inputs, in the order that they're searched. These and the doubts aren't set up
-  // until the first ask.
+  // Each attribute's inputs, in the order that they're searched. These, the running attributes and
+  // the doubts aren't set up until the first ask.
   inputs: List<List<Input<Size>>> = [],
   is_running: List<Bool> = [],
   pub readonly debts: Debts,
   doubts: Doubts,
-  // The slots of the nodes that have been removed with debts since the last search.
+  // The slots of the nodes that have been removed since the last search, and may have had debts.
   removed: List<Slot> = [],
   pub readonly search: Search,
   // The paused refresh's during an ask, and the failed ask's during a refresh.
   other_search: Search,
 }
   claim @inputs.is_empty() or are_inputs_of(@inputs, @debts.reads)
+  claim are_running(@is_running, @debts.reads)
   claim are_within(@debts.reads, @debts.reads.size)
 
 internal fn Backlog.new(reads: [Reads]) -> Backlog {
@@ -78,7 +79,7 @@ fn Backlog.set_up(edit self, shape: Shape, reads: [Reads]) {
 inline fn Backlog.is_set_up(self) -> Bool { not @inputs.is_empty() }
 
 // A search that takes earlier attributes first soon comes to what they need of the parent, and can
-// then skip the rest of a long run of siblings.
+// then skip the others that need it.
 fn inputs_in_order(reads: Reads) -> List<Input<Size>> {
   claim every input in result { declares(reads, input) }
 
@@ -196,17 +197,12 @@ internal fn Backlog.next(edit self, shape: Shape) -> Goal? {
       continue
     }
 
-    can_skip = position == 0
-      and child is none
-      and @doubts.can_skip(
-        shape,
-        @debts,
-        goal.slot,
-        goal.attribute,
-        steps_back % stride == stride - 1,
-      )
+    is_new = position == 0 and child is none
+    looks_back = steps_back % stride == stride - 1
+    can_skip = is_new and @doubts.can_skip(shape, @debts, goal.slot, goal.attribute, looks_back)
     if not can_skip and @next_input(shape) is some(input) {
       proof input_is_needed(shape, @debts.reads, @search.goal, goal, input)
+      proof far_input_is_needed(shape, @debts.reads, @search.goal, goal, input)
       is_back = input.slot == shape.previous(goal.slot)
       @search.trail.push(Waiting { goal: input, steps_back: steps_back + Int(is_back) })
       continue
@@ -227,7 +223,9 @@ fn Backlog.next_input(edit self, shape: Shape) -> Goal? {
   claim if result is some(input) and reader is some(it) {
     shape.is_live(input.slot)
       and if it.attribute < @debts.reads.size {
-        input.attribute < @debts.reads.size and is_input(shape, @debts.reads, it, input)
+        input.attribute < @debts.reads.size
+          and (is_input(shape, @debts.reads, it, input)
+            or is_far_input(shape, @debts.reads, it, input))
       }
   }
 
@@ -266,6 +264,13 @@ fn Backlog.has_many(self, input: Input<Size>) -> Bool {
 
 // Returns the next of a node's earlier siblings whose attribute may not be up to date.
 fn Backlog.next_earlier(edit self, shape: Shape, slot: Slot, read: Size, after: Slot?) -> Slot? {
+  proved require shape.is_live(slot)
+  claim @keeps_owed(old self, shape)
+  claim if result is some(earlier) {
+    shape.is_live(earlier) and shape.seating.is_before(earlier, slot)
+  }
+
+  proof finds_neighbors(shape.seating, slot)
   previous = try shape.previous(slot)
   if @debts.is_checked(previous, read) { return none }
 
@@ -296,12 +301,9 @@ fn Backlog.next_child(edit self, shape: Shape, parent: Slot, read: Size, after: 
     shape.is_live(child) and shape.seating.is_child(child, parent)
   }
 
-  next = @doubts.following(shape, @debts, after, read)
-    else @earliest_child(shape, parent, read) else {
-      if read == @everything { @end_sweeps(shape, parent) }
-      return none
-    }
-
+  found = @doubts.following(shape, @debts, after, read) else @earliest_child(shape, parent, read)
+  if found is none and read == @everything { @end_sweeps(shape, parent) }
+  next = try found
   if shape.links[next].parent != parent { panic("a parent's runs have only its children") }
   next
 }

@@ -119,7 +119,7 @@ fn Doubts.update_children(edit self, debts: Debts, parent: Slot) -> Slot {
 
 // ## What a search can skip
 
-// Whether a value needs an owed one in its own subtree, or did.
+// Whether a value is in doubt from inside its node's subtree.
 fn Doubts.has(self, shape: Shape, debts: Debts, slot: Slot, attribute: Size) -> Bool {
   Member { pattern, doubted, .. } = @at(slot)
   if doubted.has(attribute) { return true }

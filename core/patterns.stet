@@ -1,7 +1,7 @@
 // Says exactly which values of a run of siblings need which others, given the run's shape.
 //
 // A run is some siblings that are side by side, with their subtrees. Its pattern follows from those
-// of its parts, and even a large tree has few different ones, so each is worked out once.
+// of its parts, and even a large tree usually has few different ones, so each is worked out once.
 
 import graph
 import ./attribute_sets { AttributeSet }

@@ -81,6 +81,95 @@ proof fn input_is_needed(shape: Shape, reads: [Reads], goal: Goal, reader: Goal,
   }
 }
 
+proof fn own_need_is_needed(shape: Shape, reads: [Reads], goal: Goal, value: Goal, need: Size) {
+  decreases value.attribute
+  claim if is_needed(shape, reads, goal, value) and needs_own(reads, value.attribute, need) {
+    is_needed(shape, reads, goal, Goal { ..value, attribute: need })
+  }
+
+  prove every read in reads_at(reads, value.attribute).own {
+    if is_needed(shape, reads, goal, value)
+        and read < value.attribute
+        and needs_own(reads, read, need) {
+      is_needed(shape, reads, goal, Goal { ..value, attribute: need })
+    }
+  } by {
+    input_is_needed(shape, reads, goal, value, Goal { ..value, attribute: read })
+    if read < value.attribute {
+      own_need_is_needed(shape, reads, goal, Goal { ..value, attribute: read }, need)
+    }
+  }
+}
+
+proof fn previous_is_needed(shape: Shape, reads: [Reads], goal: Goal, value: Goal, previous: Slot) {
+  require is_needed(shape, reads, goal, value), is_running(reads, value.attribute)
+  require shape.seating.previous_of(value.slot) == previous
+  claim is_needed(shape, reads, goal, Goal { ..value, slot: previous })
+
+  prove every reader: Size {
+    every read: Size {
+      if runs_by(reads, value.attribute, reader, read) {
+        is_needed(shape, reads, goal, Goal { ..value, slot: previous })
+      }
+    }
+  } by {
+    input = Goal { slot: previous, attribute: read }
+    own_need_is_needed(shape, reads, goal, value, reader)
+    input_is_needed(shape, reads, goal, Goal { ..value, attribute: reader }, input)
+    own_need_is_needed(shape, reads, goal, input, value.attribute)
+  }
+}
+
+// What needs a running attribute at one of a parent's children needs it at an earlier one.
+proof fn earlier_child_is_needed(
+  shape: Shape,
+  reads: [Reads],
+  goal: Goal,
+  attribute: Size,
+  parent: Slot,
+  earlier: Int,
+  later: Int,
+) {
+  spec children = shape.seating.children_of(parent)
+
+  require is_running(reads, attribute), 0 <= earlier <= later < children.size
+  require is_needed(shape, reads, goal, Goal { slot: children[later], attribute })
+  decreases later
+
+  claim is_needed(shape, reads, goal, Goal { slot: children[earlier], attribute })
+
+  if earlier < later {
+    finds_children(shape.seating, parent)
+    value = Goal { slot: children[later], attribute }
+    previous_is_needed(shape, reads, goal, value, children[later - 1])
+    earlier_child_is_needed(shape, reads, goal, attribute, parent, earlier, later - 1)
+  }
+}
+
+// A value's attribute reads a running one of the previous sibling, which leads to an earlier one.
+spec fn is_far_input(shape: Shape, reads: [Reads], reader: Goal, input: Goal) -> Bool {
+  reads_at(reads, reader.attribute).previous.has(input.attribute)
+    and is_running(reads, input.attribute)
+    and shape.seating.is_before(input.slot, reader.slot)
+}
+
+proof fn far_input_is_needed(shape: Shape, reads: [Reads], goal: Goal, reader: Goal, input: Goal) {
+  claim if is_needed(shape, reads, goal, reader) and is_far_input(shape, reads, reader, input) {
+    is_needed(shape, reads, goal, input)
+  }
+
+  if is_needed(shape, reads, goal, reader) and is_far_input(shape, reads, reader, input) {
+    siblings_are_ordered(shape.seating)
+    parent = shape.seating.parent_of(reader.slot) else root
+    finds_children(shape.seating, parent)
+    children = shape.seating.children_of(parent)
+    (earlier, later) = (children.find(input.slot) else 0, children.find(reader.slot) else 0)
+    prove children[earlier] == input.slot, children[later] == reader.slot, earlier < later
+    input_is_needed(shape, reads, goal, reader, Goal { ..input, slot: children[later - 1] })
+    earlier_child_is_needed(shape, reads, goal, input.attribute, parent, earlier, later - 1)
+  }
+}
+
 // ## Searches
 
 spec fn declares(reads: Reads, input: Input<Size>) -> Bool {
