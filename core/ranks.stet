@@ -54,7 +54,6 @@ fn Seating.spread_ranks(edit self, id: BlockId, near: Rank) {
   var block = first
   for position in 0..count {
     invariant differ_only_in_rank(old @blocks, @blocks), @is_ranked_but_for(block)
-    invariant @block(no_block) == (old self).block(no_block)
 
     if block == no_block { panic("the range's blocks have been counted") }
     @blocks[block].rank = start + position * spacing + spacing / 2

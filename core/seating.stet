@@ -541,13 +541,11 @@ fn Seating.add_block(edit self, parent: Slot, previous: BlockId, capacity: Count
   @join(seat, id, @blocks[previous].next)
   @join(seat, previous, id)
   @blocks[id].rank = @blocks[previous].rank
-  spec linked = self
   proof linking_keeps_chains(spread, self, parent, previous, id)
   proof links_match(spread)
   proof links_match(self)
   @rank(id)
   proof room_is_kept(taken, self)
-  proof chains_are_kept(linked, self)
   id
 }
 

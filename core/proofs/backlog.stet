@@ -114,6 +114,8 @@ proof fn previous_is_needed(shape: Shape, reads: [Reads], goal: Goal, value: Goa
     }
   } by {
     input = Goal { slot: previous, attribute: read }
+
+    // The needs go to the reader, across to the previous sibling, and on to the attribute there.
     own_need_is_needed(shape, reads, goal, value, reader)
     input_is_needed(shape, reads, goal, Goal { ..value, attribute: reader }, input)
     own_need_is_needed(shape, reads, goal, input, value.attribute)
