@@ -28,7 +28,7 @@ data Waiting { goal: Goal, position: Size = 0, child: Slot? = none, steps_back: 
 // case it can stop. That costs about as much as this many steps.
 const stride = 16
 
-// The trail starts at the goal, and each of its other values is an input of the one before.
+// The trail starts at the goal, and each of its other values is needed by the one before.
 pub type Search { pub readonly goal: Goal, trail: List<Waiting> = [] }
 
 pub type Backlog {
@@ -59,7 +59,7 @@ internal fn Backlog.new(reads: [Reads]) -> Backlog {
   Backlog {
     everything: reads.size,
     debts: Debts.new(reads.size + 1, proof_only(reads)),
-    doubts: Doubts.new([]),
+    doubts: Doubts.new(),
     search: Search { goal: Goal { slot: root, attribute: 0 } },
     other_search: Search { goal: Goal { slot: root, attribute: reads.size } },
   }
@@ -72,8 +72,7 @@ fn Backlog.set_up(edit self, shape: Shape, reads: [Reads]) {
   all_reads = reads + [Reads { own, children: [@everything] }]
   @inputs = all_reads.map(each => inputs_in_order(each))
   @is_running = find_running(reads)
-  @doubts = Doubts.new(all_reads)
-  @doubts.start(shape)
+  @doubts.start(shape, all_reads)
 }
 
 inline fn Backlog.is_set_up(self) -> Bool { not @inputs.is_empty() }

@@ -38,13 +38,13 @@ pub type Doubts {
   // Each slot's position in `members`. The first of those is never changed, and is for all the
   // nodes that aren't members.
   positions: List<Size> = [],
-  members: List<Member> = [Member {}],
+  members: List<Member> = [],
   // The nodes whose children, or their patterns, have changed since the last `catch_up`.
   reshaped: List<Slot> = [],
 }
 
-// The attributes have to be numbered in evaluation order.
-pub fn Doubts.new(reads: [Reads]) -> Doubts { Doubts { patterns: Patterns.new(reads) } }
+// This allocates nothing, since a tree may never be asked.
+pub fn Doubts.new() -> Doubts { Doubts { patterns: Patterns.empty() } }
 
 inline fn Doubts.at(self, slot: Slot) -> edit Member { @members[@positions[slot]] }
 

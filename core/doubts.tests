@@ -1,6 +1,4 @@
 import random
-import ./debts { Debts }
-import ./nodes { slot_of }
 
 test "edits that keep making new patterns don't keep taking more memory" {
   // What these need depends on the exact depths and positions of the nodes.
@@ -11,14 +9,14 @@ test "edits that keep making new patterns don't keep taking more memory" {
     else => Reads { children: [reader - 1], parent: [reader - 2] }
   })
 
-  var rng = random.new(1), shape = Shape.new(), doubts = Doubts.new(reads)
+  var rng = random.new(1), shape = Shape.new(), doubts = Doubts.new()
   for slot in 1..40 {
     _ = shape.insert(shape.gap_at(:last_in(shape.node(Slot(slot / 3)))))
   }
 
   var debts = Debts.new(reads.size, proof_only(reads)), drops = 0
   debts.catch_up(40)
-  doubts.start(shape)
+  doubts.start(shape, reads)
   for _ in 0..1000 {
     (slot, parent) = (Slot(rng.between(1, 39)), Slot(rng.below(12)))
     gap = shape.gap_for_move(slot, :last_in(shape.node(parent))) catch _ { continue }
@@ -33,8 +31,8 @@ test "edits that keep making new patterns don't keep taking more memory" {
   }
 
   expect drops > 0
-  var fresh = Doubts.new(reads)
-  fresh.start(shape)
+  var fresh = Doubts.new()
+  fresh.start(shape, reads)
   for slot in 0..40 {
     fresh.visit(shape, debts, slot)
     doubts.visit(shape, debts, slot)

@@ -9,8 +9,11 @@ part of doubts
 // This many siblings on each side are explored with a node, since they share the work on its runs.
 const neighborhood = 4
 
-// Call this once, before anything else. From then on, report each edit to the tree's shape.
-pub fn Doubts.start(edit self, shape: Shape) {
+// Call this once, before anything else, with the attributes in evaluation order. From then on,
+// report each edit to the tree's shape.
+pub fn Doubts.start(edit self, shape: Shape, reads: [Reads]) {
+  @patterns = Patterns.new(reads)
+  @members = [Member {}]
   @make_room(shape, root)
   @open(shape, root)
 }
