@@ -23,6 +23,9 @@ None.
     separate moves.
 12. A list of changes holds memory in proportion to its own length, whatever the size of the tree,
     and whichever calls computed its changes.
+13. Asks don't keep passing over siblings that they compute nothing of, unless my attributes have a
+    relay, as README.md defines it. What's owed and isn't needed isn't paid for again each time.
+14. A program that never asks spends no time or memory on its nodes or values for the sake of asks.
 
 ## Other rules that a user would notice
 - Settled: another neighbor is a changed input. A new parent, a new previous sibling or a different
@@ -47,6 +50,8 @@ None.
   one that only reads `last_child` needs all of the children's values.
 - A program that only calls `value` or `ask`, and never `refresh`, keeps a change for every value
   that it has computed, which can double the tree's memory.
+- Values that don't need each other are computed in no promised order. So which of them a call has
+  finished when its evaluator fails isn't promised either.
 - The list of changes is in no promised order. It has every value of a new node, with no `before`,
   and nothing about a removed node.
 - Moving a node to just before or after itself is allowed, and leaves it where it is.

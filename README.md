@@ -122,23 +122,45 @@ about what the whole would. But unless there has been an ask since the tree was 
 first edit after a failure takes time for all the values that are still stale, and so does the
 refresh that follows it.
 
+A list of changes holds memory for its own length, and at most a few times that, so it's safe to
+keep many of them.
+
 An ask first notes the edits since the last one, as a refresh does, and once notes what a failed
 refresh had left. After that it looks only at values that it needs, and skips the subtrees and
-siblings that nothing owed can affect. So a keystroke and its ask take time for what they compute
-and for the paths from the root down to the edit and to the wanted values, however much else is
-owed. A part of a refresh that follows an edit takes time for the path down to where it stopped.
-Three things cost a pass over some siblings:
-- A value that's handed along from sibling to sibling is traced back to the earliest one that has
-  something owed for it, even if that then comes out the same.
-- After a change to a value that children read of their parent, the first call that needs them all
-  passes over them once.
-- If an earlier sibling's owed value would be needed in a tree of another shape, as when only a
-  node's children read what it takes from its previous sibling, each ask that comes through that
-  family may pass over the later siblings.
+siblings that nothing owed can affect. So a keystroke and its ask take time for what they compute,
+and for the paths from the root down to the edit, to the wanted values and to the computed ones,
+however much else is owed. A step along a path takes time for the logarithm of the number of
+siblings. If one of a node's values needs another only by way of its children, the ask may also
+follow paths down to the descendants that need it. A part of a refresh that follows an edit takes
+time for the path down to where it stopped.
 
-From an ask until a refresh finishes, each value takes about 0.2 µs more to compute, which made a
-whole refresh about seven times slower with a trivial evaluator. A tree that has been asked keeps
-about 65 more bytes for each value and for each node. One that's never asked pays neither.
+Two costs are paid once, and not by each ask:
+- The tree learns what a node's values need when an ask or an edit first comes near it. Until then,
+  an ask may visit the node in case it needs something that's owed, and so may pass over a family
+  and its descendants. What's learned lasts through edits and refreshes.
+- An ask may tidy up after earlier edits and asks, which takes time in proportion to what they did.
+
+**Only a relay can make every ask pass over siblings that it computes nothing of.** To tell whether
+your attributes have one:
+1. Call an attribute *running* if its inputs lead back to it by exactly one `:previous` and any
+   number of `:own`. A `number` that reads `:previous(:number)` is running. So are a `top` that
+   reads `:previous(:bottom)` and a `bottom` that reads `:own(:top)`.
+2. A *relay* is a circle of inputs of any kinds that includes at least one `:previous(a)`, where
+   none of those `a` is running. There's one if `odd` reads only `:previous(:even)` and `even` reads
+   only `:previous(:odd)`. There's also one if `start` reads `:previous(:end)`, and `end` only gets
+   back to `start` by way of `:children` and `:parent`.
+
+An ask that needs a value of a relay may step back through all of the earlier siblings, at about
+0.1 µs each. To avoid that, make one of the `a` running, as by having `end` declare `:own(:start)`.
+
+From an ask until a refresh finishes, each value usually takes about 0.2 µs more to compute, which
+made a whole refresh about seven times slower with a trivial evaluator. A tree that has been asked
+keeps about 25 more bytes for each value, and 230 for each node that an ask or an edit has come
+near. Its inserts, moves and removals take up to a few µs more, and the first in a part of the tree
+takes time for its depth. One that's never asked pays none of this. Needs are worked out for each
+different shape of subtree or run of siblings, and most attributes tell few shapes apart. With 400
+whose needs depended on exact depths and positions, a move and its ask took 7 ms, and a tree of 300
+nodes took 90 MB.
 
 `Tree.new` has to search for an order among attributes that read each other in a circle. The time
 grows with about the cube of their number, and measured up to 0.6 s for 400 in one circle.
@@ -152,9 +174,12 @@ refresh, or 0.2 s in a chain. An insert and its refresh took 2 µs with eight ch
 to 8 ms with a million siblings to add up, and 25 ms in a chain a million deep.
 
 bench/asking.stet asks for one height in a new document of 500,000 nodes. That computes six values,
-and measured 0.14 to 0.26 s, nearly all of it to note the inserts. A keystroke and an ask for the
-total height then took about 5 µs. In a chain a million deep, asking for the deepest font took
-0.5 s. Asking again after an edit took 50 ms, for the path down to it.
+and measured 0.2 to 0.3 s, nearly all of it to note the inserts. A keystroke and an ask for the
+total height then took about 10 µs. In a chain a million deep, asking for the deepest font took
+0.8 s. Asking again after an edit took 0.1 s, for the path down to it.
+
+bench/siblings.stet makes keystrokes among 100,000 siblings, with seven sets of attributes. A
+keystroke and its ask took 1 to 10 µs.
 
 bench/selection.stet reverses 100,000 siblings in one call. That measured about 10 ms, and the
 refresh after it about 7 ms. A million took ten times as long.
@@ -226,10 +251,12 @@ only tested.
 - An evaluator reads only what was declared, and only values that have been computed.
 - A refresh that succeeds has left no stale value behind.
 - When a refresh or an ask picks a node's next child to work on, it is a child of that node.
+- A value that a refresh or an ask checks off without computing it isn't owed.
+- When the numbers that put siblings in order are spread out again, they stay in order.
 - A new tree's plan computes each attribute once.
 
 **Only tested,** on random attributes and edits, against a plain tree that evaluates everything
-afresh. Those tests cover the proved rules too, with up to 40 attributes, several hundred siblings,
+afresh. Those tests cover the proved rules too, with up to 140 attributes, several hundred siblings,
 and values and data that own memory or are optional.
 - An attribute is computed at most once per refresh or ask, and after its inputs.
 - A refresh lists exactly the values that changed, even after asks, or after the evaluator has
@@ -240,4 +267,6 @@ and values and data that own memory or are optional.
 - A selection is refused for the reason that its separate moves would be, one after another. If it
   isn't, a refresh or an ask then computes and gives just what it would after them.
 
-Which attributes are refused as circular is tested against the dependencies in real trees.
+Which attributes are refused as circular is tested against the dependencies in real trees. The steps
+that an ask takes among 2,000 siblings are counted for random attributes that have no relay, and
+lists of changes are weighed after each kind of call.

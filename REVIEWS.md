@@ -1,4 +1,5 @@
 # Reviews
+Bugs 1 and 2 and gaps 3, 5 and 6 have since been mended. The owner has settled gaps 1, 2 and 4.
 
 ## 2027-01-07, at 6441f76
 One bug, which is of speed. No wrong value, wrong list of changes or panic turned up.
