@@ -5,47 +5,32 @@ None.
 
 ## Rules that must always hold
 1. Every value that I read is what a fresh evaluation of the whole tree would give, however long it
-   was owed.
-2. A refresh or an ask computes an attribute of a node at most once, and after everything that it
-   reads.
-3. An attribute is recomputed only if something that it reads has changed.
-4. A subtree that I move keeps nothing from its former ancestors.
-5. A refresh lists every value that differs from the last refresh, once, and no others, whichever
-   call computed it.
-6. My tree stays a tree, and an edit or an ask that is refused changes nothing.
-7. Attributes that could depend on themselves are refused when I declare them, and no others are.
-8. An ask computes nothing but the values that I asked for and those that they need.
-9. With no edit between them, some asks and then a refresh compute just the values that the refresh
-   alone would, once each, and list the same changes.
-10. The nodes of a selection that I move end up side by side, in the order of their last mentions,
-    and all other nodes keep their parents and their order.
-11. After I move a selection, a refresh or an ask computes and gives just what it would after the
-    separate moves.
-12. A list of changes holds memory in proportion to its own length, whatever the size of the tree,
-    and whichever calls computed its changes.
-13. Asks don't keep passing over siblings that they compute nothing of, unless my attributes have a
-    relay, as README.md defines it. What's owed and isn't needed isn't paid for again each time.
-14. A program that never asks spends no time or memory on its nodes or values for the sake of asks.
+   was owed. So a subtree that I move keeps nothing from its former ancestors.
+2. A refresh or an ask recomputes an attribute of a node only if something that it reads has
+   changed. It computes it at most once, and after everything that it reads.
+3. A refresh lists every value that differs from the last refresh, once, and no others, whichever
+   call computed it. The list holds memory in proportion to its own length, whatever the size of the
+   tree.
+4. My tree stays a tree, and an edit or an ask that is refused changes nothing.
+5. Attributes that could depend on themselves are refused when I declare them, and no others are.
+6. An ask computes nothing but the values that I asked for and those that they need. With no edit
+   between them, some asks and then a refresh compute just the values that the refresh alone would,
+   once each, and list the same changes.
+7. The nodes of a selection that I move end up side by side, in the order of their last mentions,
+   and all other nodes keep their parents and their order. A refresh or an ask then computes and
+   gives just what it would after the separate moves.
+8. Asks don't keep passing over siblings that they compute nothing of, unless my attributes have a
+   relay, as README.md defines it. What's owed and isn't needed isn't paid for again each time.
+9. A program that never asks spends no time or memory on its nodes or values for the sake of asks.
 
 ## Other rules that a user would notice
-- Settled: another neighbor is a changed input. A new parent, a new previous sibling or a different
-  list of children is a change, even if their values equal the old ones. The attributes that read
-  them are recomputed once, and nothing beyond them if they come out the same.
-- Settled: equal means unchanged. Data or a value that's `==` to the last one recomputes nothing,
-  even if an evaluator could tell them apart.
-- Settled: attributes may read each other in a circle, unless there is a tree in which a value would
-  depend on itself.
-- Settled: nodes can be removed. What a removed node owed is never computed.
-- Settled: a selection that's refused partway moves no node. The reason that's given is that of the
-  first separate move that would be refused.
-- Settled: after going back to an older copy of a tree, a node that was inserted since may name a
-  different one.
-- Settled: until there has been an ask, an edit between the parts of a refresh takes time for all
-  that's stale.
+- Another neighbor is a changed input. A new parent, a new previous sibling or a different list of
+  children is a change, even if their values equal the old ones. The attributes that read them are
+  recomputed once, and nothing beyond them if they come out the same.
 - Edits that undo each other before the next `refresh`, `value` or `ask` recompute nothing, though
   `get` fails until the tree is refreshed. If an ask or a failed evaluator comes between them, the
   values that were left owed are still computed, once.
-- An ask never changes whether the tree is current, even if it leaves nothing owed.
+- What a removed node owed is never computed.
 - A value needs every input that its attribute declares, whether or not the evaluator reads it. So
   one that only reads `last_child` needs all of the children's values.
 - A program that only calls `value` or `ask`, and never `refresh`, keeps a change for every value
