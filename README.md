@@ -163,7 +163,9 @@ whose needs depended on exact depths and positions, a move and its ask took 7 ms
 nodes took 90 MB.
 
 `Tree.new` has to search for an order among attributes that read each other in a circle. The time
-grows with about the cube of their number, and measured up to 0.6 s for 400 in one circle.
+grows with about the cube of their number, and depends on the order that they're listed in. For 400
+in one circle, most took under 2 s. The slowest that was tried took 10 s: its attributes read the
+parent and the children by turns, and were listed in reverse.
 
 bench/layout.stet lays out a document of 500,000 nodes with seven attributes, and refreshes it after
 each of 325,000 edits. With 25 million changes read, that measured 0.6 to 0.8 s and 175 MB in all.
