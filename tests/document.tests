@@ -8,7 +8,7 @@ pub type Document = Tree<Attribute, Block, Int>
 
 pub fn new_document() -> Document { Document.new(Attribute.all, inputs_of, Block {}) }
 
-fn inputs_of(attribute: Attribute) -> List<Input<Attribute>> {
+pub fn inputs_of(attribute: Attribute) -> List<Input<Attribute>> {
   match attribute {
     :font => [:data, :parent(:font)]
     :height => [:data, :own(:font), :children(:height)]
@@ -71,6 +71,11 @@ pub fn refreshed() -> Sample {
 pub fn Sample.ask(edit self, wanted: [(Node, Attribute)], limit: Int? = none) -> List<Int> {
   @layout = Layout { last_resort: @layout.last_resort, limit }
   @document.ask(wanted, (attribute, inputs) => @layout.evaluate(attribute, inputs))
+}
+
+pub fn Sample.value(edit self, node: Node, wanted: Attribute) -> Int {
+  @layout = Layout { last_resort: @layout.last_resort }
+  @document.value(node, wanted, (attribute, inputs) => @layout.evaluate(attribute, inputs))
 }
 
 pub fn Sample.refresh(edit self, limit: Int? = none) -> List<Change<Attribute, Int>> {
