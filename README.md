@@ -171,7 +171,7 @@ bench/layout.stet lays out a document of 500,000 nodes with seven attributes, an
 each of 325,000 edits. With 25 million changes read, that measured 0.6 to 0.8 s and 175 MB in all.
 The first refresh took about 45 ms, and a keystroke with its refresh under 1 µs.
 
-On a million nodes with three attributes, bench/main.stet measured about 0.1 s for the first
+On a million nodes with three attributes, bench/shapes.stet measured about 0.1 s for the first
 refresh, or 0.2 s in a chain. An insert and its refresh took 2 µs with eight children to a node, 2
 to 8 ms with a million siblings to add up, and 25 ms in a chain a million deep.
 

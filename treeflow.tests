@@ -1,17 +1,19 @@
 import random
 import sim
 import tasks
+import ./fixtures/blocks { Block, Stopped }
 
 // A page of blocks. Font sizes flow down, heights flow up, and each block starts below the last.
-type Attribute = font | height | top
-data Block { font: Int? = none, lines: Int = 0 }
+// Unlike the `top` of fixtures/blocks.stet, `y` is measured from the top of the page, so it flows
+// down as well as along, and a refresh needs a second visit for it.
+type Attribute = font | height | y
 type Page = Tree<Attribute, Block, Int>
 
 fn inputs_of(attribute: Attribute) -> List<Input<Attribute>> {
   match attribute {
     :font => [:data, :parent(:font)]
     :height => [:data, :own(:font), :children(:height)]
-    :top => [:parent(:top), :previous(:top), :previous(:height)]
+    :y => [:parent(:y), :previous(:y), :previous(:height)]
   }
 }
 
@@ -19,9 +21,9 @@ fn lay_out(attribute: Attribute, inputs: Inputs<Attribute, Block, Int>) -> Int {
   match attribute {
     :font => inputs.data().font else inputs.parent(:font) else 10
     :height => inputs.data().lines * inputs.own(:font) + inputs.children(:height).sum()
-    :top => match (inputs.previous(:top), inputs.previous(:height)) {
-      (some(top), some(height)) => top + height
-      else => inputs.parent(:top) else 0
+    :y => match (inputs.previous(:y), inputs.previous(:height)) {
+      (some(y), some(height)) => y + height
+      else => inputs.parent(:y) else 0
     }
   }
 }
@@ -56,7 +58,7 @@ test "values flow down, up and along" {
   Sample { page, heading, title, body, word, .. } = sample()
   expect page.get(title, :font) == 20 and page.get(word, :font) == 10
   expect page.get(body, :height) == 30 and page.get(page.root(), :height) == 50
-  expect page.get(word, :top) == 20
+  expect page.get(word, :y) == 20
   expect page.size() == 6 and page.children(page.root()) == [heading, body]
   expect page.parent(title) == heading and page.parent(page.root()) is none
   expect page.data(heading).font == 20
@@ -70,15 +72,15 @@ test "a refresh with no edits computes and lists nothing" {
 test "an insert is listed with the values that it changes" {
   var Sample { page, paragraph, word, body, .. } = sample()
   first = page.insert(:before(word), Block { lines: 1 })
-  expect page.get(word, :top) fails Stale {}
+  expect page.get(word, :y) fails Stale {}
   expect page.refresh(lay_out) == [
     Change { node: first, attribute: :font, before: none, after: 10 },
     Change { node: first, attribute: :height, before: none, after: 10 },
     Change { node: paragraph, attribute: :height, before: 30, after: 40 },
     Change { node: body, attribute: :height, before: 30, after: 40 },
     Change { node: page.root(), attribute: :height, before: 50, after: 60 },
-    Change { node: first, attribute: :top, before: none, after: 20 },
-    Change { node: word, attribute: :top, before: 20, after: 30 },
+    Change { node: first, attribute: :y, before: none, after: 20 },
+    Change { node: word, attribute: :y, before: 20, after: 30 },
   ]
 }
 
@@ -118,7 +120,7 @@ test "a moved subtree inherits from its new ancestors, and both parents are meas
   var Sample { page, heading, title, body, paragraph, word } = sample()
   page.move(paragraph, :before(title))
   _ = page.refresh(lay_out)
-  expect page.get(word, :font) == 20 and page.get(word, :top) == 0 and page.get(title, :top) == 60
+  expect page.get(word, :font) == 20 and page.get(word, :y) == 0 and page.get(title, :y) == 60
   expect page.get(heading, :height) == 80 and page.get(body, :height) == 0
 }
 
@@ -212,7 +214,7 @@ test "reading an input that wasn't declared is a panic, even where the neighbor 
   input =
     each(Input<Attribute>.data, :own(:font), :parent(:font), :previous(:font), :children(:font))
   expect tasks.isolated(() => {
-    var page = Page.new(Attribute.all, _ => [:parent(:top), :previous(:top)], Block {})
+    var page = Page.new(Attribute.all, _ => [:parent(:y), :previous(:y)], Block {})
     _ = page.refresh((_, inputs) => match input {
       :data => inputs.data().lines
       :own(read) => inputs.own(read)
@@ -287,15 +289,15 @@ test "an equal value isn't a change, but it's the one that's kept" {
 test "a failed refresh keeps a sibling that was waiting for a node that has since moved" {
   var Sample { page, heading, title, body, word, .. } = sample()
   page.set(title, Block { lines: 2 })
-  page.invalidate(:top)
+  page.invalidate(:y)
   expect page.refresh((attribute, inputs) => {
-    if attribute == :top and inputs.node() == heading { fail NegativeLines { node: heading } }
+    if attribute == :y and inputs.node() == heading { fail NegativeLines { node: heading } }
     lay_out(attribute, inputs)
   }) fails NegativeLines { .. }
 
   page.move(heading, :last_in(word))
   calls = computed(edit page)
-  expect calls.has((body, :top)) and calls.has((heading, :top)) and page.get(body, :top) == 0
+  expect calls.has((body, :y)) and calls.has((heading, :y)) and page.get(body, :y) == 0
 }
 
 test "a lone edit reaches every one of several hundred siblings" {
@@ -307,7 +309,7 @@ test "a lone edit reaches every one of several hundred siblings" {
   expect lines.all(line => page.get(line, :font) == 12)
   page.set(lines[0], Block { lines: 2 })
   _ = page.refresh(lay_out)
-  expect page.get(lines[299], :top) == 300 * 12
+  expect page.get(lines[299], :y) == 300 * 12
 }
 
 test "thousands of edits of each kind are dealt with by one refresh, and not again by the next" {
@@ -319,7 +321,7 @@ test "thousands of edits of each kind are dealt with by one refresh, and not aga
     page.move(line, :first_in(page.root()))
   }
 
-  expect computed(edit page).size == 3 * 3000 + 1 and page.get(lines[0], :top) == 2999 * 20
+  expect computed(edit page).size == 3 * 3000 + 1 and page.get(lines[0], :y) == 2999 * 20
   page.set(lines[0], Block { lines: 3 })
   expect Set.of(computed(edit page))
     == Set.of([(lines[0], Attribute.font), (lines[0], :height), (page.root(), :height)])
@@ -372,8 +374,6 @@ test "three hundred attributes that all read each other are declared quickly" {
   expect tree.refresh((attribute, _) => attribute).size == 300
 }
 
-data OutOfTime {}
-
 test "a refresh that's cut into many short ones doesn't start its work again for each" {
   var page = Page.new(Attribute.all, inputs_of, Block {})
   lines = List.filled_by(40_000, _ => page.insert(:last_in(page.root()), Block { lines: 1 }))
@@ -382,12 +382,12 @@ test "a refresh that's cut into many short ones doesn't start its work again for
     var calls = 0
     changes = page.refresh((attribute, inputs) => {
       calls += 1
-      if calls > 5 { fail OutOfTime {} }
+      if calls > 5 { fail Stopped {} }
       lay_out(attribute, inputs)
     }) catch _ {
       continue
     }
   }
 
-  expect changes.size == 3 * 40_001 and page.get(lines[39_999], :top) == 39_999 * 10
+  expect changes.size == 3 * 40_001 and page.get(lines[39_999], :y) == 39_999 * 10
 }

@@ -2,27 +2,9 @@
 // values that computes. Each part has to take under ten seconds.
 
 import random
-import treeflow { Input, Inputs, Node, Tree }
-
-type Attribute = font | height | top
-data Block { font: Int? = none, lines: Int = 0 }
-type Document = Tree<Attribute, Block, Int>
-
-fn inputs_of(attribute: Attribute) -> List<Input<Attribute>> {
-  match attribute {
-    :font => [:data, :parent(:font)]
-    :height => [:data, :own(:font), :children(:height)]
-    :top => [:previous(:top), :previous(:height)]
-  }
-}
-
-fn evaluate(attribute: Attribute, inputs: Inputs<Attribute, Block, Int>) -> Int {
-  match attribute {
-    :font => inputs.data().font else inputs.parent(:font) else 10
-    :height => inputs.data().lines * inputs.own(:font) + inputs.children(:height).sum()
-    :top => (inputs.previous(:top) else 0) + (inputs.previous(:height) else 0)
-  }
-}
+import treeflow { Node, Refusal }
+import /fixtures/blocks { Attribute, Block, Document, Stopped, add_level, evaluate, new_document }
+import ./checks { check, check_time }
 
 // Returns a value, and how many were computed for it.
 fn ask(edit document: Document, node: Node, wanted: Attribute) -> (Int, Int) {
@@ -35,12 +17,10 @@ fn ask(edit document: Document, node: Node, wanted: Attribute) -> (Int, Int) {
   (values[0], calls)
 }
 
-data OutOfTime {}
-
 fn refresh_ten_values(edit document: Document) {
   var calls = 0
   _ = document.refresh((attribute, inputs) => {
-    if calls == 10 { fail OutOfTime {} }
+    if calls == 10 { fail Stopped {} }
     calls += 1
     evaluate(attribute, inputs)
   }) catch _ {}
@@ -50,27 +30,18 @@ fn add_line(edit document: Document, run: Node) {
   document.set(run, Block { lines: document.data(run).lines + 1 })
 }
 
-// Gives each of some nodes children, and returns them all.
-fn add_level(edit document: Document, parents: [Node], count: Size, lines: Int) -> List<Node> {
-  parents.flat_map(parent => {
-    List.filled_by(count, _ => document.insert(:last_in(parent), Block { lines }))
-  })
-}
-
-data Wrong { what: Text }
-
-fn timed(what: Str, is_right: fn() -> Bool fails treeflow.Refusal) {
+fn timed(what: Str, is_right: fn() -> Bool fails Refusal) {
   started = Clock.monotonic()
-  if not is_right() { fail Wrong { what } }
+  check(is_right(), what)
   took = Clock.monotonic() - started
   Console.print("{what}: {took}")
-  if took >= 10s { fail Wrong { what: "the time for {what}" } }
+  check_time(took, what)
 }
 
 const rounds = 20_000
 
 fn edit_a_book() {
-  var book = Document.new(Attribute.all, inputs_of, Block {})
+  var book = new_document()
   chapters = add_level(edit book, [book.root()], 50, 0)
   sections = add_level(edit book, chapters, 20, 0)
   paragraphs = add_level(edit book, sections, 100, 0)
@@ -102,7 +73,7 @@ fn edit_a_book() {
 }
 
 fn ask_in_a_chain() {
-  var chain = Document.new(Attribute.all, inputs_of, Block {}), deepest = chain.root()
+  var chain = new_document(), deepest = chain.root()
   while chain.size() < 1_000_000 { deepest = chain.insert(:last_in(deepest), Block {}) }
   timed("the deepest font", () => ask(edit chain, deepest, :font) == (10, 1_000_000))
   timed("the rest of the chain", () => chain.refresh(evaluate).size == 3 * chain.size())

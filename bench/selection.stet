@@ -1,37 +1,9 @@
 // Times moving large selections, next to the separate moves in a copy of the document, and checks
 // where the nodes end up. Each part has to take under ten seconds.
 
-import treeflow { Input, Inputs, Node, Place, Tree }
-
-type Attribute = font | height | top
-data Block { font: Int? = none, lines: Int = 0 }
-type Document = Tree<Attribute, Block, Int>
-
-fn inputs_of(attribute: Attribute) -> List<Input<Attribute>> {
-  match attribute {
-    :font => [:data, :parent(:font)]
-    :height => [:data, :own(:font), :children(:height)]
-    :top => [:previous(:top), :previous(:height)]
-  }
-}
-
-fn evaluate(attribute: Attribute, inputs: Inputs<Attribute, Block, Int>) -> Int {
-  match attribute {
-    :font => inputs.data().font else inputs.parent(:font) else 10
-    :height => inputs.data().lines * inputs.own(:font) + inputs.children(:height).sum()
-    :top => (inputs.previous(:top) else 0) + (inputs.previous(:height) else 0)
-  }
-}
-
-data Wrong { what: Text }
-
-fn check(is_right: Bool, what: Str) {
-  if not is_right { fail Wrong { what } }
-}
-
-fn add_lines(edit document: Document, parent: Node, count: Size) -> List<Node> {
-  List.filled_by(count, _ => document.insert(:last_in(parent), Block { lines: 1 }))
-}
+import treeflow { Node, Place }
+import /fixtures/blocks { Block, Document, add_level, evaluate, new_document }
+import ./checks { check, check_time }
 
 // Moves a selection to be first in a parent some number of times, and refreshes the document.
 fn drag(edit document: Document, what: Str, selection: [Node], parent: Node, times: Int = 1) {
@@ -53,15 +25,15 @@ fn drag(edit document: Document, what: Str, selection: [Node], parent: Node, tim
     "{what}: moved in {moved - started}, or separately in {Clock.monotonic() - refreshed}, "
       + "and refreshed in {refreshed - moved}"
   )
-  check(refreshed - started < 10s, "the time for {what}")
+  check_time(refreshed - started, what)
   check(document.children(parent) == selection, "the order of {what}")
   check(twin.refresh(evaluate) == changes, "the changes after {what}")
 }
 
 fn reverse_lines(count: Size) {
-  var document = Document.new(Attribute.all, inputs_of, Block {})
+  var document = new_document()
   root = document.root()
-  lines = add_lines(edit document, root, count)
+  lines = add_level(edit document, [root], count, 1)
   _ = document.refresh(evaluate)
   drag(edit document, "{count} lines in reverse", lines.reversed(), root)
   check(document.get(lines[0], :top) == 10 * (count - 1), "the first line's top")
@@ -75,16 +47,16 @@ fn reverse_lines(count: Size) {
 
 // This runs out of time if a call takes time for the subtrees, or for the whole document.
 fn drag_chapters() {
-  var book = Document.new(Attribute.all, inputs_of, Block {})
-  chapters = add_lines(edit book, book.root(), 4)
-  for chapter in chapters { _ = add_lines(edit book, chapter, 250_000) }
+  var book = new_document()
+  chapters = add_level(edit book, [book.root()], 4, 1)
+  _ = add_level(edit book, chapters, 250_000, 1)
   _ = book.refresh(evaluate)
   drag(edit book, "four long chapters, again and again", chapters.reversed(), book.root(), 200_000)
 }
 
 fn drag_down_a_chain() {
-  var chain = Document.new(Attribute.all, inputs_of, Block {}), deepest = chain.root()
-  lines = add_lines(edit chain, deepest, 100)
+  var chain = new_document(), deepest = chain.root()
+  lines = add_level(edit chain, [deepest], 100, 1)
   for _ in 0..1_000_000 { deepest = chain.insert(:last_in(deepest), Block {}) }
   _ = chain.refresh(evaluate)
   drag(edit chain, "100 lines to the end of a chain", lines, deepest)

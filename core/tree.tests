@@ -1,5 +1,6 @@
 import sim
 import tasks
+import /fixtures/blocks { Stopped }
 
 test "a neighbor's value that has gone missing is a panic, and isn't taken for no neighbor" {
   sim.allow_panics(1)
@@ -26,8 +27,6 @@ test "a neighbor's value that has gone missing is a panic, and isn't taken for n
 
   expect found == if is_lost { -1 } else { 7 }
 }
-
-data Stopped {}
 
 test "a value that an evaluator failed at goes back to an open backlog at once" {
   var tree = Tree<Int, Int, Int>.new([0], _ => [], 0)

@@ -3,7 +3,8 @@
 import sim
 import tasks
 import treeflow { Change, Node, Stale }
-import ./document { Block, Document, Sample, Stopped, refreshed, unrefreshed }
+import /fixtures/blocks { Block, Document, Stopped }
+import ./document { Sample, refreshed, unrefreshed }
 
 fn Sample.computed_any_of(self, nodes: [Node]) -> Bool {
   @layout.computed.any(((node, _)) => nodes.has(node))

@@ -1,7 +1,8 @@
 // Each of these runs out of time if a round takes time for the whole document.
 
 import treeflow { Input, Node, Tree }
-import ./document { Attribute, Block, Document, Layout, Stopped, new_document }
+import /fixtures/blocks { Attribute, Block, Document, Stopped, add_level, new_document }
+import ./document { Layout }
 
 const size = 50_000
 const rounds = 10_000
@@ -12,7 +13,7 @@ type Editor { document: Document, root: Node, lines: List<Node> }
 fn flat() -> Editor {
   var document = new_document()
   root = document.root()
-  lines = List.filled_by(size, _ => document.insert(:last_in(root), Block { lines: 1 }))
+  lines = add_level(edit document, [root], size, 1)
   Editor { document, root, lines }
 }
 

@@ -4,7 +4,8 @@
 import random
 import runtime
 import treeflow { Input, Inputs, Node, Tree }
-import ./document { Attribute, Block, Layout, new_document }
+import /fixtures/blocks { Attribute, Block, add_level, new_document }
+import ./document { Layout }
 
 type Declared = List<List<Input<Int>>>
 
@@ -216,7 +217,7 @@ test "an ask takes steps for what it computes, whatever the attributes" {
 test "a tree's first ask takes no steps for the nodes that it doesn't come near" {
   var document = new_document(), layout = Layout {}
   root = document.root()
-  lines = List.filled_by(10 * sibling_count, _ => document.insert(:last_in(root), Block {}))
+  lines = add_level(edit document, [root], 10 * sibling_count, 0)
   _ = document.refresh((each, inputs) => layout.evaluate(each, inputs))
   wanted = each((root, Attribute.height), (lines[lines.size - 1], Attribute.top))
   started = steps_so_far()

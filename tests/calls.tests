@@ -3,7 +3,8 @@
 import sim
 import tasks
 import treeflow { Refusal, Stale }
-import ./document { Attribute, Block, Document, inputs_of, refreshed }
+import /fixtures/blocks { Attribute, Block, Document, inputs_of }
+import ./document { refreshed }
 
 test "a removed node's descendant can't be read, even before a refresh" {
   var s = refreshed()

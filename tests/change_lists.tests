@@ -3,7 +3,8 @@
 import runtime
 import tasks
 import treeflow { Change, Node }
-import ./document { Attribute, Block, Document, Layout, Stopped, new_document }
+import /fixtures/blocks { Attribute, Block, Document, Stopped, add_level, new_document }
+import ./document { Layout }
 
 // The call that computes the values after an edit, ahead of the refresh that lists them.
 type Earlier = nothing | value | ask | part_of_refresh
@@ -29,7 +30,7 @@ fn compute(edit document: Document, call: Earlier) {
 
 fn add_chapter(edit document: Document, lines: Size) -> Node {
   chapter = document.insert(:last_in(document.root()), Block {})
-  for _ in 0..lines { _ = document.insert(:last_in(chapter), Block { lines: 1 }) }
+  _ = add_level(edit document, [chapter], lines, 1)
   chapter
 }
 

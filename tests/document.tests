@@ -1,27 +1,14 @@
-// The document that the tests of asks and of selections use.
+// A small sample of the document in fixtures/blocks.stet, and an evaluator that tests can watch.
 
-import treeflow { Change, Input, Inputs, Node, Tree }
-
-pub type Attribute = font | height | top
-pub data Block { font: Int? = none, lines: Int = 0 }
-pub type Document = Tree<Attribute, Block, Int>
-
-pub fn new_document() -> Document { Document.new(Attribute.all, inputs_of, Block {}) }
-
-pub fn inputs_of(attribute: Attribute) -> List<Input<Attribute>> {
-  match attribute {
-    :font => [:data, :parent(:font)]
-    :height => [:data, :own(:font), :children(:height)]
-    :top => [:previous(:top), :previous(:height)]
-  }
+import treeflow { Change, Inputs, Node }
+import /fixtures/blocks {
+  Attribute, Block, Document, Stopped, default_font, evaluate_with, new_document,
 }
-
-pub data Stopped {}
 
 // An evaluator that records what it computes, and can be made to fail.
 pub data Layout {
   computed: List<(Node, Attribute)> = [],
-  last_resort: Int = 10,
+  last_resort: Int = default_font,
   limit: Int? = none,
 }
 
@@ -32,11 +19,7 @@ pub fn Layout.evaluate(
 ) -> Int {
   if @computed.size == @limit { fail Stopped {} }
   @computed.push((inputs.node(), attribute))
-  match attribute {
-    :font => inputs.data().font else inputs.parent(:font) else @last_resort
-    :height => inputs.data().lines * inputs.own(:font) + inputs.children(:height).sum()
-    :top => (inputs.previous(:top) else 0) + (inputs.previous(:height) else 0)
-  }
+  evaluate_with(@last_resort, attribute, inputs)
 }
 
 // The root `r` has the children `a` and `b`, and they have the others.

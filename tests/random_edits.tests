@@ -3,6 +3,7 @@
 
 import random
 import treeflow { Change, Input, Inputs, Node, Place, Refusal, Stale, Tree }
+import /fixtures/blocks { Stopped }
 import ./model { Cell, Evaluated, Model, Reading, listed, numbers_in }
 import ./payloads { Parcel, Payload }
 
@@ -290,8 +291,6 @@ fn read_inputs<T: Payload>(
   })
 }
 
-data Interrupted {}
-
 // The evaluator. It checks that the tree had a reason to call it, which also rules out a second
 // call, and that every input is already what a fresh evaluation gives.
 fn Ledger.evaluate<T: Payload>(
@@ -302,7 +301,7 @@ fn Ledger.evaluate<T: Payload>(
 ) -> T {
   if @calls_left == 0 {
     @left_over.add_all(@owed)
-    fail Interrupted {}
+    fail Stopped {}
   }
 
   @calls_left -= 1
@@ -382,7 +381,7 @@ fn Trial.ask(edit self, wanted: [Cell], calls_allowed: Int) {
   values = some(@tree.ask(wanted, (attribute, inputs) => {
     expect needed.has((inputs.node(), attribute))
     @ledger.evaluate(@model, attribute, inputs)
-  })) catch Interrupted(_) {
+  })) catch Stopped(_) {
     none
   }
 
@@ -659,7 +658,7 @@ fn refresh_in_parts(
     if parts % 2 == 0 {
       _ = tree.value(model.root, 0, (attribute, inputs) => {
         evaluate_up_to(parts * calls_per_part, edit calls, model, attribute, inputs)
-      }) catch Interrupted(_) {
+      }) catch Stopped(_) {
         continue
       }
     }
@@ -681,7 +680,7 @@ fn evaluate_up_to(
   attribute: Int,
   inputs: Inputs<Int, Int, Int>,
 ) -> Int {
-  if calls == limit { fail Interrupted {} }
+  if calls == limit { fail Stopped {} }
   calls += 1
   model.mix(attribute, read_inputs(model, attribute, inputs))
 }

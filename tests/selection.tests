@@ -1,7 +1,8 @@
 // Small examples of moving a selection, among them the cases of "Move a selection in one call".
 
 import treeflow { Change, Node, Place }
-import ./document { Block, Sample, refreshed }
+import /fixtures/blocks { Block }
+import ./document { Sample, refreshed }
 
 fn Sample.tops(self, nodes: [Node]) -> List<Int> { nodes.map(node => @document.get(node, :top)) }
 

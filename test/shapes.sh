@@ -1,5 +1,5 @@
 #!/bin/sh
 # Runs trees of a million nodes, including one that's that deep and one that's that wide.
 set -e
-stet build bench/main.stet -o tmp/bench
-tmp/bench 1000000
+stet build bench/shapes.stet -o tmp/shapes
+tmp/shapes 1000000

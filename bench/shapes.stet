@@ -3,6 +3,7 @@
 
 import random
 import treeflow { Input, Inputs, Node, Place, Tree }
+import ./checks { check }
 
 // Each node has a weight. `scale` flows down and `total` flows up, and a node's `start` is the
 // weight of all that comes before it.
@@ -29,9 +30,9 @@ fn evaluate(attribute: Attribute, inputs: Inputs<Attribute, Int, Int>) -> Int {
 }
 
 // `crowded` inserts every node at the same spot, which is the worst case for ranking siblings.
-type Layout = bushy | deep | wide | crowded
+type Shape = bushy | deep | wide | crowded
 
-fn Layout.next_place(self, nodes: [Node]) -> Place {
+fn Shape.next_place(self, nodes: [Node]) -> Place {
   match self {
     :bushy => :last_in(nodes[(nodes.size - 1) / 8])
     :deep => :last_in(nodes[nodes.size - 1])
@@ -51,23 +52,17 @@ fn refresh(edit tree: Weights) -> Int {
   calls
 }
 
-data Wrong { what: Text }
-
-fn check(is_right: Bool, what: Str) {
-  if not is_right { fail Wrong { what } }
-}
-
-fn run(layout: Layout, size: Int) {
+fn run(shape: Shape, size: Int) {
   started = Clock.monotonic()
   var tree = Weights.new(Attribute.all, inputs_of, 0), nodes: List<Node> = [tree.root()]
-  while nodes.size < size { nodes.push(tree.insert(layout.next_place(nodes), 0)) }
+  while nodes.size < size { nodes.push(tree.insert(shape.next_place(nodes), 0)) }
   built = Clock.monotonic()
   check(refresh(edit tree) == 3 * size, "the first refresh computes each value once")
   refreshed = Clock.monotonic()
 
   // Weightless nodes change nothing around them.
   var rng = random.new(1)
-  edits = if layout == :bushy { 10_000 } else { 10 }
+  edits = if shape == :bushy { 10_000 } else { 10 }
   for _ in 0..edits {
     _ = tree.insert(:before(nodes[rng.between(1, size - 1)]), 0)
     check(refresh(edit tree) == 5, "an insert computes its own values and two of its neighbors'")
@@ -81,7 +76,7 @@ fn run(layout: Layout, size: Int) {
   check(tree.value(tree.root(), :total, evaluate) == 0 and tree.size() == 1, "all is removed")
 
   Console.print(
-    "{layout}: built in {built - started}, first refresh in {refreshed - built}, "
+    "{shape}: built in {built - started}, first refresh in {refreshed - built}, "
       + "an insert and its refresh in {(edited - refreshed) / edits}"
   )
 }
@@ -89,10 +84,10 @@ fn run(layout: Layout, size: Int) {
 fn main() -> u8 {
   size = Env.args().first()?.to_int() else 0
   if size < 2 {
-    Log.line("usage: bench NODES, with at least 2 nodes")
+    Log.line("usage: shapes NODES, with at least 2 nodes")
     return 2
   }
 
-  for layout in Layout.all { run(layout, size) }
+  for shape in Shape.all { run(shape, size) }
   0
 }
