@@ -180,7 +180,7 @@ and measured 0.2 to 0.3 s, nearly all of it to note the inserts. A keystroke and
 total height then took about 10 µs. In a chain a million deep, asking for the deepest font took
 0.8 s. Asking again after an edit took 0.1 s, for the path down to it.
 
-bench/siblings.stet makes keystrokes among 100,000 siblings, with seven sets of attributes. A
+bench/siblings/main.stet makes keystrokes among 100,000 siblings, with seven sets of attributes. A
 keystroke and its ask took 1 to 10 µs.
 
 bench/selection.stet reverses 100,000 siblings in one call. That measured about 10 ms, and the
