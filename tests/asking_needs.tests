@@ -2,28 +2,20 @@
 // The random tests seldom reach these.
 
 import treeflow { Input, Inputs, Node, Tree }
+import ./declarations { Declarations, read_inputs, tree_of }
 
 // Each value is the sum of its inputs.
 type Sums {
-  declared: List<List<Input<Int>>>,
+  declared: Declarations,
   tree: Tree<Int, Int, Int>,
   // How many values the last call computed.
   computed: Int = 0,
 }
 
-fn Sums.new(take declared: List<List<Input<Int>>>) -> Sums {
-  tree = Tree<Int, Int, Int>.new(List.filled_by(declared.size, i => i), i => declared[i], 0)
-  Sums { declared, tree }
-}
+fn Sums.new(take declared: Declarations) -> Sums { Sums { tree: tree_of<Int>(declared), declared } }
 
 fn sum_of(declared: [Input<Int>], inputs: Inputs<Int, Int, Int>) -> Int {
-  declared.sum(input => match input {
-    :data => inputs.data()
-    :own(read) => inputs.own(read)
-    :parent(read) => inputs.parent(read) else 0
-    :previous(read) => inputs.previous(read) else 0
-    :children(read) => inputs.children(read).sum()
-  })
+  read_inputs(declared, inputs).flatten().sum()
 }
 
 fn Sums.ask(edit self, node: Node, attribute: Int) -> Int {

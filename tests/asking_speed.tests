@@ -1,7 +1,8 @@
 // Each of these runs out of time if a round takes time for the whole document.
 
-import treeflow { Input, Node, Tree }
+import treeflow { Node }
 import /fixtures/blocks { Attribute, Block, Document, Stopped, add_level, new_document }
+import ./declarations { Declarations, tree_of }
 import ./document { Layout }
 
 const size = 50_000
@@ -111,7 +112,7 @@ test "an ask and a refresh that are both cut into parts each carry on where they
 }
 
 // The last attribute of each is a total over the whole tree.
-const unusual_totals: List<List<List<Input<Int>>>> = [
+const unusual_totals: List<Declarations> = [
   // It's counted along the siblings, and down and up again.
   [[:data, :parent(0), :previous(1)], [:own(0), :children(1)]],
   // It never needs the last child's first attribute, which stays owed.
@@ -123,7 +124,7 @@ const unusual_totals: List<List<List<Input<Int>>>> = [
 test "a total doesn't look at unaffected siblings, however its attributes read each other" {
   declared = each(unusual_totals)
   total = declared.size - 1
-  var tree = Tree<Int, Int, Int>.new(List.filled_by(declared.size, i => i), i => declared[i], 0)
+  var tree = tree_of<Int>(declared)
   lines = List.filled_by(size, _ => tree.insert(:last_in(tree.root()), 0))
   if each(false, true) { _ = tree.refresh((_, _) => 7) }
   for round in 1..=rounds {

@@ -5,27 +5,15 @@ import random
 import runtime
 import treeflow { Input, Inputs, Node, Tree }
 import /fixtures/blocks { Attribute, Block, add_level, new_document }
+import ./declarations { Declarations, nearby_declarations, read_inputs, tree_of }
 import ./document { Layout }
-
-type Declared = List<List<Input<Int>>>
 
 // An edit or a value may take this many steps. A pass over the siblings takes ten times as many.
 const steps_allowed = 25_000
 const sibling_count = 2000
 
-fn random_declarations(edit rng: random.Rng) -> Declared {
-  count = rng.between(2, 6)
-  List.filled_by(count, reader => List.filled_by(rng.between(1, 3), _ => match rng.below(6) {
-    1 | 2 if reader > 0 => Input<Int>.own(rng.below(reader))
-    3 => :parent(rng.below(min(count, reader + 2)))
-    4 => :previous(rng.below(min(count, reader + 2)))
-    2 | 5 => :children(rng.below(min(count, reader + 2)))
-    else => :data
-  }))
-}
-
 // Returns an attribute and all that it leads to by some kind of input.
-fn reached(declared: Declared, start: Int, read_by: fn(Input<Int>) -> Int?) -> Set<Int> {
+fn reached(declared: Declarations, start: Int, read_by: fn(Input<Int>) -> Int?) -> Set<Int> {
   var found = Set<Int>(), waiting = [start].list()
   while waiting.pop() is some(attribute) {
     if found.add(attribute) {
@@ -41,13 +29,13 @@ fn own_read(input: Input<Int>) -> Int? {
 }
 
 // This and the next are written from README.md, which makes an exception of a relay.
-fn is_running(declared: Declared, attribute: Int) -> Bool {
+fn is_running(declared: Declarations, attribute: Int) -> Bool {
   reached(declared, attribute, own_read).any(reader => declared[reader].any(input => {
     input is :previous(read) and reached(declared, read, own_read).has(attribute)
   }))
 }
 
-fn has_relay(declared: Declared) -> Bool {
+fn has_relay(declared: Declarations) -> Bool {
   for reader, inputs in declared {
     for input in inputs {
       :previous(start) = input else continue
@@ -64,11 +52,11 @@ fn has_relay(declared: Declared) -> Bool {
   false
 }
 
-type Trial {
+type LargeFamily {
   rng: random.Rng,
-  declared: Declared,
+  declared: Declarations,
   tree: Tree<Int, Int, Int>,
-  // The large family's parent and those above it, the family, and the nodes below it.
+  // The family's parent and those above it, the family, and the nodes below it.
   ancestors: List<Node> = [],
   siblings: List<Node> = [],
   descendants: List<Node> = [],
@@ -77,24 +65,20 @@ type Trial {
   computed: Int = 0,
 }
 
-fn Trial.new(seed: Int) -> Trial {
+fn LargeFamily.new(seed: Int) -> LargeFamily {
   var rng = random.new(seed)
   loop {
-    declared = random_declarations(edit rng)
+    declared = nearby_declarations(edit rng)
     if has_relay(declared) { continue }
-    attributes = List.filled_by(declared.size, attribute => attribute)
-    tree = Tree<Int, Int, Int>.new(attributes, each => declared[each], 0) catch :circular(_) {
-      continue
-    }
-
-    var trial = Trial { rng, declared, tree }
-    trial.has_changes = trial.rng.chance(0.4)
-    trial.grow()
-    return trial
+    tree = tree_of<Int>(declared) catch :circular(_) { continue }
+    var family = LargeFamily { rng, declared, tree }
+    family.has_changes = family.rng.chance(0.4)
+    family.grow()
+    return family
   }
 }
 
-fn Trial.grow(edit self) {
+fn LargeFamily.grow(edit self) {
   var parent = @tree.root()
   @ancestors.push(parent)
   for _ in 0..@rng.below(4) {
@@ -119,7 +103,7 @@ fn Trial.grow(edit self) {
   }
 }
 
-fn Trial.any_sibling(edit self) -> Node {
+fn LargeFamily.any_sibling(edit self) -> Node {
   match @rng.below(3) {
     0 => @siblings[@rng.below(3)]
     1 => @siblings[sibling_count - 1 - @rng.below(3)]
@@ -127,7 +111,7 @@ fn Trial.any_sibling(edit self) -> Node {
   }
 }
 
-fn Trial.any_node(edit self) -> Node {
+fn LargeFamily.any_node(edit self) -> Node {
   match @rng.below(5) {
     0 | 1 => @ancestors[@rng.below(@ancestors.size)]
     2 => copy @rng.choice(@descendants) else @any_sibling()
@@ -136,23 +120,14 @@ fn Trial.any_node(edit self) -> Node {
 }
 
 fn largest_of(declared: [Input<Int>], inputs: Inputs<Int, Int, Int>) -> Int {
-  declared
-      .map(input => match input {
-        :data => inputs.data()
-        :own(read) => inputs.own(read)
-        :parent(read) => inputs.parent(read) else 0
-        :previous(read) => inputs.previous(read) else 0
-        :children(read) => inputs.last_child(read) else 0
-      })
-      .max()
-    else 0
+  read_inputs(declared, inputs, :last_child).flatten().max() else 0
 }
 
-fn Trial.refresh(edit self) {
+fn LargeFamily.refresh(edit self) {
   _ = @tree.refresh((each, inputs) => Int(@has_changes) * largest_of(@declared[each], inputs))
 }
 
-fn Trial.ask(edit self, node: Node, attribute: Int) {
+fn LargeFamily.ask(edit self, node: Node, attribute: Int) {
   _ = @tree.ask([(node, attribute)], (each, inputs) => {
     @computed += 1
     Int(@has_changes) * largest_of(@declared[each], inputs)
@@ -162,7 +137,7 @@ fn Trial.ask(edit self, node: Node, attribute: Int) {
 type Edit = keystroke | add_child | add_sibling | drag
 
 // Makes an edit. One that adds a node also removes the one that it added the last time.
-fn Trial.make(edit self, change: Edit, node: Node, edit added: Node?) {
+fn LargeFamily.make(edit self, change: Edit, node: Node, edit added: Node?) {
   if added.take() is some(earlier) {
     @tree.remove(earlier)
     if @rng.chance(0.5) { return }
@@ -181,7 +156,7 @@ fn steps_so_far() -> Int {
 }
 
 // Makes one kind of edit and one ask again and again.
-fn Trial.repeat_an_ask(edit self) {
+fn LargeFamily.repeat_an_ask(edit self) {
   change = if @rng.chance(0.6) { Edit.keystroke } else { Edit.all[@rng.below(Edit.all.size)] }
   (edited, wanted, attribute) = (@any_node(), @any_node(), @rng.below(@declared.size))
   refreshes = @rng.chance(0.2)
@@ -202,15 +177,15 @@ fn Trial.repeat_an_ask(edit self) {
 
 test "an ask takes steps for what it computes, whatever the attributes" {
   set_time_limit(120s)
-  var trial = Trial.new(each(0..300))
+  var family = LargeFamily.new(each(0..300))
   for _ in 0..8 {
-    match trial.rng.below(6) {
-      0 => trial.refresh()
-      1 => trial.tree.invalidate(trial.rng.below(trial.declared.size))
+    match family.rng.below(6) {
+      0 => family.refresh()
+      1 => family.tree.invalidate(family.rng.below(family.declared.size))
       else => {}
     }
 
-    trial.repeat_an_ask()
+    family.repeat_an_ask()
   }
 }
 

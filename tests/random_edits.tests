@@ -2,9 +2,13 @@
 // in NOTES.md by comparing it with the model.
 
 import random
-import treeflow { Change, Input, Inputs, Node, Place, Refusal, Stale, Tree }
+import treeflow { Change, Inputs, Node, Place, Refusal, Stale, Tree }
 import /fixtures/blocks { Stopped }
-import ./model { Cell, Evaluated, Model, Reading, listed, numbers_in }
+import ./declarations {
+  Declarations, fading_count, few_declarations, many_declarations, ordered_declarations,
+  read_inputs, tangled_declarations, tree_of,
+}
+import ./model { Cell, Evaluated, Model, Reading, numbers_in }
 import ./payloads { Parcel, Payload }
 
 type Trial<T: Payload> {
@@ -35,80 +39,11 @@ type Ledger {
   computed: List<Cell> = [],
 }
 
-// Attributes that read each other in circles, which are rare among the random ones.
-const running_count: List<List<Input<Int>>> = [
-  [:data, :parent(0), :previous(1)],
-  [:own(0), :children(1)],
-]
-
-const flexible_widths: List<List<Input<Int>>> = [
-  [:own(2), :parent(0), :parent(1)],
-  [:children(2)],
-  [:data, :parent(0)],
-]
-
-// A change is handed along the siblings until a value comes out the same, and up to their parent.
-const fading_count: List<List<Input<Int>>> = [[:data, :previous(0)], [:children(0)]]
-
-fn random_declarations(edit rng: random.Rng) -> List<List<Input<Int>>> {
-  if rng.chance(0.2) {
-    return if rng.chance(0.5) { running_count } else { flexible_widths }
-  }
-
-  count = 1 + rng.below(6)
-  List.filled_by(count, _ => List.filled_by(rng.below(4), _ => match rng.below(5) {
-    0 => Input<Int>.data
-    1 => :own(rng.below(count))
-    2 => :parent(rng.below(count))
-    3 => :previous(rng.below(count))
-    else => :children(rng.below(count))
-  }))
-}
-
-// Returns dozens of attributes. Most of what they read comes earlier, or they'd all be circular.
-fn many_declarations(edit rng: random.Rng) -> List<List<Input<Int>>> {
-  count = rng.between(12, 40)
-  ordered_declarations(edit rng, count)
-}
-
-fn ordered_declarations(edit rng: random.Rng, count: Size) -> List<List<Input<Int>>> {
-  // Without the reads that go back down the tree, many attributes share a visit.
-  turn = if rng.chance(0.5) { count } else { rng.below(count) }
-  List.filled_by(count, reader => List.filled_by(rng.below(6), _ => match rng.below(5) {
-    1 if reader > 0 => Input<Int>.own(rng.below(reader))
-    2 => :parent(rng.below(min(reader, turn) + 1))
-    3 => :previous(if rng.chance(0.05) { rng.below(count) } else { rng.below(reader + 1) })
-    4 if reader > turn or rng.chance(0.05) => :children(rng.below(reader + 1))
-    else => :data
-  }))
-}
-
-// Returns attributes that read their neighbors' nearest ones, earlier or later. Those that aren't
-// circular often need several visits, and give one visit to the children during another.
-fn tangled_declarations(edit rng: random.Rng) -> List<List<Input<Int>>> {
-  count = rng.between(4, 14)
-  List.filled_by(count, reader => List.filled_by(1 + rng.below(3), _ => match rng.below(6) {
-    1 if reader > 0 => Input<Int>.own(reader - 1)
-    2 => :parent(rng.below(min(count, reader + 3)))
-    3 => :previous(rng.below(min(count, reader + 2)))
-    4 | 5 => :children(rng.below(min(count, reader + 3)))
-    else => :data
-  }))
-}
-
-fn Trial.new(seed: Int, declare: fn(edit random.Rng) -> List<List<Input<Int>>>) -> Trial<T> {
+fn Trial.new(seed: Int, declare: fn(edit random.Rng) -> Declarations) -> Trial<T> {
   var rng = random.new(seed)
   loop {
     declared = declare(edit rng)
-    attributes = List.filled_by(declared.size, attribute => attribute)
-    tree = Tree<Int, T, T>.new(
-      attributes,
-      attribute => declared[attribute],
-      T.holding(0),
-    ) catch :circular(_) {
-      continue
-    }
-
+    tree = tree_of<T>(declared) catch :circular(_) { continue }
     model = Model {
       root: tree.root(),
       children: Map.of_pairs([(tree.root(), List<Node>())]),
@@ -244,7 +179,7 @@ fn record<T: Payload>(
   inputs: Inputs<Int, T, T>,
 ) -> T {
   computed.push((inputs.node(), attribute))
-  T.holding(model.mix(attribute, read_inputs(model, attribute, inputs)))
+  T.holding(model.mix(attribute, read_inputs(model.declared[attribute], inputs)))
 }
 
 fn Trial.remove(edit self) {
@@ -274,23 +209,6 @@ fn Ledger.start(edit self, model: Model, calls_allowed: Int) {
   }
 }
 
-fn read_inputs<T: Payload>(
-  model: Model,
-  attribute: Int,
-  inputs: Inputs<Int, T, T>,
-) -> List<List<Int>> {
-  model.declared[attribute].map(input => match input {
-    :data => [inputs.data().number()].list()
-    :own(read) => [inputs.own(read).number()].list()
-    :parent(read) => listed(inputs.parent(read).map(value => value.number()))
-    :previous(read) => listed(inputs.previous(read).map(value => value.number()))
-    :children(read) => {
-      expect inputs.last_child(read) == inputs.children(read).last()
-      inputs.children(read).map(value => value.number())
-    }
-  })
-}
-
 // The evaluator. It checks that the tree had a reason to call it, which also rules out a second
 // call, and that every input is already what a fresh evaluation gives.
 fn Ledger.evaluate<T: Payload>(
@@ -311,7 +229,7 @@ fn Ledger.evaluate<T: Payload>(
   was_owed = @owed.swap_remove(cell)
   was_left_over = @left_over.swap_remove(cell)
   expect was_owed or was_left_over
-  numbers = read_inputs(model, attribute, inputs)
+  numbers = read_inputs(model.declared[attribute], inputs)
   expect numbers == numbers_in(@fresh[cell].readings)
   @last_read[cell] = @fresh[cell].readings
   T.holding(model.mix(attribute, numbers))
@@ -399,7 +317,7 @@ fn Trial.race_a_refresh(edit self) {
   var twin = copy @tree, alone = Set<Cell>(), computed = List<Cell>()
   _ = twin.refresh((attribute, inputs) => {
     alone.add((inputs.node(), attribute))
-    T.holding(@model.mix(attribute, read_inputs(@model, attribute, inputs)))
+    T.holding(@model.mix(attribute, read_inputs(@model.declared[attribute], inputs)))
   })
 
   wanted = @any_cells()
@@ -468,7 +386,7 @@ fn Trial.run_lone_edits(edit self, count: Int) {
 }
 
 fn run_trial<T: Payload>(seed: Int, steps: Int) {
-  var trial = Trial<T>.new(seed, random_declarations)
+  var trial = Trial<T>.new(seed, few_declarations)
   trial.run(trial.rng.below(15), steps)
 }
 
@@ -476,7 +394,7 @@ fn run_crowded_trial<T: Payload>(seed: Int) {
   var trial = Trial<T>.new(seed, (edit rng) => if seed % 8 == 0 {
     many_declarations(edit rng)
   } else {
-    random_declarations(edit rng)
+    few_declarations(edit rng)
   })
 
   trial.insert()
@@ -535,7 +453,7 @@ test "edits keep every rule among several hundred siblings" {
     var trial = Trial<Int>.new(seed, (edit rng) => if seed % 2 == 0 {
       fading_count
     } else {
-      random_declarations(edit rng)
+      few_declarations(edit rng)
     })
 
     trial.insert()
@@ -552,7 +470,7 @@ fn run_asking_trial<T: Payload>(seed: Int, inserts: Int, steps: Int) {
   var trial = Trial<T>.new(seed, (edit rng) => match rng.below(8) {
     0 => many_declarations(edit rng)
     1..=3 => tangled_declarations(edit rng)
-    else => random_declarations(edit rng)
+    else => few_declarations(edit rng)
   })
 
   trial.asks = [2.0, 12.0][trial.rng.below(2)]
@@ -595,7 +513,7 @@ test "asks keep every rule in a tree that was refreshed before the first of them
   var trial = Trial<Int>.new(each(0..300), (edit rng) => if rng.chance(0.5) {
     tangled_declarations(edit rng)
   } else {
-    random_declarations(edit rng)
+    few_declarations(edit rng)
   })
 
   trial.insert()
@@ -621,7 +539,7 @@ fn run_selecting_trial<T: Payload>(seed: Int, inserts: Int, steps: Int) {
   var trial = Trial<T>.new(seed, (edit rng) => if rng.chance(0.3) {
     tangled_declarations(edit rng)
   } else {
-    random_declarations(edit rng)
+    few_declarations(edit rng)
   })
 
   trial.selections = 15.0
@@ -682,7 +600,7 @@ fn evaluate_up_to(
 ) -> Int {
   if calls == limit { fail Stopped {} }
   calls += 1
-  model.mix(attribute, read_inputs(model, attribute, inputs))
+  model.mix(attribute, read_inputs(model.declared[attribute], inputs))
 }
 
 // This runs out of time if a part takes time for the values that are left to later ones.
@@ -691,7 +609,7 @@ test "a large refresh in parts does the work of a whole one, and no more" {
     var trial = Trial<Int>.new(seed, (edit rng) => if seed % 2 == 0 {
       tangled_declarations(edit rng)
     } else {
-      random_declarations(edit rng)
+      few_declarations(edit rng)
     })
 
     if seed % 3 == 0 { trial.crowded = [trial.any_node()] }
