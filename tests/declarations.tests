@@ -100,6 +100,14 @@ pub fn tangled_declarations(edit rng: random.Rng) -> Declarations {
   }))
 }
 
+pub fn few_or_tangled(edit rng: random.Rng, tangled_chance: F64) -> Declarations {
+  if rng.chance(tangled_chance) {
+    tangled_declarations(edit rng)
+  } else {
+    few_declarations(edit rng)
+  }
+}
+
 // Returns up to six attributes, each of which reads earlier ones or its neighbors' next one.
 pub fn nearby_declarations(edit rng: random.Rng) -> Declarations {
   count = rng.between(2, 6)

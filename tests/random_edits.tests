@@ -5,11 +5,25 @@ import random
 import treeflow { Change, Inputs, Node, Place, Refusal, Stale, Tree }
 import /fixtures/blocks { Stopped }
 import ./declarations {
-  Declarations, fading_count, few_declarations, many_declarations, ordered_declarations,
-  read_inputs, tangled_declarations, tree_of,
+  Declarations, fading_count, few_declarations, few_or_tangled, many_declarations,
+  ordered_declarations, read_inputs, tangled_declarations, tree_of,
 }
 import ./model { Cell, Evaluated, Model, Reading, numbers_in }
 import ./payloads { Parcel, Payload }
+
+// How a trial starts, and what it does besides editing and refreshing.
+data Setup {
+  // The fewest and the most nodes to insert at the start, besides any that crowding takes.
+  inserts: (Int, Int) = (0, 14),
+  crowding: Crowding = :spread_out,
+  // The trial takes one of these as its weight for asks.
+  asks: List<F64> = [0.0],
+  selections: F64 = 0.0,
+}
+
+// Unless it's spread out, a trial starts with a child of the root, and may crowd one of the two or
+// both. `both_by_chance` has the probability.
+type Crowding = spread_out | one | both | both_by_chance(F64)
 
 type Trial<T: Payload> {
   rng: random.Rng,
@@ -17,13 +31,16 @@ type Trial<T: Payload> {
   model: Model,
   // Most inserts and moves go into these nodes, if there are any.
   crowded: List<Node> = [],
-  // How often it asks, and moves a selection, next to a weight of 13 for other edits.
+  // How often it asks and moves a selection, on the scale of `weight_of`.
   asks: F64 = 0.0,
   selections: F64 = 0.0,
   ledger: Ledger = Ledger {},
   // The values as of the last refresh.
   reported: Map<Cell, Evaluated> = Map(),
 }
+
+// An evaluator that's allowed this many calls never gives up.
+const no_limit = Int.max_value()
 
 // What the evaluator checks its calls against.
 type Ledger {
@@ -39,7 +56,7 @@ type Ledger {
   computed: List<Cell> = [],
 }
 
-fn Trial.new(seed: Int, declare: fn(edit random.Rng) -> Declarations) -> Trial<T> {
+fn Trial.new(seed: Int, setup: Setup, declare: fn(edit random.Rng) -> Declarations) -> Trial<T> {
   var rng = random.new(seed)
   loop {
     declared = declare(edit rng)
@@ -53,7 +70,26 @@ fn Trial.new(seed: Int, declare: fn(edit random.Rng) -> Declarations) -> Trial<T
       declared,
     }
 
-    return Trial { rng, tree, model }
+    var trial = Trial { rng, tree, model, selections: setup.selections }
+    trial.asks = setup.asks[trial.between(0, setup.asks.size - 1)]
+    trial.crowd(setup.crowding)
+    for _ in 0..trial.between(setup.inserts.0, setup.inserts.1) { trial.insert() }
+    return trial
+  }
+}
+
+// This draws nothing if there's no choice.
+fn Trial.between(edit self, low: Int, high: Int) -> Int {
+  if low == high { low } else { @rng.between(low, high) }
+}
+
+fn Trial.crowd(edit self, crowding: Crowding) {
+  if crowding != :spread_out { @insert() }
+  @crowded = match crowding {
+    :spread_out => []
+    :one => [@any_node()]
+    :both => @model.children.keys()
+    :both_by_chance(chance) => if @rng.chance(chance) { @model.children.keys() } else { [] }
   }
 }
 
@@ -249,7 +285,7 @@ fn Trial.expect_finished(edit self) {
 }
 
 fn Trial.read_one_value(edit self) {
-  @ledger.start(@model, Int.max_value())
+  @ledger.start(@model, no_limit)
   node = @any_node()
   value = @tree.value(node, 0, (attribute, inputs) => @ledger.evaluate(@model, attribute, inputs))
   expect value.number() == @ledger.fresh[(node, 0)].value
@@ -325,81 +361,102 @@ fn Trial.race_a_refresh(edit self) {
     match @rng.below(3) {
       0 => @refresh(@any_limit())
       1 => @ask(wanted, @any_limit())
-      else => @ask(@any_cells(), Int.max_value())
+      else => @ask(@any_cells(), no_limit)
     }
 
     computed.extend(@ledger.computed)
   }
 
-  @refresh(Int.max_value())
+  @refresh(no_limit)
   computed.extend(@ledger.computed)
   expect computed.size == alone.size and Set.of(computed) == alone
 }
 
-fn Trial.run(edit self, inserts: Int, steps: Int) {
-  for _ in 0..inserts { @insert() }
+type Action =
+  | insert
+  | set
+  | move
+  | remove
+  | change_setting
+  | read_one_value
+  | part_of_refresh
+  | whole_refresh
+  | whole_ask
+  | part_of_ask
+  | race_a_refresh
+  | move_selection
 
-  // Some trials refresh after most edits, and some let many edits pile up. Those that ask seldom
-  // finish a refresh, so that values stay owed for long.
+// How often to take an action, given how often to make a part of a refresh. Trials that ask seldom
+// finish a refresh, so that values stay owed for long.
+fn Trial.weight_of(self, action: Action, parts: F64) -> F64 {
+  finishes = if @asks > 0.0 { parts / 8.0 } else { parts }
+  match action {
+    :insert => 4.0
+    :set => 3.0
+    :move => 5.0
+    :remove => 1.0
+    :change_setting => 0.2
+    :read_one_value => finishes
+    :part_of_refresh => parts
+    :whole_refresh => 2.0 * finishes
+    :whole_ask => @asks
+    :part_of_ask => @asks / 4.0
+    :race_a_refresh => @asks / 16.0
+    :move_selection => @selections
+  }
+}
+
+fn Trial.act(edit self, action: Action) {
+  match action {
+    :insert => @insert()
+    :set => @set()
+    :move => @move()
+    :remove => @remove()
+    :change_setting => @change_setting()
+    :read_one_value => @read_one_value()
+    :part_of_refresh => @refresh(@any_limit())
+    :whole_refresh => @refresh(no_limit)
+    :whole_ask => @ask(@any_cells(), no_limit)
+    :part_of_ask => @ask(@any_cells(), @any_limit())
+    :race_a_refresh => @race_a_refresh()
+    :move_selection => @move_selection()
+  }
+}
+
+// Takes some random actions, and then refreshes the tree.
+fn Trial.run(edit self, steps: Int) {
+  // Some trials refresh after most edits, and some let many edits pile up.
   parts = [0.2, 1.0, 4.0][@rng.below(3)]
-  whole = if @asks > 0.0 { parts / 8.0 } else { parts }
-  weights = [
-    4.0,
-    3.0,
-    5.0,
-    1.0,
-    0.2,
-    whole,
-    parts,
-    2.0 * whole,
-    @asks,
-    @asks / 4.0,
-    @asks / 16.0,
-    @selections,
-  ]
+  weights = Action.all.map(action => @weight_of(action, parts))
   for _ in 0..steps {
-    match @rng.weighted(weights) else 0 {
-      0 => @insert()
-      1 => @set()
-      2 => @move()
-      3 => @remove()
-      4 => @change_setting()
-      5 => @read_one_value()
-      6 => @refresh(@any_limit())
-      7 => @refresh(Int.max_value())
-      8 => @ask(@any_cells(), Int.max_value())
-      9 => @ask(@any_cells(), @any_limit())
-      10 => @race_a_refresh()
-      else => @move_selection()
-    }
+    @act(Action.all[@rng.weighted(weights) else panic("edits have weight")])
   }
 
-  @refresh(Int.max_value())
+  @act(:whole_refresh)
 }
 
 // A refresh after one change of data takes a shortcut, which a mix of edits seldom reaches.
 fn Trial.run_lone_edits(edit self, count: Int) {
   for _ in 0..count {
     @set()
-    @refresh(Int.max_value())
+    @refresh(no_limit)
   }
 }
 
 fn run_trial<T: Payload>(seed: Int, steps: Int) {
-  var trial = Trial<T>.new(seed, few_declarations)
-  trial.run(trial.rng.below(15), steps)
+  var trial = Trial<T>.new(seed, Setup {}, few_declarations)
+  trial.run(steps)
 }
 
 fn run_crowded_trial<T: Payload>(seed: Int) {
-  var trial = Trial<T>.new(seed, (edit rng) => if seed % 8 == 0 {
+  setup = Setup { inserts: (130, 260), crowding: :both }
+  var trial = Trial<T>.new(seed, setup, (edit rng) => if seed % 8 == 0 {
     many_declarations(edit rng)
   } else {
     few_declarations(edit rng)
   })
 
-  trial.insert()
-  trial.crowded = trial.model.children.keys()
-  trial.run(trial.rng.between(130, 260), 40)
+  trial.run(40)
   trial.run_lone_edits(10)
 }
 
@@ -413,8 +470,8 @@ test "long runs of edits keep every rule" {
 test "edits keep every rule with dozens of attributes" {
   set_time_limit(120s)
   for seed in 0..40 {
-    var trial = Trial<Int>.new(seed, many_declarations)
-    trial.run(trial.rng.below(15), 50)
+    var trial = Trial<Int>.new(seed, Setup {}, many_declarations)
+    trial.run(50)
     trial.run_lone_edits(20)
   }
 }
@@ -422,8 +479,8 @@ test "edits keep every rule with dozens of attributes" {
 test "edits keep every rule with attributes that need several visits" {
   set_time_limit(120s)
   for seed in 0..800 {
-    var trial = Trial<Int>.new(seed, tangled_declarations)
-    trial.run(trial.rng.below(15), 20)
+    var trial = Trial<Int>.new(seed, Setup {}, tangled_declarations)
+    trial.run(20)
     trial.run_lone_edits(20)
   }
 }
@@ -449,42 +506,44 @@ test "edits keep every rule with values and data that own memory, or are optiona
 // With several blocks of siblings, a change can be handed on into one that's waiting for its turn.
 test "edits keep every rule among several hundred siblings" {
   set_time_limit(120s)
+  setup = Setup { inserts: (300, 600), crowding: :one }
   for seed in 0..24 {
-    var trial = Trial<Int>.new(seed, (edit rng) => if seed % 2 == 0 {
+    var trial = Trial<Int>.new(seed, setup, (edit rng) => if seed % 2 == 0 {
       fading_count
     } else {
       few_declarations(edit rng)
     })
 
-    trial.insert()
-    trial.crowded = [trial.any_node()]
-    trial.run(trial.rng.between(300, 600), 10)
+    trial.run(10)
     for _ in 0..20 {
       for _ in 0..trial.rng.between(2, 40) { trial.set() }
-      trial.run(0, 2)
+      trial.run(2)
     }
   }
 }
 
-fn run_asking_trial<T: Payload>(seed: Int, inserts: Int, steps: Int) {
-  var trial = Trial<T>.new(seed, (edit rng) => match rng.below(8) {
+fn run_asking_trial<T: Payload>(seed: Int, inserts: Int, steps: Int, crowding: F64 = 0.3) {
+  setup = Setup {
+    inserts: (inserts, inserts),
+    crowding: :both_by_chance(crowding),
+    asks: [2.0, 12.0],
+  }
+
+  var trial = Trial<T>.new(seed, setup, (edit rng) => match rng.below(8) {
     0 => many_declarations(edit rng)
     1..=3 => tangled_declarations(edit rng)
     else => few_declarations(edit rng)
   })
 
-  trial.asks = [2.0, 12.0][trial.rng.below(2)]
-  trial.insert()
-  if trial.rng.chance(0.3) or inserts > 100 { trial.crowded = trial.model.children.keys() }
-  trial.run(inserts, steps)
+  trial.run(steps)
 
   // With few edits between them, most of what an ask needs is already up to date.
   for _ in 0..steps / 2 {
-    trial.set()
-    trial.ask(trial.any_cells(), Int.max_value())
+    trial.act(:set)
+    trial.act(:whole_ask)
   }
 
-  trial.race_a_refresh()
+  trial.act(:race_a_refresh)
 }
 
 test "a short run of edits and asks keeps every rule" (seed: Int) {
@@ -498,7 +557,7 @@ test "long runs of edits and asks keep every rule" {
 
 test "asks keep every rule among a hundred siblings" {
   set_time_limit(120s)
-  for seed in 0..12 { run_asking_trial<Int>(seed, 200, 40) }
+  for seed in 0..12 { run_asking_trial<Int>(seed, 200, 40, crowding: 1.0) }
 }
 
 test "asks keep every rule with values and data that own memory, or are optional" {
@@ -510,57 +569,45 @@ test "asks keep every rule with values and data that own memory, or are optional
 // touched.
 test "asks keep every rule in a tree that was refreshed before the first of them" {
   set_time_limit(120s)
-  var trial = Trial<Int>.new(each(0..300), (edit rng) => if rng.chance(0.5) {
-    tangled_declarations(edit rng)
-  } else {
-    few_declarations(edit rng)
-  })
-
-  trial.insert()
-  if trial.rng.chance(0.6) { trial.crowded = trial.model.children.keys() }
-  for _ in 0..trial.rng.between(20, 70) { trial.insert() }
-  trial.refresh(Int.max_value())
-  (trial.asks, trial.selections) = (20.0, 1.0)
-  trial.run(0, 25)
+  setup = Setup { inserts: (20, 70), crowding: :both_by_chance(0.6), asks: [20.0], selections: 1.0 }
+  var trial = Trial<Int>.new(each(0..300), setup, (edit rng) => few_or_tangled(edit rng, 0.5))
+  trial.act(:whole_refresh)
+  trial.run(25)
 }
 
 test "asks keep every rule with more attributes than a word has bits" {
   set_time_limit(120s)
-  var trial = Trial<Int>.new(each(0..8), (edit rng) => {
+  var trial = Trial<Int>.new(each(0..8), Setup { inserts: (12, 12), asks: [12.0] }, (edit rng) => {
     count = rng.between(60, 140)
     ordered_declarations(edit rng, count)
   })
 
-  trial.asks = 12.0
-  trial.run(12, 40)
+  trial.run(40)
 }
 
-fn run_selecting_trial<T: Payload>(seed: Int, inserts: Int, steps: Int) {
-  var trial = Trial<T>.new(seed, (edit rng) => if rng.chance(0.3) {
-    tangled_declarations(edit rng)
-  } else {
-    few_declarations(edit rng)
-  })
-
-  trial.selections = 15.0
-  trial.asks = [0.0, 6.0][trial.rng.below(2)]
-  trial.insert()
-  if inserts > 100 { trial.crowded = trial.model.children.keys() }
-  trial.run(inserts, steps)
+fn run_selecting_trial<T: Payload>(
+  seed: Int,
+  inserts: Int,
+  steps: Int,
+  crowding: Crowding = :spread_out,
+) {
+  setup = Setup { inserts: (inserts, inserts), crowding, asks: [0.0, 6.0], selections: 15.0 }
+  var trial = Trial<T>.new(seed, setup, (edit rng) => few_or_tangled(edit rng, 0.3))
+  trial.run(steps)
 }
 
 test "a short run of edits with selections keeps every rule" (seed: Int) {
-  run_selecting_trial<Int>(seed, 5, 20)
+  run_selecting_trial<Int>(seed, 6, 20)
 }
 
 test "long runs of edits with selections keep every rule" {
   set_time_limit(120s)
-  for seed in 0..200 { run_selecting_trial<Int>(seed, seed % 20, 60) }
+  for seed in 0..200 { run_selecting_trial<Int>(seed, 1 + seed % 20, 60) }
 }
 
 test "selections keep every rule among a hundred siblings, with values that own memory" {
   set_time_limit(120s)
-  for seed in 0..8 { run_selecting_trial<Parcel?>(seed, 200, 40) }
+  for seed in 0..8 { run_selecting_trial<Parcel?>(seed, 200, 40, crowding: :both) }
 }
 
 // Refreshes a tree with an evaluator that fails after every few calls, and sometimes asks by way of
@@ -606,7 +653,7 @@ fn evaluate_up_to(
 // This runs out of time if a part takes time for the values that are left to later ones.
 test "a large refresh in parts does the work of a whole one, and no more" {
   for seed in 0..6 {
-    var trial = Trial<Int>.new(seed, (edit rng) => if seed % 2 == 0 {
+    var trial = Trial<Int>.new(seed, Setup { inserts: (0, 0) }, (edit rng) => if seed % 2 == 0 {
       tangled_declarations(edit rng)
     } else {
       few_declarations(edit rng)
@@ -619,7 +666,7 @@ test "a large refresh in parts does the work of a whole one, and no more" {
       trial.change_setting()
       var whole = copy trial.tree
       expect refresh_in_parts(edit trial.tree, trial.model, trial.rng.between(1, 2))
-        == refresh_in_parts(edit whole, trial.model, Int.max_value())
+        == refresh_in_parts(edit whole, trial.model, no_limit)
     }
   }
 }
