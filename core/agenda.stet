@@ -205,7 +205,7 @@ inline fn Agenda.mark_lane(edit self, shape: Shape, lane: Lane, mark: Mark) {
     :own => @mark_from_root(shape, slot, mark, visit)
     :next => if shape.next(slot) is some(next) { @mark_from_root(shape, next, mark, visit) }
     :parent => if shape.links[slot].parent is some(parent) {
-      @mark_from_root(shape, parent, mark, @given_in(visit))
+      @mark_from_root(shape, parent, mark, @stages.given_in(visit))
     }
     // The descent to them is marked as one of the node's own steps.
     :children => @mark_children(shape, slot, mark)
@@ -257,7 +257,7 @@ fn Agenda.mark_from_root(edit self, shape: Shape, node: Slot, steps: Mark, runni
     if not @enqueue(shape, parent, spot, visit) { return }
     slot = parent else return
     mark = @stages.visits[visit].descent
-    running_here = running_here.map(each => @given_in(each))
+    running_here = running_here.map(each => @stages.given_in(each))
   }
 }
 
@@ -286,8 +286,6 @@ inline fn Agenda.enqueue(edit self, shape: Shape, parent: Slot?, spot: Spot, vis
   @queue(spot.block, visit).next_waiting = others
   others == no_block
 }
-
-fn Agenda.given_in(self, visit: Size) -> Size { @stages.visit_of(@stages.visits[visit].descent) }
 
 fn Agenda.queue(self, block: BlockId, visit: Size) -> edit Queue {
   @queues[block * @stages.visits.size + visit]

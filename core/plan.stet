@@ -82,21 +82,19 @@ pub type Step = compute(Size) | descend(Size)
 pub type Plan {
   // What a node does in each visit.
   pub readonly steps: List<List<Step>> = [],
-  // For each visit, the visit in which a parent gives it to its children.
-  pub readonly given_in: List<Size> = [],
 }
 
 pub fn Plan.new(reads: [Reads]) -> Plan {
   visits = split_into_visits(reads)
-  var plan = Plan {}
+  var plan = Plan {}, given = Size(0)
   for visit in visits {
     var steps = List<Step>()
     for attribute in visit.start..visit.end {
-      plan.add_descents(edit steps, visits, attribute)
+      add_descents(edit steps, edit given, visits, attribute)
       steps.push(:compute(attribute))
     }
 
-    if visit.end == reads.size { plan.add_descents(edit steps, visits, reads.size) }
+    if visit.end == reads.size { add_descents(edit steps, edit given, visits, reads.size) }
     plan.steps.push(steps)
   }
 
@@ -104,9 +102,10 @@ pub fn Plan.new(reads: [Reads]) -> Plan {
 }
 
 // Adds the descents that come just before an attribute to the steps of the visit being planned.
-fn Plan.add_descents(edit self, edit steps: List<Step>, visits: [Visit], attribute: Size) {
-  while visits.get(@given_in.size) is some(visit) and visit.descent == attribute {
-    steps.push(:descend(@given_in.size))
-    @given_in.push(@steps.size)
+// `given` counts the visits that have a descent so far.
+fn add_descents(edit steps: List<Step>, edit given: Size, visits: [Visit], attribute: Size) {
+  while visits.get(given) is some(visit) and visit.descent == attribute {
+    steps.push(:descend(given))
+    given += 1
   }
 }

@@ -1,6 +1,7 @@
 import random
 import ./order { evaluation_order, renumbered }
 import ./samples { random_reads }
+import ./stages { Stages }
 
 expect Plan.new([]).steps == []
 
@@ -21,18 +22,27 @@ test "children can get two visits during one of their parent's" {
   plan = Plan.new([wish, width, total])
   expect plan.steps[0] == [:compute(0)]
   expect plan.steps[1] == [:compute(1), :descend(0), :compute(2), :descend(1)]
-  expect plan.given_in == [1, 1]
+  stages = Stages.new(plan)
+  expect stages.given_in(0) == 1 and stages.given_in(1) == 1
 }
 
 // Follows a plan through a tree in which each parent has three children, and lists the values in
 // the order that they're computed. A node is named by its path from the root.
-fn walk(plan: Plan, path: [Int], visit: Int, edit computed: List<(List<Int>, Int)>) {
+fn walk(
+  plan: Plan,
+  stages: Stages,
+  path: [Int],
+  visit: Int,
+  edit computed: List<(List<Int>, Int)>,
+) {
   for step in plan.steps[visit] {
     match step {
       :compute(attribute) => computed.push((copy path, attribute))
       :descend(child_visit) => if path.size < 3 {
-        expect plan.given_in[child_visit] == visit
-        for child in 0..3 { walk(plan, path + [child], child_visit, edit computed) }
+        expect stages.given_in(child_visit) == visit
+        for child in 0..3 {
+          walk(plan, stages, path + [child], child_visit, edit computed)
+        }
       }
     }
   }
@@ -45,8 +55,9 @@ test "following a plan computes every value once, after all that it reads" {
     declared = random_reads(edit rng)
     reads = renumbered(declared, evaluation_order(declared) catch _ { continue })
     plan = Plan.new(reads)
+    stages = Stages.new(plan)
     var computed = List<(List<Int>, Int)>(), done = Set<(List<Int>, Int)>()
-    for visit in 0..plan.steps.size { walk(plan, [], visit, edit computed) }
+    for visit in 0..plan.steps.size { walk(plan, stages, [], visit, edit computed) }
     for (path, attribute) in computed {
       each = reads[attribute]
       expect each.own.all(read => done.has((path, read)))

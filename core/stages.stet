@@ -121,6 +121,9 @@ fn Stages.add(edit self, step: Step) -> Mark {
 
 pub fn Stages.visit_of(self, mark: Mark) -> Size { @stages[mark.stage].visit }
 
+// Returns the visit during which a parent gives another to its children.
+pub fn Stages.given_in(self, visit: Size) -> Size { @visit_of(@visits[visit].descent) }
+
 // Returns the steps that compute some attributes, which have to be in order, with a mark per stage.
 internal fn Stages.marks(self, attributes: [Size]) -> List<Mark> {
   proved require @is_sound()

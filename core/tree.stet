@@ -121,10 +121,9 @@ pub fn Tree.insert(edit self, place: Place, take node_data: Data) -> Node fails 
   claim if was.refusal_at(place) is some(reason) { fails reason } else { succeeds }
   claim if fails { identical(self, old self) } else { not @is_current() }
   claim if succeeds {
-    not was.holds(result) and @engine.shape.parent_of(result) == was.parent_at(place)
+    not was.holds(result) and @engine.shape.has_put(was, slot_of(result), place)
   }
 
-  claim if succeeds { @engine.shape.has_put(was, slot_of(result), place) }
   claim if succeeds {
     every node: Node { @has(node) == (was.holds(node) or node == result) }
   }
@@ -154,14 +153,7 @@ pub fn Tree.set(edit self, node: Node, take node_data: Data) fails Refusal {
 pub fn Tree.move(edit self, node: Node, place: Place) fails Refusal {
   claim if fails { identical(self, old self) } else { not @is_current() }
   spec was = old @engine.shape
-  spec refusal = if was.holds(node) {
-    was.refusal_to_move(slot_of(node), place)
-  } else {
-    some(Refusal.no_such_node)
-  }
-
-  claim if refusal is some(reason) { fails reason } else { succeeds }
-  claim if succeeds { @engine.shape.parent_of(node) == was.parent_at(place) }
+  claim if was.refusal_for(node, place) is some(reason) { fails reason } else { succeeds }
   claim if succeeds { @engine.shape.has_put(was, slot_of(node), place) }
   claim every other: Node {
     @has(other) == was.holds(other)
