@@ -1,7 +1,8 @@
 // Logs the values that have changed since the last refresh.
 //
 // Usually one walk makes all the changes, and then the log is the list that the refresh returns.
-// But `value` and a failed refresh leave their changes behind, and those are merged with the next.
+// But an ask, `value` and a failed refresh list nothing, so they leave their changes behind, and
+// those are merged with the next.
 
 import ./nodes { Node, slot_of }
 import ./schema { Schema }

@@ -1,7 +1,7 @@
-// Notes what edits have disturbed since the values were last computed.
+// Notes what edits have disturbed since the last refresh, `value` or ask began.
 //
-// A refresh works out what that makes stale, so edits that undo each other recompute nothing. A
-// note may be about a node that has since been removed.
+// The next of those works out what that makes stale, so edits that undo each other before it
+// recompute nothing. A note may be about a node that has since been removed.
 
 import ./nodes { Node, Slot, slot_of }
 import ./shape { Neighbors, Shape }

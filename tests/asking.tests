@@ -1,4 +1,4 @@
-// Small examples of asks, among them the cases of "Ask for just the values on screen".
+// Small examples of asks: what each gives and computes, and what it leaves for a refresh.
 
 import sim
 import tasks

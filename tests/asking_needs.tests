@@ -62,7 +62,7 @@ test "a value that wasn't needed is found once a refresh has dealt with a node t
   expect sums.ask(top, 5) == 7
 }
 
-test "a doubt that was only a guess doesn't hide a later edit from the total" {
+test "owed values that a total doesn't need don't hide a later edit from it" {
   var sums = Sums.new([
     [:data],
     [:previous(0)],
@@ -81,7 +81,7 @@ test "a doubt that was only a guess doesn't hide a later edit from the total" {
   sums.tree.set(middle, 1)
   expect sums.ask(root, 3) == 2
 
-  // The guess stops at the total, which has just been checked.
+  // The total is checked again while those are owed, and then another ask pays for one of them.
   sums.tree.set(root, 0)
   expect sums.ask(root, 3) == 2 and sums.ask(second, 1) == 1
   sums.tree.set(middle, 5)

@@ -1,4 +1,4 @@
-// Small examples of moving a selection, among them the cases of "Move a selection in one call".
+// Small examples of moving a selection: where its nodes end up, and when it's refused.
 
 import treeflow { Change, Node, Place }
 import /fixtures/blocks { Block }
