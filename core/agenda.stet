@@ -126,14 +126,14 @@ internal fn Agenda.mark_only(edit self, shape: Shape, slot: Slot, marks: [Mark])
   @mark_each(shape, slot, marks[1..], @walk.visit)
 }
 
-inline fn Agenda.mark_each(edit self, shape: Shape, slot: Slot, marks: [Mark], running: Size?) {
+inline fn Agenda.mark_each(edit self, shape: Shape, slot: Slot, marks: [Mark], current: Size?) {
   proved require shape.is_live(slot), @stages.all_fit(marks)
   claim @adds_each(old self, shape.seating, slot, marks)
 
   for done, mark in marks {
     invariant @adds_each(old self, shape.seating, slot, marks[..done])
 
-    @mark_from_root(shape, slot, mark, running)
+    @mark_from_root(shape, slot, mark, current)
   }
 }
 
@@ -234,13 +234,13 @@ inline fn Agenda.mark_children(edit self, shape: Shape, parent: Slot, mark: Mark
   }
 }
 
-// Marks some steps, and the descents that lead to them. `running` is the visit that the node's
+// Marks some steps, and the descents that lead to them. `current` is the visit that the node's
 // siblings are getting now, if any, which needs nothing to lead to it.
-fn Agenda.mark_from_root(edit self, shape: Shape, node: Slot, steps: Mark, running: Size?) {
+fn Agenda.mark_from_root(edit self, shape: Shape, node: Slot, steps: Mark, current: Size?) {
   proved require shape.is_live(node), @stages.fits(steps)
   claim @adds_marks(old self, shape.seating, node, steps)
 
-  var slot = node, mark = steps, running_here = running
+  var slot = node, mark = steps, current_here = current
   loop {
     invariant (slot == node and mark == steps and @marks == old @marks)
       or (@stages.only_turns(mark) and @adds_marks(old self, shape.seating, node, steps))
@@ -249,7 +249,7 @@ fn Agenda.mark_from_root(edit self, shape: Shape, node: Slot, steps: Mark, runni
     @add_mark(spot.seat, mark)
     visit = @stages.visit_of(mark)
     parent = shape.links[slot].parent
-    if visit == running_here {
+    if visit == current_here {
       if slot != @walk.word.slot() { @must_climb = true }
       return
     }
@@ -257,7 +257,7 @@ fn Agenda.mark_from_root(edit self, shape: Shape, node: Slot, steps: Mark, runni
     if not @enqueue(shape, parent, spot, visit) { return }
     slot = parent else return
     mark = @stages.visits[visit].descent
-    running_here = running_here.map(each => @stages.given_in(each))
+    current_here = current_here.map(each => @stages.given_in(each))
   }
 }
 

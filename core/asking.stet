@@ -31,7 +31,7 @@ fn Engine.ask<Attribute, Data, Value, E>(
   claim @has_only_called_toward(goals, start.calls.size)
 
   if @is_current() { return }
-  @catch_up()
+  @owe_all_stale()
   for goal in goals {
     invariant @is_sound(), @is_resting(), @is_under_way(start, none), @backlog.is_open
     invariant @has_only_called_toward(goals, start.calls.size)
@@ -59,7 +59,7 @@ fn Engine.paid_value(self, goal: Goal) -> read Value {
 }
 
 // Moves all that has gone stale into the backlog, from the notes or from a paused walk.
-fn Engine.catch_up(edit self) {
+fn Engine.owe_all_stale(edit self) {
   spec start = old self
   proved require @is_sound()
   claim @is_sound(), @is_resting(), @is_under_way(start, none), @backlog.is_open
@@ -67,7 +67,7 @@ fn Engine.catch_up(edit self) {
   is_behind = not (@backlog.is_open and @edits.is_empty() and @invalidated.is_empty())
   if @agenda.is_empty() { @prepare() }
   prove @is_walking(), @has_stale_due(none), @has_only_needed_due(start, none)
-  if is_behind { @backlog.catch_up(@shape, @schema.reads) }
+  if is_behind { @backlog.open(@shape, @schema.reads) }
   @base = proof_only(@view())
   @defer()
 }

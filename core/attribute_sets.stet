@@ -46,12 +46,12 @@ pub fn AttributeSet.remove(edit self, attribute: Size) -> Bool {
   true
 }
 
-pub inline fn AttributeSet.iter(self) -> Members { Members { word: @low, high: @high } }
+pub inline fn AttributeSet.iter(self) -> Attributes { Attributes { word: @low, high: @high } }
 
 // A set's attributes, from the lowest.
-pub type Members { word: u64, high: [u64], words_done: Size = 0 }
+pub type Attributes { word: u64, high: [u64], words_done: Size = 0 }
 
-pub Members is Iterator {
+pub Attributes is Iterator {
   inline fn next(edit self) -> Size? {
     while @word == 0 {
       @word = try @high.get(@words_done)

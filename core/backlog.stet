@@ -114,7 +114,7 @@ pub inline fn Backlog.note_removed(edit self, slots: [Slot]) {
 }
 
 // Opens the backlog if it's closed, and drops what its searches found before some edits.
-internal fn Backlog.catch_up(edit self, shape: Shape, reads: [Reads]) {
+internal fn Backlog.open(edit self, shape: Shape, reads: [Reads]) {
   proved require reads == @debts.reads
   claim @is_open, @is_on_track(shape), @keeps_owed(old self, shape)
 
@@ -122,8 +122,9 @@ internal fn Backlog.catch_up(edit self, shape: Shape, reads: [Reads]) {
   @is_open = true
   @search.trail.clear()
   @other_search.trail.clear()
-  @debts.catch_up(shape.links.size)
-  @doubts.catch_up(shape, @debts)
+  @debts.grow_to(shape.links.size)
+  @debts.expire_checks()
+  @doubts.update_reshaped(shape, @debts)
   for slot in @removed.take() {
     invariant @keeps_owed(old self, shape)
 
@@ -303,7 +304,7 @@ fn Backlog.next_child(edit self, shape: Shape, parent: Slot, read: Size, after: 
   found = @doubts.following(shape, @debts, after, read) else @earliest_child(shape, parent, read)
   if found is none and read == @everything { @end_sweeps(shape, parent) }
   next = try found
-  if shape.links[next].parent != parent { panic("a parent's runs have only its children") }
+  if shape.links[next].parent != parent { panic("a parent's spans have only its children") }
   next
 }
 

@@ -45,13 +45,20 @@ pub fn Debts.new(width: Size, reads: ProofOnly<List<Reads>>) -> Debts {
   Debts { width, reads }
 }
 
-// Makes room for some slots, and puts every check so far out of date. Call it after edits.
-pub fn Debts.catch_up(edit self, slots: Size) {
+pub fn Debts.grow_to(edit self, slots: Size) {
   claim every slot: Slot {
     every attribute: Size { @at(slot, attribute) == (old self).at(slot, attribute) }
   }
 
   @entries.grow_to(slots * @width, Entry {})
+}
+
+// Puts every check so far out of date. Call it after edits.
+pub fn Debts.expire_checks(edit self) {
+  claim every slot: Slot {
+    every attribute: Size { @at(slot, attribute) == (old self).at(slot, attribute) }
+  }
+
   @clock += 1
   @edited_at = @clock
 }

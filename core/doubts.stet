@@ -1,20 +1,20 @@
 // Which values may need an owed one, so that a search can skip all others.
 //
-// Doubt only spreads upward from a debt, to the runs and the ancestors that it's in, and so takes
+// Doubt only spreads upward from a debt, to the spans and the ancestors that it's in, and so takes
 // no time for a subtree or for siblings. What a value needs from outside its subtree is worked out
-// from the runs' patterns when a search comes to it. A doubted value stays so until it's checked.
+// from the spans' patterns when a search comes to it. A doubted value stays so until it's checked.
 
 import ./attribute_sets { AttributeSet }
 import ./debts { Debts, Time }
 import ./nodes { Slot, root }
 import ./order { Reads }
 import ./patterns { PatternId, Patterns, Spread, no_siblings, unknown_siblings }
-import ./runs { Links, Runs, nobody }
+import ./spans { SpanLinks, Spans, no_leader }
 import ./shape { Gap, Shape }
 
 part exploring
 
-// A node in its parent's runs, with its subtree. Until it's explored, it also stands for the later
+// A node in its parent's spans, with its subtree. Until it's explored, it also stands for the later
 // siblings as far as the next member, and none of them owes anything but by a sweep.
 data Member {
   is_explored: Bool = false,
@@ -24,22 +24,22 @@ data Member {
   doubted: AttributeSet = AttributeSet.new(),
   // The attributes that its children may owe by a sweep.
   swept: AttributeSet = AttributeSet.new(),
-  // The run that it leads.
-  run: Run = Run {},
+  // The span that it leads.
+  span: Span = Span {},
 }
 
-// What's in doubt from inside a run. It leaves out the sweeps since it was updated, which all of
+// What's in doubt from inside a span. It leaves out the sweeps since it was updated, which all of
 // its siblings owe unless it has been touched.
-data Run { pattern: PatternId = no_siblings, doubted: Spread = Spread {}, updated_at: Time = 0 }
+data Span { pattern: PatternId = no_siblings, doubted: Spread = Spread {}, updated_at: Time = 0 }
 
 pub type Doubts {
   patterns: Patterns,
-  runs: Runs = Runs.new(),
+  spans: Spans = Spans.new(),
   // Each slot's position in `members`. The first of those is never changed, and is for all the
   // nodes that aren't members.
   positions: List<Size> = [],
   members: List<Member> = [],
-  // The nodes whose children, or their patterns, have changed since the last `catch_up`.
+  // The nodes whose children, or their patterns, have changed since the last `update_reshaped`.
   reshaped: List<Slot> = [],
 }
 
@@ -52,33 +52,33 @@ inline fn Doubts.at(self, slot: Slot) -> edit Member { @members[@positions[slot]
 
 // Doubts an owed value, and all above it that need it.
 pub fn Doubts.add(edit self, shape: Shape, debts: Debts, slot: Slot, attribute: Size) {
-  @visit(shape, debts, slot)
+  @ensure_explored(shape, debts, slot)
   @raise(shape, slot, @patterns.needing(@at(slot).pattern, attribute))
 }
 
 // Doubts all above a node's children that need what they owe by a sweep.
 pub fn Doubts.add_swept(edit self, shape: Shape, parent: Slot, attribute: Size) {
   @at(parent).swept.add(attribute)
-  of_children = @patterns.needing(@at(@runs.links[parent].children).run.pattern, attribute)
+  of_children = @patterns.needing(@at(@spans.links[parent].children).span.pattern, attribute)
   @raise(shape, parent, @patterns.raised(@at(parent).pattern, of_children))
 }
 
-// It stops at a node or a run that has the doubts already, as do all that are above that.
+// It stops at a node or a span that has the doubts already, as do all that are above that.
 fn Doubts.raise(edit self, shape: Shape, start: Slot, take attributes: AttributeSet) {
   var slot = start, doubted = attributes
   while not @at(slot).doubted.has_all(doubted) {
     @at(slot).doubted.add_all(doubted)
     parent = shape.links[slot].parent else return
     var spread = Spread.of_one(doubted), leader = slot
-    spread.pass(@patterns.get(@at(@runs.links[slot].later).run.pattern))
+    spread.pass(@patterns.get(@at(@spans.links[slot].later).span.pattern))
     loop {
-      if @at(leader).run.doubted.has_all(spread) { return }
-      @at(leader).run.doubted.add_all(spread)
-      outer = @runs.links[leader].outer
-      if outer == nobody { break }
-      if @runs.links[outer].earlier == leader {
+      if @at(leader).span.doubted.has_all(spread) { return }
+      @at(leader).span.doubted.add_all(spread)
+      outer = @spans.links[leader].outer
+      if outer == no_leader { break }
+      if @spans.links[outer].earlier == leader {
         spread.pass(@patterns.get(@at(outer).pattern))
-        spread.pass(@patterns.get(@at(@runs.links[outer].later).run.pattern))
+        spread.pass(@patterns.get(@at(@spans.links[outer].later).span.pattern))
       }
 
       leader = outer
@@ -88,10 +88,10 @@ fn Doubts.raise(edit self, shape: Shape, start: Slot, take attributes: Attribute
   }
 }
 
-// Call this when a value has been checked. Its runs keep the doubt until a search looks at them.
+// Call this when a value has been checked. Its spans keep the doubt until a search looks at them.
 pub fn Doubts.clear(edit self, slot: Slot, attribute: Size, was_owed: Bool) {
   was_doubted = @at(slot).doubted.remove(attribute)
-  if was_doubted or was_owed { @runs.touch(slot) }
+  if was_doubted or was_owed { @spans.touch(slot) }
 }
 
 // Returns the attributes that a node's children may owe by a sweep, and forgets them.
@@ -99,22 +99,22 @@ pub fn Doubts.take_swept(edit self, parent: Slot) -> AttributeSet {
   replace(edit @at(parent).swept, AttributeSet.new())
 }
 
-// Updates the touched runs of a node's children, and returns the leader of them all.
+// Updates the touched spans of a node's children, and returns the leader of them all.
 fn Doubts.update_children(edit self, debts: Debts, parent: Slot) -> Slot {
   var done: Slot? = none
-  while @runs.next_touched(parent, done) is some(leader) {
-    Links { earlier, later, .. } = @runs.links[leader]
-    start = @patterns.join(@at(earlier).run.pattern, @at(leader).pattern)
-    pattern = @patterns.join(start, @at(later).run.pattern)
+  while @spans.next_touched(parent, done) is some(leader) {
+    SpanLinks { earlier, later, .. } = @spans.links[leader]
+    start = @patterns.join(@at(earlier).span.pattern, @at(leader).pattern)
+    pattern = @patterns.join(start, @at(later).span.pattern)
 
     scan = Scan { doubts: self, debts, parent }
     doubted =
-      scan.through_run(scan.through_child(scan.through_run(Spread {}, earlier), leader), later)
-    @at(leader).run = Run { pattern, doubted, updated_at: debts.clock }
+      scan.through_span(scan.through_child(scan.through_span(Spread {}, earlier), leader), later)
+    @at(leader).span = Span { pattern, doubted, updated_at: debts.clock }
     done = leader
   }
 
-  @runs.links[parent].children
+  @spans.links[parent].children
 }
 
 // ## What a search can skip
@@ -137,7 +137,7 @@ pub fn Doubts.can_skip(
   attribute: Size,
   looks_back: Bool,
 ) -> Bool {
-  @visit(shape, debts, slot)
+  @ensure_explored(shape, debts, slot)
   if @has(shape, debts, slot, attribute) { return false }
   parent = shape.links[slot].parent else return true
   exits = @patterns.exits_of(@at(slot).pattern, attribute)
@@ -149,13 +149,13 @@ pub fn Doubts.can_skip(
   var leader = @update_children(debts, parent), spread = Spread {}
   scan = @scan_for(debts, parent, attribute)
   loop {
-    Links { earlier, later, .. } = @runs.links[leader]
+    SpanLinks { earlier, later, .. } = @spans.links[leader]
     if shape.comes_before(slot, leader) {
       leader = earlier
       continue
     }
 
-    spread = scan.through_child(scan.through_run(spread, earlier), leader)
+    spread = scan.through_child(scan.through_span(spread, earlier), leader)
     if leader == slot { return not spread.last.has(attribute) }
     leader = later
   }
@@ -174,10 +174,10 @@ pub fn Doubts.following(self, shape: Shape, debts: Debts, after: Slot?, attribut
 pub fn Doubts.earliest_child(edit self, debts: Debts, parent: Slot, attribute: Size) -> Slot? {
   var leader = @update_children(debts, parent), spread = Spread {}
   scan = @scan_for(debts, parent, attribute)
-  if not scan.through_run(Spread {}, leader).any.has(attribute) { return none }
-  while leader != nobody {
-    Links { earlier, later, .. } = @runs.links[leader]
-    ahead = scan.through_run(spread, earlier)
+  if not scan.through_span(Spread {}, leader).any.has(attribute) { return none }
+  while leader != no_leader {
+    SpanLinks { earlier, later, .. } = @spans.links[leader]
+    ahead = scan.through_span(spread, earlier)
     if ahead.any.has(attribute) {
       leader = earlier
       continue
@@ -188,7 +188,7 @@ pub fn Doubts.earliest_child(edit self, debts: Debts, parent: Slot, attribute: S
     leader = later
   }
 
-  panic("a run's doubts come from its parts")
+  panic("a span's doubts come from its parts")
 }
 
 // Returns the attributes of a node that an attribute of its children needs.
@@ -202,7 +202,7 @@ pub fn Doubts.needs_of_parent(self, parent: Slot, attribute: Size) -> AttributeS
 }
 
 fn Doubts.heirs_of(self, parent: Slot, attribute: Size) -> read AttributeSet {
-  @patterns.exits_of(@at(@runs.links[parent].children).run.pattern, attribute).heirs
+  @patterns.exits_of(@at(@spans.links[parent].children).span.pattern, attribute).heirs
 }
 
 // Whether all that its children's attribute reads of a parent has been checked.
@@ -230,14 +230,14 @@ fn Doubts.scan_for(self, debts: Debts, parent: Slot, attribute: Size) -> Scan {
   Scan { doubts: self, debts, parent, waiting }
 }
 
-fn Scan.through_run(self, take spread: Spread, leader: Slot) -> Spread {
-  if leader == nobody { return spread }
-  run = @doubts.at(leader).run
+fn Scan.through_span(self, take spread: Spread, leader: Slot) -> Spread {
+  if leader == no_leader { return spread }
+  span = @doubts.at(leader).span
   @through(
     spread,
-    run.pattern,
-    run.doubted,
-    each => @debts.is_swept_since(@parent, each, run.updated_at),
+    span.pattern,
+    span.doubted,
+    each => @debts.is_swept_since(@parent, each, span.updated_at),
   )
 }
 

@@ -15,7 +15,8 @@ test "edits that keep making new patterns don't keep taking more memory" {
   }
 
   var debts = Debts.new(reads.size, proof_only(reads)), drops = 0
-  debts.catch_up(40)
+  debts.grow_to(40)
+  debts.expire_checks()
   doubts.start(shape, reads)
   for _ in 0..1000 {
     (slot, parent) = (Slot(rng.between(1, 39)), Slot(rng.below(12)))
@@ -25,7 +26,7 @@ test "edits that keep making new patterns don't keep taking more memory" {
     shape.move(slot, gap)
     doubts.note_arrived(shape, slot)
     before = doubts.patterns.work_done()
-    doubts.catch_up(shape, debts)
+    doubts.update_reshaped(shape, debts)
     drops += Int(doubts.patterns.work_done() < before)
     expect doubts.patterns.work_done() <= 41 + spare_patterns
   }
@@ -34,8 +35,8 @@ test "edits that keep making new patterns don't keep taking more memory" {
   var fresh = Doubts.new()
   fresh.start(shape, reads)
   for slot in 0..40 {
-    fresh.visit(shape, debts, slot)
-    doubts.visit(shape, debts, slot)
+    fresh.ensure_explored(shape, debts, slot)
+    doubts.ensure_explored(shape, debts, slot)
   }
 
   for slot in 0..40 {

@@ -278,7 +278,7 @@ fn Engine.recompute<Attribute, Data, Value, E>(
 
   if @is_current() { return }
   if @backlog.is_open {
-    @catch_up()
+    @owe_all_stale()
     @backlog.head_for(@shape, @backlog.whole_tree())
   } else if @agenda.is_empty() {
     @prepare()

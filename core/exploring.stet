@@ -1,4 +1,4 @@
-// Keeps the runs and their patterns in step with the tree.
+// Keeps the spans and their patterns in step with the tree.
 //
 // A node isn't explored until a search, a debt or an edit comes near it, so that the first ask
 // takes no time for the rest. Until then, it's taken to have every need that it could have. A
@@ -6,7 +6,7 @@
 
 part of doubts
 
-// This many siblings on each side are explored with a node, since they share the work on its runs.
+// This many siblings on each side are explored with a node, since they share the work on its spans.
 const neighborhood = 4
 
 // Call this once, before anything else, with the attributes in evaluation order. From then on,
@@ -15,7 +15,7 @@ pub fn Doubts.start(edit self, shape: Shape, reads: [Reads]) {
   @patterns = Patterns.new(reads)
   @members = [Member {}]
   @make_room(shape, root)
-  @open(shape, root)
+  @mark_explored(shape, root)
 }
 
 // Call this before a node is inserted or moved, and before `note_leaving`.
@@ -25,7 +25,7 @@ pub fn Doubts.note_opening(edit self, shape: Shape, gap: Gap) {
 
 // Call this after a node is inserted or moved.
 pub fn Doubts.note_arrived(edit self, shape: Shape, slot: Slot) {
-  @enlist(shape, slot, shape.previous(slot) else nobody)
+  @enlist(shape, slot, shape.previous(slot) else no_leader)
   @at(slot).is_explored = true
   @note_reshaped(slot)
 }
@@ -33,7 +33,7 @@ pub fn Doubts.note_arrived(edit self, shape: Shape, slot: Slot) {
 // Call this before a node is moved or removed.
 pub fn Doubts.note_leaving(edit self, shape: Shape, slot: Slot) {
   @explore(shape, slot)
-  @runs.remove(parent_of(shape, slot), slot)
+  @spans.remove(parent_of(shape, slot), slot)
   @note_reshaped(parent_of(shape, slot))
 }
 
@@ -41,18 +41,18 @@ pub fn Doubts.note_leaving(edit self, shape: Shape, slot: Slot) {
 // had debts. Its sweeps are kept, since those pass to a node that takes its slot before a search.
 pub fn Doubts.forget(edit self, slot: Slot) -> Bool {
   if not @is_member(slot) { return false }
-  @runs.forget(slot)
+  @spans.forget(slot)
   replace(edit @at(slot).doubted, AttributeSet.new()) != AttributeSet.new()
 }
 
 // Brings the patterns up to date, and spreads the doubts that edits have moved.
-pub fn Doubts.catch_up(edit self, shape: Shape, debts: Debts) {
+pub fn Doubts.update_reshaped(edit self, shape: Shape, debts: Debts) {
   while @reshaped.pop() is some(slot) {
     @at(slot).is_reshaped = false
     if shape.links[slot].is_vacant { continue }
     children = @update_children(debts, slot)
-    pattern = @patterns.parent_of(@at(children).run.pattern)
-    below = Scan { doubts: self, debts, parent: slot }.through_run(Spread {}, children)
+    pattern = @patterns.parent_of(@at(children).span.pattern)
+    below = Scan { doubts: self, debts, parent: slot }.through_span(Spread {}, children)
     var doubted = @patterns.raised(pattern, below.any)
     for each in @at(slot).doubted.iter() { doubted.add_all(@patterns.needing(pattern, each)) }
 
@@ -60,7 +60,7 @@ pub fn Doubts.catch_up(edit self, shape: Shape, debts: Debts) {
     if member.pattern == pattern and member.doubted == doubted { continue }
     (member.pattern, member.doubted) = (pattern, doubted)
     parent = shape.links[slot].parent else continue
-    @runs.touch(slot)
+    @spans.touch(slot)
     @note_reshaped(parent)
   }
 
@@ -71,18 +71,18 @@ pub fn Doubts.catch_up(edit self, shape: Shape, debts: Debts) {
 const spare_patterns = 256
 
 fn Doubts.drop_unused_patterns(edit self) {
-  var ids = @members.flat_map(member => [member.pattern, member.run.pattern].list())
+  var ids = @members.flat_map(member => [member.pattern, member.span.pattern].list())
   @patterns.keep_only(edit ids)
   for i, edit member in @members {
-    (member.pattern, member.run.pattern) = (ids[2 * i], ids[2 * i + 1])
+    (member.pattern, member.span.pattern) = (ids[2 * i], ids[2 * i + 1])
   }
 }
 
 // Gets a node ready to be doubted or searched.
-inline fn Doubts.visit(edit self, shape: Shape, debts: Debts, slot: Slot) {
+inline fn Doubts.ensure_explored(edit self, shape: Shape, debts: Debts, slot: Slot) {
   if @at(slot).is_explored { return }
   @explore(shape, slot)
-  @catch_up(shape, debts)
+  @update_reshaped(shape, debts)
 }
 
 // Explores a node, after any of its ancestors that haven't been.
@@ -106,11 +106,11 @@ fn Doubts.explore_around(edit self, shape: Shape, slot: Slot) {
 
   parent = parent_of(shape, slot)
   @note_reshaped(parent)
-  var last = @runs.last_where(parent, member => not shape.comes_before(first, member))
+  var last = @spans.last_where(parent, member => not shape.comes_before(first, member))
   var child = first
   for _ in 0..2 * neighborhood {
     if not @is_member(child) { @enlist(shape, child, last) }
-    @open(shape, child)
+    @mark_explored(shape, child)
     last = child
     child = shape.next(child) else return
     if @at(child).is_explored { return }
@@ -120,22 +120,22 @@ fn Doubts.explore_around(edit self, shape: Shape, slot: Slot) {
 }
 
 // Makes a member stand for just its own node, and its first child for all of the children.
-fn Doubts.open(edit self, shape: Shape, slot: Slot) {
+fn Doubts.mark_explored(edit self, shape: Shape, slot: Slot) {
   @at(slot).is_explored = true
-  @runs.touch(slot)
+  @spans.touch(slot)
   @note_reshaped(slot)
-  if shape.first_child(slot) is some(child) { @enlist(shape, child, nobody) }
+  if shape.first_child(slot) is some(child) { @enlist(shape, child, no_leader) }
 }
 
-// Adds a node to its parent's runs, after another member or first.
+// Adds a node to its parent's spans, after another member or first.
 fn Doubts.enlist(edit self, shape: Shape, slot: Slot, previous: Slot) {
   @make_room(shape, slot)
-  @runs.add(parent_of(shape, slot), slot, previous)
+  @spans.add(parent_of(shape, slot), slot, previous)
   @note_reshaped(parent_of(shape, slot))
 }
 
 fn Doubts.make_room(edit self, shape: Shape, slot: Slot) {
-  @runs.grow_to(shape.links.size)
+  @spans.grow_to(shape.links.size)
   @positions.grow_to(shape.links.size, 0)
   if @is_member(slot) { return }
   @positions[slot] = @members.size
@@ -149,5 +149,5 @@ fn Doubts.note_reshaped(edit self, slot: Slot) {
 }
 
 fn parent_of(shape: Shape, child: Slot) -> Slot {
-  shape.links[child].parent else panic("the root is explored first, and is in no run")
+  shape.links[child].parent else panic("the root is explored first, and is in no span")
 }

@@ -1,13 +1,14 @@
-// Says exactly which values of a run of siblings need which others, given the run's shape.
+// Says exactly which values of a span of siblings need which others, given the span's shape.
 //
-// A run is some siblings that are side by side, with their subtrees. Its pattern follows from those
-// of its parts, and even a large tree usually has few different ones, so each is worked out once.
+// A span is some siblings that are side by side, with their subtrees. Its pattern follows from
+// those of its parts, and even a large tree usually has few different ones, so each is worked out
+// once.
 
 import graph
 import ./attribute_sets { AttributeSet }
 import ./order { Reads, needs_within_subtree }
 
-// The attributes that need something at a run's last sibling, and at any of its siblings.
+// The attributes that need something at a span's last sibling, and at any of its siblings.
 pub data Spread { last: AttributeSet = AttributeSet.new(), any: AttributeSet = AttributeSet.new() }
 
 pub fn Spread.of_one(attributes: AttributeSet) -> Spread {
@@ -23,21 +24,21 @@ pub inline fn Spread.has_all(self, other: Spread) -> Bool {
   @last.has_all(other.last) and @any.has_all(other.any)
 }
 
-// Carries a spread on through the run that comes next.
-pub inline fn Spread.pass(edit self, run: Pattern) {
+// Carries a spread on through the span that comes next.
+pub inline fn Spread.pass(edit self, span: Pattern) {
   before = replace(edit @last, AttributeSet.new())
-  for read in before.iter() { @add_all(run.from_previous[read]) }
+  for read in before.iter() { @add_all(span.from_previous[read]) }
 }
 
-// For each attribute, what needs it of the sibling before the run, and of any sibling in the run.
-// Needs that go by way of the run's parent are left out.
+// For each attribute, what needs it of the sibling before the span, and of any sibling in the span.
+// Needs that go by way of the span's parent are left out.
 pub data Pattern { from_previous: List<Spread>, from_each: List<Spread> }
 
-// The ways by which an attribute's needs leave a run, from any of its siblings.
+// The ways by which an attribute's needs leave a span, from any of its siblings.
 pub data Exits {
-  // What it needs of the sibling before the run.
+  // What it needs of the sibling before the span.
   previous: AttributeSet,
-  // What it needs in the run that reads the parent.
+  // What it needs in the span that reads the parent.
   heirs: AttributeSet,
 }
 
@@ -45,7 +46,7 @@ pub type PatternId = Size
 
 pub const no_siblings: PatternId = 0
 
-// This has every need that any run could have.
+// This has every need that any span could have.
 pub const unknown_siblings: PatternId = 1
 
 pub type Patterns {
@@ -74,11 +75,11 @@ pub fn Patterns.new(reads: [Reads]) -> Patterns {
     from_each: List.filled(reads.size, Spread {}),
   })
 
-  _ = patterns.id_of(pattern_of_all_runs(reads))
+  _ = patterns.id_of(pattern_of_all_spans(reads))
   patterns
 }
 
-fn pattern_of_all_runs(reads: [Reads]) -> Pattern {
+fn pattern_of_all_spans(reads: [Reads]) -> Pattern {
   within = needs_within_subtree(reads)
   readers = graph.Graph
     .filled_by(reads.size, (edges, attribute) => {
@@ -105,7 +106,7 @@ pub inline fn Patterns.exits_of(self, id: PatternId, attribute: Size) -> read Ex
   @exits[id][attribute]
 }
 
-// Returns the attributes that need another in a run, at any of its siblings.
+// Returns the attributes that need another in a span, at any of its siblings.
 pub inline fn Patterns.needing(self, id: PatternId, attribute: Size) -> read AttributeSet {
   @get(id).from_each[attribute].any
 }
@@ -122,7 +123,7 @@ pub fn Patterns.raised(self, node: PatternId, of_children: AttributeSet) -> Attr
   raised
 }
 
-// Returns the pattern of one run that's followed by another.
+// Returns the pattern of one span that's followed by another.
 pub fn Patterns.join(edit self, first: PatternId, second: PatternId) -> PatternId {
   if first == no_siblings { return second }
   if second == no_siblings { return first }

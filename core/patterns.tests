@@ -13,7 +13,7 @@ test "a height needs its node's font only if there are children to read it" {
   expect patterns.raised(branch, AttributeSet.of([font])) == AttributeSet.of([height])
 }
 
-// A tree whose node 0 is the parent of a run. Each node comes after its parent.
+// A tree whose node 0 is the parent of a span. Each node comes after its parent.
 data Forest { parents: List<Size>, children: List<List<Size>> }
 
 fn random_forest(edit rng: random.Rng) -> Forest {
@@ -28,7 +28,7 @@ fn random_forest(edit rng: random.Rng) -> Forest {
   forest
 }
 
-// Follows every input but those of node 0, and of node 1, which is the sibling before the run.
+// Follows every input but those of node 0, and of node 1, which is the sibling before the span.
 fn Forest.needs(self, reads: [Reads], start: (Size, Size)) -> Set<(Size, Size)> {
   var needed = Set<(Size, Size)>(), waiting = [start].list()
   while waiting.pop() is some((node, attribute)) {
@@ -47,13 +47,13 @@ fn Forest.needs(self, reads: [Reads], start: (Size, Size)) -> Set<(Size, Size)> 
   needed
 }
 
-// Joins a run's nodes in a random order.
-fn Forest.pattern_of(self, edit patterns: Patterns, edit rng: random.Rng, run: [Size]) -> Size {
-  if run.is_empty() { return no_siblings }
-  at = rng.below(run.size)
-  before = @pattern_of(edit patterns, edit rng, run[..at])
-  node = patterns.parent_of(@pattern_of(edit patterns, edit rng, @children[run[at]]))
-  after = @pattern_of(edit patterns, edit rng, run[at + 1..])
+// Joins a span's nodes in a random order.
+fn Forest.pattern_of(self, edit patterns: Patterns, edit rng: random.Rng, span: [Size]) -> Size {
+  if span.is_empty() { return no_siblings }
+  at = rng.below(span.size)
+  before = @pattern_of(edit patterns, edit rng, span[..at])
+  node = patterns.parent_of(@pattern_of(edit patterns, edit rng, @children[span[at]]))
+  after = @pattern_of(edit patterns, edit rng, span[at + 1..])
   patterns.join(patterns.join(before, node), after)
 }
 
@@ -63,9 +63,9 @@ test "a pattern has just the needs that following the inputs finds" {
     declared = random_reads(edit rng)
     reads = renumbered(declared, evaluation_order(declared) catch _ { continue })
     forest = random_forest(edit rng)
-    run = forest.children[0][1..]
+    span = forest.children[0][1..]
     var patterns = Patterns.new(reads)
-    id = forest.pattern_of(edit patterns, edit rng, run)
+    id = forest.pattern_of(edit patterns, edit rng, span)
     (exact, widest) = (patterns.get(id), patterns.get(unknown_siblings))
     for read in 0..reads.size {
       expect widest.from_previous[read].has_all(exact.from_previous[read])
@@ -73,11 +73,11 @@ test "a pattern has just the needs that following the inputs finds" {
     }
 
     for reader in 0..reads.size {
-      needs = run.map(node => forest.needs(reads, (node, reader)))
+      needs = span.map(node => forest.needs(reads, (node, reader)))
       exits = patterns.exits_of(id, reader)
       for read in 0..reads.size {
         before = needs.map(needed => needed.has((1, read)))
-        inside = needs.map(needed => run.any(node => needed.has((node, read))))
+        inside = needs.map(needed => span.any(node => needed.has((node, read))))
         Pattern { from_previous, from_each } = exact
         expect from_previous[read].last.has(reader) == before.last()
         expect from_previous[read].any.has(reader) == before.has(true)

@@ -44,7 +44,7 @@ pub fn Block.end(self) -> Seat { @start + @count }
 // `children` is the first block of the node's children.
 pub data Occupant { word: NodeWord, children: BlockId = no_block }
 
-const nobody = Occupant { word: root_word }
+const no_occupant = Occupant { word: root_word }
 
 pub data Spot { seat: Seat, block: BlockId }
 
@@ -74,7 +74,7 @@ pub fn Seating.new() -> Seating {
   claim result.spots.size == 1
 
   Seating {
-    occupants: [nobody, nobody, Occupant { word: root_word }],
+    occupants: [no_occupant, no_occupant, Occupant { word: root_word }],
     blocks: [Block {}, Block { start: 2, count: 1, capacity: 1, last: 1 }],
     spots: [Spot { seat: 2, block: 1 }],
     roles: proof_only([Role {}, Role { is_used: true }]),
@@ -360,20 +360,20 @@ fn Seating.remove_descendants(edit self, top: Occupant) -> List<Slot> {
   claim @is_valid(), was.is_subtree(result, top.word.slot()), @keeps_all_but(was, result)
 
   var found: List<Occupant> = [top], done = 0
-  spec var search = Search { was, top: top.word.slot(), offsets: was.blocks.map(_ => -1) }
+  spec var roundup = Roundup { was, top: top.word.slot(), offsets: was.blocks.map(_ => -1) }
   while found.get(done) is some(parent) {
-    invariant search.was == was, search.top == top.word.slot(), 0 <= done <= found.size
-    invariant search.has_found(found),
-      search.has_released(self),
-      search.has_reached(done - 1, no_block)
+    invariant roundup.was == was, roundup.top == top.word.slot(), 0 <= done <= found.size
+    invariant roundup.has_found(found),
+      roundup.has_released(self),
+      roundup.has_reached(done - 1, no_block)
 
     var id = parent.children
     while id != no_block {
-      invariant search.was == was,
-        search.top == top.word.slot(),
+      invariant roundup.was == was,
+        roundup.top == top.word.slot(),
         done < found.size,
         found[done] == parent
-      invariant search.has_found(found), search.has_released(self), search.has_reached(done, id)
+      invariant roundup.has_found(found), roundup.has_released(self), roundup.has_reached(done, id)
       invariant id == no_block or was.is_in_chain(id, parent.word.slot())
 
       spec before = self
@@ -382,9 +382,9 @@ fn Seating.remove_descendants(edit self, top: Occupant) -> List<Slot> {
       found.extend(@occupants[block.start..block.end()])
       @note(Shift { from: block.start, to: no_seat, count: block.count })
       @release(id)
-      proof search_goes_on(search, listed, found, done, id)
-      proof search_releases(search, before, self, id, listed.size)
-      spec search = search.with_block(id, listed.size)
+      proof roundup_goes_on(roundup, listed, found, done, id)
+      proof roundup_releases(roundup, before, self, id, listed.size)
+      spec roundup = roundup.with_block(id, listed.size)
       id = block.next
     }
 
@@ -394,7 +394,7 @@ fn Seating.remove_descendants(edit self, top: Occupant) -> List<Slot> {
   spec released = self
   @heads = proof_only(@heads.map(id => if @is_used(id) { id } else { no_block }))
   slots = found.map(occupant => occupant.word.slot())
-  proof search_ends(search, found, slots, released, self)
+  proof roundup_ends(roundup, found, slots, released, self)
   slots
 }
 
@@ -465,7 +465,7 @@ fn Seating.allocate(edit self, capacity: Count) -> Seat {
 
   if @unused_ranges[capacity.trailing_zeros()].pop() is some(start) { return start }
   start = @occupants.size
-  @occupants.grow_by(capacity, nobody)
+  @occupants.grow_by(capacity, no_occupant)
   start
 }
 

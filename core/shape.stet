@@ -621,16 +621,17 @@ spec fn generations_only_grew(before: [Links], after: [Links]) -> Bool {
 // No node is its own ancestor: going from parent to parent always comes to an end.
 pub spec fn has_no_circle(links: [Links]) -> Bool {
   every slot: Slot {
-    any steps: Steps { ends_within(links, slot, steps.count) }
+    any steps: Climb { ends_within(links, slot, steps.count) }
   }
 }
 
 // Going up from a node comes to an end without meeting `top`.
 pub spec fn is_outside(links: [Links], slot: Slot, top: Slot) -> Bool {
-  any steps: Steps { avoids_within(links, slot, top, steps.count) }
+  any steps: Climb { avoids_within(links, slot, top, steps.count) }
 }
 
-spec data Steps { count: Int }
+// A number of steps from a node to its parent, and on up.
+spec data Climb { count: Int }
 
 spec fn parent_of(links: [Links], slot: Slot) -> Slot? { (try links.get(slot)).parent }
 

@@ -13,7 +13,7 @@ pub spec fn Seating.is_used(self, id: BlockId) -> Bool { @role(id).is_used }
 
 pub spec fn Seating.head(self, parent: Slot) -> BlockId { @heads.get(parent) else no_block }
 
-pub spec fn Seating.occupant(self, seat: Int) -> Occupant { @occupants.get(seat) else nobody }
+pub spec fn Seating.occupant(self, seat: Int) -> Occupant { @occupants.get(seat) else no_occupant }
 
 pub spec fn Seating.spot(self, slot: Slot) -> Spot {
   @spots.get(slot) else Spot { seat: no_seat, block: no_block }

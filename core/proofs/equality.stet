@@ -1,20 +1,20 @@
 // When a value or some data counts as unchanged.
 //
 // A tree replaces a value with an equal one, such as 0.0 with -0.0, and tells no reader. It may do
-// that many times, so this allows a run of equal items. The claims then hold for any type's `==`,
-// but the two ends of a run are only equal if that's transitive.
+// that many times, so this allows a series of equal items. The claims then hold for any type's
+// `==`, but the two ends of a series are only equal if that's transitive.
 
 part of tree
 
-spec data Run<T: Owned> { items: [T?] }
+spec data Series<T: Owned> { items: [T?] }
 
 // There was nothing to read, or it has only been replaced by equal things.
 spec fn is_as_it_was<T: Owned>(before: T?, after: T?) -> Bool {
   opaque
-  before is none or any run: Run<T> { run.leads(before, after) }
+  before is none or any series: Series<T> { series.leads(before, after) }
 }
 
-spec fn Run.leads(self, from: T?, to: T?) -> Bool {
+spec fn Series.leads(self, from: T?, to: T?) -> Bool {
   @items.size > 0
     and identical(@items[0], from)
     and identical(@items[@items.size - 1], to)
@@ -23,8 +23,8 @@ spec fn Run.leads(self, from: T?, to: T?) -> Bool {
     }
 }
 
-proof fn run_is_enough<T: Owned>(run: Run<T>, before: T?, after: T?) {
-  claim if run.leads(before, after) { is_as_it_was(before, after) }
+proof fn series_is_enough<T: Owned>(series: Series<T>, before: T?, after: T?) {
+  claim if series.leads(before, after) { is_as_it_was(before, after) }
 }
 
 proof fn kept_or_equal_is_as_it_was<T: Owned>(before: T?, after: T?) {
@@ -35,8 +35,8 @@ proof fn kept_or_equal_is_as_it_was<T: Owned>(before: T?, after: T?) {
   }
 
   unfold is_as_it_was(before, after)
-  run_is_enough(Run { items: [before] }, before, after)
-  run_is_enough(Run { items: [before, after] }, before, after)
+  series_is_enough(Series { items: [before] }, before, after)
+  series_is_enough(Series { items: [before, after] }, before, after)
 }
 
 proof fn runs_join<T: Owned>(first: T?, second: T?, third: T?) {
@@ -47,11 +47,11 @@ proof fn runs_join<T: Owned>(first: T?, second: T?, third: T?) {
 
   unfold is_as_it_was(first, second)
   unfold is_as_it_was(second, third)
-  prove every early: Run<T> {
-    every late: Run<T> {
+  prove every early: Series<T> {
+    every late: Series<T> {
       if early.leads(first, second) and late.leads(second, third) { is_as_it_was(first, third) }
     }
   } by {
-    run_is_enough(Run { items: early.items + late.items[1..] }, first, third)
+    series_is_enough(Series { items: early.items + late.items[1..] }, first, third)
   }
 }

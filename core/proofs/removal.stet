@@ -31,27 +31,28 @@ pub spec fn Seating.keeps_all_but(self, was: Seating, gone: [Slot]) -> Bool {
     }
 }
 
-// For each block, `offsets` has where its nodes start in the list that has been found, or else -1.
-spec data Search { was: Seating, top: Slot, offsets: [Int] }
+// A removal's progress as it finds the descendants of `top`. For each block, `offsets` has where
+// its nodes start in the list that has been found, or else -1.
+spec data Roundup { was: Seating, top: Slot, offsets: [Int] }
 
-spec fn Search.offset(self, id: BlockId) -> Int { @offsets.get(id) else -1 }
+spec fn Roundup.offset(self, id: BlockId) -> Int { @offsets.get(id) else -1 }
 
-spec fn Search.with_block(self, id: BlockId, offset: Int) -> Search {
+spec fn Roundup.with_block(self, id: BlockId, offset: Int) -> Roundup {
   if id < @offsets.size {
-    Search { ..self, offsets: @offsets.with_item_at(id, offset) }
+    Roundup { ..self, offsets: @offsets.with_item_at(id, offset) }
   } else {
     self
   }
 }
 
 // Where a node is in the list, or else -1.
-spec fn Search.index(self, slot: Slot) -> Int {
+spec fn Roundup.index(self, slot: Slot) -> Int {
   if slot == @top { return 0 }
   offset = @offset(@was.spot(slot).block)
   if @was.is_seated(slot) and offset >= 0 { offset + @was.position_of(slot) } else { -1 }
 }
 
-spec fn Search.has_found(self, found: [Occupant]) -> Bool {
+spec fn Roundup.has_found(self, found: [Occupant]) -> Bool {
   @offsets.size == @was.blocks.size
     and (every i, occupant in found {
       @index(occupant.word.slot()) == i and occupant.children == @was.head(occupant.word.slot())
@@ -61,8 +62,9 @@ spec fn Search.has_found(self, found: [Occupant]) -> Bool {
     }
 }
 
-// The search has the children of the first `done` nodes, and the next one's up to the block `next`.
-spec fn Search.has_reached(self, done: Int, next: BlockId) -> Bool {
+// The roundup has the children of the first `done` nodes, and the next one's up to the block
+// `next`.
+spec fn Roundup.has_reached(self, done: Int, next: BlockId) -> Bool {
   every id: BlockId {
     (@offset(id) >= 0)
       == (@was.is_used(id)
@@ -72,7 +74,7 @@ spec fn Search.has_reached(self, done: Int, next: BlockId) -> Bool {
   }
 }
 
-spec fn Search.has_released(self, now: Seating) -> Bool {
+spec fn Roundup.has_released(self, now: Seating) -> Bool {
   now.has_room_apart()
     and now.blocks == @was.blocks
     and now.occupants == @was.occupants
@@ -88,33 +90,39 @@ spec fn Search.has_released(self, now: Seating) -> Bool {
     }
 }
 
-proof fn search_goes_on(
-  search: Search,
+proof fn roundup_goes_on(
+  roundup: Roundup,
   listed: [Occupant],
   found: [Occupant],
   done: Int,
   id: BlockId,
 ) {
-  spec was = search.was
+  spec was = roundup.was
   spec block = was.block(id)
 
   require was.is_valid(),
-    not was.is_seated(search.top),
-    search.has_found(listed),
-    search.has_reached(done, id)
+    not was.is_seated(roundup.top),
+    roundup.has_found(listed),
+    roundup.has_reached(done, id)
   require 0 <= done < listed.size, was.is_in_chain(id, listed[done].word.slot())
   require block.start + block.count <= was.occupants.size
   require found == listed + was.occupants[block.start..block.start + block.count]
 
-  claim search.with_block(id, listed.size).has_found(found)
-  claim search.with_block(id, listed.size).has_reached(done, block.next)
+  claim roundup.with_block(id, listed.size).has_found(found)
+  claim roundup.with_block(id, listed.size).has_reached(done, block.next)
 }
 
-proof fn search_releases(search: Search, before: Seating, now: Seating, id: BlockId, offset: Int) {
+proof fn roundup_releases(
+  roundup: Roundup,
+  before: Seating,
+  now: Seating,
+  id: BlockId,
+  offset: Int,
+) {
   spec shift = Shift { from: before.block(id).start, to: no_seat, count: before.block(id).count }
 
-  require search.was.is_valid(), search.has_released(before), before.is_used(id), offset >= 0
-  require search.offsets.size == before.blocks.size, now.has_room_apart()
+  require roundup.was.is_valid(), roundup.has_released(before), before.is_used(id), offset >= 0
+  require roundup.offsets.size == before.blocks.size, now.has_room_apart()
   require now.blocks == before.blocks,
     now.occupants == before.occupants,
     now.spots == before.spots,
@@ -122,20 +130,20 @@ proof fn search_releases(search: Search, before: Seating, now: Seating, id: Bloc
   require now.roles == before.roles.with_item_at(id, Role {})
   require every seat: Seat { now.origin(seat) == before.origin(shift.source(seat)) }
 
-  claim search.with_block(id, offset).has_released(now)
+  claim roundup.with_block(id, offset).has_released(now)
 }
 
-proof fn search_ends(
-  search: Search,
+proof fn roundup_ends(
+  roundup: Roundup,
   found: [Occupant],
   slots: [Slot],
   released: Seating,
   now: Seating,
 ) {
-  require search.was.is_valid(), not search.was.is_seated(search.top)
-  require search.has_found(found),
-    search.has_released(released),
-    search.has_reached(found.size - 1, no_block)
+  require roundup.was.is_valid(), not roundup.was.is_seated(roundup.top)
+  require roundup.has_found(found),
+    roundup.has_released(released),
+    roundup.has_reached(found.size - 1, no_block)
   require slots == found.map(occupant => occupant.word.slot())
   require now == Seating {
     ..released,
@@ -143,11 +151,11 @@ proof fn search_ends(
   }
 
   claim now.is_valid(),
-    search.was.is_subtree(slots, search.top),
-    now.keeps_all_but(search.was, slots)
+    roundup.was.is_subtree(slots, roundup.top),
+    now.keeps_all_but(roundup.was, slots)
 
   room_is_kept(released, now)
-  prove every slot: Slot { slots.has(slot) == (search.index(slot) >= 0) }
+  prove every slot: Slot { slots.has(slot) == (roundup.index(slot) >= 0) }
   prove now.has_sound_chains()
   prove now.has_sound_seats()
 }

@@ -89,8 +89,8 @@ proof fn parent_stays_outside(
   require is_outside(before, parent, moved), is_outside(before, parent, top)
   claim is_outside(after, parent, top)
 
-  prove every first: Steps {
-    every second: Steps {
+  prove every first: Climb {
+    every second: Climb {
       if avoids_within(before, parent, top, first.count)
           and avoids_within(before, parent, moved, second.count) {
         is_outside(after, parent, top)

@@ -8,23 +8,23 @@ proof fn outside_as_parent_is(links: [Links], slot: Slot, top: Slot) {
     == if parent_of(links, slot) is some(parent) { is_outside(links, parent, top) } else { true }
 
   if parent_of(links, slot) is some(parent) {
-    prove every steps: Steps {
+    prove every steps: Climb {
       if avoids_within(links, slot, top, steps.count) { is_outside(links, parent, top) }
     } by {
-      is_outside_after(links, parent, top, Steps { count: steps.count - 1 })
+      is_outside_after(links, parent, top, Climb { count: steps.count - 1 })
     }
 
-    prove every steps: Steps {
+    prove every steps: Climb {
       if avoids_within(links, parent, top, steps.count) { is_outside(links, slot, top) }
     } by {
-      is_outside_after(links, slot, top, Steps { count: steps.count + 1 })
+      is_outside_after(links, slot, top, Climb { count: steps.count + 1 })
     }
   } else {
-    is_outside_after(links, slot, top, Steps { count: 1 })
+    is_outside_after(links, slot, top, Climb { count: 1 })
   }
 }
 
-proof fn is_outside_after(links: [Links], slot: Slot, top: Slot, steps: Steps) {
+proof fn is_outside_after(links: [Links], slot: Slot, top: Slot, steps: Climb) {
   claim if avoids_within(links, slot, top, steps.count) { is_outside(links, slot, top) }
 }
 
@@ -40,13 +40,13 @@ proof fn moving_makes_no_circle(before: [Links], after: [Links], moved: Slot, pa
   claim has_no_circle(after)
 
   prove every slot: Slot {
-    any steps: Steps { ends_within(after, slot, steps.count) }
+    any steps: Climb { ends_within(after, slot, steps.count) }
   } by {
-    prove every first: Steps {
-      every second: Steps {
+    prove every first: Climb {
+      every second: Climb {
         if ends_within(before, slot, first.count)
             and avoids_within(before, parent, moved, second.count) {
-          any steps: Steps { ends_within(after, slot, steps.count) }
+          any steps: Climb { ends_within(after, slot, steps.count) }
         }
       }
     } by {
@@ -99,17 +99,17 @@ proof fn lone_root_has_no_circle(links: [Links]) {
   require links == [Links {}]
   claim has_no_circle(links)
 
-  spec one = Steps { count: 1 }
+  spec one = Climb { count: 1 }
   prove every slot: Slot {
-    any steps: Steps { ends_within(links, slot, steps.count) }
+    any steps: Climb { ends_within(links, slot, steps.count) }
   } by {
     ends_after(links, slot, one)
   }
 }
 
-proof fn ends_after(links: [Links], slot: Slot, steps: Steps) {
+proof fn ends_after(links: [Links], slot: Slot, steps: Climb) {
   claim if ends_within(links, slot, steps.count) {
-    any each: Steps { ends_within(links, slot, each.count) }
+    any each: Climb { ends_within(links, slot, each.count) }
   }
 }
 
@@ -117,7 +117,7 @@ proof fn no_node_is_its_parent(links: [Links], slot: Slot) {
   require has_no_circle(links)
   claim parent_of(links, slot) != slot
 
-  prove every steps: Steps {
+  prove every steps: Climb {
     if ends_within(links, slot, steps.count) { parent_of(links, slot) != slot }
   } by {
     loop_never_ends(links, slot, steps.count)
@@ -146,7 +146,7 @@ proof fn new_node_is_outside(shape: Shape, parent: Slot, slot: Slot) {
   require shape.is_live(parent), not shape.is_live(slot)
   claim is_outside(shape.links, parent, slot)
 
-  prove every steps: Steps {
+  prove every steps: Climb {
     if ends_within(shape.links, parent, steps.count) { is_outside(shape.links, parent, slot) }
   } by {
     stays_outside(
@@ -168,7 +168,7 @@ proof fn cutting_makes_no_circle(before: [Links], after: [Links]) {
   claim has_no_circle(after)
 
   prove every slot: Slot {
-    every steps: Steps {
+    every steps: Climb {
       if ends_within(before, slot, steps.count) { ends_within(after, slot, steps.count) }
     }
   } by {
@@ -197,7 +197,7 @@ proof fn subtree_is_inside(shape: Shape, slots: [Slot], top: Slot) {
   prove every slot: Slot {
     slots.has(slot) == (shape.is_live(slot) and not is_outside(shape.links, slot, top))
   } by {
-    prove every steps: Steps {
+    prove every steps: Climb {
       if shape.is_live(slot) and ends_within(shape.links, slot, steps.count) {
         slots.has(slot) != is_outside(shape.links, slot, top)
       }
