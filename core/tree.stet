@@ -363,14 +363,14 @@ pub inline fn Inputs.data(self) -> read Data {
 }
 
 pub inline fn Inputs.own(self, attribute: Attribute) -> read Value {
-  claim @are_inputs([result], :own, attribute)
+  claim @are_inputs([result], :own(attribute))
 
   @cell(@engine.agenda.walk.row, @rule.own.number(attribute)).computed()
 }
 
 // Returns none at the root.
 pub inline fn Inputs.parent(self, attribute: Attribute) -> read Value? {
-  claim @are_inputs(listed(result), :children, attribute)
+  claim @are_inputs(listed(result), :parent(attribute))
 
   proof finds_what_it_reads(@rule, @engine.schema, attribute)
   @neighbor(@engine.agenda.walk.parent_row, @rule.parent.number(attribute))
@@ -378,7 +378,7 @@ pub inline fn Inputs.parent(self, attribute: Attribute) -> read Value? {
 
 // Returns none at a first child, and at the root.
 pub inline fn Inputs.previous(self, attribute: Attribute) -> read Value? {
-  claim @are_inputs(listed(result), :next, attribute)
+  claim @are_inputs(listed(result), :previous(attribute))
 
   proof finds_neighbors(@engine.shape.seating, @slot())
   proof finds_what_it_reads(@rule, @engine.schema, attribute)
@@ -387,7 +387,7 @@ pub inline fn Inputs.previous(self, attribute: Attribute) -> read Value? {
 
 // Returns copies of the children's values, from first to last.
 pub inline fn Inputs.children(self, attribute: Attribute) -> List<Value> {
-  claim @are_inputs(result, :parent, attribute)
+  claim @are_inputs(result, :children(attribute))
 
   proof finds_what_it_reads(@rule, @engine.schema, attribute)
   number = @rule.children.number(attribute)
@@ -406,8 +406,7 @@ pub inline fn Inputs.last_child(self, attribute: Attribute) -> read Value? {
   claim @are_values_at(
     listed(result),
     listed(@engine.shape.seating.children_of(@slot()).last()),
-    :parent,
-    attribute,
+    :children(attribute),
   )
 
   proof finds_children(@engine.shape.seating, @slot())
@@ -438,22 +437,30 @@ fn refuse_undeclared() -> never {
 
 spec fn Inputs.slot(self) -> Slot { @engine.agenda.walk.word.slot() }
 
-// These are an attribute's values at the nodes that have this one in a lane, as its rule declared.
-spec fn Inputs.are_inputs(self, found: [Value], lane: Lane, attribute: Attribute) -> Bool {
-  @are_values_at(found, sources(@engine.shape.seating, @slot(), lane), lane, attribute)
+// These are all of an input's values, and the rule declared it.
+spec fn Inputs.are_inputs(self, found: [Value], input: Input<Attribute>) -> Bool {
+  lane_and_attribute(input) is some((lane, _))
+    and @are_values_at(found, sources(@engine.shape.seating, @slot(), lane), input)
 }
 
-spec fn Inputs.are_values_at(
-  self,
-  found: [Value],
-  slots: [Slot],
-  lane: Lane,
-  attribute: Attribute,
-) -> Bool {
-  @engine.schema.number_of(attribute) is some(read)
+spec fn Inputs.are_values_at(self, found: [Value], slots: [Slot], input: Input<Attribute>) -> Bool {
+  lane_and_attribute(input) is some((lane, attribute))
+    and @engine.schema.number_of(attribute) is some(read)
     and lane.readers_in(reads_at(@engine.schema.reads, @rule.number)).has(read)
     and found.size == slots.size
     and every i, slot in slots { identical(@engine.view().value(slot, read), some(found[i])) }
+}
+
+// An input says where a value is, as its reader sees it. A lane is the other way round: it says
+// where the reader is, as seen from the value. So what reads its parent is in the children's lane.
+spec fn lane_and_attribute<Attribute: Owned>(input: Input<Attribute>) -> (Lane, Attribute)? {
+  match input {
+    :data => none
+    :own(attribute) => (:own, attribute)
+    :parent(attribute) => (:children, attribute)
+    :previous(attribute) => (:next, attribute)
+    :children(attribute) => (:parent, attribute)
+  }
 }
 
 spec fn listed<T: Exact>(item: T?) -> [T] {
