@@ -199,7 +199,13 @@ internal fn Backlog.next(edit self, shape: Shape) -> Goal? {
 
     is_new = position == 0 and child is none
     looks_back = steps_back % stride == stride - 1
-    can_skip = is_new and @doubts.can_skip(shape, @debts, goal.slot, goal.attribute, looks_back)
+    can_skip = is_new
+      and if looks_back {
+        @doubts.is_clear(shape, @debts, goal.slot, goal.attribute)
+      } else {
+        @doubts.glance(shape, @debts, goal.slot, goal.attribute) == :clear
+      }
+
     if not can_skip and @next_input(shape) is some(input) {
       proof input_is_needed(shape, @debts.reads, @search.goal, goal, input)
       proof far_input_is_needed(shape, @debts.reads, @search.goal, goal, input)
@@ -210,7 +216,7 @@ internal fn Backlog.next(edit self, shape: Shape) -> Goal? {
 
     is_owed = @debts.owes(shape.links[goal.slot].parent, goal.slot, goal.attribute)
     @debts.check_off(goal.slot, goal.attribute)
-    @doubts.clear(goal.slot, goal.attribute, is_owed)
+    @doubts.settle(goal.slot, goal.attribute, is_owed)
     if is_owed { return goal }
   }
 }
@@ -316,13 +322,12 @@ fn Backlog.earliest_child(edit self, shape: Shape, parent: Slot, read: Size) -> 
   // Checking these off here saves a search that would go down to the children and back up for them.
   needs = @doubts.needs_of_parent(parent, read)
   for given in needs.iter() {
-    if not @debts.is_checked(parent, given)
-        and @doubts.can_skip(shape, @debts, parent, given, looks_back: true) {
+    if not @debts.is_checked(parent, given) and @doubts.is_clear(shape, @debts, parent, given) {
       @skip(shape, parent, given)
     }
   }
 
-  child = try @doubts.earliest_child(@debts, parent, read)
+  child = try @doubts.earliest_child(shape, @debts, parent, read)
   if @debts.is_checked(child, read) { panic("a value that has been checked isn't in doubt") }
   child
 }

@@ -89,7 +89,7 @@ fn Doubts.raise(edit self, shape: Shape, start: Slot, take attributes: Attribute
 }
 
 // Call this when a value has been checked. Its spans keep the doubt until a search looks at them.
-pub fn Doubts.clear(edit self, slot: Slot, attribute: Size, was_owed: Bool) {
+pub fn Doubts.settle(edit self, slot: Slot, attribute: Size, was_owed: Bool) {
   was_doubted = @at(slot).doubted.remove(attribute)
   if was_doubted or was_owed { @spans.touch(slot) }
 }
@@ -127,41 +127,56 @@ fn Doubts.has(self, shape: Shape, debts: Debts, slot: Slot, attribute: Size) -> 
   heirs.iter().any(heir => debts.owes(shape.links[slot].parent, slot, heir))
 }
 
-// Whether a value is sure to be up to date, along with all that it needs. Unless `looks_back`, that
-// also takes what it needs of the previous sibling to have been checked, which is quicker to tell.
-pub fn Doubts.can_skip(
+// A value is clear if it's sure to be up to date, along with all that it needs.
+pub type Verdict = clear | in_doubt | depends_on_earlier_siblings
+
+// Judges a value by its own node, its parent and its previous sibling, which is quick.
+pub fn Doubts.glance(
   edit self,
   shape: Shape,
   debts: Debts,
   slot: Slot,
   attribute: Size,
-  looks_back: Bool,
-) -> Bool {
+) -> Verdict {
   @ensure_explored(shape, debts, slot)
-  if @has(shape, debts, slot, attribute) { return false }
-  parent = shape.links[slot].parent else return true
+  if @has(shape, debts, slot, attribute) { return :in_doubt }
+  parent = shape.links[slot].parent else return :clear
   exits = @patterns.exits_of(@at(slot).pattern, attribute)
-  if exits.heirs.iter().any(heir => not @has_given(debts, parent, heir)) { return false }
-  previous = shape.previous(slot) else return true
-  if exits.previous.iter().all(read => debts.is_checked(previous, read)) { return true }
-  if not looks_back { return false }
+  if exits.heirs.iter().any(heir => not @has_given(debts, parent, heir)) { return :in_doubt }
+  previous = shape.previous(slot) else return :clear
+  if exits.previous.iter().all(read => debts.is_checked(previous, read)) { return :clear }
+  :depends_on_earlier_siblings
+}
 
-  var leader = @update_children(debts, parent), spread = Spread {}
-  scan = @scan_for(debts, parent, attribute)
-  loop {
-    SpanLinks { earlier, later, .. } = @spans.links[leader]
-    if shape.comes_before(slot, leader) {
-      leader = earlier
-      continue
-    }
-
-    spread = scan.through_child(scan.through_span(spread, earlier), leader)
-    if leader == slot { return not spread.last.has(attribute) }
-    leader = later
+// Whether a value is clear, given all of its node's earlier siblings.
+pub inline fn Doubts.is_clear(
+  edit self,
+  shape: Shape,
+  debts: Debts,
+  slot: Slot,
+  attribute: Size,
+) -> Bool {
+  match @glance(shape, debts, slot, attribute) {
+    :clear => true
+    :in_doubt => false
+    :depends_on_earlier_siblings => not @has_from_siblings(shape, debts, slot, attribute)
   }
 }
 
-// Returns the next sibling if it's plain from the two of them that its attribute can't be skipped.
+fn Doubts.has_from_siblings(
+  edit self,
+  shape: Shape,
+  debts: Debts,
+  slot: Slot,
+  attribute: Size,
+) -> Bool {
+  parent = parent_of(shape, slot)
+  family = @update_children(debts, parent)
+  (_, spread) = @scan_for(debts, parent, attribute).as_far_as(shape, family, :child(slot))
+  spread.last.has(attribute)
+}
+
+// Returns the next sibling if it's plain from the two of them that its attribute isn't clear.
 pub fn Doubts.following(self, shape: Shape, debts: Debts, after: Slot?, attribute: Size) -> Slot? {
   slot = try after
   next = try shape.next(slot)
@@ -170,25 +185,18 @@ pub fn Doubts.following(self, shape: Shape, debts: Debts, after: Slot?, attribut
   if reads.iter().any(read => @has(shape, debts, slot, read)) { next } else { none }
 }
 
-// Returns the earliest of a node's children whose attribute can't be skipped.
-pub fn Doubts.earliest_child(edit self, debts: Debts, parent: Slot, attribute: Size) -> Slot? {
-  var leader = @update_children(debts, parent), spread = Spread {}
+// Returns the earliest of a node's children whose attribute isn't clear.
+pub fn Doubts.earliest_child(
+  edit self,
+  shape: Shape,
+  debts: Debts,
+  parent: Slot,
+  attribute: Size,
+) -> Slot? {
+  family = @update_children(debts, parent)
   scan = @scan_for(debts, parent, attribute)
-  if not scan.through_span(Spread {}, leader).any.has(attribute) { return none }
-  while leader != no_leader {
-    SpanLinks { earlier, later, .. } = @spans.links[leader]
-    ahead = scan.through_span(spread, earlier)
-    if ahead.any.has(attribute) {
-      leader = earlier
-      continue
-    }
-
-    spread = scan.through_child(ahead, leader)
-    if spread.any.has(attribute) { return leader }
-    leader = later
-  }
-
-  panic("a span's doubts come from its parts")
+  if not scan.through_span(Spread {}, family).any.has(attribute) { return none }
+  scan.as_far_as(shape, family, :first_doubt(attribute)).0
 }
 
 // Returns the attributes of a node that an attribute of its children needs.
@@ -228,6 +236,38 @@ fn Doubts.scan_for(self, debts: Debts, parent: Slot, attribute: Size) -> Scan {
   }
 
   Scan { doubts: self, debts, parent, waiting }
+}
+
+// Where a scan ends: at a given child, or at the first where an attribute is in doubt.
+type Target = child(Slot) | first_doubt(Size)
+
+inline fn Target.is_reached_by(self, spread: Spread) -> Bool {
+  self is :first_doubt(attribute) and spread.any.has(attribute)
+}
+
+// Goes down through a family's spans to a target, which has to be among them. Returns that child,
+// and what's in doubt from the first child up to and including it.
+inline fn Scan.as_far_as(self, shape: Shape, family: Slot, target: Target) -> (Slot, Spread) {
+  var leader = family, spread = Spread {}
+  while leader != no_leader {
+    SpanLinks { earlier, later, .. } = @doubts.spans.links[leader]
+    if target is :child(slot) and shape.comes_before(slot, leader) {
+      leader = earlier
+      continue
+    }
+
+    ahead = @through_span(spread, earlier)
+    if target.is_reached_by(ahead) {
+      leader = earlier
+      continue
+    }
+
+    spread = @through_child(ahead, leader)
+    if target == :child(leader) or target.is_reached_by(spread) { return (leader, spread) }
+    leader = later
+  }
+
+  panic("a span's children and doubts come from its parts")
 }
 
 fn Scan.through_span(self, take spread: Spread, leader: Slot) -> Spread {
