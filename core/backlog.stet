@@ -5,11 +5,11 @@
 
 import ./agenda { is_in_lane }
 import ./debts { Debts }
-import ./doubts { Doubts }
+import ./guide { Guide, Lookup, Pace }
 import ./nodes { Node, Slot, root, slot_of }
 import ./order { Reads }
-import ./running { are_running, find_running, is_running, needs_own, runs_by }
-import ./schema { Input, are_within, reads_at }
+import ./running { is_running, needs_own, runs_by }
+import ./schema { are_within, reads_at }
 import ./seating { finds_children, finds_neighbors, siblings_are_ordered }
 import ./shape { Gap, Shape }
 import ./stages { Lane }
@@ -19,14 +19,9 @@ part proofs/backlog
 // One attribute of one node.
 pub data Goal { slot: Slot, attribute: Size }
 
-// A value that's waiting for its inputs. Those before `position` are up to date, and if that one is
-// of many siblings, `child` is the last that was searched. The trail took `steps_back` steps from a
-// sibling to the previous one to get here.
-data Waiting { goal: Goal, position: Size = 0, child: Slot? = none, steps_back: Size = 0 }
-
-// A search that steps back from sibling to sibling looks at all the earlier ones this often, in
-// case it can stop. That costs about as much as this many steps.
-const stride = 16
+// A value that's waiting for its inputs. Those before `position` are up to date, and `latest` is
+// the last node at which the one there was searched.
+data Waiting { goal: Goal, position: Size = 0, latest: Slot? = none, pace: Pace = Pace.new() }
 
 // The trail starts at the goal, and each of its other values is needed by the one before.
 pub type Search { pub readonly goal: Goal, trail: List<Waiting> = [] }
@@ -36,20 +31,16 @@ pub type Backlog {
   // One more attribute, which has no value and needs all of a subtree's. A refresh is a search for
   // the root's.
   pub readonly everything: Size,
-  // Each attribute's inputs, in the order that they're searched. These, the running attributes and
-  // the doubts aren't set up until the first ask.
-  inputs: List<List<Input<Size>>> = [],
-  is_running: List<Bool> = [],
   pub readonly debts: Debts,
-  doubts: Doubts,
+  // None until the first ask, so that a tree that's never asked pays nothing for it.
+  guide: Guide? = none,
   // The slots of the nodes that have been removed since the last search, and may have had debts.
   removed: List<Slot> = [],
   pub readonly search: Search,
   // The paused refresh's during an ask, and the failed ask's during a refresh.
   other_search: Search,
 }
-  claim @inputs.is_empty() or are_inputs_of(@inputs, @debts.reads)
-  claim are_running(@is_running, @debts.reads)
+  claim if @guide is some(guide) { guide.follows(@debts.reads) }
   claim are_within(@debts.reads, @debts.reads.size)
 
 internal fn Backlog.new(reads: [Reads]) -> Backlog {
@@ -59,74 +50,52 @@ internal fn Backlog.new(reads: [Reads]) -> Backlog {
   Backlog {
     everything: reads.size,
     debts: Debts.new(reads.size + 1, proof_only(reads)),
-    doubts: Doubts.new(),
     search: Search { goal: Goal { slot: root, attribute: 0 } },
     other_search: Search { goal: Goal { slot: root, attribute: reads.size } },
   }
 }
 
-fn Backlog.set_up(edit self, shape: Shape, reads: [Reads]) {
-  proved require reads == @debts.reads
-
-  own = List.filled_by(reads.size, each => Size(each))
-  all_reads = reads + [Reads { own, children: [@everything] }]
-  @inputs = all_reads.map(each => inputs_in_order(each))
-  @is_running = find_running(reads)
-  @doubts.start(shape, all_reads)
-}
-
-inline fn Backlog.is_set_up(self) -> Bool { not @inputs.is_empty() }
-
-// A search that takes earlier attributes first soon comes to what they need of the parent, and can
-// then skip the others that need it.
-fn inputs_in_order(reads: Reads) -> List<Input<Size>> {
-  claim every input in result { declares(reads, input) }
-
-  reads.own.sorted().map(read => Input<Size>.own(read))
-    + reads.parent.sorted().map(read => Input<Size>.parent(read))
-    + reads.previous.sorted().map(read => Input<Size>.previous(read))
-    + reads.children.sorted().map(read => Input<Size>.children(read))
-}
+inline fn guide_in(guide: Guide?) -> edit Guide { guide else panic("an open backlog has a guide") }
 
 // ## Following edits
 
 // Call this before a node is inserted or moved.
 pub inline fn Backlog.note_opening(edit self, shape: Shape, gap: Gap) {
-  if @is_set_up() { @doubts.note_opening(shape, gap) }
+  if edit @guide is some(guide) { guide.doubts.note_opening(shape, gap) }
 }
 
 // Call this after a node is inserted or moved.
 pub inline fn Backlog.note_arrived(edit self, shape: Shape, slot: Slot) {
-  if @is_set_up() { @doubts.note_arrived(shape, slot) }
+  if edit @guide is some(guide) { guide.doubts.note_arrived(shape, slot) }
 }
 
 // Call this before a node is moved or removed.
 pub inline fn Backlog.note_leaving(edit self, shape: Shape, slot: Slot) {
-  if @is_set_up() { @doubts.note_leaving(shape, slot) }
+  if edit @guide is some(guide) { guide.doubts.note_leaving(shape, slot) }
 }
 
 // Call this after a removal, with the slots of the node and its descendants.
 pub inline fn Backlog.note_removed(edit self, slots: [Slot]) {
-  if not @is_set_up() { return }
+  edit guide = @guide else return
   for slot in slots {
-    if @doubts.forget(slot) { @removed.push(slot) }
+    if guide.doubts.forget(slot) { @removed.push(slot) }
   }
 }
 
 // Opens the backlog if it's closed, and drops what its searches found before some edits.
 internal fn Backlog.open(edit self, shape: Shape, reads: [Reads]) {
   proved require reads == @debts.reads
-  claim @is_open, @is_on_track(shape), @keeps_owed(old self, shape)
+  claim @is_open, @is_on_track(shape), @debts.owes_same_as(old @debts, shape)
 
-  if not @is_set_up() { @set_up(shape, reads) }
+  if @guide is none { @guide = Guide.new(shape, reads) }
   @is_open = true
   @search.trail.clear()
   @other_search.trail.clear()
   @debts.grow_to(shape.links.size)
   @debts.expire_checks()
-  @doubts.update_reshaped(shape, @debts)
+  guide_in(edit @guide).doubts.update_reshaped(shape, @debts)
   for slot in @removed.take() {
-    invariant @keeps_owed(old self, shape)
+    invariant @debts.owes_same_as(old @debts, shape)
 
     if not shape.links[slot].is_vacant { continue }
     for each in 0..@everything { @debts.forget(slot, each) }
@@ -189,34 +158,28 @@ internal fn Backlog.next(edit self, shape: Shape) -> Goal? {
   claim if result is some(owed) { not @debts.is_owed_in(shape, owed.slot, owed.attribute) }
 
   loop {
-    invariant @is_on_track(shape), @keeps_owed(old self, shape)
+    invariant @is_on_track(shape), @debts.owes_same_as(old @debts, shape)
 
-    Waiting { goal, position, child, steps_back } = try @search.trail.last()
+    Waiting { goal, position, latest, pace } = try @search.trail.last()
     if @is_checked(goal) {
       _ = @search.trail.pop()
       continue
     }
 
-    is_new = position == 0 and child is none
-    looks_back = steps_back % stride == stride - 1
-    can_skip = is_new
-      and if looks_back {
-        @doubts.is_clear(shape, @debts, goal.slot, goal.attribute)
-      } else {
-        @doubts.glance(shape, @debts, goal.slot, goal.attribute) == :clear
-      }
-
+    is_new = position == 0 and latest is none
+    can_skip =
+      is_new and guide_in(edit @guide).can_skip(shape, @debts, goal.slot, goal.attribute, pace)
     if not can_skip and @next_input(shape) is some(input) {
       proof input_is_needed(shape, @debts.reads, @search.goal, goal, input)
       proof far_input_is_needed(shape, @debts.reads, @search.goal, goal, input)
-      is_back = input.slot == shape.previous(goal.slot)
-      @search.trail.push(Waiting { goal: input, steps_back: steps_back + Int(is_back) })
+      @search.trail.push(Waiting { goal: input, pace: pace.after(shape, goal.slot, input.slot) })
       continue
     }
 
+    if goal.attribute == @everything { @end_sweeps(shape, goal.slot) }
     is_owed = @debts.owes(shape.links[goal.slot].parent, goal.slot, goal.attribute)
     @debts.check_off(goal.slot, goal.attribute)
-    @doubts.settle(goal.slot, goal.attribute, is_owed)
+    guide_in(edit @guide).doubts.settle(goal.slot, goal.attribute, is_owed)
     if is_owed { return goal }
   }
 }
@@ -225,7 +188,7 @@ internal fn Backlog.next(edit self, shape: Shape) -> Goal? {
 fn Backlog.next_input(edit self, shape: Shape) -> Goal? {
   spec reader = (old @search.trail.last())?.goal
   proved require @is_on_track(shape), @search.trail.size > 0
-  claim @is_on_track(shape), @keeps_owed(old self, shape)
+  claim @is_on_track(shape), @debts.owes_same_as(old @debts, shape)
   claim if result is some(input) and reader is some(it) {
     shape.is_live(input.slot)
       and if it.attribute < @debts.reads.size {
@@ -235,111 +198,39 @@ fn Backlog.next_input(edit self, shape: Shape) -> Goal? {
       }
   }
 
-  last = @search.trail.size - 1
-  loop {
-    invariant @search.trail.size == last + 1, @search.trail[last].goal == reader
-
-    Waiting { goal, position, child, steps_back } = @search.trail[last]
-    input = try @inputs[goal.attribute].get(position)
-    proof finds_neighbors(shape.seating, goal.slot)
-    (source, read) = match input {
-      :data => panic("data is never owed")
-      :own(read) => (some(goal.slot), read)
-      :parent(read) => (shape.links[goal.slot].parent, read)
-      :previous(read) if @is_running[read] => (@next_earlier(shape, goal.slot, read, child), read)
-      :previous(read) => (shape.previous(goal.slot), read)
-      :children(read) => (@next_child(shape, goal.slot, read, child), read)
-    }
-
-    @search.trail[last] = if source is not none and @has_many(input) {
-      Waiting { goal, position, child: source, steps_back }
-    } else {
-      Waiting { goal, position: position + 1, steps_back }
-    }
-
-    if source is some(slot) and not @debts.is_checked(slot, read) {
-      return Goal { slot, attribute: read }
-    }
-  }
-}
-
-// Whether a search takes an input to stand for the values of many nodes.
-fn Backlog.has_many(self, input: Input<Size>) -> Bool {
-  input is :children(_) or (input is :previous(read) and @is_running[read])
-}
-
-// Returns the next of a node's earlier siblings whose attribute may not be up to date.
-fn Backlog.next_earlier(edit self, shape: Shape, slot: Slot, read: Size, after: Slot?) -> Slot? {
-  proved require shape.is_live(slot)
-  claim @keeps_owed(old self, shape)
-  claim if result is some(earlier) {
-    shape.is_live(earlier) and shape.seating.is_before(earlier, slot)
-  }
-
+  edit guide = guide_in(edit @guide)
+  edit waiting = @search.trail[@search.trail.size - 1]
+  slot = waiting.goal.slot
   proof finds_neighbors(shape.seating, slot)
-  previous = try shape.previous(slot)
-  if @debts.is_checked(previous, read) { return none }
+  loop {
+    Lookup { source, read } = try guide.lookups[waiting.goal.attribute].get(waiting.position)
+    waiting.latest = match source {
+      :own => some(slot)
+      :parent => shape.links[slot].parent
+      :previous => shape.previous(slot)
+      :earlier => guide.next_earlier(shape, edit @debts, slot, read, waiting.latest)
+      :children => guide.next_child(shape, edit @debts, slot, read, waiting.latest)
+    }
 
-  // This is how a change is handed along, and is quicker than a search of them all.
-  if shape.previous(previous) is some(it) and @debts.is_checked(it, read) { return previous }
-  if @next_child(shape, try shape.links[slot].parent, read, after) is some(next)
-      and shape.comes_before(next, slot) {
-    return next
-  }
+    found = waiting.latest
+    if found is none or source is :own | :parent | :previous {
+      (waiting.position, waiting.latest) = (waiting.position + 1, none)
+    }
 
-  @skip(shape, previous, read)
-  none
-}
-
-// Checks off a value that's known to need no owed one, without a search.
-fn Backlog.skip(edit self, shape: Shape, slot: Slot, attribute: Size) {
-  claim @keeps_owed(old self, shape)
-
-  if @debts.owes(shape.links[slot].parent, slot, attribute) { panic("an owed value is in doubt") }
-  @debts.check_off(slot, attribute)
-}
-
-// Returns the next of a parent's children whose attribute may not be up to date.
-fn Backlog.next_child(edit self, shape: Shape, parent: Slot, read: Size, after: Slot?) -> Slot? {
-  proved require shape.is_live(parent)
-  claim @keeps_owed(old self, shape)
-  claim if result is some(child) {
-    shape.is_live(child) and shape.seating.is_child(child, parent)
-  }
-
-  found = @doubts.following(shape, @debts, after, read) else @earliest_child(shape, parent, read)
-  if found is none and read == @everything { @end_sweeps(shape, parent) }
-  next = try found
-  if shape.links[next].parent != parent { panic("a parent's spans have only its children") }
-  next
-}
-
-fn Backlog.earliest_child(edit self, shape: Shape, parent: Slot, read: Size) -> Slot? {
-  claim @keeps_owed(old self, shape)
-
-  if shape.first_child(parent) is none { return none }
-
-  // Checking these off here saves a search that would go down to the children and back up for them.
-  needs = @doubts.needs_of_parent(parent, read)
-  for given in needs.iter() {
-    if not @debts.is_checked(parent, given) and @doubts.is_clear(shape, @debts, parent, given) {
-      @skip(shape, parent, given)
+    if found is some(it) and not @debts.is_checked(it, read) {
+      return Goal { slot: it, attribute: read }
     }
   }
-
-  child = try @doubts.earliest_child(shape, @debts, parent, read)
-  if @debts.is_checked(child, read) { panic("a value that has been checked isn't in doubt") }
-  child
 }
 
 // Call this once all the values of a parent's children are up to date.
 fn Backlog.end_sweeps(edit self, shape: Shape, parent: Slot) {
   proved require shape.is_live(parent)
-  claim @keeps_owed(old self, shape)
+  claim @debts.owes_same_as(old @debts, shape)
 
-  swept = @doubts.take_swept(parent)
+  swept = guide_in(edit @guide).doubts.take_swept(parent)
   for attribute in swept.iter() {
-    invariant @keeps_owed(old self, shape)
+    invariant @debts.owes_same_as(old @debts, shape)
 
     if shape.children(parent).any(child => @debts.owes(parent, slot_of(child), attribute)) {
       panic("a refresh reaches every owed value")
@@ -405,7 +296,7 @@ fn Backlog.owe_children(edit self, shape: Shape, parent: Slot, attributes: [Size
     )
 
     @debts.sweep(parent, attribute)
-    @doubts.add_swept(shape, parent, attribute)
+    guide_in(edit @guide).doubts.add_swept(shape, parent, attribute)
   }
 }
 
@@ -413,5 +304,5 @@ fn Backlog.owe(edit self, shape: Shape, slot: Slot, attribute: Size) {
   claim @debts.adds_own(old @debts, slot, attribute)
 
   @debts.add(slot, attribute)
-  @doubts.add(shape, @debts, slot, attribute)
+  guide_in(edit @guide).doubts.add(shape, @debts, slot, attribute)
 }

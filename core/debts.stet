@@ -181,6 +181,14 @@ pub spec fn Debts.is_owed_in(self, shape: Shape, slot: Slot, attribute: Size) ->
   shape.is_live(slot) and @has(shape.links[slot].parent, slot, attribute)
 }
 
+pub spec fn Debts.owes_same_as(self, was: Debts, shape: Shape) -> Bool {
+  every slot: Slot {
+    every attribute: Size {
+      @is_owed_in(shape, slot, attribute) == was.is_owed_in(shape, slot, attribute)
+    }
+  }
+}
+
 spec fn Debts.at(self, slot: Slot, attribute: Size) -> Entry {
   opaque
   if attribute < @width { @entries.get(slot * @width + attribute) else Entry {} } else { Entry {} }

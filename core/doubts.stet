@@ -38,13 +38,18 @@ pub type Doubts {
   // Each slot's position in `members`. The first of those is never changed, and is for all the
   // nodes that aren't members.
   positions: List<Size> = [],
-  members: List<Member> = [],
+  members: List<Member> = [Member {}],
   // The nodes whose children, or their patterns, have changed since the last `update_reshaped`.
   reshaped: List<Slot> = [],
 }
 
-// This allocates nothing, since a tree may never be asked.
-pub fn Doubts.new() -> Doubts { Doubts { patterns: Patterns.empty() } }
+// The attributes have to be in evaluation order. From now on, report each edit to the tree's shape.
+pub fn Doubts.new(shape: Shape, reads: [Reads]) -> Doubts {
+  var doubts = Doubts { patterns: Patterns.new(reads) }
+  doubts.make_room(shape, root)
+  doubts.mark_explored(shape, root)
+  doubts
+}
 
 inline fn Doubts.at(self, slot: Slot) -> edit Member { @members[@positions[slot]] }
 

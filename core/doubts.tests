@@ -9,7 +9,7 @@ test "edits that keep making new patterns don't keep taking more memory" {
     else => Reads { children: [reader - 1], parent: [reader - 2] }
   })
 
-  var rng = random.new(1), shape = Shape.new(), doubts = Doubts.new()
+  var rng = random.new(1), shape = Shape.new()
   for slot in 1..40 {
     _ = shape.insert(shape.gap_at(:last_in(shape.node(Slot(slot / 3)))))
   }
@@ -17,7 +17,7 @@ test "edits that keep making new patterns don't keep taking more memory" {
   var debts = Debts.new(reads.size, proof_only(reads)), drops = 0
   debts.grow_to(40)
   debts.expire_checks()
-  doubts.start(shape, reads)
+  var doubts = Doubts.new(shape, reads)
   for _ in 0..1000 {
     (slot, parent) = (Slot(rng.between(1, 39)), Slot(rng.below(12)))
     gap = shape.gap_for_move(slot, :last_in(shape.node(parent))) catch _ { continue }
@@ -32,8 +32,7 @@ test "edits that keep making new patterns don't keep taking more memory" {
   }
 
   expect drops > 0
-  var fresh = Doubts.new()
-  fresh.start(shape, reads)
+  var fresh = Doubts.new(shape, reads)
   for slot in 0..40 {
     fresh.ensure_explored(shape, debts, slot)
     doubts.ensure_explored(shape, debts, slot)

@@ -9,15 +9,6 @@ part of doubts
 // This many siblings on each side are explored with a node, since they share the work on its spans.
 const neighborhood = 4
 
-// Call this once, before anything else, with the attributes in evaluation order. From then on,
-// report each edit to the tree's shape.
-pub fn Doubts.start(edit self, shape: Shape, reads: [Reads]) {
-  @patterns = Patterns.new(reads)
-  @members = [Member {}]
-  @make_room(shape, root)
-  @mark_explored(shape, root)
-}
-
 // Call this before a node is inserted or moved, and before `note_leaving`.
 pub fn Doubts.note_opening(edit self, shape: Shape, gap: Gap) {
   @explore(shape, gap.previous else gap.parent)

@@ -60,9 +60,6 @@ pub type Patterns {
   parents: Map<PatternId, PatternId> = Map(),
 }
 
-// Returns a placeholder, which allocates nothing.
-pub fn Patterns.empty() -> Patterns { Patterns { reads: [], parent_readers: [] } }
-
 // The attributes have to be numbered in evaluation order.
 pub fn Patterns.new(reads: [Reads]) -> Patterns {
   var patterns = Patterns { reads, parent_readers: List.filled(reads.size, List<Size>()) }

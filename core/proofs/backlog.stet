@@ -22,14 +22,6 @@ pub spec fn Backlog.adds_owed(
   }
 }
 
-pub spec fn Backlog.keeps_owed(self, was: Backlog, shape: Shape) -> Bool {
-  every slot: Slot {
-    every attribute: Size {
-      @debts.is_owed_in(shape, slot, attribute) == was.debts.is_owed_in(shape, slot, attribute)
-    }
-  }
-}
-
 // ## Needed values
 
 // A value's attribute declares another value as an input at its node.
@@ -173,23 +165,6 @@ proof fn far_input_is_needed(shape: Shape, reads: [Reads], goal: Goal, reader: G
 }
 
 // ## Searches
-
-spec fn declares(reads: Reads, input: Input<Size>) -> Bool {
-  match input {
-    :data => false
-    :own(read) => reads.own.has(read)
-    :parent(read) => reads.parent.has(read)
-    :previous(read) => reads.previous.has(read)
-    :children(read) => reads.children.has(read)
-  }
-}
-
-// Each attribute's inputs are ones that it declared.
-spec fn are_inputs_of(inputs: [List<Input<Size>>], reads: [Reads]) -> Bool {
-  inputs.size > reads.size and every attribute, each in reads {
-    every input in inputs[attribute] { declares(each, input) }
-  }
-}
 
 // A search for a goal may come to this value.
 pub spec fn is_on_the_way(shape: Shape, reads: [Reads], goal: Goal, value: Goal) -> Bool {
