@@ -225,7 +225,7 @@ types, which can take a minute or two.
 
 The rules above share two gaps. It's only tested that the tree records the inputs that you declared.
 And it's only tested that each value that it stores comes from one call of your evaluator, for that
-attribute. core/proofs/views.stet defines "up to date", and core/proofs/backlog.stet what a value
+attribute. core/proofs/views.stet defines "up to date", and core/proofs/needs.stet what a value
 needs.
 
 **Proved of the tree**

@@ -1,30 +1,18 @@
-// The work that an ask has left owed, and the search for the part of it that some value needs.
+// The values that asks have left owed. It hands them out one at a time, as a search finds them.
 //
 // The first ask after an edit opens the backlog, and it stays open until a refresh has finished. So
 // a program that never asks only uses the agenda, which is quicker but can't outlast an edit.
 
 import ./agenda { is_in_lane }
 import ./debts { Debts }
-import ./guide { Guide, Lookup, Pace }
+import ./guide { Guide }
 import ./nodes { Node, Slot, root, slot_of }
 import ./order { Reads }
-import ./running { is_running, needs_own, runs_by }
 import ./schema { are_within, reads_at }
-import ./seating { finds_children, finds_neighbors, siblings_are_ordered }
+import ./search { Goal, Search, is_on_the_way }
+import ./seating { finds_children, finds_neighbors }
 import ./shape { Gap, Shape }
 import ./stages { Lane }
-
-part proofs/backlog
-
-// One attribute of one node.
-pub data Goal { slot: Slot, attribute: Size }
-
-// A value that's waiting for its inputs. Those before `position` are up to date, and `latest` is
-// the last node at which the one there was searched.
-data Waiting { goal: Goal, position: Size = 0, latest: Slot? = none, pace: Pace = Pace.new() }
-
-// The trail starts at the goal, and each of its other values is needed by the one before.
-pub type Search { pub readonly goal: Goal, trail: List<Waiting> = [] }
 
 pub type Backlog {
   pub readonly is_open: Bool = false,
@@ -50,8 +38,8 @@ internal fn Backlog.new(reads: [Reads]) -> Backlog {
   Backlog {
     everything: reads.size,
     debts: Debts.new(reads.size + 1, proof_only(reads)),
-    search: Search { goal: Goal { slot: root, attribute: 0 } },
-    other_search: Search { goal: Goal { slot: root, attribute: reads.size } },
+    search: Search.new(Goal { slot: root, attribute: 0 }),
+    other_search: Search.new(Goal { slot: root, attribute: reads.size }),
   }
 }
 
@@ -89,8 +77,8 @@ internal fn Backlog.open(edit self, shape: Shape, reads: [Reads]) {
 
   if @guide is none { @guide = Guide.new(shape, reads) }
   @is_open = true
-  @search.trail.clear()
-  @other_search.trail.clear()
+  @search.abandon()
+  @other_search.abandon()
   @debts.grow_to(shape.links.size)
   @debts.expire_checks()
   guide_in(edit @guide).doubts.update_reshaped(shape, @debts)
@@ -124,26 +112,22 @@ pub fn Backlog.close(edit self) {
   @is_open = false
 }
 
-// ## Searching
+// ## Paying
 
 pub fn Backlog.whole_tree(self) -> Goal { Goal { slot: root, attribute: @everything } }
 
 pub fn Backlog.is_checked(self, goal: Goal) -> Bool { @debts.is_checked(goal.slot, goal.attribute) }
 
 // Starts a search, or takes up the one that an evaluator's failure paused, if it had this goal.
-internal fn Backlog.head_for(edit self, _shape: Shape, goal: Goal) {
-  proved require @is_on_track(_shape), _shape.is_live(goal.slot)
-  claim @is_on_track(_shape), @search.goal == goal
+internal fn Backlog.head_for(edit self, shape: Shape, goal: Goal) {
+  proved require @is_on_track(shape), shape.is_live(goal.slot)
+  claim @is_on_track(shape), @search.goal == goal
 
   if (goal == @whole_tree()) != (@search.goal == @whole_tree()) {
     swap(edit @search, edit @other_search)
   }
 
-  if @search.goal == goal and not @search.trail.is_empty() { return }
-  proof goal_is_needed(_shape, @debts.reads, goal)
-  @search.goal = goal
-  @search.trail.clear()
-  @search.trail.push(Waiting { goal })
+  @search.head_for(shape, @debts.reads, goal)
 }
 
 // Hands out an owed value that the goal needs and whose inputs are up to date, or returns none once
@@ -160,66 +144,12 @@ internal fn Backlog.next(edit self, shape: Shape) -> Goal? {
   loop {
     invariant @is_on_track(shape), @debts.owes_same_as(old @debts, shape)
 
-    Waiting { goal, position, latest, pace } = try @search.trail.last()
-    if @is_checked(goal) {
-      _ = @search.trail.pop()
-      continue
-    }
-
-    is_new = position == 0 and latest is none
-    can_skip =
-      is_new and guide_in(edit @guide).can_skip(shape, @debts, goal.slot, goal.attribute, pace)
-    if not can_skip and @next_input(shape) is some(input) {
-      proof input_is_needed(shape, @debts.reads, @search.goal, goal, input)
-      proof far_input_is_needed(shape, @debts.reads, @search.goal, goal, input)
-      @search.trail.push(Waiting { goal: input, pace: pace.after(shape, goal.slot, input.slot) })
-      continue
-    }
-
-    if goal.attribute == @everything { @end_sweeps(shape, goal.slot) }
-    is_owed = @debts.owes(shape.links[goal.slot].parent, goal.slot, goal.attribute)
-    @debts.check_off(goal.slot, goal.attribute)
-    guide_in(edit @guide).doubts.settle(goal.slot, goal.attribute, is_owed)
-    if is_owed { return goal }
-  }
-}
-
-// Returns the next input that the last value of the trail has to wait for.
-fn Backlog.next_input(edit self, shape: Shape) -> Goal? {
-  spec reader = (old @search.trail.last())?.goal
-  proved require @is_on_track(shape), @search.trail.size > 0
-  claim @is_on_track(shape), @debts.owes_same_as(old @debts, shape)
-  claim if result is some(input) and reader is some(it) {
-    shape.is_live(input.slot)
-      and if it.attribute < @debts.reads.size {
-        input.attribute < @debts.reads.size
-          and (is_input(shape, @debts.reads, it, input)
-            or is_far_input(shape, @debts.reads, it, input))
-      }
-  }
-
-  edit guide = guide_in(edit @guide)
-  edit waiting = @search.trail[@search.trail.size - 1]
-  slot = waiting.goal.slot
-  proof finds_neighbors(shape.seating, slot)
-  loop {
-    Lookup { source, read } = try guide.lookups[waiting.goal.attribute].get(waiting.position)
-    waiting.latest = match source {
-      :own => some(slot)
-      :parent => shape.links[slot].parent
-      :previous => shape.previous(slot)
-      :earlier => guide.next_earlier(shape, edit @debts, slot, read, waiting.latest)
-      :children => guide.next_child(shape, edit @debts, slot, read, waiting.latest)
-    }
-
-    found = waiting.latest
-    if found is none or source is :own | :parent | :previous {
-      (waiting.position, waiting.latest) = (waiting.position + 1, none)
-    }
-
-    if found is some(it) and not @debts.is_checked(it, read) {
-      return Goal { slot: it, attribute: read }
-    }
+    ready = try @search.next_ready(shape, edit @debts, edit guide_in(edit @guide))
+    if ready.attribute == @everything { @end_sweeps(shape, ready.slot) }
+    is_owed = @debts.owes(shape.links[ready.slot].parent, ready.slot, ready.attribute)
+    @debts.check_off(ready.slot, ready.attribute)
+    guide_in(edit @guide).doubts.settle(ready.slot, ready.attribute, is_owed)
+    if is_owed { return ready }
   }
 }
 
@@ -305,4 +235,26 @@ fn Backlog.owe(edit self, shape: Shape, slot: Slot, attribute: Size) {
 
   @debts.add(slot, attribute)
   guide_in(edit @guide).doubts.add(shape, @debts, slot, attribute)
+}
+
+// ## What the claims mean
+
+pub spec fn Backlog.adds_owed(
+  self,
+  was: Backlog,
+  shape: Shape,
+  is_new: fn(Slot, Size) -> Bool,
+) -> Bool {
+  every slot: Slot {
+    every attribute: Size {
+      if shape.is_live(slot) {
+        @debts.is_owed_in(shape, slot, attribute)
+          == (was.debts.is_owed_in(shape, slot, attribute) or is_new(slot, attribute))
+      }
+    }
+  }
+}
+
+pub spec fn Backlog.is_on_track(self, shape: Shape) -> Bool {
+  @search.is_on_track(shape, @debts.reads) and @other_search.is_on_track(shape, @debts.reads)
 }

@@ -85,6 +85,11 @@ pub fn Debts.is_checked(self, slot: Slot, attribute: Size) -> Bool {
   @entry(slot, attribute).checked_at >= @edited_at and not @entry(slot, attribute).is_owed
 }
 
+// Returns a node, unless its attribute has been checked.
+pub inline fn Debts.if_unchecked(self, slot: Slot?, attribute: Size) -> Slot? {
+  if @is_checked(try slot, attribute) { none } else { slot }
+}
+
 // Whether a parent's children have been made to owe an attribute since some time.
 pub fn Debts.is_swept_since(self, parent: Slot, attribute: Size, time: Time) -> Bool {
   time < @entry(parent, attribute).swept_at

@@ -83,7 +83,8 @@ pub inline fn Guide.can_skip(
 
 // ## Skipping siblings
 
-// Returns the next of a node's earlier siblings whose running attribute may not be up to date.
+// Returns the next of a node's earlier siblings whose running attribute is unchecked and may be
+// out of date.
 // `after` is the one that this returned last.
 internal fn Guide.next_earlier(
   edit self,
@@ -114,8 +115,8 @@ internal fn Guide.next_earlier(
   none
 }
 
-// Returns the next of a parent's children whose attribute may not be up to date. `after` is the one
-// that this returned last.
+// Returns the next of a parent's children whose attribute is unchecked and may be out of date.
+// `after` is the one that this returned last.
 internal fn Guide.next_child(
   edit self,
   shape: Shape,
@@ -130,7 +131,7 @@ internal fn Guide.next_child(
     shape.is_live(child) and shape.seating.is_child(child, parent)
   }
 
-  next = @doubts.following(shape, debts, after, read)
+  next = debts.if_unchecked(@doubts.following(shape, debts, after, read), read)
     else try @earliest_child(shape, edit debts, parent, read)
   if shape.links[next].parent != parent { panic("a parent's spans have only its children") }
   next

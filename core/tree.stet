@@ -1,7 +1,7 @@
 // The calls that users make on a tree, and that their evaluators make on its inputs.
 
 import ./agenda { Agenda, is_in_lane, nothing_is_due }
-import ./backlog { Backlog, Goal, is_needed, is_on_the_way }
+import ./backlog { Backlog }
 import ./changes { Change, ChangeLog }
 import ./debts { Debts }
 import ./edits { Edits, has_note }
@@ -10,6 +10,7 @@ import ./order { Reads }
 import ./prefetching { prefetch_after, prefetch_around }
 import ./rules { Rule, are_rules_of, finds_what_it_reads, rules_of, undeclared }
 import ./schema { Input, Schema, SchemaError, are_within, reads_at, reads_only_its_attributes }
+import ./search { Goal, is_needed, is_on_the_way }
 import ./seating {
   Seating, chain_starts, finds_children, finds_neighbors, gap_is_between_neighbors, no_block,
 }

@@ -1,26 +1,8 @@
-// What it means for a value to be owed or needed, and what keeps a search among the needed ones.
+// What it means for a value to be needed, and what keeps a search among the needed ones.
 //
 // The doubts only say what a search may skip, and nothing here depends on them.
 
-part of backlog
-
-// ## Owed values
-
-pub spec fn Backlog.adds_owed(
-  self,
-  was: Backlog,
-  shape: Shape,
-  is_new: fn(Slot, Size) -> Bool,
-) -> Bool {
-  every slot: Slot {
-    every attribute: Size {
-      if shape.is_live(slot) {
-        @debts.is_owed_in(shape, slot, attribute)
-          == (was.debts.is_owed_in(shape, slot, attribute) or is_new(slot, attribute))
-      }
-    }
-  }
-}
+part of search
 
 // ## Needed values
 
@@ -173,10 +155,8 @@ pub spec fn is_on_the_way(shape: Shape, reads: [Reads], goal: Goal, value: Goal)
       or (value.attribute < reads.size and is_needed(shape, reads, goal, value)))
 }
 
-spec fn Search.is_on_track(self, shape: Shape, reads: [Reads]) -> Bool {
+pub spec fn Search.is_on_track(self, shape: Shape, reads: [Reads]) -> Bool {
   every waiting in @trail { is_on_the_way(shape, reads, @goal, waiting.goal) }
 }
 
-pub spec fn Backlog.is_on_track(self, shape: Shape) -> Bool {
-  @search.is_on_track(shape, @debts.reads) and @other_search.is_on_track(shape, @debts.reads)
-}
+pub spec fn Search.is_idle(self) -> Bool { @trail.is_empty() }
