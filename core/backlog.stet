@@ -14,6 +14,8 @@ import ./seating { finds_children, finds_neighbors }
 import ./shape { Gap, Shape }
 import ./stages { Lane }
 
+part following
+
 pub type Backlog {
   pub readonly is_open: Bool = false,
   // One more attribute, which has no value and needs all of a subtree's. A refresh is a search for
@@ -43,32 +45,10 @@ internal fn Backlog.new(reads: [Reads]) -> Backlog {
   }
 }
 
+// Returns the guide of a backlog that has been opened.
 inline fn guide_in(guide: Guide?) -> edit Guide { guide else panic("an open backlog has a guide") }
 
-// ## Following edits
-
-// Call this before a node is inserted or moved.
-pub inline fn Backlog.note_opening(edit self, shape: Shape, gap: Gap) {
-  if edit @guide is some(guide) { guide.doubts.note_opening(shape, gap) }
-}
-
-// Call this after a node is inserted or moved.
-pub inline fn Backlog.note_arrived(edit self, shape: Shape, slot: Slot) {
-  if edit @guide is some(guide) { guide.doubts.note_arrived(shape, slot) }
-}
-
-// Call this before a node is moved or removed.
-pub inline fn Backlog.note_leaving(edit self, shape: Shape, slot: Slot) {
-  if edit @guide is some(guide) { guide.doubts.note_leaving(shape, slot) }
-}
-
-// Call this after a removal, with the slots of the node and its descendants.
-pub inline fn Backlog.note_removed(edit self, slots: [Slot]) {
-  edit guide = @guide else return
-  for slot in slots {
-    if guide.doubts.forget(slot) { @removed.push(slot) }
-  }
-}
+// ## Opening and closing
 
 // Opens the backlog if it's closed, and drops what its searches found before some edits.
 internal fn Backlog.open(edit self, shape: Shape, reads: [Reads]) {
@@ -82,26 +62,7 @@ internal fn Backlog.open(edit self, shape: Shape, reads: [Reads]) {
   @debts.grow_to(shape.links.size)
   @debts.expire_checks()
   guide_in(edit @guide).doubts.update_reshaped(shape, @debts)
-  for slot in @removed.take() {
-    invariant @debts.owes_same_as(old @debts, shape)
-
-    if not shape.links[slot].is_vacant { continue }
-    for each in 0..@everything { @debts.forget(slot, each) }
-  }
-}
-
-pub fn Backlog.add(edit self, shape: Shape, stale: [(Node, Size)]) {
-  claim @adds_owed(old self, shape, (slot, each) => stale.has((shape.node_of(slot), each)))
-
-  for done, (node, attribute) in stale {
-    invariant @adds_owed(
-      old self,
-      shape,
-      (slot, each) => stale[..done].has((shape.node_of(slot), each)),
-    )
-
-    if shape.has(node) { @owe(shape, slot_of(node), attribute) }
-  }
+  @forget_removed(shape)
 }
 
 // Call this once the search for everything has ended.
@@ -172,6 +133,20 @@ fn Backlog.end_sweeps(edit self, shape: Shape, parent: Slot) {
 }
 
 // ## Owing
+
+pub fn Backlog.add(edit self, shape: Shape, stale: [(Node, Size)]) {
+  claim @adds_owed(old self, shape, (slot, each) => stale.has((shape.node_of(slot), each)))
+
+  for done, (node, attribute) in stale {
+    invariant @adds_owed(
+      old self,
+      shape,
+      (slot, each) => stale[..done].has((shape.node_of(slot), each)),
+    )
+
+    if shape.has(node) { @owe(shape, slot_of(node), attribute) }
+  }
+}
 
 // Makes the values that read a changed one owed. `readers` has the attributes that read it as their
 // own, as their parent's and so on.
