@@ -1,5 +1,4 @@
-// Keeps a backlog in step with edits to the tree's shape. Until the first ask there's nothing to
-// do.
+// Keeps a backlog in step with edits to the shape of the tree, from the first ask on.
 //
 // What an edit makes stale isn't worked out here, but from the notes in edits.stet.
 
