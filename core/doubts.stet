@@ -9,8 +9,8 @@ import ./debts { Debts, Time }
 import ./nodes { Slot, root }
 import ./order { Reads }
 import ./patterns { PatternId, Patterns, Spread, no_siblings, unknown_siblings }
-import ./spans { SpanLinks, Spans, no_leader }
 import ./shape { Gap, Shape }
+import ./spans { SpanLinks, Spans, no_leader }
 
 part exploring
 

@@ -84,8 +84,7 @@ pub inline fn Guide.can_skip(
 // ## Skipping siblings
 
 // Returns the next of a node's earlier siblings whose running attribute is unchecked and may be
-// out of date.
-// `after` is the one that this returned last.
+// out of date. `after` is the one that this returned last.
 internal fn Guide.next_earlier(
   edit self,
   shape: Shape,
