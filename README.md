@@ -1,9 +1,16 @@
 # treeflow
-A Stet package that keeps values current as they flow down from parents, up from children and along
-from previous siblings in an editable tree. After an edit, it recomputes only the values whose
-inputs changed, stops where they come out the same, and lists what changed.
+treeflow is a Stet package for a tree that's edited often and has values that depend on its shape,
+such as a document's layout or an outline's numbering. Those values may flow down from parents, up
+from children and along from previous siblings. After an edit, treeflow recomputes only the values
+whose inputs changed, stops where they come out the same, and lists what changed.
 
-Add it to a program with `stet add PATH-TO-THIS-FOLDER trees/treeflow`.
+## Getting started
+Add it to a program with `stet add PATH-TO-THIS-FOLDER trees/treeflow`. Then:
+1. Name your attributes, and say which inputs each one reads.
+2. Write an evaluator, which computes one attribute of one node from those inputs.
+3. Edit the tree, and call `refresh` to bring every value up to date, or `ask` for just a few.
+
+This is a whole program, and its comments show what it prints.
 
 ```stet
 import trees/treeflow { Input, Inputs, Tree }
@@ -36,11 +43,16 @@ fn main() {
   page.move(text, :first_in(heading))
   changes = page.refresh(evaluate)
   Console.print("{changes.size} changes, and {page.get(page.root(), :height)}")  // 4 changes, and 60
+
+  page.set(heading, Block { font: 30 })
+  fonts = page.ask([(text, :font)], evaluate)
+  Console.print("{fonts[0]}, and the heights can wait")  // 30, and the heights can wait
 }
 ```
 
 demo/main.stet is a longer example, with attributes of different types. To run it, use
-`stet build demo/main.stet -o tmp/demo && tmp/demo`.
+`stet build demo/main.stet -o tmp/demo && tmp/demo`. If you want to change the package itself, start
+with core/README.md.
 
 ## Declaring attributes
 In a `Tree<Attribute, Data, Value>`, each node holds a `Data` that you edit, and has a `Value` for
@@ -108,40 +120,26 @@ change `is_current()`, so `get` still waits for a refresh. If any wanted node ha
 ask is refused and computes nothing. Asks can come between the parts of a refresh, and each uses the
 other's work.
 
-## Speed
-A refresh takes time for the values that it recomputes, and at most for the paths from the root down
-to them. After a single `set`, it usually goes up only as far as values change. It doesn't look at
-other siblings or subtrees, unless an attribute reads them. Siblings are stored side by side, so an
-insert, a move or a removal shifts up to 64 of them. A move also takes time for the depth of its
-destination, but not for the size of the subtree, and a selection takes about as long as its
-separate moves. After `invalidate`, a refresh takes time for the most nodes that the tree has ever
-had. Nothing is recursive, so a tree can be as deep as memory allows.
+## Keeping it fast
+A refresh or an ask usually takes time only for the values that it computes and the paths down to
+them. In a document of 500,000 nodes, a keystroke and its refresh took under 1 µs, and a keystroke
+and an ask for the total height about 10 µs. This section has what most programs need to know.
+"Costs in detail", at the end, has the exceptions, and bench/README.md has more figures.
 
-To spread a long refresh over time, have the evaluator fail when its time is up. The parts cost
-about what the whole would. But unless there has been an ask since the tree was last current, the
-first edit after a failure takes time for all the values that are still stale, and so does the
-refresh that follows it.
+- **Ask only if much of the work can wait.** From an ask until a refresh finishes, each value
+  usually takes about 0.2 µs more to compute. With a trivial evaluator, that made a whole refresh
+  about seven times slower.
+- **To spread a long refresh over time, have the evaluator fail when its time is up.** The parts
+  cost about what the whole would.
+- **If you edit between those parts, make an ask first.** Unless there has been one since the tree
+  was last current, the first edit after a failure takes time for all the values that are still
+  stale, and so does the refresh that follows it.
+- **If you ask among many siblings, avoid a relay,** as the next section explains.
 
-A list of changes holds memory for its own length, and at most a few times that, so it's safe to
-keep many of them.
-
-An ask first notes the edits since the last one, as a refresh does, and once notes what a failed
-refresh had left. After that it looks only at values that it needs, and skips the subtrees and
-siblings that nothing owed can affect. So a keystroke and its ask take time for what they compute,
-and for the paths from the root down to the edit, to the wanted values and to the computed ones,
-however much else is owed. A step along a path takes time for the logarithm of the number of
-siblings. If one of a node's values needs another only by way of its children, the ask may also
-follow paths down to the descendants that need it. A part of a refresh that follows an edit takes
-time for the path down to where it stopped.
-
-Two costs are paid once, and not by each ask:
-- The tree learns what a node's values need when an ask or an edit first comes near it. Until then,
-  an ask may visit the node in case it needs something that's owed, and so may pass over a family
-  and its descendants. What's learned lasts through edits and refreshes.
-- An ask may tidy up after earlier edits and asks, which takes time in proportion to what they did.
-
-**Only a relay can make every ask pass over siblings that it computes nothing of.** To tell whether
-your attributes have one:
+### Avoiding a relay
+Only a relay can make every ask pass over siblings that it computes nothing of. An ask that needs a
+value of a relay may step back through all of the earlier siblings, at about 0.1 µs each. Its
+answers are still right. To tell whether your attributes have one:
 1. Call an attribute *running* if its inputs lead back to it by exactly one `:previous` and any
    number of `:own`. A `number` that reads `:previous(:number)` is running. So are a `top` that
    reads `:previous(:bottom)` and a `bottom` that reads `:own(:top)`.
@@ -150,43 +148,16 @@ your attributes have one:
    only `:previous(:odd)`. There's also one if `start` reads `:previous(:end)`, and `end` only gets
    back to `start` by way of `:children` and `:parent`.
 
-An ask that needs a value of a relay may step back through all of the earlier siblings, at about
-0.1 µs each. To avoid that, make one of the `a` running, as by having `end` declare `:own(:start)`.
-
-From an ask until a refresh finishes, each value usually takes about 0.2 µs more to compute, which
-made a whole refresh about seven times slower with a trivial evaluator. A tree that has been asked
-keeps about 25 more bytes for each value, and 230 for each node that an ask or an edit has come
-near. Its inserts, moves and removals take up to a few µs more, and the first in a part of the tree
-takes time for its depth. One that's never asked pays none of this. Needs are worked out for each
-different shape of subtree or run of siblings, and most attributes tell few shapes apart. With 400
-whose needs depended on exact depths and positions, a move and its ask took 7 ms, and a tree of 300
-nodes took 90 MB.
-
-`Tree.new` has to search for an order among attributes that read each other in a circle. The time
-grows with about the cube of their number, and depends on the order that they're listed in. For 400
-in one circle, most took under 2 s. The slowest that was tried took 10 s: its attributes read the
-parent and the children by turns, and were listed in reverse.
-
-bench/layout.stet lays out a document of 500,000 nodes with seven attributes, and refreshes it after
-each of 325,000 edits. With 25 million changes read, that measured 0.6 to 0.8 s and 175 MB in all.
-The first refresh took about 45 ms, and a keystroke with its refresh under 1 µs.
-
-On a million nodes with three attributes, bench/shapes.stet measured about 0.1 s for the first
-refresh, or 0.2 s in a chain. An insert and its refresh took 2 µs with eight children to a node, 2
-to 8 ms with a million siblings to add up, and 25 ms in a chain a million deep.
-
-bench/asking.stet asks for one height in a new document of 500,000 nodes. That computes six values,
-and measured 0.2 to 0.3 s, nearly all of it to note the inserts. A keystroke and an ask for the
-total height then took about 10 µs. In a chain a million deep, asking for the deepest font took
-0.8 s. Asking again after an edit took 0.1 s, for the path down to it.
-
-bench/siblings/main.stet makes keystrokes among 100,000 siblings, with seven sets of attributes. A
-keystroke and its ask took 1 to 10 µs.
-
-bench/selection.stet reverses 100,000 siblings in one call. That measured about 10 ms, and the
-refresh after it about 7 ms. A million took ten times as long.
+To get rid of a relay, make one of the `a` running, as by having `end` declare `:own(:start)`.
 
 ## What's proved, and what's tested
+In short, it's proved that edits keep the tree's shape right, that a value is computed only for a
+reason, and that an ask computes only values that it needs. It's also proved that the values that
+you read after a refresh are up to date, though that relies on a check that each refresh makes as it
+ends. It's only tested that an ask's answers are a fresh evaluation's, that lists of changes are
+exact, that no value is computed twice in a call, and that circular attributes are refused. The rest
+of this section has the exact terms.
+
 The proofs are about calls that return, so they don't rule out a panic or an endless loop. Nothing
 is proved about speed.
 
@@ -272,3 +243,44 @@ and values and data that own memory or are optional.
 Which attributes are refused as circular is tested against the dependencies in real trees. The steps
 that an ask takes among 2,000 siblings are counted for random attributes that have no relay, and
 lists of changes are weighed after each kind of call.
+
+## Costs in detail
+**Edits.** Siblings are stored side by side, so an insert, a move or a removal shifts up to 64 of
+them. A move also takes time for the depth of its destination, but not for the size of the subtree.
+A selection takes about as long as its separate moves. Nothing is recursive, so a tree can be as
+deep as memory allows.
+
+**Refreshes.** A refresh takes time for the values that it recomputes, and at most for the paths
+from the root down to them. After a single `set`, it usually goes up only as far as values change.
+It doesn't look at other siblings or subtrees, unless an attribute reads them. After `invalidate`,
+it takes time for the most nodes that the tree has ever had. Its list of changes holds memory for
+its own length, and at most a few times that, so it's safe to keep many of them.
+
+**Asks.** An ask first notes the edits since the last one, as a refresh does, and once notes what a
+failed refresh had left. After that it looks only at values that it needs, and skips the subtrees
+and siblings that nothing owed can affect. So a keystroke and its ask take time for what they
+compute, and for the paths from the root down to the edit, to the wanted values and to the computed
+ones, however much else is owed.
+- A step along a path takes time for the logarithm of the number of siblings.
+- If one of a node's values needs another only by way of its children, the ask may also follow paths
+  down to the descendants that need it.
+- A part of a refresh that follows an edit takes time for the path down to where it stopped.
+
+**What asks pay only once.**
+- The tree learns what a node's values need when an ask or an edit first comes near it. Until then,
+  an ask may visit the node in case it needs something that's owed, and so may pass over a family
+  and its descendants. What's learned lasts through edits and refreshes.
+- An ask may tidy up after earlier edits and asks, which takes time in proportion to what they did.
+
+**A tree that has been asked** keeps about 25 more bytes for each value, and 230 for each node that
+an ask or an edit has come near. Its inserts, moves and removals take up to a few µs more, and the
+first in a part of the tree takes time for its depth. One that's never asked pays none of this.
+
+**Hundreds of attributes** can be slow in two ways.
+- For asks, needs are worked out for each different shape of subtree or stretch of siblings. Most
+  attributes tell few shapes apart. With 400 whose needs depended on exact depths and positions, a
+  move and its ask took 7 ms, and a tree of 300 nodes took 90 MB.
+- `Tree.new` has to search for an order among attributes that read each other in a circle. The time
+  grows with about the cube of their number, and depends on the order that they're listed in. For
+  400 in one circle, most took under 2 s. The slowest that was tried took 10 s: its attributes read
+  the parent and the children by turns, and were listed in reverse.

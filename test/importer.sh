@@ -14,4 +14,5 @@ stet add ../treeflow trees/treeflow
 stet release > release.log 2>&1 || { cat release.log; exit 1; }
 if grep '^Proved' release.log; then exit 1; fi
 test "$(out/main)" = "30
-4 changes, and 60"
+4 changes, and 60
+30, and the heights can wait"
