@@ -103,8 +103,6 @@ internal fn Backlog.next(edit self, shape: Shape) -> Goal? {
   claim if result is some(owed) { not @debts.is_owed_in(shape, owed.slot, owed.attribute) }
 
   loop {
-    invariant @is_on_track(shape), @debts.owes_same_as(old @debts, shape)
-
     ready = try @search.next_ready(shape, edit @debts, edit guide_in(edit @guide))
     if ready.attribute == @everything { @end_sweeps(shape, ready.slot) }
     is_owed = @debts.owes(shape.links[ready.slot].parent, ready.slot, ready.attribute)

@@ -32,8 +32,6 @@ fn Backlog.forget_removed(edit self, shape: Shape) {
   claim @debts.owes_same_as(old @debts, shape)
 
   for slot in @removed.take() {
-    invariant @debts.owes_same_as(old @debts, shape)
-
     if not shape.links[slot].is_vacant { continue }
     for each in 0..@everything { @debts.forget(slot, each) }
   }

@@ -97,8 +97,6 @@ fn Waiting.next_input(edit self, shape: Shape, edit debts: Debts, edit guide: Gu
   slot = @goal.slot
   proof finds_neighbors(shape.seating, slot)
   loop {
-    invariant debts.owes_same_as(old debts, shape)
-
     Lookup { source, read } = try guide.lookups[@goal.attribute].get(@position)
     @latest = match source {
       :own => debts.if_unchecked(slot, read)
