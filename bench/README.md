@@ -13,7 +13,8 @@ deep.
 
 **asking.stet** asks for one height in a new document of 500,000 nodes. That computes six values,
 and measured 0.2 to 0.3 s, nearly all of it to note the inserts. A keystroke and an ask for the
-total height then took about 10 µs. In a chain a million deep, asking for the deepest font took 0.8 s. Asking again after an edit took 0.1 s, for the path down to it.
+total height then took about 10 µs. In a chain a million deep, asking for the deepest font took
+0.8 s. Asking again after an edit took 0.1 s, for the path down to it.
 
 **siblings/** makes keystrokes among 100,000 siblings, with seven sets of attributes. A keystroke
 and its ask took 1 to 10 µs.
